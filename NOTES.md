@@ -1,0 +1,15 @@
+# Notes
+
+## Open questions
+- SPEC.md gives no ranges. A channel is taken to be any signed 32-bit number, since some time taggers
+  use negative ones for falling edges, and a time any signed 64-bit count of picoseconds (106 days).
+- SPEC.md doesn't say that clicks arrive sorted. They needn't: a time may go backward, and is kept.
+- No real recording came with SPEC.md, so the coder is tuned on a simulated lab.
+
+## Rules that must always hold
+1. I get back every click with its exact time and channel, in my order, ties and strays included.
+2. However long I record, and however wrong the period estimate is, no timestamp is off.
+3. If my laser has a useful rhythm, the packer finds it and follows its drift. If not, I get plain gaps.
+4. A damaged or cut-off recording is refused. It never gives me wrong clicks or crashes my program.
+5. Packing and unpacking keep up with millions of clicks a second, in memory that doesn't grow with
+   the recording.
