@@ -1,0 +1,24 @@
+# The format
+A *number* is an unsigned LEB128 varint, and a *signed number* is the same after zigzag coding.
+Sums and products of times, pulses and column values wrap as signed 64-bit integers do.
+
+## Columns
+A column is a list of signed 64-bit values. It starts with a number, its count, and ends there if
+that's 0. Otherwise there follow:
+
+1. A number T, up to 12. The table has 2^T states.
+2. Bins, until their weights add up to 2^T. A bin holds the values from `low` to `low + 2^width - 1`.
+   - A number: twice its width (0 to 64), plus 1 if a jump follows.
+   - The jump, a signed number: its `low`, less the last bin's `low + 2^width` (or 0, for the first).
+   - A number, its weight, which is at least 1.
+3. A number of bytes, and those bytes. They're a stack of bits, lowest first. The highest bit that's
+   set in the last byte marks the top.
+
+Bins take as many states as their weight, in order. The i-th state taken is `i * stride mod 2^T`,
+where `stride` is `(2^T / 2 + 2^T / 8 + 3) | 1`. A bin's states, in rising order, have the *ranks*
+`weight`, `weight + 1` and so on.
+
+To decode, pop four states of T bits, which take turns, starting with the last one popped. For each
+value, pop `width` bits and add the `low` of the state's bin. Then shift the state's rank left until
+it has T + 1 bits, pop bits to fill the gap, and subtract 2^T to get its replacement. In the end the
+stack is empty and all four states are 0.
