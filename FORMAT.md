@@ -22,3 +22,19 @@ To decode, pop four states of T bits, which take turns, starting with the last o
 value, pop `width` bits and add the `low` of the state's bin. Then shift the state's rank left until
 it has T + 1 bits, pop bits to fill the gap, and subtract 2^T to get its replacement. In the end the
 stack is empty and all four states are 0.
+
+## A block's body
+1. A number: how many clicks it has, from 1 to 131,072.
+2. A signed number, `start`, and a number, `tick`. A click's time in picoseconds is
+   `start + t * tick`, and all that follows is about `t`.
+3. A number of channels, up to 255, and each as a signed number. These are the *lanes* 0, 1 and so
+   on. One more lane is shared by all other channels.
+4. A column with the channel of each click in the shared lane.
+5. The clicks.
+
+Each column is a queue, from which the decoder draws values. All must be empty in the end.
+
+### Plain gaps
+Each lane in turn has three columns: *next lane*, *gap after other* and *gap after self*. Start as if
+after a click in lane 0 at t = 0. For each click, draw its lane from the last click's *next lane*, and
+its gap from one of its own lane's columns, by whether the last click was in the same lane.
