@@ -2,6 +2,19 @@
 A *number* is an unsigned LEB128 varint, and a *signed number* is the same after zigzag coding.
 Sums and products of times, pulses and column values wrap as signed 64-bit integers do.
 
+## Frames
+A recording is a frame for each block, and then a frame with an empty body. Its fields are
+little-endian.
+
+| Bytes | Field |
+|-|-|
+| 4 | `PHO1` |
+| 8 | How many frames came before this one |
+| 4 | The size of the body |
+| 4 | CRC-32C of the body |
+| 4 | CRC-32C of the 20 bytes above |
+| the rest | The body |
+
 ## Columns
 A column is a list of signed 64-bit values. It starts with a number, its count, and ends there if
 that's 0. Otherwise there follow:

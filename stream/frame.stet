@@ -1,0 +1,47 @@
+// Wraps each block in a frame, so that damage and missing blocks are noticed. A frame with no body
+// ends a recording.
+
+import crc
+
+const magic: [u8] = "PHO1".bytes
+pub const header_size = 24
+
+pub table Problem | description: Str {
+  not_a_recording | "this isn't packed photon data"
+  damaged         | "a block is damaged"
+  out_of_order    | "a block is missing or out of order"
+  truncated       | "the recording is cut off"
+  trailing_bytes  | "there's more data after the recording's end"
+  too_many_clicks | "the recording has more than max_clicks clicks"
+}
+
+// `offset` is where the frame with the problem starts, in bytes from the start of the recording.
+pub data Error { problem: Problem, offset: Int }
+
+Error is Shown {
+  fn text(self) -> Text { "{@problem.description}, at byte {@offset}" }
+}
+
+pub fn write(edit out: List<u8>, number: u64, body: [u8]) {
+  start = out.size
+  out.extend(magic)
+  out.put_le64(number)
+  out.put_le32(u32(body.size))
+  out.put_le32(crc.crc32c(0, body))
+
+  // The header has its own checksum, or a damaged size would leave a reader waiting for gigabytes.
+  out.put_le32(crc.crc32c(0, out[start..]))
+  out.extend(body)
+}
+
+// Returns the body of the frame that `bytes` starts with, or none if it isn't all there yet.
+pub fn read(bytes: [u8], number: u64) -> [u8]? fails Problem {
+  if not magic.starts_with(bytes.first_items(magic.size)) { fail :not_a_recording }
+  if bytes.size < header_size { return none }
+  if bytes.load_le32(20) != crc.crc32c(0, bytes[..20]) { fail :damaged }
+  if bytes.load_le64(4) != number { fail :out_of_order }
+
+  body = try bytes.slice(header_size, header_size + bytes.load_le32(12))
+  if bytes.load_le32(16) != crc.crc32c(0, body) { fail :damaged }
+  body
+}
