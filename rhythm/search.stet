@@ -1,0 +1,190 @@
+// Finds the laser's frequency from the clicks alone.
+//
+// Most pulses give no click, so the clicks can't be transformed directly. But the lag between two
+// clicks of one lane tends to be a whole number of periods, whatever that lane's delay. So a
+// histogram of lags has a ripple, which is a peak in its spectrum. That's tried at every scale, and
+// a peak's frequency is then sharpened on longer and longer lags.
+//
+// All of this is only advice. A wrong answer costs bytes, and never changes a timestamp.
+
+import math { tau }
+import ../model/batch { Batch }
+import ./spectrum { Phasor }
+
+// A histogram fills half of the transform, which makes each peak a few entries wide.
+const window_bins = spectrum.size / 2
+
+// Each scale looks for periods of 4 to a little over 32 bins, and the next has bins 8 times as
+// wide.
+const scale_step_bits = 3
+const first_entry = spectrum.size / 32 - 8
+const last_entry = spectrum.size / 4 + 2
+
+const wanted_lags = 8192
+const max_lags_per_click = 16
+
+// How many standard deviations a peak has to rise above the noise.
+const min_significance = 5.5
+
+// Returns a few frequencies, in pulses for each tick, that may be the laser's.
+pub fn frequencies(batch: Batch) -> List<F64> {
+  trains = Trains.of(batch)
+  var peaks = List<Peak>()
+  for bin_bits in 0..=36 by scale_step_bits {
+    if F64(window_bins << bin_bits) > 8.0 * trains.duration { break }
+    peaks.append(trains.peaks(bin_bits))
+  }
+
+  fundamentals(peaks).filter_map(peak => trains.sharpen(peak))
+}
+
+// The times of each lane's clicks.
+type Trains { lanes: List<List<Int>>, click_count: Int, duration: F64 }
+
+fn Trains.of(batch: Batch) -> Trains {
+  var lanes = List.filled(batch.lane_count, List<Int>()), latest = 0
+  for i, time in batch.times {
+    lanes[batch.lanes[i]].push(time)
+    latest = max(latest, time)
+  }
+
+  Trains { lanes, click_count: batch.times.size, duration: F64(latest) }
+}
+
+// Returns a sample of the lags below `window`. Each round draws on the whole block.
+fn Trains.lags(self, window: Int) -> List<Int> {
+  var lags = List<Int>()
+  rounds = (@click_count * max_lags_per_click / wanted_lags) | 1
+  for round in 0..rounds {
+    for times in @lanes {
+      for start in round..times.size - 1 by rounds {
+        if u64.wrap(times[start + 1] -% times[start]) < window {
+          add_lags(times[start..], window, edit lags)
+        }
+      }
+    }
+
+    if lags.size >= wanted_lags - wanted_lags / 8 { break }
+  }
+
+  lags
+}
+
+// Adds lags from the first of these times to later ones.
+fn add_lags(times: [Int], window: Int, edit lags: List<Int>) {
+  var reach = 1
+  while reach < times.size - 1 and times[reach + 1] -% times[0] < window { reach *= 2 }
+  reach = min(reach, times.size - 1)
+
+  // If there are too many, they're picked at random. A fixed stride would make its own ripple.
+  var scramble = u64.wrap(times[0])
+  for i in 0..min(reach, max_lags_per_click) {
+    scramble = scramble *% 6_364_136_223_846_793_005 +% 1_442_695_040_888_963_407
+    later = if reach <= max_lags_per_click { i } else { Int(scramble.mul_high(u64(reach))) }
+    lag = times[later + 1] -% times[0]
+    if 0 < lag < window { lags.push(lag) }
+  }
+}
+
+// `strength` is 1 if every lag is a whole number of periods. It was seen in lags below `window`.
+type Peak { frequency: F64, strength: F64, window: Int }
+
+fn Trains.peaks(self, bin_bits: Int) -> List<Peak> {
+  window = window_bins << bin_bits
+  lags = @lags(window)
+  if F64(2 * lags.size) < min_significance * min_significance { return [] }
+
+  sums = spectrum.cosine_sums(histogram(lags, bin_bits))
+  total = F64(sums[0])
+  counting_noise = (total / 2.0).sqrt()
+  var peaks = List<Peak>()
+  for entry in first_entry..=last_entry {
+    (left, middle, right) = (F64(sums[entry - 1]), F64(sums[entry]), F64(sums[entry + 1]))
+    if middle <= min_significance * counting_noise or middle < left or middle <= right { continue }
+
+    // Afterpulses and bursts lift whole stretches of the spectrum, which isn't a rhythm.
+    if middle < 4.0 * sums[entry - 32..entry + 32].sum(sum => F64(sum).abs()) / 64.0 { continue }
+
+    // This finds the top of a peak exactly, for the taper that's used.
+    weight = left + 2.0 * middle + right
+    top = F64(entry) + 2.0 * (right - left) / weight
+    peaks.push(Peak {
+      frequency: top / F64(2 * window),
+      strength: (weight - middle) / (2.0 * total),
+      window,
+    })
+  }
+
+  peaks
+}
+
+// Half of a Hann window, which keeps a strong peak from spilling over the spectrum.
+const taper: List<F32> = List.filled_by(window_bins + 1, bin => {
+  F32(0.5 + 0.5 * Phasor.exactly_at(F64(bin) / F64(2 * window_bins)).re)
+})
+
+fn histogram(lags: [Int], bin_bits: Int) -> List<F32> {
+  var counts = List.filled(spectrum.size, F32(0))
+  bins_per_tick = 1.0 / F32(1 << bin_bits)
+  for lag in lags {
+    // Sharing a lag between two bins damps the aliases of periods that are too short for this
+    // scale.
+    bin = lag >> bin_bits
+    share = F32(lag - (bin << bin_bits)) * bins_per_tick
+    counts[bin] += (1.0 - share) * taper[bin]
+    counts[bin + 1] += share * taper[bin + 1]
+  }
+
+  counts
+}
+
+// Short pulses give a peak at every multiple of their frequency. This picks the lowest of each of
+// the two strongest families, and the lowest that's nearly as strong as the best. Those differ if,
+// say, one channel marks every eighth pulse.
+fn fundamentals(take peaks: List<Peak>) -> List<Peak> {
+  peaks.sort_by(peak => peak.frequency)
+  var chosen = List<Peak>()
+  for _ in 0..2 {
+    best = peaks.max_by(peak => peak.strength) else break
+    family = peaks.filter(peak => best.is_multiple_of(peak))
+    lowest = family.first() else best
+    strong = family.first_where(peak => peak.strength > 0.6 * best.strength) else best
+    chosen.push(strong)
+    if not lowest.is_multiple_of(strong) { chosen.push(lowest) }
+    peaks.retain(peak => not peak.is_multiple_of(lowest) and not peak.is_multiple_of(strong))
+  }
+
+  chosen
+}
+
+fn Peak.is_multiple_of(self, base: Peak) -> Bool {
+  multiple = (@frequency / base.frequency).round()
+  tolerance = 0.25 / F64(@window) + 0.25 * multiple / F64(base.window)
+  1.0 <= multiple <= 256.0 and (@frequency - multiple * base.frequency).abs() < tolerance
+}
+
+// Returns a peak's frequency, exact enough to stay in step for a few hundred clicks. Returns none
+// if the lags themselves don't bear it out, as with an alias.
+fn Trains.sharpen(self, peak: Peak) -> F64? {
+  far_enough = min(128.0 * @duration / F64(@click_count), 1e15)
+  var sharpest: F64? = none, window = peak.window
+  loop {
+    frequency = sharpest else peak.frequency
+    lags = @lags(window)
+    var agreement = 0.0, slope = 0.0, curvature = 0.0
+    for lag in lags {
+      phasor = Phasor.at(F64(lag) * frequency)
+      agreement += phasor.re
+      slope += F64(lag) * phasor.im
+      curvature += F64(lag) * F64(lag) * phasor.re
+    }
+
+    significance = agreement / (F64(lags.size + 1) / 2.0).sqrt()
+    if significance < 4.0 or curvature <= 0.0 { return sharpest }
+
+    // This is a step of Newton's method toward the best agreement.
+    sharpest = frequency - slope / (tau * curvature)
+    if F64(window) >= far_enough { return sharpest }
+    window *= (significance / 6.0).to_int_clamped(2, 16)
+  }
+}

@@ -1,0 +1,27 @@
+import ../demo/lab { Detector, Setup }
+
+fn periods_found(setup: Setup, count: Size = 8000) -> List<F64> {
+  frequencies(batch.of_clicks(setup.record(count)).0).map(frequency => 1.0 / frequency)
+}
+
+test "lasers from 10 Hz to 10 GHz are found, and not their harmonics" {
+  for period in [100.3, 997.0, 12_500.37, 16_384.0, 1_000_000.5, 1e9, 1e11] {
+    detectors = [Detector { channel: 1, photons: 0.02, strays: 0.002, jitter: 8.0 }]
+    found = periods_found(Setup { period, detectors: copy detectors })
+    expect found.size == 1
+    expect (found[0] / period - 1.0).abs() < 1e-5
+  }
+}
+
+test "a slow decay, and channels half a period apart, don't hide the rhythm" {
+  for setup in [lab.fluorescence, lab.photon_pairs] {
+    expect (periods_found(setup)[0] / setup.period - 1.0).abs() < 1e-5
+  }
+}
+
+test "the rhythm is found with one click in 10,000 pulses" {
+  setup = Setup { detectors: [Detector { channel: 1, photons: 1e-4 }] }
+  expect (periods_found(setup)[0] / setup.period - 1.0).abs() < 1e-8
+}
+
+test "a lamp has no rhythm" { expect periods_found(lab.lamp) == [] }
