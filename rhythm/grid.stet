@@ -1,0 +1,58 @@
+// Splits a time into a pulse and a delay, in integers alone.
+//
+// A delay is whatever is left after the pulse's rounded time, so the two give back the exact time
+// with any period at all. And a pulse's time is one product, rounded once, and not a running sum.
+
+// A period is in units of 2^-24 of a tick, and a lead in sixteenths of one.
+pub const period_bits = 24
+pub const lead_bits = 4
+
+pub const min_period = 4 << period_bits
+pub const max_period = 1 << 62
+
+pub type Period = Int where min_period <= it <= max_period
+
+// A run of clicks during which the laser keeps one period. Its *anchor* is the time of the click
+// before it, and `lead` is how long before the anchor its pulse 0 came.
+pub data Span { clicks: Size, period: Period, lead: Int }
+
+pub data Arrival { pulse: Int, delay: Int }
+
+// The pulses of one span. Multiplying by `reciprocal` and shifting by 64 + `shift` divides a count
+// of ticks by the period.
+pub type Grid {
+  anchor: Int,
+  period: Period,
+  lead: Int,
+  reciprocal: Int,
+  shift: Int where 0 <= it < 64,
+}
+
+pub fn Grid.new(span: Span, anchor: Int) -> Grid {
+  shift = (span.period / min_period / 2).bit_width()
+  reciprocal = Int((i128(1) << (64 + shift + period_bits)) / span.period)
+  Grid { anchor, period: span.period, lead: span.lead, reciprocal, shift }
+}
+
+pub inline fn Grid.split(self, time: Int) -> Arrival {
+  claim @join(result) == time
+
+  since_pulse_zero = time -% @anchor +% (@lead >> lead_bits)
+  pulse = Int((i128(since_pulse_zero) * @reciprocal) >> 64) >> @shift
+  Arrival { pulse, delay: time -% @time_of(pulse) }
+}
+
+pub inline fn Grid.join(self, arrival: Arrival) -> Int { @time_of(arrival.pulse) +% arrival.delay }
+
+inline fn Grid.time_of(self, pulse: Int) -> Int {
+  // However many pulses have passed, this is less than a tick before the unrounded time, if that
+  // fits in an Int.
+  spec unrounded = @anchor * 16_777_216 + pulse * @period - @lead * 1_048_576
+
+  claim if Int.min_value() * 16_777_216 <= unrounded <= Int.max_value() * 16_777_216 {
+    result * 16_777_216 <= unrounded < (result + 1) * 16_777_216
+  }
+
+  since_anchor = i128(pulse) * @period - i128(@lead) * (1 << (period_bits - lead_bits))
+  @anchor +% Int.wrap(since_anchor >> period_bits)
+}
