@@ -1,0 +1,50 @@
+import ../demo/lab { Detector, Setup }
+import ../model/batch { Click }
+import ./grid { Grid }
+
+// Returns the interquartile range of the delays on the tracked grid, and the count of spans. With a
+// jitter of 30 ps and no strays, perfect tracking gives a range of 40 ps.
+fn tracked(clicks: [Click], period: F64) -> (Int, Int) {
+  arrivals = batch.of_clicks(clicks).0
+  found = track(arrivals, 1.0 / period) else panic("the period is in range")
+  var delays = List<Int>(), anchor = 0
+  for span in found {
+    pulses = Grid(span, anchor)
+    for time in arrivals.times[delays.size..delays.size + span.clicks] {
+      delays.push(pulses.split(time).delay)
+      anchor = time
+    }
+  }
+
+  expect delays.size == clicks.size
+  delays.sort()
+  (delays[delays.size * 3 / 4] - delays[delays.size / 4], found.size)
+}
+
+const steady = Setup { detectors: [Detector { channel: 1, photons: 0.01 }] }
+
+test "a steady laser takes one span, even if the frequency given is a little off" {
+  (spread, span_count) = tracked(steady.record(8000), steady.period * 1.000001)
+  expect spread <= 43 and span_count == 1
+}
+
+test "a phase that wanders by more than a period is followed" {
+  setup = Setup { ..steady, wander: 4e-6, wander_time: 2e10 }
+  expect tracked(setup.record(16_000), setup.period).0 <= 45
+}
+
+test "a sharp pulse in a long period isn't blurred by strays" {
+  setup = Setup { period: 1e9, detectors: [Detector { channel: 1, photons: 0.1, strays: 0.01 }] }
+  expect tracked(setup.record(8000), setup.period).0 <= 48
+}
+
+test "the lock is regained after a pause and a jump in phase" {
+  var clicks = steady.record(8000)
+  for edit click in clicks[3000..] { click.time += 60_000_000_004_321 }
+  expect tracked(clicks, steady.period).0 <= 45
+}
+
+test "a frequency that no grid can have is refused" {
+  arrivals = batch.of_clicks(steady.record(10)).0
+  expect track(arrivals, each(0.0, -1.0, 0.5, 1e-15, F64.nan())) is none
+}
