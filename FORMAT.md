@@ -43,7 +43,7 @@ stack is empty and all four states are 0.
 3. A number of channels, up to 255, and each as a signed number. These are the *lanes* 0, 1 and so
    on. One more lane is shared by all other channels.
 4. A column with the channel of each click in the shared lane.
-5. The clicks.
+5. A number, 0 for plain gaps or 1 for pulses, and the clicks in that coding.
 
 Each column is a queue, from which the decoder draws values. All must be empty in the end.
 
@@ -51,3 +51,15 @@ Each column is a queue, from which the decoder draws values. All must be empty i
 Each lane in turn has three columns: *next lane*, *gap after other* and *gap after self*. Start as if
 after a click in lane 0 at t = 0. For each click, draw its lane from the last click's *next lane*, and
 its gap from one of its own lane's columns, by whether the last click was in the same lane.
+
+### Pulses
+First come *spans*, until they cover the block's clicks. Each has a number of clicks (at least 1), a
+signed change of `period` from the last span's (or from 0), and a signed `lead`. A period is from 2^26
+to 2^62. If the click before a span has the time `t0` and the pulse `p0`, both 0 for the first span,
+then a click in it has the time
+
+    t = t0 + floor(((pulse - p0) * period - lead * 2^20) / 2^24) + delay
+
+The products and the division there are exact.
+
+Then each lane in turn has three columns: *next lane*, *skip* and *delay*.

@@ -13,8 +13,11 @@ import ./stream/frame
 // One firing of a detector: `Click { channel: i32, time: Int }`, with its time in picoseconds.
 pub type Click = batch.Click
 
-// The `clicks` of one block of a recording.
+// One block of a recording: its `clicks`, and its `rhythm` unless it was coded as plain gaps.
 pub type Block = block.Block
+
+// What was learned from a block: the laser's `period` in picoseconds.
+pub type Rhythm = block.Rhythm
 
 // Why a recording was refused, as a `problem` and the `offset` in bytes of the block that has it.
 pub type Error = frame.Error

@@ -1,3 +1,5 @@
+import ../demo/lab { Detector, Setup }
+
 test "any clicks are decoded as they were" (first: Click, repeats: u8, others: List<Click>) {
   clicks = others + List.filled(Int(repeats) + 1, first) + others
   expect decode(encode(clicks)).clicks == clicks
@@ -14,4 +16,57 @@ test "a body with a byte too many, or a click too few or too many, is refused" {
   expect decode(body + [0]) fails Malformed {}
   expect decode([39] + body[1..]) fails Malformed {}
   expect decode([41] + body[1..]) fails Malformed {}
+}
+
+// Returns the bits that a click takes, and what was learned.
+fn packed(clicks: [Click]) -> (F64, Rhythm?) {
+  body = encode(clicks)
+  decoded = decode(body)
+  expect decoded.clicks == clicks
+  (F64(8 * body.size) / F64(clicks.size), decoded.rhythm)
+}
+
+// A click has 8.08 bits of entropy in its skip, and 6.95 in its jitter of 30 ps.
+const plain_laser = Setup {
+  wander: 1e-7,
+  detectors: [Detector { channel: 1, photons: 0.01, blind: 1000 }],
+}
+
+const plain_laser_entropy = 15.03
+
+test "a drifting laser is coded by pulses, close to its entropy" {
+  (bits, rhythm) = packed(plain_laser.record(10_000))
+  expect bits < plain_laser_entropy + 0.2
+  expect rhythm is some(found) and (found.period - plain_laser.period).abs() < 0.002
+}
+
+test "a tagger that counts in steps of 4 ps saves two bits" {
+  (bits, rhythm) = packed(Setup { ..plain_laser, tick: 4 }.record(10_000))
+  expect bits < plain_laser_entropy - 2.0 + 0.2
+  expect rhythm is some(found) and (found.period - plain_laser.period).abs() < 0.002
+}
+
+test "strays, ties and wild times are kept, and don't break the lock" {
+  var clicks = plain_laser.record(10_000)
+  for at in 100..10_000 by 500 {
+    clicks[at].time += 5000
+    clicks[at + 10] = clicks[at + 9]
+    clicks[at + 11] = Click { channel: -9, time: clicks[at + 9].time }
+    clicks.swap(at + 20, at + 25)
+  }
+
+  clicks[777].time = Int.max_value()
+  clicks[888].time = Int.min_value()
+  (bits, rhythm) = packed(clicks)
+  expect rhythm is not none
+  expect bits < plain_laser_entropy + 0.7
+}
+
+test "a lamp is coded as plain gaps" { expect packed(lab.lamp.record(10_000)).1 is none }
+
+test "a rhythm that saves nothing is coded as plain gaps" {
+  clicks =
+    List.filled_by(5000, i => Click { channel: i32(i % 2), time: i / 2 * 12_500 + i % 2 * 7 })
+  expect search.frequencies(batch.of_clicks(clicks).0) != []
+  expect packed(clicks).1 is none
 }

@@ -56,3 +56,39 @@ inline fn Grid.time_of(self, pulse: Int) -> Int {
   since_anchor = i128(pulse) * @period - i128(@lead) * (1 << (period_bits - lead_bits))
   @anchor +% Int.wrap(since_anchor >> period_bits)
 }
+
+// Splits each time on its span's grid. Pulses are counted on from the anchor's, whose time is 0 for
+// the first span.
+pub fn split_all(times: [Int], spans: [Span]) -> List<Arrival> {
+  require spans.sum(span => span.clicks) == times.size
+
+  var arrivals = List<Arrival>(), anchor = 0
+  arrivals.reserve(times.size)
+  for span in spans {
+    grid = Grid(span, anchor)
+    first_pulse = arrivals.last()?.pulse else 0
+    for time in times[arrivals.size..arrivals.size + span.clicks] {
+      arrival = grid.split(time)
+      arrivals.push(Arrival { ..arrival, pulse: first_pulse +% arrival.pulse })
+      anchor = time
+    }
+  }
+
+  arrivals
+}
+
+// Undoes `split_all`. Returns none unless the spans cover exactly these arrivals.
+pub fn join_all(arrivals: [Arrival], spans: [Span]) -> List<Int>? {
+  var times = List<Int>(), last_pulse = 0
+  times.reserve(arrivals.size)
+  for span in spans {
+    grid = Grid(span, times.last() else 0)
+    first_pulse = last_pulse
+    for arrival in try arrivals.slice(times.size, times.size + span.clicks) {
+      times.push(grid.join(Arrival { ..arrival, pulse: arrival.pulse -% first_pulse }))
+      last_pulse = arrival.pulse
+    }
+  }
+
+  if times.size == arrivals.size { times } else { none }
+}

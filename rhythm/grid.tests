@@ -12,3 +12,11 @@ test "any time comes back, on any grid" (span: Span, anchor: Int, time: Int) {
   grid = Grid(span, anchor)
   expect grid.join(grid.split(time)) == time
 }
+
+test "any times come back, across any spans" (runs: List<(Period, Int, List<Int>)>) {
+  spans = runs.map(run => Span { clicks: run.2.size, period: run.0, lead: run.1 })
+  times = runs.flat_map(run => run.2)
+  arrivals = split_all(times, spans)
+  expect join_all(arrivals, spans) == times
+  expect join_all(arrivals + [Arrival { pulse: 0, delay: 0 }], spans) is none
+}
