@@ -1,0 +1,37 @@
+import random
+
+// Lane 0 waits at least 20 pulses between clicks. Lane 1 follows a third of them 3 pulses later,
+// and lane 2 fires at random.
+fn clicks() -> List<(Int, u8)> {
+  var rng = random.new(1), made = List<(Int, u8)>(), pulse = 0
+  for i in 0..2000 {
+    pulse += 20 + rng.below(100)
+    made.push((pulse, 0))
+    if i % 3 == 0 { made.push((pulse + 3, 1)) }
+    made.push((rng.below(140_000), 2))
+  }
+
+  made.sorted()
+}
+
+fn learned(made: [(Int, u8)]) -> List<Habit> {
+  learn(3, made.map(click => click.1), made.map(click => Arrival { pulse: click.0, delay: 0 }))
+}
+
+test "a blind interval and a partner are learned, and not made up" {
+  found = learned(clicks())
+  expect found[0] == Habit { blind: 20, partner: Partner { lane: 1, lag: 3 } }
+  expect found[2] == Habit { blind: 0, partner: none }
+}
+
+test "a few glitches don't hide the blind interval" {
+  echoes = clicks().filter(click => click.1 == 0)[..5].map(click => (click.0 + 1, click.1))
+  expect learned((clicks() + echoes).sorted())[0].blind == 20
+}
+
+test "a habit is read back" (habit: Habit) {
+  var bytes = List<u8>()
+  habit.write(edit bytes)
+  var input = cursor.new(bytes)
+  expect Habit.read(edit input, 256) == habit
+}
