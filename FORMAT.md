@@ -62,4 +62,30 @@ then a click in it has the time
 
 The products and the division there are exact.
 
-Then each lane in turn has three columns: *next lane*, *skip* and *delay*.
+Then each lane has two numbers. One is its `blind` interval in pulses. The other is 0 if it has no
+partner, and otherwise `1 + 32 * partner + lag`, for a `partner` lane and a `lag` below 32.
+
+Then each lane in turn has ten columns:
+
+| Columns | They hold |
+|-|-|
+| 0, 1 | The next click's lane |
+| 2, 3, 4 | Pulses skipped |
+| 5 | Delays |
+| 6, 7 | Delays, or else differences, for a lane that fires again in one pulse |
+| 8, 9 | Delays, or else differences, for a click that completes a pair |
+
+Start as if after a click in lane 0, with no partner due, and every lane's last pulse, last delay and
+`ready` at 0. For each click:
+
+1. Draw its lane from the last click's column 1 if a partner is due, and else from its column 0. The
+   rest is drawn from the new lane's columns.
+2. If it's the partner that's due, its pulse is the last click's plus a value from column 4. Otherwise,
+   if its lane's `ready` is after the last click's pulse, it's `ready` plus one from column 3. Otherwise
+   it's the last click's plus one from column 2.
+3. It *completes a pair* if it's the partner that's due, at the pulse that it's due. Its delay is then
+   from column 8, or if that has a count of 0, it's the last click's delay plus a value from column 9.
+   Otherwise, if its pulse is its lane's last pulse, the same goes for columns 6 and 7 and its lane's
+   last delay. Otherwise its delay is from column 5.
+4. Its lane's `ready` becomes `pulse + blind`. Its lane's partner is now due at `pulse + lag`, unless
+   it completed a pair or the partner's `ready` is after that. No other is due.

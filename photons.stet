@@ -16,8 +16,11 @@ pub type Click = batch.Click
 // One block of a recording: its `clicks`, and its `rhythm` unless it was coded as plain gaps.
 pub type Block = block.Block
 
-// What was learned from a block: the laser's `period` in picoseconds.
+// What was learned from a block: the laser's `period` in picoseconds, and its busy `channels`.
 pub type Rhythm = block.Rhythm
+
+// A `channel`, the `blind_pulses` from one of its clicks to the soonest next, and any `partner`.
+pub type ChannelHabit = block.ChannelHabit
 
 // Why a recording was refused, as a `problem` and the `offset` in bytes of the block that has it.
 pub type Error = frame.Error

@@ -25,6 +25,12 @@ pub type Sheet { columns: List<Column> }
 // Estimates the sheet's size, without the work of writing it.
 pub fn Sheet.bits(self) -> F64 { @columns.sum(each => each.bits()) }
 
+// Empties the larger of two columns that say the same thing.
+pub fn Sheet.keep_smaller(edit self, first: Int, second: Int) {
+  larger = if @columns[first].bits() <= @columns[second].bits() { second } else { first }
+  @columns[larger] = Column([])
+}
+
 pub fn Sheet.write(self, edit out: List<u8>) {
   for each in @columns { each.write(edit out) }
 }
@@ -50,6 +56,9 @@ pub inline fn Reader.next(edit self, at: Int) -> Int fails Malformed {
   queue.taken += 1
   value
 }
+
+// Whether a column was empty from the start.
+pub inline fn Reader.is_blank(self, at: Int) -> Bool { @queues[at].values.is_empty() }
 
 // Fails if a number was never drawn.
 pub fn Reader.finish(self) fails Malformed {

@@ -48,7 +48,11 @@ fn smallest_coding(batched: Batch) -> (Coding, List<u8>) {
 pub data Block { clicks: List<Click>, rhythm: Rhythm? }
 
 // What the packer learned from a block. `period` is in picoseconds, for its longest steady run.
-pub data Rhythm { period: F64 }
+pub data Rhythm { period: F64, channels: List<ChannelHabit> }
+
+// A channel's next click is nearly always `blind_pulses` or more after its last. Its `partner` is
+// the channel that tends to fire just after it.
+pub data ChannelHabit { channel: i32, blind_pulses: Int, partner: i32? }
 
 pub fn decode(body: [u8]) -> Block fails Malformed {
   var input = cursor.new(body)
@@ -71,5 +75,11 @@ pub fn decode(body: [u8]) -> Block fails Malformed {
 
 fn rhythm_of(found: pulses.Decoded, legend: Legend) -> Rhythm? {
   longest = try found.spans.max_by(span => span.clicks)
-  Rhythm { period: F64(longest.period) / F64(1 << grid.period_bits) * F64(legend.tick) }
+  channels = List.filled_by(legend.channels.size, lane => {
+    habit = found.habits[lane]
+    partner = if habit.partner is some(other) { legend.channels.get(other.lane) } else { none }
+    ChannelHabit { channel: legend.channels[lane], blind_pulses: habit.blind, partner }
+  })
+
+  Rhythm { period: F64(longest.period) / F64(1 << grid.period_bits) * F64(legend.tick), channels }
 }

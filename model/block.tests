@@ -70,3 +70,42 @@ test "a rhythm that saves nothing is coded as plain gaps" {
   expect search.frequencies(batch.of_clicks(clicks).0) != []
   expect packed(clicks).1 is none
 }
+
+test "pulses that a detector is blind to cost nothing" {
+  // Each detector sleeps for 100 pulses, and then fires at any pulse with a chance of 0.095. That's
+  // 4.77 bits a click, and 6.95 for the jitter. Which one is next takes under a bit more.
+  detectors = List.filled_by(2, i => Detector { channel: i32(i), photons: 0.1, blind: 1_245_000 })
+  (bits, rhythm) = packed(Setup { detectors }.record(6000))
+  expect rhythm is some(found) and found.channels.map(each => each.blind_pulses) == [100, 100]
+  expect bits < 4.77 + 6.95 + 1.0
+}
+
+test "a partner costs only its jitter, even at the end of a long cable" {
+  detectors = [
+    Detector { channel: 3, blind: 90_000 },
+    Detector { channel: 8, delay: each(300.0, 40_000.0), blind: 90_000 },
+  ]
+  (bits, rhythm) = packed(Setup { pairs: 0.001, detectors: copy detectors }.record(10_000))
+  expect rhythm is some(found) and found.channels.any(it => it.channel == 3 and it.partner == 8)
+
+  // A pair has 11.41 bits of entropy in its skip, and two jitters.
+  expect bits < (11.41 + 2.0 * 6.95) / 2.0 + 0.2
+}
+
+test "a partner that copies the other's delay costs almost nothing" {
+  alone = Setup {
+    detectors: [Detector { channel: 1, photons: 0.01, lifetime: 900.0, blind: 50_000 }],
+  }.record(5000)
+
+  both = alone.flat_map(click => [click, Click { channel: 2, time: click.time + 77 }])
+  expect 2.0 * packed(both).0 < packed(alone).0 + 0.2
+}
+
+test "each channel has its own delay shape" {
+  sharp = Detector { channel: 1, photons: 0.005, jitter: 7.5, blind: 2000 }
+  broad = Detector { ..sharp, channel: 2, jitter: 120.0 }
+  (bits, _) = packed(Setup { detectors: [sharp, broad] }.record(10_000))
+
+  // One takes two bits less than a jitter of 30 ps, and the other two more. The channel takes one.
+  expect bits < plain_laser_entropy + 1.0 + 0.25
+}

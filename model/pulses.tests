@@ -1,3 +1,5 @@
+import random
+
 type Lane = u8 where it < 3
 
 fn expect_round_trip(batch: Batch, spans: [Span]) {
@@ -13,4 +15,23 @@ test "no period is so wrong that it changes a time" (runs: List<(Period, Int, Li
   lanes = clicks.map(click => u8(click.0))
   batch = Batch { lane_count: 3, lanes, times: clicks.map(click => click.1) }
   expect_round_trip(batch, spans.filter(span => span.clicks > 0))
+}
+
+// Generated lists are too short to have habits, so this draws long ones, with exceptions to each.
+test "pairs, repeats and clicks in a blind interval all come back" (seed: Int) {
+  var rng = random.new(seed), lanes = List<u8>(), times = List<Int>(), pulse = 0
+  (blind, lag, spread) = (rng.below(5), rng.below(3), 1 << rng.below(10))
+  for _ in 0..200 {
+    pulse += if rng.chance(0.03) { -rng.below(2) } else { blind + rng.below(9) }
+    lanes.push(u8(2 * rng.below(2)))
+    time = 1000 * pulse + 1 + rng.below(400)
+    times.push(time)
+    if rng.chance(0.5) {
+      lanes.push(1)
+      times.push(time + 1000 * lag + rng.below(spread))
+    }
+  }
+
+  span = Span { clicks: times.size, period: 1000 << grid.period_bits, lead: 0 }
+  expect_round_trip(Batch { lane_count: 3, lanes, times }, [span])
 }

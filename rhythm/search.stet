@@ -11,8 +11,7 @@ import math { tau }
 import ../model/batch { Batch }
 import ./spectrum { Phasor }
 
-// A histogram fills half of the transform, which makes each peak a few entries wide.
-const window_bins = spectrum.size / 2
+const window_bins = spectrum.size
 
 // Each scale looks for periods of 4 to a little over 32 bins, and the next has bins 8 times as
 // wide.
@@ -38,8 +37,9 @@ pub fn frequencies(batch: Batch) -> List<F64> {
   fundamentals(peaks).filter_map(peak => trains.sharpen(peak))
 }
 
-// The times of each lane's clicks.
-type Trains { lanes: List<List<Int>>, click_count: Int, duration: F64 }
+// The times of each lane's clicks. A detector may be blind for longer than a whole window of lags,
+// so lags are counted from `min_lag`, which is about where they start to occur.
+type Trains { lanes: List<List<Int>>, click_count: Int, duration: F64, min_lag: Int }
 
 fn Trains.of(batch: Batch) -> Trains {
   var lanes = List.filled(batch.lane_count, List<Int>()), latest = 0
@@ -48,7 +48,13 @@ fn Trains.of(batch: Batch) -> Trains {
     latest = max(latest, time)
   }
 
-  Trains { lanes, click_count: batch.times.size, duration: F64(latest) }
+  var gaps = List<Int>()
+  for times in lanes {
+    for i in 1..times.size by batch.times.size / 256 + 1 { gaps.push(times[i] -% times[i - 1]) }
+  }
+
+  min_lag = max(gaps.sorted().get(gaps.size / 16) else 0, 0)
+  Trains { lanes, click_count: batch.times.size, duration: F64(latest), min_lag }
 }
 
 // Returns a sample of the lags below `window`. Each round draws on the whole block.
@@ -58,8 +64,9 @@ fn Trains.lags(self, window: Int) -> List<Int> {
   for round in 0..rounds {
     for times in @lanes {
       for start in round..times.size - 1 by rounds {
-        if u64.wrap(times[start + 1] -% times[start]) < window {
-          add_lags(times[start..], window, edit lags)
+        origin = times[start] +% @min_lag
+        if u64.wrap(times[start + 1] -% origin) < window {
+          add_lags(origin, times[start + 1..], window, edit lags)
         }
       }
     }
@@ -70,18 +77,18 @@ fn Trains.lags(self, window: Int) -> List<Int> {
   lags
 }
 
-// Adds lags from the first of these times to later ones.
-fn add_lags(times: [Int], window: Int, edit lags: List<Int>) {
+// Adds the lags from `origin` to some of these times.
+fn add_lags(origin: Int, times: [Int], window: Int, edit lags: List<Int>) {
   var reach = 1
-  while reach < times.size - 1 and times[reach + 1] -% times[0] < window { reach *= 2 }
-  reach = min(reach, times.size - 1)
+  while reach < times.size and times[reach] -% origin < window { reach *= 2 }
+  reach = min(reach, times.size)
 
   // If there are too many, they're picked at random. A fixed stride would make its own ripple.
-  var scramble = u64.wrap(times[0])
+  var scramble = u64.wrap(origin)
   for i in 0..min(reach, max_lags_per_click) {
     scramble = scramble *% 6_364_136_223_846_793_005 +% 1_442_695_040_888_963_407
     later = if reach <= max_lags_per_click { i } else { Int(scramble.mul_high(u64(reach))) }
-    lag = times[later + 1] -% times[0]
+    lag = times[later] -% origin
     if 0 < lag < window { lags.push(lag) }
   }
 }
@@ -94,7 +101,7 @@ fn Trains.peaks(self, bin_bits: Int) -> List<Peak> {
   lags = @lags(window)
   if F64(2 * lags.size) < min_significance * min_significance { return [] }
 
-  sums = spectrum.cosine_sums(histogram(lags, bin_bits))
+  sums = spectrum.magnitudes(histogram(lags, bin_bits)[..window_bins])
   total = F64(sums[0])
   counting_noise = (total / 2.0).sqrt()
   var peaks = List<Peak>()
@@ -103,13 +110,13 @@ fn Trains.peaks(self, bin_bits: Int) -> List<Peak> {
     if middle <= min_significance * counting_noise or middle < left or middle <= right { continue }
 
     // Afterpulses and bursts lift whole stretches of the spectrum, which isn't a rhythm.
-    if middle < 4.0 * sums[entry - 32..entry + 32].sum(sum => F64(sum).abs()) / 64.0 { continue }
+    if middle < 4.0 * sums[entry - 32..entry + 32].sum(sum => F64(sum)) / 64.0 { continue }
 
     // This finds the top of a peak exactly, for the taper that's used.
     weight = left + 2.0 * middle + right
     top = F64(entry) + 2.0 * (right - left) / weight
     peaks.push(Peak {
-      frequency: top / F64(2 * window),
+      frequency: top / F64(window),
       strength: (weight - middle) / (2.0 * total),
       window,
     })
@@ -118,13 +125,13 @@ fn Trains.peaks(self, bin_bits: Int) -> List<Peak> {
   peaks
 }
 
-// Half of a Hann window, which keeps a strong peak from spilling over the spectrum.
+// A Hann window, which keeps a strong peak from spilling over the spectrum.
 const taper: List<F32> = List.filled_by(window_bins + 1, bin => {
-  F32(0.5 + 0.5 * Phasor.exactly_at(F64(bin) / F64(2 * window_bins)).re)
+  F32(0.5 - 0.5 * Phasor.exactly_at(F64(bin) / F64(window_bins)).re)
 })
 
 fn histogram(lags: [Int], bin_bits: Int) -> List<F32> {
-  var counts = List.filled(spectrum.size, F32(0))
+  var counts = List.filled(window_bins + 1, F32(0))
   bins_per_tick = 1.0 / F32(1 << bin_bits)
   for lag in lags {
     // Sharing a lag between two bins damps the aliases of periods that are too short for this
@@ -170,21 +177,28 @@ fn Trains.sharpen(self, peak: Peak) -> F64? {
   var sharpest: F64? = none, window = peak.window
   loop {
     frequency = sharpest else peak.frequency
-    lags = @lags(window)
-    var agreement = 0.0, slope = 0.0, curvature = 0.0
-    for lag in lags {
-      phasor = Phasor.at(F64(lag) * frequency)
-      agreement += phasor.re
-      slope += F64(lag) * phasor.im
-      curvature += F64(lag) * F64(lag) * phasor.re
-    }
+    (significance, error) = misfit(@lags(window), frequency)
+    if significance < min_significance { return sharpest }
 
-    significance = agreement / (F64(lags.size + 1) / 2.0).sqrt()
-    if significance < 4.0 or curvature <= 0.0 { return sharpest }
-
-    // This is a step of Newton's method toward the best agreement.
-    sharpest = frequency - slope / (tau * curvature)
+    sharpest = frequency - error
     if F64(window) >= far_enough { return sharpest }
     window *= (significance / 6.0).to_int_clamped(2, 16)
   }
+}
+
+// Returns how significantly the lags agree on a phase, and how fast that phase moves as they grow.
+fn misfit(lags: [Int], frequency: F64) -> (F64, F64) {
+  var total = Phasor {}, moment = Phasor {}, spread = 1.0
+  count = F64(max(lags.size, 1))
+  mean = lags.sum(lag => F64(lag)) / count
+  for lag in lags {
+    offset = F64(lag) - mean
+    phasor = Phasor.at(F64(lag) * frequency)
+    total.add(phasor)
+    moment.add(phasor.scaled(offset))
+    spread += offset * offset
+  }
+
+  power = total.power() / count
+  ((2.0 * power).sqrt(), moment.against(total).im / (tau * spread * power))
 }

@@ -25,3 +25,9 @@ test "the rhythm is found with one click in 10,000 pulses" {
 }
 
 test "a lamp has no rhythm" { expect periods_found(lab.lamp) == [] }
+
+test "the rhythm is found by a detector that's blind for 10,000 pulses" {
+  detectors = [Detector { channel: 1, photons: 1e-3, blind: 10_000_000 }]
+  setup = Setup { period: 1000.01, detectors: copy detectors }
+  expect (periods_found(setup, 2000)[0] / setup.period - 1.0).abs() < 1e-8
+}

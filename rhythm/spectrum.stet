@@ -49,8 +49,8 @@ fn twiddle(entry: Int) -> Phasor {
 const cosines: List<F32> = List.filled_by(size, entry => F32(twiddle(entry).re))
 const sines: List<F32> = List.filled_by(size, entry => F32(twiddle(entry).im))
 
-// Entry k of the result is the sum of `samples[i] * cos(tau * i * k / size)`.
-pub simd fn cosine_sums(samples: [F32]) -> List<F32> {
+// Entry k of the result is the length of the sum of `samples[i]` at `i * k / size` turns.
+pub simd fn magnitudes(samples: [F32]) -> List<F32> {
   require samples.size == size
 
   var re = List.filled_by(size, i => samples[u16(i).reverse_bits() >> (16 - size_bits)])
@@ -69,6 +69,7 @@ pub simd fn cosine_sums(samples: [F32]) -> List<F32> {
     }
   }
 
+  for i in 0..size { re[i] = (re[i] * re[i] + im[i] * im[i]).sqrt() }
   re
 }
 
