@@ -11,7 +11,7 @@ import ../model/batch { Batch }
 import ./grid { Period, Span }
 import ./spectrum { Phasor }
 
-const chunk_size = 128
+pub const chunk_size = 128
 const sample_size = 4096
 const max_refinements = 5
 

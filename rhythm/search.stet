@@ -9,6 +9,7 @@
 
 import math { tau }
 import ../model/batch { Batch }
+import ./drift
 import ./spectrum { Phasor }
 
 const window_bins = spectrum.size
@@ -16,6 +17,7 @@ const window_bins = spectrum.size
 // Each scale looks for periods of 4 to a little over 32 bins, and the next has bins 8 times as
 // wide.
 const scale_step_bits = 3
+const max_bin_bits = 36  // Wider bins would only find periods that a grid can't hold.
 const first_entry = spectrum.size / 32 - 8
 const last_entry = spectrum.size / 4 + 2
 
@@ -25,28 +27,36 @@ const max_lags_per_click = 16
 // How many standard deviations a peak has to rise above the noise.
 const min_significance = 5.5
 
+const nearly_as_strong = 0.6
+
 // Returns a few frequencies, in pulses for each tick, that may be the laser's.
 pub fn frequencies(batch: Batch) -> List<F64> {
   trains = Trains.of(batch)
   var peaks = List<Peak>()
-  for bin_bits in 0..=36 by scale_step_bits {
-    if F64(window_bins << bin_bits) > 8.0 * trains.duration { break }
+  for bin_bits in 0..=max_bin_bits by scale_step_bits {
+    // A slower rhythm, such as a shutter's, couldn't be tracked, and would crowd out the laser's.
+    if 4 << bin_bits > trains.chunk_time { break }
     peaks.append(trains.peaks(bin_bits))
   }
 
-  fundamentals(peaks).filter_map(peak => trains.sharpen(peak))
+  var distinct = List<Peak>()
+  for peak in fundamentals(peaks).map(each => trains.undertone(each)) {
+    if not distinct.any(other => peak.is_multiple_of(other) and other.is_multiple_of(peak)) {
+      distinct.push(peak)
+    }
+  }
+
+  distinct.filter_map(peak => trains.sharpen(peak))
 }
 
 // The times of each lane's clicks. A detector may be blind for longer than a whole window of lags,
-// so lags are counted from `min_lag`, which is about where they start to occur.
-type Trains { lanes: List<List<Int>>, click_count: Int, duration: F64, min_lag: Int }
+// so lags are counted from `min_lag`, which is about where they start to occur. `chunk_time` is how
+// long the tracker usually goes between measurements.
+type Trains { lanes: List<List<Int>>, click_count: Int, min_lag: Int, chunk_time: Int }
 
 fn Trains.of(batch: Batch) -> Trains {
-  var lanes = List.filled(batch.lane_count, List<Int>()), latest = 0
-  for i, time in batch.times {
-    lanes[batch.lanes[i]].push(time)
-    latest = max(latest, time)
-  }
+  var lanes = List.filled(batch.lane_count, List<Int>())
+  for i, time in batch.times { lanes[batch.lanes[i]].push(time) }
 
   var gaps = List<Int>()
   for times in lanes {
@@ -54,7 +64,17 @@ fn Trains.of(batch: Batch) -> Trains {
   }
 
   min_lag = max(gaps.sorted().get(gaps.size / 16) else 0, 0)
-  Trains { lanes, click_count: batch.times.size, duration: F64(latest), min_lag }
+  Trains {
+    lanes,
+    click_count: batch.times.size,
+    min_lag,
+    chunk_time: median_chunk_time(batch.times),
+  }
+}
+
+fn median_chunk_time(times: [Int]) -> Int {
+  lengths = times.chunks(drift.chunk_size).map(chunk => chunk[chunk.size - 1] -% chunk[0])
+  lengths.sorted().get(lengths.size / 2) else 0
 }
 
 // Returns a sample of the lags below `window`. Each round draws on the whole block.
@@ -155,7 +175,7 @@ fn fundamentals(take peaks: List<Peak>) -> List<Peak> {
     best = peaks.max_by(peak => peak.strength) else break
     family = peaks.filter(peak => best.is_multiple_of(peak))
     lowest = family.first() else best
-    strong = family.first_where(peak => peak.strength > 0.6 * best.strength) else best
+    strong = family.first_where(peak => peak.strength > nearly_as_strong * best.strength) else best
     chosen.push(strong)
     if not lowest.is_multiple_of(strong) { chosen.push(lowest) }
     peaks.retain(peak => not peak.is_multiple_of(lowest) and not peak.is_multiple_of(strong))
@@ -170,10 +190,26 @@ fn Peak.is_multiple_of(self, base: Peak) -> Bool {
   1.0 <= multiple <= 256.0 and (@frequency - multiple * base.frequency).abs() < tolerance
 }
 
+// A fundamental can be missing from its own scale's peaks, if it's faint or among a sync channel's
+// harmonics. This looks for it in the lags that showed its harmonic.
+fn Trains.undertone(self, peak: Peak) -> Peak {
+  lags = @lags(peak.window)
+  needed = nearly_as_strong * misfit(lags, peak.frequency).0
+  var frequency = peak.frequency
+  for divisor in [2.0, 3.0, 5.0, 7.0] {
+    // With only a few periods in the window, any lags would seem to agree.
+    while frequency / divisor * F64(peak.window) > 16.0
+        and misfit(lags, frequency / divisor).0 > needed {
+      frequency /= divisor
+    }
+  }
+
+  Peak { ..peak, frequency }
+}
+
 // Returns a peak's frequency, exact enough to stay in step for a few hundred clicks. Returns none
 // if the lags themselves don't bear it out, as with an alias.
 fn Trains.sharpen(self, peak: Peak) -> F64? {
-  far_enough = min(128.0 * @duration / F64(@click_count), 1e15)
   var sharpest: F64? = none, window = peak.window
   loop {
     frequency = sharpest else peak.frequency
@@ -181,7 +217,7 @@ fn Trains.sharpen(self, peak: Peak) -> F64? {
     if significance < min_significance { return sharpest }
 
     sharpest = frequency - error
-    if F64(window) >= far_enough { return sharpest }
+    if window >= min(@chunk_time, window_bins << max_bin_bits) { return sharpest }
     window *= (significance / 6.0).to_int_clamped(2, 16)
   }
 }

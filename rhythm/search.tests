@@ -31,3 +31,24 @@ test "the rhythm is found by a detector that's blind for 10,000 pulses" {
   setup = Setup { period: 1000.01, detectors: copy detectors }
   expect (periods_found(setup, 2000)[0] / setup.period - 1.0).abs() < 1e-8
 }
+
+const steady = Setup { period: 12_500.0, detectors: [Detector { channel: 1, photons: 0.01 }] }
+
+fn finds_the_laser(clicks: [batch.Click]) -> Bool {
+  frequencies(batch.of_clicks(clicks).0).any(found => (found * steady.period - 1.0).abs() < 1e-5)
+}
+
+test "a shutter's rhythm doesn't crowd out the laser's" {
+  var clicks = steady.record(8000)
+  for i in 0..clicks.size { clicks[i].time += i / 300 * 1_000_000_000_777 }
+  expect finds_the_laser(clicks)
+}
+
+test "a channel that marks every 128th pulse doesn't hide the fundamental" {
+  sync = List.filled_by(6000, i => batch.Click { channel: 0, time: i * 128 * 12_500 + i * i % 7 })
+  expect finds_the_laser((steady.record(8000) + sync).sorted_by(click => click.time))
+}
+
+test "a wild first click doesn't hide the rhythm" {
+  expect finds_the_laser([batch.Click { channel: 1, time: 1 << 50 }] + steady.record(2000))
+}
