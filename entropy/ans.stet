@@ -6,6 +6,8 @@
 // last. The encoder works from the last number to the first, and the decoder reads its bits from
 // the end.
 
+import arrays
+import hint
 import cursor/low_bits
 import ./bins { Bin, Finder, Width }
 import ./wire { Malformed }
@@ -60,22 +62,21 @@ fn Code.owners(self) -> List<u16> {
   owners
 }
 
+// The four states, in the order that the decoder will use them. An array would be kept in a vector
+// register, where taking turns is much slower.
+type States { a: Int, b: Int, c: Int, d: Int }
+
 // How the encoder leaves a state for one symbol. Its states have the table's size added. It writes
 // `(state + bits_bias) >> 16` low bits of the state, and the rest, plus `row`, indexes its targets.
-type Exit { low: Int, bits_bias: i32, row: i16, width: u8 }
+type Exit { bits_bias: i32, row: i32 }
 
 fn Code.exits_and_targets(self) -> (List<Exit>, List<u16>) {
   size = 1 << @table_bits
   var exits = List<Exit>(), next_target = List<Int>(), taken = 0
   for symbol in @symbols {
     most_bits = @table_bits + 1 - symbol.weight.bit_width()
-    exits.push(Exit {
-      low: symbol.low,
-      bits_bias: i32((most_bits << 16) - (symbol.weight << most_bits)),
-      row: i16(taken - symbol.weight),
-      width: u8(symbol.width),
-    })
-
+    bits_bias = i32((most_bits << 16) - (symbol.weight << most_bits))
+    exits.push(Exit { bits_bias, row: i32(taken - symbol.weight) })
     next_target.push(taken)
     taken += symbol.weight
   }
@@ -91,21 +92,20 @@ fn Code.exits_and_targets(self) -> (List<Exit>, List<u16>) {
 
 // Returns the coded bytes. `finder` is for the bins that the code was made from.
 pub simd fn Code.encode(self, values: [Int], finder: Finder) -> List<u8> {
-  (exits, targets) = @exits_and_targets()
+  // Each of the three passes is small enough to stay in registers.
+  symbols = values.map(value => u16(finder.find(value)))
+  (shed, states) = @walk_states(symbols)
   widest = @symbols.map(symbol => symbol.width).max() else 0
   var out = List.filled(values.size * (@table_bits + widest) / 8 + 16, u8(0))
   var at = 0, word = u64(0), count = 0
-  start = u16(1 << @table_bits)
-  var states = [start; 4]
-  for value in reverse values {
-    exit = exits[finder.find(value)]
-    state = Int(states[3])
-    state_bits = (state + exit.bits_bias) >> 16
-    states = [targets[(state >> state_bits) + exit.row], states[0], states[1], states[2]]
-    low_bits.add_bits(edit word, edit count, u64(state), state_bits)
+  for i in reverse 0..values.size {
+    invariant 0 <= count < 8
 
-    var offset = u64.wrap(value -% exit.low), width = Int(exit.width)
+    symbol = @symbols[symbols[i]]
+    low_bits.add_bits(edit word, edit count, shed[i].state, shed[i].bits)
+    var offset = u64.wrap(values[i] -% symbol.low), width: Int = symbol.width
     if width > narrow_width {
+      hint.cold_path()
       low_bits.add_bits(edit word, edit count, offset, narrow_width)
       low_bits.flush_bytes(edit out, edit at, edit word, edit count)
       offset >>= narrow_width
@@ -117,7 +117,7 @@ pub simd fn Code.encode(self, values: [Int], finder: Finder) -> List<u8> {
   }
 
   // A one after the states marks where the bits end.
-  for state in states {
+  for state in [states.a, states.b, states.c, states.d] {
     low_bits.add_bits(edit word, edit count, u64(state), @table_bits)
   }
 
@@ -127,13 +127,29 @@ pub simd fn Code.encode(self, values: [Int], finder: Finder) -> List<u8> {
   out
 }
 
-// What the decoder does in one state.
-type Step {
-  symbol: u16,
-  next_base: u16,
-  state_bits: u8 where it <= max_table_bits,
-  width: u8 where it <= 64,
+// A state that the encoder left, and how many of its low bits the decoder needs to get back to it.
+type Shed { state: u16 = 0, bits: StateBits = 0 }
+type StateBits = u8 where it <= max_table_bits
+
+// Returns what's shed for each symbol, and the states that the decoder starts in.
+simd fn Code.walk_states(self, symbols: [u16]) -> (List<Shed>, States) {
+  (exits, targets) = @exits_and_targets()
+  start = 1 << @table_bits
+  var states = States { a: start, b: start, c: start, d: start }
+  var shed = List.filled(symbols.size, Shed {})
+  for i, symbol in reverse symbols {
+    exit = exits[symbol]
+    bits = (states.d + exit.bits_bias) >> 16
+    shed[i] = Shed { state: u16(states.d), bits: u8(bits) }
+    target = targets[(states.d >> bits) + exit.row]
+    states = States { a: target, b: states.a, c: states.b, d: states.c }
+  }
+
+  (shed, states)
 }
+
+// What the decoder does in one state.
+type Step { symbol: u16, next_base: u16, state_bits: StateBits, width: u8 where it <= 64 }
 
 fn Code.steps(self) -> List<Step> {
   var ranks = @symbols.map(symbol => Int(symbol.weight))
@@ -153,18 +169,19 @@ pub simd fn Code.decode(self, coded: [u8], edit values: [Int]) fails Malformed {
   if last_byte == 0 or position < 0 { fail Malformed {} }
 
   steps = @steps()
-  var states = [0; 4]
-  for i in 0..4 {
-    states[i] = lowest(low_bits.peek_at(coded, position + i * @table_bits), @table_bits)
-  }
+  [a, b, c, d] = arrays.map([0, 1, 2, 3], i => {
+    lowest(low_bits.peek_at(coded, position + i * @table_bits), @table_bits)
+  })
 
+  var states = States { a, b, c, d }
   for edit value in values {
-    step = steps[states[0]]
+    step = steps[states.a]
     position -= Int(step.state_bits) + step.width
     if position < 0 { fail Malformed {} }
 
     word = low_bits.peek_at(coded, position)
-    states = [states[1], states[2], states[3], step.next_base + lowest(word, step.state_bits)]
+    next = step.next_base + lowest(word, step.state_bits)
+    states = States { a: states.b, b: states.c, c: states.d, d: next }
     offset = if step.width <= narrow_width {
       lowest(word >> step.state_bits, step.width)
     } else {
@@ -174,7 +191,7 @@ pub simd fn Code.decode(self, coded: [u8], edit values: [Int]) fails Malformed {
     value = @symbols[step.symbol].low +% offset
   }
 
-  if position != 0 or states != [0; 4] { fail Malformed {} }
+  if position != 0 or states != (States { a: 0, b: 0, c: 0, d: 0 }) { fail Malformed {} }
 }
 
 fn wide_offset(coded: [u8], position: Int, width: Width) -> Int {

@@ -58,14 +58,13 @@ fn Census.of(values: [Int]) -> Census {
   Census { cells, before }
 }
 
-fn Census.count_in(self, cell: Int) -> Int {
-  if 0 <= cell < @before.size - 1 { @before[cell + 1] - @before[cell] } else { 0 }
-}
+fn Census.count_in(self, cell: Int) -> Int { @before[cell + 1] - @before[cell] }
 
 // Whether a cell stands so far above a neighbor that it probably hides a finer shape.
 fn Census.is_spike(self, cell: Int, total: Int) -> Bool {
   count = @count_in(cell)
-  count > max(total / 64, 16) and count > 2 * min(@count_in(cell - 1), @count_in(cell + 1))
+  if count <= max(total / 64, 16) { return false }
+  [cell - 1, cell + 1].any(next => 0 <= next < @before.size - 1 and count > 2 * @count_in(next))
 }
 
 type Learner { total: Int, total_log: F64, bin_price: F64, bins: List<Bin> = [] }

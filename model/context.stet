@@ -60,12 +60,12 @@ pub inline fn Context.lane_column(self) -> Int {
 // The pulses that a lane is blind to aren't counted, so they cost nothing.
 pub inline fn Context.pulse_slot(self, lane: Int) -> Slot {
   ready = @lanes[lane].ready
-  if lane == @due_lane {
-    return Slot { column: column_of(lane, :skip_as_partner), base: @last.pulse }
-  }
+  is_partner = lane == @due_lane
+  was_blind = (ready > @last.pulse) & (not is_partner)
 
-  part: Part = if ready > @last.pulse { :skip_after_blind } else { :skip }
-  Slot { column: column_of(lane, part), base: max(ready, @last.pulse) }
+  // Neither can be predicted, so the choice among the three columns is made without a branch.
+  column = column_of(lane, :skip) + Int(was_blind) + 2 * Int(is_partner)
+  Slot { column, base: @last.pulse +% (ready -% @last.pulse) * Int(was_blind) }
 }
 
 // If this click completes a pair, or is its lane's second in one pulse, returns the column for its
