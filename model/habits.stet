@@ -17,6 +17,7 @@ const lag_count = 32
 
 pub fn learn(lane_count: LaneCount, lanes: [u8], arrivals: [Arrival]) -> List<Habit> {
   require lanes.size == arrivals.size
+  require every lane in lanes { lane < lane_count }
 
   var watches =
     List.filled(lane_count, Watch { followers: List.filled(lane_count * lag_count, u32(0)) })
