@@ -1,0 +1,52 @@
+// Tries full-size blocks, which take too long for the ordinary tests.
+
+import photons { Click, Packer, block_size }
+import random
+import ../demo/lab { Detector, Setup }
+
+fn main() {
+  check_block_edges()
+
+  // A click has 8.08 bits of entropy in its skip, and 6.95 in its jitter.
+  laser = Setup { wander: 1e-7, detectors: [Detector { channel: 1, photons: 0.01, blind: 1000 }] }
+  check_size("a drifting laser", laser.record(3 * block_size), 15.03 + 0.1)
+
+  // 1,000 pixels are more than can have tables of their own, and 255 are just as many.
+  for count in [255, 1000] {
+    pixels = List.filled_by(block_size, i => Click { channel: i32(i % count), time: 12_500 * i })
+    check_size("{count} pixels", pixels, F64(count).log2() + 0.1)
+  }
+
+  var rng = random.new(1)
+  noise = List.filled_by(block_size, _ => {
+    Click { channel: i32.wrap(rng.next()), time: Int.wrap(rng.next()) }
+  })
+
+  check_size("noise", noise, 96.1)
+  check_size("one click, repeated", List.filled(block_size, noise[0]), 0.01)
+}
+
+fn check_block_edges() {
+  clicks = lab.photon_pairs.record(3 * block_size + 1)
+  for count in [block_size - 1, block_size, block_size + 1, clicks.size] {
+    check_size("{count} clicks", clicks[..count], 14.3)
+  }
+
+  // `pack` works on several cores at once, and small pushes on one.
+  whole = photons.pack(clicks)
+  for piece in [1000, block_size, block_size + 1] {
+    var packer = Packer.new(), bytes = List<u8>()
+    for chunk in clicks.chunks(piece) { bytes.append(packer.push(chunk)) }
+    bytes.append(packer.finish())
+    if bytes != whole { panic("pushing {piece} clicks at a time gave other bytes") }
+  }
+}
+
+fn check_size(name: Str, clicks: [Click], max_bits: F64) {
+  bytes = photons.pack(clicks)
+  if photons.unpack(bytes) != clicks { panic("{name}: the clicks didn't come back") }
+  bits = F64(8 * bytes.size) / F64(clicks.size)
+  if bits > max_bits {
+    panic("{name}: a click took {bits} bits, and not at most {max_bits}")
+  }
+}
