@@ -40,6 +40,9 @@ pub fn pack(clicks: [Click]) -> List<u8> {
 // Unpacks a whole recording. A few dozen bytes can stand for a full block, so give `max_clicks` if
 // the bytes come from someone you don't trust.
 pub fn unpack(bytes: [u8], max_clicks: Int = Int.max_value()) -> List<Click> fails Error {
+  require max_clicks >= 0
+  claim if succeeds { result.size <= max_clicks }
+
   var place = Place {}, clicks = List<Click>()
   loop {
     offset = place.offset

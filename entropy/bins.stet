@@ -72,6 +72,8 @@ type Learner { total: Int, total_log: F64, bin_price: F64, bins: List<Bin> = [] 
 // Adds the cheapest bins that hold these numbers, and returns their cost in bits.
 fn Learner.cover(edit self, values: [Int]) -> F64 {
   census = Census.of(values)
+
+  // allow(may-not-terminate): every level at least halves a range of 2^64 numbers or fewer.
   @cover_cells(values, census, 0, census.cells.levels)
 }
 

@@ -38,7 +38,8 @@ pub fn Sheet.write(self, edit out: List<u8>) {
 pub type Reader { queues: List<Queue> }
 type Queue { values: List<Int>, taken: Size = 0 }
 
-// Reads a sheet, and fails if its columns have more than `max_values` numbers between them.
+// Reads a sheet, and fails if its columns have more than `max_values` numbers between them. A
+// model passes just as many as it will draw, so none can be left over.
 pub fn read(edit input: Cursor, column_count: Size, max_values: Int) -> Reader fails Malformed {
   var queues = List<Queue>(), room = max_values
   for _ in 0..column_count {
@@ -59,8 +60,3 @@ pub inline fn Reader.next(edit self, at: Int) -> Int fails Malformed {
 
 // Whether a column was empty from the start.
 pub inline fn Reader.is_blank(self, at: Int) -> Bool { @queues[at].values.is_empty() }
-
-// Fails if a number was never drawn.
-pub fn Reader.finish(self) fails Malformed {
-  if @queues.any(queue => queue.taken < queue.values.size) { fail Malformed {} }
-}

@@ -109,3 +109,20 @@ test "each channel has its own delay shape" {
   // One takes two bits less than a jitter of 30 ps, and the other two more. The channel takes one.
   expect bits < plain_laser_entropy + 1.0 + 0.25
 }
+
+test "a lane that doesn't exist, or a value that's never drawn, is refused" {
+  // One click at time 0, on the rare channel 7. A column of one number n is [1, 0, 1, 2n, 1, 1, 1].
+  head: List<u8> = [1, 0, 1, 0, 1, 0, 1, 14, 1, 1, 1]
+  zero: List<u8> = [1, 0, 1, 0, 1, 1, 1]
+  one: List<u8> = [1, 0, 1, 2, 1, 1, 1]
+  click = Click { channel: 7, time: 0 }
+  expect decode(concat([head, [0], zero, [0], zero])).clicks == [click]
+  expect decode(concat([head, [0], one, [0], zero])) fails Malformed {}
+  expect decode(concat([head, [0], zero, zero, zero])) fails Malformed {}
+
+  // By pulses, with one span of period 2^26 and a lane with no habits.
+  timing: List<u8> = [1, 1, 128, 128, 128, 64, 0, 0, 0]
+  rest = concat([[0], zero, [0, 0, 0], zero, [0, 0, 0]])
+  expect decode(concat([head, timing, zero, rest])).clicks == [click]
+  expect decode(concat([head, timing, one, rest])) fails Malformed {}
+}

@@ -41,6 +41,5 @@ pub fn read(edit input: Cursor, lane_count: LaneCount, click_count: u32) -> Batc
     previous_lane = lane
   }
 
-  columns.finish()
   Batch { lane_count, lanes, times }
 }

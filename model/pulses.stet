@@ -62,7 +62,6 @@ pub fn read(edit input: Cursor, lane_count: LaneCount, click_count: u32) -> Deco
     arrival
   })
 
-  columns.finish()
   times = grid.join_all(arrivals, spans) else fail Malformed {}
   Decoded { batch: Batch { lane_count, lanes, times }, spans, habits: learned }
 }

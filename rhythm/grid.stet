@@ -35,6 +35,7 @@ pub fn Grid.new(span: Span, anchor: Int) -> Grid {
 }
 
 pub inline fn Grid.split(self, time: Int) -> Arrival {
+  claim never panics
   claim @join(result) == time
 
   since_pulse_zero = time -% @anchor +% (@lead >> lead_bits)
