@@ -6,8 +6,6 @@
 // last. The encoder works from the last number to the first, and the decoder reads its bits from
 // the end.
 
-import arrays
-import hint
 import cursor/low_bits
 import ./bins { Bin, Finder, Width }
 import ./wire { Malformed }
@@ -105,7 +103,6 @@ pub simd fn Code.encode(self, values: [Int], finder: Finder) -> List<u8> {
     low_bits.add_bits(edit word, edit count, shed[i].state, shed[i].bits)
     var offset = u64.wrap(values[i] -% symbol.low), width: Int = symbol.width
     if width > narrow_width {
-      hint.cold_path()
       low_bits.add_bits(edit word, edit count, offset, narrow_width)
       low_bits.flush_bytes(edit out, edit at, edit word, edit count)
       offset >>= narrow_width
@@ -169,11 +166,11 @@ pub simd fn Code.decode(self, coded: [u8], edit values: [Int]) fails Malformed {
   if last_byte == 0 or position < 0 { fail Malformed {} }
 
   steps = @steps()
-  [a, b, c, d] = arrays.map([0, 1, 2, 3], i => {
+  first = List.filled_by(4, i => {
     lowest(low_bits.peek_at(coded, position + i * @table_bits), @table_bits)
   })
 
-  var states = States { a, b, c, d }
+  var states = States { a: first[0], b: first[1], c: first[2], d: first[3] }
   for edit value in values {
     step = steps[states.a]
     position -= Int(step.state_bits) + step.width
