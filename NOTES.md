@@ -13,3 +13,15 @@
 4. A damaged or cut-off recording is refused. It never gives me wrong clicks or crashes my program.
 5. Packing and unpacking keep up with millions of clicks a second, in memory that doesn't grow with
    the recording.
+
+## Other rules
+- A block holds up to 131,072 clicks, and learns its rhythm and tables afresh. A Packer holds clicks
+  back until a block is full, or `flush` or `finish` is called.
+- A rhythm is useful if it makes the block smaller than plain gaps would, by a close estimate.
+- A rhythm with more than about 128 clicks in each period usually isn't used.
+- In a block, the 16 busiest channels are learned separately if they have 16 clicks, and up to 255 if
+  they have 512. The rest share one set of tables, and aren't listed in the block's `rhythm`.
+- A blind interval is counted in whole pulses. A click inside it is kept, and just costs more bits.
+- A channel has at most one partner, whose click comes next and within 31 pulses.
+- An Unpacker gives every whole block before a cut or damage, and nothing after it.
+- Two packed recordings can't be joined end to end. The second is refused as trailing bytes.
