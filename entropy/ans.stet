@@ -97,6 +97,7 @@ pub simd fn Code.encode(self, values: [Int], finder: Finder) -> List<u8> {
   var out = List.filled(values.size * (@table_bits + widest) / 8 + 16, u8(0))
   var at = 0, word = u64(0), count = 0
   for i in reverse 0..values.size {
+    // Each pass flushes its whole bytes, so the next always has room in the word.
     invariant 0 <= count < 8
 
     symbol = @symbols[symbols[i]]
