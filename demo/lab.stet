@@ -47,6 +47,25 @@ pub fn Setup.record(self, count: Size, seed: Int = 1) -> List<Click> {
   }
 }
 
+// A tagger whose steps, in picoseconds, needn't be whole. It counts them from each pulse, or
+// freely.
+pub data Tagger { step: F64, counts_from_pulse: Bool }
+
+// Returns this setup's clicks as a coarser tagger would have timed them.
+pub fn Setup.retime(self, clicks: [Click], tagger: Tagger) -> List<Click> {
+  clicks.map(click => {
+    time = F64(click.time)
+    origin = if tagger.counts_from_pulse { @last_pulse_time(time) } else { 0.0 }
+    delay = tagger.step * ((time - origin) / tagger.step).floor()
+    Click { ..click, time: picoseconds(origin.round() + delay.round()) }
+  })
+}
+
+fn Setup.last_pulse_time(self, time: F64) -> F64 {
+  if_steady = time / @period
+  @time_of((if_steady + (time - @time_of(if_steady)) / @period).floor())
+}
+
 // Light that reaches a detector, which clicks unless it's blind.
 type Hit { detector: Int, time: Int }
 
@@ -61,8 +80,11 @@ fn Setup.photon(self, detector: Int, pulse: F64, edit rng: Rng) -> Hit {
 }
 
 fn Setup.hit(self, detector: Int, time: F64) -> Hit {
-  picoseconds = time.floor().to_int() else panic("a run can't last for months")
-  Hit { detector, time: picoseconds.round_down(@tick) }
+  Hit { detector, time: picoseconds(time).round_down(@tick) }
+}
+
+fn picoseconds(time: F64) -> Int {
+  time.floor().to_int() else panic("a run can't last for months")
 }
 
 fn Setup.detect(self, hits: [Hit]) -> List<Click> {

@@ -1,0 +1,57 @@
+// Times the same light with all sorts of taggers. The step must never change what I'm told.
+
+import photons { Click }
+import random { Rng }
+import ../demo/lab { Detector, Setup, Tagger }
+
+fn any_of(edit rng: Rng, choices: [F64]) -> F64 { choices[rng.below(choices.size)] }
+
+fn any_setup(edit rng: Rng) -> Setup {
+  period = any_of(edit rng, [2000.3, 12_500.0, 12_500.37, 13_157.894, 25_000.01])
+  detectors = List.filled_by(rng.between(1, 3), i => {
+    Detector {
+      channel: i32(i),
+      photons: any_of(edit rng, [0.003, 0.01]),
+      strays: any_of(edit rng, [0.0, 1e-4]),
+      delay: period * rng.float(),
+      lifetime: period * any_of(edit rng, [0.02, 0.1, 0.2]),
+      blind: 50_000,
+    }
+  })
+
+  Setup { period, wander: any_of(edit rng, [0.0, 1e-7]), detectors }
+}
+
+fn any_tagger(edit rng: Rng) -> Tagger {
+  step = 1.0 + 159.0 * rng.float()
+  Tagger {
+    step: if rng.chance(0.5) { step.round() } else { step },
+    counts_from_pulse: rng.chance(0.5),
+  }
+}
+
+// Returns the period that one block reports.
+fn period_of(clicks: [Click]) -> F64? {
+  bytes = photons.pack(clicks)
+  var unpacker = photons.Unpacker.new()
+  unpacker.push(bytes)
+  block = unpacker.next() else panic("there's a whole block")
+  expect block.clicks == clicks
+  block.rhythm?.period
+}
+
+fn is_near(found: F64?, period: F64) -> Bool {
+  found is some(it) and (it / period - 1.0).abs() < 2e-6
+}
+
+test "the laser's period is reported whatever the tagger's step" (seed: Int) {
+  set_time_limit(120s)
+  var rng = random.new(seed)
+  setup = any_setup(edit rng)
+  light = setup.record(8000, seed)
+  var clicks = setup.retime(light, any_tagger(edit rng))
+  for _ in 0..rng.below(2) * rng.below(80) { clicks[rng.below(clicks.size)].time += rng.below(500) }
+
+  expect is_near(period_of(light), setup.period)
+  expect is_near(period_of(clicks), setup.period)
+}
