@@ -18,7 +18,7 @@ pub fn encode(clicks: [Click]) -> List<u8> {
   require 1 <= clicks.size <= max_clicks
 
   (batched, legend) = batch.of_clicks(clicks)
-  (coding, coded) = smallest_coding(batched)
+  (coding, coded) = smallest_coding(batched, F64(legend.tick))
   var out = List<u8>()
   wire.put(edit out, clicks.size)
   legend.write(edit out)
@@ -27,8 +27,9 @@ pub fn encode(clicks: [Click]) -> List<u8> {
   out
 }
 
-fn smallest_coding(batched: Batch) -> (Coding, List<u8>) {
-  var tries = search.frequencies(batched).filter_map(frequency => {
+fn smallest_coding(batched: Batch, tick: F64) -> (Coding, List<u8>) {
+  found = search.frequencies(batched, tick)
+  var tries = (found.lasers + found.steps).filter_map(frequency => {
     (Coding.by_pulses, pulses.encode(batched, try drift.track(batched, frequency)))
   })
 

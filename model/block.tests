@@ -67,7 +67,7 @@ test "a lamp is coded as plain gaps" { expect packed(lab.lamp.record(10_000)).1 
 test "a rhythm that saves nothing is coded as plain gaps" {
   clicks =
     List.filled_by(5000, i => Click { channel: i32(i % 2), time: i / 2 * 12_500 + i % 2 * 7 })
-  expect search.frequencies(batch.of_clicks(clicks).0) != []
+  expect search.frequencies(batch.of_clicks(clicks).0, 1.0).lasers != []
   expect packed(clicks).1 is none
 }
 

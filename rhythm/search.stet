@@ -29,9 +29,18 @@ const min_significance = 5.5
 
 const nearly_as_strong = 0.6
 
-// Returns a few frequencies, in pulses for each tick, that may be the laser's.
-pub fn frequencies(batch: Batch) -> List<F64> {
+// A tagger's steps make a rhythm too. One whose period is up to this many picoseconds may be
+// theirs.
+const max_step = 180.0
+
+// Frequencies, in pulses for each tick. One of `lasers` may be the laser's. One of `steps` may come
+// from the tagger, or else from a laser that's too fast to tell from it.
+pub data Frequencies { lasers: List<F64> = [], steps: List<F64> = [] }
+
+// Returns a few frequencies that are worth trying. `tick` is the batch's unit, in picoseconds.
+pub fn frequencies(batch: Batch, tick: F64) -> Frequencies {
   trains = Trains.of(batch)
+  min_step_frequency = tick / max_step
   var peaks = List<Peak>()
   for bin_bits in 0..=max_bin_bits by scale_step_bits {
     // A slower rhythm, such as a shutter's, couldn't be tracked, and would crowd out the laser's.
@@ -39,14 +48,26 @@ pub fn frequencies(batch: Batch) -> List<F64> {
     peaks.append(trains.peaks(bin_bits))
   }
 
-  var distinct = List<Peak>()
-  for peak in fundamentals(peaks).map(each => trains.undertone(each)) {
-    if not distinct.any(other => peak.is_multiple_of(other) and other.is_multiple_of(peak)) {
-      distinct.push(peak)
+  // Steps are sharper than any pulse, so their peaks can crowd out the laser's. So can their beats
+  // with it, which are up to two steps long. The peaks that are slower still get a pick of their
+  // own.
+  slow_peaks = peaks.filter(peak => peak.frequency < min_step_frequency / 2.0)
+  slow = trains.pick(slow_peaks)
+  picked = if slow_peaks.size < peaks.size { trains.pick(peaks) + slow } else { slow }
+
+  var distinct = List<Peak>(), found = Frequencies {}
+  for peak in picked {
+    if distinct.any(other => peak.is_same_as(other)) { continue }
+    distinct.push(peak)
+    frequency = trains.sharpen(peak) else continue
+    if frequency >= min_step_frequency {
+      found.steps.push(frequency)
+    } else {
+      found.lasers.push(frequency)
     }
   }
 
-  distinct.filter_map(peak => trains.sharpen(peak))
+  found
 }
 
 // The times of each lane's clicks. A detector may be blind for longer than a whole window of lags,
@@ -165,6 +186,10 @@ fn histogram(lags: [Int], bin_bits: Int) -> List<F32> {
   counts
 }
 
+fn Trains.pick(self, peaks: [Peak]) -> List<Peak> {
+  fundamentals(copy peaks).map(peak => @undertone(peak))
+}
+
 // Short pulses give a peak at every multiple of their frequency. This picks the lowest of each of
 // the two strongest families, and the lowest that's nearly as strong as the best. Those differ if,
 // say, one channel marks every eighth pulse.
@@ -188,6 +213,10 @@ fn Peak.is_multiple_of(self, base: Peak) -> Bool {
   multiple = (@frequency / base.frequency).round()
   tolerance = 0.25 / F64(@window) + 0.25 * multiple / F64(base.window)
   1.0 <= multiple <= 256.0 and (@frequency - multiple * base.frequency).abs() < tolerance
+}
+
+fn Peak.is_same_as(self, other: Peak) -> Bool {
+  @is_multiple_of(other) and other.is_multiple_of(self)
 }
 
 // A fundamental can be missing from its own scale's peaks, if it's faint or among a sync channel's

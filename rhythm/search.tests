@@ -1,7 +1,10 @@
-import ../demo/lab { Detector, Setup }
+import ../demo/lab { Detector, Setup, Tagger }
+
+fn search(clicks: [batch.Click]) -> Frequencies { frequencies(batch.of_clicks(clicks).0, 1.0) }
 
 fn periods_found(setup: Setup, count: Size = 8000) -> List<F64> {
-  frequencies(batch.of_clicks(setup.record(count)).0).map(frequency => 1.0 / frequency)
+  found = search(setup.record(count))
+  (found.lasers + found.steps).map(frequency => 1.0 / frequency)
 }
 
 test "lasers from 10 Hz to 10 GHz are found, and not their harmonics" {
@@ -35,7 +38,7 @@ test "the rhythm is found by a detector that's blind for 10,000 pulses" {
 const steady = Setup { period: 12_500.0, detectors: [Detector { channel: 1, photons: 0.01 }] }
 
 fn finds_the_laser(clicks: [batch.Click]) -> Bool {
-  frequencies(batch.of_clicks(clicks).0).any(found => (found * steady.period - 1.0).abs() < 1e-5)
+  search(clicks).lasers.any(found => (found * steady.period - 1.0).abs() < 1e-5)
 }
 
 test "a shutter's rhythm doesn't crowd out the laser's" {
@@ -51,4 +54,13 @@ test "a channel that marks every 128th pulse doesn't hide the fundamental" {
 
 test "a wild first click doesn't hide the rhythm" {
   expect finds_the_laser([batch.Click { channel: 1, time: 1 << 50 }] + steady.record(2000))
+}
+
+test "a tagger's steps don't crowd out the laser" {
+  setup = Setup { ..steady, detectors: [Detector { channel: 1, photons: 0.05, lifetime: 2500.0 }] }
+  tagger = Tagger { step: each(16.3, 64.0, 78.125, 156.25), counts_from_pulse: each(false, true) }
+  var clicks = setup.retime(setup.record(8000), tagger)
+  clicks[1].time += 1  // This leaves the batch no common tick.
+  expect finds_the_laser(clicks)
+  expect search(clicks).steps != []
 }
