@@ -88,3 +88,18 @@ test "a forged block is decoded or refused, and never panics" (seed: Int, has_rh
     expect block.clicks.size == clicks.size
   }
 }
+
+// The first format's packer wrote this: a block by pulses, and one of plain gaps.
+const first_format: [u8] = embed "pho1.bin"
+
+test "a recording in the first format still opens" {
+  clicks = List.filled_by(400, i => {
+    time = (i * 9 + i * i % 7) * 1_250_037 / 100 + 64 * (i * i * i % 11)
+    Click { channel: i32(i % 2), time }
+  })
+
+  expect first_format.starts_with("PHO1")
+  expect photons.unpack(first_format) == clicks + clicks[..5]
+  expect plain.unpack(first_format) == clicks + clicks[..5]
+  expect first_block(first_format).rhythm?.period == 12_500.370062351227
+}
