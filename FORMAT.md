@@ -8,7 +8,7 @@ little-endian.
 
 | Bytes | Field |
 |-|-|
-| 4 | `PHO1` |
+| 4 | `PHO2`, or `PHO1` in older recordings, which only use codings 0 and 1 |
 | 8 | How many frames came before this one |
 | 4 | The size of the body |
 | 4 | CRC-32C of the body |
@@ -43,7 +43,7 @@ stack is empty and all four states are 0.
 3. A number of channels, up to 255, and each as a signed number. These are the *lanes* 0, 1 and so
    on. One more lane is shared by all other channels.
 4. A column with the channel of each click in the shared lane.
-5. A number, 0 for plain gaps or 1 for pulses, and the clicks in that coding.
+5. A number, 0 for plain gaps, 1 for pulses or 2 for pulses in steps, and the clicks in that coding.
 
 Each column is a queue, from which the decoder draws values. All must be empty in the end.
 
@@ -89,3 +89,11 @@ Start as if after a click in lane 0, with no partner due, and every lane's last 
    last delay. Otherwise its delay is from column 5.
 4. Its lane's `ready` becomes `pulse + blind`. Its lane's partner is now due at `pulse + lag`, unless
    it completed a pair or the partner's `ready` is after that. No other is due.
+
+### Pulses in steps
+1. The clicks, as in *Pulses*. What that calls `t` is here a click's `count` of the tagger's steps.
+2. Spans again, whose `period` is the step.
+3. For each lane in turn, a column of *remainders*.
+
+A click's `t` follows from the second spans by the formula above, with its `count` for `pulse` and a
+remainder from its lane's column for `delay`. The laser's period is the first spans' times the second's.

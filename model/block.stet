@@ -4,15 +4,18 @@
 import cursor
 import ../entropy/wire { Malformed }
 import ../rhythm/drift
-import ../rhythm/grid
+import ../rhythm/grid { Span }
 import ../rhythm/search
 import ./batch { Batch, Click, Legend }
 import ./gaps
+import ./habits { Habit }
 import ./pulses
+import ./steps
 
 pub const max_clicks = 1 << 17
 
-type Coding = plain_gaps | by_pulses
+// The pulses are found in the times themselves, or in counts of the tagger's steps.
+type Coding = plain_gaps | by_pulses | by_pulses_in_steps
 
 pub fn encode(clicks: [Click]) -> List<u8> {
   require 1 <= clicks.size <= max_clicks
@@ -29,9 +32,11 @@ pub fn encode(clicks: [Click]) -> List<u8> {
 
 fn smallest_coding(batched: Batch, tick: F64) -> (Coding, List<u8>) {
   found = search.frequencies(batched, tick)
-  var tries = (found.lasers + found.steps).filter_map(frequency => {
-    (Coding.by_pulses, pulses.encode(batched, try drift.track(batched, frequency)))
-  })
+  var tries = List<(Coding, List<u8>)>()
+  if best_fit(batched, found.lasers) is some(laser) { tries.push((:by_pulses, laser.coded)) }
+  if best_fit(batched, found.steps) is some(step) {
+    tries.push(coding_in_steps(batched, tick, step, found.lasers))
+  }
 
   // The gaps' estimate leaves out some headers, so they aren't written if it's already beaten.
   plain = gaps.split(batched)
@@ -43,6 +48,33 @@ fn smallest_coding(batched: Batch, tick: F64) -> (Coding, List<u8>) {
 
   tries.sort_by(each => each.1.size)
   tries.remove(0)
+}
+
+// A batch that's coded by the pulses of one frequency.
+type Fit { frequency: F64, spans: List<Span>, coded: List<u8> }
+
+fn best_fit(batched: Batch, frequencies: [F64]) -> Fit? {
+  fits = frequencies.filter_map(frequency => {
+    spans = try drift.track(batched, frequency)
+    Fit { frequency, coded: pulses.encode(batched, spans), spans }
+  })
+
+  fits.min_by(fit => fit.coded.size)
+}
+
+// Takes a fast rhythm for the tagger's step if there's a slower one, and otherwise for the laser.
+fn coding_in_steps(batched: Batch, tick: F64, step: Fit, lasers: [F64]) -> (Coding, List<u8>) {
+  (counts, remainders) = steps.split(batched, step.spans)
+  var slower = lasers.map(frequency => frequency / step.frequency)
+  if slower.is_empty() {
+    // A fast or a faint laser may only show once the steps are out of the way.
+    found = search.frequencies(counts, tick / step.frequency)
+    slower = if found.lasers.is_empty() { found.steps } else { found.lasers }
+  }
+
+  laser = best_fit(counts, slower) else return (:by_pulses, step.coded)
+  if laser.coded.size + remainders.size > step.coded.size { return (:by_pulses, step.coded) }
+  (:by_pulses_in_steps, laser.coded + remainders)
 }
 
 // `rhythm` is none if the block was coded as plain gaps.
@@ -66,7 +98,14 @@ pub fn decode(body: [u8]) -> Block fails Malformed {
     }
     :by_pulses => {
       found = pulses.read(edit input, legend.lane_count(), click_count)
-      Block { clicks: legend.clicks(found.batch), rhythm: rhythm_of(found, legend) }
+      rhythm = rhythm_of(steady_period(found.spans), found.habits, legend)
+      Block { clicks: legend.clicks(found.batch), rhythm }
+    }
+    :by_pulses_in_steps => {
+      found = pulses.read(edit input, legend.lane_count(), click_count)
+      (batched, step_spans) = steps.join(found.batch, edit input)
+      period = steady_period(found.spans) * steady_period(step_spans)
+      Block { clicks: legend.clicks(batched), rhythm: rhythm_of(period, found.habits, legend) }
     }
   }
 
@@ -74,13 +113,19 @@ pub fn decode(body: [u8]) -> Block fails Malformed {
   decoded
 }
 
-fn rhythm_of(found: pulses.Decoded, legend: Legend) -> Rhythm? {
-  longest = try found.spans.max_by(span => span.clicks)
+// `period` is in ticks.
+fn rhythm_of(period: F64, learned: [Habit], legend: Legend) -> Rhythm {
   channels = List.filled_by(legend.channels.size, lane => {
-    habit = found.habits[lane]
+    habit = learned[lane]
     partner = if habit.partner is some(other) { legend.channels.get(other.lane) } else { none }
     ChannelHabit { channel: legend.channels[lane], blind_pulses: habit.blind, partner }
   })
 
-  Rhythm { period: F64(longest.period) / F64(1 << grid.period_bits) * F64(legend.tick), channels }
+  Rhythm { period: period * F64(legend.tick), channels }
+}
+
+// Returns the period of the longest span, in the units of the times that it covers.
+fn steady_period(spans: [Span]) -> F64 {
+  longest = spans.max_by(span => span.clicks) else panic("a block has at least one span")
+  F64(longest.period) / F64(1 << grid.period_bits)
 }

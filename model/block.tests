@@ -1,4 +1,4 @@
-import ../demo/lab { Detector, Setup }
+import ../demo/lab { Detector, Setup, Tagger }
 
 test "any clicks are decoded as they were" (first: Click, repeats: u8, others: List<Click>) {
   clicks = others + List.filled(Int(repeats) + 1, first) + others
@@ -125,4 +125,48 @@ test "a lane that doesn't exist, or a value that's never drawn, is refused" {
   rest = concat([[0], zero, [0, 0, 0], zero, [0, 0, 0]])
   expect decode(concat([head, timing, zero, rest])).clicks == [click]
   expect decode(concat([head, timing, one, rest])) fails Malformed {}
+}
+
+const free_running = Tagger { step: 78.125, counts_from_pulse: false }
+
+fn coding_of(clicks: [Click]) -> Coding {
+  (batched, legend) = batch.of_clicks(clicks)
+  smallest_coding(batched, F64(legend.tick)).0
+}
+
+test "a step that isn't whole picoseconds costs a bit at most, and habits are still in pulses" {
+  setup = Setup {
+    detectors: [Detector { channel: 1, photons: 0.01, lifetime: 2500.0, blind: 500_000 }],
+  }
+
+  clicks = setup.retime(setup.record(10_000), free_running)
+  (bits, rhythm) = packed(clicks)
+  expect coding_of(clicks) == :by_pulses_in_steps
+  expect rhythm is some(found) and (found.period - setup.period).abs() < 0.01
+  expect rhythm is some(found) and found.channels[0].blind_pulses == 40
+
+  // A click has 8.08 bits of entropy in its skip, and 6.44 in the steps of its delay.
+  expect bits < 8.08 + 6.44 + 1.0 + 0.1
+}
+
+test "a very fast laser is found behind a step, and is reported if there's none" {
+  setup = Setup { period: 100.3, detectors: [Detector { channel: 1, photons: 0.01, jitter: 8.0 }] }
+  clicks =
+    setup.retime(setup.record(10_000), Tagger { ..free_running, step: each(1.0, 12.5, 17.9) })
+  expect packed(clicks).1 is some(found) and (found.period - setup.period).abs() < 0.001
+}
+
+test "with no laser, a step that isn't whole picoseconds is reported" {
+  clicks = lab.lamp.retime(lab.lamp.record(10_000), free_running)
+  expect packed(clicks).1 is some(found) and (found.period - free_running.step).abs() < 0.001
+}
+
+test "a channel that marks every 16th pulse is reported as a slow laser" {
+  light = plain_laser.record(2000)
+  marks = List.filled_by(light[1999].time / 200_006, i => {
+    Click { channel: 0, time: i * 20_000_592 / 100 + i * i % 37 }
+  })
+
+  rhythm = packed((light + marks).sorted_by(click => click.time)).1
+  expect rhythm is some(found) and (found.period - 200_005.92).abs() < 0.01
 }

@@ -79,7 +79,7 @@ inline fn draw_arrival(edit columns: sheet.Reader, past: Context, lane: Int) -> 
   Arrival { pulse, delay }
 }
 
-fn write_spans(spans: [Span], edit out: List<u8>) {
+pub fn write_spans(spans: [Span], edit out: List<u8>) {
   var period = 0
   for span in spans {
     wire.put(edit out, span.clicks)
@@ -89,7 +89,7 @@ fn write_spans(spans: [Span], edit out: List<u8>) {
   }
 }
 
-fn read_spans(edit input: Cursor, click_count: u32) -> List<Span> fails Malformed {
+pub fn read_spans(edit input: Cursor, click_count: u32) -> List<Span> fails Malformed {
   var spans = List<Span>(), clicks_left = Int(click_count)
   while clicks_left > 0 {
     clicks = wire.read(edit input, 1, clicks_left)

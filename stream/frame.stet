@@ -3,7 +3,11 @@
 
 import crc
 
-const magic: [u8] = "PHO1".bytes
+const magic: [u8] = "PHO2".bytes
+
+// The first format only had fewer codings, so its blocks are read in the same way.
+const first_magic: [u8] = "PHO1".bytes
+
 pub const header_size = 24
 
 pub table Problem | description: Str {
@@ -36,7 +40,8 @@ pub fn write(edit out: List<u8>, number: u64, body: [u8]) {
 
 // Returns the body of the frame that `bytes` starts with, or none if it isn't all there yet.
 pub fn read(bytes: [u8], number: u64) -> [u8]? fails Problem {
-  if not magic.starts_with(bytes.first_items(magic.size)) { fail :not_a_recording }
+  start = bytes.first_items(magic.size)
+  if not magic.starts_with(start) and not first_magic.starts_with(start) { fail :not_a_recording }
   if bytes.size < header_size { return none }
   if bytes.load_le32(20) != crc.crc32c(0, bytes[..20]) { fail :damaged }
   if bytes.load_le64(4) != number { fail :out_of_order }

@@ -9,7 +9,7 @@ pub fn unpack(bytes: [u8]) -> List<Click> {
   loop {
     header = input.bytes(24)
     body = input.bytes(header.load_le32(12))
-    expect header[..4] == "PHO1".bytes and header.load_le64(4) == frames
+    expect header[..4].utf8() is some("PHO1" | "PHO2") and header.load_le64(4) == frames
     expect header.load_le32(16) == crc.crc32c(0, body)
     expect header.load_le32(20) == crc.crc32c(0, header[..20])
     if body.is_empty() { return clicks }
@@ -26,10 +26,11 @@ fn read_block(body: [u8]) -> List<Click> {
   (count, start, tick) = (number(edit input), input.zigzag_varint(), number(edit input))
   channels = List.filled_by(number(edit input), _ => input.zigzag_varint())
   var others = read_column(edit input)
-  events = if number(edit input) == 0 {
-    read_gaps(edit input, channels.size + 1, count)
-  } else {
-    read_pulses(edit input, channels.size + 1, count)
+  events = match number(edit input) {
+    0 => read_gaps(edit input, channels.size + 1, count)
+    1 => read_pulses(edit input, channels.size + 1, count)
+    2 => read_pulses_in_steps(edit input, channels.size + 1, count)
+    else => panic("there's no such coding")
   }
 
   expect input.is_at_end()
@@ -51,12 +52,32 @@ fn read_gaps(edit input: Cursor, lanes: Int, count: Int) -> List<Event> {
 }
 
 fn read_pulses(edit input: Cursor, lanes: Int, count: Int) -> List<Event> {
+  spans = read_spans(edit input, count)
+  with_times(read_arrivals(edit input, lanes, count), spans)
+}
+
+fn read_pulses_in_steps(edit input: Cursor, lanes: Int, count: Int) -> List<Event> {
+  counted = read_pulses(edit input, lanes, count)
+  spans = read_spans(edit input, count)
+  var remainders = read_columns(edit input, lanes, 1)
+  events = counted.map(event => {
+    Event { lane: event.lane, pulse: event.t, delay: remainders[event.lane][0].draw() }
+  })
+
+  with_times(events, spans)
+}
+
+fn read_spans(edit input: Cursor, count: Int) -> List<(Int, Int, Int)> {
   var spans = List<(Int, Int, Int)>()
   while spans.sum(span => span.0) < count {
     spans.push((number(edit input), input.zigzag_varint(), input.zigzag_varint()))
   }
 
-  var events = read_arrivals(edit input, lanes, count), done = 0, period = 0
+  spans
+}
+
+fn with_times(take events: List<Event>, spans: [(Int, Int, Int)]) -> List<Event> {
+  var done = 0, period = 0
   for (clicks, change, lead) in spans {
     period += change
     before = events.get(done - 1) else Event {}

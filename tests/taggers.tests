@@ -3,6 +3,7 @@
 import photons { Click }
 import random { Rng }
 import ../demo/lab { Detector, Setup, Tagger }
+import ./plain
 
 fn any_of(edit rng: Rng, choices: [F64]) -> F64 { choices[rng.below(choices.size)] }
 
@@ -36,7 +37,7 @@ fn period_of(clicks: [Click]) -> F64? {
   var unpacker = photons.Unpacker.new()
   unpacker.push(bytes)
   block = unpacker.next() else panic("there's a whole block")
-  expect block.clicks == clicks
+  expect block.clicks == clicks and plain.unpack(bytes) == clicks
   block.rhythm?.period
 }
 
