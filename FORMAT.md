@@ -43,7 +43,8 @@ stack is empty and all four states are 0.
 3. A number of channels, up to 255, and each as a signed number. These are the *lanes* 0, 1 and so
    on. One more lane is shared by all other channels.
 4. A column with the channel of each click in the shared lane.
-5. A number, 0 for plain gaps, 1 for pulses or 2 for pulses in steps, and the clicks in that coding.
+5. A number, 0 for plain gaps, 1 for pulses, 2 for pulses in steps or 3 for steps, and the clicks in
+   that coding.
 
 Each column is a queue, from which the decoder draws values. All must be empty in the end.
 
@@ -97,3 +98,7 @@ Start as if after a click in lane 0, with no partner due, and every lane's last 
 
 A click's `t` follows from the second spans by the formula above, with its `count` for `pulse` and a
 remainder from its lane's column for `delay`. The laser's period is the first spans' times the second's.
+
+### Steps
+1. A number from 2^26 to 2^62: the laser's period, in units of 2^-24 of a step. No time depends on it.
+2. The clicks, as in *Pulses*. What that calls a pulse is here one of the tagger's steps.

@@ -4,7 +4,7 @@
 import cursor
 import ../entropy/wire { Malformed }
 import ../rhythm/drift
-import ../rhythm/grid { Span }
+import ../rhythm/grid { Period, Span }
 import ../rhythm/search
 import ./batch { Batch, Click, Legend }
 import ./gaps
@@ -14,8 +14,11 @@ import ./steps
 
 pub const max_clicks = 1 << 17
 
-// The pulses are found in the times themselves, or in counts of the tagger's steps.
-type Coding = plain_gaps | by_pulses | by_pulses_in_steps
+type Coding =
+  | plain_gaps
+  | by_pulses
+  | by_pulses_in_steps  // The pulses are found in counts of the tagger's steps.
+  | by_steps            // The steps stand in for pulses, and the laser's period is just noted.
 
 pub fn encode(clicks: [Click]) -> List<u8> {
   require 1 <= clicks.size <= max_clicks
@@ -73,8 +76,16 @@ fn coding_in_steps(batched: Batch, tick: F64, step: Fit, lasers: [F64]) -> (Codi
   }
 
   laser = best_fit(counts, slower) else return (:by_pulses, step.coded)
-  if laser.coded.size + remainders.size > step.coded.size { return (:by_pulses, step.coded) }
-  (:by_pulses_in_steps, laser.coded + remainders)
+  extra_bytes = laser.coded.size + remainders.size - step.coded.size
+  if extra_bytes <= 0 { return (:by_pulses_in_steps, laser.coded + remainders) }
+
+  // A rhythm that costs a whole bit a click isn't a laser's. A blind interval can make one.
+  if 8 * extra_bytes >= batched.times.size { return (:by_pulses, step.coded) }
+
+  // Steps follow a blind interval more closely than pulses, which can outweigh a faint laser.
+  var noted = List<u8>()
+  wire.put(edit noted, longest_period(laser.spans))
+  (:by_steps, noted + step.coded)
 }
 
 // `rhythm` is none if the block was coded as plain gaps.
@@ -107,6 +118,16 @@ pub fn decode(body: [u8]) -> Block fails Malformed {
       period = steady_period(found.spans) * steady_period(step_spans)
       Block { clicks: legend.clicks(batched), rhythm: rhythm_of(period, found.habits, legend) }
     }
+    :by_steps => {
+      steps_per_pulse = wire.read(edit input, grid.min_period, grid.max_period)
+      found = pulses.read(edit input, legend.lane_count(), click_count)
+      in_pulses = found.habits.map(habit => {
+        Habit { ..habit, blind: Int((i128(habit.blind) << grid.period_bits) / steps_per_pulse) }
+      })
+
+      period = to_float(steps_per_pulse) * steady_period(found.spans)
+      Block { clicks: legend.clicks(found.batch), rhythm: rhythm_of(period, in_pulses, legend) }
+    }
   }
 
   if not input.is_at_end() { fail Malformed {} }
@@ -125,7 +146,10 @@ fn rhythm_of(period: F64, learned: [Habit], legend: Legend) -> Rhythm {
 }
 
 // Returns the period of the longest span, in the units of the times that it covers.
-fn steady_period(spans: [Span]) -> F64 {
-  longest = spans.max_by(span => span.clicks) else panic("a block has at least one span")
-  F64(longest.period) / F64(1 << grid.period_bits)
+fn steady_period(spans: [Span]) -> F64 { to_float(longest_period(spans)) }
+
+fn longest_period(spans: [Span]) -> Period {
+  spans.max_by(span => span.clicks)?.period else panic("a block has at least one span")
 }
+
+fn to_float(period: Period) -> F64 { F64(period) / F64(1 << grid.period_bits) }

@@ -1,4 +1,6 @@
+import photons
 import ../demo/lab { Detector, Setup, Tagger }
+import ../tests/plain
 
 test "any clicks are decoded as they were" (first: Click, repeats: u8, others: List<Click>) {
   clicks = others + List.filled(Int(repeats) + 1, first) + others
@@ -147,6 +149,47 @@ test "a step that isn't whole picoseconds costs a bit at most, and habits are st
 
   // A click has 8.08 bits of entropy in its skip, and 6.44 in the steps of its delay.
   expect bits < 8.08 + 6.44 + 1.0 + 0.1
+}
+
+// A long decay, on a detector that fires almost as soon as it can.
+const saturated = Setup {
+  detectors: [Detector { channel: 1, photons: 0.5, strays: 0.3, lifetime: 2500.0, blind: 55_000 }],
+}
+
+test "a laser that saves nothing over the steps alone is still reported, for a few bytes" {
+  clicks = saturated.retime(saturated.record(10_000), free_running)
+  batched = batch.of_clicks(clicks).0
+  (coding, coded) = smallest_coding(batched, 1.0)
+  expect coding == :by_steps
+  expect best_fit(batched, search.frequencies(batched, 1.0).steps) is some(step)
+    and coded.size == step.coded.size + 5
+
+  rhythm = packed(clicks).1
+  expect rhythm is some(found) and (found.period - saturated.period).abs() < 0.05
+  expect rhythm is some(found) and found.channels[0].blind_pulses == 4
+  expect plain.unpack(photons.pack(clicks)) == clicks
+}
+
+test "a blind interval's ripple isn't taken for a laser behind a very fast one" {
+  detector = Detector { channel: 1, photons: 0.01, jitter: 8.0, blind: 500_000 }
+  setup = Setup { period: 100.3, detectors: [detector, Detector { ..detector, channel: 2 }] }
+  clicks = setup.record(10_000)
+  expect search.frequencies(batch.of_clicks(clicks).0, 1.0).lasers != []
+  expect packed(clicks).1 is some(found) and (found.period - setup.period).abs() < 0.001
+}
+
+test "a forged block in steps is decoded or refused, and never panics" {
+  (setup, coding) =
+    each((lab.fluorescence, Coding.by_pulses_in_steps), (saturated, Coding.by_steps))
+  clicks = setup.retime(setup.record(2000), free_running)
+  expect coding_of(clicks) == coding
+
+  var body = encode(clicks)
+  for at in 0..body.size {
+    body[at] ^= u8(1) << (at % 8)
+    expect (decode(body).clicks.size catch _ { clicks.size }) == clicks.size
+    body[at] ^= u8(1) << (at % 8)
+  }
 }
 
 test "a very fast laser is found behind a step, and is reported if there's none" {

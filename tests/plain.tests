@@ -30,6 +30,10 @@ fn read_block(body: [u8]) -> List<Click> {
     0 => read_gaps(edit input, channels.size + 1, count)
     1 => read_pulses(edit input, channels.size + 1, count)
     2 => read_pulses_in_steps(edit input, channels.size + 1, count)
+    3 => {
+      expect (1 << 26) <= number(edit input) <= (1 << 62)
+      read_pulses(edit input, channels.size + 1, count)
+    }
     else => panic("there's no such coding")
   }
 
