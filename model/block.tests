@@ -151,6 +151,23 @@ test "a step that isn't whole picoseconds costs a bit at most, and habits are st
   expect bits < 8.08 + 6.44 + 1.0 + 0.1
 }
 
+const bright_flash = Setup {
+  detectors: [Detector { channel: 1, photons: 0.3, delay: 1000.0, blind: 2000 }],
+}
+
+test "a bright, short pulse isn't left to plain gaps, which can learn the steps" {
+  tagger = Tagger { ..free_running, step: each(78.125, 129.6) }
+  rhythm = packed(bright_flash.retime(bright_flash.record(10_000), tagger)).1
+  expect rhythm is some(found) and (found.period - bright_flash.period).abs() < 0.01
+}
+
+test "a bright pulse that fits in one step is found, but saves nothing over plain gaps" {
+  clicks = bright_flash.retime(bright_flash.record(10_000), Tagger { ..free_running, step: 156.25 })
+  found = search.frequencies(batch.of_clicks(clicks).0, 1.0)
+  expect found.steps != [] and found.lasers != []
+  expect coding_of(clicks) == :plain_gaps
+}
+
 // A long decay, on a detector that fires almost as soon as it can.
 const saturated = Setup {
   detectors: [Detector { channel: 1, photons: 0.5, strays: 0.3, lifetime: 2500.0, blind: 55_000 }],

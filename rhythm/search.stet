@@ -41,11 +41,19 @@ pub data Frequencies { lasers: List<F64> = [], steps: List<F64> = [] }
 pub fn frequencies(batch: Batch, tick: F64) -> Frequencies {
   trains = Trains.of(batch)
   min_step_frequency = tick / max_step
-  var peaks = List<Peak>()
+  var peaks = List<Peak>(), buried_steps = List<Peak>()
   for bin_bits in 0..=max_bin_bits by scale_step_bits {
     // A slower rhythm, such as a shutter's, couldn't be tracked, and would crowd out the laser's.
     if 4 << bin_bits > trains.chunk_time { break }
-    peaks.append(trains.peaks(bin_bits))
+    at_scale = trains.peaks(bin_bits)
+    peaks.append(at_scale.filter(peak => peak.stands_out))
+
+    // A step doesn't stand out among a short pulse's harmonics. But those fade as they rise, so a
+    // fast peak that beats all the slower ones in its scale is worth trying.
+    strongest = at_scale.max_by(peak => peak.strength) else continue
+    if F64(first_entry) / F64(strongest.window) < min_step_frequency < strongest.frequency {
+      buried_steps.push(strongest)
+    }
   }
 
   // Steps are sharper than any pulse, so their peaks can crowd out the laser's. So can their beats
@@ -56,7 +64,7 @@ pub fn frequencies(batch: Batch, tick: F64) -> Frequencies {
   picked = if slow_peaks.size < peaks.size { trains.pick(peaks) + slow } else { slow }
 
   var distinct = List<Peak>(), found = Frequencies {}
-  for peak in picked {
+  for peak in picked + buried_steps {
     if distinct.any(other => peak.is_same_as(other)) { continue }
     distinct.push(peak)
     frequency = trains.sharpen(peak) else continue
@@ -135,7 +143,8 @@ fn add_lags(origin: Int, times: [Int], window: Int, edit lags: List<Int>) {
 }
 
 // `strength` is 1 if every lag is a whole number of periods. It was seen in lags below `window`.
-type Peak { frequency: F64, strength: F64, window: Int }
+// It `stands_out` if it's far above the spectrum around it.
+type Peak { frequency: F64, strength: F64, window: Int, stands_out: Bool }
 
 fn Trains.peaks(self, bin_bits: Int) -> List<Peak> {
   window = window_bins << bin_bits
@@ -151,7 +160,7 @@ fn Trains.peaks(self, bin_bits: Int) -> List<Peak> {
     if middle <= min_significance * counting_noise or middle < left or middle <= right { continue }
 
     // Afterpulses and bursts lift whole stretches of the spectrum, which isn't a rhythm.
-    if middle < 4.0 * sums[entry - 32..entry + 32].sum(sum => F64(sum)) / 64.0 { continue }
+    stands_out = middle >= 4.0 * sums[entry - 32..entry + 32].sum(sum => F64(sum)) / 64.0
 
     // This finds the top of a peak exactly, for the taper that's used.
     weight = left + 2.0 * middle + right
@@ -160,6 +169,7 @@ fn Trains.peaks(self, bin_bits: Int) -> List<Peak> {
       frequency: top / F64(window),
       strength: (weight - middle) / (2.0 * total),
       window,
+      stands_out,
     })
   }
 
