@@ -29,12 +29,11 @@ const min_significance = 5.5
 
 const nearly_as_strong = 0.6
 
-// A tagger's steps make a rhythm too. One whose period is up to this many picoseconds may be
-// theirs.
+// A tagger's steps make a rhythm too. One of up to this many picoseconds may be theirs.
 const max_step = 180.0
 
-// Frequencies, in pulses for each tick. One of `lasers` may be the laser's. One of `steps` may come
-// from the tagger, or else from a laser that's too fast to tell from it.
+// Frequencies, in pulses for each tick. One of `lasers` may be the laser's. One of `steps` may
+// come from the tagger, or else from a laser that's too fast to tell from it.
 pub data Frequencies { lasers: List<F64> = [], steps: List<F64> = [] }
 
 // Returns a few frequencies that are worth trying. `tick` is the batch's unit, in picoseconds.
@@ -57,9 +56,9 @@ pub fn frequencies(batch: Batch, tick: F64) -> Frequencies {
   }
 
   // Steps are sharper than any pulse, so their peaks can crowd out the laser's. So can their beats
-  // with it, which are up to two steps long. The peaks that are slower still get a pick of their
-  // own.
-  slow_peaks = peaks.filter(peak => peak.frequency < min_step_frequency / 2.0)
+  // with it, which are up to two steps long. So slower peaks get a pick of their own.
+  max_slow_frequency = min_step_frequency / 2.0
+  slow_peaks = peaks.filter(peak => peak.frequency < max_slow_frequency)
   slow = trains.pick(slow_peaks)
   picked = if slow_peaks.size < peaks.size { trains.pick(peaks) + slow } else { slow }
 
@@ -68,7 +67,12 @@ pub fn frequencies(batch: Batch, tick: F64) -> Frequencies {
     if distinct.any(other => peak.is_same_as(other)) { continue }
     distinct.push(peak)
     frequency = trains.sharpen(peak) else continue
-    if frequency >= min_step_frequency {
+
+    // Looking for a step's undertone can end at one of the laser's harmonics.
+    is_harmonic = frequency < max_slow_frequency
+      and slow.any(base => peak.is_multiple_of(base))
+      and not slow.any(base => peak.is_same_as(base))
+    if frequency >= min_step_frequency or is_harmonic {
       found.steps.push(frequency)
     } else {
       found.lasers.push(frequency)

@@ -64,3 +64,11 @@ test "a tagger's steps don't crowd out the laser" {
   expect finds_the_laser(clicks)
   expect search(clicks).steps != []
 }
+
+test "a step doesn't pass off one of the laser's harmonics as the laser" {
+  detector = Detector { channel: 1, photons: 0.03, delay: 1000.0, lifetime: 1600.0, blind: 50_000 }
+  setup = Setup { period: 50_000.3, detectors: [detector] }
+  found = search(setup.retime(setup.record(8000), Tagger { step: 64.0, counts_from_pulse: true }))
+  expect found.lasers.map(frequency => (frequency * setup.period).round()) == [1.0]
+  expect found.steps.any(frequency => (frequency * setup.period).round() == 11.0)
+}
