@@ -2,7 +2,7 @@
 // both. Its argument is how many millions of clicks to use for each recording.
 
 import photons { Click, Packer, Unpacker }
-import ../demo/lab
+import ../demo/lab { Tagger }
 
 type Mismatch { recording: Text }
 
@@ -22,13 +22,20 @@ fn main() -> u8 {
   measure("photon pairs", lab.photon_pairs, millions)
   measure("pixel array", lab.pixel_array, millions)
   measure("lamp", lab.lamp, millions)
+  measure("free steps", lab.fluorescence, millions, Tagger {
+    step: 78.125,
+    counts_from_pulse: false,
+  })
+
+  measure("pulse steps", lab.fluorescence, millions, Tagger { step: 64.0, counts_from_pulse: true })
   0
 }
 
 // Simulating is much slower than packing, so one run is played again and again, later each time.
 // The Packer gets one block at a time, and so uses one core.
-fn measure(name: Str, setup: lab.Setup, millions: Int) {
+fn measure(name: Str, setup: lab.Setup, millions: Int, tagger: Tagger? = none) {
   var run = setup.record(8 * photons.block_size)
+  if tagger is some(coarse) { run = setup.retime(run, coarse) }
   duration = run[run.size - 1].time + 1
   var packer = Packer.new(), unpacker = Unpacker.new()
   var click_count = 0, byte_count = 0, packing = 0s, unpacking = 0s

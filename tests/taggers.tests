@@ -56,3 +56,23 @@ test "the laser's period is reported whatever the tagger's step" (seed: Int) {
   expect is_near(period_of(light), setup.period)
   expect is_near(period_of(clicks), setup.period)
 }
+
+test "ties, wild times and pauses come back from among a tagger's steps" (seed: Int) {
+  set_time_limit(120s)
+  var rng = random.new(seed)
+  setup = any_setup(edit rng)
+  var clicks = setup.retime(setup.record(4000, seed), any_tagger(edit rng))
+  for _ in 0..rng.below(6) {
+    at = rng.between(1, clicks.size - 1)
+    any_size = Int.wrap(rng.next()) >> rng.below(64)
+    match rng.below(4) {
+      0 => clicks[at].time = clicks[at - 1].time
+      1 => clicks.swap(at, rng.below(at))
+      2 => clicks[at].time = clicks[at].time +% any_size
+      else => for edit click in clicks[at..] { click.time = click.time +% any_size }
+    }
+  }
+
+  bytes = photons.pack(clicks)
+  expect photons.unpack(bytes) == clicks and plain.unpack(bytes) == clicks
+}
