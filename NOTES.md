@@ -1,27 +1,34 @@
 # Notes
 
 ## Open questions
-- SPEC.md gives no ranges. A channel is taken to be any signed 32-bit number, since some time taggers
-  use negative ones for falling edges, and a time any signed 64-bit count of picoseconds (106 days).
-- SPEC.md doesn't say that clicks arrive sorted. They needn't: a time may go backward, and is kept.
-- No real recording came with SPEC.md, so the coder is tuned on a simulated lab.
+With a coarse tagger, being told the period and paying no bytes for it can clash. Are these right?
+- If a block packs smaller by the tagger's steps alone than by the laser's pulses, it's coded by the
+  steps, and spends about five bytes on the laser's period.
+- If it packs smallest as plain gaps, it stays plain gaps and has no period, even if the same light
+  timed to 1 ps would have had one. README.md says when.
 
 ## Rules that must always hold
-1. I get back every click with its exact time and channel, in my order, ties and strays included.
+1. I get back every click with its exact time and channel, in my order, ties and strays included, on
+   my tagger's steps or off them.
 2. However long I record, and however wrong the period estimate is, no timestamp is off.
-3. If my laser has a useful rhythm, the packer finds it and follows its drift. If not, I get plain gaps.
+3. If my laser has a useful rhythm, the packer finds it, follows its drift and tells me its period,
+   whatever step my tagger counts in. If nothing has a useful rhythm, I get plain gaps.
 4. A damaged or cut-off recording is refused. It never gives me wrong clicks or crashes my program.
 5. Packing and unpacking keep up with millions of clicks a second, in memory that doesn't grow with
    the recording.
+6. A recording that an earlier version packed still opens, with the same clicks.
 
 ## Other rules
 - A block holds up to 131,072 clicks, and learns its rhythm and tables afresh. A Packer holds clicks
   back until a block is full, or `flush` or `finish` is called.
 - A rhythm is useful if it makes the block smaller than plain gaps would, by a close estimate.
+- A slower rhythm behind a step isn't taken for the laser if coding by it would cost a bit a click more
+  than the steps alone.
 - A rhythm with more than about 128 clicks in each period usually isn't used.
 - In a block, the 16 busiest channels are learned separately if they have 16 clicks, and up to 255 if
   they have 512. The rest share one set of tables, and aren't listed in the block's `rhythm`.
 - A blind interval is counted in whole pulses. A click inside it is kept, and just costs more bits.
-- A channel has at most one partner, whose click comes next and within 31 pulses.
+- A channel has at most one partner, whose click comes next and within 31 pulses. In a block that's
+  coded by steps alone, it has to come within 31 steps.
 - An Unpacker gives every whole block before a cut or damage, and nothing after it.
 - Two packed recordings can't be joined end to end. The second is refused as trailing bytes.

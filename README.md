@@ -30,6 +30,24 @@ A channel is any `i32`, and a time any `Int` of picoseconds. Clicks may tie, or 
 
     stet build demo/main.stet -o tmp/demo && tmp/demo
 
+## Which period is reported
+Each block from an Unpacker has a `rhythm` with the laser's `period`, or none if it's plain gaps. Your
+tagger may count in steps of up to about 160 ps, freely or from each pulse. The steps needn't be whole
+picoseconds, and strays may be off them.
+
+The clicks can't always say which rhythm is the laser's, so there's one rule. **A block reports the
+rhythm that packs it smallest, but one of 180 ps or less is taken for the tagger's step, and passed
+over, if there's a slower one.** These are its limits:
+
+- With no laser, or one that's too faint to find, a block may report the step or a fraction of it.
+  Don't fold by a period of 180 ps or less unless your laser is that fast.
+- A sync channel that marks every 16th pulse can be reported as a laser that's 16 times as slow. So can
+  any slower rhythm on top of a laser of over 5.5 GHz.
+- The laser's period has to be more than four steps long. Otherwise you may get the step, a beat
+  between the two, or plain gaps.
+- If a pulse is only a few steps wide, and more than about one pulse in 30 gives a click, plain gaps
+  can be smaller than pulses. The block is then plain gaps, with no period.
+
 ## Size and speed
 These are for a billion clicks each, on one core of a 2.7 GHz Xeon, in a process of under 70 MB. A raw
 click is 96 bits. Each recording replays a million clicks from [a simulated lab](demo/lab.stet).
@@ -40,6 +58,9 @@ click is 96 bits. Each recording replays a million clicks from [a simulated lab]
 | Photon pairs | 14.1 | 9 million | 28 million |
 | 64 pixels | 21.3 | 7 million | 23 million |
 | A lamp, as plain gaps | 21.7 | 19 million | 58 million |
+
+Steps that aren't whole picoseconds, restart at each pulse or have strays off them take more tries to
+pack. Expect a third of these speeds, or a fifth with 64 pixels. Unpacking is up to a third slower.
 
 `pack` does about 35 million a second on four cores. To measure your machine, on 20 million of each:
 
@@ -62,6 +83,8 @@ clicks. That costs only bytes.
   shares no code with the package.
 - Finding the rhythm, following its drift, learning each channel, and falling back on plain gaps. A
   drifting laser with one detector packs to within 0.1 bit a click of its entropy.
+- Finding the laser behind a tagger's steps, on drawn lasers and taggers, and that a recording in the
+  first format still opens.
 - That cut-off recordings, flipped bits and missing blocks are refused. Checksums are checked on
   every block that's read. They don't stop a deliberate forgery from decoding to other clicks.
 - That no clicks make packing panic, and no bytes make unpacking panic. Indexes and sums that aren't
@@ -73,6 +96,6 @@ Speed and memory are only measured.
 | Folder | What's in it |
 |-|-|
 | rhythm/ | Finding the period, tracking its drift, and the fixed-point grid of pulses |
-| model/ | Turning a block of clicks into columns of numbers, by pulses or by gaps |
+| model/ | Turning a block of clicks into columns of numbers, by pulses, steps or gaps |
 | entropy/ | Learning a column's shape, and coding it with a tANS table |
 | stream/ | Frames and their checksums |
