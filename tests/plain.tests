@@ -9,7 +9,7 @@ pub fn unpack(bytes: [u8]) -> List<Click> {
   loop {
     header = input.bytes(24)
     body = input.bytes(header.load_le32(12))
-    expect header[..4].utf8() is some("PHO1" | "PHO2") and header.load_le64(4) == frames
+    expect header[..4] == "PHO2".bytes and header.load_le64(4) == frames
     expect header.load_le32(16) == crc.crc32c(0, body)
     expect header.load_le32(20) == crc.crc32c(0, header[..20])
     if body.is_empty() { return clicks }

@@ -100,6 +100,5 @@ test "a recording in the first format still opens" {
 
   expect first_format.starts_with("PHO1")
   expect photons.unpack(first_format) == clicks + clicks[..5]
-  expect plain.unpack(first_format) == clicks + clicks[..5]
   expect first_block(first_format).rhythm?.period == 12_500.370062351227
 }
