@@ -1,8 +1,9 @@
-// Streams simulated recordings through a Packer and an Unpacker, checks every click, and times
-// both. Its argument is how many millions of clicks to use for each recording.
+// Packs and unpacks simulated recordings, both whole and streamed, checks every click, and times
+// each of the four. Its arguments are how many millions of clicks a recording has, and a word from
+// the names of the recordings to use.
 
 import photons { Click, Packer, Unpacker }
-import ../demo/lab { Tagger }
+import ../demo/lab { Setup, Tagger }
 
 type Mismatch { recording: Text }
 
@@ -11,60 +12,83 @@ Mismatch is Shown {
 }
 
 fn main() -> u8 {
-  millions = Env.args().first().map(arg => arg.to_int() else 0) else 20
-  if millions < 1 or millions > 1_000_000 {
-    Log.line("usage: bench [MILLIONS_OF_CLICKS]")
+  args = Env.args()
+  millions = args.first().map(arg => arg.to_float() else 0.0) else 20.0
+  count = (millions * 1e6).to_int(1, 1_000_000_000) else {
+    Log.line("usage: bench [MILLIONS_OF_CLICKS [WORD]]")
     return 2
   }
 
-  Console.print("recording       bits a click  packed a second  unpacked a second")
-  measure("fluorescence", lab.fluorescence, millions)
-  measure("photon pairs", lab.photon_pairs, millions)
-  measure("pixel array", lab.pixel_array, millions)
-  measure("lamp", lab.lamp, millions)
-  measure("free steps", lab.fluorescence, millions, Tagger {
-    step: 78.125,
-    counts_from_pulse: false,
-  })
+  var recordings = List<(Text, Setup, Tagger?)>()
+  for (light, setup) in [
+    ("fluorescence", lab.fluorescence),
+    ("photon pairs", lab.photon_pairs),
+    ("64 pixels", lab.pixel_array),
+  ] {
+    recordings.push(("{light}, 1 ps", setup, none))
+    recordings.push(
+      ("{light}, 78.125 ps", setup, Tagger { step: 78.125, counts_from_pulse: false })
+    )
+    recordings.push(("{light}, 16 ps", setup, Tagger { step: 16.0, counts_from_pulse: true }))
+  }
 
-  measure("pulse steps", lab.fluorescence, millions, Tagger { step: 64.0, counts_from_pulse: true })
+  recordings.push(("lamp", lab.lamp, none))
+  Console.print("{"".pad_end(24)}  bits a      nanoseconds a click")
+  Console.print("{"recording".pad_end(24)}   click    pack  Packer  unpack Unpacker")
+  for (name, setup, tagger) in recordings {
+    if args.get(1) is some(word) and not name.contains(word) { continue }
+    measure(name, replayed(setup, tagger, count))
+  }
+
   0
 }
 
 // Simulating is much slower than packing, so one run is played again and again, later each time.
-// The Packer gets one block at a time, and so uses one core.
-fn measure(name: Str, setup: lab.Setup, millions: Int, tagger: Tagger? = none) {
-  var run = setup.record(8 * photons.block_size)
+fn replayed(setup: Setup, tagger: Tagger?, count: Size) -> List<Click> {
+  var run = setup.record(min(8 * photons.block_size, count))
   if tagger is some(coarse) { run = setup.retime(run, coarse) }
   duration = run[run.size - 1].time + 1
-  var packer = Packer.new(), unpacker = Unpacker.new()
-  var click_count = 0, byte_count = 0, packing = 0s, unpacking = 0s
-  while click_count < millions * 1_000_000 {
-    for clicks in run.chunks(photons.block_size) {
-      start = Clock.monotonic()
-      bytes = packer.push(clicks)
-      packed = Clock.monotonic()
-      unpacker.push(bytes)
-      block = unpacker.next() else fail Mismatch { recording: name }
-      packing += packed - start
-      unpacking += Clock.monotonic() - packed
-      if block.clicks != clicks { fail Mismatch { recording: name } }
-      click_count += clicks.size
-      byte_count += bytes.size
-    }
-
-    for edit click in run { click.time += duration }
-  }
-
-  unpacker.push(packer.finish())
-  if unpacker.next() is not none { fail Mismatch { recording: name } }
-  unpacker.finish()
-
-  bits = (F64(8 * byte_count) / F64(click_count)).to_fixed(2)
-  speeds = rate(click_count, packing).pad_start(17) + rate(click_count, unpacking).pad_start(19)
-  Console.print("{name.pad_end(14)}{bits.pad_start(14)}{speeds}")
+  List.filled_by(count, i => {
+    click = run[i % run.size]
+    Click { ..click, time: click.time + i / run.size * duration }
+  })
 }
 
-fn rate(clicks: Int, time: Duration) -> Text {
-  "{(F64(clicks) / time.float_seconds() / 1e6).to_fixed(1)} million"
+fn measure(name: Str, clicks: [Click]) {
+  var row = "", start = Clock.monotonic()
+  bytes = photons.pack(clicks)
+  row.add(time_since(start, clicks.size))
+
+  start = Clock.monotonic()
+  var packer = Packer.new(), streamed_bytes = 0
+  for buffer in clicks.chunks(10_000) { streamed_bytes += packer.push(buffer).size }
+  streamed_bytes += packer.finish().size
+  row.add(time_since(start, clicks.size))
+
+  start = Clock.monotonic()
+  restored = photons.unpack(bytes)
+  row.add(time_since(start, clicks.size))
+  if restored != clicks or streamed_bytes != bytes.size { fail Mismatch { recording: name } }
+
+  // Looking at every click would time the caller, so that's left to the call above.
+  start = Clock.monotonic()
+  var unpacker = Unpacker.new(), streamed_clicks = 0
+  for piece in bytes.chunks(65_536) {
+    unpacker.push(piece)
+    while unpacker.next() is some(block) {
+      streamed_clicks += block.clicks.size
+      if block.clicks.last() != clicks[streamed_clicks - 1] { fail Mismatch { recording: name } }
+    }
+  }
+
+  unpacker.finish()
+  row.add(time_since(start, clicks.size))
+  if streamed_clicks != clicks.size { fail Mismatch { recording: name } }
+
+  bits = (F64(8 * bytes.size) / F64(clicks.size)).to_fixed(3)
+  Console.print("{name.pad_end(24)}{bits.pad_start(8)}{row}")
+}
+
+fn time_since(start: MonotonicTime, clicks: Int) -> Text {
+  ((Clock.monotonic() - start).float_seconds() * 1e9 / F64(clicks)).to_fixed(2).pad_start(8)
 }

@@ -120,13 +120,15 @@ pub const photon_pairs = Setup {
   ],
 }
 
-// A camera of 64 pixels, each with its own cable, under a 40 MHz laser.
+// A camera of 64 pixels, each with its own cable, under a drifting 40 MHz laser.
 pub const pixel_array = Setup {
   period: 25_000.01,
+  wander: 1e-7,
   detectors: List.filled_by(64, i => {
     Detector {
       channel: i32(i),
       photons: 0.002,
+      strays: 2e-5,
       delay: F64(i * 131),
       lifetime: 500.0,
       blind: 100_000,
