@@ -1,0 +1,42 @@
+// Compares the package with the plain packer that it replaced.
+
+import photons { Click }
+import random
+import ../demo/lab { Tagger }
+import ./pho2/packer
+
+fn rhythm_of(bytes: [u8]) -> photons.Rhythm? {
+  var unpacker = photons.Unpacker.new()
+  unpacker.push(bytes)
+  block = unpacker.next() else panic("there's a whole block")
+  block.rhythm
+}
+
+fn expect_as_good(clicks: [Click]) {
+  (before, now) = (packer.pack(clicks), photons.pack(clicks))
+  expect photons.unpack(before) == clicks and photons.unpack(now) == clicks
+  expect F64(now.size) <= 1.01 * F64(before.size)
+
+  (told_before, told_now) = (rhythm_of(before), rhythm_of(now))
+  expect (told_before is none) == (told_now is none)
+  if told_before is some(first) and told_now is some(second) {
+    expect (second.period / first.period - 1.0).abs() < 1e-6
+    expect second.channels.map(it => it.channel) == first.channels.map(it => it.channel)
+  }
+}
+
+test "any clicks that the plain packer packed still open" (clicks: List<Click>) {
+  expect photons.unpack(packer.pack(clicks)) == clicks
+}
+
+test "a lab's recording packs as small as the plain packer made it, with the same rhythm" {
+  set_time_limit(120s)
+  setup = each(lab.fluorescence, lab.photon_pairs, lab.pixel_array, lab.lamp)
+  tagger = each(
+    Tagger { step: 1.0, counts_from_pulse: false },
+    Tagger { step: 78.125, counts_from_pulse: false },
+    Tagger { step: 16.0, counts_from_pulse: true },
+  )
+
+  expect_as_good(setup.retime(setup.record(20_000), tagger))
+}
