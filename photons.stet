@@ -6,6 +6,7 @@
 pub module
 
 import parallel
+import ./legacy/block as legacy
 import ./model/batch
 import ./model/block
 import ./stream/frame
@@ -138,17 +139,25 @@ type Place { offset: Size = 0, blocks_read: u64 = 0, is_at_end: Bool = false }
 
 // Reads a block from `rest`, which is the recording from this place on, and moves past it.
 fn Place.read_block(edit self, rest: [u8]) -> Block? fails Error {
-  body = try (frame.read(rest, @blocks_read) catch problem { fail @error(problem) })
+  found = try (frame.read(rest, @blocks_read) catch problem { fail @error(problem) })
+  body = found.body() catch problem { fail @error(problem) }
   if body.is_empty() {
     if rest.size > frame.header_size { fail @error(:trailing_bytes) }
     @is_at_end = true
     return none
   }
 
-  decoded = block.decode(body) catch _ { fail @error(:damaged) }
+  decoded = decode(body, found.is_legacy) catch _ { fail @error(:damaged) }
   @offset += frame.header_size + body.size
   @blocks_read += 1
   decoded
+}
+
+fn decode(body: [u8], is_legacy: Bool) -> Block {
+  if is_legacy { return legacy.decode(body) }
+  var clicks = List.filled(block.click_count(body), Click { channel: 0, time: 0 })
+  rhythm = block.decode(body, edit clicks)
+  Block { clicks, rhythm }
 }
 
 fn Place.expect_end(self) fails Error {

@@ -38,7 +38,10 @@ pub fn max_bins(key_count: KeyCount) -> Size { (1 << (most_table_bits(key_count)
 // shape's bins, and then the background if it may be needed.
 pub fn Code.for_shapes(shapes: Shapes) -> Code {
   counts = shapes.of_keys.map(each => symbol_counts(each, shapes.is_sampled))
-  table_bits = table_bits_for(counts)
+
+  // If only one number was seen, few runs will need the tables, but every stack has their states.
+  is_constant = shapes.usual is not none and counts.all(each => each.count(it => it > 1) <= 1)
+  table_bits = table_bits_for(counts, if is_constant { 7 } else { cached_table_bits })
   tables = List.filled_by(counts.size, key => {
     learned = shapes.of_keys[key]
     weights = weights_for(counts[key], table_bits)
@@ -65,12 +68,12 @@ fn symbol_counts(learned: Shape, is_sampled: Bool) -> List<Int> {
   counts
 }
 
-fn table_bits_for(counts: [List<Int>]) -> Int {
+fn table_bits_for(counts: [List<Int>], usual_bits: Int) -> Int {
   symbols = counts.map(each => each.size).max() else 0
   if symbols <= 1 { return 0 }
 
   numbers = counts.map(each => each.sum()).max() else 0
-  cached = min(cached_table_bits, cached_column_bits - (counts.size - 1).bit_width())
+  cached = min(usual_bits, cached_column_bits - (counts.size - 1).bit_width())
   wanted = max(min(numbers.bit_width() - 2, cached), symbols.bit_width() + 2)
   min(wanted, most_table_bits(counts.size))
 }

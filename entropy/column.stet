@@ -1,76 +1,45 @@
-// A column is a list of numbers of one kind, such as one channel's delays. It's stored with its own
-// learned shape, which is how the packer comes to know each channel. FORMAT.md has the bytes.
+// Codes a list of numbers by itself, with one table.
 
 import cursor { Cursor }
-import ./ans { Code, Symbol }
-import ./bins { Finder, Shape }
+import ./bits { Reader, Writer }
+import ./code { Code, run_size }
+import ./decoder { Decoder }
+import ./encoder { Encoder, Scratch }
+import ./shape
 import ./wire { Malformed }
 
-// Set in a symbol's first byte if it doesn't start where the one before it ends.
-const jump_flag = 1
+pub fn write(values: [Int], edit out: List<u8>) {
+  wire.put(edit out, values.size)
+  if values.is_empty() { return }
 
-pub type Column { values: List<Int>, shape: Shape }
+  keys = List.filled(values.size, u16(0))
+  coder = Encoder(shape.learn(values, keys, 1, code.max_bins(1), 1.0))
+  var stack = Writer {}, states = coder.start(), scratch = Scratch()
+  for at in reverse 0..values.size.ceil_div(run_size) {
+    run = values.chunk_up_to(at, run_size)
+    coder.push_run(run, keys[..run.size], edit states, edit stack, edit scratch)
+  }
 
-pub fn Column.new(take values: List<Int>) -> Column {
-  shape = bins.learn(values)
-  Column { values, shape }
+  coder.finish(states, edit stack)
+  coder.code.write(edit out)
+  cursor.put_length_prefixed(edit out, stack.finish())
 }
 
-// Estimates the column's size, without the work of writing it.
-pub fn Column.bits(self) -> F64 { @shape.bits }
-
-pub fn Column.write(self, edit out: List<u8>) {
-  wire.put(edit out, @values.size)
-  if @values.is_empty() { return }
-
-  code = Code.for_bins(@shape.bins)
-  write_code(code, edit out)
-  cursor.put_length_prefixed(edit out, code.encode(@values, Finder(@shape.bins)))
-}
-
-// Reads a column, and fails if it has more than `max_count` numbers.
+// Fails if the list has more than `max_count` numbers.
 pub fn read(edit input: Cursor, max_count: Int) -> List<Int> fails Malformed {
-  claim if succeeds { result.size <= max_count }
-
   var values = List.filled(wire.read(edit input, 0, max_count), 0)
-  if not values.is_empty() {
-    code = read_code(edit input)
-    coded = input.length_prefixed() catch _ { fail Malformed {} }
-    code.decode(coded, edit values)
+  if values.is_empty() { return values }
+
+  coder = Decoder(Code.read(edit input, 1))
+  var stack = Reader(input.length_prefixed() catch _ { fail Malformed {} })
+  var states = coder.start(edit stack)
+  rows = [u32(0); run_size]
+  for at in 0..values.size.ceil_div(run_size) {
+    edit run = values.chunk_up_to(at, run_size)
+    coder.pop_run(rows[..run.size], edit run, edit states, edit stack)
   }
 
+  decoder.expect_finished(states)
+  if stack.left != 0 { fail Malformed {} }
   values
-}
-
-fn write_code(code: Code, edit out: List<u8>) {
-  wire.put(edit out, code.table_bits)
-  var end = 0
-  for symbol in code.symbols {
-    jump = symbol.low -% end
-    wire.put(edit out, 2 * symbol.width + if jump == 0 { 0 } else { jump_flag })
-    if jump != 0 { wire.put_signed(edit out, jump) }
-    wire.put(edit out, symbol.weight)
-    end = end_of(symbol)
-  }
-}
-
-fn read_code(edit input: Cursor) -> Code fails Malformed {
-  table_bits = wire.read(edit input, 0, ans.max_table_bits)
-  var symbols = List<Symbol>(), end = 0, states_left = 1 << table_bits
-  while states_left > 0 {
-    head = wire.read(edit input, 0, 2 * 64 + jump_flag)
-    jump = if head & jump_flag == 0 { 0 } else { wire.read_signed(edit input) }
-    weight = wire.read(edit input, 1, states_left)
-    symbol = Symbol { low: end +% jump, width: head / 2, weight }
-    symbols.push(symbol)
-    states_left -= weight
-    end = end_of(symbol)
-  }
-
-  Code { table_bits, symbols }
-}
-
-// Returns the first number after a symbol's bin, modulo 2^64.
-fn end_of(symbol: Symbol) -> Int {
-  if symbol.width == 64 { symbol.low } else { symbol.low +% (1 <<% symbol.width) }
 }

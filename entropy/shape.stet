@@ -27,14 +27,14 @@ pub data Cells { low: Int, width: Int where 0 <= it < 64, levels: Int where 0 <=
 
 const max_levels = 12
 
-// About what a bin adds to a column's header.
-const bits_per_bin = 20.0
+// About what a bin adds to a column's header, if it starts where the last one ends.
+const bits_per_bin = 18.0
 
 // A sample's noise alone can make a bin seem to save a few bits.
-const min_bin_price = 5.0
+const min_bin_price = 7.0
 
 // About what it takes to say that a number is in the background, or is escaped.
-const background_bits = 6.0
+const background_bits = 9.0
 const escape_bits = 14.0
 
 // `scale` is how many times as long as this sample the whole column is.
@@ -173,6 +173,12 @@ simd fn Census.values_in(self, cell: Int) -> List<Int> {
   found
 }
 
+inline fn Census.fills_quarters(self, first: Int, level: Int) -> Bool {
+  if level < 2 { return false }
+  size = 1 << (level - 2)
+  [0, 1, 2, 3].all(quarter => @count(first + quarter * size, first + (quarter + 1) * size) > 0)
+}
+
 // Whether a cell stands so far above those on both sides that it probably hides a finer shape.
 fn Census.is_spike(self, cell: Int, total: Int) -> Bool {
   count = @count(cell, cell + 1)
@@ -190,43 +196,54 @@ fn Census.shape(self, max_bins: Size, scale: F64) -> (Shape, F64) {
 
   outside = if inside < total { @values_in(cell_count) } else { List<Int>() }
   background = @cells.background(0)
+  below = outside.filter(value => value < background.low)
+  above = outside.filter(value => value > background.low)
+  escaped_width = F64(outside.sum(value => zigzag(value).bit_width())) / F64(max(outside.size, 1))
   var bin_price = max(bits_per_bin / scale, min_bin_price)
   loop {
     var learner = Learner { total, total_log: log2(total), bin_price }
-    var bits = learner.cover_outliers(outside.filter(value => value < background.low))
+    _ = learner.cover(below, escape_bits + escaped_width)
     first_inside = learner.bins.size
-    bits += learner.cover_cells(self, 0, @cells.levels, background_bits + F64(background.width))
+    _ = learner.cover_cells(self, 0, @cells.levels, background_bits + F64(background.width))
     in_background = inside - learner.bins[first_inside..].sum(bin => bin.count)
-    bits += learner.cover_outliers(outside.filter(value => value > background.low))
-    if learner.bins.size > max_bins {
-      bin_price *= 2.0
-      continue
+    _ = learner.cover(above, escape_bits + escaped_width)
+    if learner.bins.size <= max_bins {
+      escaped = total - in_background - learner.bins.sum(bin => bin.count)
+      learned = Shape { bins: take learner.bins, in_background, escaped }
+      bits = learned.bits(total, @cells.background(in_background), escaped_width, scale)
+      return (learned, bits)
     }
 
-    // The background's share was only a guess until now.
-    bits += F64(in_background) * (learner.total_log - log2(in_background) - background_bits)
-
-    // A sample fits its own bins better than the rest of the column will.
-    bin_count = F64(learner.bins.size)
-    bits =
-      (bits - bin_price * bin_count) * scale + (bits_per_bin + 1.44 * (scale - 1.0)) * bin_count
-    escaped = total - in_background - learner.bins.sum(bin => bin.count)
-    header_bits = 8.0 + bits_per_bin * F64(Int(in_background > 0))
-    return (Shape { bins: take learner.bins, in_background, escaped }, bits + header_bits)
+    bin_price *= 2.0
   }
+}
+
+fn Shape.bits(self, total: Int, background: Bin, escaped_width: F64, scale: F64) -> F64 {
+  total_log = log2(total)
+  var header = 8.0, numbers = F64(@escaped) * (total_log - log2(@escaped) + 6.0 + escaped_width)
+  for at in 0..@bins.size + Int(@in_background > 0) {
+    bin = @bins.get(at) else background
+    header += bits_per_bin * relative_price(@bins[..at], bin.low)
+    numbers += F64(bin.count) * (F64(bin.width) + total_log - log2(bin.count))
+  }
+
+  // A sample fits its own bins better than the rest of the column will.
+  header + numbers * scale + 1.44 * (scale - 1.0) * F64(@bins.size)
+}
+
+// A bin takes more of the header the further it has to jump from those before it.
+inline fn relative_price(before: [Bin], low: Int) -> F64 {
+  end = before.last().map(bin => bin.low +% (1 <<% min(bin.width, 63))) else 0
+  1.0 + F64((zigzag(low -% end).bit_width() + 6) / 7) * (8.0 / bits_per_bin)
 }
 
 type Learner { total: Int, total_log: F64, bin_price: F64, bins: List<Bin> = [] }
 
-fn Learner.cover_outliers(edit self, values: [Int]) -> F64 {
-  if values.is_empty() { return 0.0 }
-  widths = values.sum(value => zigzag(value).bit_width())
-  @cover(values, escape_bits + F64(widths) / F64(values.size))
-}
-
 // Adds the cheapest bins for these numbers, and returns their cost in bits. A number that's left
 // out costs `miss_bits`.
 fn Learner.cover(edit self, values: [Int], miss_bits: F64) -> F64 {
+  if values.is_empty() { return 0.0 }
+
   (low, high) = extremes(values)
   cells = Cells.spanning(low, high, values.size.bit_width() - 3)
   slots = List.filled_by(values.size, i => cells.slot_of(values[i], 0))
@@ -242,27 +259,29 @@ fn Learner.cover_cells(edit self, census: Census, first: Int, level: Int, miss_b
   if count == 0 { return 0.0 }
 
   width = census.cells.width + level
-  as_one_bin = @bin_price + F64(count) * (F64(width) + @total_log - log2(count))
+  low = census.cells.low +% (first <<% census.cells.width)
+  price = @bin_price * relative_price(@bins, low)
+  as_one_bin = price + F64(count) * (F64(width) + @total_log - log2(count))
   left_out = F64(count) * miss_bits
   bins_before = @bins.size
   var in_parts = F64.infinity()
   if level > 0 {
-    // A few numbers that are spread over both halves can't pay for another bin.
+    // A few numbers that are spread all over can't pay for another bin.
     half = first + (1 << (level - 1))
-    lower = census.count(first, half)
-    if F64(count) > 4.0 * @bin_price or 5 * min(lower, count - lower) < count {
+    if F64(count) > 4.0 * @bin_price or not census.fills_quarters(first, level) {
       in_parts = @cover_cells(census, first, level - 1, miss_bits)
       in_parts += @cover_cells(census, half, level - 1, miss_bits)
     }
   } else if width > 0 and census.is_spike(first, @total) {
     // A bin that's finer than a cell is slow to find, so it has to save a good deal.
-    in_parts = @cover(census.values_in(first), miss_bits) + 0.25 * F64(count)
+    refined = @cover(census.values_in(first), miss_bits)
+    if refined + 0.25 * F64(count) < as_one_bin { in_parts = refined }
   }
 
   if in_parts < min(as_one_bin, left_out) { return in_parts }
   @bins.truncate(bins_before)
   if left_out < as_one_bin { return left_out }
-  @bins.push(Bin { low: census.cells.low +% (first <<% census.cells.width), width, count })
+  @bins.push(Bin { low, width, count })
   as_one_bin
 }
 

@@ -2,29 +2,30 @@
 // channels, and times in the tagger's own ticks since the first click. A Legend leads back.
 
 import cursor { Cursor }
-import ../entropy/column { Column }
+import ../entropy/column
 import ../entropy/wire { Malformed }
 
 // One firing of a detector. `time` is in picoseconds.
 pub data Click { channel: i32, time: Int }
 
-const max_named_lanes = 255
+pub const max_named_lanes = 255
 
 pub type LaneCount = Int where 1 <= it <= max_named_lanes + 1
 
-// Each busy channel has a lane to itself. The last lane is shared by the channels that fire too
-// seldom to pay for tables of their own.
+// Each busy channel has a lane to itself. If any fire too seldom to pay for tables of their own,
+// they share one more.
 pub data Batch { lane_count: LaneCount, lanes: List<u8>, times: List<Int> }
   where lanes.size == times.size
 
 pub data Legend {
-  start: Int,  // The first click's time.
+  start: Int,               // The first click's time.
   tick: Int where it >= 1,  // Every click is a multiple of this many picoseconds from the first.
-  channels: List<i32> where it.size <= max_named_lanes,  // The channel of each lane but the last.
-  rare_channels: List<Int>,  // The channel of each click in the last lane.
+  // The channel of each lane but the shared one.
+  channels: List<i32> where it.size <= max_named_lanes,
+  rare_channels: List<Int>,  // The channel of each click in the shared lane.
 }
 
-pub fn Legend.lane_count(self) -> LaneCount { @channels.size + 1 }
+pub fn Legend.lane_count(self) -> LaneCount { @channels.size + Int(not @rare_channels.is_empty()) }
 
 pub fn of_clicks(clicks: [Click]) -> (Batch, Legend) {
   require not clicks.is_empty()
@@ -53,27 +54,12 @@ pub fn of_clicks(clicks: [Click]) -> (Batch, Legend) {
   (Batch { lane_count: legend.lane_count(), lanes, times }, legend)
 }
 
-// Undoes `of_clicks`.
-pub fn Legend.clicks(self, batch: Batch) -> List<Click> fails Malformed {
-  var rare_taken = 0
-  clicks = List.filled_by(batch.times.size, i => {
-    time = @start +% batch.times[i] *% @tick
-    if @channels.get(batch.lanes[i]) is some(channel) { return Click { channel, time } }
-    rare = @rare_channels.get(rare_taken) else fail Malformed {}
-    rare_taken += 1
-    Click { channel: i32.of(rare) else fail Malformed {}, time }
-  })
-
-  if rare_taken < @rare_channels.size { fail Malformed {} }
-  clicks
-}
-
 pub fn Legend.write(self, edit out: List<u8>) {
   wire.put_signed(edit out, @start)
   wire.put(edit out, @tick)
   wire.put(edit out, @channels.size)
   for channel in @channels { wire.put_signed(edit out, channel) }
-  Column(@rare_channels).write(edit out)
+  column.write(@rare_channels, edit out)
 }
 
 pub fn Legend.read(edit input: Cursor, click_count: Size) -> Legend fails Malformed {
@@ -83,7 +69,9 @@ pub fn Legend.read(edit input: Cursor, click_count: Size) -> Legend fails Malfor
     i32.of(wire.read_signed(edit input)) else fail Malformed {}
   })
 
-  Legend { start, tick, channels, rare_channels: column.read(edit input, click_count) }
+  rare_channels = column.read(edit input, click_count)
+  if channels.is_empty() and rare_channels.is_empty() { fail Malformed {} }
+  Legend { start, tick, channels, rare_channels }
 }
 
 // Many taggers count in steps such as 4 or 25 ps, and the bits below a step needn't be stored.

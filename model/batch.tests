@@ -3,8 +3,16 @@ fn expect_round_trip(clicks: [Click]) {
   var bytes = List<u8>()
   legend.write(edit bytes)
   var input = cursor.new(bytes)
-  expect Legend.read(edit input, clicks.size).clicks(batch) == clicks
-  expect input.is_at_end()
+  expect Legend.read(edit input, clicks.size) == legend and input.is_at_end()
+  var rare = legend.rare_channels.reversed()
+  for i, click in clicks {
+    expect batch.lanes[i] < batch.lane_count
+    expect click.time == legend.start +% batch.times[i] *% legend.tick
+    expect legend.channels.get(batch.lanes[i]) == click.channel
+      or (batch.lanes[i] == legend.channels.size and rare.pop() == Int(click.channel))
+  }
+
+  expect rare.is_empty()
 }
 
 test "a legend leads back to the clicks" (first: Click, repeats: u8, others: List<Click>) {

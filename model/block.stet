@@ -1,91 +1,82 @@
-// Codes one block of clicks, by pulses if that's smaller, and otherwise as plain gaps. A block
-// holds all that it takes to decode it.
+// Codes one block of clicks. A block holds all that it takes to decode it.
 
-import cursor
+import cursor { Cursor }
+import parallel
+import ../entropy/code { Code }
+import ../entropy/decoder { Decoder }
+import ../entropy/encoder { Encoder }
 import ../entropy/wire { Malformed }
-import ../rhythm/drift
-import ../rhythm/grid { Period, Span }
-import ../rhythm/search
+import ../rhythm/grid { Period }
 import ./batch { Batch, Click, Legend }
-import ./gaps
+import ./choice { Choice }
 import ./habits { Habit }
-import ./pulses
-import ./steps
+import ./layout { Layout, strip_size }
+import ./plan
+import ./run
+import ./strip { Strip }
 
 pub const max_clicks = 1 << 17
 
-type Coding =
+pub type Coding =
   | plain_gaps
   | by_pulses
   | by_pulses_in_steps  // The pulses are found in counts of the tagger's steps.
   | by_steps            // The steps stand in for pulses, and the laser's period is just noted.
 
+fn coding_of(chosen: Choice) -> Coding {
+  timing = chosen.plan.layout.timing
+  if timing.pulses is none { return :plain_gaps }
+  if timing.steps is not none { return :by_pulses_in_steps }
+  if chosen.noted_period is none { :by_pulses } else { :by_steps }
+}
+
 pub fn encode(clicks: [Click]) -> List<u8> {
   require 1 <= clicks.size <= max_clicks
 
   (batched, legend) = batch.of_clicks(clicks)
-  (coding, coded) = smallest_coding(batched, F64(legend.tick))
   var out = List<u8>()
-  wire.put(edit out, clicks.size)
-  legend.write(edit out)
-  wire.put(edit out, Int(coding))
-  out.extend(coded)
+  write(batched, legend, choice.smallest(batched, F64(legend.tick)), edit out)
   out
 }
 
-fn smallest_coding(batched: Batch, tick: F64) -> (Coding, List<u8>) {
-  found = search.frequencies(batched, tick)
-  var tries = List<(Coding, List<u8>)>()
-  if best_fit(batched, found.lasers) is some(laser) { tries.push((:by_pulses, laser.coded)) }
-  if best_fit(batched, found.steps) is some(step) {
-    tries.push(coding_in_steps(batched, tick, step, found.lasers))
-  }
+fn write(batched: Batch, legend: Legend, take chosen: Choice, edit out: List<u8>) {
+  click_count = batched.times.size
+  wire.put(edit out, click_count)
+  legend.write(edit out)
+  wire.put(edit out, Int(coding_of(chosen)))
+  if chosen.noted_period is some(period) { wire.put(edit out, period) }
 
-  // The gaps' estimate leaves out some headers, so they aren't written if it's already beaten.
-  plain = gaps.split(batched)
-  if tries.all(each => F64(8 * each.1.size) >= plain.bits()) {
-    var coded = List<u8>()
-    plain.write(edit coded)
-    tries.insert(0, (:plain_gaps, coded))
-  }
+  plan.Plan { layout: given, pairings, shapes, habits: told, bits } = take chosen.plan
+  coders = parallel.map(shapes, each => Encoder(each))
+  strip_count = click_count.ceil_div(strip_size)
+  expected_bytes = (1.1 * bits / F64(8 * strip_count)).to_int_clamped(0, 1 << 20) + 2048
 
-  tries.sort_by(each => each.1.size)
-  tries.remove(0)
-}
+  // The habits take longer than a strip, if they need every click, so they go first.
+  parts = parallel.filled_by(1 + strip_count, at => {
+    if at > 0 {
+      return strip.encode(batched, given, pairings, coders, (at - 1) * strip_size, expected_bytes)
+    }
 
-// A batch that's coded by the pulses of one frequency.
-type Fit { frequency: F64, spans: List<Span>, coded: List<u8> }
-
-fn best_fit(batched: Batch, frequencies: [F64]) -> Fit? {
-  fits = frequencies.filter_map(frequency => {
-    spans = try drift.track(batched, frequency)
-    Fit { frequency, coded: pulses.encode(batched, spans), spans }
+    var bytes = List<u8>()
+    for habit in told else plan.all_habits(batched, given.timing) { habit.write(edit bytes) }
+    bytes
   })
 
-  fits.min_by(fit => fit.coded.size)
-}
+  out.extend(parts[0])
+  given.write(edit out)
+  for coder in coders { coder.code.write(edit out) }
+  out.reserve(parts.sum(bytes => bytes.size + 32))
+  var last_pulse = 0
+  for at, bytes in parts[1..] {
+    first_pulse = run.pulse_of(batched, given.timing, at * strip_size)
+    wire.put_signed(edit out, first_pulse -% replace(edit last_pulse, first_pulse))
+    if not legend.rare_channels.is_empty() {
+      lanes = batched.lanes.chunk_up_to(at, strip_size)
+      wire.put(edit out, lanes.count(lane => lane == legend.channels.size))
+    }
 
-// Takes a fast rhythm for the tagger's step if there's a slower one, and otherwise for the laser.
-fn coding_in_steps(batched: Batch, tick: F64, step: Fit, lasers: [F64]) -> (Coding, List<u8>) {
-  (counts, remainders) = steps.split(batched, step.spans)
-  var slower = lasers.map(frequency => frequency / step.frequency)
-  if slower.is_empty() {
-    // A fast or a faint laser may only show once the steps are out of the way.
-    found = search.frequencies(counts, tick / step.frequency)
-    slower = if found.lasers.is_empty() { found.steps } else { found.lasers }
+    cursor.put_length_prefixed(edit out, bytes)
   }
-
-  laser = best_fit(counts, slower) else return (:by_pulses, step.coded)
-  extra_bytes = laser.coded.size + remainders.size - step.coded.size
-  if extra_bytes <= 0 { return (:by_pulses_in_steps, laser.coded + remainders) }
-
-  // A rhythm that costs a whole bit a click isn't a laser's. A blind interval can make one.
-  if 8 * extra_bytes >= batched.times.size { return (:by_pulses, step.coded) }
-
-  // Steps follow a blind interval more closely than pulses, which can outweigh a faint laser.
-  var noted = List<u8>()
-  wire.put(edit noted, longest_period(laser.spans))
-  (:by_steps, noted + step.coded)
 }
 
 // `rhythm` is none if the block was coded as plain gaps.
@@ -98,58 +89,66 @@ pub data Rhythm { period: F64, channels: List<ChannelHabit> }
 // the channel that tends to fire just after it.
 pub data ChannelHabit { channel: i32, blind_pulses: Int, partner: i32? }
 
-pub fn decode(body: [u8]) -> Block fails Malformed {
-  var input = cursor.new(body)
-  click_count = u32(wire.read(edit input, 1, max_clicks))
-  legend = Legend.read(edit input, click_count)
-  decoded = match Coding.all[wire.read(edit input, 0, Coding.all.size - 1)] {
-    :plain_gaps => {
-      batched = gaps.read(edit input, legend.lane_count(), click_count)
-      Block { clicks: legend.clicks(batched), rhythm: none }
-    }
-    :by_pulses => {
-      found = pulses.read(edit input, legend.lane_count(), click_count)
-      rhythm = rhythm_of(steady_period(found.spans), found.habits, legend)
-      Block { clicks: legend.clicks(found.batch), rhythm }
-    }
-    :by_pulses_in_steps => {
-      found = pulses.read(edit input, legend.lane_count(), click_count)
-      (batched, step_spans) = steps.join(found.batch, edit input)
-      period = steady_period(found.spans) * steady_period(step_spans)
-      Block { clicks: legend.clicks(batched), rhythm: rhythm_of(period, found.habits, legend) }
-    }
-    :by_steps => {
-      steps_per_pulse = wire.read(edit input, grid.min_period, grid.max_period)
-      found = pulses.read(edit input, legend.lane_count(), click_count)
-      in_pulses = found.habits.map(habit => {
-        Habit { ..habit, blind: Int((i128(habit.blind) << grid.period_bits) / steps_per_pulse) }
-      })
-
-      period = to_float(steps_per_pulse) * steady_period(found.spans)
-      Block { clicks: legend.clicks(found.batch), rhythm: rhythm_of(period, in_pulses, legend) }
-    }
-  }
-
-  if not input.is_at_end() { fail Malformed {} }
-  decoded
-}
-
-// `period` is in ticks.
-fn rhythm_of(period: F64, learned: [Habit], legend: Legend) -> Rhythm {
-  channels = List.filled_by(legend.channels.size, lane => {
+// `learned` has a habit for each of the named lanes' `channels`.
+pub fn rhythm_of(period: F64, learned: [Habit], channels: [i32]) -> Rhythm {
+  told = List.filled_by(channels.size, lane => {
     habit = learned[lane]
-    partner = if habit.partner is some(other) { legend.channels.get(other.lane) } else { none }
-    ChannelHabit { channel: legend.channels[lane], blind_pulses: habit.blind, partner }
+    partner = if habit.partner is some(other) { channels.get(other.lane) } else { none }
+    ChannelHabit { channel: channels[lane], blind_pulses: habit.blind, partner }
   })
 
-  Rhythm { period: period * F64(legend.tick), channels }
+  Rhythm { period, channels: told }
 }
 
-// Returns the period of the longest span, in the units of the times that it covers.
-fn steady_period(spans: [Span]) -> F64 { to_float(longest_period(spans)) }
-
-fn longest_period(spans: [Span]) -> Period {
-  spans.max_by(span => span.clicks)?.period else panic("a block has at least one span")
+// Every format's body starts with this.
+pub fn click_count(body: [u8]) -> Size fails Malformed {
+  var input = cursor.new(body)
+  wire.read(edit input, 1, max_clicks)
 }
 
-fn to_float(period: Period) -> F64 { F64(period) / F64(1 << grid.period_bits) }
+// Fills `clicks`, which has to be the block's size, and returns its rhythm.
+pub fn decode(body: [u8], edit clicks: [Click]) -> Rhythm? fails Malformed {
+  var input = cursor.new(body)
+  count = wire.read(edit input, clicks.size, clicks.size)
+  legend = Legend.read(edit input, count)
+  lane_count = legend.lane_count()
+  coding = Coding.all[wire.read(edit input, 0, Coding.all.size - 1)]
+  noted_period: Period? = if coding == :by_steps {
+    wire.read(edit input, grid.min_period, grid.max_period)
+  } else {
+    none
+  }
+
+  has_pulses = coding != :plain_gaps
+  learned = List.filled_by(lane_count * Int(has_pulses), _ => Habit.read(edit input, lane_count))
+  given = Layout.read(edit input, lane_count, count, has_pulses, coding == :by_pulses_in_steps)
+  codes = given.columns().map(column => Code.read(edit input, given.key_count(column)))
+  strips = read_strips(edit input, count.ceil_div(strip_size), legend.rare_channels)
+  if not input.is_at_end() { fail Malformed {} }
+
+  coders = parallel.map(codes, each => Decoder(each))
+  clicks.parallel_chunks(strip_size, (start, edit chunk) => {
+    strips[start / strip_size].decode(given, coders, legend, start, edit chunk)
+  })
+
+  var period = grid.in_ticks(try given.timing.pulses?.steady_period())
+  if given.timing.steps is some(steps) { period *= grid.in_ticks(steps.steady_period()) }
+  laser = noted_period else return rhythm_of(period * F64(legend.tick), learned, legend.channels)
+  in_pulses = learned.map(habit => habit.in_pulses_of(laser))
+  rhythm_of(grid.in_ticks(laser) * period * F64(legend.tick), in_pulses, legend.channels)
+}
+
+fn read_strips(edit input: Cursor, count: Size, rare_channels: [Int]) -> List<Strip>
+    fails Malformed {
+  var strips = List<Strip>(), first_pulse = 0, rare_left = rare_channels
+  for _ in 0..count {
+    first_pulse = first_pulse +% wire.read_signed(edit input)
+    rare = if rare_channels.is_empty() { 0 } else { wire.read(edit input, 0, rare_left.size) }
+    bytes = input.length_prefixed() catch _ { fail Malformed {} }
+    strips.push(Strip { bytes, first_pulse, rare_channels: rare_left[..rare] })
+    rare_left = rare_left[rare..]
+  }
+
+  if not rare_left.is_empty() { fail Malformed {} }
+  strips
+}

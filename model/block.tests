@@ -1,31 +1,42 @@
 import photons
+import random
+import ../rhythm/search
 import ../demo/lab { Detector, Setup, Tagger }
 import ../tests/plain
+import ../rhythm/grid { Grid }
+import ../rhythm/ruler { Ruler, Span }
+import ./layout { Timing }
+
+fn decoded(body: [u8]) -> Block {
+  var clicks = List.filled(click_count(body), Click { channel: 0, time: 0 })
+  rhythm = decode(body, edit clicks)
+  Block { clicks, rhythm }
+}
 
 test "any clicks are decoded as they were" (first: Click, repeats: u8, others: List<Click>) {
   clicks = others + List.filled(Int(repeats) + 1, first) + others
-  expect decode(encode(clicks)).clicks == clicks
+  expect decoded(encode(clicks)).clicks == clicks
 }
 
 test "ties, steps back and the ends of time keep their order" {
   times = [5, 5, 5, 4, Int.max_value(), Int.min_value(), 0, Int.max_value()]
   clicks = List.filled_by(80, i => Click { channel: i32(2 - i % 3), time: times[i % 8] })
-  expect decode(encode(clicks)).clicks == clicks
+  expect decoded(encode(clicks)).clicks == clicks
 }
 
 test "a body with a byte too many, or a click too few or too many, is refused" {
   body = encode(List.filled_by(40, i => Click { channel: 1, time: i * i }))
-  expect decode(body + [0]) fails Malformed {}
-  expect decode([39] + body[1..]) fails Malformed {}
-  expect decode([41] + body[1..]) fails Malformed {}
+  expect decoded(body + [0]) fails Malformed {}
+  expect decoded([39] + body[1..]) fails Malformed {}
+  expect decoded([41] + body[1..]) fails Malformed {}
 }
 
 // Returns the bits that a click takes, and what was learned.
 fn packed(clicks: [Click]) -> (F64, Rhythm?) {
   body = encode(clicks)
-  decoded = decode(body)
-  expect decoded.clicks == clicks
-  (F64(8 * body.size) / F64(clicks.size), decoded.rhythm)
+  block = decoded(body)
+  expect block.clicks == clicks
+  (F64(8 * body.size) / F64(clicks.size), block.rhythm)
 }
 
 // A click has 8.08 bits of entropy in its skip, and 6.95 in its jitter of 30 ps.
@@ -113,27 +124,29 @@ test "each channel has its own delay shape" {
 }
 
 test "a lane that doesn't exist, or a value that's never drawn, is refused" {
-  // One click at time 0, on the rare channel 7. A column of one number n is [1, 0, 1, 2n, 1, 1, 1].
-  head: List<u8> = [1, 0, 1, 0, 1, 0, 1, 14, 1, 1, 1]
-  zero: List<u8> = [1, 0, 1, 0, 1, 1, 1]
-  one: List<u8> = [1, 0, 1, 2, 1, 1, 1]
-  click = Click { channel: 7, time: 0 }
-  expect decode(concat([head, [0], zero, [0], zero])).clicks == [click]
-  expect decode(concat([head, [0], one, [0], zero])) fails Malformed {}
-  expect decode(concat([head, [0], zero, zero, zero])) fails Malformed {}
+  // One click at time 0 as plain gaps, with lanes for the channels 5, 6 and 7, and no flags. A
+  // table that gives the one number n is [1, 1, 2n, 1], and a strip with no bits is [0, 1, 128].
+  head: List<u8> = [1, 0, 1, 3, 10, 12, 14, 0, 0, 0]
+  skips: List<u8> = [0, 1, 1, 0, 1, 0]
+  expect decoded(concat([head, [0, 1, 1, 4, 1], skips, [0, 1, 128]])).clicks
+    == [Click { channel: 7, time: 0 }]
+  for kind in [3, 16, 63] {
+    expect decoded(concat([
+      head,
+      [0, 1, 1, u8(2 * kind), 1],
+      skips,
+      [0, 1, 128],
+    ])) fails Malformed {}
+  }
 
-  // By pulses, with one span of period 2^26 and a lane with no habits.
-  timing: List<u8> = [1, 1, 128, 128, 128, 64, 0, 0, 0]
-  rest = concat([[0], zero, [0, 0, 0], zero, [0, 0, 0]])
-  expect decode(concat([head, timing, zero, rest])).clicks == [click]
-  expect decode(concat([head, timing, one, rest])) fails Malformed {}
+  expect decoded(concat([head, [0, 1, 1, 4, 1], skips, [0, 1, 64]])) fails Malformed {}
 }
 
 const free_running = Tagger { step: 78.125, counts_from_pulse: false }
 
-fn coding_of(clicks: [Click]) -> Coding {
+fn coding_for(clicks: [Click]) -> Coding {
   (batched, legend) = batch.of_clicks(clicks)
-  smallest_coding(batched, F64(legend.tick)).0
+  coding_of(choice.smallest(batched, F64(legend.tick)))
 }
 
 test "a step that isn't whole picoseconds costs a bit at most, and habits are still in pulses" {
@@ -143,7 +156,7 @@ test "a step that isn't whole picoseconds costs a bit at most, and habits are st
 
   clicks = setup.retime(setup.record(10_000), free_running)
   (bits, rhythm) = packed(clicks)
-  expect coding_of(clicks) == :by_pulses_in_steps
+  expect coding_for(clicks) == :by_pulses_in_steps
   expect rhythm is some(found) and (found.period - setup.period).abs() < 0.01
   expect rhythm is some(found) and found.channels[0].blind_pulses == 40
 
@@ -165,7 +178,7 @@ test "a bright pulse that fits in one step is found, but saves nothing over plai
   clicks = bright_flash.retime(bright_flash.record(10_000), Tagger { ..free_running, step: 156.25 })
   found = search.frequencies(batch.of_clicks(clicks).0, 1.0)
   expect found.steps != [] and found.lasers != []
-  expect coding_of(clicks) == :plain_gaps
+  expect coding_for(clicks) == :plain_gaps
 }
 
 // A long decay, on a detector that fires almost as soon as it can.
@@ -175,11 +188,12 @@ const saturated = Setup {
 
 test "a laser that saves nothing over the steps alone is still reported, for a few bytes" {
   clicks = saturated.retime(saturated.record(10_000), free_running)
-  batched = batch.of_clicks(clicks).0
-  (coding, coded) = smallest_coding(batched, 1.0)
-  expect coding == :by_steps
-  expect best_fit(batched, search.frequencies(batched, 1.0).steps) is some(step)
-    and coded.size == step.coded.size + 5
+  (batched, legend) = batch.of_clicks(clicks)
+  chosen = choice.smallest(batched, 1.0)
+  expect coding_of(chosen) == :by_steps
+  var by_steps_alone = List<u8>()
+  write(batched, legend, Choice { ..chosen, noted_period: none }, edit by_steps_alone)
+  expect encode(clicks).size == by_steps_alone.size + 5
 
   rhythm = packed(clicks).1
   expect rhythm is some(found) and (found.period - saturated.period).abs() < 0.05
@@ -199,12 +213,12 @@ test "a forged block in steps is decoded or refused, and never panics" {
   (setup, coding) =
     each((lab.fluorescence, Coding.by_pulses_in_steps), (saturated, Coding.by_steps))
   clicks = setup.retime(setup.record(2000), free_running)
-  expect coding_of(clicks) == coding
+  expect coding_for(clicks) == coding
 
   var body = encode(clicks)
   for at in 0..body.size {
     body[at] ^= u8(1) << (at % 8)
-    expect (decode(body).clicks.size catch _ { clicks.size }) == clicks.size
+    expect (decoded(body).clicks.size catch _ { clicks.size }) == clicks.size
     body[at] ^= u8(1) << (at % 8)
   }
 }
@@ -229,4 +243,57 @@ test "a channel that marks every 16th pulse is reported as a slow laser" {
 
   rhythm = packed((light + marks).sorted_by(click => click.time)).1
   expect rhythm is some(found) and (found.period - 200_005.92).abs() < 0.01
+}
+
+type Lane = u8 where it < 3
+
+fn expect_round_trip(lanes: [u8], times: [Int], timing: Timing, sample_size: Size) {
+  batched = Batch { lane_count: 3, lanes: copy lanes, times: copy times }
+  legend = Legend { start: 0, tick: 1, channels: [0, 1, 2], rare_channels: [] }
+  var body = List<u8>()
+  write(
+    batched,
+    legend,
+    Choice { plan: plan.learn(batched, timing, sample_size), noted_period: none },
+    edit body,
+  )
+  clicks = List.filled_by(times.size, i => Click { channel: lanes[i], time: times[i] })
+  expect decoded(body).clicks == clicks and plain.read_block(body) == clicks
+}
+
+test "no period or step is so wrong that it changes a time" (
+  runs: List<(Grid, Grid, (Lane, Int), List<(Lane, Int)>)>,
+  has_steps: Bool,
+) {
+  var clicks = List<(Lane, Int)>(), pulses = Ruler { spans: [] }, steps = Ruler { spans: [] }
+  for (laser, tagger, first, others) in runs {
+    clicks += [first] + others
+    pulses.spans.push(Span { end: clicks.size, grid: laser })
+    steps.spans.push(Span { end: clicks.size, grid: tagger })
+  }
+
+  if clicks.is_empty() { return }
+  timing = Timing { pulses, steps: if has_steps { steps } else { none } }
+  expect_round_trip(clicks.map(it => u8(it.0)), clicks.map(it => it.1), timing, clicks.size)
+}
+
+// Generated lists are too short to have habits, so this draws long ones, with exceptions to each.
+test "pairs, repeats and clicks in a blind interval all come back" (seed: Int) {
+  set_time_limit(120s)
+  var rng = random.new(seed), lanes = List<u8>(), times = List<Int>(), pulse = 0
+  (blind, lag, spread) = (rng.below(5), rng.below(3), 1 << rng.below(10))
+  for _ in 0..rng.between(200, 1200) {
+    pulse += if rng.chance(0.03) { -rng.below(2) } else { blind + rng.below(9) }
+    lanes.push(u8(2 * rng.below(2)))
+    time = 1000 * pulse + 1 + rng.below(400)
+    times.push(time)
+    if rng.chance(0.5) {
+      lanes.push(1)
+      times.push(time + 1000 * lag + rng.below(spread))
+    }
+  }
+
+  laser = Grid { pulse: 0, time: 0, sixteenths: 0, period: 1000 << grid.period_bits }
+  timing = Timing { pulses: Ruler { spans: [Span { end: times.size, grid: laser }] } }
+  expect_round_trip(lanes, times, timing, rng.between(1, times.size))
 }

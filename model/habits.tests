@@ -15,7 +15,12 @@ fn clicks() -> List<(Int, u8)> {
 }
 
 fn learned(made: [(Int, u8)]) -> List<Habit> {
-  learn(3, made.map(click => click.1), made.map(click => Arrival { pulse: click.0, delay: 0 }))
+  var watcher = Watcher(3)
+  for run in made.chunks(run_size) {
+    watcher.watch(run.map(click => click.1), run.map(click => click.0))
+  }
+
+  watcher.habits()
 }
 
 test "a blind interval and a partner are learned, and not made up" {

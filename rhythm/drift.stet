@@ -8,7 +8,8 @@
 
 import math { tau }
 import ../model/batch { Batch }
-import ./grid { Period, Span }
+import ./grid { Grid, Period, period_of }
+import ./ruler { Ruler, Span }
 import ./spectrum { Phasor }
 
 pub const chunk_size = 128
@@ -16,7 +17,7 @@ const sample_size = 4096
 const max_refinements = 5
 
 // Returns spans that cover the batch, or none if a grid can't have a period near this frequency's.
-pub fn track(batch: Batch, frequency: F64) -> List<Span>? {
+pub fn track(batch: Batch, frequency: F64) -> Ruler? {
   nominal = try period_of(frequency)
   var lines = fit(coarse_marks(batch, frequency), batch, frequency), finest = 0.5
   for _ in 0..max_refinements {
@@ -27,11 +28,7 @@ pub fn track(batch: Batch, frequency: F64) -> List<Span>? {
     lines = fit(fine_marks(batch, lines, probes), batch, frequency)
   }
 
-  spans(batch, lines, nominal)
-}
-
-fn period_of(frequency: F64) -> Period? {
-  Period.of(try (F64(1 << grid.period_bits) / frequency).round().to_int())
+  ruler_of(batch, lines, nominal)
 }
 
 // The phase at a time, as measured on the clicks from `start` to `end`. Its weight is one over its
@@ -156,7 +153,7 @@ const max_span_pulses = F64(2 << grid.period_bits)
 // Fits a line by least squares to as many of the first marks as it can. Also returns how many.
 fn fit_first(marks: [Mark], batch: Batch, frequency: F64) -> (Line, Int) {
   first = marks[0]
-  anchor = F64(anchor_at(batch, first.start))
+  anchor = F64(batch.times[first.start])
 
   // x is the time since the first mark, and y the turns gained on the nominal frequency.
   var weight = first.weight, mean_x = 0.0, mean_y = 0.0, sum_xx = 1.0, sum_xy = 0.0
@@ -191,20 +188,27 @@ fn fit_first(marks: [Mark], batch: Batch, frequency: F64) -> (Line, Int) {
   (line, count)
 }
 
-fn spans(batch: Batch, lines: [Line], nominal: Period) -> List<Span> {
+fn ruler_of(batch: Batch, lines: [Line], nominal: Period) -> Ruler {
   pulse_phase = quietest_phase(batch, lines)
-  lines.map(line => {
+  var last: Grid? = none
+  spans = lines.map(line => {
     // A line through noise can have any slope.
     period = period_of(line.frequency) else nominal
-    anchor = anchor_at(batch, line.start)
-    lead = fraction(line.turns_at(anchor) - pulse_phase)
-      * F64(period >> (grid.period_bits - grid.lead_bits))
-    Span { clicks: line.end - line.start, period, lead: lead.to_int_clamped() }
-  })
-}
+    anchor = batch.times[line.start]
+    lead = fraction(line.turns_at(anchor) - pulse_phase) * grid.in_ticks(period)
+    sixteenths = (-16.0 * lead).to_int_clamped()
+    time = anchor +% (sixteenths >> grid.fraction_bits)
 
-fn anchor_at(batch: Batch, start: Int) -> Int {
-  if start == 0 { 0 } else { batch.times[start - 1] }
+    // Pulses are numbered on from the nearest one of the last span.
+    pulse = last.map(
+      it => it.split(time +% (it.period >> (grid.period_bits + 1)), it.frequency()).0
+    ) else 0
+    pulses = Grid { pulse, time, sixteenths: sixteenths & 15, period }
+    last = pulses
+    Span { end: line.end, grid: pulses }
+  })
+
+  Ruler { spans }
 }
 
 // Clicks don't show when the laser really fires. The pulse is put where they're rarest, so that

@@ -1,24 +1,16 @@
 import ../demo/lab { Detector, Setup }
 import ../model/batch { Click }
-import ./grid { Grid }
 
 // Returns the interquartile range of the delays on the tracked grid, and the count of spans. With a
 // jitter of 30 ps and no strays, perfect tracking gives a range of 40 ps.
 fn tracked(clicks: [Click], period: F64) -> (Int, Int) {
   arrivals = batch.of_clicks(clicks).0
   found = track(arrivals, 1.0 / period) else panic("the period is in range")
-  var delays = List<Int>(), anchor = 0
-  for span in found {
-    pulses = Grid(span, anchor)
-    for time in arrivals.times[delays.size..delays.size + span.clicks] {
-      delays.push(pulses.split(time).delay)
-      anchor = time
-    }
-  }
-
-  expect delays.size == clicks.size
+  var pulses = List.filled(clicks.size, 0), delays = List.filled(clicks.size, 0)
+  found.split(0, arrivals.times, edit pulses, edit delays)
+  expect found.spans.last()?.end == clicks.size
   delays.sort()
-  (delays[delays.size * 3 / 4] - delays[delays.size / 4], found.size)
+  (delays[delays.size * 3 / 4] - delays[delays.size / 4], found.spans.size)
 }
 
 const steady = Setup { detectors: [Detector { channel: 1, photons: 0.01 }] }

@@ -1,95 +1,53 @@
-// Splits a time into a pulse and a delay, in integers alone.
+// Splits a time into a pulse and a delay, and joins them again in integers alone.
 //
 // A delay is whatever is left after the pulse's rounded time, so the two give back the exact time
 // with any period at all. And a pulse's time is one product, rounded once, and not a running sum.
 
-// A period is in units of 2^-24 of a tick, and a lead in sixteenths of one.
+// A period is in units of 2^-24 of a tick, and a grid's first pulse is timed to sixteenths of one.
 pub const period_bits = 24
-pub const lead_bits = 4
+pub const fraction_bits = 4
 
 pub const min_period = 4 << period_bits
 pub const max_period = 1 << 62
 
 pub type Period = Int where min_period <= it <= max_period
 
-// A run of clicks during which the laser keeps one period. Its *anchor* is the time of the click
-// before it, and `lead` is how long before the anchor its pulse 0 came.
-pub data Span { clicks: Size, period: Period, lead: Int }
+pub fn in_ticks(period: Period) -> F64 { F64(period) / F64(1 << period_bits) }
 
-pub data Arrival { pulse: Int, delay: Int }
-
-// The pulses of one span. Multiplying by `reciprocal` and shifting by 64 + `shift` divides a count
-// of ticks by the period.
-pub type Grid {
-  anchor: Int,
-  period: Period,
-  lead: Int,
-  reciprocal: Int,
-  shift: Int where 0 <= it < 64,
+// Returns the period of this many pulses for each tick, if a grid can have it.
+pub fn period_of(frequency: F64) -> Period? {
+  Period.of(try (F64(1 << period_bits) / frequency).round().to_int())
 }
 
-pub fn Grid.new(span: Span, anchor: Int) -> Grid {
-  shift = (span.period / min_period / 2).bit_width()
-  reciprocal = Int((i128(1) << (64 + shift + period_bits)) / span.period)
-  Grid { anchor, period: span.period, lead: span.lead, reciprocal, shift }
-}
+// Pulses with one period, of which number `pulse` comes at `time` and some sixteenths.
+pub data Grid { pulse: Int, time: Int, sixteenths: Int where 0 <= it < 16, period: Period }
 
-pub inline fn Grid.split(self, time: Int) -> Arrival {
+pub inline fn Grid.frequency(self) -> F64 { F64(1 << period_bits) / F64(@period) }
+
+// Returns a pulse and a delay. Any pulse would do, so a float can choose it.
+pub inline fn Grid.split(self, time: Int, frequency: F64) -> (Int, Int) {
   claim never panics
-  claim @join(result) == time
+  claim @join(result.0, result.1) == time
 
-  since_pulse_zero = time -% @anchor +% (@lead >> lead_bits)
-  pulse = Int((i128(since_pulse_zero) * @reciprocal) >> 64) >> @shift
-  Arrival { pulse, delay: time -% @time_of(pulse) }
+  pulse = @pulse +% (F64(time -% @time) * frequency).floor().to_int_clamped()
+  (pulse, time -% @time_of(pulse))
 }
 
-pub inline fn Grid.join(self, arrival: Arrival) -> Int { @time_of(arrival.pulse) +% arrival.delay }
+pub inline fn Grid.join(self, pulse: Int, delay: Int) -> Int { @time_of(pulse) +% delay }
 
-inline fn Grid.time_of(self, pulse: Int) -> Int {
+pub inline fn Grid.time_of(self, pulse: Int) -> Int {
   // However many pulses have passed, this is less than a tick before the unrounded time, if that
   // fits in an Int.
-  spec unrounded = @anchor * 16_777_216 + pulse * @period - @lead * 1_048_576
+  spec unrounded = @time * 16_777_216 + (pulse -% @pulse) * @period + @sixteenths * 1_048_576
 
-  claim if Int.min_value() * 16_777_216 <= unrounded <= Int.max_value() * 16_777_216 {
+  tested claim if Int.min_value() * 16_777_216 <= unrounded <= Int.max_value() * 16_777_216 {
     result * 16_777_216 <= unrounded < (result + 1) * 16_777_216
   }
 
-  since_anchor = i128(pulse) * @period - i128(@lead) * (1 << (period_bits - lead_bits))
-  @anchor +% Int.wrap(since_anchor >> period_bits)
-}
-
-// Splits each time on its span's grid. Pulses are counted on from the anchor's, whose time is 0 for
-// the first span.
-pub fn split_all(times: [Int], spans: [Span]) -> List<Arrival> {
-  require spans.sum(span => span.clicks) == times.size
-
-  var arrivals = List<Arrival>(), anchor = 0
-  arrivals.reserve(times.size)
-  for span in spans {
-    grid = Grid(span, anchor)
-    first_pulse = arrivals.last()?.pulse else 0
-    for time in times[arrivals.size..arrivals.size + span.clicks] {
-      arrival = grid.split(time)
-      arrivals.push(Arrival { ..arrival, pulse: first_pulse +% arrival.pulse })
-      anchor = time
-    }
-  }
-
-  arrivals
-}
-
-// Undoes `split_all`. Returns none unless the spans cover exactly these arrivals.
-pub fn join_all(arrivals: [Arrival], spans: [Span]) -> List<Int>? {
-  var times = List<Int>(), last_pulse = 0
-  times.reserve(arrivals.size)
-  for span in spans {
-    grid = Grid(span, times.last() else 0)
-    first_pulse = last_pulse
-    for arrival in try arrivals.slice(times.size, times.size + span.clicks) {
-      times.push(grid.join(Arrival { ..arrival, pulse: arrival.pulse -% first_pulse }))
-      last_pulse = arrival.pulse
-    }
-  }
-
-  if times.size == arrivals.size { times } else { none }
+  // The product is taken in parts, since vectors can't multiply in 128 bits.
+  mask = (1 << period_bits) - 1
+  count = pulse -% @pulse
+  (high, low) = (count >> period_bits, count & mask)
+  fraction = low * (@period & mask) + (@sixteenths << (period_bits - fraction_bits))
+  @time +% high *% @period +% low *% (@period >> period_bits) +% (fraction >> period_bits)
 }

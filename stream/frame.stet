@@ -3,10 +3,11 @@
 
 import crc
 
-const magic: [u8] = "PHO2".bytes
+const magic: [u8] = "PHO3".bytes
 
-// The first format only had fewer codings, so its blocks are read in the same way.
-const first_magic: [u8] = "PHO1".bytes
+// The first format only had fewer codings than the second, so their blocks are read in the same
+// way.
+const legacy_magics = ["PHO1", "PHO2"]
 
 pub const header_size = 24
 
@@ -38,15 +39,23 @@ pub fn write(edit out: List<u8>, number: u64, body: [u8]) {
   out.extend(body)
 }
 
-// Returns the body of the frame that `bytes` starts with, or none if it isn't all there yet.
-pub fn read(bytes: [u8], number: u64) -> [u8]? fails Problem {
+// A frame whose header has been checked.
+pub type Frame { unchecked_body: [u8], checksum: u32, pub readonly is_legacy: Bool }
+
+// Returns the frame that `bytes` starts with, or none if it isn't all there yet.
+pub fn read(bytes: [u8], number: u64) -> Frame? fails Problem {
   start = bytes.first_items(magic.size)
-  if not magic.starts_with(start) and not first_magic.starts_with(start) { fail :not_a_recording }
+  is_legacy = legacy_magics.any(each => each.bytes.starts_with(start))
+  if not magic.starts_with(start) and not is_legacy { fail :not_a_recording }
   if bytes.size < header_size { return none }
   if bytes.load_le32(20) != crc.crc32c(0, bytes[..20]) { fail :damaged }
   if bytes.load_le64(4) != number { fail :out_of_order }
 
-  body = try bytes.slice(header_size, header_size + bytes.load_le32(12))
-  if bytes.load_le32(16) != crc.crc32c(0, body) { fail :damaged }
-  body
+  unchecked_body = try bytes.slice(header_size, header_size + bytes.load_le32(12))
+  Frame { unchecked_body, checksum: bytes.load_le32(16), is_legacy }
+}
+
+pub fn Frame.body(self) -> [u8] fails Problem {
+  if @checksum != crc.crc32c(0, @unchecked_body) { fail :damaged }
+  @unchecked_body
 }

@@ -9,7 +9,7 @@ pub fn unpack(bytes: [u8]) -> List<Click> {
   loop {
     header = input.bytes(24)
     body = input.bytes(header.load_le32(12))
-    expect header[..4] == "PHO2".bytes and header.load_le64(4) == frames
+    expect header[..4] == "PHO3".bytes and header.load_le64(4) == frames
     expect header.load_le32(16) == crc.crc32c(0, body)
     expect header.load_le32(20) == crc.crc32c(0, header[..20])
     if body.is_empty() { return clicks }
@@ -18,186 +18,261 @@ pub fn unpack(bytes: [u8]) -> List<Click> {
   }
 }
 
-// A click's lane, and its time in ticks.
-type Event { lane: Int = 0, t: Int = 0, pulse: Int = 0, delay: Int = 0 }
+type Header {
+  lanes: Int,
+  pulses: List<Span>,
+  steps: List<Span>,
+  flags: Int,
+  blinds: List<Int>,
+  codes: List<Code> = [],
+}
 
-fn read_block(body: [u8]) -> List<Click> {
+fn Header.has(self, flag: Int) -> Bool { @flags & flag != 0 }
+fn Header.lane_bits(self) -> Int { (@lanes - 1).bit_width() }
+fn Header.kind_bits(self) -> Int { @lane_bits() + Int(@has(2)) }
+
+fn Header.relations(self) -> Int {
+  if @has(2) { 4 } else { 2 }
+}
+
+pub fn read_block(body: [u8]) -> List<Click> {
   var input = cursor.new(body)
   (count, start, tick) = (number(edit input), input.zigzag_varint(), number(edit input))
   channels = List.filled_by(number(edit input), _ => input.zigzag_varint())
-  var others = read_column(edit input)
-  events = match number(edit input) {
-    0 => read_gaps(edit input, channels.size + 1, count)
-    1 => read_pulses(edit input, channels.size + 1, count)
-    2 => read_pulses_in_steps(edit input, channels.size + 1, count)
-    3 => {
-      expect (1 << 26) <= number(edit input) <= (1 << 62)
-      read_pulses(edit input, channels.size + 1, count)
+  var rare = read_rare(edit input).reversed()
+  has_shared_lane = not rare.is_empty()
+  header = read_header(edit input, channels.size + Int(has_shared_lane), count)
+
+  var clicks = List<Click>(), first_pulse = 0
+  while clicks.size < count {
+    first_pulse = first_pulse +% input.zigzag_varint()
+    rare_left = rare.size - if has_shared_lane { number(edit input) } else { 0 }
+    size = min(32_768, count - clicks.size)
+    for (lane, t) in read_strip(header, input.length_prefixed(), first_pulse, clicks.size, size) {
+      channel = channels.get(lane) else rare.pop() else panic("the rare channels ran out")
+      clicks.push(Click { channel: i32(channel), time: start +% t *% tick })
     }
-    else => panic("there's no such coding")
+
+    expect rare.size == rare_left
   }
 
-  expect input.is_at_end()
-  events.map(event => {
-    Click {
-      channel: i32(channels.get(event.lane) else others.draw()),
-      time: start +% event.t *% tick,
+  expect input.is_at_end() and rare.is_empty()
+  clicks
+}
+
+fn read_rare(edit input: Cursor) -> List<Int> {
+  count = number(edit input)
+  if count == 0 { return [] }
+  var code = read_code(edit input, 1)
+  var stack = stack_of(input.length_prefixed())
+  var values = List<Int>()
+  code.start(edit stack)
+  while values.size < count {
+    values += code.pop_run(edit stack, min(512, count - values.size), (_, _) => 0)
+  }
+
+  expect stack == [] and code.turns == [0, 0, 0, 0]
+  values
+}
+
+fn read_header(edit input: Cursor, lanes: Int, count: Int) -> Header {
+  coding = number(edit input)
+  expect coding <= 3
+  if coding == 3 { expect (1 << 26) <= number(edit input) <= (1 << 62) }
+  for _ in 0..2 * lanes * Int(coding > 0) { _ = number(edit input) }
+  pulses = read_spans(edit input, if coding > 0 { count } else { 0 })
+  steps = read_spans(edit input, if coding == 2 { count } else { 0 })
+  flags = number(edit input)
+  blinds = List.filled_by(lanes * (flags & 1), _ => number(edit input))
+  var header = Header { lanes, pulses, steps, flags, blinds }
+
+  key_counts = [
+    if header.kind_bits() == 0 { 0 } else if header.has(4) { 1 << header.kind_bits() } else { 1 },
+    header.relations() * if header.has(8) { lanes } else { 1 },
+    if coding == 0 { 0 } else if header.has(2) { 3 * lanes } else { lanes },
+    if coding == 2 { lanes } else { 0 },
+  ]
+  header.codes =
+    key_counts.map(keys => if keys == 0 { Code {} } else { read_code(edit input, keys) })
+  header
+}
+
+// Returns each click's lane, and its time in ticks.
+fn read_strip(
+  header: Header,
+  bytes: [u8],
+  first_pulse: Int,
+  start: Int,
+  count: Int,
+) -> List<(Int, Int)> {
+  var stack = stack_of(bytes), codes = copy header.codes, clicks = List<(Int, Int)>()
+  for edit code in codes { code.start(edit stack) }
+
+  var last_kind = 0, pulse = first_pulse, delay = 0, ready = List.filled(header.lanes, first_pulse)
+  while clicks.size < count {
+    size = min(512, count - clicks.size)
+    kinds: List<Int> = [last_kind] + read_kinds(header, edit codes[0], edit stack, last_kind, size)
+    lanes = List.filled_by(size, i => kinds[i + 1] % (1 << header.lane_bits()))
+    same = List.filled_by(size, i => Int(lanes[i] == kinds[i] % (1 << header.lane_bits())))
+    tie = List.filled_by(size, i => kinds[i + 1] >> header.lane_bits())
+    skips = codes[1].pop_run(edit stack, size, (i, _) => {
+      same[i] + 2 * tie[i] + if header.has(8) { header.relations() * lanes[i] } else { 0 }
+    })
+
+    delays =
+      codes[2].pop_run(edit stack, size, (i, _) => lanes[i] + header.lanes * tie[i] * (1 + same[i]))
+    remainders = codes[3].pop_run(edit stack, size, (i, _) => lanes[i])
+    for i, lane in lanes {
+      pulse = (if header.has(1) { max(pulse, ready[lane]) } else { pulse }) +% skips[i]
+      if header.has(1) { ready[lane] = pulse +% header.blinds[lane] }
+      delay = delays[i] +% if tie[i] == 1 and header.has(16 << same[i]) { delay } else { 0 }
+      counted = time_at(header.pulses, start + clicks.size, pulse) +% delay
+      clicks.push((lane, time_at(header.steps, start + clicks.size, counted) +% remainders[i]))
+    }
+
+    last_kind = kinds[size]
+  }
+
+  expect stack == [] and codes.all(code => code.turns == [0, 0, 0, 0])
+  clicks
+}
+
+fn read_kinds(
+  header: Header,
+  edit code: Code,
+  edit stack: List<u8>,
+  last_kind: Int,
+  count: Int,
+) -> List<Int> {
+  bits = header.kind_bits()
+  size = if bits <= 1 { 4 } else if bits <= 3 { 2 } else { 1 }
+  groups = code.pop_run(edit stack, count.ceil_div(size), (_, last_group) => {
+    if header.has(4) {
+      last_group.map(group => group >> (bits * (size - 1))) else last_kind
+    } else {
+      0
     }
   })
+
+  List.filled_by(count, i => (groups[i / size] >> (bits * (i % size))) % (1 << bits))
 }
 
-fn read_gaps(edit input: Cursor, lanes: Int, count: Int) -> List<Event> {
-  var columns = read_columns(edit input, lanes, 3), last = Event {}
-  List.filled_by(count, _ => {
-    lane = columns[last.lane][0].draw()
-    last = Event { lane, t: last.t +% columns[lane][if lane == last.lane { 2 } else { 1 }].draw() }
-    last
-  })
+type Span {
+  end: Int = 0,
+  pulse: Int = 0,
+  time: Int = 0,
+  sixteenths: Int = 0,
+  period: Int = 1 << 26,
 }
 
-fn read_pulses(edit input: Cursor, lanes: Int, count: Int) -> List<Event> {
-  spans = read_spans(edit input, count)
-  with_times(read_arrivals(edit input, lanes, count), spans)
+fn Span.time_of(self, pulse: Int) -> Int {
+  exact = i128(pulse -% @pulse) * @period + @sixteenths * (1 << 20)
+  @time +% Int.wrap(exact.floor_div(1 << 24))
 }
 
-fn read_pulses_in_steps(edit input: Cursor, lanes: Int, count: Int) -> List<Event> {
-  counted = read_pulses(edit input, lanes, count)
-  spans = read_spans(edit input, count)
-  var remainders = read_columns(edit input, lanes, 1)
-  events = counted.map(event => {
-    Event { lane: event.lane, pulse: event.t, delay: remainders[event.lane][0].draw() }
-  })
-
-  with_times(events, spans)
+fn time_at(spans: [Span], click: Int, pulse: Int) -> Int {
+  spans.first_where(span => click < span.end)?.time_of(pulse) else pulse
 }
 
-fn read_spans(edit input: Cursor, count: Int) -> List<(Int, Int, Int)> {
-  var spans = List<(Int, Int, Int)>()
-  while spans.sum(span => span.0) < count {
-    spans.push((number(edit input), input.zigzag_varint(), input.zigzag_varint()))
+fn read_spans(edit input: Cursor, count: Int) -> List<Span> {
+  var spans = List<Span>(), last = Span {}
+  while last.end < count {
+    head = number(edit input)
+    period = last.period + input.zigzag_varint()
+    pulse = last.pulse +% input.zigzag_varint()
+    time = last.time_of(pulse) +% input.zigzag_varint()
+    last = Span { end: last.end + head / 16 + 1, pulse, time, sixteenths: head % 16, period }
+    spans.push(last)
   }
 
   spans
 }
 
-fn with_times(take events: List<Event>, spans: [(Int, Int, Int)]) -> List<Event> {
-  var done = 0, period = 0
-  for (clicks, change, lead) in spans {
-    period += change
-    before = events.get(done - 1) else Event {}
-    for edit event in events[done..done + clicks] {
-      exact = i128(event.pulse -% before.pulse) * period - i128(lead) * (1 << 20)
-      event.t = before.t +% Int.wrap(exact.floor_div(1 << 24)) +% event.delay
-    }
+// A state with no `width` is the escape's.
+type State { symbol: Int = 0, low: Int = 0, width: Int? = none, rank: Int = 0 }
 
-    done += clicks
+// A column that's left out has no tables, and gives zeros.
+type Code {
+  bits: Int = 0,
+  usual: Int? = none,
+  tables: List<List<State>> = [],
+  turns: List<Int> = [],
+}
+
+fn read_code(edit input: Cursor, keys: Int) -> Code {
+  head = number(edit input)
+  usual = if head % 2 == 1 { input.zigzag_varint() } else { none }
+  Code {
+    bits: head / 2,
+    usual,
+    tables: List.filled_by(keys, _ => read_table(edit input, 1 << (head / 2))),
   }
-
-  events
-}
-
-fn read_arrivals(edit input: Cursor, lanes: Int, count: Int) -> List<Event> {
-  habits = List.filled_by(lanes, _ => (number(edit input), number(edit input)))
-  var columns = read_columns(edit input, lanes, 10)
-  var last = Event {}, last_of = List.filled(lanes, Event {}), ready = List.filled(lanes, 0)
-  var due: Event? = none
-  List.filled_by(count, _ => {
-    lane = columns[last.lane][if due is none { 0 } else { 1 }].draw()
-    edit own = columns[lane]
-    pulse = if due?.lane == lane {
-      last.pulse +% own[4].draw()
-    } else if ready[lane] > last.pulse {
-      ready[lane] +% own[3].draw()
-    } else {
-      last.pulse +% own[2].draw()
-    }
-
-    completes_pair = due == Event { lane, pulse }
-    delay = if completes_pair {
-      if own[8].values.is_empty() { last.delay +% own[9].draw() } else { own[8].draw() }
-    } else if pulse == last_of[lane].pulse {
-      if own[6].values.is_empty() { last_of[lane].delay +% own[7].draw() } else { own[6].draw() }
-    } else {
-      own[5].draw()
-    }
-
-    (blind, code) = habits[lane]
-    ready[lane] = pulse +% blind
-    partner = Event { lane: (code - 1) / 32, pulse: pulse +% (code - 1) % 32 }
-    is_due = code > 0 and not completes_pair and ready[partner.lane] <= partner.pulse
-    due = if is_due { partner } else { none }
-    last = Event { lane, pulse, delay }
-    last_of[lane] = last
-    last
-  })
-}
-
-type Column { values: List<Int> = [], drawn: Int = 0 }
-
-fn Column.draw(edit self) -> Int {
-  @drawn += 1
-  @values[@drawn - 1]
-}
-
-fn read_columns(edit input: Cursor, lanes: Int, each_has: Int) -> List<List<Column>> {
-  List.filled_by(lanes, _ => List.filled_by(each_has, _ => read_column(edit input)))
-}
-
-type State { bin: Int = 0, low: Int = 0, width: Int = 0, rank: Int = 0 }
-
-fn read_column(edit input: Cursor) -> Column {
-  count = number(edit input)
-  if count == 0 { return Column {} }
-  table_bits = number(edit input)
-  states = read_table(edit input, 1 << table_bits)
-
-  var stack = input.length_prefixed().flat_map(byte => List.filled_by(8, i => (byte >> i) & 1))
-  while stack.pop() == 0 {}
-  var turns = List.filled_by(4, _ => pop(edit stack, table_bits)).reversed()
-  values = List.filled_by(count, i => {
-    state = states[turns[i % 4]]
-    value = state.low +% pop(edit stack, state.width)
-    var rank = state.rank
-    while rank < states.size { rank = 2 * rank + pop(edit stack, 1) }
-    turns[i % 4] = rank - states.size
-    value
-  })
-
-  expect stack == [] and turns == [0, 0, 0, 0]
-  Column { values }
 }
 
 fn read_table(edit input: Cursor, size: Int) -> List<State> {
-  var states = List.filled(size, State {}), ranks = List<Int>(), taken = 0, end = 0
-  while taken < size {
+  var taken = List<State>(), ranks = List<Int>(), end = 0
+  for symbol in 0..number(edit input) {
     head = number(edit input)
     low = if head % 2 == 1 { end +% input.zigzag_varint() } else { end }
-    weight = number(edit input)
-    for i in taken..taken + weight {
-      states[i * ((size / 2 + size / 8 + 3) | 1) % size] = State {
-        bin: ranks.size,
-        low,
-        width: head / 2,
-      }
-    }
-
-    ranks.push(weight)
-    taken += weight
+    ranks.push(number(edit input))
+    taken.grow_by(ranks[symbol], State { symbol, low, width: head / 2 })
     end = Int.wrap(i128(low) + (i128(1) << (head / 2)))
   }
 
+  ranks.push(size - taken.size)
+  taken.grow_to(size, State { symbol: ranks.size - 1 })
+  var states = List.filled(size, State {})
+  for i, state in taken { states[i * ((size / 2 + size / 8 + 3) | 1) % size] = state }
   for edit state in states {
-    state.rank = ranks[state.bin]
-    ranks[state.bin] += 1
+    state.rank = ranks[state.symbol]
+    ranks[state.symbol] += 1
   }
 
   states
 }
 
+fn Code.start(edit self, edit stack: List<u8>) {
+  @turns = List.filled_by(4, _ => pop(edit stack, @bits))
+}
+
+// `key_of` is given a number's place in the run, and the number before it.
+fn Code.pop_run(
+  edit self,
+  edit stack: List<u8>,
+  count: Int,
+  key_of: fn(Int, Int?) -> Int,
+) -> List<Int> {
+  if @tables.is_empty() { return List.filled(count, 0) }
+  if @usual is some(usual) and pop(edit stack, 1) == 1 { return List.filled(count, usual) }
+
+  var values = List<Int>()
+  for i in 0..count {
+    state = @tables[key_of(i, values.last())][@turns[i % 4]]
+    if state.width is some(width) {
+      values.push(state.low +% pop(edit stack, width))
+    } else {
+      width = pop(edit stack, 6) + 1
+      zigzag = i128(u64.wrap(pop(edit stack, width)))
+      values.push(Int(if zigzag % 2 == 0 { zigzag / 2 } else { -(zigzag + 1) / 2 }))
+    }
+
+    shift = @bits + 1 - state.rank.bit_width()
+    @turns[i % 4] = (state.rank << shift) + pop(edit stack, shift) - (1 << @bits)
+  }
+
+  values
+}
+
+fn stack_of(bytes: [u8]) -> List<u8> {
+  var stack = bytes.flat_map(byte => List.filled_by(8, i => (byte >> (7 - i)) & 1))
+  while stack.pop() == 0 {}
+  stack
+}
+
 fn pop(edit stack: List<u8>, count: Int) -> Int {
   var value = 0
-  for _ in 0..count {
-    value = (value <<% 1) | Int(stack.pop() else panic("the bits ran out"))
+  for bit in 0..count {
+    value |= Int(stack.pop() else panic("the bits ran out")) <<% bit
   }
 
   value

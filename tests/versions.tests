@@ -4,6 +4,7 @@ import photons { Click }
 import random
 import ../demo/lab { Tagger }
 import ./pho2/packer
+import ./pho2/plain
 
 fn rhythm_of(bytes: [u8]) -> photons.Rhythm? {
   var unpacker = photons.Unpacker.new()
@@ -26,7 +27,8 @@ fn expect_as_good(clicks: [Click]) {
 }
 
 test "any clicks that the plain packer packed still open" (clicks: List<Click>) {
-  expect photons.unpack(packer.pack(clicks)) == clicks
+  bytes = packer.pack(clicks)
+  expect photons.unpack(bytes) == clicks and plain.unpack(bytes) == clicks
 }
 
 test "a lab's recording packs as small as the plain packer made it, with the same rhythm" {

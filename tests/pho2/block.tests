@@ -8,7 +8,6 @@ import ./grid { Period, Span }
 import ./search
 import ./batch { Batch, Legend }
 import ./gaps
-import ./habits { Habit }
 import ./pulses
 import ./steps
 

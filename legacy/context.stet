@@ -1,8 +1,7 @@
-// Chooses the column for each part of a click, from the clicks before it. The encoder and the
-// decoder both ask this, so they agree.
+// Chooses the column for each part of a click, from the clicks before it.
 
-import ../rhythm/grid { Arrival }
-import ./habits { Habit }
+import ../model/habits { Habit }
+import ./spans { Arrival }
 
 // Each lane has these columns. A delay that's tied to an earlier click's has two, for the delay and
 // for its difference from the earlier one, and the encoder keeps whichever is smaller.

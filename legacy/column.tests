@@ -1,4 +1,5 @@
 import random
+import ../tests/pho2/column as old_column { Column }
 
 fn written(values: [Int]) -> List<u8> {
   var out = List<u8>()

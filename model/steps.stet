@@ -1,38 +1,0 @@
-// Splits each time into a count of the tagger's steps and a remainder.
-//
-// A common tick misses steps that aren't whole picoseconds, that restart at each pulse, or that a
-// stray is off. But such steps make a rhythm, which a grid can follow as it would a fast laser's.
-// The counts are then a batch of their own, in which only the laser's rhythm is left.
-
-import cursor { Cursor }
-import ../entropy/sheet
-import ../entropy/wire { Malformed }
-import ../rhythm/grid { Arrival, Span }
-import ./batch { Batch }
-import ./pulses
-
-// Returns the counts, and the bytes that lead from them back to the times. The spans have to cover
-// the batch. They needn't fit it, which only costs bytes.
-pub fn split(batch: Batch, spans: [Span]) -> (Batch, List<u8>) {
-  arrivals = grid.split_all(batch.times, spans)
-  var remainders = sheet.Builder(batch.lane_count)
-  for i, arrival in arrivals { remainders.push(batch.lanes[i], arrival.delay) }
-
-  var out = List<u8>()
-  pulses.write_spans(spans, edit out)
-  remainders.finish().write(edit out)
-  (Batch { ..batch, times: arrivals.map(arrival => arrival.pulse) }, out)
-}
-
-// Undoes `split`. Also returns the spans, whose periods are the step.
-pub fn join(counts: Batch, edit input: Cursor) -> (Batch, List<Span>) fails Malformed {
-  click_count = u32(counts.times.size)
-  spans = pulses.read_spans(edit input, click_count)
-  var remainders = sheet.read(edit input, counts.lane_count, click_count)
-  arrivals = List.filled_by(click_count, i => {
-    Arrival { pulse: counts.times[i], delay: remainders.next(counts.lanes[i]) }
-  })
-
-  times = grid.join_all(arrivals, spans) else fail Malformed {}
-  (Batch { ..counts, times }, spans)
-}

@@ -1,0 +1,111 @@
+// A ruler covers a block with spans of clicks, in each of which the laser keeps one period.
+
+import cursor { Cursor }
+import ../entropy/wire { Malformed }
+import ./grid { Grid, Period }
+
+// The grid of the clicks from the last span's end up to `end`.
+pub data Span { end: Size, grid: Grid }
+
+// The spans needn't fit the clicks, which only costs bytes.
+pub data Ruler { spans: List<Span> }
+
+// Splits the times of the clicks from `start` on.
+pub simd fn Ruler.split(self, start: Size, times: [Int], edit pulses: [Int], edit delays: [Int]) {
+  require pulses.size == times.size, delays.size == times.size
+
+  var from: Size = 0, at = @spans.partition_point(span => span.end <= start)
+  while from < times.size {
+    to = min(@spans[at].end - start, times.size)
+    split_on(@spans[at].grid, times[from..to], edit pulses[from..to], edit delays[from..to])
+    (from, at) = (to, at + 1)
+  }
+}
+
+inline fn split_on(given: Grid, times: [Int], edit pulses: [Int], edit delays: [Int]) {
+  require pulses.size == times.size, delays.size == times.size
+
+  frequency = given.frequency()
+  var at: Size = 0
+  while at + 8 <= times.size {
+    var found = [0; 8], left = [0; 8]
+    for k in 0..8 { (found[k], left[k]) = given.split(times[at + k], frequency) }
+    for k in 0..8 { pulses[at + k] = found[k] }
+    for k in 0..8 { delays[at + k] = left[k] }
+    at += 8
+  }
+
+  for i in at..times.size { (pulses[i], delays[i]) = given.split(times[i], frequency) }
+}
+
+// Returns the pulse that `split` would give one click.
+pub fn Ruler.pulse_of(self, click: Size, time: Int) -> Int {
+  given = @spans[@spans.partition_point(span => span.end <= click)].grid
+  given.split(time, given.frequency()).0
+}
+
+// Undoes `split`, turning pulses into times.
+pub simd fn Ruler.join(self, start: Size, edit values: [Int], delays: [Int]) {
+  require delays.size == values.size
+
+  var from: Size = 0, at = @spans.partition_point(span => span.end <= start)
+  while from < values.size {
+    to = min(@spans[at].end - start, values.size)
+    join_on(@spans[at].grid, edit values[from..to], delays[from..to])
+    (from, at) = (to, at + 1)
+  }
+}
+
+inline fn join_on(given: Grid, edit values: [Int], delays: [Int]) {
+  require delays.size == values.size
+
+  var at: Size = 0
+  while at + 8 <= values.size {
+    var times = [0; 8]
+    for k in 0..8 { times[k] = given.join(values[at + k], delays[at + k]) }
+    for k in 0..8 { values[at + k] = times[k] }
+    at += 8
+  }
+
+  for i in at..values.size { values[i] = given.join(values[i], delays[i]) }
+}
+
+// Returns the period of the longest span.
+pub fn Ruler.steady_period(self) -> Period {
+  var longest = 0, most = 0, start = 0
+  for at, span in @spans {
+    if span.end - start > most { (longest, most) = (at, span.end - start) }
+    start = span.end
+  }
+
+  @spans[longest].grid.period
+}
+
+const before_first = Grid { pulse: 0, time: 0, sixteenths: 0, period: grid.min_period }
+
+// Each span is written as it differs from the last one's grid.
+pub fn Ruler.write(self, edit out: List<u8>) {
+  var last = before_first, start = 0
+  for span in @spans {
+    wire.put(edit out, (span.end - start - 1) * 16 + span.grid.sixteenths)
+    wire.put_signed(edit out, span.grid.period - last.period)
+    wire.put_signed(edit out, span.grid.pulse -% last.pulse)
+    wire.put_signed(edit out, span.grid.time -% last.time_of(span.grid.pulse))
+    (last, start) = (span.grid, span.end)
+  }
+}
+
+pub fn Ruler.read(edit input: Cursor, click_count: Size) -> Ruler fails Malformed {
+  var spans = List<Span>(), last = before_first, end: Size = 0
+  while end < click_count {
+    head = wire.read(edit input, 0, (click_count - end) * 16 - 1)
+    period = Period.of(last.period +% wire.read_signed(edit input)) else fail Malformed {}
+    pulse = last.pulse +% wire.read_signed(edit input)
+    time = last.time_of(pulse) +% wire.read_signed(edit input)
+    last = Grid { pulse, time, sixteenths: head % 16, period }
+    end += head / 16 + 1
+    spans.push(Span { end, grid: last })
+  }
+
+  Ruler { spans }
+}
