@@ -9,6 +9,7 @@ import parallel
 import ./legacy/block as legacy
 import ./model/batch
 import ./model/block
+import ./model/intake { Intake }
 import ./stream/frame
 
 // One firing of a detector: `Click { channel: i32, time: Int }`, with its time in picoseconds.
@@ -61,30 +62,30 @@ pub fn unpack(bytes: [u8], max_clicks: Int = Int.max_value()) -> List<Click> fai
 }
 
 // Packs a recording as it's made. Write out what each method returns, in order.
-pub unique type Packer { waiting: List<Click>, blocks_written: u64 } where waiting.size < block_size
+pub unique type Packer { waiting: Intake, blocks_written: u64 }
 
-pub fn Packer.new() -> Packer { Packer { waiting: [], blocks_written: 0 } }
+pub fn Packer.new() -> Packer { Packer { waiting: Intake(), blocks_written: 0 } }
 
-// Adds clicks, and returns the bytes of the blocks that they complete. If there are several,
-// they're packed on all cores. The bytes don't depend on how the clicks are divided among calls.
+// Adds clicks, and returns the bytes of the blocks that they complete. Those are packed on all
+// cores. The bytes don't depend on how the clicks are divided among calls.
 pub fn Packer.push(edit self, clicks: [Click]) -> List<u8> {
-  if @waiting.size + clicks.size < block_size {
-    @waiting.extend(clicks)
-    return []
-  }
+  head = min(block_size - @waiting.count, clicks.size)
+  @waiting.add(clicks[..head])
+  if @waiting.count < block_size { return [] }
 
-  head = if @waiting.is_empty() { 0 } else { block_size - @waiting.size }
   tail = head + (clicks.size - head).round_down(block_size)
-  var topped_up = replace(edit @waiting, copy clicks[tail..])
-  topped_up.extend(clicks[..head])
-  @write_blocks(topped_up.chunks(block_size).list() + clicks[head..tail].chunks(block_size).list())
+  var bytes = @flush()
+  if head < tail { bytes = @write_blocks(bytes, clicks[head..tail]) }
+  @waiting.add(clicks[tail..])
+  bytes
 }
 
 // Packs the waiting clicks as a short block, so that they can be saved now. Short blocks pack less
 // well.
 pub fn Packer.flush(edit self) -> List<u8> {
-  clicks = @waiting.take()
-  @write_blocks(clicks.chunks(block_size).list())
+  if @waiting.count == 0 { return [] }
+  @blocks_written += 1
+  framed(edit @waiting, @blocks_written - 1)
 }
 
 // Returns the last of the recording. Without these bytes, it counts as cut off.
@@ -94,13 +95,43 @@ pub fn Packer.finish(take self) -> List<u8> {
   bytes
 }
 
-fn Packer.write_blocks(edit self, blocks: [[Click]]) -> List<u8> {
-  var bytes = List<u8>()
-  for body in parallel.map(blocks, clicks => block.encode(clicks)) {
-    frame.write(edit bytes, @blocks_written, body)
-    @blocks_written += 1
+// Full blocks are packed this many at a time, so that few are held apart from the result.
+const blocks_at_once = 48
+
+// Returns `first`, and then the frames of these full blocks.
+fn Packer.write_blocks(edit self, first: [u8], clicks: [Click]) -> List<u8> {
+  var bytes = List<u8>(), size = first.size
+  for some_clicks in clicks.chunks(blocks_at_once * block_size) {
+    number = @blocks_written
+    frames = parallel.filled_by(some_clicks.size / block_size, at => {
+      var gathered = Intake()
+      gathered.add(some_clicks.chunk(at, block_size))
+      framed(edit gathered, number + u64(at))
+    })
+
+    var ends: List<Int> = [size]
+    for each in frames { ends.push(ends[ends.size - 1] + each.size) }
+    added = ends[frames.size] - replace(edit size, ends[frames.size])
+
+    // A long list of zeros takes no memory until it's written to, so the guess can be generous.
+    if bytes.is_empty() {
+      guess = (added / frames.size + 1) * (clicks.size / block_size)
+      bytes = List.filled(first.size + guess + guess / 8, u8(0))
+      bytes[..first.size].copy_from(first)
+    }
+
+    bytes.grow_to(size, 0)
+    parallel.parts(edit bytes, ends, (at, edit part) => part.copy_from(frames[at]))
+    @blocks_written += u64(frames.size)
   }
 
+  bytes.truncate(size)
+  bytes
+}
+
+fn framed(edit clicks: Intake, number: u64) -> List<u8> {
+  var bytes = List<u8>()
+  frame.write_with(edit bytes, number, (edit out) => block.encode(edit clicks, edit out))
   bytes
 }
 

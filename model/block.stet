@@ -10,6 +10,7 @@ import ../rhythm/grid { Period }
 import ./batch { Batch, Click, Legend }
 import ./choice { Choice }
 import ./habits { Habit }
+import ./intake { Intake }
 import ./layout { Layout, strip_size }
 import ./plan
 import ./run
@@ -30,13 +31,13 @@ fn coding_of(chosen: Choice) -> Coding {
   if chosen.noted_period is none { :by_pulses } else { :by_steps }
 }
 
-pub fn encode(clicks: [Click]) -> List<u8> {
-  require 1 <= clicks.size <= max_clicks
+// Adds the body of a block to `out`, and empties the intake.
+pub fn encode(edit clicks: Intake, edit out: List<u8>) {
+  require 1 <= clicks.count <= max_clicks
 
-  (batched, legend) = batch.of_clicks(clicks)
-  var out = List<u8>()
-  write(batched, legend, choice.smallest(batched, F64(legend.tick)), edit out)
-  out
+  clicks.drain((batched, legend) => {
+    write(batched, legend, choice.smallest(batched, F64(legend.tick)), edit out)
+  })
 }
 
 fn write(batched: Batch, legend: Legend, take chosen: Choice, edit out: List<u8>) {

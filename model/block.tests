@@ -1,11 +1,19 @@
 import photons
 import random
 import ../rhythm/search
+import ../tests/batches { of_clicks }
 import ../demo/lab { Detector, Setup, Tagger }
 import ../tests/plain
 import ../rhythm/grid { Grid }
 import ../rhythm/ruler { Ruler, Span }
 import ./layout { Timing }
+
+fn encoded(clicks: [Click]) -> List<u8> {
+  var gathered = Intake(), body = List<u8>()
+  gathered.add(clicks)
+  encode(edit gathered, edit body)
+  body
+}
 
 fn decoded(body: [u8]) -> Block {
   var clicks = List.filled(click_count(body), Click { channel: 0, time: 0 })
@@ -15,17 +23,17 @@ fn decoded(body: [u8]) -> Block {
 
 test "any clicks are decoded as they were" (first: Click, repeats: u8, others: List<Click>) {
   clicks = others + List.filled(Int(repeats) + 1, first) + others
-  expect decoded(encode(clicks)).clicks == clicks
+  expect decoded(encoded(clicks)).clicks == clicks
 }
 
 test "ties, steps back and the ends of time keep their order" {
   times = [5, 5, 5, 4, Int.max_value(), Int.min_value(), 0, Int.max_value()]
   clicks = List.filled_by(80, i => Click { channel: i32(2 - i % 3), time: times[i % 8] })
-  expect decoded(encode(clicks)).clicks == clicks
+  expect decoded(encoded(clicks)).clicks == clicks
 }
 
 test "a body with a byte too many, or a click too few or too many, is refused" {
-  body = encode(List.filled_by(40, i => Click { channel: 1, time: i * i }))
+  body = encoded(List.filled_by(40, i => Click { channel: 1, time: i * i }))
   expect decoded(body + [0]) fails Malformed {}
   expect decoded([39] + body[1..]) fails Malformed {}
   expect decoded([41] + body[1..]) fails Malformed {}
@@ -33,7 +41,7 @@ test "a body with a byte too many, or a click too few or too many, is refused" {
 
 // Returns the bits that a click takes, and what was learned.
 fn packed(clicks: [Click]) -> (F64, Rhythm?) {
-  body = encode(clicks)
+  body = encoded(clicks)
   block = decoded(body)
   expect block.clicks == clicks
   (F64(8 * body.size) / F64(clicks.size), block.rhythm)
@@ -80,7 +88,7 @@ test "a lamp is coded as plain gaps" { expect packed(lab.lamp.record(10_000)).1 
 test "a rhythm that saves nothing is coded as plain gaps" {
   clicks =
     List.filled_by(5000, i => Click { channel: i32(i % 2), time: i / 2 * 12_500 + i % 2 * 7 })
-  expect search.frequencies(batch.of_clicks(clicks).0, 1.0).lasers != []
+  expect search.frequencies(of_clicks(clicks).0, 1.0).lasers != []
   expect packed(clicks).1 is none
 }
 
@@ -145,7 +153,7 @@ test "a lane that doesn't exist, or a value that's never drawn, is refused" {
 const free_running = Tagger { step: 78.125, counts_from_pulse: false }
 
 fn coding_for(clicks: [Click]) -> Coding {
-  (batched, legend) = batch.of_clicks(clicks)
+  (batched, legend) = of_clicks(clicks)
   coding_of(choice.smallest(batched, F64(legend.tick)))
 }
 
@@ -176,7 +184,7 @@ test "a bright, short pulse isn't left to plain gaps, which can learn the steps"
 
 test "a bright pulse that fits in one step is found, but saves nothing over plain gaps" {
   clicks = bright_flash.retime(bright_flash.record(10_000), Tagger { ..free_running, step: 156.25 })
-  found = search.frequencies(batch.of_clicks(clicks).0, 1.0)
+  found = search.frequencies(of_clicks(clicks).0, 1.0)
   expect found.steps != [] and found.lasers != []
   expect coding_for(clicks) == :plain_gaps
 }
@@ -188,12 +196,12 @@ const saturated = Setup {
 
 test "a laser that saves nothing over the steps alone is still reported, for a few bytes" {
   clicks = saturated.retime(saturated.record(10_000), free_running)
-  (batched, legend) = batch.of_clicks(clicks)
+  (batched, legend) = of_clicks(clicks)
   chosen = choice.smallest(batched, 1.0)
   expect coding_of(chosen) == :by_steps
   var by_steps_alone = List<u8>()
   write(batched, legend, Choice { ..chosen, noted_period: none }, edit by_steps_alone)
-  expect encode(clicks).size == by_steps_alone.size + 5
+  expect encoded(clicks).size == by_steps_alone.size + 5
 
   rhythm = packed(clicks).1
   expect rhythm is some(found) and (found.period - saturated.period).abs() < 0.05
@@ -205,7 +213,7 @@ test "a blind interval's ripple isn't taken for a laser behind a very fast one" 
   detector = Detector { channel: 1, photons: 0.01, jitter: 8.0, blind: 500_000 }
   setup = Setup { period: 100.3, detectors: [detector, Detector { ..detector, channel: 2 }] }
   clicks = setup.record(10_000)
-  expect search.frequencies(batch.of_clicks(clicks).0, 1.0).lasers != []
+  expect search.frequencies(of_clicks(clicks).0, 1.0).lasers != []
   expect packed(clicks).1 is some(found) and (found.period - setup.period).abs() < 0.001
 }
 
@@ -215,7 +223,7 @@ test "a forged block in steps is decoded or refused, and never panics" {
   clicks = setup.retime(setup.record(2000), free_running)
   expect coding_for(clicks) == coding
 
-  var body = encode(clicks)
+  var body = encoded(clicks)
   for at in 0..body.size {
     body[at] ^= u8(1) << (at % 8)
     expect (decoded(body).clicks.size catch _ { clicks.size }) == clicks.size

@@ -1,10 +1,11 @@
+import ../tests/batches { of_clicks }
 import ../demo/lab { Detector, Setup }
 import ../model/batch { Click }
 
 // Returns the interquartile range of the delays on the tracked grid, and the count of spans. With a
 // jitter of 30 ps and no strays, perfect tracking gives a range of 40 ps.
 fn tracked(clicks: [Click], period: F64) -> (Int, Int) {
-  arrivals = batch.of_clicks(clicks).0
+  arrivals = of_clicks(clicks).0
   found = track(arrivals, 1.0 / period) else panic("the period is in range")
   var pulses = List.filled(clicks.size, 0), delays = List.filled(clicks.size, 0)
   found.split(0, arrivals.times, edit pulses, edit delays)
@@ -37,6 +38,6 @@ test "the lock is regained after a pause and a jump in phase" {
 }
 
 test "a frequency that no grid can have is refused" {
-  arrivals = batch.of_clicks(steady.record(10)).0
+  arrivals = of_clicks(steady.record(10)).0
   expect track(arrivals, each(0.0, -1.0, 0.5, 1e-15, F64.nan())) is none
 }

@@ -1,6 +1,8 @@
+import ../tests/batches { of_clicks }
+import ../model/batch { Click }
 import ../demo/lab { Detector, Setup, Tagger }
 
-fn search(clicks: [batch.Click]) -> Frequencies { frequencies(batch.of_clicks(clicks).0, 1.0) }
+fn search(clicks: [Click]) -> Frequencies { frequencies(of_clicks(clicks).0, 1.0) }
 
 fn periods_found(setup: Setup, count: Size = 8000) -> List<F64> {
   found = search(setup.record(count))
@@ -37,7 +39,7 @@ test "the rhythm is found by a detector that's blind for 10,000 pulses" {
 
 const steady = Setup { period: 12_500.0, detectors: [Detector { channel: 1, photons: 0.01 }] }
 
-fn finds_the_laser(clicks: [batch.Click]) -> Bool {
+fn finds_the_laser(clicks: [Click]) -> Bool {
   search(clicks).lasers.any(found => (found * steady.period - 1.0).abs() < 1e-5)
 }
 
@@ -48,12 +50,12 @@ test "a shutter's rhythm doesn't crowd out the laser's" {
 }
 
 test "a channel that marks every 128th pulse doesn't hide the fundamental" {
-  sync = List.filled_by(6000, i => batch.Click { channel: 0, time: i * 128 * 12_500 + i * i % 7 })
+  sync = List.filled_by(6000, i => Click { channel: 0, time: i * 128 * 12_500 + i * i % 7 })
   expect finds_the_laser((steady.record(8000) + sync).sorted_by(click => click.time))
 }
 
 test "a wild first click doesn't hide the rhythm" {
-  expect finds_the_laser([batch.Click { channel: 1, time: 1 << 50 }] + steady.record(2000))
+  expect finds_the_laser([Click { channel: 1, time: 1 << 50 }] + steady.record(2000))
 }
 
 test "a tagger's steps don't crowd out the laser" {

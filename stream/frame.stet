@@ -28,15 +28,24 @@ Error is Shown {
 }
 
 pub fn write(edit out: List<u8>, number: u64, body: [u8]) {
+  write_with(edit out, number, (edit bytes) => bytes.extend(body))
+}
+
+// The same, for a body that's added to `out` in place.
+pub fn write_with(edit out: List<u8>, number: u64, add_body: fn(edit List<u8>)) {
   start = out.size
-  out.extend(magic)
-  out.put_le64(number)
-  out.put_le32(u32(body.size))
-  out.put_le32(crc.crc32c(0, body))
+  out.grow_by(header_size, 0)
+  add_body(edit out)
+  body = out[start + header_size..]
+  (size, checksum) = (u32(body.size), crc.crc32c(0, body))
+  edit header = out[start..start + header_size]
+  header[..4].copy_from(magic)
+  header.store_le64(4, number)
+  header.store_le32(12, size)
+  header.store_le32(16, checksum)
 
   // The header has its own checksum, or a damaged size would leave a reader waiting for gigabytes.
-  out.put_le32(crc.crc32c(0, out[start..]))
-  out.extend(body)
+  header.store_le32(20, crc.crc32c(0, header[..20]))
 }
 
 // A frame whose header has been checked.

@@ -1,7 +1,6 @@
 // Compares the package with the plain packer that it replaced.
 
 import photons { Click }
-import random
 import ../demo/lab { Tagger }
 import ./pho2/packer
 import ./pho2/plain

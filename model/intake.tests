@@ -1,3 +1,8 @@
+import cursor
+import random
+import ../tests/batches { of_clicks }
+import ../tests/pho2/batch as old_batch
+
 fn expect_round_trip(clicks: [Click]) {
   (batch, legend) = of_clicks(clicks)
   var bytes = List<u8>()
@@ -36,4 +41,24 @@ test "busy channels get lanes, even if their low bits match, and rare ones share
   expect legend.channels == [1029, 5] and legend.rare_channels == [-3]
   expect batch.lanes[6..10] == [1, 0, 0, 2]
   expect_round_trip(clicks)
+}
+
+test "lanes and ticks are the plain packer's, however the clicks are divided" (seed: Int) {
+  var rng = random.new(seed)
+  (first, spread) = (rng.between(-3, 200), 1 << rng.below(9))
+  tick = 1 + rng.below(1 << rng.between(1, 40))
+  var clicks = List.filled_by(rng.between(1, 1500), _ => {
+    Click { channel: i32(first + rng.below(spread)), time: tick * rng.between(-99_999, 99_999) }
+  })
+
+  if rng.chance(0.5) {
+    clicks[rng.below(clicks.size)].time += tick / rng.between(1, 6)
+  }
+
+  if rng.chance(0.2) { clicks[rng.below(clicks.size)].channel = 70_000 }
+  (batched, legend) = of_clicks(clicks, rng.between(1, 500))
+  (plain_batch, plain_legend) = old_batch.of_clicks(clicks)
+  expect batched.lanes == plain_batch.lanes and batched.times == plain_batch.times
+  expect legend.tick == plain_legend.tick and legend.channels == plain_legend.channels
+  expect legend.rare_channels == plain_legend.rare_channels
 }
