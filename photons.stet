@@ -10,7 +10,7 @@ import ./legacy/block as legacy
 import ./model/batch
 import ./model/block
 import ./model/intake { Intake }
-import ./stream/frame
+import ./stream/frame { Frame }
 
 // One firing of a detector: `Click { channel: i32, time: Int }`, with its time in picoseconds.
 pub type Click = batch.Click
@@ -40,26 +40,45 @@ pub fn pack(clicks: [Click]) -> List<u8> {
   bytes
 }
 
-// Unpacks a whole recording. A few dozen bytes can stand for a full block, so give `max_clicks` if
-// the bytes come from someone you don't trust.
+// Unpacks a whole recording, on all cores. A few dozen bytes can stand for a full block, so give
+// `max_clicks` if the bytes come from someone you don't trust.
 pub fn unpack(bytes: [u8], max_clicks: Int = Int.max_value()) -> List<Click> fails Error {
   require max_clicks >= 0
-  claim if succeeds { result.size <= max_clicks }
+  tested claim if succeeds { result.size <= max_clicks }
 
-  var place = Place {}, clicks = List<Click>()
-  loop {
-    offset = place.offset
-    next = place.read_block(bytes[offset..]) else break
-    if clicks.size + next.clicks.size > max_clicks {
-      fail Error { problem: :too_many_clicks, offset }
+  // The headers say where each block's clicks go, and then the blocks are decoded side by side.
+  // A fault in a header waits, since an earlier block may turn out to be damaged.
+  var place = Place {}, blocks = List<(Place, Frame)>(), ends: List<Int> = [0], total = 0
+  var refusal: Error? = none
+  _ = {
+    while place.next_frame(bytes[place.offset..]) is some(found) {
+      count = place.click_count(found)
+      if count > max_clicks - total {
+        _ = place.block_of(found)
+        fail place.error(:too_many_clicks)
+      }
+
+      total += count
+      blocks.push((place, found))
+      ends.push(total)
+      place.pass(found)
     }
 
-    clicks.extend(next.clicks)
+    place.expect_end()
+  } catch error {
+    refusal = error
   }
 
-  place.expect_end()
+  var clicks = List.filled(total, no_click)
+  parallel.parts(edit clicks, ends, (at, edit part) => {
+    _ = blocks[at].0.decode(blocks[at].1, edit part)
+  })
+
+  if refusal is some(error) { fail error }
   clicks
 }
+
+const no_click = Click { channel: 0, time: 0 }
 
 // Packs a recording as it's made. Write out what each method returns, in order.
 pub unique type Packer { waiting: Intake, blocks_written: u64 }
@@ -153,9 +172,10 @@ pub fn Unpacker.push(edit self, bytes: [u8]) {
 // Returns the next block, or none if it needs more bytes or the recording has ended. Once it has
 // failed, it keeps failing.
 pub fn Unpacker.next(edit self) -> Block? fails Error {
-  offset = @place.offset
-  next = @place.read_block(@buffer[@used..])
-  @used += @place.offset - offset
+  found = try @place.next_frame(@buffer[@used..])
+  next = @place.block_of(found)
+  @place.pass(found)
+  @used += found.size()
   next
 }
 
@@ -168,27 +188,43 @@ pub fn Unpacker.finish(take self) fails Error {
 // How far a recording has been read. It stays at the start of the frame that ends the recording.
 type Place { offset: Size = 0, blocks_read: u64 = 0, is_at_end: Bool = false }
 
-// Reads a block from `rest`, which is the recording from this place on, and moves past it.
-fn Place.read_block(edit self, rest: [u8]) -> Block? fails Error {
-  found = try (frame.read(rest, @blocks_read) catch problem { fail @error(problem) })
-  body = found.body() catch problem { fail @error(problem) }
-  if body.is_empty() {
-    if rest.size > frame.header_size { fail @error(:trailing_bytes) }
-    @is_at_end = true
-    return none
-  }
+// Returns the next block's frame from `rest`, which is the recording from this place on.
+fn Place.next_frame(edit self, rest: [u8]) -> Frame? fails Error {
+  from rest
 
-  decoded = decode(body, found.is_legacy) catch _ { fail @error(:damaged) }
-  @offset += frame.header_size + body.size
-  @blocks_read += 1
-  decoded
+  found = try (frame.read(rest, @blocks_read) catch problem { fail @error(problem) })
+  if not found.body.is_empty() { return found }
+  if not found.is_intact() { fail @error(:damaged) }
+  if rest.size > frame.header_size { fail @error(:trailing_bytes) }
+  @is_at_end = true
+  none
 }
 
-fn decode(body: [u8], is_legacy: Bool) -> Block {
-  if is_legacy { return legacy.decode(body) }
-  var clicks = List.filled(block.click_count(body), Click { channel: 0, time: 0 })
-  rhythm = block.decode(body, edit clicks)
+fn Place.pass(edit self, found: Frame) {
+  @offset += found.size()
+  @blocks_read += 1
+}
+
+fn Place.click_count(self, found: Frame) -> Size fails Error {
+  block.click_count(found.body) catch _ { fail @error(:damaged) }
+}
+
+fn Place.block_of(self, found: Frame) -> Block fails Error {
+  var clicks = List.filled(@click_count(found), no_click)
+  rhythm = @decode(found, edit clicks)
   Block { clicks, rhythm }
+}
+
+// Fills `clicks`, which has to be the block's size, and returns its rhythm.
+fn Place.decode(self, found: Frame, edit clicks: [Click]) -> Rhythm? fails Error {
+  if not found.is_intact() { fail @error(:damaged) }
+  if not found.is_legacy {
+    return block.decode(found.body, edit clicks) catch _ { fail @error(:damaged) }
+  }
+
+  decoded = legacy.decode(found.body) catch _ { fail @error(:damaged) }
+  clicks.copy_from(decoded.clicks)
+  decoded.rhythm
 }
 
 fn Place.expect_end(self) fails Error {

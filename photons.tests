@@ -94,3 +94,11 @@ test "bytes that are pushed after the end are refused" {
   unpacker.push([0])
   expect unpacker.finish() fails Error { problem: :trailing_bytes, .. }
 }
+
+test "the first fault is the one that's reported, though the headers are read first" {
+  [first, second, _] = three_frames() else panic("there are three frames")
+  var damaged = first + second
+  damaged[first.size - 1] ^= 1
+  expect unpack(damaged) fails Error { problem: :damaged, offset: 0 }
+  expect unpack(damaged, each(10, 41)) fails Error { problem: :damaged, offset: 0 }
+}

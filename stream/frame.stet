@@ -48,8 +48,8 @@ pub fn write_with(edit out: List<u8>, number: u64, add_body: fn(edit List<u8>)) 
   header.store_le32(20, crc.crc32c(0, header[..20]))
 }
 
-// A frame whose header has been checked.
-pub type Frame { unchecked_body: [u8], checksum: u32, pub readonly is_legacy: Bool }
+// A frame whose header has been checked. Its body hasn't, until `is_intact` says so.
+pub data Frame { body: [u8], checksum: u32, is_legacy: Bool }
 
 // Returns the frame that `bytes` starts with, or none if it isn't all there yet.
 pub fn read(bytes: [u8], number: u64) -> Frame? fails Problem {
@@ -60,11 +60,10 @@ pub fn read(bytes: [u8], number: u64) -> Frame? fails Problem {
   if bytes.load_le32(20) != crc.crc32c(0, bytes[..20]) { fail :damaged }
   if bytes.load_le64(4) != number { fail :out_of_order }
 
-  unchecked_body = try bytes.slice(header_size, header_size + bytes.load_le32(12))
-  Frame { unchecked_body, checksum: bytes.load_le32(16), is_legacy }
+  body = try bytes.slice(header_size, header_size + bytes.load_le32(12))
+  Frame { body, checksum: bytes.load_le32(16), is_legacy }
 }
 
-pub fn Frame.body(self) -> [u8] fails Problem {
-  if @checksum != crc.crc32c(0, @unchecked_body) { fail :damaged }
-  @unchecked_body
-}
+pub fn Frame.is_intact(self) -> Bool { @checksum == crc.crc32c(0, @body) }
+
+pub fn Frame.size(self) -> Size { header_size + @body.size }
