@@ -183,9 +183,9 @@ inline fn Census.fills_quarters(self, first: Int, level: Int) -> Bool {
 fn Census.is_spike(self, cell: Int, total: Int) -> Bool {
   count = @count(cell, cell + 1)
   if count <= max(total / 64, 16) { return false }
-  [cell - 2, cell + 2].all(near => {
-    not (0 <= near < 1 << @cells.levels) or count > 4 * @count(near, near + 1)
-  })
+  [-1, 1].all(side => [cell + side, cell + 2 * side].any(near => {
+    not (0 <= near < 1 << @cells.levels) or count > 3 * @count(near, near + 1)
+  }))
 }
 
 // Also returns an estimate of the bits that this key takes in the whole column.
@@ -275,7 +275,7 @@ fn Learner.cover_cells(edit self, census: Census, first: Int, level: Int, miss_b
   } else if width > 0 and census.is_spike(first, @total) {
     // A bin that's finer than a cell is slow to find, so it has to save a good deal.
     refined = @cover(census.values_in(first), miss_bits)
-    if refined + 0.25 * F64(count) < as_one_bin { in_parts = refined }
+    if refined + 0.1 * F64(count) < as_one_bin { in_parts = refined }
   }
 
   if in_parts < min(as_one_bin, left_out) { return in_parts }

@@ -88,7 +88,7 @@ test "a lamp is coded as plain gaps" { expect packed(lab.lamp.record(10_000)).1 
 test "a rhythm that saves nothing is coded as plain gaps" {
   clicks =
     List.filled_by(5000, i => Click { channel: i32(i % 2), time: i / 2 * 12_500 + i % 2 * 7 })
-  expect search.frequencies(of_clicks(clicks).0, 1.0).lasers != []
+  expect search.beats(of_clicks(clicks).0, 1.0).lasers != []
   expect packed(clicks).1 is none
 }
 
@@ -182,11 +182,15 @@ test "a bright, short pulse isn't left to plain gaps, which can learn the steps"
   expect rhythm is some(found) and (found.period - bright_flash.period).abs() < 0.01
 }
 
-test "a bright pulse that fits in one step is found, but saves nothing over plain gaps" {
+test "a bright pulse that fits in one step is found, and so is the step among its harmonics" {
   clicks = bright_flash.retime(bright_flash.record(10_000), Tagger { ..free_running, step: 156.25 })
-  found = search.frequencies(of_clicks(clicks).0, 1.0)
-  expect found.steps != [] and found.lasers != []
-  expect coding_for(clicks) == :plain_gaps
+  found = search.beats(of_clicks(clicks).0, 1.0)
+  expect found.steps.any(beat => (1.0 / beat.frequency - 156.25).abs() < 0.001)
+    and found.lasers != []
+  expect coding_for(clicks) == :by_pulses_in_steps
+
+  // As plain gaps, it takes 5.45 bits a click.
+  expect packed(clicks).0 < 5.0
 }
 
 // A long decay, on a detector that fires almost as soon as it can.
@@ -213,7 +217,7 @@ test "a blind interval's ripple isn't taken for a laser behind a very fast one" 
   detector = Detector { channel: 1, photons: 0.01, jitter: 8.0, blind: 500_000 }
   setup = Setup { period: 100.3, detectors: [detector, Detector { ..detector, channel: 2 }] }
   clicks = setup.record(10_000)
-  expect search.frequencies(of_clicks(clicks).0, 1.0).lasers != []
+  expect search.beats(of_clicks(clicks).0, 1.0).lasers != []
   expect packed(clicks).1 is some(found) and (found.period - setup.period).abs() < 0.001
 }
 

@@ -24,12 +24,12 @@ type Try { frequency: F64?, is_step: Bool = false, plan: Plan }
 
 // `tick` is the batch's unit, in picoseconds.
 pub fn smallest(batch: Batch, tick: F64) -> Choice {
-  found = search.frequencies(batch, tick)
+  found = search.beats(batch, tick)
   if found.lasers.is_empty() and found.steps.is_empty() {
     return Choice { plan: plan.learn(batch, Timing {}, large_sample(batch)), noted_period: none }
   }
 
-  frequencies = found.lasers + found.steps
+  frequencies = (found.lasers + found.steps).map(beat => beat.frequency)
   var tries = List<Try>()
   for each in take parallel.filled_by(frequencies.size + 1, at => {
     frequency = frequencies.get(at)
@@ -45,7 +45,7 @@ pub fn smallest(batch: Batch, tick: F64) -> Choice {
   if tries.find_min_by(it => (not it.is_step, it.plan.bits)) is some(at) and tries[at].is_step {
     step = tries.remove(at)
     tries.retain(it => not it.is_step)
-    if in_steps(batch, tick, step, found.lasers) is some(laser) {
+    if in_steps(batch, tick, step, found.lasers.map(beat => beat.frequency)) is some(laser) {
       // A rhythm that costs a whole bit a click isn't a laser's. A blind interval can make one. But
       // steps follow a blind interval more closely than pulses, which can outweigh a faint laser.
       if laser.bits < step.plan.bits + F64(batch.times.size) {
@@ -87,8 +87,9 @@ fn in_steps(batch: Batch, tick: F64, step: Try, lasers: [F64]) -> Plan? {
   var slower = lasers.map(frequency => frequency / step_frequency)
   if slower.is_empty() {
     // A fast or a faint laser may only show once the steps are out of the way.
-    found = search.frequencies(counts, tick / step_frequency)
-    slower = if found.lasers.is_empty() { found.steps } else { found.lasers }
+    found = search.beats(counts, tick / step_frequency)
+    slower =
+      (if found.lasers.is_empty() { found.steps } else { found.lasers }).map(beat => beat.frequency)
   }
 
   var plans = slower.filter_map(frequency => {

@@ -48,7 +48,7 @@ fn coarse_marks(batch: Batch, frequency: F64) -> List<Mark> {
     end = min(start + chunk_size, batch.times.size)
     sums.fill(Phasor {})
     for i in start..end {
-      sums[batch.lanes[i]].add(Phasor.at(F64(batch.times[i]) * frequency))
+      sums[batch.lanes[i]].add(Phasor.at(spectrum.phase_of(F64(batch.times[i]) * frequency)))
       seen[batch.lanes[i]] += 1
     }
 
@@ -85,7 +85,7 @@ fn choose_probes(batch: Batch, lines: [Line], octaves: Size) -> List<Probe> {
     counts[lane] += 1.0
     var multiple = turns
     for edit sum in sums[lane] {
-      sum.add(Phasor.at(multiple))
+      sum.add(Phasor.at(spectrum.phase_of(multiple)))
       multiple *= 2.0
     }
   })
@@ -108,7 +108,7 @@ fn fine_marks(batch: Batch, lines: [Line], probes: [Probe]) -> List<Mark> {
       var total_pull = 0.0, scatter = 1.0, gain = 1.0
       for i in start..end {
         probe = probes[batch.lanes[i]]
-        phasor = Phasor.at(line.turns_at(batch.times[i]) * probe.harmonic)
+        phasor = Phasor.at(spectrum.phase_of(line.turns_at(batch.times[i]) * probe.harmonic))
         pull = probe.harmonic * phasor.against(probe.usual).im
         total_pull += pull
         scatter += pull * pull

@@ -8,9 +8,10 @@
 // All of this is only advice. A wrong answer costs bytes, and never changes a timestamp.
 
 import math { tau }
+import parallel
 import ../model/batch { Batch }
-import ./drift
-import ./spectrum { Phasor }
+import ./lags { Lags, Sampler }
+import ./spectrum { Phasor, cosine, sine }
 
 const window_bins = spectrum.size
 
@@ -21,154 +22,160 @@ const max_bin_bits = 36  // Wider bins would only find periods that a grid can't
 const first_entry = spectrum.size / 32 - 8
 const last_entry = spectrum.size / 4 + 2
 
-const wanted_lags = 8192
-const max_lags_per_click = 16
+// A glance at each scale shows most lasers. Only if it doesn't are there more lags.
+const glance_lags = 1536
+const thorough_lags = 8192
 
 // How many standard deviations a peak has to rise above the noise.
 const min_significance = 5.5
 
+const as_strong = 0.95
 const nearly_as_strong = 0.6
 
 // A tagger's steps make a rhythm too. One of up to this many picoseconds may be theirs.
 const max_step = 180.0
 
-// Frequencies, in pulses for each tick. One of `lasers` may be the laser's. One of `steps` may
-// come from the tagger, or else from a laser that's too fast to tell from it.
-pub data Frequencies { lasers: List<F64> = [], steps: List<F64> = [] }
+// A `frequency` is in pulses for each tick. Its `strength` is 1 if every lag is a whole number of
+// periods.
+pub data Beat { frequency: F64, strength: F64 }
+
+// One of `lasers` may be the laser's. One of `steps` may come from the tagger, or else from a laser
+// that's too fast to tell from it.
+pub data Beats { lasers: List<Beat> = [], steps: List<Beat> = [] }
 
 // Returns a few frequencies that are worth trying. `tick` is the batch's unit, in picoseconds.
-pub fn frequencies(batch: Batch, tick: F64) -> Frequencies {
-  trains = Trains.of(batch)
+pub fn beats(batch: Batch, tick: F64) -> Beats {
+  sampler = Sampler(batch)
+  found = Search.new(sampler, glance_lags).beats(tick)
+  if found.lasers.is_empty() { Search.new(sampler, thorough_lags).beats(tick) } else { found }
+}
+
+type Search { sampler: read Sampler, wanted: Size, scales: List<Scale> }
+type Scale { lags: Lags, peaks: List<Peak> }
+
+fn Search.new(sampler: Sampler, wanted: Size) -> Search {
+  // A slower rhythm, such as a shutter's, couldn't be tracked, and would crowd out the laser's.
+  count = min((sampler.chunk_time / 4).bit_width(), max_bin_bits + 1).ceil_div(scale_step_bits)
+  scales = parallel.filled_by(count, at => {
+    sampled = sampler.lags(window_bins << (at * scale_step_bits), wanted)
+    Scale { peaks: peaks_of(sampled.values, at * scale_step_bits), lags: sampled }
+  })
+
+  Search { sampler, wanted, scales }
+}
+
+fn Search.beats(self, tick: F64) -> Beats {
   min_step_frequency = tick / max_step
   var peaks = List<Peak>(), buried_steps = List<Peak>()
-  for bin_bits in 0..=max_bin_bits by scale_step_bits {
-    // A slower rhythm, such as a shutter's, couldn't be tracked, and would crowd out the laser's.
-    if 4 << bin_bits > trains.chunk_time { break }
-    at_scale = trains.peaks(bin_bits)
-    peaks.append(at_scale.filter(peak => peak.stands_out))
+  for scale in @scales {
+    peaks.append(scale.peaks.filter(peak => peak.stands_out))
 
     // A step doesn't stand out among a short pulse's harmonics. But those fade as they rise, so a
     // fast peak that beats all the slower ones in its scale is worth trying.
-    strongest = at_scale.max_by(peak => peak.strength) else continue
-    if F64(first_entry) / F64(strongest.window) < min_step_frequency < strongest.frequency {
-      buried_steps.push(strongest)
-    }
+    if F64(first_entry) / F64(scale.lags.window) >= min_step_frequency { continue }
+    if scale.strongest_step(min_step_frequency) is some(peak) { buried_steps.push(peak) }
   }
 
   // Steps are sharper than any pulse, so their peaks can crowd out the laser's. So can their beats
   // with it, which are up to two steps long. So slower peaks get a pick of their own.
   max_slow_frequency = min_step_frequency / 2.0
-  slow_peaks = peaks.filter(peak => peak.frequency < max_slow_frequency)
-  slow = trains.pick(slow_peaks)
-  picked = if slow_peaks.size < peaks.size { trains.pick(peaks) + slow } else { slow }
-
-  var distinct = List<Peak>(), found = Frequencies {}
-  for peak in picked + buried_steps {
-    if distinct.any(other => peak.is_same_as(other)) { continue }
-    distinct.push(peak)
-    frequency = trains.sharpen(peak) else continue
-
-    // Looking for a step's undertone can end at one of the laser's harmonics.
-    is_harmonic = frequency < max_slow_frequency
-      and slow.any(base => peak.is_multiple_of(base))
-      and not slow.any(base => peak.is_same_as(base))
-    if frequency >= min_step_frequency or is_harmonic {
-      found.steps.push(frequency)
-    } else {
-      found.lasers.push(frequency)
+  slow = fundamentals(peaks.filter(peak => peak.frequency < max_slow_frequency))
+    .map(peak => @undertone(peak))
+  var picked = List<Peak>()
+  if peaks.any(peak => peak.frequency >= max_slow_frequency) {
+    for peak in fundamentals(peaks) {
+      // Looking for a step's undertone can end at the laser, or at one of its harmonics.
+      lowest = @undertone(peak)
+      if lowest.frequency >= max_slow_frequency
+          or not slow.any(base => lowest.is_multiple_of(base)) {
+        picked.push(lowest)
+      } else if peak.frequency >= min_step_frequency {
+        picked.push(@undertone(peak, as_strong, min_step_frequency))
+      }
     }
   }
 
+  var distinct = List<Peak>(), found = Beats {}
+  for peak in picked + slow + buried_steps {
+    if not distinct.any(other => peak.is_same_as(other)) { distinct.push(peak) }
+  }
+
+  for sharpened in parallel.map(distinct, peak => @sharpen(peak)) {
+    beat = sharpened else continue
+    if beat.frequency >= min_step_frequency {
+      found.steps.push(beat)
+    } else {
+      found.lasers.push(beat)
+    }
+  }
+
+  // The much weaker ones are a step's beats with the laser.
+  most = found.steps.map(beat => beat.strength).max() else 0.0
+  found.steps.retain(beat => beat.strength > nearly_as_strong * most)
   found
 }
 
-// The times of each lane's clicks. A detector may be blind for longer than a whole window of lags,
-// so lags are counted from `min_lag`, which is about where they start to occur. `chunk_time` is how
-// long the tracker usually goes between measurements.
-type Trains { lanes: List<List<Int>>, click_count: Int, min_lag: Int, chunk_time: Int }
-
-fn Trains.of(batch: Batch) -> Trains {
-  var lanes = List.filled(batch.lane_count, List<Int>())
-  for i, time in batch.times { lanes[batch.lanes[i]].push(time) }
-
-  var gaps = List<Int>()
-  for times in lanes {
-    for i in 1..times.size by batch.times.size / 256 + 1 { gaps.push(times[i] -% times[i - 1]) }
+// Returns the strongest peak if it's fast enough for a step, or the step that it's a harmonic of.
+fn Scale.strongest_step(self, min_frequency: F64) -> Peak? {
+  (best, significance) = try @strongest(0.0, F64.infinity())
+  if best.frequency <= min_frequency { return none }
+  for divisor in [5.0, 4.0, 3.0, 2.0] {
+    near = best.frequency / divisor
+    (lower, its_significance) =
+      @strongest(max(0.97 * near, min_frequency), 1.03 * near) else continue
+    if its_significance > as_strong * significance { return lower }
   }
 
-  min_lag = max(gaps.sorted().get(gaps.size / 16) else 0, 0)
-  Trains {
-    lanes,
-    click_count: batch.times.size,
-    min_lag,
-    chunk_time: median_chunk_time(batch.times),
-  }
+  best
 }
 
-fn median_chunk_time(times: [Int]) -> Int {
-  lengths = times.chunks(drift.chunk_size).map(chunk => chunk[chunk.size - 1] -% chunk[0])
-  lengths.sorted().get(lengths.size / 2) else 0
-}
+// Returns the strongest peak between two frequencies, and its significance. The spectrum can't tell
+// the best few apart, so the lags themselves are asked.
+fn Scale.strongest(self, low: F64, high: F64) -> (Peak, F64)? {
+  // Sharing each lag between two bins has damped the faster peaks.
+  var rivals = @peaks.filter(peak => low < peak.frequency < high).map(peak => {
+    angle = math.pi * peak.frequency * F64(peak.window / window_bins)
+    (peak, peak.strength * (angle / angle.sin()).powi(2))
+  })
 
-// Returns a sample of the lags below `window`. Each round draws on the whole block.
-fn Trains.lags(self, window: Int) -> List<Int> {
-  var lags = List<Int>()
-  rounds = (@click_count * max_lags_per_click / wanted_lags) | 1
-  for round in 0..rounds {
-    for times in @lanes {
-      for start in round..times.size - 1 by rounds {
-        origin = times[start] +% @min_lag
-        if u64.wrap(times[start + 1] -% origin) < window {
-          add_lags(origin, times[start + 1..], window, edit lags)
-        }
-      }
-    }
-
-    if lags.size >= wanted_lags - wanted_lags / 8 { break }
+  most = try rivals.map(rival => rival.1).max()
+  rivals.retain(rival => rival.1 > as_strong * most)
+  rivals.sort_by(rival => -rival.1)
+  rivals.truncate(12)
+  for edit rival in rivals {
+    rival.1 = fit(@lags.values, fit(@lags.values, rival.0.frequency).frequency).significance
   }
 
-  lags
-}
-
-// Adds the lags from `origin` to some of these times.
-fn add_lags(origin: Int, times: [Int], window: Int, edit lags: List<Int>) {
-  var reach = 1
-  while reach < times.size and times[reach] -% origin < window { reach *= 2 }
-  reach = min(reach, times.size)
-
-  // If there are too many, they're picked at random. A fixed stride would make its own ripple.
-  var scramble = u64.wrap(origin)
-  for i in 0..min(reach, max_lags_per_click) {
-    scramble = scramble *% 6_364_136_223_846_793_005 +% 1_442_695_040_888_963_407
-    later = if reach <= max_lags_per_click { i } else { Int(scramble.mul_high(u64(reach))) }
-    lag = times[later] -% origin
-    if 0 < lag < window { lags.push(lag) }
-  }
+  rivals.max_by(rival => rival.1)
 }
 
 // `strength` is 1 if every lag is a whole number of periods. It was seen in lags below `window`.
 // It `stands_out` if it's far above the spectrum around it.
 type Peak { frequency: F64, strength: F64, window: Int, stands_out: Bool }
 
-fn Trains.peaks(self, bin_bits: Int) -> List<Peak> {
-  window = window_bins << bin_bits
-  lags = @lags(window)
-  if F64(2 * lags.size) < min_significance * min_significance { return [] }
+simd fn peaks_of(sampled: [Int], bin_bits: Int) -> List<Peak> {
+  require 0 <= bin_bits <= max_bin_bits
 
-  sums = spectrum.magnitudes(histogram(lags, bin_bits)[..window_bins])
-  total = F64(sums[0])
-  counting_noise = (total / 2.0).sqrt()
-  var peaks = List<Peak>()
-  for entry in first_entry..=last_entry {
+  if F64(2 * sampled.size) < min_significance * min_significance { return [] }
+
+  counts = histogram(sampled, bin_bits)
+  total = F64(math.sum(counts))
+  sums = spectrum.magnitudes(counts, last_entry + 33)
+  threshold = F32(min_significance * (total / 2.0).sqrt())
+  window = window_bins << bin_bits
+  var peaks = List<Peak>(), from = first_entry
+  while sums[from..=last_entry].find_where(sum => sum > threshold) is some(skipped) {
+    entry = from + skipped
+    from = entry + 1
     (left, middle, right) = (F64(sums[entry - 1]), F64(sums[entry]), F64(sums[entry + 1]))
-    if middle <= min_significance * counting_noise or middle < left or middle <= right { continue }
+    if middle < left or middle <= right { continue }
 
     // Afterpulses and bursts lift whole stretches of the spectrum, which isn't a rhythm.
-    stands_out = middle >= 4.0 * sums[entry - 32..entry + 32].sum(sum => F64(sum)) / 64.0
+    stands_out = middle >= 4.0 * F64(math.sum(sums[entry - 32..entry + 32])) / 64.0
 
     // This finds the top of a peak exactly, for the taper that's used.
     weight = left + 2.0 * middle + right
-    top = F64(entry) + 2.0 * (right - left) / weight
+    top = F64(entry) + 0.5 + 2.0 * (right - left) / weight
     peaks.push(Peak {
       frequency: top / F64(window),
       strength: (weight - middle) / (2.0 * total),
@@ -181,26 +188,30 @@ fn Trains.peaks(self, bin_bits: Int) -> List<Peak> {
 }
 
 // A Hann window, which keeps a strong peak from spilling over the spectrum.
-const taper: List<F32> = List.filled_by(window_bins + 1, bin => {
+const taper: List<F32> = List.filled_by(window_bins, bin => {
   F32(0.5 - 0.5 * Phasor.exactly_at(F64(bin) / F64(window_bins)).re)
 })
 
-fn histogram(lags: [Int], bin_bits: Int) -> List<F32> {
+inline fn histogram(sampled: [Int], bin_bits: Int) -> List<F32> {
+  require 0 <= bin_bits <= max_bin_bits
+
   var counts = List.filled(window_bins + 1, F32(0))
   bins_per_tick = 1.0 / F32(1 << bin_bits)
-  for lag in lags {
+  for lag in sampled {
     // Sharing a lag between two bins damps the aliases of periods that are too short for this
     // scale.
     bin = lag >> bin_bits
-    share = F32(lag - (bin << bin_bits)) * bins_per_tick
-    counts[bin] += (1.0 - share) * taper[bin]
-    counts[bin + 1] += share * taper[bin + 1]
+    share = F32(lag & ((1 << bin_bits) - 1)) * bins_per_tick
+    counts[bin] += 1.0 - share
+    counts[bin + 1] += share
   }
 
+  counts.truncate(window_bins)
+  for bin, edit count in counts { count *= taper[bin] }
   counts
 }
 
-fn Trains.pick(self, peaks: [Peak]) -> List<Peak> {
+fn Search.pick(self, peaks: [Peak]) -> List<Peak> {
   fundamentals(copy peaks).map(peak => @undertone(peak))
 }
 
@@ -234,15 +245,22 @@ fn Peak.is_same_as(self, other: Peak) -> Bool {
 }
 
 // A fundamental can be missing from its own scale's peaks, if it's faint or among a sync channel's
-// harmonics. This looks for it in the lags that showed its harmonic.
-fn Trains.undertone(self, peak: Peak) -> Peak {
-  lags = @lags(peak.window)
-  needed = nearly_as_strong * misfit(lags, peak.frequency).0
+// harmonics. This looks for it in the lags that showed its harmonic. It has to have this `share` of
+// the harmonic's strength.
+fn Search.undertone(
+  self,
+  peak: Peak,
+  share: F64 = nearly_as_strong,
+  min_frequency: F64 = 0.0,
+) -> Peak {
+  sampled = @scale_from(peak.window)?.values else panic("each peak is from a scale")
+  needed = share * fit(sampled, peak.frequency).significance
+
+  // With only a few periods in the window, any lags would seem to agree.
+  lowest = max(min_frequency, 16.0 / F64(peak.window))
   var frequency = peak.frequency
   for divisor in [2.0, 3.0, 5.0, 7.0] {
-    // With only a few periods in the window, any lags would seem to agree.
-    while frequency / divisor * F64(peak.window) > 16.0
-        and misfit(lags, frequency / divisor).0 > needed {
+    while frequency / divisor > lowest and fit(sampled, frequency / divisor).significance > needed {
       frequency /= divisor
     }
   }
@@ -250,34 +268,83 @@ fn Trains.undertone(self, peak: Peak) -> Peak {
   Peak { ..peak, frequency }
 }
 
+// Returns the lags of the first scale whose window is at least this long.
+fn Search.scale_from(self, window: Int) -> read Lags? {
+  @scales.first_where(scale => scale.lags.window >= window)?.lags
+}
+
 // Returns a peak's frequency, exact enough to stay in step for a few hundred clicks. Returns none
 // if the lags themselves don't bear it out, as with an alias.
-fn Trains.sharpen(self, peak: Peak) -> F64? {
-  var sharpest: F64? = none, window = peak.window
+fn Search.sharpen(self, peak: Peak) -> Beat? {
+  chunk_time = min(@sampler.chunk_time, window_bins << (max_bin_bits - 3))
+  var sharpest: Beat? = none, window = peak.window
   loop {
-    frequency = sharpest else peak.frequency
-    (significance, error) = misfit(@lags(window), frequency)
-    if significance < min_significance { return sharpest }
+    sampled = @lags_below(window)
+    found = fit(sampled, fit(sampled, sharpest?.frequency else peak.frequency).frequency)
+    if found.significance < min_significance { return sharpest }
 
-    sharpest = frequency - error
-    if window >= min(@chunk_time, window_bins << max_bin_bits) { return sharpest }
-    window *= (significance / 6.0).to_int_clamped(2, 16)
+    // Drift can blur a window that's much longer than a chunk, so the strength isn't taken from
+    // one.
+    var strength = found.significance / (2.0 * F64(sampled.size)).sqrt()
+    if window > 2 * chunk_time and sharpest is some(last) { strength = last.strength }
+    sharpest = Beat { frequency: found.frequency, strength }
+    if window >= 4 * chunk_time { return sharpest }
+
+    // The next window is as long as this frequency will stay in step for. But a scale's lags are to
+    // hand, so its window is used if that's in reach.
+    in_step = (0.87 * found.significance * found.spread).to_int_clamped(2 * window, 16 * window)
+    longest = min(in_step, if window < chunk_time { 2 * chunk_time } else { 8 * chunk_time })
+    window = if @scale_from(window + 1) is some(next) { min(next.window, longest) } else { longest }
   }
 }
 
-// Returns how significantly the lags agree on a phase, and how fast that phase moves as they grow.
-fn misfit(lags: [Int], frequency: F64) -> (F64, F64) {
-  var total = Phasor {}, moment = Phasor {}, spread = 1.0
-  count = F64(max(lags.size, 1))
-  mean = lags.sum(lag => F64(lag)) / count
-  for lag in lags {
-    offset = F64(lag) - mean
-    phasor = Phasor.at(F64(lag) * frequency)
-    total.add(phasor)
-    moment.add(phasor.scaled(offset))
-    spread += offset * offset
+fn Search.lags_below(self, window: Int) -> List<Int> {
+  if @scale_from(window) is some(known) and (known.window == window or known.is_exhaustive) {
+    return known.values.filter(lag => lag < window)
   }
 
-  power = total.power() / count
-  ((2.0 * power).sqrt(), moment.against(total).im / (tau * spread * power))
+  @sampler.lags(window, @wanted).values
+}
+
+// How significantly some lags agree on a phase, and a frequency at which that wouldn't move as they
+// grow. `spread` is their standard deviation.
+type Fit { significance: F64, frequency: F64, spread: F64 }
+
+simd fn fit(sampled: [Int], frequency: F64) -> Fit {
+  count = max(sampled.size, 1)
+  var sum = 0
+  for lag in sampled { sum += lag }
+  (mean, rate) = (sum / count, spectrum.phase_of(frequency))
+
+  // The last row is filled out with lags that have no weight.
+  var sums = [[F32(0); 16]; 5]
+  for part in sampled.chunks(16) {
+    var row = [mean; 16], weights = [F32(1); 16]
+    if part.size == 16 {
+      for k in 0..16 { row[k] = part[k] }
+    } else {
+      row[..part.size].copy_from(part)
+      weights[part.size..].fill(0.0)
+    }
+
+    for k in 0..16 {
+      phase = i32((row[k] *% rate) >> 32)
+      (re, im, offset) = (cosine(phase) * weights[k], sine(phase) * weights[k], F32(row[k] -% mean))
+      sums[0][k] += re
+      sums[1][k] += im
+      sums[2][k] += re * offset
+      sums[3][k] += im * offset
+      sums[4][k] += offset * offset
+    }
+  }
+
+  total = Phasor { re: F64(math.sum(sums[0])), im: F64(math.sum(sums[1])) }
+  moment = Phasor { re: F64(math.sum(sums[2])), im: F64(math.sum(sums[3])) }
+  squares = 1.0 + F64(math.sum(sums[4]))
+  power = total.power() / F64(count)
+  Fit {
+    significance: (2.0 * power).sqrt(),
+    frequency: frequency - moment.against(total).im / (tau * squares * max(power, 1e-9)),
+    spread: (squares / F64(count)).sqrt(),
+  }
 }

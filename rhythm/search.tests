@@ -2,7 +2,15 @@ import ../tests/batches { of_clicks }
 import ../model/batch { Click }
 import ../demo/lab { Detector, Setup, Tagger }
 
-fn search(clicks: [Click]) -> Frequencies { frequencies(of_clicks(clicks).0, 1.0) }
+type Frequencies { lasers: List<F64>, steps: List<F64> }
+
+fn search(clicks: [Click]) -> Frequencies {
+  found = beats(of_clicks(clicks).0, 1.0)
+  Frequencies {
+    lasers: found.lasers.map(it => it.frequency),
+    steps: found.steps.map(it => it.frequency),
+  }
+}
 
 fn periods_found(setup: Setup, count: Size = 8000) -> List<F64> {
   found = search(setup.record(count))
@@ -72,5 +80,6 @@ test "a step doesn't pass off one of the laser's harmonics as the laser" {
   setup = Setup { period: 50_000.3, detectors: [detector] }
   found = search(setup.retime(setup.record(8000), Tagger { step: 64.0, counts_from_pulse: true }))
   expect found.lasers.map(frequency => (frequency * setup.period).round()) == [1.0]
-  expect found.steps.any(frequency => (frequency * setup.period).round() == 11.0)
+  expect not found.steps.is_empty()
+  expect found.steps.all(frequency => (1.0 / frequency - 64.0).abs() < 0.2)
 }
