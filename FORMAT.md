@@ -71,14 +71,14 @@ Before the first span, the period is 2^26 and the rest is 0.
 3. A number of channels, up to 255, and each as a signed number. These are the *lanes* 0, 1 and so on.
 4. A number of clicks on other channels. If there are any, they share one more lane, and their channels
    follow as a column with one key: its code, and a stack with runs of 512. In all there are L lanes.
-5. A number, the *coding*: 0 for plain gaps, 1 for pulses, 2 for pulses in steps or 3 for steps. In
-   coding 3, the ruler's pulses are the tagger's steps, and a number from 2^26 to 2^62 follows. That's
-   the laser's period, in units of 2^-24 of a step.
+5. A number, the *coding*: 0 for plain gaps, 1 for pulses, 2 for pulses in steps, 3 for steps, or 4
+   for pulses and then steps. In coding 3, the ruler's pulses are the tagger's steps, and a number from
+   2^26 to 2^62 follows. That's the laser's period, in units of 2^-24 of a step.
 6. Unless the coding is 0, two numbers for each lane. One is its blind interval, in the ruler's pulses.
    The other is 0 if it has no partner, and otherwise `1 + 32 * partner + lag`, for a `partner` lane and
    a `lag` below 32. These and coding 3's period are only for the reader, and no time depends on them.
-7. Unless the coding is 0, the ruler of the pulses. In coding 2, a ruler of the steps follows, and the
-   laser's period is the first ruler's times the second's.
+7. Unless the coding is 0, the ruler of the pulses. In codings 2 and 4, a ruler of the steps follows. In
+   coding 2, the laser's period is the first ruler's times the second's.
 8. A number of flags, below 64. If flag 1 is set, a number follows for each lane, its `blind`.
 9. The code of each column that the block has.
 10. For each *strip* of 32,768 clicks, of which the last may be short:
@@ -95,7 +95,7 @@ before, and otherwise 0. R is 4 with flag 2, and otherwise 2.
 | Kinds | If K > 0 | 2^K with flag 4, or else 1 | The kind before it with flag 4, or else 0 |
 | Skips | Always | RL with flag 8, or else R | `same + 2 * tie`, plus `R * lane` with flag 8 |
 | Delays | Unless the coding is 0 | 3L with flag 2, or else L | `lane + L * tie * (1 + same)` |
-| Remainders | In coding 2 | L | `lane` |
+| Remainders | In codings 2 and 4 | L | `lane` |
 
 A value of the first column holds four kinds if K is 1, two if it's 2 or 3, and otherwise one. The
 first is in the lowest bits, and any beyond the block's last click are ignored.
@@ -108,4 +108,5 @@ lane `ready` at that pulse. For each click:
 2. Its delay is its value from that column. If it has a `tie`, the last click's delay is added, given
    flag 16 where `same` is 0, or flag 32 where it's 1.
 3. In coding 0, `t` is its pulse. Otherwise it's its pulse's time plus its delay. But in coding 2 that's
-   a count of steps, and `t` is that step's time on the second ruler, plus its remainder.
+   a count of steps, and `t` is that step's time on the second ruler, plus its remainder. In coding 4
+   just the delay is such a count, and is turned into a time in that way before it's added.

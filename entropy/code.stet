@@ -41,7 +41,9 @@ pub fn Code.for_shapes(shapes: Shapes) -> Code {
 
   // If only one number was seen, few runs will need the tables, but every stack has their states.
   is_constant = shapes.usual is not none and counts.all(each => each.count(it => it > 1) <= 1)
-  table_bits = table_bits_for(counts, if is_constant { 7 } else { cached_table_bits })
+  is_alone = shapes.of_keys.count(each => not each.bins.is_empty()) == 1
+  table_bits =
+    table_bits_for(counts, if is_constant { 7 } else { cached_table_bits + Int(is_alone) })
   tables = List.filled_by(counts.size, key => {
     learned = shapes.of_keys[key]
     weights = weights_for(counts[key], table_bits)

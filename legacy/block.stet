@@ -3,13 +3,15 @@
 import cursor { Cursor }
 import ../entropy/wire { Malformed }
 import ../model/batch { Batch, Click, LaneCount, max_named_lanes }
-import ../model/block { Block, Coding, Rhythm, max_clicks }
+import ../model/block { Block, Rhythm, max_clicks }
 import ../model/habits { Habit }
 import ../rhythm/grid
 import ./column
 import ./gaps
 import ./pulses
 import ./spans { steady_period }
+
+type Coding = plain_gaps | by_pulses | by_pulses_in_steps | by_steps
 
 pub fn decode(body: [u8]) -> Block fails Malformed {
   var input = cursor.new(body)

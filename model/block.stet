@@ -18,15 +18,17 @@ import ./strip { Strip }
 
 pub const max_clicks = 1 << 17
 
-pub type Coding =
+type Coding =
   | plain_gaps
   | by_pulses
-  | by_pulses_in_steps  // The pulses are found in counts of the tagger's steps.
-  | by_steps            // The steps stand in for pulses, and the laser's period is just noted.
+  | by_pulses_in_steps    // The pulses are found in counts of the tagger's steps.
+  | by_steps              // The steps stand in for pulses, and the laser's period is just noted.
+  | by_pulses_then_steps  // The delays are in counts of the tagger's steps.
 
 fn coding_of(chosen: Choice) -> Coding {
   timing = chosen.plan.layout.timing
   if timing.pulses is none { return :plain_gaps }
+  if timing.are_steps_from_pulse { return :by_pulses_then_steps }
   if timing.steps is not none { return :by_pulses_in_steps }
   if chosen.noted_period is none { :by_pulses } else { :by_steps }
 }
@@ -121,8 +123,16 @@ pub fn decode(body: [u8], edit clicks: [Click]) -> Rhythm? fails Malformed {
   }
 
   has_pulses = coding != :plain_gaps
+  has_steps = coding is (:by_pulses_in_steps | :by_pulses_then_steps)
   learned = List.filled_by(lane_count * Int(has_pulses), _ => Habit.read(edit input, lane_count))
-  given = Layout.read(edit input, lane_count, count, has_pulses, coding == :by_pulses_in_steps)
+  given = Layout.read(
+    edit input,
+    lane_count,
+    count,
+    has_pulses,
+    has_steps,
+    coding == :by_pulses_then_steps,
+  )
   codes = given.columns().map(column => Code.read(edit input, given.key_count(column)))
   strips = read_strips(edit input, count.ceil_div(strip_size), legend.rare_channels)
   if not input.is_at_end() { fail Malformed {} }
@@ -133,7 +143,10 @@ pub fn decode(body: [u8], edit clicks: [Click]) -> Rhythm? fails Malformed {
   })
 
   var period = grid.in_ticks(try given.timing.pulses?.steady_period())
-  if given.timing.steps is some(steps) { period *= grid.in_ticks(steps.steady_period()) }
+  if coding == :by_pulses_in_steps and given.timing.steps is some(steps) {
+    period *= grid.in_ticks(steps.steady_period())
+  }
+
   laser = noted_period else return rhythm_of(period * F64(legend.tick), learned, legend.channels)
   in_pulses = learned.map(habit => habit.in_pulses_of(laser))
   rhythm_of(grid.in_ticks(laser) * period * F64(legend.tick), in_pulses, legend.channels)

@@ -276,6 +276,7 @@ fn expect_round_trip(lanes: [u8], times: [Int], timing: Timing, sample_size: Siz
 test "no period or step is so wrong that it changes a time" (
   runs: List<(Grid, Grid, (Lane, Int), List<(Lane, Int)>)>,
   has_steps: Bool,
+  from_pulse: Bool,
 ) {
   var clicks = List<(Lane, Int)>(), pulses = Ruler { spans: [] }, steps = Ruler { spans: [] }
   for (laser, tagger, first, others) in runs {
@@ -285,7 +286,12 @@ test "no period or step is so wrong that it changes a time" (
   }
 
   if clicks.is_empty() { return }
-  timing = Timing { pulses, steps: if has_steps { steps } else { none } }
+  timing = Timing {
+    pulses,
+    steps: if has_steps { steps } else { none },
+    are_steps_from_pulse: has_steps and from_pulse,
+  }
+
   expect_round_trip(clicks.map(it => u8(it.0)), clicks.map(it => it.1), timing, clicks.size)
 }
 

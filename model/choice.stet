@@ -1,9 +1,11 @@
 // Chooses how to split a batch's times: by the laser's pulses, the tagger's steps, both or neither.
 
 import parallel
+import ../rhythm/comb
 import ../rhythm/drift
 import ../rhythm/grid { Period }
-import ../rhythm/search
+import ../rhythm/search { Beat, Beats }
+import ../rhythm/ruler { Ruler }
 import ./batch { Batch }
 import ./layout { Timing }
 import ./plan { Plan }
@@ -19,8 +21,8 @@ const close_bits = 0.25
 fn small_sample(batch: Batch) -> Size { max(2048, 128 * batch.lane_count) }
 fn large_sample(batch: Batch) -> Size { max(16_384, 512 * batch.lane_count) }
 
-// A timing that follows one frequency, or none for plain gaps.
-type Try { frequency: F64?, is_step: Bool = false, plan: Plan }
+// A timing that has been tried. If `is_step`, its pulses may be the tagger's steps.
+type Try { plan: Plan, is_step: Bool = false }
 
 // `tick` is the batch's unit, in picoseconds.
 pub fn smallest(batch: Batch, tick: F64) -> Choice {
@@ -29,36 +31,10 @@ pub fn smallest(batch: Batch, tick: F64) -> Choice {
     return Choice { plan: plan.learn(batch, Timing {}, large_sample(batch)), noted_period: none }
   }
 
-  frequencies = (found.lasers + found.steps).map(beat => beat.frequency)
-  var tries = List<Try>()
-  for each in take parallel.filled_by(frequencies.size + 1, at => {
-    frequency = frequencies.get(at)
-      else return Try { frequency: none, plan: rough_plan(batch, Timing {}) }
-    timing = Timing { pulses: try drift.track(batch, frequency) }
-    some(Try { frequency, is_step: at >= found.lasers.size, plan: rough_plan(batch, timing) })
-  }) {
-    if take each is some(tried) { tries.push(tried) }
-  }
-
-  // Only the best of the steps goes on, and then the laser is looked for in counts of it.
-  var noted_period: Period? = none
-  if tries.find_min_by(it => (not it.is_step, it.plan.bits)) is some(at) and tries[at].is_step {
-    step = tries.remove(at)
-    tries.retain(it => not it.is_step)
-    if in_steps(batch, tick, step, found.lasers.map(beat => beat.frequency)) is some(laser) {
-      // A rhythm that costs a whole bit a click isn't a laser's. A blind interval can make one. But
-      // steps follow a blind interval more closely than pulses, which can outweigh a faint laser.
-      if laser.bits < step.plan.bits + F64(batch.times.size) {
-        noted_period = laser.layout.timing.pulses?.steady_period()
-        tries.push(Try { frequency: step.frequency, plan: laser })
-      }
-    }
-
-    tries.push(step)
-  }
-
-  // Plain gaps win a tie.
-  tries.sort_by(it => it.frequency is not none)
+  // Plain gaps come first, so that they win a tie.
+  (gaps, (others, noted_period)) =
+    parallel.both_complete(() => rough_plan(batch, Timing {}), () => try_beats(batch, tick, found))
+  var tries: List<Try> = [Try { plan: gaps }] + others
   least = tries.map(it => it.plan.bits).min() else panic("plain gaps are always tried")
   tries.retain(it => it.plan.bits <= least + close_bits * F64(batch.times.size))
   if batch.times.size > large_sample(batch) {
@@ -72,6 +48,64 @@ pub fn smallest(batch: Batch, tick: F64) -> Choice {
   Choice { noted_period: if best.is_step { noted_period } else { none }, plan: take best.plan }
 }
 
+// Also returns the laser's period in steps, if it's worth noting where the steps alone are smaller.
+fn try_beats(batch: Batch, tick: F64, found: Beats) -> (List<Try>, Period?) {
+  tries = parallel
+    .map(found.lasers, beat => laser_plans(batch, tick, beat))
+    .flatten()
+    .map(it => Try { plan: it })
+  if tries.any(it => has_clean_steps(batch, it.plan)) { return (tries, none) }
+
+  var by_steps = plans_for(batch, found.steps)
+  alone = by_steps.remove(by_steps.find_min_by(it => it.bits) else return (tries, none))
+  steps = alone.layout.timing.pulses else panic("a beat's plan has pulses")
+  laser = in_steps(batch, tick, steps, found.lasers)
+  (stepped, noted_period) = with_laser(batch, alone, laser)
+  (tries + stepped, noted_period)
+}
+
+// Tries the laser's pulses, with any steps that are counted from them.
+fn laser_plans(batch: Batch, tick: F64, beat: Beat) -> List<Plan> {
+  track = drift.track(batch, beat) else return []
+  var plans = List<Plan>()
+  if comb.follow(track, tick) is some((pulses, steps)) {
+    plans.push(rough_plan(batch, Timing { pulses, steps, are_steps_from_pulse: true }))
+    if has_clean_steps(batch, plans[0]) { return plans }
+  }
+
+  plans.push(rough_plan(batch, Timing { pulses: track.ruler() }))
+  plans
+}
+
+// Whether a plan's steps leave so little over that no other timing of these pulses could do better.
+fn has_clean_steps(batch: Batch, given: Plan) -> Bool {
+  steps = given.layout.timing.steps else return false
+  left_over = given.shapes[given.shapes.size - 1].bits / F64(batch.times.size)
+  left_over < min(grid.in_ticks(steps.steady_period()).log2() - 1.5, 2.2)
+}
+
+// With `steps`, the beats are in counts of those.
+fn plans_for(batch: Batch, beats: [Beat], steps: Ruler? = none) -> List<Plan> {
+  parallel
+    .map(beats, beat => {
+      pulses = drift.track(batch, beat, steps)?.ruler() else return List<Plan>()
+      [rough_plan(batch, Timing { pulses, steps })]
+    })
+    .flatten()
+}
+
+// Returns the tries by steps alone and by the laser's pulses in them, and the laser's period.
+fn with_laser(batch: Batch, take alone: Plan, take laser: Plan?) -> (List<Try>, Period?) {
+  // A rhythm that costs a whole bit a click isn't a laser's. A blind interval can make one. But
+  // steps follow a blind interval more closely than pulses, which can outweigh a faint laser.
+  if take laser is some(found) and found.bits < alone.bits + F64(batch.times.size) {
+    period = found.layout.timing.pulses?.steady_period()
+    return ([Try { plan: found }, Try { plan: alone, is_step: true }], period)
+  }
+
+  ([Try { plan: alone, is_step: true }], none)
+}
+
 // A short batch is learned whole at once.
 fn rough_plan(batch: Batch, take timing: Timing) -> Plan {
   is_short = batch.times.size <= large_sample(batch)
@@ -80,21 +114,17 @@ fn rough_plan(batch: Batch, take timing: Timing) -> Plan {
 
 // Returns the best plan that finds the laser's pulses in counts of these steps, if there's a slower
 // rhythm than theirs.
-fn in_steps(batch: Batch, tick: F64, step: Try, lasers: [F64]) -> Plan? {
-  (steps, step_frequency) = (try step.plan.layout.timing.pulses, try step.frequency)
-  var counts = batch, remainders = List.filled(batch.times.size, 0)
-  steps.split(0, batch.times, edit counts.times, edit remainders)
-  var slower = lasers.map(frequency => frequency / step_frequency)
+fn in_steps(batch: Batch, tick: F64, steps: Ruler, lasers: [Beat]) -> Plan? {
+  step = grid.in_ticks(steps.steady_period())
+  var slower = lasers.map(beat => Beat { ..beat, frequency: beat.frequency * step })
   if slower.is_empty() {
     // A fast or a faint laser may only show once the steps are out of the way.
-    found = search.beats(counts, tick / step_frequency)
-    slower =
-      (if found.lasers.is_empty() { found.steps } else { found.lasers }).map(beat => beat.frequency)
+    var counts = batch, remainders = List.filled(batch.times.size, 0)
+    steps.split(0, batch.times, edit counts.times, edit remainders)
+    found = search.beats(counts, tick * step)
+    slower = if found.lasers.is_empty() { found.steps } else { found.lasers }
   }
 
-  var plans = slower.filter_map(frequency => {
-    rough_plan(batch, Timing { pulses: try drift.track(counts, frequency), steps })
-  })
-
+  var plans = plans_for(batch, slower, steps)
   plans.remove(try plans.find_min_by(it => it.bits))
 }

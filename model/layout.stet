@@ -5,7 +5,7 @@
 // - Its *kind*: its lane, and whether it's *tied* to the click before, as a partner or a repeat.
 // - Its *skip*: the pulses since the click before, or with no pulses the plain gap.
 // - Its *delay* after the pulse.
-// - Its *remainder* after the tagger's step, if the others are in counts of those steps.
+// - Its *remainder* after the tagger's step, if its delay is in counts of those steps.
 
 import cursor { Cursor }
 import ../entropy/code { KeyCount }
@@ -16,8 +16,9 @@ import ./batch { LaneCount }
 // A block is cut into strips of this many clicks, which are coded side by side.
 pub const strip_size = 1 << 15
 
-// How times are split. With no `pulses` they're plain gaps.
-pub data Timing { pulses: Ruler? = none, steps: Ruler? = none }
+// How times are split. With no `pulses` they're plain gaps. With `steps`, the pulses are in counts
+// of those, or else if they're counted from each pulse, just the delays are.
+pub data Timing { pulses: Ruler? = none, steps: Ruler? = none, are_steps_from_pulse: Bool = false }
 
 pub data Layout {
   lane_count: LaneCount,
@@ -134,13 +135,14 @@ pub fn Layout.read(
   click_count: Size,
   has_pulses: Bool,
   has_steps: Bool,
+  are_steps_from_pulse: Bool,
 ) -> Layout fails Malformed {
   pulses = if has_pulses { Ruler.read(edit input, click_count) } else { none }
   steps = if has_steps { Ruler.read(edit input, click_count) } else { none }
   flags = wire.read(edit input, 0, 63)
   Layout {
     lane_count,
-    timing: Timing { pulses, steps },
+    timing: Timing { pulses, steps, are_steps_from_pulse },
     blinds: List.filled_by(
       lane_count * (flags & 1),
       _ => wire.read(edit input, 0, Int.max_value()),

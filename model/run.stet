@@ -16,7 +16,7 @@ pub type Run {
   count: Count = 0,
   group_count: Count = 0,
   lanes: [u8; padded_size] = [0; padded_size],
-  step_counts: [Int; padded_size] = [0; padded_size],
+  halfway: [Int; padded_size] = [0; padded_size],  // What's split again, after the first ruler.
   remainders: [Int; padded_size] = [0; padded_size],
   pulses: [Int; padded_size] = [0; padded_size],
   delays: [Int; padded_size] = [0; padded_size],
@@ -61,9 +61,13 @@ pub fn Run.split(edit self, batch: Batch, timing: Timing, start: Size) {
   times = batch.times[first..start + @count]
   @lanes[from..to].copy_from(batch.lanes[first..start + @count])
   match (timing.pulses, timing.steps) {
+    (some(laser), some(tagger)) if timing.are_steps_from_pulse => {
+      laser.split(first, times, edit @pulses[from..to], edit @halfway[from..to])
+      tagger.split(first, @halfway[from..to], edit @delays[from..to], edit @remainders[from..to])
+    }
     (some(laser), some(tagger)) => {
-      tagger.split(first, times, edit @step_counts[from..to], edit @remainders[from..to])
-      laser.split(first, @step_counts[from..to], edit @pulses[from..to], edit @delays[from..to])
+      tagger.split(first, times, edit @halfway[from..to], edit @remainders[from..to])
+      laser.split(first, @halfway[from..to], edit @pulses[from..to], edit @delays[from..to])
     }
     (some(laser), none) => laser.split(first, times, edit @pulses[from..to], edit @delays[from..to])
     (none, _) => @pulses[from..to].copy_from(times)
@@ -191,6 +195,7 @@ fn Run.leave_out_blinds(edit self, batch: Batch, given: Layout, start: Size) {
 
 pub fn pulse_of(batch: Batch, timing: Timing, click: Size) -> Int {
   laser = timing.pulses else return batch.times[click]
+  if timing.are_steps_from_pulse { return laser.pulse_of(click, batch.times[click]) }
   count = timing.steps?.pulse_of(click, batch.times[click]) else batch.times[click]
   laser.pulse_of(click, count)
 }

@@ -54,8 +54,10 @@ type Decoding {
   count: Count = 0,
   kinds: [u16; margin + run_size] = [0; margin + run_size],
   rows: [u32; run_size] = [0; run_size],
+  groups: [Int; run_size] = [0; run_size],
   times: [Int; run_size] = [0; run_size],  // These are skips at first, and then pulses.
-  others: [Int; run_size] = [0; run_size],
+  delays: [Int; run_size] = [0; run_size],
+  remainders: [Int; run_size] = [0; run_size],
   pulse: Int,
   delay: Int = 0,
   ready: [Int; 256],
@@ -83,26 +85,21 @@ pub fn Strip.decode(
       coder = coders[i]
       if column == :kinds {
         state.pop_kinds(given, keys, coder, edit states[i], edit input)
-        continue
-      }
+      } else {
+        state.find_rows(keys, column, coder.row_size())
+        edit values = if column == :skips {
+          state.times
+        } else if column == :delays {
+          state.delays
+        } else {
+          state.remainders
+        }
 
-      state.find_rows(keys, column, coder.row_size())
-      if column == :skips {
-        coder.pop_run(state.rows[..count], edit state.times[..count], edit states[i], edit input)
-        state.add_up_skips(keys, given.blinds)
-        continue
+        coder.pop_run(state.rows[..count], edit values[..count], edit states[i], edit input)
       }
-
-      coder.pop_run(state.rows[..count], edit state.others[..count], edit states[i], edit input)
-      if column == :delays and (given.pairs_differ or given.repeats_differ) {
-        state.add_up_differences(keys, given.pairs_differ, given.repeats_differ)
-      }
-
-      grids = if column == :delays { given.timing.pulses } else { given.timing.steps }
-      spans = grids else panic("a layout has these columns only with their rulers")
-      spans.join(start + from, edit state.times[..count], state.others[..count])
     }
 
+    state.find_times(given, keys, start + from)
     edit written = clicks[from..from + count]
     state.write_clicks(keys, channels, legend.start, legend.tick, edit written)
     if legend.channels.size < given.lane_count {
@@ -129,17 +126,17 @@ simd fn Decoding.pop_kinds(
     coder.pop_chain(
       Int(@kinds[margin - 1]) << shift,
       shift,
-      edit @others[..group_count],
+      edit @groups[..group_count],
       edit states,
       edit input,
     )
   } else {
     @rows[..group_count].fill(0)
-    coder.pop_run(@rows[..group_count], edit @others[..group_count], edit states, edit input)
+    coder.pop_run(@rows[..group_count], edit @groups[..group_count], edit states, edit input)
   }
 
   var all_bits = 0, last_lane: u16 = 0
-  for group in @others[..group_count] { all_bits |= group }
+  for group in @groups[..group_count] { all_bits |= group }
   if all_bits >> (keys.kind_bits * size) != 0 { fail Malformed {} }
   match size {
     4 => @ungroup<4>(keys.kind_bits, group_count)
@@ -156,7 +153,7 @@ inline fn Decoding.ungroup<size>(edit self, kind_bits: Int, group_count: Size) {
 
   mask = u16((1 << kind_bits) - 1)
   for i in 0..min(group_count, run_size / size) {
-    var group = u16.wrap(@others[i])
+    var group = u16.wrap(@groups[i])
     for k in 0..size {
       @kinds[margin + size * i + k] = group & mask
       group >>= kind_bits
@@ -184,6 +181,25 @@ inline fn Decoding.find_rows_by(edit self, row_size: u32, key_of: fn(u16, u16) -
   }
 }
 
+// The run's first click is the block's `first`.
+fn Decoding.find_times(edit self, given: Layout, keys: Keys, first: Size) {
+  @add_up_skips(keys, given.blinds)
+  laser = given.timing.pulses else return
+  if given.pairs_differ or given.repeats_differ {
+    @add_up_differences(keys, given.pairs_differ, given.repeats_differ)
+  }
+
+  count = @count
+  if given.timing.steps is some(tagger) and given.timing.are_steps_from_pulse {
+    tagger.join(first, edit @delays[..count], @remainders[..count])
+  }
+
+  laser.join(first, edit @times[..count], @delays[..count])
+  if given.timing.steps is some(tagger) and not given.timing.are_steps_from_pulse {
+    tagger.join(first, edit @times[..count], @remainders[..count])
+  }
+}
+
 fn Decoding.add_up_skips(edit self, keys: Keys, blinds: [Int]) {
   var pulse = @pulse
   if blinds.is_empty() {
@@ -206,8 +222,8 @@ fn Decoding.add_up_differences(edit self, keys: Keys, pairs: Bool, repeats: Bool
   var delay = @delay
   for i in 0..@count {
     differs = keys.differs(@kinds[margin + i], @kinds[margin + i - 1], pairs, repeats)
-    delay = @others[i] +% (delay & -Int(differs))
-    @others[i] = delay
+    delay = @delays[i] +% (delay & -Int(differs))
+    @delays[i] = delay
   }
 
   @delay = delay

@@ -4,224 +4,280 @@
 // first marks come from the pulses' fundamental, which is hard to lose. Sharp pulses are then
 // measured again on higher harmonics, which stray clicks disturb far less.
 //
-// Like the search, this is only advice. Phases are in turns, with one turn for each pulse.
+// Like the search, this is only advice.
 
 import math { tau }
 import ../model/batch { Batch }
-import ./grid { Grid, Period, period_of }
-import ./ruler { Ruler, Span }
-import ./spectrum { Phasor }
+import ./glimpses { Glimpses, chunk_size }
+import ./lines { Line, Mark, line_of }
+import ./ruler { Ruler }
+import ./search { Beat }
+import ./spectrum { Phasor, cosine, phase_of, sine }
+import ./grid { Period }
 
-pub const chunk_size = 128
-const sample_size = 4096
 const max_refinements = 5
 
-// Returns spans that cover the batch, or none if a grid can't have a period near this frequency's.
-pub fn track(batch: Batch, frequency: F64) -> Ruler? {
-  nominal = try period_of(frequency)
-  var lines = fit(coarse_marks(batch, frequency), batch, frequency), finest = 0.5
-  for _ in 0..max_refinements {
-    probes = choose_probes(batch, lines, (nominal >> grid.period_bits).bit_width() - 1)
-    harmonic = probes.map(probe => probe.harmonic).max() else 0.0
-    if harmonic < 4.0 * finest { break }
-    finest = harmonic
-    lines = fit(fine_marks(batch, lines, probes), batch, frequency)
-  }
-
-  ruler_of(batch, lines, nominal)
+// The lines that follow a beat, and the clicks that they were measured on.
+pub data Track {
+  frequency: F64,
+  nominal: Period,
+  click_count: Size,
+  glimpsed: Glimpses,
+  survey: Survey,
+  fitted: List<Line>,
+  pulse_phase: F64,
 }
 
-// The phase at a time, as measured on the clicks from `start` to `end`. Its weight is one over its
-// variance.
-type Mark { start: Int, end: Int, time: F64, turns: F64, weight: F64 }
+pub fn Track.ruler(self) -> Ruler {
+  lines.ruler_of(@fitted, @pulse_phase, @nominal, @click_count)
+}
 
-// The phase of the clicks from `start` to `end`.
-type Line { start: Int, end: Int, time: F64, turns: F64, frequency: F64 }
+// Returns none if a grid can't have a period near this beat's. With `steps`, the beat and the track
+// are in counts of those.
+pub fn track(batch: Batch, beat: Beat, steps: Ruler? = none) -> Track? {
+  nominal = try grid.period_of(beat.frequency)
+  click_count = batch.times.size
+  glimpsed = Glimpses.of(batch, steps, glimpse_size(click_count, beat.strength), 1)
+  survey = Survey.of(batch, steps, beat.strength)
 
-inline fn Line.turns_at(self, time: Int) -> F64 { @turns + (F64(time) - @time) * @frequency }
+  var fitted =
+    lines.fit(coarse_marks(glimpsed, survey.clicks, beat.frequency), glimpsed.size, beat.frequency)
+  var finest = 0.25
+  for _ in 0..max_refinements {
+    probes = survey.choose_probes(fitted, (nominal >> grid.period_bits).bit_width() - 1)
+    harmonic = probes.map(probe => F64(probe.multiple)).max() else 0.0
+    if harmonic < 4.0 * finest { break }
+    finest = harmonic
+    fitted = lines.fit(fine_marks(glimpsed, fitted, probes), glimpsed.size, beat.frequency)
+  }
 
-fn coarse_marks(batch: Batch, frequency: F64) -> List<Mark> {
-  // Each lane has its own delay, so it's compared with where its own earlier clicks fell.
-  var usual = List.filled(batch.lane_count, Phasor {}), seen = List.filled(batch.lane_count, 1)
-  var sums = List.filled(batch.lane_count, Phasor {}), marks = List<Mark>(), lateness = 0.0
-  for start in 0..batch.times.size by chunk_size {
-    end = min(start + chunk_size, batch.times.size)
-    sums.fill(Phasor {})
-    for i in start..end {
-      sums[batch.lanes[i]].add(Phasor.at(spectrum.phase_of(F64(batch.times[i]) * frequency)))
-      seen[batch.lanes[i]] += 1
+  pulse_phase = survey.quietest_phase(fitted)
+  Track { frequency: beat.frequency, nominal, click_count, glimpsed, survey, fitted, pulse_phase }
+}
+
+// A fainter beat needs more clicks to show its phase. A short batch can spare none.
+fn glimpse_size(click_count: Size, strength: F64) -> Size {
+  size = (12.0 / strength).to_int_clamped(16, chunk_size).round_up(8)
+  max(size, min(16_384 * chunk_size / click_count, chunk_size))
+}
+
+// Whole chunks from all over the batch, one in every `stride`.
+pub data Survey { clicks: Glimpses, stride: Size }
+
+fn Survey.of(batch: Batch, steps: Ruler?, strength: F64) -> Survey {
+  wanted = (F64(48 * batch.lane_count) / strength).to_int_clamped(2048, 8192)
+  stride = max(batch.times.size / wanted, 1)
+  Survey { clicks: Glimpses.of(batch, steps, chunk_size, stride), stride }
+}
+
+// Visits the lane and the phase of each click.
+inline fn Survey.each(self, fitted: [Line], visit: fn(u8, Int)) {
+  for at in 0..@clicks.count() {
+    (line, middle) = (line_of(fitted, at * @stride), @clicks.time_of(at))
+    (phase, rate) = (phase_of(line.turns_at(middle)), phase_of(line.frequency))
+    lanes = @clicks.lanes_of(at)
+    for i, time in @clicks.times_of(at) { visit(lanes[i], phase +% (time -% middle) *% rate) }
+  }
+}
+
+// Makes a mark for each glimpse, on all cores.
+inline fn marks_by(glimpsed: Glimpses, measure: pure fn(Size, edit [Mark])) -> List<Mark> {
+  var marks = List.filled(glimpsed.count(), Mark { time: 0, turns: 0.0, weight: 0.0 })
+  marks.parallel_chunks(128, (first, edit part) => measure(first, edit part))
+  marks
+}
+
+// Each lane has its own delay, so this returns each one's mean phasor, once every chunk is turned
+// to agree with those before it.
+pub simd fn usual_phasors(survey: Glimpses, frequency: F64) -> [Phasor; 256] {
+  var totals = [Phasor {}; 256], seen = [1.0; 256], usual = [Phasor {}; 256]
+  rate = phase_of(frequency)
+  for at in 0..survey.count() {
+    (lanes, times) = (survey.lanes_of(at), survey.times_of(at))
+    var agreement = Phasor {}
+    for i, time in times {
+      agreement.add(Phasor.at(time *% rate).against(usual[lanes[i]]))
     }
 
-    var agreement = Phasor {}, in_step = 0.0
-    for lane, sum in sums {
-      agreement.add(sum.against(usual[lane]).scaled(1.0 / F64(seen[lane])))
-      in_step += sum.power().sqrt()
+    late = phase_of(agreement.turns())
+    for i, time in times {
+      totals[lanes[i]].add(Phasor.at(time *% rate -% late))
+      seen[lanes[i]] += 1.0
     }
 
-    change = agreement.turns() - lateness
-    lateness += change - change.round()
-    late = Phasor.exactly_at(lateness)
-    for lane, sum in sums { usual[lane].add(sum.against(late)) }
+    for lane in 0..survey.lane_count { usual[lane] = totals[lane].scaled(1.0 / seen[lane]) }
+  }
 
-    coherence = (in_step / F64(end - start)).powi(2)
-    weight = 2.0 * tau * tau * F64(end - start) * coherence / (1.0001 - coherence)
-    time = F64(batch.times[(start + end) / 2])
-    marks.push(Mark { start, end, time, turns: time * frequency - lateness, weight })
+  usual
+}
+
+fn coarse_marks(glimpsed: Glimpses, survey: Glimpses, frequency: F64) -> List<Mark> {
+  var marks = lateness_marks(glimpsed, usual_phasors(survey, frequency), frequency), lateness = 0.0
+  for edit mark in marks {
+    change = mark.turns - lateness
+    lateness += change - change.round_half_even()
+    mark.turns = F64(mark.time) * frequency - lateness
   }
 
   marks
 }
 
-// The harmonic that a lane is measured on, and its clicks' mean phasor there. A lane with no rhythm
-// has zeros, and so has no say.
-type Probe { harmonic: F64 = 0.0, usual: Phasor = Phasor {} }
+// Returns marks whose turns say how late each glimpse is, give or take whole turns.
+pub fn lateness_marks(glimpsed: Glimpses, usual: [Phasor; 256], frequency: F64) -> List<Mark> {
+  marks_by(
+    glimpsed,
+    (first, edit part) => measure_lateness(glimpsed, usual, frequency, first, edit part),
+  )
+}
+
+simd fn measure_lateness(
+  glimpsed: Glimpses,
+  usual: [Phasor; 256],
+  frequency: F64,
+  first: Size,
+  edit marks: [Mark],
+) {
+  rate = phase_of(frequency)
+  for at, edit mark in marks {
+    (lanes, times) = (glimpsed.lanes_of(first + at), glimpsed.times_of(first + at))
+    middle = glimpsed.time_of(first + at)
+    start = phase_of(F64(middle) * frequency) -% middle *% rate
+    var agreement = Phasor {}, power = 1e-9
+    for i, time in times {
+      agreement.add(Phasor.at(start +% time *% rate).against(usual[lanes[i]]))
+      power += usual[lanes[i]].power()
+    }
+
+    mark = Mark {
+      time: middle,
+      turns: agreement.turns(),
+      weight: weight_of(agreement, power, times.size),
+    }
+  }
+}
+
+// Returns one over the variance of a sum's angle, in turns. `power` is that of its `count` terms.
+inline fn weight_of(sum: Phasor, power: F64, count: Size) -> F64 {
+  coherence = sum.power() / (F64(count) * power)
+  2.0 * tau * tau * F64(count) * coherence / (1.0001 - coherence) + 1e-9
+}
+
+const pull_bits = 7
+
+// A lane is measured on the harmonic `multiple`. `pulls` says how late a click seems, by where it
+// is in that harmonic's turn. `gain` is their mean for each radian of the fundamental that clicks
+// are late. A lane with no rhythm has zeros, and so has no say.
+type Probe {
+  multiple: Int = 0,
+  gain: F32 = 0.0,
+  pulls: [F32; 1 << pull_bits] = [0.0; 1 << pull_bits],
+}
+
+// A slow decay's sharp edge shows in the next few octaves, so they're used too. Above a high
+// harmonic they'd only show the lines' own errors.
+const octaves_used = 4
+
+// Adds the pull of the harmonic that's `above` octaves over the probe's, given its mean phasor.
+inline fn Probe.add(edit self, above: Int, usual: Phasor) {
+  require 0 <= above < octaves_used
+
+  strength = F32(F64(@multiple) * F64(1 << above) * usual.power().sqrt())
+  phase = i32(phase_of(usual.turns()) >> 32)
+  @gain += strength * strength
+  for at, edit pull in @pulls {
+    middle = (2 *% i32.wrap(at) +% 1) <<% (31 - pull_bits)
+    pull += strength * sine((middle <<% above) -% phase)
+  }
+}
+
+// Sums of phasors at 16 octaves.
+type Octaves { re: [F32; 16] = [0.0; 16], im: [F32; 16] = [0.0; 16] }
 
 // Gives each lane the highest octave at which its clicks are still nearly as well in step as at
 // any.
-fn choose_probes(batch: Batch, lines: [Line], octaves: Size) -> List<Probe> {
-  var sums = List.filled(batch.lane_count, List.filled(octaves, Phasor {}))
-  var counts = List.filled(batch.lane_count, 0.0)
-  each_sampled(batch, lines, (lane, turns) => {
-    counts[lane] += 1.0
-    var multiple = turns
-    for edit sum in sums[lane] {
-      sum.add(Phasor.at(spectrum.phase_of(multiple)))
-      multiple *= 2.0
-    }
-  })
+simd fn Survey.choose_probes(self, fitted: [Line], octaves: Size) -> List<Probe> {
+  lane_count = @clicks.lane_count
+  var counts = [0.0; 256], sums = List.filled(lane_count, List<Phasor>())
+  for lane in @clicks.lanes { counts[lane] += 1.0 }
+  for lowest in 0..min(octaves, 48) by 16 {
+    var rows = List.filled(lane_count, Octaves {})
+    @each(fitted, (lane, phase) => {
+      top = i32((phase <<% lowest) >> 32)
+      edit row = rows[lane]
+      for k in 0..16 {
+        row.re[k] += cosine(top <<% k)
+        row.im[k] += sine(top <<% k)
+      }
+    })
 
-  List.filled_by(batch.lane_count, lane => {
-    strongest = sums[lane].map(sum => sum.power()).max() else 0.0
+    for lane, row in rows {
+      for k in 0..min(octaves - lowest, 16) {
+        sums[lane].push(Phasor { re: F64(row.re[k]), im: F64(row.im[k]) })
+      }
+    }
+  }
+
+  List.filled_by(lane_count, lane => {
+    strongest = sums[lane].max_by(sum => sum.power())?.power() else 0.0
     needed = max(0.6 * strongest, 12.0 * counts[lane])
     octave = sums[lane].find_last_where(sum => sum.power() > needed) else return Probe {}
-    Probe { harmonic: F64(1 << octave), usual: sums[lane][octave].scaled(1.0 / counts[lane]) }
+    var probe = Probe { multiple: 1 << octave }
+    for above, sum in sums[lane][octave..].first_items(if octave <= 1 { octaves_used } else { 1 }) {
+      if sum.power() > 12.0 * counts[lane] { probe.add(above, sum.scaled(1.0 / counts[lane])) }
+    }
+
+    probe
   })
 }
 
-fn fine_marks(batch: Batch, lines: [Line], probes: [Probe]) -> List<Mark> {
-  // How hard one click of each lane pulls, on average, for each radian that it's late.
-  gains = probes.map(probe => probe.harmonic * probe.harmonic * probe.usual.power())
-  var marks = List<Mark>()
-  for line in lines {
-    for start in line.start..line.end by chunk_size {
-      end = min(start + chunk_size, line.end)
-      var total_pull = 0.0, scatter = 1.0, gain = 1.0
-      for i in start..end {
-        probe = probes[batch.lanes[i]]
-        phasor = Phasor.at(spectrum.phase_of(line.turns_at(batch.times[i]) * probe.harmonic))
-        pull = probe.harmonic * phasor.against(probe.usual).im
-        total_pull += pull
-        scatter += pull * pull
-        gain += gains[batch.lanes[i]]
-      }
+fn fine_marks(glimpsed: Glimpses, fitted: [Line], probes: [Probe]) -> List<Mark> {
+  marks_by(glimpsed, (first, edit part) => measure_pull(glimpsed, fitted, probes, first, edit part))
+}
 
-      time = batch.times[(start + end) / 2]
-      turns = line.turns_at(time) - total_pull / (tau * gain)
-      marks.push(Mark {
-        start,
-        end,
-        time: F64(time),
-        turns,
-        weight: (tau * gain).powi(2) / scatter,
-      })
+simd fn measure_pull(
+  glimpsed: Glimpses,
+  fitted: [Line],
+  probes: [Probe],
+  first: Size,
+  edit marks: [Mark],
+) {
+  var line_at = fitted.partition_point(line => line.end <= first)
+  for at, edit mark in marks {
+    if fitted[line_at].end == first + at { line_at += 1 }
+    (lanes, times) = (glimpsed.lanes_of(first + at), glimpsed.times_of(first + at))
+    middle = glimpsed.time_of(first + at)
+    (turns, rate) = (fitted[line_at].turns_at(middle), phase_of(fitted[line_at].frequency))
+    start = phase_of(turns) -% middle *% rate
+    var pulls = F32(0), squares = F32(1), gains = F32(1)
+    for i, time in times {
+      probe = probes[lanes[i]]
+      pull =
+        probe.pulls[Int(u64.wrap((start +% time *% rate) *% probe.multiple) >> (64 - pull_bits))]
+      pulls += pull
+      squares += pull * pull
+      gains += probe.gain
+    }
+
+    (total_pull, scatter, gain) = (F64(pulls), F64(squares), F64(gains))
+    mark = Mark {
+      time: middle,
+      turns: turns - total_pull / (tau * gain),
+      weight: (tau * gain).powi(2) / scatter,
     }
   }
-
-  marks
-}
-
-// Covers the marks with as few lines as fit them.
-fn fit(marks: [Mark], batch: Batch, frequency: F64) -> List<Line> {
-  var lines = List<Line>(), done = 0
-  while done < marks.size {
-    (line, count) = fit_first(marks[done..], batch, frequency)
-    lines.push(line)
-    done += count
-  }
-
-  lines
-}
-
-// Noise alone gives a mark a squared miss of about one variance. A line ends once its marks have
-// missed by so much more than that, that a new span would pay for its bytes.
-const usual_miss = 1.5
-const max_strain = 25.0
-
-// Over more pulses than this, as across a pause, rounding the period would smear the delays.
-const max_span_pulses = F64(2 << grid.period_bits)
-
-// Fits a line by least squares to as many of the first marks as it can. Also returns how many.
-fn fit_first(marks: [Mark], batch: Batch, frequency: F64) -> (Line, Int) {
-  first = marks[0]
-  anchor = F64(batch.times[first.start])
-
-  // x is the time since the first mark, and y the turns gained on the nominal frequency.
-  var weight = first.weight, mean_x = 0.0, mean_y = 0.0, sum_xx = 1.0, sum_xy = 0.0
-  var count = 1, strain = 0.0
-  for mark in marks[1..] {
-    if (F64(batch.times[mark.end - 1]) - anchor).abs() * frequency > max_span_pulses { break }
-
-    x = mark.time - first.time
-    (dx, dy) = (x - mean_x, mark.turns - first.turns - x * frequency - mean_y)
-    miss = dy - dx * sum_xy / sum_xx
-    variance = 1.0 / mark.weight + 1.0 / weight + dx * dx / sum_xx
-    strain = max(strain + miss * miss / variance - usual_miss, 0.0)
-    if strain > max_strain { break }
-
-    share = mark.weight / (weight + mark.weight)
-    sum_xx += weight * share * dx * dx
-    sum_xy += weight * share * dx * dy
-    mean_x += share * dx
-    mean_y += share * dy
-    weight += mark.weight
-    count += 1
-  }
-
-  line = Line {
-    start: first.start,
-    end: marks[count - 1].end,
-    time: first.time + mean_x,
-    turns: first.turns + mean_x * frequency + mean_y,
-    frequency: frequency + sum_xy / sum_xx,
-  }
-
-  (line, count)
-}
-
-fn ruler_of(batch: Batch, lines: [Line], nominal: Period) -> Ruler {
-  pulse_phase = quietest_phase(batch, lines)
-  var last: Grid? = none
-  spans = lines.map(line => {
-    // A line through noise can have any slope.
-    period = period_of(line.frequency) else nominal
-    anchor = batch.times[line.start]
-    lead = fraction(line.turns_at(anchor) - pulse_phase) * grid.in_ticks(period)
-    sixteenths = (-16.0 * lead).to_int_clamped()
-    time = anchor +% (sixteenths >> grid.fraction_bits)
-
-    // Pulses are numbered on from the nearest one of the last span.
-    pulse = last.map(
-      it => it.split(time +% (it.period >> (grid.period_bits + 1)), it.frequency()).0
-    ) else 0
-    pulses = Grid { pulse, time, sixteenths: sixteenths & 15, period }
-    last = pulses
-    Span { end: line.end, grid: pulses }
-  })
-
-  Ruler { spans }
 }
 
 // Clicks don't show when the laser really fires. The pulse is put where they're rarest, so that
 // those from one flash fall after the same pulse.
-fn quietest_phase(batch: Batch, lines: [Line]) -> F64 {
-  var counts = [0.0; 32]
-  each_sampled(batch, lines, (_, turns) => { counts[(turns * 32.0).to_int_clamped(0, 31)] += 1.0 })
+simd fn Survey.quietest_phase(self, fitted: [Line]) -> F64 {
+  var counts = [0; 32]
+  @each(fitted, (_, phase) => { counts[Int(u64.wrap(phase) >> 59)] += 1 })
 
   var quietest = 0, least = F64.infinity()
   for slot in 0..32 {
     var crowding = 0.0
     for step in -15..=15 {
-      crowding += counts[(slot + step) & 31] / F64(1 + step * step)
+      crowding += F64(counts[(slot + step) & 31]) * nearness[step + 15]
     }
 
     if crowding < least { (quietest, least) = (slot, crowding) }
@@ -230,18 +286,4 @@ fn quietest_phase(batch: Batch, lines: [Line]) -> F64 {
   (F64(quietest) + 0.5) / 32.0
 }
 
-// Visits the lane and the phase, from 0 to 1, of clicks from all over the batch. They're taken in
-// short runs, since lanes may take turns.
-inline fn each_sampled(batch: Batch, lines: [Line], visit: fn(u8, F64)) {
-  run = 8
-  stride = run * (batch.times.size / sample_size + 1)
-  for line in lines {
-    for start in line.start..line.end by stride {
-      for i in start..min(start + run, line.end) {
-        visit(batch.lanes[i], fraction(line.turns_at(batch.times[i])))
-      }
-    }
-  }
-}
-
-fn fraction(turns: F64) -> F64 { turns - turns.floor() }
+const nearness: List<F64> = List.filled_by(31, at => 1.0 / F64(1 + (at - 15) * (at - 15)))

@@ -6,7 +6,8 @@ import ../model/batch { Click }
 // jitter of 30 ps and no strays, perfect tracking gives a range of 40 ps.
 fn tracked(clicks: [Click], period: F64) -> (Int, Int) {
   arrivals = of_clicks(clicks).0
-  found = track(arrivals, 1.0 / period) else panic("the period is in range")
+  found = track(arrivals, Beat { frequency: 1.0 / period, strength: 0.8 })?.ruler()
+    else panic("the period is in range")
   var pulses = List.filled(clicks.size, 0), delays = List.filled(clicks.size, 0)
   found.split(0, arrivals.times, edit pulses, edit delays)
   expect found.spans.last()?.end == clicks.size
@@ -39,5 +40,12 @@ test "the lock is regained after a pause and a jump in phase" {
 
 test "a frequency that no grid can have is refused" {
   arrivals = of_clicks(steady.record(10)).0
-  expect track(arrivals, each(0.0, -1.0, 0.5, 1e-15, F64.nan())) is none
+  expect track(arrivals, Beat { frequency: each(0.0, -1.0, 0.5, 1e-15, F64.nan()), strength: 1.0 })
+    is none
+}
+
+test "a long batch is followed as closely from glimpses" {
+  set_time_limit(120s)
+  setup = Setup { ..steady, wander: 1e-7 }
+  expect tracked(setup.record(100_000), setup.period).0 <= 43
 }

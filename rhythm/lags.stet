@@ -2,7 +2,7 @@
 
 import masks
 import ../model/batch { Batch }
-import ./drift
+import ./glimpses { chunk_size }
 
 // A detector may be blind for longer than a whole window of lags, so lags are counted from
 // `min_lag`, which is about where they start to occur. `chunk_time` is how long the tracker usually
@@ -28,12 +28,12 @@ pub fn Sampler.new(batch: Batch) -> Sampler {
     distances.push(next - i)
   }
 
-  for start in 0..times.size by drift.chunk_size * (times.size / drift.chunk_size / 32 + 1) {
-    lengths.push(times[min(start + drift.chunk_size, times.size) - 1] -% times[start])
+  for start in 0..times.size by chunk_size * (times.size / chunk_size / 32 + 1) {
+    lengths.push(times[min(start + chunk_size, times.size) - 1] -% times[start])
   }
 
   chunk_time = max(quantile(lengths, 2), 0)
-  stamp_shift = max((chunk_time / min(drift.chunk_size, times.size)).bit_width() - 9, 0)
+  stamp_shift = max((chunk_time / min(chunk_size, times.size)).bit_width() - 9, 0)
   var stamps = List.filled(times.size, u16(0))
   stamps.parallel_chunks(
     1 << 15,
@@ -79,7 +79,7 @@ const max_lags_per_click = 16
 // Returns about `wanted` lags, from all over the batch.
 pub fn Sampler.lags(self, window: Int, wanted: Size) -> Lags {
   // These are in clicks, which are taken to come about evenly.
-  spacing = F64(max(@chunk_time, 1)) / F64(min(drift.chunk_size, @times.size))
+  spacing = F64(max(@chunk_time, 1)) / F64(min(chunk_size, @times.size))
   (near, width) = (F64(@min_lag) / spacing, F64(window) / spacing)
   first = (near - 3.0 * near.sqrt()).to_int_clamped(1, @times.size)
   last = (1.0 + near + width + 1.3 * (near + width).sqrt()).to_int_clamped(first, @times.size)

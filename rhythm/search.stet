@@ -33,7 +33,7 @@ const as_strong = 0.95
 const nearly_as_strong = 0.6
 
 // A tagger's steps make a rhythm too. One of up to this many picoseconds may be theirs.
-const max_step = 180.0
+pub const max_step = 180.0
 
 // A `frequency` is in pulses for each tick. Its `strength` is 1 if every lag is a whole number of
 // periods.
@@ -158,7 +158,8 @@ simd fn peaks_of(sampled: [Int], bin_bits: Int) -> List<Peak> {
 
   if F64(2 * sampled.size) < min_significance * min_significance { return [] }
 
-  counts = histogram(sampled, bin_bits)
+  var counts = spectrum.histogram(sampled, bin_bits)
+  for bin, edit count in counts { count *= taper[bin] }
   total = F64(math.sum(counts))
   sums = spectrum.magnitudes(counts, last_entry + 33)
   threshold = F32(min_significance * (total / 2.0).sqrt())
@@ -191,29 +192,6 @@ simd fn peaks_of(sampled: [Int], bin_bits: Int) -> List<Peak> {
 const taper: List<F32> = List.filled_by(window_bins, bin => {
   F32(0.5 - 0.5 * Phasor.exactly_at(F64(bin) / F64(window_bins)).re)
 })
-
-inline fn histogram(sampled: [Int], bin_bits: Int) -> List<F32> {
-  require 0 <= bin_bits <= max_bin_bits
-
-  var counts = List.filled(window_bins + 1, F32(0))
-  bins_per_tick = 1.0 / F32(1 << bin_bits)
-  for lag in sampled {
-    // Sharing a lag between two bins damps the aliases of periods that are too short for this
-    // scale.
-    bin = lag >> bin_bits
-    share = F32(lag & ((1 << bin_bits) - 1)) * bins_per_tick
-    counts[bin] += 1.0 - share
-    counts[bin + 1] += share
-  }
-
-  counts.truncate(window_bins)
-  for bin, edit count in counts { count *= taper[bin] }
-  counts
-}
-
-fn Search.pick(self, peaks: [Peak]) -> List<Peak> {
-  fundamentals(copy peaks).map(peak => @undertone(peak))
-}
 
 // Short pulses give a peak at every multiple of their frequency. This picks the lowest of each of
 // the two strongest families, and the lowest that's nearly as strong as the best. Those differ if,

@@ -51,6 +51,25 @@ pub fn Phasor.power(self) -> F64 { @re * @re + @im * @im }
 
 pub fn Phasor.turns(self) -> F64 { @im.atan2(@re) / tau }
 
+// Counts numbers in `size` bins that are 2^`bin_bits` wide.
+pub fn histogram(numbers: [Int], bin_bits: Int) -> List<F32> {
+  require 0 <= bin_bits <= 48
+
+  var counts = List.filled(size + 1, F32(0))
+  bins_per_unit = 1.0 / F32(1 << bin_bits)
+  for number in numbers {
+    // Sharing a number between two bins damps the aliases of periods that are too short for this
+    // scale.
+    bin = number >> bin_bits
+    share = F32(number & ((1 << bin_bits) - 1)) * bins_per_unit
+    counts[bin] += 1.0 - share
+    counts[bin + 1] += share
+  }
+
+  counts.truncate(size)
+  counts
+}
+
 // The samples are taken as 32 series of 256. Mixing the series gives the frequencies their low five
 // bits, which are a vector's lanes, and then whole vectors are transformed, with no shuffles. The
 // samples are real, so 16 lanes give the other 16 as their mirror image.

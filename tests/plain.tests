@@ -22,6 +22,7 @@ type Header {
   lanes: Int,
   pulses: List<Span>,
   steps: List<Span>,
+  coding: Int,
   flags: Int,
   blinds: List<Int>,
   codes: List<Code> = [],
@@ -77,20 +78,20 @@ fn read_rare(edit input: Cursor) -> List<Int> {
 
 fn read_header(edit input: Cursor, lanes: Int, count: Int) -> Header {
   coding = number(edit input)
-  expect coding <= 3
+  expect coding <= 4
   if coding == 3 { expect (1 << 26) <= number(edit input) <= (1 << 62) }
   for _ in 0..2 * lanes * Int(coding > 0) { _ = number(edit input) }
   pulses = read_spans(edit input, if coding > 0 { count } else { 0 })
-  steps = read_spans(edit input, if coding == 2 { count } else { 0 })
+  steps = read_spans(edit input, if coding is (2 | 4) { count } else { 0 })
   flags = number(edit input)
   blinds = List.filled_by(lanes * (flags & 1), _ => number(edit input))
-  var header = Header { lanes, pulses, steps, flags, blinds }
+  var header = Header { lanes, pulses, steps, coding, flags, blinds }
 
   key_counts = [
     if header.kind_bits() == 0 { 0 } else if header.has(4) { 1 << header.kind_bits() } else { 1 },
     header.relations() * if header.has(8) { lanes } else { 1 },
     if coding == 0 { 0 } else if header.has(2) { 3 * lanes } else { lanes },
-    if coding == 2 { lanes } else { 0 },
+    if coding is (2 | 4) { lanes } else { 0 },
   ]
   header.codes =
     key_counts.map(keys => if keys == 0 { Code {} } else { read_code(edit input, keys) })
@@ -126,8 +127,15 @@ fn read_strip(
       pulse = (if header.has(1) { max(pulse, ready[lane]) } else { pulse }) +% skips[i]
       if header.has(1) { ready[lane] = pulse +% header.blinds[lane] }
       delay = delays[i] +% if tie[i] == 1 and header.has(16 << same[i]) { delay } else { 0 }
-      counted = time_at(header.pulses, start + clicks.size, pulse) +% delay
-      clicks.push((lane, time_at(header.steps, start + clicks.size, counted) +% remainders[i]))
+      click = start + clicks.size
+      flash = time_at(header.pulses, click, pulse)
+      t = if header.coding == 4 {
+        flash +% time_at(header.steps, click, delay)
+      } else {
+        time_at(header.steps, click, flash +% delay)
+      }
+
+      clicks.push((lane, t +% remainders[i]))
     }
 
     last_kind = kinds[size]
