@@ -6,6 +6,7 @@ import ../rhythm/drift
 import ../rhythm/grid { Period }
 import ../rhythm/search { Beat, Beats }
 import ../rhythm/ruler { Ruler }
+import ../rhythm/steps as exact_steps
 import ./batch { Batch }
 import ./layout { Timing }
 import ./plan { Plan }
@@ -50,6 +51,20 @@ pub fn smallest(batch: Batch, tick: F64) -> Choice {
 
 // Also returns the laser's period in steps, if it's worth noting where the steps alone are smaller.
 fn try_beats(batch: Batch, tick: F64, found: Beats) -> (List<Try>, Period?) {
+  // Exact steps cost nothing to code, so the laser is better found in counts of them than in ticks.
+  if found.steps.filter_map(beat => exact_steps.exact(batch.times, beat.frequency)).first()
+      is some(steps) {
+    (alone, laser) = parallel.both_complete(
+      () => rough_plan(batch, Timing { pulses: steps }),
+      () => in_steps(batch, tick, steps, found.lasers),
+    )
+
+    has_laser = laser is not none
+    (tries, noted_period) = with_laser(batch, alone, laser)
+    if has_laser { return (tries, noted_period) }
+    return (tries + plans_for(batch, found.lasers).map(it => Try { plan: it }), noted_period)
+  }
+
   tries = parallel
     .map(found.lasers, beat => laser_plans(batch, tick, beat))
     .flatten()
