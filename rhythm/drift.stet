@@ -37,22 +37,36 @@ pub fn Track.ruler(self) -> Ruler {
 pub fn track(batch: Batch, beat: Beat, steps: Ruler? = none) -> Track? {
   nominal = try grid.period_of(beat.frequency)
   click_count = batch.times.size
-  glimpsed = Glimpses.of(batch, steps, glimpse_size(click_count, beat.strength), 1)
   survey = Survey.of(batch, steps, beat.strength)
-
-  var fitted =
-    lines.fit(coarse_marks(glimpsed, survey.clicks, beat.frequency), glimpsed.size, beat.frequency)
-  var finest = 0.25
-  for _ in 0..max_refinements {
-    probes = survey.choose_probes(fitted, (nominal >> grid.period_bits).bit_width() - 1)
-    harmonic = probes.map(probe => F64(probe.multiple)).max() else 0.0
-    if harmonic < 4.0 * finest { break }
-    finest = harmonic
-    fitted = lines.fit(fine_marks(glimpsed, fitted, probes), glimpsed.size, beat.frequency)
+  var glimpsed = Glimpses.of(batch, steps, glimpse_size(click_count, beat.strength), 1)
+  var fitted = follow(glimpsed, survey, beat.frequency, nominal)
+  if glimpsed.size < chunk_size and fitted.size * min_chunks_per_line > glimpsed.count() {
+    glimpsed = Glimpses.of(batch, steps, chunk_size, 1)
+    fitted = follow(glimpsed, survey, beat.frequency, nominal)
   }
 
   pulse_phase = survey.quietest_phase(fitted)
   Track { frequency: beat.frequency, nominal, click_count, glimpsed, survey, fitted, pulse_phase }
+}
+
+// A phase that wanders faster than this is followed again on every click.
+const min_chunks_per_line = 12
+
+fn follow(glimpsed: Glimpses, survey: Survey, frequency: F64, nominal: Period) -> List<Line> {
+  var fitted = lines.fit(coarse_marks(glimpsed, survey.clicks, frequency), glimpsed.size, frequency)
+  var finest = 0
+  for _ in 0..max_refinements {
+    probes = survey.choose_probes(fitted, (nominal >> grid.period_bits).bit_width() - 1)
+    harmonic = probes.map(probe => probe.multiple).max() else 0
+
+    // A small gain is worth another pass only if the phase wanders, so that it may lead to more.
+    growth = if fitted.size * 2 * min_chunks_per_line > glimpsed.count() { 2 } else { 4 }
+    if harmonic < max(growth * finest, 1) { break }
+    finest = harmonic
+    fitted = lines.fit(fine_marks(glimpsed, fitted, probes), glimpsed.size, frequency)
+  }
+
+  fitted
 }
 
 // A fainter beat needs more clicks to show its phase. A short batch can spare none.
