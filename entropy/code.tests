@@ -21,11 +21,13 @@ fn written(values: [Int], keys: [u16], key_count: KeyCount, seen: Size) -> List<
 fn read_all(bytes: [u8], keys: [u16], key_count: KeyCount) -> List<Int> {
   var header = cursor.new(bytes)
   coder = Decoder(Code.read(edit header, key_count))
-  var input = Reader(header.rest), values = List.filled(keys.size, 0)
+  var input = Reader(header.rest), values = List<Int>()
   var states = coder.start(edit input)
-  for run in 0..values.size.ceil_div(run_size) {
-    rows = keys.chunk_up_to(run, run_size).map(key => u32(key) * coder.row_size())
-    coder.pop_run(rows, edit values.chunk_up_to(run, run_size), edit states, edit input)
+  for run_keys in keys.chunks(run_size) {
+    var rows = [u32(0); run_size + 4], run = [0; run_size]
+    for i, key in run_keys { rows[i] = u32(key) * coder.row_size() }
+    coder.pop_run(edit rows, edit run, run_keys.size, edit states, edit input)
+    values.extend(run[..run_keys.size])
   }
 
   decoder.expect_finished(states)

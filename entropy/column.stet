@@ -27,16 +27,18 @@ pub fn write(values: [Int], edit out: List<u8>) {
 
 // Fails if the list has more than `max_count` numbers.
 pub fn read(edit input: Cursor, max_count: Int) -> List<Int> fails Malformed {
-  var values = List.filled(wire.read(edit input, 0, max_count), 0)
-  if values.is_empty() { return values }
+  count = wire.read(edit input, 0, max_count)
+  if count == 0 { return [] }
 
   coder = Decoder(Code.read(edit input, 1))
   var stack = Reader(input.length_prefixed() catch _ { fail Malformed {} })
   var states = coder.start(edit stack)
-  rows = [u32(0); run_size]
-  for at in 0..values.size.ceil_div(run_size) {
-    edit run = values.chunk_up_to(at, run_size)
-    coder.pop_run(rows[..run.size], edit run, edit states, edit stack)
+  var values = List<Int>(), run = [0; run_size]
+  while values.size < count {
+    size = min(run_size, count - values.size)
+    var rows = [u32(0); run_size + 4]
+    coder.pop_run(edit rows, edit run, size, edit states, edit stack)
+    values.extend(run[..size])
   }
 
   decoder.expect_finished(states)

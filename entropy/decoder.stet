@@ -1,15 +1,16 @@
 // Decodes runs of a column's numbers.
 
 import ./bits { Reader, lowest, word_bits }
-import ./code { Code, States }
+import ./code { Code, States, run_size }
 import ./wire { Malformed }
 
 // What to do in one state. Of the `bits` to pop, the lowest `width` are added to `low`, and the
 // rest to `next`. If `bits` is `unusual`, then `low` is the symbol's position, and `width` is the
 // bits for the next state.
-type Step { bits: u8, width: u8, next: u16, low: i32 }
+type Step { bits: Bits, width: Bits, next: u16, low: i32 }
+type Bits = u8 where it < 64
 
-const unusual = 255
+const unusual = 63
 
 pub type Decoder { code: Code, steps: List<Step> }
 
@@ -22,7 +23,7 @@ pub simd fn Decoder.new(take given: Code) -> Decoder {
     weights = given.weights(key)
     var coming = List.filled_by(weights.size, at => {
       if symbols.get(at) is some(symbol)
-          and symbol.width <= word_bits
+          and symbol.width <= word_bits - given.table_bits
           and i32.of(symbol.low) is some(low) {
         Step { bits: u8(symbol.width), width: u8(symbol.width), next: u16(weights[at]), low }
       } else {
@@ -59,20 +60,26 @@ pub fn expect_finished(states: States) fails Malformed {
   if states != [0; 4] { fail Malformed {} }
 }
 
-// Returns a key's *row*, which is where its table starts.
+// A key's *row* is where its table starts, which is this many steps for each key before it.
 pub inline fn Decoder.row_size(self) -> u32 { u32(1) << @code.table_bits }
 
-// Fills `values`, given the row of each. Fails if there's no such row.
+// The row of each number in a run. Decoding adds each number's state to its row, four numbers
+// ahead, which leaves the processor's few registers for other things.
+pub type Rows = [u32; run_size + 4]
+
+pub type Run = [Int; run_size]
+pub type Count = Int where 0 <= it <= run_size
+
+// Fills the first `count` values, and spoils the rows. Fails if there's no such row.
 pub simd fn Decoder.pop_run(
   self,
-  rows: [u32],
-  edit values: [Int],
+  edit rows: Rows,
+  edit values: Run,
+  count: Count,
   edit states: States,
   edit input: Reader,
 ) fails Malformed {
-  require rows.size == values.size
-
-  @pop_with(edit values, edit states, edit input, 0, (i, _) => Int(rows[i]))
+  @pop_with(edit rows, edit values, count, edit states, edit input, 0, _ => 0)
 }
 
 // The same, where a number's key is the number before it, shifted right.
@@ -80,136 +87,89 @@ pub simd fn Decoder.pop_chain(
   self,
   previous: Int,
   shift: Int,
-  edit values: [Int],
+  edit rows: Rows,
+  edit values: Run,
+  count: Count,
   edit states: States,
   edit input: Reader,
 ) fails Malformed {
   require 0 <= shift < 16
 
-  size = Int(@row_size())
-  @pop_with(
-    edit values,
-    edit states,
-    edit input,
-    previous,
-    (_, before) => (before >> shift) *% size,
-  )
+  table_bits = @code.table_bits
+  rows[..count].fill(0)
+  @pop_with(edit rows, edit values, count, edit states, edit input, previous, before => {
+    u32.wrap(before >> shift) <<% table_bits
+  })
 }
 
 inline fn Decoder.pop_with(
   self,
-  edit values: [Int],
+  edit rows: Rows,
+  edit values: Run,
+  count: Count,
   edit states: States,
   edit input: Reader,
   previous: Int,
-  row_of: fn(Int, Int) -> Int,
+  row_after: fn(Int) -> u32,
 ) fails Malformed {
-  if @code.usual is some(usual) and input.pop(1) == 1 { return values.fill(usual) }
+  if @code.usual is some(usual) and input.pop(1) == 1 { return values[..count].fill(usual) }
 
+  rows[count..count + 4].fill(0)
+  for k in 0..4 { rows[k] += states[k] }
   (steps, bytes) = (@steps[..], input.bytes)
-  var done: Size = 0, last = previous
-  while done < values.size {
+  var at: Count = 0, last = previous
+  while at < count {
     // This goes two at a time, for as long as they fit in a word.
-    var a = Int(states[0]), b = Int(states[1]), c = Int(states[2]), d = Int(states[3])
     var spare = input.left - word_bits - 1
-    while done + 4 <= values.size {
-      if not pop_two(
-        steps,
-        bytes,
-        edit spare,
-        edit a,
-        edit b,
-        edit values,
-        done,
-        edit last,
-        row_of,
-      ) {
-        break
-      }
+    while at + 2 <= count and spare >= 0 {
+      word = bits.top_word(bytes, spare)
+      first = steps.get(rows[at] +% row_after(last)) else break
+      value = first.value(word)
+      second = steps.get(rows[at + 1] +% row_after(value)) else break
+      both = Int(first.bits) + second.bits
+      if both > word_bits { break }
 
-      done += 2
-      if not pop_two(
-        steps,
-        bytes,
-        edit spare,
-        edit c,
-        edit d,
-        edit values,
-        done,
-        edit last,
-        row_of,
-      ) {
-        break
-      }
-
-      done += 2
+      spare -= both
+      rest = word >> first.bits
+      values[at] = value
+      rows[at + 4] = rows[at + 4] +% first.state(word)
+      last = second.value(rest)
+      values[at + 1] = last
+      rows[at + 5] = rows[at + 5] +% second.state(rest)
+      at += 2
     }
 
-    states = [u16(a), u16(b), u16(c), u16(d)]
     input.left = spare + word_bits + 1
-    for _ in 0..min(values.size - done, 4 - (done & 3)) {
-      last = @pop_one(row_of(done, last), edit states[done & 3], edit input)
-      values[done] = last
-      done += 1
-    }
+    if at == count { break }
+    (value, state) = @pop_one(rows[at] +% row_after(last), edit input)
+    (values[at], last) = (value, value)
+    rows[at + 4] += state
+    at += 1
   }
+
+  for i in count..count + 4 { states[i % 4] = u16(rows[i]) }
 }
 
-// Returns false, with nothing popped, unless both numbers are ordinary.
-inline fn pop_two(
-  steps: [Step],
-  bytes: [u8],
-  edit spare: Int,
-  edit first: Int,
-  edit second: Int,
-  edit values: [Int],
-  at: Size,
-  edit last: Int,
-  row_of: fn(Int, Int) -> Int,
-) -> Bool {
-  require at + 2 <= values.size
+inline fn Step.value(self, word: u64) -> Int { Int(@low) +% Int.wrap(lowest(word, @width)) }
 
-  if spare < 0 { return false }
-  word = bits.top_word(bytes, spare)
-  one = steps.get(row_of(at, last) +% first) else return false
-  value = value_of(one, word)
-  two = steps.get(row_of(at + 1, value) +% second) else return false
-  both = Int(one.bits) + two.bits
-  if both > word_bits { return false }
-
-  rest = word >> one.bits
-  last = value_of(two, rest)
-  (values[at], values[at + 1]) = (value, last)
-  (first, second) = (state_after(one, word), state_after(two, rest))
-  spare -= both
-  true
+inline fn Step.state(self, word: u64) -> u32 {
+  u32(@next) +% u32.wrap(lowest(word, @bits) >> @width)
 }
 
-inline fn value_of(step: Step, word: u64) -> Int {
-  Int(step.low) +% Int.wrap(lowest(word, Int(step.width) & 63))
-}
-
-inline fn state_after(step: Step, word: u64) -> Int {
-  require step.bits <= word_bits
-
-  Int(step.next) +% Int.wrap(lowest(word, step.bits) >> (Int(step.width) & 63))
-}
-
-fn Decoder.pop_one(self, row: Int, edit state: u16, edit input: Reader) -> Int fails Malformed {
-  step = @steps.get(row +% state) else fail Malformed {}
+// Returns a number, and the next state.
+fn Decoder.pop_one(self, at: u32, edit input: Reader) -> (Int, u32) fails Malformed {
+  step = @steps.get(at) else fail Malformed {}
   if step.bits != unusual {
-    value = Int(step.low) +% Int.wrap(input.pop(step.width))
-    state = step.next + u16(input.pop(step.bits - step.width))
-    return value
+    word = input.pop(step.bits)
+    return (step.value(word), step.state(word))
   }
 
-  value = if @code.tables[row >> @code.table_bits].get(step.low) is some(symbol) {
+  value = if @code.tables[at >> @code.table_bits].get(step.low) is some(symbol) {
     symbol.low +% Int.wrap(input.pop(symbol.width))
   } else {
     zigzag = input.pop(Int(input.pop(code.escape_width_bits)) + 1)
     Int.wrap(zigzag >> 1) ^ -Int(zigzag & 1)
   }
 
-  state = step.next + u16(input.pop(step.width))
-  value
+  (value, step.next + u32(input.pop(step.width)))
 }

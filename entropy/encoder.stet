@@ -1,26 +1,32 @@
 // Codes runs of a column's numbers. It works from the last number to the first, so that the decoder
 // pops them in order.
 
-import ./bits { Writer, lowest, word_bits }
+import ./bits { Pending, Writer, lowest, word_bits }
 import ./code { Code, States, run_size }
 import ./shape { Cells, Shapes }
 
-// How to leave a state for one symbol. The offset and the state's low bits take
-// `(state + bias) >> 16` bits. The rest of the state, plus the symbol's row, indexes its targets.
-type Exit { bias: i32, row_and_width: i32 }
+// A state plus an exit's bias. Its top byte is the width of the number's offset. The next is how
+// many of the state's low bits the decoder needs, and those are its own low bits.
+type Move = u32
 
-inline fn Exit.width(self) -> Int { Int(@row_and_width) & 63 }
-inline fn Exit.row(self) -> Int { Int(@row_and_width) >> 8 }
-inline fn Exit.bits(self, state: Int) -> Int { Int(u32.wrap(state + @bias) >> 16) }
+inline fn state_bits(move: u64) -> Int { Int((move >> 16) & 31) }
+inline fn offset_bits(move: u64) -> Int { Int((move >> 24) & 255) }
 
-// Stands for a cell whose numbers have to be searched for. It takes more bits than a word has.
-const no_exit = Exit { bias: 64 << 16, row_and_width: 0 }
+// Stands for the width of an escaped number.
+const escape_mark = 65
+
+// How to leave a state for one symbol. The rest of the state, plus `row`, indexes the targets. Both
+// sums wrap, since either may have to subtract.
+type Exit { bias: u32, row: u32 }
+
+// Stands for a cell whose numbers have to be searched for. It leads past the targets.
+const no_exit = Exit { bias: 0, row: 1 << 31 }
 
 pub type Encoder {
   shapes: Shapes,
   pub readonly code: Code,
-  // The exits of each key's symbols and then its escape, as if they had no offsets.
-  state_exits: List<List<Exit>>,
+  // The exits of each key's symbols and then its escape.
+  symbol_exits: List<List<Exit>>,
   targets: List<u16>,
   cells: Cells,
   cell_exits: List<Exit>,
@@ -30,16 +36,19 @@ pub fn Encoder.new(take shapes: Shapes) -> Encoder {
   learned = Code.for_shapes(shapes)
   size = 1 << learned.table_bits
   var targets = List.filled(learned.tables.size * size, u16(0)), owners = List.filled(size, u16(0))
-  state_exits = List.filled_by(learned.tables.size, key => {
+  symbol_exits = List.filled_by(learned.tables.size, key => {
     weights = learned.weights(key)
     var taken = key * size, next_target = List<Int>()
-    exits = weights.map(weight => {
-      most_bits = learned.table_bits + 1 - weight.bit_width()
+    exits = List.filled_by(weights.size, at => {
+      weight = weights[at]
       next_target.push(taken)
       taken += weight
+      if weight == 0 { return no_exit }
+      most_bits = learned.table_bits + 1 - weight.bit_width()
+      width: Int = learned.tables[key].get(at)?.width else escape_mark
       Exit {
-        bias: i32((most_bits << 16) - (weight << most_bits)),
-        row_and_width: i32((taken - 2 * weight) * 256),
+        bias: u32.wrap((width << 24) + (most_bits << 16) - (weight << most_bits)),
+        row: u32.wrap(taken - 2 * weight),
       }
     })
 
@@ -62,11 +71,11 @@ pub fn Encoder.new(take shapes: Shapes) -> Encoder {
       cells,
       learned_shape.bins.size,
       learned.tables[key],
-      state_exits[key],
+      symbol_exits[key],
     )
   }
 
-  Encoder { shapes, code: learned, state_exits, targets, cells, cell_exits }
+  Encoder { shapes, code: learned, symbol_exits, targets, cells, cell_exits }
 }
 
 // Cells needn't be finer than the finest bin, and fewer of them stay in the cache.
@@ -91,27 +100,20 @@ fn fill_cells(
   symbols: [code.Symbol],
   exits: [Exit],
 ) {
-  if symbols.size > bin_count {
-    row.fill(with_offset(exits[bin_count], symbols[bin_count].width))
-  }
+  if symbols.size > bin_count { row.fill(exits[bin_count]) }
 
   for at, symbol in symbols[..bin_count] {
     start = u64.wrap(symbol.low -% cells.low)
     if start >> cells.width >= row.size { continue }
 
     first = Int(start >> cells.width)
-    if cells.width <= symbol.width < 64 and lowest(start, symbol.width) == 0 {
+    if cells.width <= symbol.width <= start.trailing_zeros() {
       end = first + min(1 << min(symbol.width - cells.width, cells.levels), row.size - first)
-      row[first..end].fill(with_offset(exits[at], symbol.width))
+      row[first..end].fill(exits[at])
     } else {
       row[first] = no_exit
     }
   }
-}
-
-fn with_offset(exit: Exit, width: Int) -> Exit {
-  if width > word_bits - 13 { return no_exit }
-  Exit { bias: exit.bias + i32(width << 16), row_and_width: exit.row_and_width + i32(width) }
 }
 
 // The states that the decoder will end in.
@@ -122,15 +124,22 @@ pub fn Encoder.finish(self, states: States, edit out: Writer) {
   for k in reverse 0..4 { out.push(states[k], @code.table_bits) }
 }
 
-// The slots and offsets of a run.
+type Count = Int where 0 <= it <= run_size
+
+// A run goes through four passes, each of which is small enough to stay in registers. Two are in
+// vectors. These are what they leave for each other.
 pub type Scratch {
   slots: [u32; run_size] = [0; run_size],
   offsets: [u64; run_size] = [0; run_size],
+  moves: [Move; run_size] = [0; run_size],
+  // The bits of each two numbers, and how many there are.
+  words: [u64; run_size / 2] = [0; run_size / 2],
+  counts: [u8; run_size / 2] = [0; run_size / 2],
 }
 
 pub fn Scratch.new() -> Scratch { Scratch {} }
 
-pub simd fn Encoder.push_run(
+pub fn Encoder.push_run(
   self,
   values: [Int],
   keys: [u16],
@@ -144,110 +153,156 @@ pub simd fn Encoder.push_run(
     return out.push(1, 1)
   }
 
-  var left = values.size.round_down(8)
-  for i in reverse left..values.size { @push_one(values[i], keys[i], edit states[i & 3], edit out) }
-  locate(@cells, values[..left], keys[..left], edit scratch)
+  scratch.locate(@cells, values, keys)
+  var left: Count = values.size
   while left > 0 {
-    out.make_room(left * word_bits / 2)
-    left = push_fours(@cell_exits, @targets, scratch, left, edit states, edit out)
-    for _ in 0..min(left, 4) {
-      left -= 1
-      @push_one(values[left], keys[left], edit states[left & 3], edit out)
+    if left % 4 == 0 {
+      left = scratch.walk(@cell_exits, @targets, left, edit states)
     }
+
+    if left == 0 { break }
+    left -= 1
+    @walk_one(values[left], keys[left], left, edit states[left % 4], edit scratch)
+  }
+
+  scratch.join_pairs(values.size)
+  if values.size % 2 == 1 { scratch.push_one(values.size - 1, edit out) }
+  var pairs = values.size / 2
+  while pairs > 0 {
+    out.make_room(pairs * word_bits)
+    pairs = scratch.push_pairs(pairs, edit out)
+    if pairs == 0 { break }
+    pairs -= 1
+    scratch.push_one(2 * pairs + 1, edit out)
+    scratch.push_one(2 * pairs, edit out)
   }
 
   if @code.usual is not none { out.push(0, 1) }
 }
 
-inline fn locate(cells: Cells, values: [Int], keys: [u16], edit scratch: Scratch) {
+simd fn Scratch.locate(edit self, cells: Cells, values: [Int], keys: [u16]) {
   require values.size == keys.size, values.size <= run_size
 
   (low, width, outside) = (cells.low, cells.width, u64(1) << cells.levels)
   slot_count = u32(cells.slot_count())
   var at: Size = 0
-  while at + 8 <= values.size {
-    var offsets = [u64(0); 8], slots = [u32(0); 8]
-    for k in 0..8 { offsets[k] = u64.wrap(values[at + k] -% low) }
-    for k in 0..8 { slots[k] = u32.wrap(min(offsets[k] >> width, outside)) }
-    for k in 0..8 { slots[k] = slots[k] +% u32(keys[at + k]) *% slot_count }
-    for k in 0..8 { scratch.offsets[at + k] = offsets[k] }
-    for k in 0..8 { scratch.slots[at + k] = slots[k] }
-    at += 8
+  while at + 16 <= values.size {
+    var offsets = [u64(0); 16], slots = [u32(0); 16]
+    for k in 0..16 { offsets[k] = u64.wrap(values[at + k] -% low) }
+    for k in 0..16 { slots[k] = u32.wrap(min(offsets[k] >> width, outside)) }
+    for k in 0..16 { @offsets[at + k] = offsets[k] }
+    for k in 0..16 { @slots[at + k] = slots[k] +% u32(keys[at + k]) *% slot_count }
+    at += 16
+  }
+
+  for i in at..values.size {
+    (@offsets[i], @slots[i]) = (u64.wrap(values[i] -% low), cells.slot_of(values[i], keys[i]))
   }
 }
 
-// Codes the numbers before `end`, four at a time, until some don't fit their word. Returns how many
-// are left.
-simd fn push_fours(
+// Moves the states past the numbers before `end`, four at a time, until one has to be searched for.
+// Returns how many are left.
+simd fn Scratch.walk(
+  edit self,
   exits: [Exit],
   targets: [u16],
-  scratch: Scratch,
-  end: Int,
+  end: Count,
   edit states: States,
-  edit out: Writer,
-) -> Int {
-  require 0 <= end <= run_size
-
-  var a = Int(states[0]), b = Int(states[1]), c = Int(states[2]), d = Int(states[3])
-  var word = out.word, count: Int = out.count, size: Size = out.size, left = end
-  edit bytes = out.out[..]
+) -> Count {
+  var a = u32(states[0]), b = u32(states[1]), c = u32(states[2]), d = u32(states[3]), left = end
   while left >= 4 {
-    invariant 0 <= count < 8, left <= run_size
+    invariant left <= run_size
 
-    (exit_d, exit_c) = (exits[scratch.slots[left - 1]], exits[scratch.slots[left - 2]])
-    (exit_b, exit_a) = (exits[scratch.slots[left - 3]], exits[scratch.slots[left - 4]])
-    (bits_d, bits_c, bits_b, bits_a) =
-      (exit_d.bits(d), exit_c.bits(c), exit_b.bits(b), exit_a.bits(a))
-    if bits_d + bits_c > word_bits or bits_b + bits_a > word_bits { break }
-
-    d = leave(d, exit_d, bits_d, scratch.offsets[left - 1], targets, edit word)
-    c = leave(c, exit_c, bits_c, scratch.offsets[left - 2], targets, edit word)
-    count = bits.flush(edit bytes, edit size, word, count + bits_d + bits_c)
-    b = leave(b, exit_b, bits_b, scratch.offsets[left - 3], targets, edit word)
-    a = leave(a, exit_a, bits_a, scratch.offsets[left - 4], targets, edit word)
-    count = bits.flush(edit bytes, edit size, word, count + bits_b + bits_a)
+    next_d = @leave(left - 1, d, exits[@slots[left - 1]], targets) else break
+    next_c = @leave(left - 2, c, exits[@slots[left - 2]], targets) else break
+    next_b = @leave(left - 3, b, exits[@slots[left - 3]], targets) else break
+    a = @leave(left - 4, a, exits[@slots[left - 4]], targets) else break
+    (b, c, d) = (next_b, next_c, next_d)
     left -= 4
   }
 
   states = [u16(a), u16(b), u16(c), u16(d)]
+  left
+}
+
+// Notes a number's move, and returns the next state.
+inline fn Scratch.leave(edit self, at: Int, state: u32, exit: Exit, targets: [u16]) -> u32? {
+  require 0 <= at < run_size
+
+  move = state +% exit.bias
+  @moves[at] = move
+  target = (state >> state_bits(move)) +% exit.row
+  if target < targets.size { u32(targets[target]) } else { none }
+}
+
+fn Encoder.walk_one(self, value: Int, key: u16, at: Int, edit state: u16, edit scratch: Scratch) {
+  require 0 <= at < run_size
+
+  var exit = @cell_exits[scratch.slots[at]]
+  if exit == no_exit {
+    (learned, symbols) = (@shapes.of_keys[key], @code.tables[key])
+    is_in_background = symbols.size > learned.bins.size and @cells.background(0).holds(value)
+    found = learned.find(value) else if is_in_background { learned.bins.size } else { symbols.size }
+    exit = @symbol_exits[key][found]
+    scratch.offsets[at] = if symbols.get(found) is some(symbol) {
+      u64.wrap(value -% symbol.low)
+    } else {
+      shape.zigzag(value)
+    }
+  }
+
+  next = scratch.leave(at, state, exit, @targets)
+  state = u16(next else panic("a column that wasn't sampled has a symbol for each number"))
+}
+
+simd fn Scratch.join_pairs(edit self, count: Count) {
+  for at in 0..count by 16 {
+    var words = [u64(0); 16], counts = [u64(0); 16]
+    for k in 0..16 {
+      move = u64(@moves[at + k])
+      (shed, width) = (state_bits(move), offset_bits(move))
+      words[k] = (lowest(move, shed) <<% (width & 63)) | lowest(@offsets[at + k], width & 63)
+      counts[k] = u64.wrap(shed + width)
+    }
+
+    var joined = [u64(0); 8], both = [u64(0); 8]
+    for k in 0..8 {
+      joined[k] = (words[2 * k + 1] <<% Int.wrap(counts[2 * k] & 63)) | words[2 * k]
+      both[k] = counts[2 * k] +% counts[2 * k + 1]
+    }
+
+    for k in 0..8 { @words[at / 2 + k] = joined[k] }
+    for k in 0..8 { @counts[at / 2 + k] = u8.wrap(both[k]) }
+  }
+}
+
+// Pushes the pairs before `end`, until one doesn't fit in a word. Returns how many are left.
+simd fn Scratch.push_pairs(self, end: Int, edit out: Writer) -> Int {
+  require 0 <= end <= run_size / 2
+
+  var word = out.word, count: Pending = out.count, size: Size = out.size, left = 0
+  edit bytes = out.out[..]
+  for at in reverse 0..end {
+    added = @counts[at]
+    if added > word_bits {
+      left = at + 1
+      break
+    }
+
+    word = (word <<% added) | @words[at]
+    count = bits.flush(edit bytes, edit size, word, count + added)
+  }
+
   (out.word, out.count, out.size) = (word, count, size)
   left
 }
 
-// Adds a number's bits to the word, and returns the next state.
-inline fn leave(
-  state: Int,
-  exit: Exit,
-  count: Int,
-  offset: u64,
-  targets: [u16],
-  edit word: u64,
-) -> Int {
-  require 0 <= count <= word_bits
+fn Scratch.push_one(self, at: Int, edit out: Writer) {
+  (move, offset) = (@moves[at], @offsets[at])
+  out.push(move, state_bits(move))
+  if offset_bits(move) != escape_mark { return out.push(offset, offset_bits(move)) }
 
-  both = (u64.wrap(state) <<% exit.width()) | lowest(offset, exit.width())
-  word = (word <<% count) | lowest(both, count)
-  targets[Int.wrap(both >> count) +% exit.row()]
-}
-
-fn Encoder.push_one(self, value: Int, key: u16, edit state: u16, edit out: Writer) {
-  (learned, symbols) = (@shapes.of_keys[key], @code.tables[key])
-  is_in_background = symbols.size > learned.bins.size and @cells.background(0).holds(value)
-  at = learned.find(value) else if is_in_background { learned.bins.size } else { symbols.size }
-  exit = @state_exits[key][at]
-  count = exit.bits(state)
-  if count > @code.table_bits {
-    panic("a column that wasn't sampled has a symbol for each number")
-  }
-
-  out.push(state, count)
-  state = @targets[(Int(state) >> count) + exit.row()]
-
-  if symbols.get(at) is some(symbol) {
-    out.push(u64.wrap(value -% symbol.low), symbol.width)
-  } else {
-    width = max(shape.zigzag(value).bit_width(), 1)
-    out.push(shape.zigzag(value), width)
-    out.push(u64(width - 1), code.escape_width_bits)
-  }
+  width = max(offset.bit_width(), 1)
+  out.push(offset, width)
+  out.push(u64(width - 1), code.escape_width_bits)
 }

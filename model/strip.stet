@@ -2,7 +2,7 @@
 
 import ../entropy/bits { Reader, Writer }
 import ../entropy/code { States, run_size }
-import ../entropy/decoder { Decoder }
+import ../entropy/decoder { Count, Decoder, Rows }
 import ../entropy/encoder { Encoder, Scratch }
 import ../entropy/wire { Malformed }
 import ./batch { Batch, Click, Legend }
@@ -44,8 +44,6 @@ pub fn encode(
 // A strip's bytes, the pulse of its first click, and the channels of its clicks in the shared lane.
 pub data Strip { bytes: [u8], first_pulse: Int, rare_channels: [Int] }
 
-type Count = Int where 0 <= it <= run_size
-
 // The kinds start with this many before the run.
 const margin = 32
 
@@ -53,7 +51,7 @@ const margin = 32
 type Decoding {
   count: Count = 0,
   kinds: [u16; margin + run_size] = [0; margin + run_size],
-  rows: [u32; run_size] = [0; run_size],
+  rows: Rows = [0; run_size + 4],
   groups: [Int; run_size] = [0; run_size],
   times: [Int; run_size] = [0; run_size],  // These are skips at first, and then pulses.
   delays: [Int; run_size] = [0; run_size],
@@ -81,6 +79,7 @@ pub fn Strip.decode(
     count = min(run_size, clicks.size - from)
     state.kinds[margin - 1] = state.kinds[margin + run_size - 1]
     state.count = count
+    for ahead in from..from + count by 5 { clicks.prefetch(ahead) }
     for i, column in columns {
       coder = coders[i]
       if column == :kinds {
@@ -95,7 +94,7 @@ pub fn Strip.decode(
           state.remainders
         }
 
-        coder.pop_run(state.rows[..count], edit values[..count], edit states[i], edit input)
+        coder.pop_run(edit state.rows, edit values, count, edit states[i], edit input)
       }
     }
 
@@ -126,13 +125,15 @@ simd fn Decoding.pop_kinds(
     coder.pop_chain(
       Int(@kinds[margin - 1]) << shift,
       shift,
-      edit @groups[..group_count],
+      edit @rows,
+      edit @groups,
+      group_count,
       edit states,
       edit input,
     )
   } else {
     @rows[..group_count].fill(0)
-    coder.pop_run(@rows[..group_count], edit @groups[..group_count], edit states, edit input)
+    coder.pop_run(edit @rows, edit @groups, group_count, edit states, edit input)
   }
 
   var all_bits = 0, last_lane: u16 = 0

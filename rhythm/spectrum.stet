@@ -76,21 +76,18 @@ pub fn histogram(numbers: [Int], bin_bits: Int) -> List<F32> {
 const series = 32
 const length = size / series
 
-type Row = [F32; 16]
-type Wave { re: Row = [0.0; 16], im: Row = [0.0; 16] }
+// A *wave* is the real parts of 16 phasors, and then their imaginary parts.
+const wave_size = 32
 
-fn wave(turns: F64) -> Wave {
-  var made = Wave {}
-  for k in 0..16 {
-    point = Phasor.exactly_at(turns * (F64(k) + 0.5))
-    (made.re[k], made.im[k]) = (F32(point.re), F32(point.im))
-  }
-
-  made
+fn waves_of(count: Size, turns: F64) -> List<F32> {
+  List.filled_by(count * wave_size, i => {
+    point = Phasor.exactly_at(turns * F64(i / wave_size) * (F64(i % 16) + 0.5))
+    F32(if i % wave_size < 16 { point.re } else { point.im })
+  })
 }
 
-const mixes: List<Wave> = List.filled_by(series / 2 + 1, at => wave(F64(at) / F64(series)))
-const twists: List<Wave> = List.filled_by(length, at => wave(F64(at) / F64(size)))
+const mixes: List<F32> = waves_of(series / 2 + 1, 1.0 / F64(series))
+const twists: List<F32> = waves_of(length, 1.0 / F64(size))
 
 const twiddles: List<(F32, F32)> = List.filled_by(length / 2, at => {
   point = Phasor.exactly_at(F64(at) / F64(length))
@@ -98,82 +95,101 @@ const twiddles: List<(F32, F32)> = List.filled_by(length / 2, at => {
 })
 
 // Entry k of the result is the length of the sum of `samples[i]` at `i * (k + 0.5) / size` turns.
-pub simd fn magnitudes(samples: [F32], count: Size) -> List<F32> {
+pub fn magnitudes(take samples: List<F32>, count: Size) -> List<F32> {
   require samples.size == size, count <= size / 2
 
-  var waves = List.filled(length, Wave {})
+  var waves = List.filled(length * wave_size, F32(0))
+  fold(edit samples)
   mix(samples, edit waves)
-  for stage in 0..8 {
-    half = length >> (stage + 1)
-    for start in 0..length by 2 * half {
-      for i in 0..half {
-        (cos, sin) = twiddles[i << stage]
-        (first, second) = (waves[start + i], waves[start + half + i])
-        var sum = Wave {}, turned = Wave {}
-        for k in 0..16 {
-          (sum.re[k], sum.im[k]) = (first.re[k] + second.re[k], first.im[k] + second.im[k])
-          (re, im) = (first.re[k] - second.re[k], first.im[k] - second.im[k])
-          (turned.re[k], turned.im[k]) = (re.mul_add(cos, -im * sin), re.mul_add(sin, im * cos))
-        }
+  for stage in 0..8 { join(edit waves, stage) }
+  samples.truncate(count.round_up(series))
+  measure(waves, edit samples)
+  samples.truncate(count)
+  samples
+}
 
-        (waves[start + i], waves[start + half + i]) = (sum, turned)
+// Series r and 32 - r have opposite cosines and the same sines, so they're replaced by their
+// difference and their sum.
+simd fn fold(edit samples: [F32]) {
+  require samples.size == size
+
+  for r in 1..series / 2 {
+    samples.edit_split(size / 2, (edit first, edit second) => {
+      edit early = first.chunk(r, length)
+      edit late = second.chunk(series / 2 - r, length)
+      for i in 0..length {
+        (early[i], late[i]) = (early[i] - late[i], early[i] + late[i])
       }
+    })
+  }
+}
+
+simd fn mix(folded: [F32], edit waves: [F32]) {
+  require folded.size == size, waves.size == length * wave_size
+
+  var cosines = [[F32(0); 16]; 16], sines = [[F32(0); 16]; 16]
+  for r in 0..16 {
+    for k in 0..16 { cosines[r][k] = mixes[r * wave_size + k] }
+    for k in 0..16 { sines[r][k] = mixes[(r + 1) * wave_size + 16 + k] }
+  }
+
+  for i in 0..length {
+    var re = [F32(0); 16], im = [F32(0); 16]
+    for r in 0..16 {
+      (difference, sum) = (folded[r * length + i], folded[size - (r + 1) * length + i])
+      for k in 0..16 { re[k] = difference.mul_add(cosines[r][k], re[k]) }
+      for k in 0..16 { im[k] = sum.mul_add(sines[r][k], im[k]) }
     }
-  }
 
-  // The waves are now in the order of their numbers' reversed bits.
-  var sums = List.filled(count.round_up(series), F32(0))
-  for at in 0..sums.size / series {
-    (own, mirror) = (waves[u8(at).reverse_bits()], waves[~u8(at).reverse_bits()])
-    edit entries = sums.chunk(at, series)
-    for k in 0..16 { entries[k] = length_of(own, k) }
-    for k in 0..16 { entries[31 - k] = length_of(mirror, k) }
-  }
-
-  sums.truncate(count)
-  sums
-}
-
-inline fn length_of(sum: Wave, k: Int) -> F32 {
-  require 0 <= k < 16
-
-  sum.re[k].mul_add(sum.re[k], sum.im[k] * sum.im[k]).sqrt()
-}
-
-// Series r and 32 - r have opposite cosines and the same sines, so they're folded together first.
-inline fn mix(samples: [F32], edit waves: [Wave]) {
-  require samples.size == size, waves.size == length
-
-  for start in 0..length by 16 {
-    var evens = [[F32(0); 16]; 17], odds = [[F32(0); 16]; 17]
+    twist = twists.chunk(i, wave_size)
+    edit wave = waves.chunk(i, wave_size)
+    for k in 0..16 { wave[k] = re[k].mul_add(twist[k], -im[k] * twist[16 + k]) }
     for k in 0..16 {
-      (evens[0][k], odds[16][k]) = (samples[start + k], samples[size / 2 + start + k])
+      wave[16 + k] = re[k].mul_add(twist[16 + k], im[k] * twist[k])
+    }
+  }
+}
+
+// One stage of the transform. After the last, the waves are in the order of their reversed bits.
+simd fn join(edit waves: [F32], stage: Int) {
+  require waves.size == length * wave_size, 0 <= stage < 8
+
+  half = length >> (stage + 1)
+  for pair in 0..length / 2 {
+    within = pair & (half - 1)
+    (cos, sin) = twiddles[(within << stage) & (length / 2 - 1)]
+    first = Int(u8.wrap(2 * pair - within)) * wave_size
+    second = Int(u8.wrap(2 * pair - within + half)) * wave_size
+    var re = [F32(0); 16], im = [F32(0); 16], sum_re = [F32(0); 16], sum_im = [F32(0); 16]
+    for k in 0..16 {
+      (sum_re[k], re[k]) =
+        (waves[first + k] + waves[second + k], waves[first + k] - waves[second + k])
+      (early, late) = (waves[first + 16 + k], waves[second + 16 + k])
+      (sum_im[k], im[k]) = (early + late, early - late)
     }
 
-    for r in 1..16 {
-      for k in 0..16 {
-        (early, late) = (samples[r * length + start + k], samples[size - r * length + start + k])
-        (evens[r][k], odds[r][k]) = (early - late, early + late)
-      }
+    for k in 0..16 { waves[first + k] = sum_re[k] }
+    for k in 0..16 { waves[first + 16 + k] = sum_im[k] }
+    for k in 0..16 { waves[second + k] = re[k].mul_add(cos, -im[k] * sin) }
+    for k in 0..16 { waves[second + 16 + k] = re[k].mul_add(sin, im[k] * cos) }
+  }
+}
+
+simd fn measure(waves: [F32], edit sums: [F32]) {
+  for at in 0..sums.size / series {
+    own = waves.chunk(u8(at).reverse_bits(), wave_size)
+    mirror = waves.chunk(~u8(at).reverse_bits(), wave_size)
+    edit entries = sums.chunk(at, series)
+    var first = [F32(0); 16], second = [F32(0); 16]
+    for k in 0..16 {
+      first[k] = own[k].mul_add(own[k], own[16 + k] * own[16 + k]).sqrt()
     }
 
-    for i in 0..16 {
-      var sum = Wave {}, twisted = Wave {}
-      for r in 0..16 {
-        (even, odd) = (evens[r][i], odds[r + 1][i])
-        for k in 0..16 {
-          sum.re[k] = even.mul_add(mixes[r].re[k], sum.re[k])
-          sum.im[k] = odd.mul_add(mixes[r + 1].im[k], sum.im[k])
-        }
-      }
-
-      twist = twists[start + i]
-      for k in 0..16 {
-        twisted.re[k] = sum.re[k].mul_add(twist.re[k], -sum.im[k] * twist.im[k])
-        twisted.im[k] = sum.re[k].mul_add(twist.im[k], sum.im[k] * twist.re[k])
-      }
-
-      waves[start + i] = twisted
+    for k in 0..16 {
+      second[k] = mirror[k].mul_add(mirror[k], mirror[16 + k] * mirror[16 + k]).sqrt()
     }
+
+    for k in 0..16 { entries[k] = first[k] }
+    for k in 0..16 { entries[16 + k] = second[15 - k] }
   }
 }
