@@ -139,7 +139,11 @@ pub fn Watcher.blind_bits(self, learned: [Habit]) -> F64 {
   for lane, habit in learned {
     blind = F64(habit.blind)
     share = F64(@lanes[lane].waits) / F64(@clicks)
-    bits += share * min(blind * rates[lane], 1.0) * min(blind * (total_rate - rates[lane]), 1.0)
+    others = total_rate - rates[lane]
+
+    // Only a lane's soonest click after the blind interval gains, and only if no other comes first.
+    covered = min(blind, 1.0 / max(others, 1e-30))
+    bits += share * min(covered * rates[lane], 1.0) * covered * others
   }
 
   bits

@@ -36,7 +36,8 @@ pub fn learn(batch: Batch, take timing: Timing, sample_size: Size) -> Plan {
       habit.write(edit header)
     }
 
-    if watcher.blind_bits(learned) >= min_blind_bits { found.blinds = learned.map(it => it.blind) }
+    blinds_price = min_blind_bits + F64(8 * batch.lane_count) / F64(batch.times.size)
+    if watcher.blind_bits(learned) >= blinds_price { found.blinds = learned.map(it => it.blind) }
     told = if watcher.clicks == batch.times.size or watcher.has_seen_enough() {
       learned
     } else {
