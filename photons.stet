@@ -44,7 +44,7 @@ pub fn pack(clicks: [Click]) -> List<u8> {
 // `max_clicks` if the bytes come from someone you don't trust.
 pub fn unpack(bytes: [u8], max_clicks: Int = Int.max_value()) -> List<Click> fails Error {
   require max_clicks >= 0
-  tested claim if succeeds { result.size <= max_clicks }
+  claim if succeeds { result.size <= max_clicks }
 
   // The headers say where each block's clicks go, and then the blocks are decoded side by side.
   // A fault in a header waits, since an earlier block may turn out to be damaged.

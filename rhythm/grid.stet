@@ -40,7 +40,7 @@ pub inline fn Grid.time_of(self, pulse: Int) -> Int {
   // fits in an Int.
   spec unrounded = @time * 16_777_216 + (pulse -% @pulse) * @period + @sixteenths * 1_048_576
 
-  tested claim if Int.min_value() * 16_777_216 <= unrounded <= Int.max_value() * 16_777_216 {
+  claim if Int.min_value() * 16_777_216 <= unrounded <= Int.max_value() * 16_777_216 {
     result * 16_777_216 <= unrounded < (result + 1) * 16_777_216
   }
 
