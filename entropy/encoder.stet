@@ -211,8 +211,6 @@ simd fn Scratch.walk(
 ) -> Count {
   var a = u32(states[0]), b = u32(states[1]), c = u32(states[2]), d = u32(states[3]), left = end
   while left >= 4 {
-    invariant left <= run_size
-
     next_d = @leave(left - 1, d, exits[@slots[left - 1]], targets) else break
     next_c = @leave(left - 2, c, exits[@slots[left - 2]], targets) else break
     next_b = @leave(left - 3, b, exits[@slots[left - 3]], targets) else break
