@@ -6,6 +6,7 @@ import ../demo/lab { Detector, Setup }
 
 fn main() {
   check_block_edges()
+  check_growing_blocks()
 
   // A click has 8.08 bits of entropy in its skip, and 6.95 in its jitter.
   laser = Setup { wander: 1e-7, detectors: [Detector { channel: 1, photons: 0.01, blind: 1000 }] }
@@ -32,14 +33,26 @@ fn check_block_edges() {
     check_size("{count} clicks", clicks[..count], 14.3)
   }
 
-  // `pack` works on several cores at once, and small pushes on one.
-  whole = photons.pack(clicks)
-  for piece in [1000, block_size, block_size + 1] {
-    var packer = Packer.new(), bytes = List<u8>()
-    for chunk in clicks.chunks(piece) { bytes.append(packer.push(chunk)) }
-    bytes.append(packer.finish())
-    if bytes != whole { panic("pushing {piece} clicks at a time gave other bytes") }
-  }
+  for piece in [1000, block_size, block_size + 1] { check_pushes(clicks, piece) }
+}
+
+// `pack` guesses its result's size from the first few dozen blocks, and here it guesses too low.
+fn check_growing_blocks() {
+  var rng = random.new(2)
+  clicks = List.filled_by(100 * block_size + 7, i => {
+    Click { channel: 1, time: if i < 50 * block_size { i } else { rng.below(1 << 20) } }
+  })
+
+  check_size("growing blocks", clicks, 11.0)
+  check_pushes(clicks, 10_000)
+}
+
+// `pack` works on several blocks at once, and small pushes on one.
+fn check_pushes(clicks: [Click], piece: Size) {
+  var packer = Packer.new(), bytes = List<u8>()
+  for chunk in clicks.chunks(piece) { bytes.append(packer.push(chunk)) }
+  bytes.append(packer.finish())
+  if bytes != photons.pack(clicks) { panic("pushing {piece} clicks at a time gave other bytes") }
 }
 
 fn check_size(name: Str, clicks: [Click], max_bits: F64) {

@@ -4,6 +4,7 @@ import photons { Click }
 import ../demo/lab { Tagger }
 import ./pho2/packer
 import ./pho2/plain
+import ./plain as plain_now
 
 fn rhythm_of(bytes: [u8]) -> photons.Rhythm? {
   var unpacker = photons.Unpacker.new()
@@ -40,4 +41,23 @@ test "a lab's recording packs as small as the plain packer made it, with the sam
   )
 
   expect_as_good(setup.retime(setup.record(20_000), tagger))
+}
+
+// Only a long block is learned from a sample, and has several strips.
+test "a long block with oddities that its sample may miss is read by the plain decoder" {
+  set_time_limit(120s)
+  setup = each(lab.fluorescence, lab.photon_pairs)
+  tagger = each(
+    Tagger { step: 78.125, counts_from_pulse: false },
+    Tagger { step: 16.0, counts_from_pulse: true },
+  )
+
+  var clicks = setup.retime(setup.record(34_000), tagger)
+  for at in [5, 17_001, 32_767, 32_768, 33_999] {
+    clicks[at].channel = i32(-at)
+    clicks[at - 3].time += at * at * at
+  }
+
+  bytes = photons.pack(clicks)
+  expect photons.unpack(bytes) == clicks and plain_now.unpack(bytes) == clicks
 }
