@@ -9,7 +9,7 @@ import ../entropy/wire { Malformed }
 import ../rhythm/grid { Period }
 import ./batch { Batch, Click, Legend }
 import ./choice { Choice }
-import ./habits { Habit }
+import ./habits { Followers, Habit }
 import ./intake { Intake }
 import ./layout { Layout, strip_size }
 import ./plan
@@ -49,28 +49,35 @@ fn write(batched: Batch, legend: Legend, take chosen: Choice, edit out: List<u8>
   wire.put(edit out, Int(coding_of(chosen)))
   if chosen.noted_period is some(period) { wire.put(edit out, period) }
 
-  plan.Plan { layout: given, pairings, shapes, habits: told, bits } = take chosen.plan
+  plan.Plan { layout: given, pairings, shapes, blinds: told, bits } = take chosen.plan
   coders = parallel.map(shapes, each => Encoder(each))
   strip_count = click_count.ceil_div(strip_size)
   expected_bytes = (1.1 * bits / F64(8 * strip_count)).to_int_clamped(0, 1 << 20) + 2048
 
-  // The habits take longer than a strip, if they need every click, so they go first.
-  parts = parallel.filled_by(1 + strip_count, at => {
-    if at > 0 {
-      return strip.encode(batched, given, pairings, coders, (at - 1) * strip_size, expected_bytes)
+  // The blind intervals take longer than a strip, if they need every click, so they go first.
+  (blinds, coded) = parallel.both_complete(
+    () => told else plan.all_blinds(batched, given.timing),
+    () => parallel.filled_by(strip_count, at => {
+      strip.encode(batched, given, pairings, coders, at * strip_size, expected_bytes)
+    }),
+  )
+
+  var strips = List<List<u8>>(), followers: Followers? = none
+  for (bytes, counted) in take coded {
+    strips.push(bytes)
+    if edit followers is some(sum) and counted is some(more) {
+      sum.add(more)
+    } else {
+      followers = counted
     }
+  }
 
-    var bytes = List<u8>()
-    for habit in told else plan.all_habits(batched, given.timing) { habit.write(edit bytes) }
-    bytes
-  })
-
-  out.extend(parts[0])
+  for habit in followers?.habits(blinds) else [] { habit.write(edit out) }
   given.write(edit out)
   for coder in coders { coder.code.write(edit out) }
-  out.reserve(parts.sum(bytes => bytes.size + 32))
+  out.reserve(strips.sum(bytes => bytes.size + 32))
   var last_pulse = 0
-  for at, bytes in parts[1..] {
+  for at, bytes in strips {
     first_pulse = run.pulse_of(batched, given.timing, at * strip_size)
     wire.put_signed(edit out, first_pulse -% replace(edit last_pulse, first_pulse))
     if not legend.rare_channels.is_empty() {

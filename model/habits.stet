@@ -24,16 +24,78 @@ const surprise_bits = 24.0
 // A count that stops at 65,535, which is half of a block.
 type Tally = u16
 
-// Watches runs of clicks, which needn't follow on from each other.
-pub type Watcher {
-  pub readonly clicks: Int = 0,
-  lanes: List<Watch>,
-  // How often each lane's next click was in each lane, at each lag. The last slots are for the
-  // rest.
-  followers: List<Tally>,
-  last_lane: u8 = 0,
-  last_pulse: Int? = none,
+// How often each lane's next click was in each other lane at each lag, or in its own at none.
+pub data Followers { lane_count: LaneCount, counts: List<Tally> }
+
+pub fn Followers.new(lane_count: LaneCount) -> Followers {
+  Followers { lane_count, counts: List.filled(lane_count * lane_count * lag_count, Tally(0)) }
 }
+
+// Counts each of these clicks but the first.
+pub simd fn Followers.count(edit self, lanes: [u8], pulses: [Int]) {
+  require lanes.size == pulses.size, 1 <= lanes.size <= run_size + 1
+
+  (lane_count, pairs) = (u32(@lane_count), lanes.size - 1)
+  var slots = [u32(0); run_size], is_counted = [u8(0); run_size]
+  for i in 0..pairs {
+    lag = u32(min(u64.wrap(pulses[i + 1] -% pulses[i]), lag_count))
+    slots[i] = (u32(lanes[i]) *% lane_count +% lanes[i + 1]) *% lag_count +% lag
+    is_counted[i] = u8((lag < lag_count) & ((lanes[i] != lanes[i + 1]) | (lag == 0)))
+  }
+
+  // Most clicks of a dim light aren't counted, so only the marked ones are visited.
+  edit counts = @counts[..]
+  for first in 0..run_size by 64 {
+    var marks = as_bits(is_counted[first..first + 64])
+    while marks != 0 {
+      edit count = counts[slots[first + (marks.trailing_zeros() & 63)]]
+      count = count.saturating_add(1)
+      marks &= marks - 1
+    }
+  }
+}
+
+// Packs 64 bytes that are each 0 or 1. One product gathers eight of them in its top byte.
+inline fn as_bits(flags: [u8]) -> u64 {
+  require flags.size == 64
+
+  var bits: u64 = 0
+  for at in 0..64 by 8 {
+    bits |= ((flags.load_le64(at) *% 0x0102_0408_1020_4080) >> 56) << at
+  }
+
+  bits
+}
+
+pub simd fn Followers.add(edit self, other: Followers) {
+  require other.counts.size == @counts.size
+
+  for slot, edit count in @counts { count = count.saturating_add(other.counts[slot]) }
+}
+
+fn Followers.of(self, lane: Int) -> [Tally] { @counts.chunk(lane, @lane_count * lag_count) }
+
+// Returns each lane's habit, given their blind intervals.
+pub fn Followers.habits(self, blinds: [Int]) -> List<Habit> {
+  List.filled_by(@lane_count, lane => {
+    Habit { blind: blinds[lane], partner: partner_of(lane, @of(lane)) }
+  })
+}
+
+// Returns how many clicks complete a pair, or are their lane's second in one pulse.
+pub fn Followers.tied_clicks(self, learned: [Habit]) -> Int {
+  var tied = 0
+  for lane, habit in learned {
+    counts = @of(lane)
+    tied += counts[lane * lag_count]
+    if habit.partner is some(other) { tied += counts[Int(other.lane) * lag_count + other.lag] }
+  }
+
+  tied
+}
+
+// Watches the waits between each lane's clicks, in runs that needn't follow on from each other.
+pub type Watcher { pub readonly clicks: Int = 0, lanes: List<Watch> }
 
 // What has been seen of one lane. Until it has a click, its last is too long ago to count.
 type Watch {
@@ -43,49 +105,21 @@ type Watch {
   shortest: [Int; waits_kept] = [Int.max_value(); waits_kept],  // The shortest waits, in order.
 }
 
-const spare_slots = 64
-
 pub fn Watcher.new(lane_count: LaneCount) -> Watcher {
-  followers = List.filled(lane_count * lane_count * lag_count + spare_slots, Tally(0))
-  Watcher { lanes: List.filled(lane_count, Watch {}), followers }
+  Watcher { lanes: List.filled(lane_count, Watch {}) }
 }
 
-// Says that the next run doesn't follow on from the last.
-pub fn Watcher.forget_last_clicks(edit self) { @last_pulse = none }
+pub simd fn Watcher.watch(edit self, lanes: [u8], pulses: [Int], follows_on: Bool) {
+  require lanes.size == pulses.size, not lanes.is_empty()
 
-pub simd fn Watcher.watch(edit self, lanes: [u8], pulses: [Int]) {
-  require lanes.size == pulses.size, 1 <= lanes.size <= run_size
-
-  lane_count = u32(@lanes.size)
-  if @last_pulse is some(last) {
-    edit count = @followers[slot_of(lane_count, @last_lane, lanes[0], pulses[0] -% last)]
-    count = count.saturating_add(1)
-  } else {
-    // A wait that seems to be negative isn't counted.
-    for edit each in @lanes { each.last_pulse = pulses[0] +% (1 << 62) }
-  }
-
-  var slots = [u32(0); run_size]
-  for i in 1..lanes.size {
-    slots[i] = slot_of(lane_count, lanes[i - 1], lanes[i], pulses[i] -% pulses[i - 1])
-  }
-
-  edit followers = @followers[..]
-  for slot in slots[1..lanes.size] { followers[slot] = followers[slot].saturating_add(1) }
   edit watches = @lanes[..]
-  for i, pulse in pulses { watches[lanes[i]].note_click(pulse) }
-
-  @clicks += lanes.size
-  (@last_lane, @last_pulse) = (lanes[lanes.size - 1], pulses[pulses.size - 1])
-}
-
-// Long lags are spread over the spare slots, so that one count needn't wait for the last.
-inline fn slot_of(lane_count: u32, first: u8, second: u8, lag: Int) -> u32 {
-  if u64.wrap(lag) < lag_count {
-    (u32(first) *% lane_count +% second) *% lag_count +% u32.wrap(lag)
-  } else {
-    lane_count *% lane_count *% lag_count +% u32.wrap(lag) % spare_slots
+  if not follows_on {
+    // A wait that seems to be negative isn't counted.
+    for edit each in watches { each.last_pulse = pulses[0] +% (1 << 62) }
   }
+
+  for i, pulse in pulses { watches[lanes[i]].note_click(pulse) }
+  @clicks += lanes.size
 }
 
 inline fn Watch.note_click(edit self, pulse: Int) {
@@ -102,32 +136,12 @@ inline fn Watch.note_click(edit self, pulse: Int) {
   }
 }
 
-pub fn Watcher.habits(self) -> List<Habit> {
-  List.filled_by(@lanes.size, lane => {
-    Habit { blind: @lanes[lane].blind(), partner: partner_of(lane, @followers_of(lane)) }
-  })
-}
-
-fn Watcher.followers_of(self, lane: Int) -> [Tally] {
-  @followers.chunk(lane, @lanes.size * lag_count)
-}
+pub fn Watcher.blinds(self) -> List<Int> { @lanes.map(each => each.blind()) }
 
 // Whether each lane has had so many waits that its shortest possible one has surely been among
 // them.
 pub fn Watcher.has_seen_enough(self) -> Bool {
-  @lanes.all(each => F64(each.waits) >= max(256.0, 4.0 * each.usual_wait()))
-}
-
-// Returns the share of clicks that complete a pair, or are their lane's second in one pulse.
-pub fn Watcher.tied_share(self, learned: [Habit]) -> F64 {
-  var tied = 0
-  for lane, habit in learned {
-    counts = @followers_of(lane)
-    tied += counts[lane * lag_count]
-    if habit.partner is some(other) { tied += counts[Int(other.lane) * lag_count + other.lag] }
-  }
-
-  F64(tied) / F64(@clicks)
+  @lanes.all(each => F64(each.waits) >= max(256.0, 12.0 * each.usual_wait()))
 }
 
 // Estimates the bits a click that leaving blind pulses out of skips would save. It only helps where

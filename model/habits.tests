@@ -15,12 +15,15 @@ fn clicks() -> List<(Int, u8)> {
 }
 
 fn learned(made: [(Int, u8)]) -> List<Habit> {
-  var watcher = Watcher(3)
-  for run in made.chunks(run_size) {
-    watcher.watch(run.map(click => click.1), run.map(click => click.0))
+  (pulses, lanes) = (made.map(click => click.0), made.map(click => click.1))
+  var watcher = Watcher(3), followers = Followers(3)
+  watcher.watch(lanes, pulses, false)
+  for start in 0..made.size by run_size {
+    end = min(start + run_size + 1, made.size)
+    followers.count(lanes[start..end], pulses[start..end])
   }
 
-  watcher.habits()
+  followers.habits(watcher.blinds())
 }
 
 test "a blind interval and a partner are learned, and not made up" {

@@ -5,17 +5,17 @@ import parallel
 import ../entropy/code { run_size }
 import ../entropy/shape { Shapes }
 import ./batch { Batch }
-import ./habits { Habit, Watcher }
+import ./habits { Followers, Watcher }
 import ./layout { Column, Layout, Timing }
 import ./run { Pairing, Run }
 
-// `shapes` are for the layout's columns. `habits` are none if the sample was too small to tell
+// `shapes` are for the layout's columns. `blinds` are none if the sample was too small to tell
 // them.
 pub data Plan {
   layout: Layout,
   pairings: List<Pairing>,
   shapes: List<Shapes>,
-  habits: List<Habit>?,
+  blinds: List<Int>?,
   bits: F64,
 }
 
@@ -26,11 +26,12 @@ const min_blind_bits = 0.01
 pub fn learn(batch: Batch, take timing: Timing, sample_size: Size) -> Plan {
   starts = sampled_runs(batch.times.size, sample_size)
   var found = Layout { lane_count: batch.lane_count, timing }, pairings = List<Pairing>()
-  var told: List<Habit>? = List<Habit>(), header = List<u8>()
+  var told: List<Int>? = none, header = List<u8>()
   if found.timing.pulses is not none {
-    watcher = watch(batch, found.timing, starts)
-    learned = watcher.habits()
-    found.has_ties = watcher.tied_share(learned) >= min_tied_share
+    var followers = Followers(batch.lane_count)
+    watcher = watch(batch, found.timing, starts, clicks => clicks.count_followers(edit followers))
+    learned = followers.habits(watcher.blinds())
+    found.has_ties = F64(followers.tied_clicks(learned)) >= min_tied_share * F64(watcher.clicks)
     for lane, habit in learned {
       if habit.partner is some(partner) { pairings.push(Pairing { lane: u8(lane), partner }) }
       habit.write(edit header)
@@ -38,11 +39,7 @@ pub fn learn(batch: Batch, take timing: Timing, sample_size: Size) -> Plan {
 
     blinds_price = min_blind_bits + F64(8 * batch.lane_count) / F64(batch.times.size)
     if watcher.blind_bits(learned) >= blinds_price { found.blinds = learned.map(it => it.blind) }
-    told = if watcher.clicks == batch.times.size or watcher.has_seen_enough() {
-      learned
-    } else {
-      none
-    }
+    if watcher.clicks == batch.times.size or watcher.has_seen_enough() { told = watcher.blinds() }
   }
 
   var sample = Sample.of(batch, found, pairings, starts)
@@ -54,7 +51,7 @@ pub fn learn(batch: Batch, take timing: Timing, sample_size: Size) -> Plan {
   shapes = sample.learn(edit found, scale)
   found.write(edit header)
   bits = shapes.sum(each => each.bits) + F64(8 * header.size)
-  Plan { layout: found, pairings, shapes, habits: told, bits }
+  Plan { layout: found, pairings, shapes, blinds: told, bits }
 }
 
 // Returns the starts of runs from all over the batch. They're unevenly spaced, in case the light
@@ -68,17 +65,18 @@ fn sampled_runs(click_count: Size, sample_size: Size) -> List<Size> {
   })
 }
 
-// Learns the habits from every click.
-pub fn all_habits(batch: Batch, timing: Timing) -> List<Habit> {
-  watch(batch, timing, sampled_runs(batch.times.size, batch.times.size)).habits()
+// Learns the blind intervals from every click.
+pub fn all_blinds(batch: Batch, timing: Timing) -> List<Int> {
+  if timing.pulses is none { return [] }
+  watch(batch, timing, sampled_runs(batch.times.size, batch.times.size), _ => {}).blinds()
 }
 
-fn watch(batch: Batch, timing: Timing, starts: [Size]) -> Watcher {
+fn watch(batch: Batch, timing: Timing, starts: [Size], visit: fn(Run)) -> Watcher {
   var watcher = Watcher(batch.lane_count), clicks = Run()
   for at, start in starts {
     clicks.split(batch, timing, start)
-    if starts.get(at - 1) != start - run_size { watcher.forget_last_clicks() }
-    watcher.watch(clicks.lanes(), clicks.pulses())
+    watcher.watch(clicks.lanes(), clicks.pulses(), starts.get(at - 1) == start - run_size)
+    visit(clicks)
   }
 
   watcher

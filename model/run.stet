@@ -3,7 +3,7 @@
 
 import ../entropy/code { run_size }
 import ./batch { Batch }
-import ./habits { Partner }
+import ./habits { Followers, Partner }
 import ./layout { Column, Keys, Layout, Timing, strip_size }
 
 // The lists that a click's numbers are made from start with this many clicks before the run.
@@ -14,6 +14,7 @@ type Count = Int where 0 <= it <= run_size
 
 pub type Run {
   count: Count = 0,
+  starts_strip: Bool = false,
   group_count: Count = 0,
   lanes: [u8; padded_size] = [0; padded_size],
   halfway: [Int; padded_size] = [0; padded_size],  // What's split again, after the first ruler.
@@ -56,7 +57,8 @@ pub fn Run.keys(self, column: Column) -> [u16] {
 // in lane 0, at its own first pulse and with no delay.
 pub fn Run.split(edit self, batch: Batch, timing: Timing, start: Size) {
   @count = min(run_size, batch.times.size - start)
-  from = if start % strip_size == 0 { margin } else { 0 }
+  @starts_strip = start % strip_size == 0
+  from = if @starts_strip { margin } else { 0 }
   (first, to) = (start + from - margin, margin + @count)
   times = batch.times[first..start + @count]
   @lanes[from..to].copy_from(batch.lanes[first..start + @count])
@@ -77,6 +79,11 @@ pub fn Run.split(edit self, batch: Batch, timing: Timing, start: Size) {
   for i in 0..from { (@lanes[i], @pulses[i], @delays[i]) = (0, first_pulse, 0) }
 }
 
+pub fn Run.count_followers(self, edit followers: Followers) {
+  (from, to) = (if @starts_strip { margin } else { margin - 1 }, margin + @count)
+  followers.count(@lanes[from..to], @pulses[from..to])
+}
+
 // A lane whose clicks are tied to the next one if that's its partner's.
 pub data Pairing { lane: u8, partner: Partner }
 
@@ -85,7 +92,7 @@ pub fn Run.describe(edit self, batch: Batch, given: Layout, pairings: [Pairing],
   @split(batch, given.timing, start)
   keys = given.keys()
   @find_kinds(keys, given.has_ties, pairings)
-  if start % strip_size == 0 { @kinds[margin - 1] = 0 }
+  if @starts_strip { @kinds[margin - 1] = 0 }
   @find_keys(keys, given.chains_kinds)
   if not given.blinds.is_empty() { @leave_out_blinds(batch, given, start) }
   @has_differences = given.pairs_differ or given.repeats_differ

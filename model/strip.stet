@@ -6,10 +6,12 @@ import ../entropy/decoder { Count, Decoder, Rows }
 import ../entropy/encoder { Encoder, Scratch }
 import ../entropy/wire { Malformed }
 import ./batch { Batch, Click, Legend }
+import ./habits { Followers }
 import ./layout { Column, Keys, Layout, strip_size }
 import ./run { Pairing, Run }
 
-// `coders` are for the layout's columns. `expected_bytes` only saves growing the result.
+// `coders` are for the layout's columns. `expected_bytes` only saves growing the result. If there
+// are pulses, this counts the followers on its way, since a sample would miss a faint partner.
 pub fn encode(
   batch: Batch,
   given: Layout,
@@ -17,15 +19,17 @@ pub fn encode(
   coders: [Encoder],
   start: Size,
   expected_bytes: Size,
-) -> List<u8> {
+) -> (List<u8>, Followers?) {
   columns = given.columns()
   var out = Writer {}
   var states = coders.map(coder => coder.start())
   var clicks = Run()
   var scratch = Scratch()
+  var followers = given.timing.pulses.map(_ => Followers(given.lane_count))
   out.out.reserve_exact(expected_bytes)
   for at in reverse 0..min(strip_size, batch.times.size - start).ceil_div(run_size) {
     clicks.describe(batch, given, pairings, start + at * run_size)
+    if edit followers is some(counted) { clicks.count_followers(edit counted) }
     for i, column in reverse columns {
       coders[i].push_run(
         clicks.values(column),
@@ -38,7 +42,7 @@ pub fn encode(
   }
 
   for i, coder in reverse coders { coder.finish(states[i], edit out) }
-  out.finish()
+  (out.finish(), followers)
 }
 
 // A strip's bytes, the pulse of its first click, and the channels of its clicks in the shared lane.

@@ -7,6 +7,7 @@ import ../demo/lab { Detector, Setup }
 fn main() {
   check_block_edges()
   check_growing_blocks()
+  check_faint_partner()
 
   // A click has 8.08 bits of entropy in its skip, and 6.95 in its jitter.
   laser = Setup { wander: 1e-7, detectors: [Detector { channel: 1, photons: 0.01, blind: 1000 }] }
@@ -45,6 +46,25 @@ fn check_growing_blocks() {
 
   check_size("growing blocks", clicks, 11.0)
   check_pushes(clicks, 10_000)
+}
+
+// A sample of the block would have only a few of these 60 pairs.
+fn check_faint_partner() {
+  var rng = random.new(3), clicks = List<Click>(), pulse = 0
+  for i in 0..block_size - 60 {
+    pulse += 40 + rng.below(50)
+    clicks.push(Click { channel: i32(i % 2), time: 12_500 * pulse + rng.below(100) })
+    if i % 2000 == 0 and i < 120_000 {
+      clicks.push(Click { channel: 1, time: 12_500 * (pulse + 2) + rng.below(100) })
+    }
+  }
+
+  var unpacker = photons.Unpacker.new()
+  unpacker.push(photons.pack(clicks))
+  rhythm = unpacker.next()?.rhythm else panic("the laser wasn't found")
+  if not rhythm.channels.any(it => it.channel == 0 and it.partner == 1) {
+    panic("a faint partner wasn't found")
+  }
 }
 
 // `pack` works on several blocks at once, and small pushes on one.
