@@ -7,6 +7,10 @@ With a coarse tagger, being told the period and paying no bytes for it can clash
 - If it packs smallest as plain gaps, it stays plain gaps and has no period, even if the same light
   timed to 1 ps would have had one. README.md says when.
 
+For speed, a block's coding is chosen from a sample of its clicks. Is this trade right?
+- Most blocks are as small as if every coding had been tried on every click, but a few in a hundred
+  unusual ones are over 4% larger. With a laser that's barely there, the choice can go either way.
+
 ## Rules that must always hold
 1. I get back every click with its exact time and channel, in my order, ties and strays included, on
    my tagger's steps or off them.
@@ -21,13 +25,16 @@ With a coarse tagger, being told the period and paying no bytes for it can clash
 ## Other rules
 - A block holds up to 131,072 clicks, and learns its rhythm and tables afresh. A Packer holds clicks
   back until a block is full, or `flush` or `finish` is called.
-- A rhythm is useful if it makes the block smaller than plain gaps would, by a close estimate.
+- A rhythm is useful if it makes the block smaller than plain gaps would, by an estimate from a
+  sample of its clicks. The same estimate says which rhythm packs it smallest.
 - A slower rhythm behind a step isn't taken for the laser if coding by it would cost a bit a click more
   than the steps alone.
 - A rhythm with more than about 128 clicks in each period usually isn't used.
 - In a block, the 16 busiest channels are learned separately if they have 16 clicks, and up to 255 if
   they have 512. The rest share one set of tables, and aren't listed in the block's `rhythm`.
 - A blind interval is counted in whole pulses. A click inside it is kept, and just costs more bits.
+- Blind intervals come from a sample if that has ample waits for every channel, and otherwise from the
+  whole block. Partners come from the whole block. Both are reported even where using them saves nothing.
 - A channel has at most one partner, whose click comes next and within 31 pulses. In a block that's
   coded by steps alone, it has to come within 31 steps.
 - An Unpacker gives every whole block before a cut or damage, and nothing after it.

@@ -21,12 +21,13 @@ A channel is any `i32`, and a time any `Int` of picoseconds. Clicks may tie, or 
 | Call | What it does |
 |-|-|
 | `pack(clicks)` | Packs a recording that fits in memory, on all cores. |
-| `unpack(bytes)` | Returns its clicks, or fails with what's wrong and where. Add `max_clicks` for bytes that you don't trust. |
+| `unpack(bytes)` | Returns its clicks, using all cores, or fails with what's wrong and where. Add `max_clicks` for bytes that you don't trust. |
 | `Packer.new()` | Packs a recording of any length. Write out the bytes that `push(clicks)`, `flush()` and lastly `finish()` return. |
 | `Unpacker.new()` | Unpacks one. After each `push(bytes)`, call `next()` for blocks until it returns none. Lastly call `finish()`, which fails if the recording was cut off. |
 
 [demo/main.stet](demo/main.stet) streams a simulated recording, and prints what was learned from it.
-[FORMAT.md](FORMAT.md) describes the bytes.
+[FORMAT.md](FORMAT.md) describes the bytes, which start with `PHO3`. Recordings in the
+[older formats](FORMAT-PHO2.md) still open, but older versions of the package refuse new recordings.
 
     stet build demo/main.stet -o tmp/demo && tmp/demo
 
@@ -45,26 +46,37 @@ over, if there's a slower one.** These are its limits:
   any slower rhythm on top of a laser of over 5.5 GHz.
 - The laser's period has to be more than four steps long. Otherwise you may get the step, a beat
   between the two, or plain gaps.
-- If a pulse is only a few steps wide, and more than about one pulse in 30 gives a click, plain gaps
-  can be smaller than pulses. The block is then plain gaps, with no period.
+- If a bright pulse is only a few steps wide, plain gaps can now and then be smaller than pulses. The
+  block is then plain gaps, with no period.
 
 ## Size and speed
-These are for a billion clicks each, on one core of a 2.7 GHz Xeon, in a process of under 70 MB. A raw
-click is 96 bits. Each recording replays a million clicks from [a simulated lab](demo/lab.stet).
+These are for 100 million clicks each, on four cores of a Xeon with AVX-512, and vary by about a
+quarter between runs. Speeds are in millions of clicks a second. A raw click is 96 bits. Each recording
+replays a million clicks from [a simulated lab](demo/lab.stet). The Packer is pushed 10,000 clicks at a
+time, and the Unpacker 64 KiB.
 
-| Recording | Bits a click | Packed a second | Unpacked a second |
-|-|-:|-:|-:|
-| Fluorescence, 2 channels | 20.7 | 10 million | 34 million |
-| Photon pairs | 14.1 | 9 million | 28 million |
-| 64 pixels | 21.3 | 7 million | 23 million |
-| A lamp, as plain gaps | 21.7 | 19 million | 58 million |
+| Light | Tagger's step | Bits a click | `pack` | Packer | `unpack` | Unpacker |
+|-|-|-:|-:|-:|-:|-:|
+| Fluorescence | 1 ps | 20.7 | 120 | 55 | 245 | 130 |
+| Fluorescence | 78.125 ps, free-running | 14.4 | 105 | 55 | 245 | 135 |
+| Fluorescence | 16 ps from each pulse | 18.0 | 90 | 40 | 195 | 105 |
+| Photon pairs | 1 ps | 14.2 | 105 | 50 | 200 | 120 |
+| Photon pairs | 78.125 ps, free-running | 8.6 | 100 | 45 | 185 | 120 |
+| Photon pairs | 16 ps from each pulse | 12.2 | 90 | 40 | 145 | 100 |
+| 64 pixels | 1 ps | 21.3 | 50 | 25 | 180 | 105 |
+| 64 pixels | 78.125 ps, free-running | 15.1 | 45 | 25 | 185 | 100 |
+| 64 pixels | 16 ps from each pulse | 18.2 | 45 | 20 | 130 | 80 |
+| A lamp | 1 ps | 21.7 | 125 | 65 | 335 | 135 |
 
-Steps that aren't whole picoseconds, restart at each pulse or have strays off them take more tries to
-pack. Expect a third of these speeds, or a fifth with 64 pixels. Unpacking is up to a third slower.
+All four use every core. On one, expect to pack 25 to 50 million a second, or half that with 64 pixels,
+and to unpack 40 to 90 million.
 
-`pack` does about 35 million a second on four cores. To measure your machine, on 20 million of each:
+Streaming through a Packer and an Unpacker takes a process of under 20 MB, however long the recording
+is. `pack` needs about 40 MB besides its clicks and bytes, and `unpack` almost nothing.
 
-    stet build bench/main.stet -o tmp/bench && tmp/bench 20
+To measure your machine, on 20 million of each, or of those with a word in their names:
+
+    stet build bench/main.stet -o tmp/bench && tmp/bench 20 && tmp/bench 20 pixels
 
 It locks onto lasers from 10 Hz to 10 GHz, and at 80 MHz with one click in 10,000 pulses. It misses a
 rhythm when about nine clicks in ten are strays, or the phase slips by about half a period within 128
@@ -72,7 +84,7 @@ clicks. That costs only bytes.
 
 ## What's proved
 - Splitting one time into a pulse and a delay never panics, and joining them gives that exact time
-  back, however wrong the period is.
+  back, however wrong the period is. Doing so for each click of a block is only tested.
 - A pulse's time is less than one of the tagger's ticks from its unrounded time by the fixed-point
   period, after any number of pulses, as long as that fits in an `Int`.
 - `unpack` never returns more than `max_clicks` clicks.
@@ -83,8 +95,9 @@ clicks. That costs only bytes.
   shares no code with the package.
 - Finding the rhythm, following its drift, learning each channel, and falling back on plain gaps. A
   drifting laser with one detector packs to within 0.1 bit a click of its entropy.
-- Finding the laser behind a tagger's steps, on drawn lasers and taggers, and that a recording in the
-  first format still opens.
+- Finding the laser behind a tagger's steps, on drawn lasers and taggers.
+- That recordings in the older formats still open, and that the lab's recordings get the same period
+  as from the plain packer of the second format, in at most 1% more bytes.
 - That cut-off recordings, flipped bits and missing blocks are refused. Checksums are checked on
   every block that's read. They don't stop a deliberate forgery from decoding to other clicks.
 - That no clicks make packing panic, and no bytes make unpacking panic. Indexes and sums that aren't
@@ -96,6 +109,8 @@ Speed and memory are only measured.
 | Folder | What's in it |
 |-|-|
 | rhythm/ | Finding the period, tracking its drift, and the fixed-point grid of pulses |
-| model/ | Turning a block of clicks into columns of numbers, by pulses, steps or gaps |
-| entropy/ | Learning a column's shape, and coding it with a tANS table |
+| model/ | Choosing a block's coding from a sample, and turning its strips into columns of numbers |
+| entropy/ | Learning a column's shapes, and coding it with tANS tables |
 | stream/ | Frames and their checksums |
+| legacy/ | Reading blocks in the older formats |
+| tests/ | Tests of whole recordings, the plain decoder, and in pho2/ the plain packer |
