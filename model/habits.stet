@@ -34,6 +34,7 @@ pub fn Followers.new(lane_count: LaneCount) -> Followers {
 // Counts each of these clicks but the first.
 pub simd fn Followers.count(edit self, lanes: [u8], pulses: [Int]) {
   require lanes.size == pulses.size, 1 <= lanes.size <= run_size + 1
+  require largest(lanes) < @lane_count
 
   (lane_count, pairs) = (u32(@lane_count), lanes.size - 1)
   var slots = [u32(0); run_size], is_counted = [u8(0); run_size]
@@ -53,6 +54,12 @@ pub simd fn Followers.count(edit self, lanes: [u8], pulses: [Int]) {
       marks &= marks - 1
     }
   }
+}
+
+simd fn largest(lanes: [u8]) -> u8 {
+  var most: u8 = 0
+  for lane in lanes { most = max(most, lane) }
+  most
 }
 
 // Packs 64 bytes that are each 0 or 1. One product gathers eight of them in its top byte.
@@ -110,7 +117,7 @@ pub fn Watcher.new(lane_count: LaneCount) -> Watcher {
 }
 
 pub simd fn Watcher.watch(edit self, lanes: [u8], pulses: [Int], follows_on: Bool) {
-  require lanes.size == pulses.size, not lanes.is_empty()
+  require lanes.size == pulses.size, not lanes.is_empty(), largest(lanes) < @lanes.size
 
   edit watches = @lanes[..]
   if not follows_on {
