@@ -71,8 +71,8 @@ time, and the Unpacker 64 KiB.
 All four use every core. On one, expect to pack 25 to 50 million a second, or half that with 64 pixels,
 and to unpack 40 to 90 million.
 
-Streaming through a Packer and an Unpacker takes a process of under 20 MB, however long the recording
-is. `pack` needs about 40 MB besides its clicks and bytes, and `unpack` almost nothing.
+Streaming through a Packer and an Unpacker takes a process of 15 to 25 MB, however long the recording
+is. `pack` needs up to about 50 MB besides its clicks and bytes, and `unpack` almost nothing.
 
 To measure your machine, on 20 million of each, or of those with a word in their names:
 
