@@ -18,19 +18,19 @@ pub fn unpack(bytes: [u8]) -> List<Click> {
   }
 }
 
-type Header {
+pub type Header {
   lanes: Int,
-  pulses: List<Span>,
+  pub pulses: List<Span>,
   steps: List<Span>,
-  coding: Int,
+  pub coding: Int,
   flags: Int,
   blinds: List<Int>,
   codes: List<Code> = [],
 }
 
-fn Header.has(self, flag: Int) -> Bool { @flags & flag != 0 }
+pub fn Header.has(self, flag: Int) -> Bool { @flags & flag != 0 }
 fn Header.lane_bits(self) -> Int { (@lanes - 1).bit_width() }
-fn Header.kind_bits(self) -> Int { @lane_bits() + Int(@has(2)) }
+pub fn Header.kind_bits(self) -> Int { @lane_bits() + Int(@has(2)) }
 
 fn Header.relations(self) -> Int {
   if @has(2) { 4 } else { 2 }
@@ -59,6 +59,15 @@ pub fn read_block(body: [u8]) -> List<Click> {
 
   expect input.is_at_end() and rare.is_empty()
   clicks
+}
+
+// Tells a test how a block was coded.
+pub fn header_of(body: [u8]) -> Header {
+  var input = cursor.new(body)
+  (count, _, _) = (number(edit input), input.zigzag_varint(), number(edit input))
+  channels = List.filled_by(number(edit input), _ => input.zigzag_varint())
+  has_shared_lane = not read_rare(edit input).is_empty()
+  read_header(edit input, channels.size + Int(has_shared_lane), count)
 }
 
 fn read_rare(edit input: Cursor) -> List<Int> {
@@ -165,8 +174,8 @@ fn read_kinds(
   List.filled_by(count, i => (groups[i / size] >> (bits * (i % size))) % (1 << bits))
 }
 
-type Span {
-  end: Int = 0,
+pub type Span {
+  pub end: Int = 0,
   pulse: Int = 0,
   time: Int = 0,
   sixteenths: Int = 0,
