@@ -30,7 +30,7 @@ pub type Error = frame.Error
 pub type Problem = frame.Problem
 
 // The most clicks that a block holds.
-pub const block_size = block.max_clicks
+pub const block_size = batch.max_clicks
 
 // Packs a whole recording. Any clicks will do, in any order.
 pub fn pack(clicks: [Click]) -> List<u8> {
@@ -82,18 +82,27 @@ const no_click = Click { channel: 0, time: 0 }
 
 // Packs a recording as it's made. Write out what each method returns, in order.
 pub unique type Packer { waiting: Intake, blocks_written: u64 }
+  // It holds back less than a block, however many clicks it has been given.
+  claim @waiting.count < block_size
 
 pub fn Packer.new() -> Packer { Packer { waiting: Intake(), blocks_written: 0 } }
 
 // Adds clicks, and returns the bytes of the blocks that they complete. Those are packed on all
 // cores. The bytes don't depend on how the clicks are divided among calls.
 pub fn Packer.push(edit self, clicks: [Click]) -> List<u8> {
+  // Each click is either in a full block that's written now, or still waiting.
+  spec unwritten = old @waiting.count + clicks.size
+
+  claim @waiting.count == unwritten % block_size
+  claim @blocks_written == old @blocks_written + unwritten / block_size
+
   head = min(block_size - @waiting.count, clicks.size)
   @waiting.add(clicks[..head])
   if @waiting.count < block_size { return [] }
 
   tail = head + (clicks.size - head).round_down(block_size)
-  var bytes = @flush()
+  var bytes = framed(edit @waiting, @blocks_written)
+  @blocks_written += 1
   if head < tail { bytes = @write_blocks(bytes, clicks[head..tail]) }
   @waiting.add(clicks[tail..])
   bytes
@@ -102,6 +111,8 @@ pub fn Packer.push(edit self, clicks: [Click]) -> List<u8> {
 // Packs the waiting clicks as a short block, so that they can be saved now. Short blocks pack less
 // well.
 pub fn Packer.flush(edit self) -> List<u8> {
+  claim @waiting.count == 0
+
   if @waiting.count == 0 { return [] }
   @blocks_written += 1
   framed(edit @waiting, @blocks_written - 1)
@@ -119,8 +130,16 @@ const blocks_at_once = 48
 
 // Returns `first`, and then the frames of these full blocks.
 fn Packer.write_blocks(edit self, first: [u8], clicks: [Click]) -> List<u8> {
-  var bytes = List<u8>(), size = first.size
-  for some_clicks in clicks.chunks(blocks_at_once * block_size) {
+  require clicks.size % block_size == 0
+  claim @waiting.count == old @waiting.count
+  claim @blocks_written == old @blocks_written + clicks.size / block_size
+
+  var bytes = List<u8>(), size = first.size, rest = clicks
+  while not rest.is_empty() {
+    invariant (@blocks_written - old @blocks_written) * block_size + rest.size == clicks.size
+
+    some_clicks = rest.first_items(blocks_at_once * block_size)
+    rest = rest[some_clicks.size..]
     number = @blocks_written
     frames = parallel.filled_by(some_clicks.size / block_size, at => {
       var gathered = Intake()
@@ -149,6 +168,8 @@ fn Packer.write_blocks(edit self, first: [u8], clicks: [Click]) -> List<u8> {
 }
 
 fn framed(edit clicks: Intake, number: u64) -> List<u8> {
+  claim clicks.count == 0
+
   var bytes = List<u8>()
   frame.write_with(edit bytes, number, (edit out) => block.encode(edit clicks, edit out))
   bytes
@@ -161,6 +182,10 @@ pub fn Unpacker.new() -> Unpacker { Unpacker { buffer: [], used: 0, place: Place
 
 // Adds the next bytes of the recording, which may be divided anywhere.
 pub fn Unpacker.push(edit self, bytes: [u8]) {
+  // No unread byte is lost, and the bytes that have been read never outnumber those that haven't.
+  claim @buffer[@used..] == (old @buffer)[old @used..] + bytes
+  claim @used <= @buffer.size - @used
+
   if @used > @buffer.size / 2 {
     used = replace(edit @used, 0)
     @buffer.remove_range(0, used)

@@ -2,8 +2,8 @@
 
 import cursor { Cursor }
 import ../entropy/wire { Malformed }
-import ../model/batch { Batch, Click, LaneCount, max_named_lanes }
-import ../model/block { Block, Rhythm, max_clicks }
+import ../model/batch { Batch, Click, LaneCount, max_clicks, max_named_lanes }
+import ../model/block { Block, Rhythm }
 import ../model/habits { Habit }
 import ../rhythm/grid
 import ./column

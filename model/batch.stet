@@ -8,6 +8,9 @@ import ../entropy/wire { Malformed }
 // One firing of a detector. `time` is in picoseconds.
 pub data Click { channel: i32, time: Int }
 
+// The most clicks that a block holds.
+pub const max_clicks = 1 << 17
+
 pub const max_named_lanes = 255
 
 pub type LaneCount = Int where 1 <= it <= max_named_lanes + 1

@@ -7,7 +7,7 @@ import ../entropy/decoder { Decoder }
 import ../entropy/encoder { Encoder }
 import ../entropy/wire { Malformed }
 import ../rhythm/grid { Period }
-import ./batch { Batch, Click, Legend }
+import ./batch { Batch, Click, Legend, max_clicks }
 import ./choice { Choice }
 import ./habits { Followers, Habit }
 import ./intake { Intake }
@@ -15,8 +15,6 @@ import ./layout { Layout, strip_size }
 import ./plan
 import ./run
 import ./strip { Strip }
-
-pub const max_clicks = 1 << 17
 
 type Coding =
   | plain_gaps
@@ -35,7 +33,8 @@ fn coding_of(chosen: Choice) -> Coding {
 
 // Adds the body of a block to `out`, and empties the intake.
 pub fn encode(edit clicks: Intake, edit out: List<u8>) {
-  require 1 <= clicks.count <= max_clicks
+  require clicks.count >= 1
+  claim clicks.count == 0
 
   clicks.drain((batched, legend) => {
     write(batched, legend, choice.smallest(batched, F64(legend.tick)), edit out)

@@ -1,7 +1,7 @@
 // Gathers a block's clicks as they come, and then turns them into a Batch where they lie.
 
 import parallel
-import ./batch { Batch, Click, Legend, max_named_lanes }
+import ./batch { Batch, Click, Legend, max_clicks, max_named_lanes }
 
 // The first `count` of `times` are since `start`. `codes` are their channels, unless one of those
 // hasn't fitted in a byte, and then `channels` has them all. The lists are kept from block to
@@ -13,6 +13,9 @@ pub type Intake {
   codes: List<u8> = [],
   channels: List<i32> = [],
 }
+  // No list outgrows a block, however many blocks have been through it.
+  claim @count <= @times.size <= max_clicks and @codes.size == @times.size
+  claim @channels.is_empty() or @channels.size == @count
 
 pub fn Intake.new() -> Intake { Intake {} }
 
@@ -20,6 +23,9 @@ pub fn Intake.new() -> Intake { Intake {} }
 const min_shared_clicks = 4096
 
 pub fn Intake.add(edit self, clicks: [Click]) {
+  require @count + clicks.size <= max_clicks
+  claim @count == old @count + clicks.size
+
   if clicks.is_empty() { return }
   if @count == 0 { @start = clicks[0].time }
   (start, from, to) = (@start, @count, @count + clicks.size)
@@ -72,6 +78,7 @@ fn gather(clicks: [Click], start: Int, edit times: [Int], edit codes: [u8]) -> B
 // Lends the clicks so far to `use`, and then forgets them.
 pub fn Intake.drain(edit self, use: fn(Batch, Legend)) {
   require @count > 0
+  claim @count == 0
 
   var times = @times.take(), lanes = @codes.take()
   times.truncate(@count)
