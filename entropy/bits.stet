@@ -52,7 +52,7 @@ pub inline fn lowest(word: u64, count: Int) -> u64 {
 }
 
 // The first `left` bits of `bytes` haven't been popped.
-pub data Reader { bytes: [u8], left: Int }
+pub data Reader { bytes: [u8], left: Int } where 0 <= left < 8 * bytes.size
 
 pub fn Reader.new(bytes: [u8]) -> Reader fails Malformed {
   last = bytes.last() else fail Malformed {}
@@ -62,6 +62,8 @@ pub fn Reader.new(bytes: [u8]) -> Reader fails Malformed {
 
 pub fn Reader.pop(edit self, width: Int) -> u64 fails Malformed {
   require 0 <= width <= 64
+  claim never panics
+  claim if succeeds { result < 1 << width }
 
   low = @pop_narrow(min(width, 32))
   if width > 32 { low | (@pop_narrow(width - 32) << 32) } else { low }

@@ -26,6 +26,9 @@ pub data Symbol { low: Int, width: Width, weight: Int where 1 <= it <= 1 << max_
 // The states that a table's symbols leave over are for escaped numbers. A run of numbers that are
 // all `usual` is coded in one bit.
 pub data Code { table_bits: TableBits, usual: Int?, tables: List<List<Symbol>> }
+  where tables.size <= 1024, tables.all(symbols => total_weight(symbols) <= 1 << table_bits)
+
+fn total_weight(symbols: [Symbol]) -> Int { symbols.sum(symbol => Int(symbol.weight)) }
 
 fn most_table_bits(key_count: KeyCount) -> Int {
   min(max_table_bits, max_column_bits - (key_count - 1).bit_width())
@@ -99,6 +102,13 @@ fn weights_for(counts: [Int], table_bits: TableBits) -> List<Int> {
 
 // Returns the weight of each of a table's symbols, and then that of the escape, which may be 0.
 pub fn Code.weights(self, key: Int) -> List<Int> {
+  require 0 <= key < @tables.size
+  claim never panics
+  claim result.size == @tables[key].size + 1 and result.size <= (1 << @table_bits) + 1
+  claim every at, symbol in @tables[key] { result[at] == symbol.weight }
+  claim result.sum() == 1 << @table_bits
+    and every weight in result { 0 <= weight <= 1 << @table_bits }
+
   var weights = @tables[key].map(symbol => Int(symbol.weight))
   weights.push((1 << @table_bits) - weights.sum())
   weights
@@ -106,16 +116,93 @@ pub fn Code.weights(self, key: Int) -> List<Int> {
 
 // Writes the symbol that has each state. An odd stride visits every state once.
 pub fn spread(weights: [Int], edit owners: [u16]) {
-  require owners.size.is_power_of_two()
+  require owners.size.is_power_of_two(), owners.size <= 1 << max_table_bits
+  proved require weights.size <= 1 << 16,
+    weights.sum() == owners.size,
+    every weight in weights { weight >= 0 }
+  claim never panics
+  claim every state in 0..owners.size {
+    owners[state] < weights.size and weights[owners[state]] > 0
+  }
 
   stride = (owners.size / 2 + owners.size / 8 + 3) | 1
   var state = 0
+  spec size = owners.size
+  spec var taken = 0
   for symbol, weight in weights {
-    for _ in 0..weight {
+    invariant taken == weights[..symbol].sum() and state == state_of(taken, size)
+    invariant every each in 0..size {
+      if turn_of(each, size) < taken { owners[each] < symbol and weights[owners[each]] > 0 }
+    }
+
+    prove weights[..symbol + 1].sum() <= weights.sum()
+    for done in 0..weight {
+      invariant taken == weights[..symbol].sum() + done and state == state_of(taken, size)
+      invariant every each in 0..size {
+        if turn_of(each, size) < taken { owners[each] <= symbol and weights[owners[each]] > 0 }
+      }
+
+      proof stride_visits_all(size, taken)
+      spec taken += 1
       owners[state] = u16(symbol)
       state = (state + stride) & (owners.size - 1)
     }
   }
+}
+
+// The state that's taken at a given turn, and the turn at which a given state is taken.
+spec fn state_of(turn: Int, size: Int) -> Int {
+  opaque
+
+  require size > 0
+  claim 0 <= result < size
+  claim if turn == 0 { result == 0 }
+
+  turn.floor_mod(size) * ((size / 2 + size / 8 + 3) | 1) % size
+}
+
+spec fn turn_of(state: Int, size: Int) -> Int {
+  opaque
+
+  require size > 0
+  claim 0 <= result < size
+
+  inverse = match size {
+    2 => 1
+    4 => 1
+    8 => 1
+    16 => 5
+    32 => 7
+    64 => 3
+    128 => 91
+    256 => 11
+    512 => 363
+    1024 => 43
+    2048 => 1451
+    4096 => 171
+    else => 0
+  }
+
+  (state * inverse).floor_mod(size)
+}
+
+proof fn stride_visits_all(size: Int, turn: Int) {
+  require size.is_power_of_two(), size <= 4096, 0 <= turn < size
+  claim state_of(turn + 1, size)
+    == (state_of(turn, size) + ((size / 2 + size / 8 + 3) | 1)) & (size - 1)
+  claim every state in 0..size {
+    (turn_of(state, size) == turn) == (state == state_of(turn, size))
+  }
+
+  spec bits = size.bit_width() - 1
+  prove size == 1 << bits
+  prove state_of(turn + 1, size)
+      == (state_of(turn, size) + ((size / 2 + size / 8 + 3) | 1)) & (size - 1) by {
+    cases bits
+  }
+
+  prove turn_of(state_of(turn, size), size) == turn by { cases bits }
+  prove every state in 0..size { state_of(turn_of(state, size), size) == state } by { cases bits }
 }
 
 // Set in a symbol's first byte if it doesn't start where the one before it ends.
@@ -138,27 +225,40 @@ pub fn Code.write(self, edit out: List<u8>) {
 }
 
 pub fn Code.read(edit input: Cursor, key_count: KeyCount) -> Code fails Malformed {
+  claim never panics
+  claim if succeeds { result.tables.size == key_count }
+
   head = wire.read(edit input, 0, 2 * most_table_bits(key_count) + 1)
   table_bits = head / 2
   usual = if head % 2 == 1 { wire.read_signed(edit input) } else { none }
-  tables = List.filled_by(key_count, _ => {
-    var end = 0, states_left = 1 << table_bits
-    List.filled_by(wire.read(edit input, 0, states_left), _ => {
-      flags = wire.read(edit input, 0, 2 * 64 + jump_flag)
-      jump = if flags & jump_flag == 0 { 0 } else { wire.read_signed(edit input) }
-      symbol = Symbol {
-        low: end +% jump,
-        width: flags / 2,
-        weight: wire.read(edit input, 1, states_left),
-      }
+  var tables = List<List<Symbol>>()
+  for _ in 0..key_count { tables.push(read_table(edit input, table_bits)) }
 
-      states_left -= symbol.weight
-      end = end_of(symbol)
-      symbol
-    })
-  })
-
+  // allow(slow-guard): this is once for each table.
   Code { table_bits, usual, tables }
+}
+
+fn read_table(edit input: Cursor, table_bits: TableBits) -> List<Symbol> fails Malformed {
+  claim if succeeds { total_weight(result) <= 1 << table_bits }
+
+  var symbols = List<Symbol>(), end = 0, states_left = 1 << table_bits
+  for _ in 0..wire.read(edit input, 0, states_left) {
+    invariant states_left >= 0 and total_weight(symbols) + states_left == 1 << table_bits
+
+    flags = wire.read(edit input, 0, 2 * 64 + jump_flag)
+    jump = if flags & jump_flag == 0 { 0 } else { wire.read_signed(edit input) }
+    symbol = Symbol {
+      low: end +% jump,
+      width: flags / 2,
+      weight: wire.read(edit input, 1, states_left),
+    }
+
+    symbols.push(symbol)
+    states_left -= symbol.weight
+    end = end_of(symbol)
+  }
+
+  symbols
 }
 
 // Returns the first number after a symbol's bin, modulo 2^64.

@@ -27,6 +27,7 @@ pub fn write(values: [Int], edit out: List<u8>) {
 
 // Fails if the list has more than `max_count` numbers.
 pub fn read(edit input: Cursor, max_count: Int) -> List<Int> fails Malformed {
+  claim never panics
   claim if succeeds { result.size <= max_count }
 
   count = wire.read(edit input, 0, max_count)

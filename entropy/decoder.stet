@@ -12,13 +12,25 @@ type Bits = u8 where it < 64
 
 const unusual = 63
 
+// The next state is small, whatever bits are popped.
+spec fn Step.is_sound(self) -> Bool {
+  @next < 4096 and if @bits == unusual { @width <= 12 } else { @width <= @bits <= @width + 12 }
+}
+
 pub type Decoder { code: Code, steps: List<Step> }
+  claim @steps.size == @code.tables.size << @code.table_bits
+  claim every step in @steps { step.is_sound() }
 
 pub simd fn Decoder.new(take given: Code) -> Decoder {
+  claim never panics
+
   size = 1 << given.table_bits
   var steps = List<Step>(), owners = List.filled(size, u16(0))
   steps.reserve(given.tables.size * size)
   for key, symbols in given.tables {
+    invariant steps.size == key * size and owners.size == size
+    invariant every step in steps { step.is_sound() }
+
     // A symbol's `next` is its next rank, and its `bits` leave out the state's.
     weights = given.weights(key)
     var coming = List.filled_by(weights.size, at => {
@@ -32,7 +44,16 @@ pub simd fn Decoder.new(take given: Code) -> Decoder {
     })
 
     code.spread(weights, edit owners)
-    for owner in owners {
+    spec first = coming
+    for state, owner in owners {
+      invariant steps.size == key * size + state and coming.size == first.size
+      invariant every step in steps { step.is_sound() }
+      invariant every at, each in coming {
+        each.bits == first[at].bits
+          and each.width == first[at].width
+          and weights[at] <= each.next <= weights[at] + state
+      }
+
       edit model = coming[owner]
       state_bits = given.table_bits + 1 - model.next.bit_width()
       next = u16((Int(model.next) << state_bits) - size)
@@ -51,6 +72,8 @@ pub simd fn Decoder.new(take given: Code) -> Decoder {
 }
 
 pub fn Decoder.start(self, edit input: Reader) -> States fails Malformed {
+  claim never panics
+
   var states = [u16(0); 4]
   for k in 0..4 { states[k] = u16(input.pop(@code.table_bits)) }
   states
@@ -79,6 +102,9 @@ pub simd fn Decoder.pop_run(
   edit states: States,
   edit input: Reader,
 ) fails Malformed {
+  proved require every i in 0..count { rows[i] < 1 << 31 }
+  claim never panics
+
   @pop_with(edit rows, edit values, count, edit states, edit input, 0, _ => 0)
 }
 
@@ -94,6 +120,7 @@ pub simd fn Decoder.pop_chain(
   edit input: Reader,
 ) fails Malformed {
   require 0 <= shift < 16
+  claim never panics
 
   table_bits = @code.table_bits
   rows[..count].fill(0)
@@ -112,6 +139,8 @@ inline fn Decoder.pop_with(
   previous: Int,
   row_after: fn(Int) -> u32,
 ) fails Malformed {
+  proved require every i in 0..count { rows[i] < 1 << 31 }
+
   if @code.usual is some(usual) and input.pop(1) == 1 { return values[..count].fill(usual) }
 
   rows[count..count + 4].fill(0)
@@ -119,9 +148,13 @@ inline fn Decoder.pop_with(
   (steps, bytes) = (@steps[..], input.bytes)
   var at: Count = 0, last = previous
   while at < count {
+    invariant has_room(rows, at, count)
+
     // This goes two at a time, for as long as they fit in a word.
     var spare = input.left - word_bits - 1
     while at + 2 <= count and spare >= 0 {
+      invariant has_room(rows, at, count) and -word_bits <= spare + 1 <= input.left - word_bits
+
       word = bits.top_word(bytes, spare)
       first = steps.get(rows[at] +% row_after(last)) else break
       value = first.value(word)
@@ -150,14 +183,27 @@ inline fn Decoder.pop_with(
   for i in count..count + 4 { states[i % 4] = u16(rows[i]) }
 }
 
+// Four numbers from `at` on have had a state added to their rows, and the rest have room for one.
+spec fn has_room(rows: Rows, at: Int, count: Count) -> Bool {
+  0 <= at <= count and every i in at..count + 4 {
+    rows[i] <= (if i < count { 1 << 31 } else { 0 }) + if i < at + 4 { 0xffff } else { 0 }
+  }
+}
+
 inline fn Step.value(self, word: u64) -> Int { Int(@low) +% Int.wrap(lowest(word, @width)) }
 
 inline fn Step.state(self, word: u64) -> u32 {
+  proved require @is_sound() and @bits != unusual
+  claim result <= 0xffff
+
   u32(@next) +% u32.wrap(lowest(word, @bits) >> @width)
 }
 
 // Returns a number, and the next state.
 fn Decoder.pop_one(self, at: u32, edit input: Reader) -> (Int, u32) fails Malformed {
+  claim never panics
+  claim if succeeds { result.1 <= 0xffff }
+
   step = @steps.get(at) else fail Malformed {}
   if step.bits != unusual {
     word = input.pop(step.bits)

@@ -26,7 +26,7 @@ pub data Legend {
   // The channel of each lane but the shared one.
   channels: List<i32> where it.size <= max_named_lanes,
   rare_channels: List<Int>,  // The channel of each click in the shared lane.
-}
+} where not (channels.is_empty() and rare_channels.is_empty())
 
 pub fn Legend.lane_count(self) -> LaneCount { @channels.size + Int(not @rare_channels.is_empty()) }
 
@@ -39,6 +39,8 @@ pub fn Legend.write(self, edit out: List<u8>) {
 }
 
 pub fn Legend.read(edit input: Cursor, click_count: Size) -> Legend fails Malformed {
+  claim never panics
+
   start = wire.read_signed(edit input)
   tick = wire.read(edit input, 1, Int.max_value())
   channels = List.filled_by(wire.read(edit input, 0, max_named_lanes), _ => {

@@ -100,6 +100,9 @@ pub data ChannelHabit { channel: i32, blind_pulses: Int, partner: i32? }
 
 // `learned` has a habit for each of the named lanes' `channels`.
 pub fn rhythm_of(period: F64, learned: [Habit], channels: [i32]) -> Rhythm {
+  require channels.size <= learned.size
+  claim never panics
+
   told = List.filled_by(channels.size, lane => {
     habit = learned[lane]
     partner = if habit.partner is some(other) { channels.get(other.lane) } else { none }
@@ -111,12 +114,17 @@ pub fn rhythm_of(period: F64, learned: [Habit], channels: [i32]) -> Rhythm {
 
 // Every format's body starts with this.
 pub fn click_count(body: [u8]) -> Size fails Malformed {
+  claim if succeeds { 1 <= result <= max_clicks }
+
   var input = cursor.new(body)
   wire.read(edit input, 1, max_clicks)
 }
 
 // Fills `clicks`, which has to be the block's size, and returns its rhythm.
 pub fn decode(body: [u8], edit clicks: [Click]) -> Rhythm? fails Malformed {
+  require 1 <= clicks.size <= max_clicks
+  claim never panics
+
   var input = cursor.new(body)
   count = wire.read(edit input, clicks.size, clicks.size)
   legend = Legend.read(edit input, count)
@@ -160,6 +168,9 @@ pub fn decode(body: [u8], edit clicks: [Click]) -> Rhythm? fails Malformed {
 
 fn read_strips(edit input: Cursor, count: Size, rare_channels: [Int]) -> List<Strip>
     fails Malformed {
+  claim never panics
+  claim if succeeds { result.size == count }
+
   var strips = List<Strip>(), first_pulse = 0, rare_left = rare_channels
   for _ in 0..count {
     first_pulse = first_pulse +% wire.read_signed(edit input)

@@ -11,7 +11,7 @@ import cursor { Cursor }
 import ../entropy/code { KeyCount }
 import ../entropy/wire { Malformed }
 import ../rhythm/ruler { Ruler }
-import ./batch { LaneCount }
+import ./batch { LaneCount, max_clicks }
 
 // A block is cut into strips of this many clicks, which are coded side by side.
 pub const strip_size = 1 << 15
@@ -34,10 +34,20 @@ pub data Layout {
   repeats_differ: Bool = false,
 }
 
+// The layout has all that's needed for a block of this many clicks.
+pub spec fn Layout.covers(self, click_count: Int) -> Bool {
+  (@blinds.size == 0 or @blinds.size == @lane_count)
+    and (if @timing.pulses is some(laser) { laser.covers(click_count) })
+    and (if @timing.steps is some(tagger) { tagger.covers(click_count) })
+}
+
 pub type Column = kinds | skips | delays | remainders
 
 // Returns the columns that this block has, in the order that they're decoded.
 pub fn Layout.columns(self) -> List<Column> {
+  claim never panics
+  claim result.has(:kinds) == (@keys().kind_bits > 0)
+
   Column.all.filter(column => match column {
     :kinds => @keys().kind_bits > 0
     :skips => true
@@ -137,6 +147,14 @@ pub fn Layout.read(
   has_steps: Bool,
   are_steps_from_pulse: Bool,
 ) -> Layout fails Malformed {
+  require 1 <= click_count <= max_clicks
+  claim never panics
+  claim if succeeds {
+    result.lane_count == lane_count and result.covers(click_count)
+  }
+
+  claim if succeeds { (result.timing.pulses is not none) == has_pulses }
+
   pulses = if has_pulses { Ruler.read(edit input, click_count) } else { none }
   steps = if has_steps { Ruler.read(edit input, click_count) } else { none }
   flags = wire.read(edit input, 0, 63)

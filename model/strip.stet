@@ -5,7 +5,7 @@ import ../entropy/code { States, run_size }
 import ../entropy/decoder { Count, Decoder, Rows }
 import ../entropy/encoder { Encoder, Scratch }
 import ../entropy/wire { Malformed }
-import ./batch { Batch, Click, Legend }
+import ./batch { Batch, Click, Legend, max_clicks }
 import ./habits { Followers }
 import ./layout { Column, Keys, Layout, strip_size }
 import ./run { Pairing, Run }
@@ -65,6 +65,10 @@ type Decoding {
   ready: [Int; 256],
 }
 
+spec fn Decoding.has_lanes_below(self, keys: Keys, lane_count: Int) -> Bool {
+  every i in margin..margin + @count { keys.lane(@kinds[i]) < lane_count }
+}
+
 // Fills `clicks`, which are the block's from `start` on.
 pub fn Strip.decode(
   self,
@@ -74,6 +78,10 @@ pub fn Strip.decode(
   start: Size,
   edit clicks: [Click],
 ) fails Malformed {
+  proved require coders.size == given.columns().size and given.covers(start + clicks.size)
+  proved require start + clicks.size <= max_clicks
+  claim never panics
+
   (columns, keys) = (given.columns(), given.keys())
   var input = Reader(@bytes)
   var states = coders.map(coder => coder.start(edit input)), rare = @rare_channels
@@ -85,6 +93,11 @@ pub fn Strip.decode(
     state.count = count
     for ahead in from..from + count by 5 { clicks.prefetch(ahead) }
     for i, column in columns {
+      invariant state.count == count and states.size == coders.size
+      invariant if columns[..i].has(:kinds) or keys.kind_bits == 0 {
+        state.has_lanes_below(keys, given.lane_count)
+      }
+
       coder = coders[i]
       if column == :kinds {
         state.pop_kinds(given, keys, coder, edit states[i], edit input)
@@ -122,6 +135,10 @@ simd fn Decoding.pop_kinds(
   edit states: States,
   edit input: Reader,
 ) fails Malformed {
+  claim never panics
+  claim @count == old @count
+  claim if succeeds { @has_lanes_below(keys, given.lane_count) }
+
   size = keys.group_size()
   group_count = @count.ceil_div(size)
   if given.chains_kinds {
@@ -167,6 +184,9 @@ inline fn Decoding.ungroup<size>(edit self, kind_bits: Int, group_count: Size) {
 }
 
 simd fn Decoding.find_rows(edit self, keys: Keys, column: Column, row_size: u32) {
+  claim never panics
+  claim every i in 0..@count { @rows[i] < 1 << 31 }
+
   match column {
     :skips => @find_rows_by(row_size, (kind, previous) => keys.of_skip(kind, previous))
     :delays => @find_rows_by(row_size, (kind, previous) => keys.of_delay(kind, previous))
@@ -188,6 +208,10 @@ inline fn Decoding.find_rows_by(edit self, row_size: u32, key_of: fn(u16, u16) -
 
 // The run's first click is the block's `first`.
 fn Decoding.find_times(edit self, given: Layout, keys: Keys, first: Size) {
+  proved require given.covers(first + @count) and given.keys() == keys
+  proved require @has_lanes_below(keys, given.lane_count)
+  claim never panics
+
   @add_up_skips(keys, given.blinds)
   laser = given.timing.pulses else return
   if given.pairs_differ or given.repeats_differ {
@@ -263,6 +287,8 @@ fn Decoding.name_rare(
   edit clicks: [Click],
 ) -> [Int] fails Malformed {
   from channels
+  require clicks.size <= run_size
+  claim never panics
 
   var taken = 0
   for i, edit click in clicks {

@@ -10,6 +10,17 @@ pub data Span { end: Size, grid: Grid }
 // The spans needn't fit the clicks, which only costs bytes.
 pub data Ruler { spans: List<Span> }
 
+// Each of this many clicks is in just one span.
+pub spec fn Ruler.covers(self, click_count: Int) -> Bool {
+  @is_in_order() and @spans.size > 0 and @spans[@spans.size - 1].end >= click_count
+}
+
+pub spec fn Ruler.is_in_order(self) -> Bool {
+  every later in 0..@spans.size {
+    every earlier in 0..later { @spans[earlier].end < @spans[later].end }
+  }
+}
+
 // Splits the times of the clicks from `start` on.
 pub simd fn Ruler.split(self, start: Size, times: [Int], edit pulses: [Int], edit delays: [Int]) {
   require pulses.size == times.size, delays.size == times.size
@@ -47,9 +58,13 @@ pub fn Ruler.pulse_of(self, click: Size, time: Int) -> Int {
 // Undoes `split`, turning pulses into times.
 pub simd fn Ruler.join(self, start: Size, edit values: [Int], delays: [Int]) {
   require delays.size == values.size
+  proved require @covers(start + values.size)
+  claim never panics
 
   var from: Size = 0, at = @spans.partition_point(span => span.end <= start)
   while from < values.size {
+    invariant if from < values.size { at < @spans.size and start + from < @spans[at].end }
+
     to = min(@spans[at].end - start, values.size)
     join_on(@spans[at].grid, edit values[from..to], delays[from..to])
     (from, at) = (to, at + 1)
@@ -72,6 +87,9 @@ inline fn join_on(given: Grid, edit values: [Int], delays: [Int]) {
 
 // Returns the period of the longest span.
 pub fn Ruler.steady_period(self) -> Period {
+  require not @spans.is_empty()
+  claim never panics
+
   var longest = 0, most = 0, start = 0
   for at, span in @spans {
     if span.end - start > most { (longest, most) = (at, span.end - start) }
@@ -96,8 +114,14 @@ pub fn Ruler.write(self, edit out: List<u8>) {
 }
 
 pub fn Ruler.read(edit input: Cursor, click_count: Size) -> Ruler fails Malformed {
+  require click_count <= 1 << 32
+  claim never panics
+  claim if succeeds and click_count > 0 { result.covers(click_count) }
+
   var spans = List<Span>(), last = before_first, end: Size = 0
   while end < click_count {
+    invariant Ruler { spans }.is_in_order() and end == (spans.last()?.end else 0)
+
     head = wire.read(edit input, 0, (click_count - end) * 16 - 1)
     period = Period.of(last.period +% wire.read_signed(edit input)) else fail Malformed {}
     pulse = last.pulse +% wire.read_signed(edit input)
