@@ -48,33 +48,55 @@ pub fn unpack(bytes: [u8], max_clicks: Int = Int.max_value()) -> List<Click> fai
 
   // The headers say where each block's clicks go, and then the blocks are decoded side by side.
   // A fault in a header waits, since an earlier block may turn out to be damaged.
-  var place = Place {}, blocks = List<(Place, Frame)>(), ends: List<Int> = [0], total = 0
-  var refusal: Error? = none
-  _ = {
-    while place.next_frame(bytes[place.offset..]) is some(found) {
-      count = place.click_count(found)
-      if count > max_clicks - total {
-        _ = place.block_of(found)
-        fail place.error(:too_many_clicks)
-      }
+  var contents = Contents {}, refusal: Error? = none
+  _ = contents.read(bytes, max_clicks) catch error { refusal = error }
+  clicks = contents.decode()
+  if refusal is some(error) { fail error }
+  clicks
+}
 
-      total += count
-      blocks.push((place, found))
-      ends.push(total)
-      place.pass(found)
+// A recording's blocks. Each one's clicks go between two of the `ends`.
+type Contents { blocks: List<(Place, Frame)> = [], ends: List<Int> = [0], total: Int = 0 }
+  claim @ends.size == @blocks.size + 1 and @ends[@blocks.size] == @total >= 0
+  claim every at in 0..@blocks.size { 0 <= @ends[at] <= @ends[at + 1] <= @total }
+
+// Adds the blocks of a whole recording, up to any fault.
+fn Contents.read(edit self, bytes: [u8], max_clicks: Int) fails Error {
+  from bytes
+  require @total <= max_clicks
+  claim never panics
+  claim terminates
+  claim @total <= max_clicks
+
+  var place = Place {}
+  while place.next_frame(bytes[place.offset..]) is some(found) {
+    decreases bytes.size - place.offset
+    invariant place.blocks_read <= place.offset <= bytes.size and @total <= max_clicks
+
+    count = place.click_count(found)
+    if count > max_clicks - @total {
+      _ = place.block_of(found)
+      fail place.error(:too_many_clicks)
     }
 
-    place.expect_end()
-  } catch error {
-    refusal = error
+    @total += count
+    @blocks.push((place, found))
+    @ends.push(@total)
+    place.pass(found)
   }
 
-  var clicks = List.filled(total, no_click)
-  parallel.parts(edit clicks, ends, (at, edit part) => {
-    _ = blocks[at].0.decode(blocks[at].1, edit part)
+  place.expect_end()
+}
+
+// The prover can't show that `parallel.parts` never panics, so keep any other work out of here.
+fn Contents.decode(self) -> List<Click> fails Error {
+  claim if succeeds { result.size == @total }
+
+  var clicks = List.filled(@total, no_click)
+  parallel.parts(edit clicks, @ends, (at, edit part) => {
+    _ = @blocks[at].0.decode(@blocks[at].1, edit part)
   })
 
-  if refusal is some(error) { fail error }
   clicks
 }
 
@@ -182,6 +204,8 @@ pub fn Unpacker.new() -> Unpacker { Unpacker { buffer: [], used: 0, place: Place
 
 // Adds the next bytes of the recording, which may be divided anywhere.
 pub fn Unpacker.push(edit self, bytes: [u8]) {
+  claim never panics
+
   // No unread byte is lost, and the bytes that have been read never outnumber those that haven't.
   claim @buffer[@used..] == (old @buffer)[old @used..] + bytes
   claim @used <= @buffer.size - @used
@@ -197,6 +221,10 @@ pub fn Unpacker.push(edit self, bytes: [u8]) {
 // Returns the next block, or none if it needs more bytes or the recording has ended. Once it has
 // failed, it keeps failing.
 pub fn Unpacker.next(edit self) -> Block? fails Error {
+  // The offset that `pass` keeps overflows after 2^56 bytes.
+  claim never panics except [Place.pass]
+  claim terminates
+
   found = try @place.next_frame(@buffer[@used..])
   next = @place.block_of(found)
   @place.pass(found)
@@ -206,6 +234,8 @@ pub fn Unpacker.next(edit self) -> Block? fails Error {
 
 // Fails unless `next` has reached the end of the recording, and no bytes came after that.
 pub fn Unpacker.finish(take self) fails Error {
+  claim never panics except [Place.pass]
+
   @place.expect_end()
   _ = @next()
 }
@@ -216,6 +246,8 @@ type Place { offset: Size = 0, blocks_read: u64 = 0, is_at_end: Bool = false }
 // Returns the next block's frame from `rest`, which is the recording from this place on.
 fn Place.next_frame(edit self, rest: [u8]) -> Frame? fails Error {
   from rest
+  claim @offset == old @offset and @blocks_read == old @blocks_read
+  claim if succeeds and result is some(found) { found.size() <= rest.size }
 
   found = try (frame.read(rest, @blocks_read) catch problem { fail @error(problem) })
   if not found.body.is_empty() { return found }
@@ -240,9 +272,11 @@ fn Place.block_of(self, found: Frame) -> Block fails Error {
   Block { clicks, rhythm }
 }
 
-// Fills `clicks`, which has to be the block's size, and returns its rhythm.
+// Fills `clicks`, and returns the block's rhythm. Fails unless the block has just that many.
 fn Place.decode(self, found: Frame, edit clicks: [Click]) -> Rhythm? fails Error {
-  if not found.is_intact() { fail @error(:damaged) }
+  claim never panics
+
+  if not found.is_intact() or @click_count(found) != clicks.size { fail @error(:damaged) }
   if not found.is_legacy {
     return block.decode(found.body, edit clicks) catch _ { fail @error(:damaged) }
   }

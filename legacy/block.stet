@@ -14,6 +14,9 @@ import ./spans { steady_period }
 type Coding = plain_gaps | by_pulses | by_pulses_in_steps | by_steps
 
 pub fn decode(body: [u8]) -> Block fails Malformed {
+  claim never panics
+  claim if succeeds { result.clicks.size == block.click_count(body) }
+
   var input = cursor.new(body)
   click_count = u32(wire.read(edit input, 1, max_clicks))
   legend = Legend.read(edit input, click_count)

@@ -9,6 +9,7 @@ const jump_flag = 1
 
 // Reads a column, and fails if it has more than `max_count` numbers.
 pub fn read(edit input: Cursor, max_count: Int) -> List<Int> fails Malformed {
+  claim never panics
   claim if succeeds { result.size <= max_count }
 
   var values = List.filled(wire.read(edit input, 0, max_count), 0)
@@ -25,6 +26,10 @@ fn read_code(edit input: Cursor) -> Code fails Malformed {
   table_bits = wire.read(edit input, 0, max_table_bits)
   var symbols = List<Symbol>(), end = 0, states_left = 1 << table_bits
   while states_left > 0 {
+    invariant 0 <= states_left <= (1 << table_bits) - symbols.size
+    invariant symbols.size > 0 or states_left > 0
+    invariant every symbol in symbols { symbol.weight <= 1 << table_bits }
+
     head = wire.read(edit input, 0, 2 * 64 + jump_flag)
     jump = if head & jump_flag == 0 { 0 } else { wire.read_signed(edit input) }
     weight = wire.read(edit input, 1, states_left)
@@ -57,10 +62,15 @@ type TableBits = Int where 0 <= it <= max_table_bits
 data Symbol { low: Int, width: Width, weight: Int where 1 <= it <= max_states }
 
 // The weights add up to 2^table_bits.
-data Code { table_bits: TableBits, symbols: List<Symbol> }
+type Code { table_bits: TableBits, symbols: List<Symbol> }
+  claim 1 <= @symbols.size <= max_states
+  claim every symbol in @symbols { symbol.weight <= 1 << @table_bits }
 
 // Returns the symbol that has each state. An odd stride visits every state once.
 fn Code.owners(self) -> List<u16> {
+  claim never panics
+  claim result.size == 1 << @table_bits and every owner in result { owner < @symbols.size }
+
   size = 1 << @table_bits
   stride = (size / 2 + size / 8 + 3) | 1
   var owners = List.filled(size, u16(0)), state = 0
@@ -84,18 +94,40 @@ type StateBits = u8 where it <= max_table_bits
 type Step { symbol: u16, next_base: u16, state_bits: StateBits, width: u8 where it <= 64 }
 
 fn Code.steps(self) -> List<Step> {
-  var ranks = @symbols.map(symbol => Int(symbol.weight))
-  @owners().map(symbol => {
+  claim never panics
+  claim result.size == 1 << @table_bits
+  claim every step in result {
+    step.symbol < @symbols.size and step.next_base + (1 << step.state_bits) <= 1 << @table_bits
+  }
+
+  var ranks = @symbols.map(symbol => Int(symbol.weight)), steps = List<Step>()
+  steps.reserve(1 << @table_bits)
+  for state, symbol in @owners() {
+    invariant steps.size == state and ranks.size == @symbols.size
+    invariant every rank in ranks { 1 <= rank <= (1 << @table_bits) + state }
+    invariant every step in steps {
+      step.symbol < @symbols.size and step.next_base + (1 << step.state_bits) <= 1 << @table_bits
+    }
+
     rank = ranks[symbol]
     ranks[symbol] += 1
     state_bits = @table_bits + 1 - rank.bit_width()
     next_base = u16((rank << state_bits) - (1 << @table_bits))
-    Step { symbol, next_base, state_bits: u8(state_bits), width: u8(@symbols[symbol].width) }
-  })
+    steps.push(Step {
+      symbol,
+      next_base,
+      state_bits: u8(state_bits),
+      width: u8(@symbols[symbol].width),
+    })
+  }
+
+  steps
 }
 
 // Fills `values`, and fails unless that takes exactly all of the bits.
 simd fn Code.decode(self, coded: [u8], edit values: [Int]) fails Malformed {
+  claim never panics
+
   last_byte = coded.last() else fail Malformed {}
   var position = 8 * (coded.size - 1) + Int(last_byte).bit_width() - 1 - 4 * @table_bits
   if last_byte == 0 or position < 0 { fail Malformed {} }
@@ -107,6 +139,9 @@ simd fn Code.decode(self, coded: [u8], edit values: [Int]) fails Malformed {
 
   var states = States { a: first[0], b: first[1], c: first[2], d: first[3] }
   for edit value in values {
+    invariant 0 <= position <= 8 * coded.size
+    invariant every state in [states.a, states.b, states.c, states.d] { 0 <= state < steps.size }
+
     step = steps[states.a]
     position -= Int(step.state_bits) + step.width
     if position < 0 { fail Malformed {} }

@@ -42,8 +42,16 @@ pub type Context {
   due_lane: Int = nobody,
   due_pulse: Int = 0,
 }
+  claim 0 <= @last_lane < @lanes.size <= 256
+  claim every lane in @lanes { nobody <= lane.partner < @lanes.size }
+
+pub spec fn Context.lane_count(self) -> Int { @lanes.size }
 
 pub fn Context.new(habits: [Habit]) -> Context {
+  proved require 1 <= habits.size <= 256
+  proved require every habit in habits { habit.fits(habits.size) }
+  claim result.lane_count() == habits.size
+
   lanes = habits.map(habit => {
     partner = habit.partner.map(each => Int(each.lane)) else nobody
     LaneState { blind: habit.blind, partner, lag: habit.partner?.lag else 0 }
@@ -80,6 +88,8 @@ pub inline fn Context.tied_delay_slot(self, lane: Int, pulse: Int) -> Slot? {
 }
 
 pub inline fn Context.advance(edit self, lane: Int, arrival: Arrival) {
+  claim @lane_count() == (old self).lane_count()
+
   was_paired = @completes_pair(lane, arrival.pulse)
   edit state = @lanes[lane]
   (state.pulse, state.delay) = (arrival.pulse, arrival.delay)

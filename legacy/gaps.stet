@@ -2,7 +2,7 @@
 
 import cursor { Cursor }
 import ../entropy/wire { Malformed }
-import ../model/batch { Batch, LaneCount }
+import ../model/batch { Batch, ClickCount, LaneCount }
 import ./sheet
 
 // Each lane has these columns. Gaps after its own clicks are kept apart, since its detector's blind
@@ -15,7 +15,11 @@ inline fn gap_column(lane: Int, previous_lane: Int) -> Int {
   column_of(lane, if lane == previous_lane { :gap_after_self } else { :gap_after_other })
 }
 
-pub fn read(edit input: Cursor, lane_count: LaneCount, click_count: u32) -> Batch fails Malformed {
+pub fn read(edit input: Cursor, lane_count: LaneCount, click_count: ClickCount) -> Batch
+    fails Malformed {
+  claim never panics
+  claim if succeeds { result.times.size == click_count }
+
   var columns = sheet.read(edit input, lane_count * Part.all.size, 2 * click_count)
   var lanes = List.filled(click_count, u8(0)), times = List.filled(click_count, 0)
   var previous_lane = 0, time = 0

@@ -2,7 +2,7 @@
 
 import cursor { Cursor }
 import ../entropy/wire { Malformed }
-import ../model/batch { Batch, LaneCount }
+import ../model/batch { Batch, LaneCount, max_clicks }
 import ../model/habits { Habit }
 import ./context { Context, Part, column_of }
 import ./sheet
@@ -12,11 +12,26 @@ pub data Decoded { batch: Batch, spans: List<Span>, habits: List<Habit> }
 
 pub fn read(edit input: Cursor, lane_count: LaneCount, click_count: u32) -> Decoded
     fails Malformed {
+  require click_count <= max_clicks
+  claim never panics
+  claim if succeeds {
+    result.batch.times.size == click_count and result.habits.size == lane_count
+  }
+
+  claim if succeeds {
+    result.batch.lane_count == lane_count and every lane in result.batch.lanes { lane < lane_count }
+  }
+
+  claim if succeeds and click_count > 0 { result.spans.size > 0 }
+
   spans = span_list.read(edit input, click_count)
-  learned = List.filled_by(lane_count, _ => Habit.read(edit input, lane_count))
+  learned = habits.read_all(edit input, lane_count)
   var columns = sheet.read(edit input, lane_count * Part.all.size, 3 * click_count)
   var lanes = List.filled(click_count, u8(0)), past = Context(learned)
   arrivals = List.filled_by(click_count, i => {
+    invariant past.lane_count() == lane_count and columns.queues.size == lane_count * Part.all.size
+    invariant lanes.size == click_count and every lane in lanes { lane < lane_count }
+
     lane = columns.next(past.lane_column())
     if lane < 0 or lane >= lane_count { fail Malformed {} }
     lanes[i] = u8(lane)
@@ -45,6 +60,12 @@ inline fn draw_arrival(edit columns: sheet.Reader, past: Context, lane: Int) -> 
 // Turns counts of the tagger's steps into times. Also returns the spans, whose periods are the
 // step.
 pub fn join_steps(counts: Batch, edit input: Cursor) -> (Batch, List<Span>) fails Malformed {
+  require counts.times.size <= max_clicks
+  proved require every lane in counts.lanes { lane < counts.lane_count }
+  claim never panics
+  claim if succeeds { result.0.times.size == counts.times.size }
+  claim if succeeds and counts.times.size > 0 { result.1.size > 0 }
+
   click_count = u32(counts.times.size)
   spans = span_list.read(edit input, click_count)
   var remainders = sheet.read(edit input, counts.lane_count, click_count)

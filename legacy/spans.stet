@@ -10,7 +10,10 @@ pub data Span { clicks: Size, period: Period, lead: Int }
 
 pub data Arrival { pulse: Int, delay: Int }
 
-pub fn read(edit input: Cursor, click_count: u32) -> List<Span> fails Malformed {
+pub fn read(edit input: Cursor, click_count: Size) -> List<Span> fails Malformed {
+  claim never panics
+  claim if succeeds and click_count > 0 { result.size > 0 }
+
   var spans = List<Span>(), clicks_left = Int(click_count)
   while clicks_left > 0 {
     clicks = wire.read(edit input, 1, clicks_left)
@@ -25,6 +28,9 @@ pub fn read(edit input: Cursor, click_count: u32) -> List<Span> fails Malformed 
 
 // Returns the arrivals' times, or none unless the spans cover exactly these arrivals.
 pub fn join_all(arrivals: [Arrival], spans: [Span]) -> List<Int>? {
+  claim never panics
+  claim if result is some(times) { times.size == arrivals.size }
+
   var times = List<Int>(), last_pulse = 0
   times.reserve(arrivals.size)
   for span in spans {

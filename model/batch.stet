@@ -11,6 +11,8 @@ pub data Click { channel: i32, time: Int }
 // The most clicks that a block holds.
 pub const max_clicks = 1 << 17
 
+pub type ClickCount = Int where 1 <= it <= max_clicks
+
 pub const max_named_lanes = 255
 
 pub type LaneCount = Int where 1 <= it <= max_named_lanes + 1

@@ -138,7 +138,7 @@ pub fn decode(body: [u8], edit clicks: [Click]) -> Rhythm? fails Malformed {
 
   has_pulses = coding != :plain_gaps
   has_steps = coding is (:by_pulses_in_steps | :by_pulses_then_steps)
-  learned = List.filled_by(lane_count * Int(has_pulses), _ => Habit.read(edit input, lane_count))
+  learned = if has_pulses { habits.read_all(edit input, lane_count) } else { List<Habit>() }
   given = Layout.read(
     edit input,
     lane_count,

@@ -10,6 +10,10 @@ import ./batch { LaneCount }
 // A lane's next click is nearly always at least `blind` pulses after its last.
 pub data Habit { blind: Int where it >= 0, partner: Partner? }
 
+pub spec fn Habit.fits(self, lane_count: Int) -> Bool {
+  if @partner is some(other) { other.lane < lane_count }
+}
+
 // The next click is often in `lane`, and `lag` pulses later. A long cable can make that more
 // than 0.
 pub data Partner { lane: u8, lag: Int where 0 <= it < lag_count }
@@ -221,7 +225,19 @@ pub fn Habit.write(self, edit out: List<u8>) {
   )
 }
 
-pub fn Habit.read(edit input: Cursor, lane_count: LaneCount) -> Habit fails Malformed {
+// Reads a habit for each lane.
+pub fn read_all(edit input: Cursor, lane_count: LaneCount) -> List<Habit> fails Malformed {
+  claim never panics
+  claim if succeeds {
+    result.size == lane_count and result.all(habit => habit.fits(lane_count))
+  }
+
+  var learned = List<Habit>()
+  for _ in 0..lane_count { learned.push(Habit.read(edit input, lane_count)) }
+  learned
+}
+
+fn Habit.read(edit input: Cursor, lane_count: LaneCount) -> Habit fails Malformed {
   blind = wire.read(edit input, 0, Int.max_value())
   slot = wire.read(edit input, 0, lane_count * lag_count) - 1
   if slot < 0 { return Habit { blind, partner: none } }
