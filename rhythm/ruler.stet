@@ -9,25 +9,65 @@ pub data Span { end: Size, grid: Grid }
 
 // The spans needn't fit the clicks, which only costs bytes.
 pub data Ruler { spans: List<Span> }
+  where every at in 1..spans.size { spans[at - 1].end < spans[at].end }
 
-// Each of this many clicks is in just one span.
 pub spec fn Ruler.covers(self, click_count: Int) -> Bool {
-  @is_in_order() and @spans.size > 0 and @spans[@spans.size - 1].end >= click_count
+  @spans.size > 0 and @spans[@spans.size - 1].end >= click_count
 }
 
-pub spec fn Ruler.is_in_order(self) -> Bool {
-  every later in 0..@spans.size {
-    every earlier in 0..later { @spans[earlier].end < @spans[later].end }
-  }
+// A click's grid is that of the first span that ends after it.
+pub spec fn Ruler.grid_of(self, click: Int) -> Grid {
+  opaque
+  @spans.first_where(span => click < span.end)?.grid else before_first
 }
+
+proof fn span_has_its_grid(given: Ruler, at: Int) {
+  require 0 <= at < given.spans.size
+  claim every click in 0..given.spans[at].end {
+    if at == 0 or given.spans[at - 1].end <= click { given.grid_of(click) == given.spans[at].grid }
+  }
+
+  prove every earlier in reverse 0..at { given.spans[earlier].end <= given.spans[at - 1].end }
+}
+
+// The pulse that a click is given, and then its delay.
+pub spec fn Ruler.parts_of(self, click: Int, time: Int) -> (Int, Int) {
+  opaque
+
+  require Int.min_value() <= time <= Int.max_value()
+  claim fits(result.0) and fits(result.1)
+  claim @time_of(click, result.0, result.1) == time
+
+  @grid_of(click).split(time, @grid_of(click).frequency())
+}
+
+pub spec fn Ruler.time_of(self, click: Int, pulse: Int, delay: Int) -> Int {
+  opaque
+
+  require fits(pulse), fits(delay)
+  claim fits(result)
+
+  @grid_of(click).join(pulse, delay)
+}
+
+pub spec fn fits(number: Int) -> Bool { Int.min_value() <= number <= Int.max_value() }
 
 // Splits the times of the clicks from `start` on.
 pub simd fn Ruler.split(self, start: Size, times: [Int], edit pulses: [Int], edit delays: [Int]) {
   require pulses.size == times.size, delays.size == times.size
+  claim every i, time in times { (pulses[i], delays[i]) == @parts_of(start + i, time) }
 
   var from: Size = 0, at = @spans.partition_point(span => span.end <= start)
   while from < times.size {
+    invariant from <= times.size
+    invariant if from < times.size and at > 0 {
+      at <= @spans.size and @spans[at - 1].end <= start + from
+    }
+
+    invariant every i in 0..from { (pulses[i], delays[i]) == @parts_of(start + i, times[i]) }
+
     to = min(@spans[at].end - start, times.size)
+    proof span_has_its_grid(self, at)
     split_on(@spans[at].grid, times[from..to], edit pulses[from..to], edit delays[from..to])
     (from, at) = (to, at + 1)
   }
@@ -35,6 +75,9 @@ pub simd fn Ruler.split(self, start: Size, times: [Int], edit pulses: [Int], edi
 
 inline fn split_on(given: Grid, times: [Int], edit pulses: [Int], edit delays: [Int]) {
   require pulses.size == times.size, delays.size == times.size
+  claim every i, time in times {
+    (pulses[i], delays[i]) == given.split(time, given.frequency())
+  }
 
   frequency = given.frequency()
   var at: Size = 0
@@ -51,7 +94,11 @@ inline fn split_on(given: Grid, times: [Int], edit pulses: [Int], edit delays: [
 
 // Returns the pulse that `split` would give one click.
 pub fn Ruler.pulse_of(self, click: Size, time: Int) -> Int {
-  given = @spans[@spans.partition_point(span => span.end <= click)].grid
+  claim result == @parts_of(click, time).0
+
+  at = @spans.partition_point(span => span.end <= click)
+  given = @spans[at].grid
+  proof span_has_its_grid(self, at)
   given.split(time, given.frequency()).0
 }
 
@@ -60,12 +107,18 @@ pub simd fn Ruler.join(self, start: Size, edit values: [Int], delays: [Int]) {
   require delays.size == values.size
   proved require @covers(start + values.size)
   claim never panics
+  claim every i, delay in delays { values[i] == @time_of(start + i, (old values)[i], delay) }
 
   var from: Size = 0, at = @spans.partition_point(span => span.end <= start)
   while from < values.size {
     invariant if from < values.size { at < @spans.size and start + from < @spans[at].end }
+    invariant from <= values.size
+    invariant if from < values.size and at > 0 { @spans[at - 1].end <= start + from }
+    invariant every i in 0..from { values[i] == @time_of(start + i, (old values)[i], delays[i]) }
+    invariant every i in from..values.size { values[i] == (old values)[i] }
 
     to = min(@spans[at].end - start, values.size)
+    proof span_has_its_grid(self, at)
     join_on(@spans[at].grid, edit values[from..to], delays[from..to])
     (from, at) = (to, at + 1)
   }
@@ -73,9 +126,13 @@ pub simd fn Ruler.join(self, start: Size, edit values: [Int], delays: [Int]) {
 
 inline fn join_on(given: Grid, edit values: [Int], delays: [Int]) {
   require delays.size == values.size
+  claim every i, delay in delays { values[i] == given.join((old values)[i], delay) }
 
   var at: Size = 0
   while at + 8 <= values.size {
+    invariant at <= values.size and every i in at..values.size { values[i] == (old values)[i] }
+    invariant every i in 0..at { values[i] == given.join((old values)[i], delays[i]) }
+
     var times = [0; 8]
     for k in 0..8 { times[k] = given.join(values[at + k], delays[at + k]) }
     for k in 0..8 { values[at + k] = times[k] }
@@ -120,7 +177,8 @@ pub fn Ruler.read(edit input: Cursor, click_count: Size) -> Ruler fails Malforme
 
   var spans = List<Span>(), last = before_first, end: Size = 0
   while end < click_count {
-    invariant Ruler { spans }.is_in_order() and end == (spans.last()?.end else 0)
+    invariant end == (spans.last()?.end else 0)
+    invariant every at in 1..spans.size { spans[at - 1].end < spans[at].end }
 
     head = wire.read(edit input, 0, (click_count - end) * 16 - 1)
     period = Period.of(last.period +% wire.read_signed(edit input)) else fail Malformed {}
