@@ -2,6 +2,7 @@
 
 import parallel
 import ./batch { Batch, Click, Legend, max_clicks, max_named_lanes }
+import ./ticks { common_tick, divide_exactly }
 
 // The first `count` of `times` are since `start`. `codes` are their channels, unless one of those
 // hasn't fitted in a byte, and then `channels` has them all. The lists are kept from block to
@@ -103,53 +104,6 @@ pub fn Intake.drain(edit self, use: fn(Batch, Legend)) {
 
 // A pass over a block is shared among the cores in parts of this many clicks.
 const part_size = 1 << 15
-
-// Many taggers count in steps such as 4 or 25 ps, and the bits below a step needn't be stored.
-fn common_tick(times: [Int]) -> Int {
-  var tick = u64(0)
-  for part in times.chunks(256) {
-    if tick > 0 and are_multiples(part, tick) { continue }
-    for time in part {
-      tick = tick.gcd(distance(time))
-      if tick == 1 { return 1 }
-    }
-  }
-
-  if 1 <= tick <= Int.max_value() { Int(tick) } else { 1 }
-}
-
-inline fn distance(time: Int) -> u64 {
-  u64.wrap(if time < 0 { 0 -% time } else { time })
-}
-
-// Returns the number that gives 1, modulo 2^64, when it multiplies the odd part of `tick`. That
-// divides a multiple exactly, and takes any other number beyond the quotients.
-fn inverse_of(tick: u64) -> u64 {
-  odd = tick >> (tick.trailing_zeros() & 63)
-  var inverse = odd
-  for _ in 0..5 { inverse = inverse *% (2 -% odd *% inverse) }
-  inverse
-}
-
-simd fn are_multiples(times: [Int], tick: u64) -> Bool {
-  require tick > 0
-
-  (inverse, twos) = (inverse_of(tick), tick.trailing_zeros() & 63)
-  var most: u64 = 0, all_bits: u64 = 0
-  for time in times {
-    most = max(most, (distance(time) >> twos) *% inverse)
-    all_bits |= u64.wrap(time)
-  }
-
-  all_bits.trailing_zeros() >= twos and most <= u64.max_value() / (tick >> twos)
-}
-
-simd fn divide_exactly(edit times: [Int], tick: Int) {
-  require tick > 0
-
-  (inverse, twos) = (Int.wrap(inverse_of(u64(tick))), tick.trailing_zeros() & 63)
-  for edit time in times { time = (time >> twos) *% inverse }
-}
 
 type Tally { channel: i32, clicks: Int = 0 }
 

@@ -24,14 +24,6 @@ test "a legend leads back to the clicks" (first: Click, repeats: u8, others: Lis
   expect_round_trip(List.filled(Int(repeats) + 1, first) + others)
 }
 
-test common_tick {
-  [0, 75, -50, 1000]      => 25
-  [0, 75, 76]             => 1
-  [0, 0]                  => 1
-  [0, Int.min_value()]    => 1
-  [0, Int.min_value(), 6] => 2
-}
-
 test "busy channels get lanes, even if their low bits match, and rare ones share the last" {
   clicks = List.filled_by(100, i => {
     Click { channel: if i == 9 { -3 } else if i % 3 == 0 { 5 } else { 1029 }, time: i }
