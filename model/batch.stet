@@ -32,6 +32,22 @@ pub data Legend {
 
 pub fn Legend.lane_count(self) -> LaneCount { @channels.size + Int(not @rare_channels.is_empty()) }
 
+// The click that a batch's lane and time stand for is this one.
+pub spec fn Legend.leads_to(self, batch: Batch, at: Int, click: Click) -> Bool {
+  0 <= at < batch.times.size
+    and click.time == @start +% batch.times[at] *% @tick
+    and channel_of(@channels, @rare_channels, batch.lanes, at) == some(Int(click.channel))
+}
+
+// The shared lane's clicks take the rare channels in turn.
+pub spec fn channel_of(named: [i32], rare: [Int], lanes: [u8], at: Int) -> Int? {
+  require 0 <= at < lanes.size
+
+  if lanes[at] < named.size { return Int(named[lanes[at]]) }
+  if lanes[at] > named.size { return none }
+  rare.get(lanes[..at].count(lane => lane == named.size))
+}
+
 pub fn Legend.write(self, edit out: List<u8>) {
   wire.put_signed(edit out, @start)
   wire.put(edit out, @tick)
