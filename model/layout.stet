@@ -46,14 +46,18 @@ pub type Column = kinds | skips | delays | remainders
 // Returns the columns that this block has, in the order that they're decoded.
 pub fn Layout.columns(self) -> List<Column> {
   claim never panics
-  claim result.has(:kinds) == (@keys().kind_bits > 0)
+  claim every column in Column.all { result.has(column) == @has(column) }
 
-  Column.all.filter(column => match column {
+  Column.all.filter(column => @has(column))
+}
+
+pub fn Layout.has(self, column: Column) -> Bool {
+  match column {
     :kinds => @keys().kind_bits > 0
     :skips => true
     :delays => @timing.pulses is not none
     :remainders => @timing.steps is not none
-  })
+  }
 }
 
 pub fn Layout.key_count(self, column: Column) -> KeyCount {
@@ -91,8 +95,10 @@ pub fn Layout.keys(self) -> Keys {
 }
 
 // Narrow kinds are coded several to a number, with the first in its lowest bits.
-pub fn Keys.group_size(self) -> Int {
-  if @kind_bits <= 1 { 4 } else if @kind_bits <= 3 { 2 } else { 1 }
+pub fn Keys.group_size(self) -> Int { group_size_for(@kind_bits) }
+
+pub fn group_size_for(kind_bits: Int) -> Int {
+  if kind_bits <= 1 { 4 } else if kind_bits <= 3 { 2 } else { 1 }
 }
 
 pub inline fn Keys.lane(self, kind: u16) -> u16 { kind & @lane_mask }
