@@ -4,6 +4,8 @@
 // its symbols by their weights. To decode a number, look up the state in its key's table. That
 // gives its bin, and how many bits to pop for its offset in the bin and for the next state.
 
+part proofs/code
+
 import cursor { Cursor }
 import ./shape { Shape, Shapes, Width }
 import ./wire { Malformed }
@@ -105,6 +107,7 @@ pub fn Code.weights(self, key: Int) -> List<Int> {
   require 0 <= key < @tables.size
   claim never panics
   claim result.size == @tables[key].size + 1 and result.size <= (1 << @table_bits) + 1
+  claim result == @weights_of(key)
   claim every at, symbol in @tables[key] { result[at] == symbol.weight }
   claim result.sum() == 1 << @table_bits
     and every weight in result { 0 <= weight <= 1 << @table_bits }
@@ -114,95 +117,67 @@ pub fn Code.weights(self, key: Int) -> List<Int> {
   weights
 }
 
+pub spec fn Code.weights_of(self, key: Int) -> [Int] {
+  opaque
+
+  symbols = @tables.get(key) else return []
+  weights = symbols.map(symbol => Int(symbol.weight))
+  weights + [(1 << @table_bits) - weights.sum()]
+}
+
+// The symbol that has each state.
+pub spec fn owners_of(weights: [Int], size: Int) -> [u16] {
+  opaque
+
+  require size > 0
+  claim result.size == size
+
+  range_list(0, size).map(state => u16.wrap(symbol_at(weights, turn_of(state, size))))
+}
+
 // Writes the symbol that has each state. An odd stride visits every state once.
 pub fn spread(weights: [Int], edit owners: [u16]) {
   require owners.size.is_power_of_two(), owners.size <= 1 << max_table_bits
-  proved require weights.size <= 1 << 16,
+  proved require weights.size < 1 << 16,
     weights.sum() == owners.size,
     every weight in weights { weight >= 0 }
   claim never panics
-  claim every state in 0..owners.size {
-    owners[state] < weights.size and weights[owners[state]] > 0
-  }
+  claim owners == owners_of(weights, owners.size)
+  claim every owner in owners { owner < weights.size and weights[owner] > 0 }
+  claim every symbol, weight in weights { owners.count(owner => owner == symbol) == weight }
 
   stride = (owners.size / 2 + owners.size / 8 + 3) | 1
   var state = 0
   spec size = owners.size
   spec var taken = 0
+  spec var known = range_list(0, size).map(_ => u16(0xffff))
   for symbol, weight in weights {
     invariant taken == weights[..symbol].sum() and state == state_of(taken, size)
-    invariant every each in 0..size {
-      if turn_of(each, size) < taken { owners[each] < symbol and weights[owners[each]] > 0 }
+    invariant are_taken(weights, owners, known, taken)
+    invariant every each in 0..weights.size {
+      known.count(owner => owner == each) == if each < symbol { weights[each] } else { 0 }
     }
 
     prove weights[..symbol + 1].sum() <= weights.sum()
     for done in 0..weight {
       invariant taken == weights[..symbol].sum() + done and state == state_of(taken, size)
-      invariant every each in 0..size {
-        if turn_of(each, size) < taken { owners[each] <= symbol and weights[owners[each]] > 0 }
+      invariant are_taken(weights, owners, known, taken)
+      invariant every each in 0..weights.size {
+        known.count(owner => owner == each)
+          == if each < symbol { weights[each] } else if each == symbol { done } else { 0 }
       }
 
       proof stride_visits_all(size, taken)
+      proof symbol_has_its_turns(weights, symbol, taken)
+      prove known[state] == 0xffff
       spec taken += 1
+      spec known = known.with_item_at(state, u16(symbol))
       owners[state] = u16(symbol)
       state = (state + stride) & (owners.size - 1)
     }
   }
-}
 
-// The state that's taken at a given turn, and the turn at which a given state is taken.
-spec fn state_of(turn: Int, size: Int) -> Int {
-  opaque
-
-  require size > 0
-  claim 0 <= result < size
-  claim if turn == 0 { result == 0 }
-
-  turn.floor_mod(size) * ((size / 2 + size / 8 + 3) | 1) % size
-}
-
-spec fn turn_of(state: Int, size: Int) -> Int {
-  opaque
-
-  require size > 0
-  claim 0 <= result < size
-
-  inverse = match size {
-    2 => 1
-    4 => 1
-    8 => 1
-    16 => 5
-    32 => 7
-    64 => 3
-    128 => 91
-    256 => 11
-    512 => 363
-    1024 => 43
-    2048 => 1451
-    4096 => 171
-    else => 0
-  }
-
-  (state * inverse).floor_mod(size)
-}
-
-proof fn stride_visits_all(size: Int, turn: Int) {
-  require size.is_power_of_two(), size <= 4096, 0 <= turn < size
-  claim state_of(turn + 1, size)
-    == (state_of(turn, size) + ((size / 2 + size / 8 + 3) | 1)) & (size - 1)
-  claim every state in 0..size {
-    (turn_of(state, size) == turn) == (state == state_of(turn, size))
-  }
-
-  spec bits = size.bit_width() - 1
-  prove size == 1 << bits
-  prove state_of(turn + 1, size)
-      == (state_of(turn, size) + ((size / 2 + size / 8 + 3) | 1)) & (size - 1) by {
-    cases bits
-  }
-
-  prove turn_of(state_of(turn, size), size) == turn by { cases bits }
-  prove every state in 0..size { state_of(turn_of(state, size), size) == state } by { cases bits }
+  prove known == owners
 }
 
 // Set in a symbol's first byte if it doesn't start where the one before it ends.
