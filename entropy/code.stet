@@ -7,7 +7,7 @@
 part proofs/code
 
 import cursor { Cursor }
-import ./shape { Shape, Shapes, Width }
+import ./shape { Bin, Shape, Shapes, Width }
 import ./wire { Malformed }
 
 const max_table_bits = 12
@@ -39,9 +39,24 @@ fn most_table_bits(key_count: KeyCount) -> Int {
 // The most bins that a shape may have, so that each gets two states or more on average.
 pub fn max_bins(key_count: KeyCount) -> Size { (1 << (most_table_bits(key_count) - 1)) - 3 }
 
-// Shares out each table's states in proportion to its shape's counts. A table's symbols are its
-// shape's bins, and then the background if it may be needed.
+pub spec fn Symbol.is_for(self, bin: Bin) -> Bool { @low == bin.low and @width == bin.width }
+
+// Each table's symbols are its shape's bins, and then perhaps the background.
+pub spec fn Code.has_bins_of(self, shapes: Shapes) -> Bool {
+  @tables.size == shapes.of_keys.size and every key, symbols in @tables {
+    are_symbols_of(symbols, shapes.of_keys[key].bins, shapes.cells.background(0))
+  }
+}
+
+pub spec fn are_symbols_of(symbols: [Symbol], bins: [Bin], background: Bin) -> Bool {
+  symbols.size >= bins.size
+    and every at, symbol in symbols { symbol.is_for(bins.get(at) else background) }
+}
+
+// Shares out each table's states in proportion to its shape's counts.
 pub fn Code.for_shapes(shapes: Shapes) -> Code {
+  claim result.has_bins_of(shapes)
+
   counts = shapes.of_keys.map(each => symbol_counts(each, shapes.is_sampled))
 
   // If only one number was seen, few runs will need the tables, but every stack has their states.

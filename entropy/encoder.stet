@@ -1,9 +1,13 @@
 // Codes runs of a column's numbers. It works from the last number to the first, so that the decoder
 // pops them in order.
 
+part proofs/encoder
+
 import ./bits { Pending, Writer, lowest, word_bits }
-import ./code { Code, States, run_size }
+import ./code { Code, States, Symbol, run_size }
+import ./meaning { Numbers, Progress, after_numbers, after_run }
 import ./shape { Cells, Shapes }
+import ./stack { below, pushed, top }
 
 // A state plus an exit's bias. Its top byte is the width of the number's offset. The next is how
 // many of the state's low bits the decoder needs, and those are its own low bits.
@@ -31,55 +35,107 @@ pub type Encoder {
   cells: Cells,
   cell_exits: List<Exit>,
 }
+  claim @code.has_bins_of(@shapes) and @cells.background(0) == @shapes.cells.background(0)
+  claim are_exits(@symbol_exits, @code, @code.tables.size)
+  claim are_targets(@targets, @code, @code.tables.size)
+  claim are_cell_exits(@cell_exits, @cells, @code, @code.tables.size)
 
 pub fn Encoder.new(take shapes: Shapes) -> Encoder {
   learned = Code.for_shapes(shapes)
-  size = 1 << learned.table_bits
-  var targets = List.filled(learned.tables.size * size, u16(0)), owners = List.filled(size, u16(0))
-  symbol_exits = List.filled_by(learned.tables.size, key => {
-    weights = learned.weights(key)
-    var taken = key * size, next_target = List<Int>()
-    exits = List.filled_by(weights.size, at => {
-      weight = weights[at]
-      next_target.push(taken)
-      taken += weight
-      if weight == 0 { return no_exit }
-      most_bits = learned.table_bits + 1 - weight.bit_width()
-      width: Int = learned.tables[key].get(at)?.width else escape_mark
-      Exit {
-        bias: u32.wrap((width << 24) + (most_bits << 16) - (weight << most_bits)),
-        row: u32.wrap(taken - 2 * weight),
-      }
-    })
-
-    code.spread(weights, edit owners)
-    for state, owner in owners {
-      edit at = next_target[owner]
-      targets[at] = u16(size + state)
-      at += 1
-    }
-
-    exits
-  })
-
   cells = coarsest_cells(shapes)
-  var cell_exits = List.filled(learned.tables.size * cells.slot_count(), no_exit)
+  (key_count, size) = (learned.tables.size, 1 << learned.table_bits)
+  var symbol_exits = List<List<Exit>>(), owners = List.filled(size, u16(0))
+  var targets = List.filled(key_count * size, u16(0))
+  var cell_exits = List.filled(key_count * cells.slot_count(), no_exit)
   for key, learned_shape in shapes.of_keys {
+    invariant owners.size == size and are_exits(symbol_exits, learned, key)
+    invariant are_targets(targets, learned, key) and are_cell_exits(cell_exits, cells, learned, key)
+
+    weights = learned.weights(key)
+    symbol_exits.push(exits_for(learned, key, weights))
+    code.spread(weights, edit owners)
+    spec (earlier_targets, earlier_exits) = (targets, cell_exits)
+    fill_targets(edit targets.chunk(key, size), weights, owners)
+    proof adds_targets(earlier_targets, targets, learned, key)
     edit row = cell_exits.chunk(key, cells.slot_count())
-    fill_cells(
-      edit row[..row.size - 1],
-      cells,
-      learned_shape.bins.size,
-      learned.tables[key],
-      symbol_exits[key],
-    )
+    fill_cells(edit row, cells, learned_shape.bins.size, learned.tables[key], symbol_exits[key])
+    proof adds_cell_exits(earlier_exits, cell_exits, cells, learned, key, symbol_exits[key])
   }
 
   Encoder { shapes, code: learned, symbol_exits, targets, cells, cell_exits }
 }
 
+// Returns the exits of a key's symbols, and then of its escape.
+fn exits_for(learned: Code, key: Size, weights: [Int]) -> List<Exit> {
+  proved require weights == learned.weights_of(key)
+  claim result.size == weights.size and every at, exit in result { exit.is_for(learned, key, at) }
+
+  var exits = List<Exit>(), taken = key << learned.table_bits
+  exits.reserve(weights.size)
+  for at, weight in weights {
+    invariant taken == (key << learned.table_bits) + weights[..at].sum() and exits.size == at
+    invariant every earlier, exit in exits { exit.is_for(learned, key, earlier) }
+
+    width: Int = learned.tables[key].get(at)?.width else escape_mark
+    exits.push(
+      if weight == 0 { no_exit } else { Exit.of(learned.table_bits, width, weight, taken) }
+    )
+    taken += weight
+  }
+
+  exits
+}
+
+// The symbol's targets start at `first`.
+inline fn Exit.of(table_bits: Int, width: Int, weight: Int, first: Int) -> Exit {
+  most_bits = table_bits + 1 - weight.bit_width()
+  Exit {
+    bias: u32.wrap((width << 24) + (most_bits << 16) - (weight << most_bits)),
+    row: u32.wrap(first - weight),
+  }
+}
+
+// Lists a table's states by their owners, and in rising order for each.
+fn fill_targets(edit targets: [u16], weights: [Int], owners: [u16]) {
+  require targets.size == owners.size
+  proved require every symbol, weight in weights {
+    owners.count(owner => owner == symbol) == weight
+  }
+
+  claim every symbol, weight in weights { lists_states(targets, weights, owners, symbol, weight) }
+
+  var next_target = List<Int>(), taken = 0
+  next_target.reserve(weights.size)
+  for symbol, weight in weights {
+    invariant taken == weights[..symbol].sum() and next_target.size == symbol
+    invariant every earlier, next in next_target { next == weights[..earlier].sum() }
+
+    next_target.push(taken)
+    taken += weight
+  }
+
+  for state, owner in owners {
+    invariant next_target.size == weights.size
+    invariant every symbol, next in next_target {
+      next == weights[..symbol].sum() + owners[..state].count(each => each == symbol)
+    }
+
+    invariant every symbol in 0..weights.size {
+      lists_states(targets, weights, owners, symbol, owners[..state].count(each => each == symbol))
+    }
+
+    spec earlier = targets
+    edit at = next_target[owner]
+    targets[at] = u16(owners.size + state)
+    proof lists_one_more(earlier, targets, weights, owners, state)
+    at += 1
+  }
+}
+
 // Cells needn't be finer than the finest bin, and fewer of them stay in the cache.
 fn coarsest_cells(shapes: Shapes) -> Cells {
+  claim result.background(0) == shapes.cells.background(0)
+
   whole = shapes.cells.background(0)
   var width = min(whole.width, 63)
   for learned in shapes.of_keys {
@@ -93,22 +149,33 @@ fn coarsest_cells(shapes: Shapes) -> Cells {
 
 // Gives a cell the exit of a symbol that holds it all, unless that's the background and a finer bin
 // holds a part.
-fn fill_cells(
-  edit row: [Exit],
-  cells: Cells,
-  bin_count: Size,
-  symbols: [code.Symbol],
-  exits: [Exit],
-) {
-  if symbols.size > bin_count { row.fill(exits[bin_count]) }
+fn fill_cells(edit row: [Exit], cells: Cells, bin_count: Size, symbols: [Symbol], exits: [Exit]) {
+  require row.size == cells.slot_count()
+  proved require every exit in row { exit == no_exit }
+  proved require if symbols.get(bin_count) is some(last) { last.is_for(cells.background(0)) }
+  claim every cell, exit in row { exit.suits(cells, cell, symbols, exits) }
+
+  cell_count = row.size - 1
+  if symbols.size > bin_count {
+    row[..cell_count].fill(exits[bin_count])
+    prove every cell in 0..cell_count { holds_cell(symbols[bin_count], cells, cell) } by {
+      fills_bin(symbols[bin_count], cells, cell)
+    }
+  }
 
   for at, symbol in symbols[..bin_count] {
+    invariant every cell, exit in row { exit.suits(cells, cell, symbols, exits) }
+
     start = u64.wrap(symbol.low -% cells.low)
-    if start >> cells.width >= row.size { continue }
+    if start >> cells.width >= cell_count { continue }
 
     first = Int(start >> cells.width)
     if cells.width <= symbol.width <= start.trailing_zeros() {
-      end = first + min(1 << min(symbol.width - cells.width, cells.levels), row.size - first)
+      end = first + min(1 << min(symbol.width - cells.width, cells.levels), cell_count - first)
+      prove every cell in first..end { holds_cell(symbols[at], cells, cell) } by {
+        fills_bin(symbol, cells, cell)
+      }
+
       row[first..end].fill(exits[at])
     } else {
       row[first] = no_exit

@@ -24,6 +24,7 @@ pub data Shapes { cells: Cells, of_keys: List<Shape>, is_sampled: Bool, usual: I
 
 // 2^levels cells in a row from `low`, each of which spans 2^width numbers.
 pub data Cells { low: Int, width: Int where 0 <= it < 64, levels: Int where 0 <= it <= max_levels }
+  where width + levels <= 64
 
 const max_levels = 12
 
