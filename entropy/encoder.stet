@@ -186,8 +186,38 @@ fn fill_cells(edit row: [Exit], cells: Cells, bin_count: Size, symbols: [Symbol]
 // The states that the decoder will end in.
 pub fn Encoder.start(self) -> States { [u16(1 << @code.table_bits); 4] }
 
+// Where the decoder will be, when it has this much left to pop.
+pub spec fn Encoder.progress(self, states: States, left: Int) -> Progress {
+  size = 1 << @code.table_bits
+  Progress {
+    a: states[0] - size,
+    b: states[1] - size,
+    c: states[2] - size,
+    d: states[3] - size,
+    stack: left,
+  }
+}
+
+pub spec fn Encoder.can_be_in(self, states: States) -> Bool {
+  every state in states { 1 << @code.table_bits <= state < 2 << @code.table_bits }
+}
+
 // Pushes the states that the decoder starts in.
 pub fn Encoder.finish(self, states: States, edit out: Writer) {
+  claim if @can_be_in(states) and (old out).stack() > 0 {
+    meaning.started(@code, out.stack()) == some(@progress(states, (old out).stack()))
+  }
+
+  prove every k in 0..4 {
+    if @can_be_in(states) {
+      top(states[k], @code.table_bits) == states[k] - (1 << @code.table_bits)
+    }
+  } by {
+    if @can_be_in(states) {
+      stack.parts_are_unique(1, states[k] - (1 << @code.table_bits), @code.table_bits)
+    }
+  }
+
   for k in reverse 0..4 { out.push(states[k], @code.table_bits) }
 }
 
@@ -202,6 +232,8 @@ pub type Scratch {
   // The bits of each two numbers, and how many there are.
   words: [u64; run_size / 2] = [0; run_size / 2],
   counts: [u8; run_size / 2] = [0; run_size / 2],
+  // The state that each number is popped in, and then the four that follow the run.
+  trail: ProofOnly<List<Int>> = proof_only([]),
 }
 
 pub fn Scratch.new() -> Scratch { Scratch {} }
@@ -216,44 +248,94 @@ pub fn Encoder.push_run(
 ) {
   require values.size == keys.size, values.size <= run_size
 
+  // Popping the run gives these numbers, and leaves the states and the stack as they were.
+  claim if @can_be_in(old states) and (old out).stack() > 0 {
+    @can_be_in(states)
+      and out.stack() > 0
+      and after_run(@code, Numbers { keys, values }, @progress(states, out.stack()))
+        == some(@progress(old states, (old out).stack()))
+  }
+
   if @code.usual is some(usual) and shape.count_equal(values, usual) == values.size {
     return out.push(1, 1)
   }
 
-  scratch.locate(@cells, values, keys)
-  var left: Count = values.size
-  while left > 0 {
-    if left % 4 == 0 {
-      left = scratch.walk(@cell_exits, @targets, left, edit states)
-    }
-
-    if left == 0 { break }
-    left -= 1
-    @walk_one(values[left], keys[left], left, edit states[left % 4], edit scratch)
-  }
-
+  spec job = Job { coder: self, run: Numbers { keys, values }, first: states }
+  @find_moves(values, keys, edit states, edit scratch, proof_only(job))
   scratch.join_pairs(values.size)
-  if values.size % 2 == 1 { scratch.push_one(values.size - 1, edit out) }
-  var pairs = values.size / 2
-  while pairs > 0 {
-    out.make_room(pairs * word_bits)
-    pairs = scratch.push_pairs(pairs, edit out)
-    if pairs == 0 { break }
-    pairs -= 1
-    scratch.push_one(2 * pairs + 1, edit out)
-    scratch.push_one(2 * pairs, edit out)
+  scratch.push_moves(values.size, edit out)
+  proof pops_moves(job, scratch, 0, (old out).stack())
+  prove if job.is_valid() {
+    trail_progress(job, scratch, 0, out.stack()) == @progress(states, out.stack())
   }
 
   if @code.usual is not none { out.push(0, 1) }
 }
 
+// Moves the states past every number, from the last to the first.
+inline fn Encoder.find_moves(
+  self,
+  values: [Int],
+  keys: [u16],
+  edit states: States,
+  edit scratch: Scratch,
+  job: ProofOnly<Job>,
+) {
+  require values.size == keys.size, values.size <= run_size
+  proved require identical(job, Job { coder: self, run: Numbers { keys, values }, first: states })
+  claim if job.is_valid() { scratch.has_walked(job, 0, states) }
+
+  scratch.locate(@cells, values, keys)
+  scratch.trail = proof_only(range_list(0, values.size + 4).map(at => Int(states[at % 4])))
+  var left: Count = values.size
+  while left > 0 {
+    invariant left <= values.size and scratch.has_located(@cells, values, keys, left)
+    invariant if job.is_valid() { scratch.has_walked(job, left, states) }
+
+    if left % 4 == 0 {
+      left = scratch.walk(@cell_exits, @targets, left, edit states, job)
+    }
+
+    if left == 0 { break }
+    left -= 1
+    states[left % 4] = @walk_one(values[left], keys[left], left, states[left % 4], edit scratch)
+  }
+}
+
+inline fn Scratch.push_moves(self, count: Count, edit out: Writer) {
+  proved require @has_pairs(count / 2)
+  claim if (old out).stack() > 0 and are_moves(@moves, count) {
+    out.stack() == stacked(@moves, @offsets, 0, count, (old out).stack())
+  }
+
+  spec is_valid = out.stack() > 0 and are_moves(@moves, count)
+  if count % 2 == 1 { @push_one(count - 1, edit out) }
+  var pairs = count / 2
+  while pairs > 0 {
+    invariant 0 <= pairs <= count / 2
+    invariant if is_valid {
+      out.stack() == stacked(@moves, @offsets, 2 * pairs, count, (old out).stack())
+    }
+
+    out.make_room(pairs * word_bits)
+    pairs = @push_pairs(pairs, edit out, proof_only(Pushing { count, under: (old out).stack() }))
+    if pairs == 0 { break }
+    pairs -= 1
+    @push_one(2 * pairs + 1, edit out)
+    @push_one(2 * pairs, edit out)
+  }
+}
+
 simd fn Scratch.locate(edit self, cells: Cells, values: [Int], keys: [u16]) {
   require values.size == keys.size, values.size <= run_size
+  claim @has_located(cells, values, keys, values.size)
 
   (low, width, outside) = (cells.low, cells.width, u64(1) << cells.levels)
   slot_count = u32(cells.slot_count())
   var at: Size = 0
   while at + 16 <= values.size {
+    invariant @has_located(cells, values, keys, at)
+
     var offsets = [u64(0); 16], slots = [u32(0); 16]
     for k in 0..16 { offsets[k] = u64.wrap(values[at + k] -% low) }
     for k in 0..16 { slots[k] = u32.wrap(min(offsets[k] >> width, outside)) }
@@ -263,6 +345,8 @@ simd fn Scratch.locate(edit self, cells: Cells, values: [Int], keys: [u16]) {
   }
 
   for i in at..values.size {
+    invariant @has_located(cells, values, keys, i)
+
     (@offsets[i], @slots[i]) = (u64.wrap(values[i] -% low), cells.slot_of(values[i], keys[i]))
   }
 }
@@ -275,13 +359,50 @@ simd fn Scratch.walk(
   targets: [u16],
   end: Count,
   edit states: States,
+  job: ProofOnly<Job>,
 ) -> Count {
+  proved require exits == job.coder.cell_exits and targets == job.coder.targets and end % 4 == 0
+  proved require @has_located(job.coder.cells, job.run.values, job.run.keys, end)
+  claim result <= end
+  claim if job.is_valid() and (old self).has_walked(job, end, old states) {
+    @has_walked(job, result, states)
+  }
+
+  spec is_valid = job.is_valid() and @has_walked(job, end, states)
   var a = u32(states[0]), b = u32(states[1]), c = u32(states[2]), d = u32(states[3]), left = end
   while left >= 4 {
+    invariant left <= end and left % 4 == 0 and max(max(a, b), max(c, d)) <= 0xffff
+    invariant if is_valid { @has_walked(job, left, [u16(a), u16(b), u16(c), u16(d)]) }
+
+    spec before = self
+    prove if is_valid {
+      @trail[left] == a
+        and @trail[left + 1] == b
+        and @trail[left + 2] == c
+        and @trail[left + 3] == d
+    }
+
+    proof leaves_cell(job, before, left - 1, d)
+    proof leaves_cell(job, before, left - 2, c)
+    proof leaves_cell(job, before, left - 3, b)
+    proof leaves_cell(job, before, left - 4, a)
     next_d = @leave(left - 1, d, exits[@slots[left - 1]], targets) else break
     next_c = @leave(left - 2, c, exits[@slots[left - 2]], targets) else break
     next_b = @leave(left - 3, b, exits[@slots[left - 3]], targets) else break
     a = @leave(left - 4, a, exits[@slots[left - 4]], targets) else break
+    prove if is_valid {
+      @has_moves(job, left)
+        and @trail[left - 4] == a
+        and @trail[left - 3] == next_b
+        and @trail[left - 2] == next_c
+        and @trail[left - 1] == next_d
+    }
+
+    prove if is_valid { @has_move(job, left - 1) }
+    prove if is_valid { @has_move(job, left - 2) }
+    prove if is_valid { @has_move(job, left - 3) }
+    prove if is_valid { @has_move(job, left - 4) }
+    prove if is_valid { @has_moves(job, left - 4) }
     (b, c, d) = (next_b, next_c, next_d)
     left -= 4
   }
@@ -293,17 +414,36 @@ simd fn Scratch.walk(
 // Notes a number's move, and returns the next state.
 inline fn Scratch.leave(edit self, at: Int, state: u32, exit: Exit, targets: [u16]) -> u32? {
   require 0 <= at < run_size
+  claim result == exit.leads_to(state, targets)
+  claim @trail == with_state(old @trail, at, result else 0)
+  claim every other, move in @moves {
+    move == if other == at { exit.move(state) } else { (old @moves)[other] }
+  }
 
   move = state +% exit.bias
   @moves[at] = move
   target = (state >> state_bits(move)) +% exit.row
+  @trail = proof_only(with_state(@trail, at, targets.get(target) else 0))
   if target < targets.size { u32(targets[target]) } else { none }
 }
 
-fn Encoder.walk_one(self, value: Int, key: u16, at: Int, edit state: u16, edit scratch: Scratch) {
+fn Encoder.walk_one(self, value: Int, key: u16, at: Int, state: u16, edit scratch: Scratch) -> u16 {
   require 0 <= at < run_size
+  proved require scratch.is_located(@cells, value, key, at)
+  claim scratch.trail == with_state((old scratch).trail, at, result)
+  claim every other in 0..run_size {
+    if other != at {
+      scratch.moves[other] == (old scratch).moves[other]
+        and scratch.offsets[other] == (old scratch).offsets[other]
+    }
+  }
+
+  claim if is_state(@code, state) {
+    is_move(@code, key, value, scratch.moves[at], scratch.offsets[at], result, state)
+  }
 
   var exit = @cell_exits[scratch.slots[at]]
+  proof cell_exit_codes(self, key, value)
   if exit == no_exit {
     (learned, symbols) = (@shapes.of_keys[key], @code.tables[key])
     is_in_background = symbols.size > learned.bins.size and @cells.background(0).holds(value)
@@ -314,20 +454,24 @@ fn Encoder.walk_one(self, value: Int, key: u16, at: Int, edit state: u16, edit s
     } else {
       shape.zigzag(value)
     }
+
+    proof if found < symbols.size { bin_has_offset(symbols[found], value) }
+    proof exit_codes(self, exit, key, found, value, scratch.offsets[at])
   }
 
   next = scratch.leave(at, state, exit, @targets)
-  state = u16(next else panic("a column that wasn't sampled has a symbol for each number"))
+  u16(next else panic("a column that wasn't sampled has a symbol for each number"))
 }
 
 simd fn Scratch.join_pairs(edit self, count: Count) {
+  claim @has_pairs(count / 2)
+
   for at in 0..count by 16 {
+    invariant @has_pairs(min(at, count) / 2)
+
     var words = [u64(0); 16], counts = [u64(0); 16]
     for k in 0..16 {
-      move = u64(@moves[at + k])
-      (shed, width) = (state_bits(move), offset_bits(move))
-      words[k] = (lowest(move, shed) <<% (width & 63)) | lowest(@offsets[at + k], width & 63)
-      counts[k] = u64.wrap(shed + width)
+      (words[k], counts[k]) = bits_of(@moves[at + k], @offsets[at + k])
     }
 
     var joined = [u64(0); 8], both = [u64(0); 8]
@@ -341,17 +485,44 @@ simd fn Scratch.join_pairs(edit self, count: Count) {
   }
 }
 
+// Returns a number's bits, if they fit in a word, and how many there are.
+inline fn bits_of(move: u64, offset: u64) -> (u64, u64) {
+  (shed, width) = (state_bits(move), offset_bits(move))
+  ((lowest(move, shed) <<% (width & 63)) | lowest(offset, width & 63), u64.wrap(shed + width))
+}
+
 // Pushes the pairs before `end`, until one doesn't fit in a word. Returns how many are left.
-simd fn Scratch.push_pairs(self, end: Int, edit out: Writer) -> Int {
+simd fn Scratch.push_pairs(self, end: Int, edit out: Writer, job: ProofOnly<Pushing>) -> Int {
   require 0 <= end <= run_size / 2
+  proved require @has_pairs(end) and 2 * end <= job.count
+
+  spec is_valid = job.under > 0
+    and are_moves(@moves, job.count)
+    and (old out).stack() == stacked(@moves, @offsets, 2 * end, job.count, job.under)
+
+  claim 0 <= result <= end
+  claim if is_valid {
+    out.stack() == stacked(@moves, @offsets, 2 * result, job.count, job.under)
+  }
 
   var word = out.word, count: Pending = out.count, size: Size = out.size, left = 0
   edit bytes = out.out[..]
   for at in reverse 0..end {
+    invariant left == 0
+    invariant if is_valid {
+      bits.written(bytes, size, word, count)
+        == stacked(@moves, @offsets, 2 * at, job.count, job.under)
+    }
+
     added = @counts[at]
     if added > word_bits {
       left = at + 1
       break
+    }
+
+    proof if is_valid {
+      pushes_pair(self, at, bits.written(bytes, size, word, count))
+      bits.joins_word(bytes, size, word, count, @words[at], added)
     }
 
     word = (word <<% added) | @words[at]
@@ -363,6 +534,11 @@ simd fn Scratch.push_pairs(self, end: Int, edit out: Writer) -> Int {
 }
 
 fn Scratch.push_one(self, at: Int, edit out: Writer) {
+  require 0 <= at < run_size
+  claim if (old out).stack() > 0 {
+    out.stack() == with_number((old out).stack(), @moves[at], @offsets[at])
+  }
+
   (move, offset) = (@moves[at], @offsets[at])
   out.push(move, state_bits(move))
   if offset_bits(move) != escape_mark { return out.push(offset, offset_bits(move)) }

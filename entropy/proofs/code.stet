@@ -93,3 +93,9 @@ proof fn stride_visits_all(size: Int, turn: Int) {
   prove turn_of(state_of(turn, size), size) == turn by { cases bits }
   prove every state in 0..size { state_of(turn_of(state, size), size) == state } by { cases bits }
 }
+
+pub proof fn weights_fill_table(given: Code, key: Int) {
+  require 0 <= key < given.tables.size
+  claim given.weights_of(key).sum() == 1 << given.table_bits
+  claim every weight in given.weights_of(key) { weight >= 0 }
+}

@@ -250,3 +250,464 @@ proof fn adds_cell_exits(
     rows_are_apart(earlier, later, key, cells.slot_count(), other)
   }
 }
+
+// One number.
+
+// The encoder's states are the decoder's, plus the table's size.
+spec fn is_state(given: Code, state: Int) -> Bool {
+  1 << given.table_bits <= state < 2 << given.table_bits
+}
+
+spec fn is_offset(bin: Symbol?, offset: u64, value: Int) -> Bool {
+  opaque
+
+  if bin is some(it) { return it.low +% Int.wrap(top(offset, it.width)) == value }
+  value == if offset % 2 == 0 { offset / 2 } else { -(offset + 1) / 2 }
+}
+
+// This move and offset take the decoder from one state to the next, and give it the value.
+spec fn is_move(
+  given: Code,
+  key: Int,
+  value: Int,
+  move: Move,
+  offset: u64,
+  state: Int,
+  next: Int,
+) -> Bool {
+  opaque
+
+  claim if result {
+    is_state(given, state)
+      and is_state(given, next)
+      and state_bits(move) <= 12
+      and offset_bits(move) <= escape_mark
+  }
+
+  size = 1 << given.table_bits
+  bin = bin_of(given, key, meaning.owner(given, key, state - size))
+  (low, width) = meaning.next_states(given.table_bits, meaning.rank(given, key, state - size))
+  0 <= key < given.tables.size
+    and is_state(given, state)
+    and is_state(given, next)
+    and offset_bits(move) == width_of(bin)
+    and is_offset(bin, offset, value)
+    and state_bits(move) == width
+    and width <= 12
+    and low + top(move, width) == next - size
+}
+
+spec fn Exit.target(self, state: u32) -> u32 { (state >> state_bits(state +% @bias)) +% @row }
+
+spec fn Exit.move(self, state: u32) -> Move {
+  opaque
+  state +% @bias
+}
+
+spec fn Exit.leads_to(self, state: u32, targets: [u16]) -> u32? {
+  opaque
+
+  claim if result is some(next) { next <= 0xffff }
+
+  u32(try targets.get(@target(state)))
+}
+
+proof fn leaves_cell(job: Job, scratch: Scratch, at: Int, state: u32) {
+  spec coder = job.coder
+  spec key = job.run.keys.get(at) else 0
+  spec value = job.run.values.get(at) else 0
+
+  require scratch.is_located(coder.cells, value, key, at)
+
+  claim if is_state(coder.code, state)
+      and coder.cell_exits.get(scratch.slots[at]) is some(exit)
+      and exit.leads_to(state, coder.targets) is some(next) {
+    is_move(coder.code, key, value, exit.move(state), scratch.offsets[at], next, state)
+  }
+
+  cell_exit_codes(coder, key, value)
+}
+
+// Leaving any state by this exit codes the value, unless it leads past the targets.
+spec fn Exit.codes(self, coder: Encoder, key: Int, value: Int, offset: u64) -> Bool {
+  every state: u32 {
+    if is_state(coder.code, state) and coder.targets.get(@target(state)) is some(target) {
+      is_move(coder.code, key, value, state +% @bias, offset, target, state)
+    }
+  }
+}
+
+proof fn exit_codes(coder: Encoder, exit: Exit, key: Int, symbol: Int, value: Int, offset: u64) {
+  require 0 <= key < coder.code.tables.size, exit.is_for(coder.code, key, symbol)
+  require is_offset(bin_of(coder.code, key, symbol), offset, value)
+  claim exit.codes(coder, key, value, offset)
+
+  code.weights_fill_table(coder.code, key)
+  if coder.code.weights_of(key)[symbol] == 0 {
+    no_exit_codes(coder, key, value, offset)
+  } else {
+    prove every state: u32 {
+      if is_state(coder.code, state) and coder.targets.get(exit.target(state)) is some(target) {
+        is_move(coder.code, key, value, state +% exit.bias, offset, target, state)
+      }
+    } by {
+      if is_state(coder.code, state) { exit_moves(coder, exit, key, symbol, value, offset, state) }
+    }
+  }
+}
+
+proof fn no_exit_codes(coder: Encoder, key: Int, value: Int, offset: u64) {
+  claim no_exit.codes(coder, key, value, offset)
+
+  prove coder.targets.size <= 1 << 22 by { cases coder.code.table_bits }
+  prove every state: u32 {
+    if state < 1 << 13 { no_exit.target(state) >= 1 << 31 }
+  }
+}
+
+proof fn exit_moves(
+  coder: Encoder,
+  exit: Exit,
+  key: Int,
+  symbol: Int,
+  value: Int,
+  offset: u64,
+  state: u32,
+) {
+  require 0 <= key < coder.code.tables.size,
+    exit.is_for(coder.code, key, symbol),
+    is_state(coder.code, state)
+  require is_offset(bin_of(coder.code, key, symbol), offset, value),
+    (coder.code.weights_of(key).get(symbol) else 0) > 0
+  claim coder.targets.get(exit.target(state)) is some(target)
+    and is_move(coder.code, key, value, state +% exit.bias, offset, target, state)
+
+  spec (given, weights, move) = (coder.code, coder.code.weights_of(key), state +% exit.bias)
+  spec (weight, size, shed) = (weights[symbol], 1 << given.table_bits, state_bits(move))
+  code.weights_fill_table(given, key)
+  sums_rise(weights, symbol, symbol)
+  sheds_to_rank(given.table_bits, width_of(bin_of(given, key, symbol)), weight, state, exit.bias)
+  spec place = weights[..symbol].sum() + (state >> shed) - weight
+  prove key * size + size <= coder.targets.size <= 1 << 22 by { cases given.table_bits }
+  prove exit.target(state) == key * size + place
+  spec row = row_of(coder.targets, key, size)
+  spec owners = code.owners_of(weights, size)
+  prove has_targets(row, given, key)
+  prove lists_states(row, weights, owners, symbol, weight)
+  prove row[place] == coder.targets[key * size + place]
+  prove is_nth(owners, symbol, (state >> shed) - weight, row[place] - size)
+  prove meaning.owner(given, key, row[place] - size) == symbol
+  prove meaning.rank(given, key, row[place] - size) == state >> shed
+}
+
+// A bias makes a state shed just enough bits to leave one of the symbol's ranks.
+proof fn sheds_to_rank(table_bits: Int, width: Int, weight: Int, state: u32, bias: u32) {
+  spec most_bits = max(table_bits + 1 - u16.wrap(weight).bit_width(), 0)
+  spec move = state +% bias
+  spec shed = state_bits(move)
+
+  require 0 <= table_bits <= 12, 0 <= width <= escape_mark, 1 <= weight <= 1 << table_bits
+  require 1 << table_bits <= state < 2 << table_bits
+  require bias == u32.wrap((width << 24) + (most_bits << 16) - (weight << most_bits))
+
+  claim offset_bits(move) == width and shed <= 12 and weight <= state >> shed < 2 * weight
+  claim meaning.next_states(table_bits, state >> shed)
+    == (state - top(move, shed) - (1 << table_bits), shed)
+
+  spec least = weight << most_bits
+  prove 1 << table_bits <= least < 2 << table_bits by { cases most_bits }
+  prove most_bits > 0 or state >= least
+  prove move == (width << 24) + (most_bits << 16) + state - least
+  prove shed == most_bits - Int(state < least) and offset_bits(move) == width
+  prove weight <= state >> shed < 2 * weight by { cases shed }
+  prove ((state >> shed) << shed) + top(move, shed) == state by { cases shed }
+  prove u16.wrap(state >> shed).bit_width() == table_bits + 1 - shed by { cases shed }
+}
+
+spec fn slot_for(cells: Cells, value: Int, key: u16) -> Int {
+  key * cells.slot_count() + min(u64.wrap(value - cells.low) >> cells.width, 1 << cells.levels)
+}
+
+proof fn cell_exit_codes(coder: Encoder, key: u16, value: Int) {
+  spec offset = u64.wrap(value - coder.cells.low)
+
+  claim if coder.cell_exits.get(slot_for(coder.cells, value, key)) is some(exit) {
+    key < coder.code.tables.size
+      and if Int.min_value() <= value <= Int.max_value() { exit.codes(coder, key, value, offset) }
+  }
+
+  spec (cells, size) = (coder.cells, coder.cells.slot_count())
+  spec cell = min(offset >> cells.width, 1 << cells.levels)
+  no_exit_codes(coder, key, value, offset)
+  if key >= coder.code.tables.size {
+    mul_monotonic(coder.code.tables.size, key, size)
+  } else if Int.min_value() <= value <= Int.max_value() {
+    mul_monotonic(key + 1, coder.code.tables.size, size)
+    spec row = row_of(coder.cell_exits, key, size)
+    prove has_cell_exits(row, cells, coder.code, key)
+      and row[cell] == coder.cell_exits[key * size + cell]
+    prove every at, bin in coder.code.tables[key] {
+      if row[cell].is_for(coder.code, key, at) and holds_cell(bin, cells, cell) {
+        row[cell].codes(coder, key, value, offset)
+      }
+    } by {
+      if row[cell].is_for(coder.code, key, at) and holds_cell(bin, cells, cell) {
+        cell_has_offset(bin, cells, value)
+        exit_codes(coder, row[cell], key, at, value, offset)
+      }
+    }
+  }
+}
+
+proof fn cell_has_offset(bin: Symbol, cells: Cells, value: Int) {
+  spec offset = u64.wrap(value - cells.low)
+
+  require Int.min_value() <= value <= Int.max_value(), holds_cell(bin, cells, offset >> cells.width)
+
+  claim is_offset(bin, offset, value)
+
+  stack.word_has_fields(offset, cells.width)
+  stack.pops_join(offset, cells.width, bin.width - cells.width)
+  prove offset == u64.wrap(bin.low -% cells.low) + top(offset, bin.width)
+}
+
+proof fn bin_has_offset(bin: Symbol, value: Int) {
+  require Int.min_value() <= value <= Int.max_value(),
+    u64.wrap(value -% bin.low).bit_width() <= bin.width
+  claim is_offset(bin, u64.wrap(value -% bin.low), value)
+
+  stack.parts_are_unique(0, u64.wrap(value -% bin.low), bin.width)
+}
+
+// A stack with one more number's bits.
+spec fn with_number(under: Int, move: Move, offset: u64) -> Int {
+  opaque
+
+  claim if under > 0 { result > 0 }
+
+  with_state = pushed(under, move, state_bits(move))
+  if offset_bits(move) != escape_mark { return pushed(with_state, offset, offset_bits(move)) }
+  width = max(offset.bit_width(), 1)
+  pushed(pushed(with_state, offset, width), width - 1, code.escape_width_bits)
+}
+
+proof fn pops_number(
+  given: Code,
+  key: Int,
+  value: Int,
+  move: Move,
+  offset: u64,
+  state: Int,
+  next: Int,
+  under: Int,
+) {
+  spec size = 1 << given.table_bits
+
+  require is_move(given, key, value, move, offset, state, next), under > 0
+
+  claim meaning.pop(given, key, state - size, with_number(under, move, offset))
+    == some(meaning.Popped { value, state: next - size, stack: under })
+
+  spec width = max(offset.bit_width(), 1)
+  spec bin = bin_of(given, key, meaning.owner(given, key, state - size))
+  stack.parts_are_unique(0, offset, width)
+  stack.parts_are_unique(0, width - 1, code.escape_width_bits)
+  prove meaning.pop_value(bin, with_number(under, move, offset))
+      == (value, pushed(under, move, state_bits(move))) by {
+    cases bin is none
+  }
+}
+
+// A run.
+
+// A run that's being pushed, and the states before it was.
+spec data Job { coder: Encoder, run: Numbers, first: States }
+
+spec fn Job.is_valid(self) -> Bool {
+  @coder.can_be_in(@first) and @run.keys.size == @run.values.size and @run.values.size <= run_size
+}
+
+spec fn Scratch.is_located(self, cells: Cells, value: Int, key: u16, at: Int) -> Bool {
+  0 <= at < run_size
+    and Int.min_value() <= value <= Int.max_value()
+    and @offsets[at] == u64.wrap(value - cells.low)
+    and @slots[at] == slot_for(cells, value, key)
+}
+
+spec fn Scratch.has_located(self, cells: Cells, values: [Int], keys: [u16], count: Int) -> Bool {
+  count <= values.size
+    and count <= keys.size
+    and every at in 0..count { @is_located(cells, values[at], keys[at], at) }
+}
+
+spec fn with_state(trail: [Int], at: Int, state: Int) -> [Int] {
+  if 0 <= at < trail.size { trail.with_item_at(at, state) } else { trail }
+}
+
+// The numbers from `left` on have their moves, which lead from `states` to the job's first ones.
+spec fn Scratch.has_walked(self, job: Job, left: Int, states: States) -> Bool {
+  @has_moves(job, left)
+    and job.coder.can_be_in(states)
+    and every at in left..left + 4 { @trail[at] == states[at % 4] }
+}
+
+spec fn Scratch.has_moves(self, job: Job, left: Int) -> Bool {
+  values = job.run.values
+  job.is_valid()
+    and 0 <= left <= values.size
+    and @trail.size == values.size + 4
+    and (every at in values.size..values.size + 4 { @trail[at] == job.first[at % 4] })
+    and every at in left..values.size { @has_move(job, at) }
+}
+
+spec fn Scratch.has_move(self, job: Job, at: Int) -> Bool {
+  require job.is_valid(), 0 <= at < job.run.values.size, at + 4 < @trail.size
+
+  is_move(
+    job.coder.code,
+    job.run.keys[at],
+    job.run.values[at],
+    @moves[at],
+    @offsets[at],
+    @trail[at],
+    @trail[at + 4],
+  )
+}
+
+// How many numbers are being pushed, and on what stack.
+spec data Pushing { count: Int, under: Int }
+
+spec fn are_moves(moves: [Move], count: Int) -> Bool {
+  count <= moves.size and every at in 0..count {
+    state_bits(moves[at]) <= 12 and offset_bits(moves[at]) <= escape_mark
+  }
+}
+
+// A stack with the numbers from `at` up to `count` pushed on it, last first.
+spec fn stacked(moves: [Move], offsets: [u64], at: Int, count: Int, under: Int) -> Int {
+  decreases max(count - at, 0)
+  claim if under > 0 { result > 0 }
+
+  if at >= count { return under }
+  with_number(
+    stacked(moves, offsets, at + 1, count, under),
+    moves.get(at) else 0,
+    offsets.get(at) else 0,
+  )
+}
+
+spec fn Scratch.has_pairs(self, count: Int) -> Bool {
+  count <= run_size / 2 and every at in 0..count { @has_pair(at) }
+}
+
+spec fn Scratch.has_pair(self, at: Int) -> Bool {
+  require 0 <= at < run_size / 2
+
+  (first, first_count) = bits_of(@moves[2 * at], @offsets[2 * at])
+  (second, second_count) = bits_of(@moves[2 * at + 1], @offsets[2 * at + 1])
+  @words[at] == (second <<% Int.wrap(first_count & 63)) | first
+    and @counts[at] == u8.wrap(first_count +% second_count)
+}
+
+proof fn pushes_pair(scratch: Scratch, at: Int, under: Int) {
+  require 0 <= at < run_size / 2,
+    scratch.has_pair(at),
+    are_moves(scratch.moves, 2 * at + 2),
+    scratch.counts[at] <= word_bits
+  claim scratch.words[at] < 1 << scratch.counts[at]
+  claim pushed(under, scratch.words[at], scratch.counts[at]) == with_number(
+    with_number(under, scratch.moves[2 * at + 1], scratch.offsets[2 * at + 1]),
+    scratch.moves[2 * at],
+    scratch.offsets[2 * at],
+  )
+
+  spec (first, first_count) = bits_of(scratch.moves[2 * at], scratch.offsets[2 * at])
+  spec (second, second_count) = bits_of(scratch.moves[2 * at + 1], scratch.offsets[2 * at + 1])
+  prove scratch.counts[at] == first_count + second_count
+  pushes_bits(under, scratch.moves[2 * at + 1], scratch.offsets[2 * at + 1])
+  pushes_bits(pushed(under, second, second_count), scratch.moves[2 * at], scratch.offsets[2 * at])
+  pushes_two(under, second, second_count, first, first_count)
+}
+
+proof fn pushes_bits(under: Int, move: Move, offset: u64) {
+  spec joined = bits_of(move, offset)
+
+  require joined.1 <= word_bits
+
+  claim joined.0 < 1 << joined.1
+    and pushed(under, joined.0, joined.1) == with_number(under, move, offset)
+
+  spec (shed, width) = (state_bits(move), offset_bits(move))
+  stack.word_has_fields(move, shed)
+  stack.word_has_fields(offset, width)
+  stack.parts_are_unique(0, top(move, shed), shed)
+  stack.parts_are_unique(0, top(offset, width), width)
+  pushes_two(under, lowest(move, shed), shed, lowest(offset, width), width)
+}
+
+proof fn pushes_two(under: Int, high: u64, high_width: Int, low: u64, low_width: Int) {
+  spec both = (high <<% (low_width & 63)) | low
+
+  require high_width >= 0,
+    low_width >= 0,
+    high_width + low_width < 64,
+    high < 1 << high_width,
+    low < 1 << low_width
+
+  claim both < 1 << (high_width + low_width)
+  claim pushed(under, both, high_width + low_width)
+    == pushed(pushed(under, high, high_width), low, low_width)
+
+  stack.word_takes_field(high, low, low_width)
+  stack.parts_are_unique(0, high, 64 - low_width)
+  stack.pushes_join(under, both, high_width, low_width)
+  mul_monotonic(high + 1, 1 << high_width, 1 << low_width)
+}
+
+// Where the decoder is when it comes to a number.
+spec fn trail_progress(job: Job, scratch: Scratch, at: Int, left: Int) -> Progress {
+  size = 1 << job.coder.code.table_bits
+  Progress { a: 0, b: 0, c: 0, d: 0, stack: 0 }
+    .moved(at, (scratch.trail.get(at) else 0) - size, left)
+    .moved(at + 1, (scratch.trail.get(at + 1) else 0) - size, left)
+    .moved(at + 2, (scratch.trail.get(at + 2) else 0) - size, left)
+    .moved(at + 3, (scratch.trail.get(at + 3) else 0) - size, left)
+}
+
+proof fn pops_moves(job: Job, scratch: Scratch, at: Int, under: Int) {
+  spec count = job.run.values.size
+  spec from =
+    trail_progress(job, scratch, at, stacked(scratch.moves, scratch.offsets, at, count, under))
+
+  decreases max(count - at, 0)
+
+  claim if scratch.has_moves(job, at) and under > 0 {
+    after_numbers(job.coder.code, job.run, at, from) == some(job.coder.progress(job.first, under))
+  }
+
+  if scratch.has_moves(job, at) and under > 0 {
+    if at == count {
+      prove from == job.coder.progress(job.first, under) by { cases at % 4 }
+    } else {
+      spec rest = stacked(scratch.moves, scratch.offsets, at + 1, count, under)
+      spec (size, state, next) =
+        (1 << job.coder.code.table_bits, scratch.trail[at], scratch.trail[at + 4])
+      pops_number(
+        job.coder.code,
+        job.run.keys[at],
+        job.run.values[at],
+        scratch.moves[at],
+        scratch.offsets[at],
+        state,
+        next,
+        rest,
+      )
+      prove from.state(at) == state - size
+          and from.moved(at, next - size, rest) == trail_progress(job, scratch, at + 1, rest) by {
+        cases at % 4
+      }
+
+      pops_moves(job, scratch, at + 1, under)
+    }
+  }
+}
