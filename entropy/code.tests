@@ -25,7 +25,7 @@ fn read_all(bytes: [u8], keys: [u16], key_count: KeyCount) -> List<Int> {
   var states = coder.start(edit input)
   for run_keys in keys.chunks(run_size) {
     var rows = [u32(0); run_size + 4], run = [0; run_size]
-    for i, key in run_keys { rows[i] = u32(key) * coder.row_size() }
+    for i, key in run_keys { rows[i] = u32(key) << coder.code.table_bits }
     coder.pop_run(edit rows, edit run, run_keys.size, edit states, edit input)
     values.extend(run[..run_keys.size])
   }

@@ -96,11 +96,9 @@ pub fn expect_finished(states: States) fails Malformed {
   if states != [0; 4] { fail Malformed {} }
 }
 
-// A key's *row* is where its table starts, which is this many steps for each key before it.
-pub inline fn Decoder.row_size(self) -> u32 { u32(1) << @code.table_bits }
-
-// The row of each number in a run. Decoding adds each number's state to its row, four numbers
-// ahead, which leaves the processor's few registers for other things.
+// A key's *row* is where its table starts, which is the key shifted left by the code's
+// `table_bits`. These are the rows of each number in a run. Decoding adds each number's state to
+// its row, four numbers ahead, which leaves the processor's few registers for other things.
 pub type Rows = [u32; run_size + 4]
 
 pub type Run = [Int; run_size]

@@ -137,9 +137,10 @@ pub fn Intake.drain(edit self, use: fn(Batch, Legend)) {
   (@times, @codes) = (times, lanes)
 }
 
-fn Intake.take_batch(edit self) -> (Batch, Legend) {
+pub fn Intake.take_batch(edit self) -> (Batch, Legend) {
   require @count > 0
   claim @count == 0 and result.0.times.size == old @count
+  claim result.0.lane_count == result.1.lane_count()
 
   // Every click can be had back, in its place.
   claim every at in 0..old @count { result.1.leads_to(result.0, at, (old self).click(at)) }

@@ -36,9 +36,12 @@ pub data Layout {
 
 // The layout has all that's needed for a block of this many clicks.
 pub spec fn Layout.covers(self, click_count: Int) -> Bool {
-  (@blinds.size == 0 or @blinds.size == @lane_count)
-    and (if @timing.pulses is some(laser) { laser.covers(click_count) })
-    and (if @timing.steps is some(tagger) { tagger.covers(click_count) })
+  (@blinds.size == 0 or @blinds.size == @lane_count) and @timing.covers(click_count)
+}
+
+pub spec fn Timing.covers(self, click_count: Int) -> Bool {
+  (if @pulses is some(laser) { laser.covers(click_count) })
+    and (if @steps is some(tagger) { tagger.covers(click_count) })
 }
 
 pub type Column = kinds | skips | delays | remainders
@@ -47,6 +50,10 @@ pub type Column = kinds | skips | delays | remainders
 pub fn Layout.columns(self) -> List<Column> {
   claim never panics
   claim every column in Column.all { result.has(column) == @has(column) }
+  claim every at, column in result { (column == :kinds) == (at == 0 and @has(:kinds)) }
+  claim every later in 0..result.size {
+    every earlier in 0..later { result[earlier] != result[later] }
+  }
 
   Column.all.filter(column => @has(column))
 }

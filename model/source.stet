@@ -1,7 +1,9 @@
 // Says which numbers stand for each of a block's clicks, one click at a time. The code that makes
 // those numbers and the code that turns them back into clicks are both proved against this.
 
-import ../entropy/code { run_size }
+import ../entropy/code { Code, run_size }
+import ../entropy/meaning { Numbers, Progress, after_run }
+import ../entropy/stack
 import ../rhythm/ruler { fits }
 import ./batch { Batch }
 import ./layout { Column, Layout, Timing, strip_size }
@@ -168,6 +170,50 @@ pub spec fn Source.keys(self, column: Column, start: Int) -> [u16] {
   claim every at, key in result { key == @key(column, start, at) }
 
   range_list(0, @count(column, start)).map(at => @key(column, start, at))
+}
+
+pub spec fn Source.numbers(self, column: Column, start: Int) -> Numbers {
+  Numbers { keys: @keys(column, start), values: @values(column, start) }
+}
+
+// The strip of a source's clicks from `start` on, and the code of each of its `columns`.
+pub spec data Coded { source: Source, columns: [Column], codes: [Code], start: Int }
+
+pub spec fn Coded.end(self) -> Int { min(@start + strip_size, @source.size()) }
+
+pub spec fn Coded.is_valid(self) -> Bool {
+  @source.is_valid()
+    and 0 <= @start < @source.size()
+    and @start % strip_size == 0
+    and @codes.size == @columns.size
+}
+
+// The stack starts each column but the `started` ones, and then has the strip's runs.
+pub spec fn Coded.is_on(self, left: Int, started: [Progress]) -> Bool {
+  decreases max(@codes.size - started.size, 0)
+
+  given = @codes.get(started.size) else return @has_runs(left, started, @start, 0)
+  next = meaning.started(given, left) else return false
+  @is_on(next.stack, started + [Progress { ..next, stack: 0 }])
+}
+
+// The stack has the strip's numbers, from one column of the run at `start` on, and nothing else.
+pub spec fn Coded.has_runs(self, left: Int, states: [Progress], start: Int, at: Int) -> Bool {
+  decreases (max(@end() - start, 0), max(@columns.size - at, 0))
+
+  if start >= @end() {
+    return left == stack.empty
+      and states.all(each => each == Progress { a: 0, b: 0, c: 0, d: 0, stack: 0 })
+  }
+
+  column = @columns.get(at) else return @has_runs(left, states, start + run_size, 0)
+  if at >= min(states.size, @codes.size) { return false }
+  next = after_run(@codes[at], @source.numbers(column, start), Progress {
+    ..states[at],
+    stack: left,
+  }) else return false
+
+  @has_runs(next.stack, states.with_item_at(at, Progress { ..next, stack: 0 }), start, at + 1)
 }
 
 // A kind has its lane in its low bits, and no more than `kind_bits` in all.
