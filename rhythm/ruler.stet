@@ -1,5 +1,7 @@
 // A ruler covers a block with spans of clicks, in each of which the laser keeps one period.
 
+part proofs/ruler
+
 import cursor { Cursor }
 import ../entropy/wire { Malformed }
 import ./grid { Grid, Period }
@@ -19,15 +21,6 @@ pub spec fn Ruler.covers(self, click_count: Int) -> Bool {
 pub spec fn Ruler.grid_of(self, click: Int) -> Grid {
   opaque
   @spans.first_where(span => click < span.end)?.grid else before_first
-}
-
-proof fn span_has_its_grid(given: Ruler, at: Int) {
-  require 0 <= at < given.spans.size
-  claim every click in 0..given.spans[at].end {
-    if at == 0 or given.spans[at - 1].end <= click { given.grid_of(click) == given.spans[at].grid }
-  }
-
-  prove every earlier in reverse 0..at { given.spans[earlier].end <= given.spans[at - 1].end }
 }
 
 // The pulse that a click is given, and then its delay.
