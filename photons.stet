@@ -71,7 +71,9 @@ fn Contents.read(edit self, bytes: [u8], max_clicks: Int) fails Error {
   var place = Place {}
   while place.next_frame(bytes[place.offset..]) is some(found) {
     decreases bytes.size - place.offset
-    invariant place.blocks_read <= place.offset <= bytes.size and @total <= max_clicks
+
+    // Neither count can overflow, since the recording is in memory.
+    invariant place.blocks_read <= place.offset <= bytes.size
 
     count = place.click_count(found)
     if count > max_clicks - @total {

@@ -23,7 +23,6 @@ pub fn Writer.make_room(edit self, bits: Size) {
   claim if (old self).stack() > 0 { @stack() == (old self).stack() }
 
   @out.grow_to(@size + bits / 8 + 16, 0)
-  prove if @size <= old @out.size { @out[..@size] == (old @out)[..@size] }
 }
 
 // Pushes the low `width` bits of `value`.
@@ -32,7 +31,6 @@ pub fn Writer.push(edit self, value: u64, width: Int) {
   claim if (old self).stack() > 0 { @stack() == pushed((old self).stack(), value, width) }
   claim is_flushed(@out, @size, @word, @count)
 
-  proof stack.word_has_fields(value, 32)
   proof stack.pushes_join(@stack(), value, max(width - 32, 0), 32)
   @make_room(width)
   if width > 32 { @push_narrow(value >> 32, width - 32) }
@@ -58,7 +56,6 @@ pub inline fn flush(edit out: [u8], edit size: Size, word: u64, count: Int) -> P
   claim written(out, size, word, result) == written(old out, old size, word, count)
 
   out.store_be64(size, word <<% (-count & 63))
-  prove out[..size] == (old out)[..size]
   proof stored_bytes(out, size, word, count)
   proof stored_rest(out, size, word, count)
   size += count >> 3
@@ -117,7 +114,6 @@ pub fn Reader.pop(edit self, width: Int) -> u64 fails Malformed {
     result == top((old self).stack(), width) and @stack() == below((old self).stack(), width)
   }
 
-  proof reads_on(@bytes, @left, 0)
   proof stack.pops_join(@stack(), 32, max(width - 32, 0))
   low = @pop_narrow(min(width, 32))
   if width > 32 { low | (@pop_narrow(width - 32) << 32) } else { low }
@@ -139,7 +135,6 @@ fn Reader.pop_narrow(edit self, width: Int) -> u64 fails Malformed {
     for at, byte in @bytes[..@left.ceil_div(8)] {
       invariant word == big_endian(@bytes[..at]) and word < 1 << (8 * at)
 
-      prove @bytes[..at + 1][..at] == @bytes[..at]
       word = (word <<% 8) | byte
     }
 
@@ -158,7 +153,6 @@ pub inline fn top_word(bytes: [u8], spare: Int) -> u64 {
   claim shows(result, unread(bytes, spare + word_bits + 1), word_bits)
 
   word = bytes.load_be64(spare >> 3)
-  proof loads_64(bytes, spare >> 3)
   proof shows_bytes(bytes, spare >> 3, (spare >> 3) + 8, word, ~spare & 7)
   proof stack.shows_both(
     word >> (~spare & 7),

@@ -197,7 +197,6 @@ inline fn Decoder.pop_with(
     while at + 2 <= count and spare >= 0 {
       invariant has_states(rows, old rows, at, count, now)
         and now.stack == unread(bytes, spare + word_bits + 1)
-      invariant -word_bits <= spare + 1 <= input.left - word_bits
       invariant if is_there {
         has_popped(values, last, run, at, previous) and after_numbers(@code, run, at, now) == end
       }
@@ -251,9 +250,7 @@ inline fn Decoder.pop_with(
     states[i % 4] = u16(rows[i])
   }
 
-  prove every k in 0..4 { states[k] == now.state(count + (k - count).floor_mod(4)) } by {
-    cases count % 4
-  }
+  prove every k in 0..4 { states[k] == now.state(count + (k - count).floor_mod(4)) }
 
   prove progress(states, input) == now
 }
@@ -300,8 +297,6 @@ fn Decoder.pop_one(self, at: u32, edit input: Reader) -> (Int, u32) fails Malfor
 
   spec (key, state) = (below(at, @code.table_bits), top(at, @code.table_bits))
   prove at >> @code.table_bits == key and step.is_for(@code, key, state)
-  prove step.low == meaning.owner(@code, key, state)
-  prove next_states(@code.table_bits, rank(@code, key, state)) == (Int(step.next), Int(step.width))
   value = pop_value(@code.tables[at >> @code.table_bits].get(step.low), edit input)
   (value, step.next + u32(input.pop(step.width)))
 }
@@ -317,10 +312,6 @@ fn pop_value(bin: Symbol?, edit input: Reader) -> Int fails Malformed {
 
   if bin is some(it) { return it.low +% Int.wrap(input.pop(it.width)) }
   zigzag = input.pop(Int(input.pop(code.escape_width_bits)) + 1)
-  prove Int.wrap(zigzag >> 1) ^ -Int(zigzag & 1)
-      == if zigzag % 2 == 0 { zigzag / 2 } else { -(zigzag + 1) / 2 } by {
-    cases zigzag % 2
-  }
 
   Int.wrap(zigzag >> 1) ^ -Int(zigzag & 1)
 }

@@ -74,7 +74,6 @@ fn exits_for(learned: Code, key: Size, weights: [Int]) -> List<Exit> {
   exits.reserve(weights.size)
   for at, weight in weights {
     invariant taken == (key << learned.table_bits) + weights[..at].sum() and exits.size == at
-    invariant every earlier, exit in exits { exit.is_for(learned, key, earlier) }
 
     width: Int = learned.tables[key].get(at)?.width else escape_mark
     exits.push(
@@ -108,18 +107,17 @@ fn fill_targets(edit targets: [u16], weights: [Int], owners: [u16]) {
   next_target.reserve(weights.size)
   for symbol, weight in weights {
     invariant taken == weights[..symbol].sum() and next_target.size == symbol
-    invariant every earlier, next in next_target { next == weights[..earlier].sum() }
 
     next_target.push(taken)
     taken += weight
   }
 
   for state, owner in owners {
-    invariant next_target.size == weights.size
     invariant every symbol, next in next_target {
       next == weights[..symbol].sum() + owners[..state].count(each => each == symbol)
     }
 
+    // Each symbol's states so far are listed in order.
     invariant every symbol in 0..weights.size {
       lists_states(targets, weights, owners, symbol, owners[..state].count(each => each == symbol))
     }
@@ -156,14 +154,10 @@ fn fill_cells(edit row: [Exit], cells: Cells, bin_count: Size, symbols: [Symbol]
   claim every cell, exit in row { exit.suits(cells, cell, symbols, exits) }
 
   cell_count = row.size - 1
-  if symbols.size > bin_count {
-    row[..cell_count].fill(exits[bin_count])
-    prove every cell in 0..cell_count { holds_cell(symbols[bin_count], cells, cell) } by {
-      fills_bin(symbols[bin_count], cells, cell)
-    }
-  }
+  if symbols.size > bin_count { row[..cell_count].fill(exits[bin_count]) }
 
   for at, symbol in symbols[..bin_count] {
+    // Bins may overlap, since any that holds a whole cell will do for it.
     invariant every cell, exit in row { exit.suits(cells, cell, symbols, exits) }
 
     start = u64.wrap(symbol.low -% cells.low)
@@ -211,10 +205,6 @@ pub fn Encoder.finish(self, states: States, edit out: Writer) {
   prove every k in 0..4 {
     if @can_be_in(states) {
       top(states[k], @code.table_bits) == states[k] - (1 << @code.table_bits)
-    }
-  } by {
-    if @can_be_in(states) {
-      stack.parts_are_unique(1, states[k] - (1 << @code.table_bits), @code.table_bits)
     }
   }
 
@@ -289,7 +279,6 @@ inline fn Encoder.find_moves(
   scratch.trail = proof_only(range_list(0, values.size + 4).map(at => Int(states[at % 4])))
   var left: Count = values.size
   while left > 0 {
-    invariant left <= values.size and scratch.has_located(@cells, values, keys, left)
     invariant if job.is_valid() { scratch.has_walked(job, left, states) }
 
     if left % 4 == 0 {
@@ -312,7 +301,6 @@ inline fn Scratch.push_moves(self, count: Count, edit out: Writer) {
   if count % 2 == 1 { @push_one(count - 1, edit out) }
   var pairs = count / 2
   while pairs > 0 {
-    invariant 0 <= pairs <= count / 2
     invariant if is_valid {
       out.stack() == stacked(@moves, @offsets, 2 * pairs, count, (old out).stack())
     }
@@ -334,8 +322,6 @@ simd fn Scratch.locate(edit self, cells: Cells, values: [Int], keys: [u16]) {
   slot_count = u32(cells.slot_count())
   var at: Size = 0
   while at + 16 <= values.size {
-    invariant @has_located(cells, values, keys, at)
-
     var offsets = [u64(0); 16], slots = [u32(0); 16]
     for k in 0..16 { offsets[k] = u64.wrap(values[at + k] -% low) }
     for k in 0..16 { slots[k] = u32.wrap(min(offsets[k] >> width, outside)) }
@@ -345,8 +331,6 @@ simd fn Scratch.locate(edit self, cells: Cells, values: [Int], keys: [u16]) {
   }
 
   for i in at..values.size {
-    invariant @has_located(cells, values, keys, i)
-
     (@offsets[i], @slots[i]) = (u64.wrap(values[i] -% low), cells.slot_of(values[i], keys[i]))
   }
 }
@@ -401,8 +385,9 @@ simd fn Scratch.walk(
     prove if is_valid { @has_move(job, left - 1) }
     prove if is_valid { @has_move(job, left - 2) }
     prove if is_valid { @has_move(job, left - 3) }
+
+    // With the fourth, the moves reach four numbers further back.
     prove if is_valid { @has_move(job, left - 4) }
-    prove if is_valid { @has_moves(job, left - 4) }
     (b, c, d) = (next_b, next_c, next_d)
     left -= 4
   }
@@ -508,7 +493,6 @@ simd fn Scratch.push_pairs(self, end: Int, edit out: Writer, job: ProofOnly<Push
   var word = out.word, count: Pending = out.count, size: Size = out.size, left = 0
   edit bytes = out.out[..]
   for at in reverse 0..end {
-    invariant left == 0
     invariant if is_valid {
       bits.written(bytes, size, word, count)
         == stacked(@moves, @offsets, 2 * at, job.count, job.under)

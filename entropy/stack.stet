@@ -49,7 +49,6 @@ pub proof fn pops_join(stack: Int, first: Int, second: Int) {
   spec (low, middle) = (top(stack, first), top(below(stack, first), second))
   spec high = below(below(stack, first), second)
   shift_of_sum(first, second)
-  mul_monotonic(middle + 1, 1 << second, 1 << first)
   prove stack == high * (1 << (first + second)) + (middle * (1 << first) + low)
   parts_are_unique(high, middle * (1 << first) + low, first + second)
   parts_are_unique(middle, low, first)
@@ -62,7 +61,6 @@ pub proof fn pushes_join(stack: Int, value: Int, high_width: Int, low_width: Int
     == pushed(pushed(stack, below(value, low_width), high_width), value, low_width)
 
   pops_join(value, low_width, high_width)
-  pops_join(pushed(stack, value, high_width + low_width), low_width, high_width)
 }
 
 // A word's low `width` bits are the top of a stack.
@@ -90,13 +88,7 @@ pub proof fn runs_out(stack: Int, size: Int, width: Int) {
     below(stack, width) == 0
   }
 
-  if width <= size {
-    pops_join(stack, width, size - width)
-    prove below(stack, width) >= 1
-  } else {
-    pops_join(stack, size, width - size)
-    parts_are_unique(0, 1, width - size)
-  }
+  if width <= size { pops_join(stack, width, size - width) }
 }
 
 pub spec fn of_bytes(bytes: [u8]) -> Int {
@@ -111,10 +103,7 @@ proof fn byte_is_eight_bits(count: Int) {
   require count >= 0
   claim pow256(count) == 1 << (8 * count)
 
-  if count > 0 {
-    byte_is_eight_bits(count - 1)
-    shift_of_sum(8 * (count - 1), 8)
-  }
+  if count > 0 { byte_is_eight_bits(count - 1) }
 }
 
 pub proof fn bytes_join(bytes: [u8], at: Int) {
@@ -123,8 +112,6 @@ pub proof fn bytes_join(bytes: [u8], at: Int) {
     == pushed(of_bytes(bytes[..at]), big_endian(bytes[at..]), 8 * (bytes.size - at))
   claim top(big_endian(bytes[at..]), 8 * (bytes.size - at)) == big_endian(bytes[at..])
   claim below(big_endian(bytes), 8 * (bytes.size - at)) == big_endian(bytes[..at])
-
-  prove bytes == bytes[..at] + bytes[at..]
 
   big_endian_join(bytes[..at], bytes[at..])
   byte_is_eight_bits(bytes.size - at)
@@ -144,8 +131,5 @@ pub proof fn word_takes_field(word: u64, value: u64, width: Int) {
   claim below((word <<% width) | value, width) == top(word, 64 - width)
   claim top((word <<% width) | value, width) == value and top(value, width) == value
 
-  prove (word <<% width) | value == top(word, 64 - width) * (1 << width) + value by { cases width }
-
-  parts_are_unique(top(word, 64 - width), value, width)
-  parts_are_unique(0, value, width)
+  prove (word <<% width) | value == top(word, 64 - width) * (1 << width) + value
 }

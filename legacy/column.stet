@@ -27,8 +27,6 @@ fn read_code(edit input: Cursor) -> Code fails Malformed {
   var symbols = List<Symbol>(), end = 0, states_left = 1 << table_bits
   while states_left > 0 {
     invariant 0 <= states_left <= (1 << table_bits) - symbols.size
-    invariant symbols.size > 0 or states_left > 0
-    invariant every symbol in symbols { symbol.weight <= 1 << table_bits }
 
     head = wire.read(edit input, 0, 2 * 64 + jump_flag)
     jump = if head & jump_flag == 0 { 0 } else { wire.read_signed(edit input) }

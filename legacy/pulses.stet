@@ -29,9 +29,6 @@ pub fn read(edit input: Cursor, lane_count: LaneCount, click_count: u32) -> Deco
   var columns = sheet.read(edit input, lane_count * Part.all.size, 3 * click_count)
   var lanes = List.filled(click_count, u8(0)), past = Context(learned)
   arrivals = List.filled_by(click_count, i => {
-    invariant past.lane_count() == lane_count and columns.queues.size == lane_count * Part.all.size
-    invariant lanes.size == click_count and every lane in lanes { lane < lane_count }
-
     lane = columns.next(past.lane_column())
     if lane < 0 or lane >= lane_count { fail Malformed {} }
     lanes[i] = u8(lane)

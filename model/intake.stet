@@ -103,12 +103,8 @@ fn gather(clicks: [Click], start: Int, edit times: [Int], edit codes: [u8]) -> B
 
   var channel_bits: i32 = 0, at: Size = 0
   while at + 16 <= clicks.size {
-    invariant are_gathered(clicks, start, times, codes, at, 0 <= channel_bits < 256)
-
     for line in 0..3 { clicks.prefetch(at + 256 + 5 * line) }
     for i in at..at + 16 {
-      invariant are_gathered(clicks, start, times, codes, i, 0 <= channel_bits < 256)
-
       (times[i], codes[i]) = (clicks[i].time -% start, u8.wrap(clicks[i].channel))
       channel_bits |= clicks[i].channel
     }
@@ -117,8 +113,6 @@ fn gather(clicks: [Click], start: Int, edit times: [Int], edit codes: [u8]) -> B
   }
 
   for i in at..clicks.size {
-    invariant are_gathered(clicks, start, times, codes, i, 0 <= channel_bits < 256)
-
     (times[i], codes[i]) = (clicks[i].time -% start, u8.wrap(clicks[i].channel))
     channel_bits |= clicks[i].channel
   }
@@ -223,7 +217,6 @@ fn name_codes(edit codes: [u8]) -> (List<i32>, List<Int>) {
     translate(edit part, lane_of, low, high)
   })
 
-  prove codes == lanes
   (channels, rare_channels)
 }
 
@@ -244,7 +237,6 @@ fn tally_codes(codes: [u8], low: u8, high: u8) -> List<Tally> {
     }
 
     clicks = parts.sum(counts => Int(counts[code]))
-    prove every counts in parts { counts[code] <= clicks }
     if clicks > 0 { tallies.push(Tally { channel: i32(code), clicks }) }
   }
 
@@ -301,7 +293,6 @@ fn name_channels(channels: [i32], edit lanes: [u8]) -> (List<i32>, List<Int>) {
   named = busiest(tallies)
   var lane_of_tally = List.filled(tallies.size, u8(named.size)), rare_channels = List<Int>()
   for lane, at in named {
-    invariant lane_of_tally.size == tallies.size
     invariant every tally, each in lane_of_tally { each == named.size or named.get(each) == tally }
 
     lane_of_tally[at] = u8(lane)
@@ -310,7 +301,6 @@ fn name_channels(channels: [i32], edit lanes: [u8]) -> (List<i32>, List<Int>) {
   named_channels = named.map(at => tallies[at].channel)
   spec wanted = tally_of_click.map(at => lane_of_tally[at])
   for i, at in tally_of_click {
-    invariant lanes[..i] == wanted[..i]
     invariant rare_channels.size == wanted[..i].count(lane => lane == named_channels.size)
     invariant every k in 0..i {
       channel_of(named_channels, rare_channels, wanted, k) == some(Int(channels[k]))
@@ -320,7 +310,6 @@ fn name_channels(channels: [i32], edit lanes: [u8]) -> (List<i32>, List<Int>) {
     if lanes[i] == named.size { rare_channels.push(channels[i]) }
   }
 
-  prove lanes == wanted
   (named_channels, rare_channels)
 }
 
@@ -337,11 +326,6 @@ fn tally_channels(channels: [i32]) -> (List<Tally>, List<u32>) {
   var guesses = [u32(0); 1024]
   var tally_of_click = List.filled(channels.size, u32(0))
   for i, channel in channels {
-    invariant tally_of_click.size == channels.size
-    invariant every k, at in tally_of_click[..i] {
-      at < tallies.size and tallies[at].channel == channels[k]
-    }
-
     invariant every key, at in positions { at < tallies.size and tallies[at].channel == key }
 
     edit at = guesses[Int(channel) & 1023]

@@ -140,13 +140,7 @@ pub fn Run.describe(edit self, batch: Batch, given: Layout, pairings: [Pairing],
     @find_differences(keys, given.pairs_differ, given.repeats_differ)
   }
 
-  prove if is_valid and given.has(:kinds) { @has_numbers(wanted, :kinds, start) } by {
-    cases keys.kind_bits
-  }
-
-  prove if is_valid { @has_numbers(wanted, :skips, start) }
   prove if is_valid and given.has(:delays) { @has_numbers(wanted, :delays, start) }
-  prove if is_valid and given.has(:remainders) { @has_numbers(wanted, :remainders, start) }
 }
 
 pub spec fn Run.has_numbers(self, wanted: Source, column: Column, start: Int) -> Bool {
@@ -212,8 +206,6 @@ simd fn Run.find_keys(edit self, keys: Keys, chains_kinds: Bool) {
   }
 
   for at in 0..@count by 32 {
-    invariant @has_keys(keys, min(at, @count), min(at, @count), min(at, @count))
-
     var own = [u16(0); 32], before = [u16(0); 32]
     for k in 0..32 {
       (own[k], before[k]) = (@kinds[margin + at + k], @kinds[margin + at + k - 1])
@@ -258,7 +250,6 @@ inline fn Run.group<size>(edit self, kind_bits: Int, chains_kinds: Bool) {
   key_mask: u16 = if chains_kinds { 0xffff } else { 0 }
   for i in 0..min(@group_count, run_size / size) {
     invariant @has_groups(size, kind_bits, chains_kinds, i)
-    invariant every column in 1..4 { @keys[column] == (old @keys)[column] }
 
     var group: u16 = 0
     for k in reverse 0..size {

@@ -224,6 +224,4 @@ pub proof fn kind_has_lane(given: Source, click: Int) {
 
   spec keys = given.layout.keys()
   prove given.lane(click) < 1 << keys.lane_bits
-  prove keys.lane(given.kind(click)) == given.lane(click) by { cases keys.lane_bits }
-  prove given.kind(click) < 1 << keys.kind_bits by { cases keys.lane_bits }
 }

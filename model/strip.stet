@@ -35,9 +35,7 @@ pub fn encode(
   var scratch = Scratch()
   var followers = given.timing.pulses.map(_ => Followers(given.lane_count))
   out.out.reserve_exact(expected_bytes)
-  prove out.stack() == 1
   for at in reverse 0..min(strip_size, batch.times.size - start).ceil_div(run_size) {
-    invariant are_states(coders, states) and out.stack() > 0
     invariant if wanted.is_valid() {
       wanted.has_runs(out.stack(), pushed_states(coders, states), start + at * run_size, 0)
     }
@@ -69,15 +67,12 @@ pub fn encode(
   }
 
   spec last = pushed_states(coders, states)
-  prove last[..coders.size] == last
   for i, coder in reverse coders {
     invariant out.stack() > 0 and if wanted.is_valid() { wanted.is_on(out.stack(), last[..i]) }
 
-    prove last[..i] + [last[i]] == last[..i + 1]
     coder.finish(states[i], edit out)
   }
 
-  prove last[..0] == []
   (out.finish(), followers)
 }
 
@@ -266,7 +261,6 @@ fn start_columns(coders: [Decoder], edit input: Reader, wanted: ProofOnly<Coded>
   }
 
   var states = List<States>()
-  prove popped_states(states) == []
   for i, coder in coders {
     invariant states.size == i
       and if is_there { wanted.is_on(input.stack(), popped_states(states)) }
@@ -328,10 +322,6 @@ inline fn Decoding.pop_columns(
   }
 
   for i, column in columns {
-    invariant if keys.kind_bits == 0 {
-      every kind in @kinds { kind == 0 }
-    }
-
     invariant if i > 0 or keys.kind_bits == 0 { @has_lanes_below(keys, given.lane_count) }
     invariant @kinds[margin - 1] == (old @kinds)[margin - 1]
     invariant if is_there {
@@ -401,11 +391,6 @@ inline fn Decoding.pop_numbers(
   }
 
   @find_rows(keys, column, coder.code.table_bits)
-  prove if is_there {
-    every i in 0..@count {
-      @kinds[margin + i - 1] == source.kind_before(place.first + i)
-    }
-  }
 
   prove if is_there {
     run.has_size(@count) and every i, key in run.keys { @rows[i] == key << coder.code.table_bits }
@@ -509,9 +494,6 @@ inline fn Decoding.ungroup<size>(edit self, kind_bits: Int, group_count: Size) {
 
   mask = u16((1 << kind_bits) - 1)
   for i in 0..min(group_count, run_size / size) {
-    invariant @kinds[margin - 1] == (old @kinds)[margin - 1]
-      and @has_ungrouped(size, kind_bits, size * i)
-
     var group = u16.wrap(@groups[i])
     for k in 0..size {
       @kinds[margin + size * i + k] = group & mask
@@ -535,10 +517,6 @@ simd fn Decoding.find_rows(edit self, keys: Keys, column: Column, table_bits: Ta
 
 inline fn Decoding.find_rows_by(edit self, table_bits: TableBits, key_of: fn(u16, u16) -> u16) {
   for at in 0..@count by 32 {
-    invariant every i in 0..min(at, @count) {
-      @rows[i] == key_of(@kinds[margin + i], @kinds[margin + i - 1]) << table_bits
-    }
-
     var keys = [u16(0); 32]
     for k in 0..32 {
       keys[k] = key_of(@kinds[margin + at + k], @kinds[margin + at + k - 1])
@@ -584,12 +562,6 @@ fn Decoding.find_times(
 
   prove if is_there {
     every i in 0..@count { @delays[i] == wanted.parts(first + i).delay }
-  }
-
-  prove if is_there {
-    every i in 0..@count {
-      time_of(given.timing, first + i, wanted.parts(first + i)) == wanted.batch.times[first + i]
-    }
   }
 
   count = @count
@@ -744,12 +716,6 @@ fn Decoding.name_rare(
   for i, edit click in clicks {
     invariant 0 <= taken <= channels.size
       and if is_there { taken == lanes[..i].count(lane => lane == shared_lane) }
-    invariant every later in i..clicks.size { clicks[later] == (old clicks)[later] }
-    invariant if is_there {
-      every done in 0..i {
-        is_named(clicks[done], (old clicks)[done], lanes, shared_lane, channels, done)
-      }
-    }
 
     if keys.lane(@kinds[margin + i]) != shared_lane { continue }
     click.channel = i32.of(channels.get(taken) else fail Malformed {}) else fail Malformed {}

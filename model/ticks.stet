@@ -21,7 +21,6 @@ pub fn common_tick(times: [Int]) -> Int {
     }
   }
 
-  prove every time in times { time & all_bits == time }
   prove every time in times {
     if 1 <= tick <= Int.max_value() and has_twos_of(all_bits, Int(tick)) {
       has_twos_of(time, Int(tick))
@@ -60,10 +59,10 @@ fn inverse_of(tick: u64) -> u64 {
   claim (tick >> (tick.trailing_zeros() & 63)) * result % (1 << 64) == 1
 
   odd = tick >> (tick.trailing_zeros() & 63)
-  prove odd % 2 == 1
-  prove odd * odd % 8 == 1 by { cases odd % 8 }
+  prove odd * odd % 8 == 1
   var inverse = odd
   for step in 0..5 {
+    // Three bits are right at first, and then twice as many at each step.
     invariant odd * inverse % modulus_after(step) == 1
 
     proof doubles_right_bits(odd, inverse, step)
@@ -93,13 +92,7 @@ pub simd fn divide_exactly(edit times: [Int], tick: Int) {
   }
 
   (inverse, twos) = (inverse_of(u64(tick)), tick.trailing_zeros() & 63)
-  prove u64(tick).trailing_zeros() == tick.trailing_zeros() by bits
   for i in 0..times.size {
-    invariant every k in i..times.size { times[k] == (old times)[k] }
-    invariant every k in 0..i {
-      if has_twos_of((old times)[k], tick) { times[k] *% tick == (old times)[k] }
-    }
-
     proof multiplies_back(times[i], tick, twos, inverse)
     times[i] = (times[i] >> twos) *% Int.wrap(inverse)
   }

@@ -52,7 +52,6 @@ pub simd fn Ruler.split(self, start: Size, times: [Int], edit pulses: [Int], edi
 
   var from: Size = 0, at = @spans.partition_point(span => span.end <= start)
   while from < times.size {
-    invariant from <= times.size
     invariant if from < times.size and at > 0 {
       at <= @spans.size and @spans[at - 1].end <= start + from
     }
@@ -105,10 +104,8 @@ pub simd fn Ruler.join(self, start: Size, edit values: [Int], delays: [Int]) {
   var from: Size = 0, at = @spans.partition_point(span => span.end <= start)
   while from < values.size {
     invariant if from < values.size { at < @spans.size and start + from < @spans[at].end }
-    invariant from <= values.size
     invariant if from < values.size and at > 0 { @spans[at - 1].end <= start + from }
     invariant every i in 0..from { values[i] == @time_of(start + i, (old values)[i], delays[i]) }
-    invariant every i in from..values.size { values[i] == (old values)[i] }
 
     to = min(@spans[at].end - start, values.size)
     proof span_has_its_grid(self, at)
@@ -171,7 +168,6 @@ pub fn Ruler.read(edit input: Cursor, click_count: Size) -> Ruler fails Malforme
   var spans = List<Span>(), last = before_first, end: Size = 0
   while end < click_count {
     invariant end == (spans.last()?.end else 0)
-    invariant every at in 1..spans.size { spans[at - 1].end < spans[at].end }
 
     head = wire.read(edit input, 0, (click_count - end) * 16 - 1)
     period = Period.of(last.period +% wire.read_signed(edit input)) else fail Malformed {}

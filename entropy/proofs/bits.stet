@@ -24,14 +24,10 @@ proof fn stored_bytes(out: [u8], size: Int, word: u64, count: Int) {
   claim written(out, size + count / 8, word, count % 8) == written(out, size, word, count)
 
   spec (whole, eight) = (count / 8, out[size..size + 8])
-  loads_64(out, size)
   stack.bytes_join(eight, whole)
   stack.bytes_join(out[..size + whole], size)
-  prove out[..size + whole][size..] == eight[..whole] and out[..size + whole][..size] == out[..size]
   prove top(below(word <<% (-count & 63), 64 - 8 * whole), 8 * whole)
-      == top(below(word, count % 8), 8 * whole) by {
-    cases count
-  }
+    == top(below(word, count % 8), 8 * whole)
 
   stack.pushes_join(of_bytes(out[..size]), word, 8 * whole, count % 8)
 }
@@ -42,7 +38,7 @@ proof fn stored_rest(out: [u8], size: Int, word: u64, count: Int) {
   claim is_flushed(out, size + count / 8, word, count % 8)
 
   spec (whole, stored) = (count / 8, out.load_be64(size))
-  prove out[size + whole] == u8.wrap(stored >> (56 - 8 * whole)) by { cases whole }
+  prove out[size + whole] == u8.wrap(stored >> (56 - 8 * whole))
   shifts_meet(word, count)
 }
 
@@ -60,13 +56,9 @@ proof fn pads_last_byte(out: [u8], size: Int, word: u64, count: Int) {
 
   if count > 0 {
     stack.bytes_join(out[..size + 1], size)
-    prove out[..size + 1][..size] == out[..size]
-      and big_endian(out[..size + 1][size..]) == out[size]
     stack.pushes_join(of_bytes(out[..size]), out[size], count, 8 - count)
     prove top(below(out[size], 8 - count), count) == top(word, count)
-        and top(out[size], 8 - count) == 0 by {
-      cases count
-    }
+      and top(out[size], 8 - count) == 0
   }
 }
 
@@ -77,15 +69,7 @@ proof fn finds_mark(bytes: [u8], under: Int, zeros: Int) {
   }
 
   if under > 0 and of_bytes(bytes) == pushed(pushed(under, 1, 1), 0, zeros) {
-    prove of_bytes(bytes) == (2 * under + 1) * (1 << zeros) by { cases zeros }
-    prove bytes.size > 0
-    spec last = bytes[bytes.size - 1]
     stack.bytes_join(bytes, bytes.size - 1)
-    prove big_endian(bytes[bytes.size - 1..]) == last
-    prove last == of_bytes(bytes) % 256
-    prove last % (2 << zeros) == 1 << zeros by { cases zeros }
-    prove last.trailing_zeros() == zeros by { cases zeros }
-    stack.pops_join(of_bytes(bytes), zeros, 1)
   }
 }
 
@@ -95,8 +79,6 @@ pub proof fn reads_on(bytes: [u8], left: Int, width: Int) {
   claim (below(unread(bytes, left), width) > 0) == (width <= left)
   claim below(unread(bytes, left), width) == unread(bytes, left - width)
 
-  stack.runs_out(of_bytes(bytes), 8 * bytes.size, 8 * bytes.size - left)
-  stack.runs_out(unread(bytes, left), left, width)
   stack.pops_join(of_bytes(bytes), 8 * bytes.size - left, width)
 }
 
@@ -108,7 +90,6 @@ proof fn shows_bytes(bytes: [u8], from: Int, to: Int, word: u64, popped: Int) {
 
   stack.bytes_join(bytes, to)
   stack.bytes_join(bytes[..to], from)
-  prove bytes[..to][from..] == bytes[from..to]
   stack.shows_both(word, of_bytes(bytes[..to]), popped, 8 * (to - from) - popped)
   stack.pops_join(of_bytes(bytes), 8 * (bytes.size - to), popped)
   stack.word_has_fields(word, popped)

@@ -17,11 +17,7 @@ proof fn symbol_has_its_turns(weights: [Int], symbol: Int, turn: Int) {
   claim symbol_at(weights, turn) == symbol
 
   spec before = weights[..weights.size - 1]
-  if symbol < before.size {
-    prove before[..symbol] == weights[..symbol] and before[..symbol + 1] == weights[..symbol + 1]
-    prove before[..symbol + 1].sum() <= before.sum()
-    symbol_has_its_turns(before, symbol, turn)
-  }
+  if symbol < before.size { symbol_has_its_turns(before, symbol, turn) }
 }
 
 // `known` has the owners of the states that have been taken, and 0xffff for the rest.

@@ -64,12 +64,6 @@ proof fn finds_step(coder: Decoder, run: Numbers, at: Int, now: Progress) {
       and below(found, coder.code.table_bits) == (run.keys.get(at) else 0)
       and top(found, coder.code.table_bits) == now.state(at)
   }
-
-  if 0 <= at < run.values.size and after_numbers(coder.code, run, at, now) is not none {
-    prove run.keys[at] < coder.code.tables.size and 0 <= now.state(at) < 1 << coder.code.table_bits
-    stack.parts_are_unique(run.keys[at], now.state(at), coder.code.table_bits)
-    prove found < coder.steps.size and found < 1 << 31 by { cases coder.code.table_bits }
-  }
 }
 
 // A usual step can take its bits from a word that shows the top of the stack.
@@ -94,7 +88,6 @@ proof fn takes_step(coder: Decoder, run: Numbers, at: Int, now: Progress, word: 
     spec step = coder.steps[step_at(coder.code, run, at, now)]
     if step.bits <= width and shows(word, now.stack, width) {
       stack.shows_both(word, now.stack, step.bits, width - step.bits)
-      stack.word_has_fields(word, step.bits)
       pops_fields(step, coder.code, run.keys[at], now.state(at), word, now.stack)
     }
   }
@@ -110,7 +103,5 @@ proof fn pops_fields(step: Step, given: Code, key: Int, state: Int, word: u64, f
 
   stack.pops_join(word, step.width, step.bits - step.width)
   stack.pops_join(from, step.width, step.bits - step.width)
-  stack.word_has_fields(word, step.bits)
-  stack.word_has_fields(word, step.width)
   stack.word_has_fields(lowest(word, step.bits), step.width)
 }

@@ -88,15 +88,6 @@ proof fn lists_one_more(earlier: [u16], targets: [u16], weights: [Int], owners: 
   } by {
     counts_so_far(owners, state, symbol)
     counts_so_far(owners, state, owner)
-    sums_rise(weights, min(symbol, owner), max(symbol, owner))
-    prove lists_states(
-      earlier,
-      weights,
-      owners,
-      symbol,
-      owners[..state].count(each => each == symbol),
-    )
-    cases symbol == owner
   }
 }
 
@@ -113,9 +104,6 @@ proof fn sums_rise(weights: [Int], first: Int, second: Int) {
   claim if first < second {
     weights[..first].sum() + weights[first] <= weights[..second].sum()
   }
-
-  prove weights[..second + 1].sum() <= weights.sum()
-  prove if first < second { weights[..first + 1].sum() <= weights[..second].sum() }
 }
 
 spec fn has_targets(row: [u16], given: Code, key: Int) -> Bool {
@@ -150,26 +138,11 @@ spec fn keeps_other_rows<T: Exact>(earlier: [T], later: [T], key: Int, size: Int
   }
 }
 
-proof fn rows_are_apart<T: Exact>(earlier: [T], later: [T], key: Int, size: Int, other: Int) {
-  require size > 0, keeps_other_rows(earlier, later, key, size)
-  claim if other != key {
-    identical(row_of(later, other, size), row_of(earlier, other, size))
-  }
-
-  mul_monotonic(min(key, other) + Int(other != key), max(key, other), size)
-}
-
 proof fn adds_targets(earlier: [u16], targets: [u16], given: Code, key: Int) {
   require are_targets(earlier, given, key),
     keeps_other_rows(earlier, targets, key, 1 << given.table_bits)
   require has_targets(row_of(targets, key, 1 << given.table_bits), given, key)
   claim are_targets(targets, given, key + 1)
-
-  prove every other in 0..key {
-    has_targets(row_of(targets, other, 1 << given.table_bits), given, other)
-  } by {
-    rows_are_apart(earlier, targets, key, 1 << given.table_bits, other)
-  }
 }
 
 // An offset from the cells' start has the offset in this bin as its low bits, all through the cell.
@@ -192,11 +165,9 @@ proof fn fills_bin(bin: Symbol, cells: Cells, cell: Int) {
   claim holds_cell(bin, cells, cell)
 
   spec (high, finer) = (below(start, bin.width), bin.width - cells.width)
-  prove top(start, bin.width) == 0 by { cases bin.width }
+  prove top(start, bin.width) == 0
   stack.word_has_fields(start, cells.width)
   stack.pops_join(start, cells.width, finer)
-  stack.parts_are_unique(0, 0, cells.width)
-  prove first == high * (1 << finer)
   stack.parts_are_unique(high, cell - first, finer)
 }
 
@@ -242,13 +213,6 @@ proof fn adds_cell_exits(
   }
 
   claim are_cell_exits(later, cells, given, key + 1)
-
-  prove has_cell_exits(row_of(later, key, cells.slot_count()), cells, given, key)
-  prove every other in 0..key {
-    has_cell_exits(row_of(later, other, cells.slot_count()), cells, given, other)
-  } by {
-    rows_are_apart(earlier, later, key, cells.slot_count(), other)
-  }
 }
 
 // One number.
@@ -343,9 +307,7 @@ proof fn exit_codes(coder: Encoder, exit: Exit, key: Int, symbol: Int, value: In
   claim exit.codes(coder, key, value, offset)
 
   code.weights_fill_table(coder.code, key)
-  if coder.code.weights_of(key)[symbol] == 0 {
-    no_exit_codes(coder, key, value, offset)
-  } else {
+  if coder.code.weights_of(key)[symbol] == 0 {} else {
     prove every state: u32 {
       if is_state(coder.code, state) and coder.targets.get(exit.target(state)) is some(target) {
         is_move(coder.code, key, value, state +% exit.bias, offset, target, state)
@@ -353,15 +315,6 @@ proof fn exit_codes(coder: Encoder, exit: Exit, key: Int, symbol: Int, value: In
     } by {
       if is_state(coder.code, state) { exit_moves(coder, exit, key, symbol, value, offset, state) }
     }
-  }
-}
-
-proof fn no_exit_codes(coder: Encoder, key: Int, value: Int, offset: u64) {
-  claim no_exit.codes(coder, key, value, offset)
-
-  prove coder.targets.size <= 1 << 22 by { cases coder.code.table_bits }
-  prove every state: u32 {
-    if state < 1 << 13 { no_exit.target(state) >= 1 << 31 }
   }
 }
 
@@ -388,15 +341,12 @@ proof fn exit_moves(
   sums_rise(weights, symbol, symbol)
   sheds_to_rank(given.table_bits, width_of(bin_of(given, key, symbol)), weight, state, exit.bias)
   spec place = weights[..symbol].sum() + (state >> shed) - weight
-  prove key * size + size <= coder.targets.size <= 1 << 22 by { cases given.table_bits }
+  prove key * size + size <= coder.targets.size <= 1 << 22
   prove exit.target(state) == key * size + place
   spec row = row_of(coder.targets, key, size)
   spec owners = code.owners_of(weights, size)
-  prove has_targets(row, given, key)
   prove lists_states(row, weights, owners, symbol, weight)
-  prove row[place] == coder.targets[key * size + place]
   prove is_nth(owners, symbol, (state >> shed) - weight, row[place] - size)
-  prove meaning.owner(given, key, row[place] - size) == symbol
   prove meaning.rank(given, key, row[place] - size) == state >> shed
 }
 
@@ -419,9 +369,9 @@ proof fn sheds_to_rank(table_bits: Int, width: Int, weight: Int, state: u32, bia
   prove most_bits > 0 or state >= least
   prove move == (width << 24) + (most_bits << 16) + state - least
   prove shed == most_bits - Int(state < least) and offset_bits(move) == width
-  prove weight <= state >> shed < 2 * weight by { cases shed }
-  prove ((state >> shed) << shed) + top(move, shed) == state by { cases shed }
-  prove u16.wrap(state >> shed).bit_width() == table_bits + 1 - shed by { cases shed }
+  prove weight <= state >> shed < 2 * weight
+  prove ((state >> shed) << shed) + top(move, shed) == state
+  prove u16.wrap(state >> shed).bit_width() == table_bits + 1 - shed
 }
 
 spec fn slot_for(cells: Cells, value: Int, key: u16) -> Int {
@@ -438,14 +388,8 @@ proof fn cell_exit_codes(coder: Encoder, key: u16, value: Int) {
 
   spec (cells, size) = (coder.cells, coder.cells.slot_count())
   spec cell = min(offset >> cells.width, 1 << cells.levels)
-  no_exit_codes(coder, key, value, offset)
-  if key >= coder.code.tables.size {
-    mul_monotonic(coder.code.tables.size, key, size)
-  } else if Int.min_value() <= value <= Int.max_value() {
-    mul_monotonic(key + 1, coder.code.tables.size, size)
+  if key >= coder.code.tables.size {} else if Int.min_value() <= value <= Int.max_value() {
     spec row = row_of(coder.cell_exits, key, size)
-    prove has_cell_exits(row, cells, coder.code, key)
-      and row[cell] == coder.cell_exits[key * size + cell]
     prove every at, bin in coder.code.tables[key] {
       if row[cell].is_for(coder.code, key, at) and holds_cell(bin, cells, cell) {
         row[cell].codes(coder, key, value, offset)
@@ -468,15 +412,12 @@ proof fn cell_has_offset(bin: Symbol, cells: Cells, value: Int) {
 
   stack.word_has_fields(offset, cells.width)
   stack.pops_join(offset, cells.width, bin.width - cells.width)
-  prove offset == u64.wrap(bin.low -% cells.low) + top(offset, bin.width)
 }
 
 proof fn bin_has_offset(bin: Symbol, value: Int) {
   require Int.min_value() <= value <= Int.max_value(),
     u64.wrap(value -% bin.low).bit_width() <= bin.width
   claim is_offset(bin, u64.wrap(value -% bin.low), value)
-
-  stack.parts_are_unique(0, u64.wrap(value -% bin.low), bin.width)
 }
 
 // A stack with one more number's bits.
@@ -509,13 +450,8 @@ proof fn pops_number(
     == some(meaning.Popped { value, state: next - size, stack: under })
 
   spec width = max(offset.bit_width(), 1)
-  spec bin = bin_of(given, key, meaning.owner(given, key, state - size))
   stack.parts_are_unique(0, offset, width)
   stack.parts_are_unique(0, width - 1, code.escape_width_bits)
-  prove meaning.pop_value(bin, with_number(under, move, offset))
-      == (value, pushed(under, move, state_bits(move))) by {
-    cases bin is none
-  }
 }
 
 // A run.
@@ -623,7 +559,6 @@ proof fn pushes_pair(scratch: Scratch, at: Int, under: Int) {
 
   spec (first, first_count) = bits_of(scratch.moves[2 * at], scratch.offsets[2 * at])
   spec (second, second_count) = bits_of(scratch.moves[2 * at + 1], scratch.offsets[2 * at + 1])
-  prove scratch.counts[at] == first_count + second_count
   pushes_bits(under, scratch.moves[2 * at + 1], scratch.offsets[2 * at + 1])
   pushes_bits(pushed(under, second, second_count), scratch.moves[2 * at], scratch.offsets[2 * at])
   pushes_two(under, second, second_count, first, first_count)
@@ -661,7 +596,6 @@ proof fn pushes_two(under: Int, high: u64, high_width: Int, low: u64, low_width:
   stack.word_takes_field(high, low, low_width)
   stack.parts_are_unique(0, high, 64 - low_width)
   stack.pushes_join(under, both, high_width, low_width)
-  mul_monotonic(high + 1, 1 << high_width, 1 << low_width)
 }
 
 // Where the decoder is when it comes to a number.
@@ -686,9 +620,7 @@ proof fn pops_moves(job: Job, scratch: Scratch, at: Int, under: Int) {
   }
 
   if scratch.has_moves(job, at) and under > 0 {
-    if at == count {
-      prove from == job.coder.progress(job.first, under) by { cases at % 4 }
-    } else {
+    if at == count {} else {
       spec rest = stacked(scratch.moves, scratch.offsets, at + 1, count, under)
       spec (size, state, next) =
         (1 << job.coder.code.table_bits, scratch.trail[at], scratch.trail[at + 4])
@@ -702,10 +634,6 @@ proof fn pops_moves(job: Job, scratch: Scratch, at: Int, under: Int) {
         next,
         rest,
       )
-      prove from.state(at) == state - size
-          and from.moved(at, next - size, rest) == trail_progress(job, scratch, at + 1, rest) by {
-        cases at % 4
-      }
 
       pops_moves(job, scratch, at + 1, under)
     }

@@ -139,17 +139,13 @@ proof fn group_has_kinds(a: u16, b: u16, c: u16, d: u16, bits: Int) {
 
   require 1 <= bits <= 9, a < 1 << bits, b < 1 << bits, c < 1 << bits, d < 1 << bits
 
-  claim group < 1 << (bits * size) and kind_in(group, bits, 0) == a by { cases bits }
-  claim if size > 1 { kind_in(group, bits, 1) == b } by { cases bits }
+  claim group < 1 << (bits * size) and kind_in(group, bits, 0) == a
+  claim if size > 1 { kind_in(group, bits, 1) == b }
   claim if size > 2 {
     kind_in(group, bits, 2) == c and kind_in(group, bits, 3) == d
-  } by {
-    cases bits
   }
 
-  claim group >> (bits * (size - 1)) == if size == 4 { d } else if size == 2 { b } else { a } by {
-    cases bits
-  }
+  claim group >> (bits * (size - 1)) == if size == 4 { d } else if size == 2 { b } else { a }
 }
 
 proof fn source_group_has_kinds(given: Source, click: Int) {
@@ -166,9 +162,6 @@ proof fn source_group_has_kinds(given: Source, click: Int) {
   claim given.group(click) >> (bits * (size - 1)) == given.kind(click + size - 1)
 
   kind_has_lane(given, click)
-  kind_has_lane(given, click + 1)
-  kind_has_lane(given, click + 2)
-  kind_has_lane(given, click + 3)
   group_has_kinds(
     given.kind(click),
     given.kind(click + 1),
@@ -193,13 +186,12 @@ proof fn groups_have_kinds(given: Source, first: Int) {
     kind_in(groups[at / size], bits, at % size) == given.kind(first + at)
   } by {
     source_group_has_kinds(given, first + size * (at / size))
-    cases size
   }
 }
 
 proof fn stays_narrow(a: Int, b: Int, width: Int) {
   require 0 <= width <= 9, 0 <= a < 1 << width, 0 <= b < 1 << width
-  claim 0 <= (a | b) < 1 << width by { cases width }
+  claim 0 <= (a | b) < 1 << width
 }
 
 // A group's key is the last kind of the group before.
@@ -218,7 +210,6 @@ proof fn groups_are_chained(given: Source, first: Int) {
     key == run.before(i, given.kind_before(first) << shift) >> shift
   } by {
     if i > 0 { source_group_has_kinds(given, first + size * (i - 1)) }
-    cases given.layout.keys().kind_bits
   }
 }
 
@@ -309,13 +300,8 @@ proof fn has_run_of_clicks(
   }
 
   prove all[..from + lanes.size].count(lane => lane == shared) <= all.count(lane => lane == shared)
-  prove lanes[..lanes.size] == lanes
   prove every i in 0..lanes.size {
     channel_of(legend.channels, rare, lanes, i)
       == channel_of(legend.channels, rare_channels, all, from + i)
-  }
-
-  prove every i in 0..lanes.size {
-    channel_of(legend.channels, rare, lanes, i) == some(Int(origin.clicks[from + i].channel))
   }
 }

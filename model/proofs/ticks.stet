@@ -29,15 +29,11 @@ proof fn doubles_right_bits(odd: u64, inverse: u64, step: Int) {
   spec second_carry = inverse * factor / (1 << 64)
   prove factor == 2 - odd * inverse + first_carry * (1 << 64)
   prove inverse *% factor == inverse * factor - second_carry * (1 << 64)
-  prove odd * inverse == 1 + modulus_after(step) * error by { cases step }
+  prove odd * inverse == 1 + modulus_after(step) * error
   prove odd * (inverse *% factor)
-      == 1
-        - modulus_after(step) * modulus_after(step) * error * error
-        + (odd * inverse * first_carry - odd * second_carry) * (1 << 64) by {
-    cases step
-  }
-
-  prove odd * (inverse *% factor) % modulus_after(step + 1) == 1 by { cases step }
+    == 1
+      - modulus_after(step) * modulus_after(step) * error * error
+      + (odd * inverse * first_carry - odd * second_carry) * (1 << 64)
 }
 
 proof fn multiplies_back(time: Int, tick: Int, twos: Int, inverse: u64) {
@@ -47,13 +43,10 @@ proof fn multiplies_back(time: Int, tick: Int, twos: Int, inverse: u64) {
 
   spec (odd, shifted, power) = (tick >> twos, time >> twos, 1 << twos)
   prove tick == odd * power
-  prove if has_twos_of(time, tick) { time == shifted * power }
   spec quotient = shifted *% Int.wrap(inverse)
   spec first_carry = odd * inverse / (1 << 64)
   spec second_carry = (quotient - shifted * inverse) / (1 << 64)
   prove quotient == shifted * inverse + second_carry * (1 << 64)
-  prove odd * inverse == 1 + first_carry * (1 << 64)
-  prove quotient * odd == shifted + (shifted * first_carry + second_carry * odd) * (1 << 64)
   prove quotient * tick
     == shifted * power + (shifted * first_carry + second_carry * odd) * power * (1 << 64)
 }

@@ -7,6 +7,4 @@ proof fn span_has_its_grid(given: Ruler, at: Int) {
   claim every click in 0..given.spans[at].end {
     if at == 0 or given.spans[at - 1].end <= click { given.grid_of(click) == given.spans[at].grid }
   }
-
-  prove every earlier in reverse 0..at { given.spans[earlier].end <= given.spans[at - 1].end }
 }
