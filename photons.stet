@@ -5,6 +5,7 @@
 
 pub module
 
+import crc
 import parallel
 import ./legacy/block as legacy
 import ./model/batch
@@ -277,6 +278,8 @@ fn Place.block_of(self, found: Frame) -> Block fails Error {
 // Fills `clicks`, and returns the block's rhythm. Fails unless the block has just that many.
 fn Place.decode(self, found: Frame, edit clicks: [Click]) -> Rhythm? fails Error {
   claim never panics
+  claim terminates
+  claim if succeeds { found.checksum == crc.crc32c(0, found.body) }
 
   if not found.is_intact() or @click_count(found) != clicks.size { fail @error(:damaged) }
   if not found.is_legacy {
