@@ -71,8 +71,9 @@ time, and the Unpacker 64 KiB.
 All four use every core. On one, expect to pack 25 to 50 million a second, or half that with 64 pixels,
 and to unpack 40 to 90 million.
 
-Streaming through a Packer and an Unpacker takes a process of 15 to 25 MB, however long the recording
-is. `pack` needs up to about 50 MB besides its clicks and bytes, and `unpack` almost nothing.
+Streaming through a Packer and an Unpacker takes a process of 15 MB on one core, however long the
+recording is. On four, its peak starts at about 20 MB and creeps up ever more slowly, to 43 MB after six
+billion clicks. `pack` needs up to about 50 MB besides its clicks and bytes, and `unpack` almost nothing.
 
 To measure your machine, on 20 million of each, or of those with a word in their names:
 
@@ -83,27 +84,55 @@ rhythm when about nine clicks in ten are strays, or the phase slips by about hal
 clicks. That costs only bytes.
 
 ## What's proved
-- Splitting one time into a pulse and a delay never panics, and joining them gives that exact time
-  back, however wrong the period is. Doing so for each click of a block is only tested.
-- A pulse's time is less than one of the tagger's ticks from its unrounded time by the fixed-point
-  period, after any number of pulses, as long as that fits in an `Int`.
+Unless a line says that something never panics, it's about the calls that return.
+
+**Clicks come back.** A block's clicks are coded in strips of 32,768. Decoding a strip succeeds, and
+gives every click with its exact time and channel, in its place. That holds for any clicks, however
+wrong the period, the steps, the blind intervals, the partners and the learned shapes are. It covers
+the real code for the lanes and ticks, the vector loops, the skips with their blind pulses, the entropy
+coder and its bits. [proved.stet](proved.stet) has the claim.
+- The proof hands the decoder what the block's header would tell it. Writing and reading that header,
+  the list of rare channels in it, and putting strips into blocks and blocks into frames are only tested.
+- It takes the layout to fit the block: to have its number of lanes, rulers that cover it, and no steps
+  without pulses. That the packer's choice does is only tested.
+- That a table's weights fit in it, and that a ruler's spans are in order, are checked on every call.
+
+**Rounding doesn't build up.** A pulse's time is less than one of the tagger's ticks from its unrounded
+time by the fixed-point period, after any number of pulses, as long as that fits in an `Int`.
+
+**No bytes make unpacking panic or hang,** in any of the three formats, short of running out of memory.
+- For an Unpacker, that's until it has read 2^56 bytes, when its offset overflows.
+- For `unpack`, it's proved of reading the frames and of decoding each block. The prover can't see into
+  std's `parallel.parts`, which shares the blocks among the cores, so the call of that is only tested.
 - `unpack` never returns more than `max_clicks` clicks.
+- No block is decoded unless its checksum matches. That doesn't stop a deliberate forgery from
+  decoding to other clicks.
+
+**Streaming holds little.**
+- A Packer holds back fewer than a block's clicks, and none after `flush`. Each click that's pushed is
+  counted in a full block or among those, and none of its lists has more than a block's items.
+- After a `push`, an Unpacker has every byte that it hasn't read, and no more than as many again that
+  it has. It waits for a whole frame, and a forged one can claim to be 4 GB.
 
 ## What's only tested
-- That a whole recording comes back exactly, through the entropy coder and the format. It's tried on
-  generated clicks with ties, strays, wild times and wrong periods, and against a plain decoder that
-  shares no code with the package.
+- That a whole recording comes back exactly, headers and frames included, and that the bytes are as
+  FORMAT.md says. It's tried on drawn clicks with ties, strays, wild times and wrong periods, in short
+  blocks and in long ones with oddities at the edges of strips and runs. A plain decoder that shares no
+  code with the package has to agree, and so it must on a sample of the forged blocks that are accepted.
+- That no clicks make packing panic. Its indexes and sums that aren't proved safe are checked at run
+  time.
 - Finding the rhythm, following its drift, learning each channel, and falling back on plain gaps. A
   drifting laser with one detector packs to within 0.1 bit a click of its entropy.
 - Finding the laser behind a tagger's steps, on drawn lasers and taggers.
-- That recordings in the older formats still open, and that the lab's recordings get the same period
-  as from the plain packer of the second format, in at most 1% more bytes.
-- That cut-off recordings, flipped bits and missing blocks are refused. Checksums are checked on
-  every block that's read. They don't stop a deliberate forgery from decoding to other clicks.
-- That no clicks make packing panic, and no bytes make unpacking panic. Indexes and sums that aren't
-  proved safe are checked at run time.
+- That older recordings still open. One is stored for PHO1, and eleven each for PHO2 and PHO3, with
+  every coding. The versions whose formats those were wrote them.
+- That the lab's recordings get the same period as from the plain packer of the second format, in at
+  most 1% more bytes.
+- That cut-off recordings, flipped bits and missing blocks are refused.
+- That streaming's memory doesn't grow. Over 50 million clicks, a script allows it 1 MB on one core and
+  16 MB on four.
 
-Speed and memory are only measured.
+Speed, and the memory of `pack` and `unpack`, are only measured.
 
 ## Where things are
 | Folder | What's in it |
@@ -113,4 +142,8 @@ Speed and memory are only measured.
 | entropy/ | Learning a column's shapes, and coding it with tANS tables |
 | stream/ | Frames and their checksums |
 | legacy/ | Reading blocks in the older formats |
-| tests/ | Tests of whole recordings, the plain decoder, and in pho2/ the plain packer |
+| tests/ | Tests of whole recordings, the plain decoder, in pho2/ the plain packer, and in stored/ old recordings |
+
+The proofs rest on three files that say what things mean: entropy/stack.stet for bits,
+entropy/meaning.stet for a column's code, and model/source.stet for a click's numbers. A folder's lemmas
+are in its proofs/. To read a file without its proofs, run `stet doc FILE --code`.
