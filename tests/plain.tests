@@ -218,6 +218,7 @@ type Code {
 
 fn read_code(edit input: Cursor, keys: Int) -> Code {
   head = number(edit input)
+  expect head / 2 <= 12 and keys << (head / 2) <= 1 << 18
   usual = if head % 2 == 1 { input.zigzag_varint() } else { none }
   Code {
     bits: head / 2,
