@@ -11,6 +11,10 @@ For speed, a block's coding is chosen from a sample of its clicks. Is this trade
 - Most blocks are as small as if every coding had been tried on every click, but a few in a hundred
   unusual ones are over 4% larger. With a laser that's barely there, the choice can go either way.
 
+The format doesn't limit a frame's size below 4 GB. Should it?
+- An Unpacker keeps all that it's pushed until a frame is whole, so a forged header can make it hold
+  that much. Damage can't, since a header has its own checksum.
+
 ## Rules that must always hold
 1. I get back every click with its exact time and channel, in my order, ties and strays included, on
    my tagger's steps or off them.
