@@ -145,3 +145,14 @@ test "a forged long block is refused, or is read as the plain decoder reads it" 
     if not replace(edit is_compared, true) { expect plain.unpack(recording) == clicks }
   }
 }
+
+// The search for a rhythm then meets a great many lags, each of which is minutes long.
+test "a click a second from 200 pixels comes back, though one pixel has a stretch to itself" {
+  set_time_limit(120s)
+  clicks = List.filled_by(block_size, i => {
+    channel = if i < 125_000 { i % 200 } else { 0 }
+    Click { channel: i32(channel), time: i * 1_000_000_000_000 + i * i % 1009 }
+  })
+
+  expect photons.unpack(photons.pack(clicks)) == clicks
+}
