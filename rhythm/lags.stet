@@ -12,7 +12,7 @@ pub type Sampler {
   times: [Int],
   lanes_apart: F64,  // About how many clicks there are from one to the next in its lane.
   min_lag: Int,
-  pub readonly chunk_time: Int,
+  pub readonly chunk_time: Int where it >= 0,
   stamp_shift: Int where 0 <= it < 64,
   stamps: List<u16>,
 }
@@ -71,13 +71,13 @@ simd fn stamp(times: [Int], shift: Int, edit stamps: [u16]) {
 }
 
 // Some lags below `window`. If they're `exhaustive`, looking again would find no more.
-pub data Lags { window: Int, values: List<Int>, is_exhaustive: Bool }
+pub data Lags { window: Size, values: List<Int>, is_exhaustive: Bool }
 
 // More than this many lags for each click would say little that's new.
 const max_lags_per_click = 16
 
 // Returns about `wanted` lags, from all over the batch.
-pub fn Sampler.lags(self, window: Int, wanted: Size) -> Lags {
+pub fn Sampler.lags(self, window: Size, wanted: Size) -> Lags {
   // These are in clicks, which are taken to come about evenly.
   spacing = F64(max(@chunk_time, 1)) / F64(min(chunk_size, @times.size))
   (near, width) = (F64(@min_lag) / spacing, F64(window) / spacing)
@@ -101,7 +101,7 @@ pub fn Sampler.lags(self, window: Int, wanted: Size) -> Lags {
 }
 
 // Compares stretches of clicks with those that are `first` to `last` clicks later, 64 at a time.
-simd fn Sampler.scan(self, window: Int, wanted: Size, first: Size, last: Size) -> Lags {
+simd fn Sampler.scan(self, window: Size, wanted: Size, first: Size, last: Size) -> Lags {
   (lanes, times, stamps, min_lag) = (@lanes, @times, @stamps[..], @min_lag)
   low = u16.wrap(min_lag >> @stamp_shift)
   spread = u16(min((window >> @stamp_shift) + 2, 0xffff))
@@ -152,7 +152,7 @@ simd fn Sampler.scan(self, window: Int, wanted: Size, first: Size, last: Size) -
 
 // Pairs random clicks with the next in their lanes after a random distance. A fixed stride would
 // make its own ripple.
-simd fn Sampler.draw(self, window: Int, wanted: Size, from: Size, width: Size) -> List<Int> {
+simd fn Sampler.draw(self, window: Size, wanted: Size, from: Size, width: Size) -> List<Int> {
   (lanes, times, min_lag) = (@lanes, @times, @min_lag)
   if times.size <= from { return [] }
 

@@ -7,6 +7,8 @@
 //
 // All of this is only advice. A wrong answer costs bytes, and never changes a timestamp.
 
+must only panic explicitly
+
 import math { tau }
 import parallel
 import ../model/batch { Batch }
@@ -151,7 +153,7 @@ fn Scale.strongest(self, low: F64, high: F64) -> (Peak, F64)? {
 
 // `strength` is 1 if every lag is a whole number of periods. It was seen in lags below `window`.
 // It `stands_out` if it's far above the spectrum around it.
-type Peak { frequency: F64, strength: F64, window: Int, stands_out: Bool }
+type Peak { frequency: F64, strength: F64, window: Size, stands_out: Bool }
 
 simd fn peaks_of(sampled: [Int], bin_bits: Int) -> List<Peak> {
   require 0 <= bin_bits <= max_bin_bits
@@ -276,7 +278,7 @@ fn Search.sharpen(self, peak: Peak) -> Beat? {
   }
 }
 
-fn Search.lags_below(self, window: Int) -> List<Int> {
+fn Search.lags_below(self, window: Size) -> List<Int> {
   if @scale_from(window) is some(known) and (known.window == window or known.is_exhaustive) {
     return known.values.filter(lag => lag < window)
   }

@@ -156,3 +156,18 @@ test "a click a second from 200 pixels comes back, though one pixel has a stretc
 
   expect photons.unpack(photons.pack(clicks)) == clicks
 }
+
+test "a block comes back at any pace, from a click a picosecond to one in 18 seconds" {
+  set_time_limit(120s)
+  (period, pixels) = (1 << (2 * each(0..23)), each(20, 200))
+  var rng = random.new(period), pulse = 0
+
+  // The pixels fire in turn, and then one of them fires alone.
+  clicks = List.filled_by(block_size, i => {
+    pulse += rng.below(3)
+    channel = if i < 110_000 { i % pixels } else { 0 }
+    Click { channel: i32(channel), time: pulse * period + rng.below(period / 8 + 1) }
+  })
+
+  expect photons.unpack(photons.pack(clicks)) == clicks
+}
