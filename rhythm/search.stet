@@ -292,9 +292,7 @@ type Fit { significance: F64, frequency: F64, spread: F64 }
 
 simd fn fit(sampled: [Int], frequency: F64) -> Fit {
   count = max(sampled.size, 1)
-  var sum = 0
-  for lag in sampled { sum += lag }
-  (mean, rate) = (sum / count, spectrum.phase_of(frequency))
+  (mean, rate) = (Int(sampled.sum(lag => i128(lag)) / count), spectrum.phase_of(frequency))
 
   // The last row is filled out with lags that have no weight.
   var sums = [[F32(0); 16]; 5]
