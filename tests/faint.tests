@@ -1,0 +1,25 @@
+// Buries a laser in strays. It may be missed in the end, but nothing else may be reported for it.
+
+import photons { Click, block_size }
+import ../demo/lab { Detector, Setup }
+
+// `stray_share` of the clicks are strays.
+fn buried(period: F64, clicks_per_pulse: F64, stray_share: F64) -> Setup {
+  strays = clicks_per_pulse * stray_share
+  Setup {
+    period,
+    detectors: [Detector { channel: 1, photons: clicks_per_pulse - strays, strays, blind: 50_000 }],
+  }
+}
+
+fn period_of(clicks: [Click]) -> F64? {
+  var unpacker = photons.Unpacker.new()
+  unpacker.push(photons.pack(clicks))
+  block = unpacker.next() else panic("there's a whole block")
+  block.rhythm?.period
+}
+
+test "an 80 MHz laser among 65% strays isn't reported as its 11th harmonic" {
+  period = period_of(buried(12_500.37, 0.01, 0.65).record(block_size, 7))
+  expect period is some(found) and (found - 12_500.37).abs() < 0.01
+}
