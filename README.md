@@ -42,6 +42,8 @@ over, if there's a slower one.** These are its limits:
 
 - With no laser, or one that's too faint to find, a block may report the step or a fraction of it.
   Don't fold by a period of 180 ps or less unless your laser is that fast.
+- In a block of a few thousand clicks, a laser that's barely found may be reported with a half, a third
+  or a smaller fraction of its period.
 - A sync channel that marks every 16th pulse can be reported as a laser that's 16 times as slow. So can
   any slower rhythm on top of a laser of over 5.5 GHz.
 - The laser's period has to be more than four steps long. Otherwise you may get the step, a beat
@@ -80,8 +82,10 @@ To measure your machine, on 20 million of each, or of those with a word in their
     stet build bench/main.stet -o tmp/bench && tmp/bench 20 && tmp/bench 20 pixels
 
 It locks onto lasers from 10 Hz to 10 GHz, and at 80 MHz with one click in 10,000 pulses. It misses a
-rhythm when about nine clicks in ten are strays, or the phase slips by about half a period within 128
-clicks. That costs only bytes.
+rhythm in these cases, which costs the block its period and a few bits a click:
+- More than about three clicks in four are strays, or more than half if the decay fills much of the period.
+- The phase slips by about half a period within 128 clicks.
+- Each channel clicks less than about once in a million pulses, or once in 50,000 if half are strays.
 
 ## What's proved
 Unless a line says that something never panics, it's about the calls that return.
@@ -123,7 +127,7 @@ time by the fixed-point period, after any number of pulses, as long as that fits
   time.
 - Finding the rhythm, following its drift, learning each channel, and falling back on plain gaps. A
   drifting laser with one detector packs to within 0.1 bit a click of its entropy.
-- Finding the laser behind a tagger's steps, on drawn lasers and taggers.
+- Finding the laser behind a tagger's steps or among strays, on drawn lasers and taggers.
 - That older recordings still open. One is stored for PHO1, and eleven each for PHO2 and PHO3, with
   every coding. The versions whose formats those were wrote them.
 - That the lab's recordings get the same period as from the plain packer of the second format, in at

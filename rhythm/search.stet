@@ -24,15 +24,22 @@ const max_bin_bits = 36  // Wider bins would only find periods that a grid can't
 const first_entry = spectrum.size / 32 - 8
 const last_entry = spectrum.size / 4 + 2
 
-// A glance at each scale shows most lasers. Only if it doesn't are there more lags.
+// A glance at each scale shows most lasers. Only if it doesn't show one clearly are there more
+// lags.
 const glance_lags = 1536
-const thorough_lags = 8192
+const lag_counts = [glance_lags, 8192, 32_768, 131_072]
 
 // How many standard deviations a peak has to rise above the noise.
 const min_significance = 5.5
 
+// Until a beat rises this far, noise decides which of its harmonics are seen, and how sharply.
+const clear_significance = 14.0
+
 const as_strong = 0.95
 const nearly_as_strong = 0.6
+
+// Higher harmonics are so close together that any frequency would pass for one.
+const max_multiple = 256.0
 
 // A tagger's steps make a rhythm too. One of up to this many picoseconds may be theirs.
 pub const max_step = 180.0
@@ -48,8 +55,17 @@ pub data Beats { lasers: List<Beat> = [], steps: List<Beat> = [] }
 // Returns a few frequencies that are worth trying. `tick` is the batch's unit, in picoseconds.
 pub fn beats(batch: Batch, tick: F64) -> Beats {
   sampler = Sampler(batch)
-  found = Search.new(sampler, glance_lags).beats(tick)
-  if found.lasers.is_empty() { Search.new(sampler, thorough_lags).beats(tick) } else { found }
+  var found = Beats {}
+  for wanted in lag_counts {
+    found = Search.new(sampler, wanted).beats(tick)
+    clear_strength = clear_significance / F64(2 * wanted).sqrt()
+    if found.lasers.any(beat => beat.strength >= clear_strength) { break }
+
+    // The longer searches are too slow to spend on a block that shows no sign of a laser.
+    if found.lasers.is_empty() and wanted > glance_lags { break }
+  }
+
+  found
 }
 
 type Search { sampler: read Sampler, wanted: Size, scales: List<Scale> }
@@ -114,7 +130,20 @@ fn Search.beats(self, tick: F64) -> Beats {
   // The much weaker ones are a step's beats with the laser.
   most = found.steps.map(beat => beat.strength).max() else 0.0
   found.steps.retain(beat => beat.strength > nearly_as_strong * most)
+
+  // Noise can lift a faint laser's harmonic into the picks, and the tracker may do better on that.
+  found.lasers =
+    found.lasers.filter(beat => not found.lasers.any(base => @is_harmonic_of(beat, base)))
   found
+}
+
+// Whether a beat stays in step with a slower one that's nearly as strong.
+fn Search.is_harmonic_of(self, beat: Beat, base: Beat) -> Bool {
+  multiple = (beat.frequency / base.frequency).round()
+  turns_slipped = (beat.frequency / multiple - base.frequency).abs() * F64(@sampler.chunk_time)
+  2.0 <= multiple <= max_multiple
+    and turns_slipped < 0.05
+    and base.strength > nearly_as_strong * beat.strength
 }
 
 // Returns the strongest peak if it's fast enough for a step, or the step that it's a harmonic of.
@@ -217,7 +246,7 @@ fn fundamentals(take peaks: List<Peak>) -> List<Peak> {
 fn Peak.is_multiple_of(self, base: Peak) -> Bool {
   multiple = (@frequency / base.frequency).round()
   tolerance = 0.25 / F64(@window) + 0.25 * multiple / F64(base.window)
-  1.0 <= multiple <= 256.0 and (@frequency - multiple * base.frequency).abs() < tolerance
+  1.0 <= multiple <= max_multiple and (@frequency - multiple * base.frequency).abs() < tolerance
 }
 
 fn Peak.is_same_as(self, other: Peak) -> Bool {

@@ -25,6 +25,12 @@ test "an 80 MHz laser among 65% strays isn't reported as its 11th harmonic" {
   expect period is some(found) and (found - 12_500.37).abs() < 0.01
 }
 
+// The search sees both, and the harmonic is tracked so much better that it would pack smaller.
+test "a faint laser's harmonic isn't tried beside it" {
+  period = period_of(buried(1e8, 0.5, 0.6809209968686745).record(40_000, 7025))
+  expect period is some(found) and (found / 1e8 - 1.0).abs() < 2e-6
+}
+
 test "a laser among strays is reported exactly, and is only missed if over two thirds are strays" (
   seed: Int,
 ) {
