@@ -46,6 +46,8 @@ over, if there's a slower one.** These are its limits:
   or a smaller fraction of its period.
 - A sync channel that marks every 16th pulse can be reported as a laser that's 16 times as slow. So can
   any slower rhythm on top of a laser of over 5.5 GHz.
+- An overloaded detector fires at a pace of its own. If it gets more than about four photons a pulse, or
+  a dozen in each blind interval, you may get a period that isn't the laser's, or plain gaps.
 - The laser's period has to be more than four steps long. Otherwise you may get the step, a beat
   between the two, or plain gaps.
 - If a bright pulse is only a few steps wide, plain gaps can now and then be smaller than pulses. The
@@ -127,7 +129,7 @@ time by the fixed-point period, after any number of pulses, as long as that fits
   time.
 - Finding the rhythm, following its drift, learning each channel, and falling back on plain gaps. A
   drifting laser with one detector packs to within 0.1 bit a click of its entropy.
-- Finding the laser behind a tagger's steps or among strays, on drawn lasers and taggers.
+- Finding the laser behind a tagger's steps, strays or overloaded detectors, on drawn ones of each.
 - That older recordings still open. One is stored for PHO1, and eleven each for PHO2 and PHO3, with
   every coding. The versions whose formats those were wrote them.
 - That the lab's recordings get the same period as from the plain packer of the second format, in at

@@ -98,7 +98,7 @@ fn Search.beats(self, tick: F64) -> Beats {
   // with it, which are up to two steps long. So slower peaks get a pick of their own.
   max_slow_frequency = min_step_frequency / 2.0
   slow = fundamentals(peaks.filter(peak => peak.frequency < max_slow_frequency))
-    .map(peak => @undertone(peak))
+    .flat_map(peak => @with_undertone(peak))
   var picked = List<Peak>()
   if peaks.any(peak => peak.frequency >= max_slow_frequency) {
     for peak in fundamentals(peaks) {
@@ -131,19 +131,19 @@ fn Search.beats(self, tick: F64) -> Beats {
   most = found.steps.map(beat => beat.strength).max() else 0.0
   found.steps.retain(beat => beat.strength > nearly_as_strong * most)
 
-  // Noise can lift a faint laser's harmonic into the picks, and the tracker may do better on that.
+  // A laser's harmonic may have been picked beside it, and the tracker can do better on that.
   found.lasers =
     found.lasers.filter(beat => not found.lasers.any(base => @is_harmonic_of(beat, base)))
   found
 }
 
-// Whether a beat stays in step with a slower one that's nearly as strong.
+// Whether a beat stays in step with a slower one that's as strong, but for noise.
 fn Search.is_harmonic_of(self, beat: Beat, base: Beat) -> Bool {
   multiple = (beat.frequency / base.frequency).round()
   turns_slipped = (beat.frequency / multiple - base.frequency).abs() * F64(@sampler.chunk_time)
   2.0 <= multiple <= max_multiple
     and turns_slipped < 0.05
-    and base.strength > nearly_as_strong * beat.strength
+    and (beat.strength - base.strength) * F64(2 * @wanted).sqrt() < min_significance
 }
 
 // Returns the strongest peak if it's fast enough for a step, or the step that it's a harmonic of.
@@ -262,7 +262,7 @@ fn Search.undertone(
   share: F64 = nearly_as_strong,
   min_frequency: F64 = 0.0,
 ) -> Peak {
-  sampled = @scale_from(peak.window)?.values else panic("each peak is from a scale")
+  sampled = @lags_of(peak)
   needed = share * fit(sampled, peak.frequency).significance
 
   // With only a few periods in the window, any lags would seem to agree.
@@ -275,6 +275,19 @@ fn Search.undertone(
   }
 
   Peak { ..peak, frequency }
+}
+
+// An overloaded detector fires once in every few pulses, which makes a false undertone. So a peak
+// that's too clear to be noise is kept beside its undertone.
+fn Search.with_undertone(self, peak: Peak) -> List<Peak> {
+  lowest = @undertone(peak)
+  is_kept = lowest.frequency < peak.frequency
+    and fit(@lags_of(peak), peak.frequency).significance > clear_significance
+  if is_kept { [lowest, peak] } else { [lowest] }
+}
+
+fn Search.lags_of(self, peak: Peak) -> [Int] {
+  @scale_from(peak.window)?.values else panic("each peak is from a scale")
 }
 
 // Returns the lags of the first scale whose window is at least this long.
