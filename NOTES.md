@@ -11,6 +11,20 @@ For speed, a block's coding is chosen from a sample of its clicks. Is this trade
 - Most blocks are as small as if every coding had been tried on every click, but a few in a hundred
   unusual ones are over 4% larger. With a laser that's barely there, the choice can go either way.
 
+Rule 3 has limits, which README.md lists. Is any of them worth a slower search, or a warning?
+- A block gets no period if about four clicks in five are strays, or each channel is very dim, though
+  pulses would save up to a few bits a click. So does an odd block from a laser of 10 kHz or less.
+- It can get a wrong period, with no warning, from a sync channel that marks every Nth pulse, from a
+  badly overloaded detector, or from a barely visible laser in a short block.
+
+Should `partner` mean that two channels are correlated?
+- Today it only means that one often fires next. Two independent detectors that each fire at one pulse
+  in 20 or more can be reported as partners. The alternative is to allow for such chance pairs.
+
+Should a recording have an identity?
+- Blocks are only numbered, so the start of one recording, joined to the later blocks of another at the
+  same number, opens without complaint. Refusing that needs a new format.
+
 The format doesn't limit a frame's size below 4 GB. Should it?
 - An Unpacker keeps all that it's pushed until a frame is whole, so a forged header can make it hold
   that much. Damage can't, since a header has its own checksum.

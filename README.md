@@ -44,8 +44,8 @@ over, if there's a slower one.** These are its limits:
   Don't fold by a period of 180 ps or less unless your laser is that fast.
 - In a block of a few thousand clicks, a laser that's barely found may be reported with a half, a third
   or a smaller fraction of its period.
-- A sync channel that marks every 16th pulse can be reported as a laser that's 16 times as slow. So can
-  any slower rhythm on top of a laser of over 5.5 GHz.
+- A sync channel that marks every Nth pulse can be reported as a laser that's N times as slow, and blind
+  intervals are then in those periods. So can any slower rhythm on top of a laser of over 5.5 GHz.
 - An overloaded detector fires at a pace of its own. If it gets more than about four photons a pulse, or
   a dozen in each blind interval, you may get a period that isn't the laser's, or plain gaps.
 - The laser's period has to be more than four steps long. Otherwise you may get the step, a beat
@@ -73,7 +73,8 @@ time, and the Unpacker 64 KiB.
 | A lamp | 1 ps | 21.7 | 125 | 65 | 335 | 135 |
 
 All four use every core. On one, expect to pack 25 to 50 million a second, or half that with 64 pixels,
-and to unpack 40 to 90 million.
+and to unpack 40 to 90 million. A laser among many strays takes a longer search, which can slow packing
+on one core to 4 million a second, and take about 10 MB more.
 
 Streaming through a Packer and an Unpacker takes a process of 15 MB on one core, however long the
 recording is. On four, its peak starts at about 20 MB and creeps up ever more slowly, to 43 MB after six
@@ -88,6 +89,8 @@ rhythm in these cases, which costs the block its period and a few bits a click:
 - More than about three clicks in four are strays, or more than half if the decay fills much of the period.
 - The phase slips by about half a period within 128 clicks.
 - Each channel clicks less than about once in a million pulses, or once in 50,000 if half are strays.
+- Now and then, with sharp pulses at 10 kHz or less. At 10 Hz, that's up to about one block in seven,
+  and others may take several bits a click more than they need.
 
 ## What's proved
 Unless a line says that something never panics, it's about the calls that return.
@@ -111,12 +114,12 @@ time by the fixed-point period, after any number of pulses, as long as that fits
 - For `unpack`, it's proved of reading the frames and of decoding each block. The prover can't see into
   std's `parallel.parts`, which shares the blocks among the cores, so the call of that is only tested.
 - `unpack` never returns more than `max_clicks` clicks.
-- No block is decoded unless its checksum matches. That doesn't stop a deliberate forgery from
+- No block is accepted unless its checksum matches. That doesn't stop a deliberate forgery from
   decoding to other clicks.
 
 **Streaming holds little.**
-- A Packer holds back fewer than a block's clicks, and none after `flush`. Each click that's pushed is
-  counted in a full block or among those, and none of its lists has more than a block's items.
+- A Packer holds back fewer than a block's clicks, and none after `flush`. Its count of the clicks in
+  full blocks and held back is right. That each block gets the right clicks is only tested.
 - After a `push`, an Unpacker has every byte that it hasn't read, and no more than as many again that
   it has. It waits for a whole frame, and a forged one can claim to be 4 GB.
 
@@ -125,8 +128,8 @@ time by the fixed-point period, after any number of pulses, as long as that fits
   FORMAT.md says. It's tried on drawn clicks with ties, strays, wild times and wrong periods, in short
   blocks and in long ones with oddities at the edges of strips and runs. A plain decoder that shares no
   code with the package has to agree, and so it must on a sample of the forged blocks that are accepted.
-- That no clicks make packing panic. Its indexes and sums that aren't proved safe are checked at run
-  time.
+- That no clicks make packing panic. It's tried on those, and at paces from picoseconds to seconds. The
+  indexes and sums in rhythm/search.stet are proved safe, and many elsewhere are checked at run time.
 - Finding the rhythm, following its drift, learning each channel, and falling back on plain gaps. A
   drifting laser with one detector packs to within 0.1 bit a click of its entropy.
 - Finding the laser behind a tagger's steps, strays or overloaded detectors, on drawn ones of each.
