@@ -24,3 +24,30 @@ pub fn expect_refused(bytes: [u8], given: [Click], refusal: Error) {
 fn receive(edit unpacker: Unpacker, edit received: List<Click>) {
   while unpacker.next() is some(block) { received += block.clicks }
 }
+
+// Divides a recording in one of the older formats, whose headers have 24 bytes.
+pub fn older_frames_of(bytes: [u8]) -> List<List<u8>> {
+  var frames = List<List<u8>>(), rest = bytes
+  while not rest.is_empty() {
+    size = 24 + Int(rest.load_le32(12))
+    frames.push(copy rest[..size])
+    rest = rest[size..]
+  }
+
+  frames
+}
+
+// One recording in each older format. Each has several blocks.
+pub const older: List<List<u8>> = [copy pho1, copy pho2, copy pho3]
+
+const pho1: [u8] = embed "pho1.bin"
+const pho2: [u8] = embed "stored/pho2-wild.bin"
+const pho3: [u8] = embed "stored/pho3-wild.bin"
+
+// Returns the clicks of the whole blocks that these bytes start with.
+pub fn clicks_in(bytes: [u8]) -> List<Click> {
+  var unpacker = Unpacker.new(), received = List<Click>()
+  unpacker.push(bytes)
+  receive(edit unpacker, edit received)
+  received
+}
