@@ -10,7 +10,7 @@ little-endian.
 
 | Bytes | Field |
 |-|-|
-| 4 | `PHO2`, or `PHO1` in older recordings, which only use codings 0 and 1 |
+| 4 | `PHO2`, or `PHO1`, which only uses codings 0 and 1, or `PHO3`, whose bodies are as in FORMAT.md |
 | 8 | How many frames came before this one |
 | 4 | The size of the body |
 | 4 | CRC-32C of the body |

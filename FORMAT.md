@@ -1,5 +1,6 @@
 # The format
-This is `PHO3`. [FORMAT-PHO2.md](FORMAT-PHO2.md) has the older ones, which are still read.
+This is `PHO4`. The older ones are still read. `PHO3` has the same bodies, in the frames that
+[FORMAT-PHO2.md](FORMAT-PHO2.md) gives for `PHO2` and `PHO1`.
 
 A *number* is an unsigned LEB128 varint, and a *signed number* is the same after zigzag coding.
 Sums and products of times, pulses and column values wrap as signed 64-bit integers do.
@@ -10,12 +11,14 @@ little-endian.
 
 | Bytes | Field |
 |-|-|
-| 4 | `PHO3` |
-| 8 | How many frames came before this one |
+| 4 | `PHO4` |
+| 8 | The *link*: 0 in the first frame, and then XXH64, with seed 0, of the last frame's first 28 bytes |
 | 4 | The size of the body |
-| 4 | CRC-32C of the body |
-| 4 | CRC-32C of the 20 bytes above |
+| 8 | CRC-64 of the body, as xz has it |
+| 4 | CRC-32C of the 24 bytes above |
 | the rest | The body |
+
+So a link depends on every frame before it, and a frame with any other link is out of order.
 
 ## Stacks
 A *stack* is a number of bytes, and those bytes. Their bits run from the highest of the first byte to

@@ -21,10 +21,6 @@ Should `partner` mean that two channels are correlated?
 - Today it only means that one often fires next. Two independent detectors that each fire at one pulse
   in 20 or more can be reported as partners. The alternative is to allow for such chance pairs.
 
-Should a recording have an identity?
-- Blocks are only numbered, so the start of one recording, joined to the later blocks of another at the
-  same number, opens without complaint. Refusing that needs a new format.
-
 The format doesn't limit a frame's size below 4 GB. Should it?
 - An Unpacker keeps all that it's pushed until a frame is whole, so a forged header can make it hold
   that much. Damage can't, since a header has its own checksum.
@@ -39,6 +35,8 @@ The format doesn't limit a frame's size below 4 GB. Should it?
 5. Packing and unpacking keep up with millions of clicks a second, in memory that doesn't grow with
    the recording.
 6. A recording that an earlier version packed still opens, with the same clicks.
+7. A recording that's pieced together from different ones is refused, unless it's byte for byte one of
+   them, or all of its pieces are in older formats.
 
 ## Other rules
 - A block holds up to 131,072 clicks, and learns its rhythm and tables afresh. A Packer holds clicks
@@ -55,5 +53,7 @@ The format doesn't limit a frame's size below 4 GB. Should it?
   whole block. Partners come from the whole block. Both are reported even where using them saves nothing.
 - A channel has at most one partner, whose click comes next and within 31 pulses. In a block that's
   coded by steps alone, it has to come within 31 steps.
-- An Unpacker gives every whole block before a cut or damage, and nothing after it.
+- The same clicks with the same flushes give the same bytes.
+- An Unpacker gives every whole block before a cut, damage or a block that's out of order, and nothing
+  after it.
 - Two packed recordings can't be joined end to end. The second is refused as trailing bytes.

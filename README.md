@@ -26,8 +26,13 @@ A channel is any `i32`, and a time any `Int` of picoseconds. Clicks may tie, or 
 | `Unpacker.new()` | Unpacks one. After each `push(bytes)`, call `next()` for blocks until it returns none. Lastly call `finish()`, which fails if the recording was cut off. |
 
 [demo/main.stet](demo/main.stet) streams a simulated recording, and prints what was learned from it.
-[FORMAT.md](FORMAT.md) describes the bytes, which start with `PHO3`. Recordings in the
+[FORMAT.md](FORMAT.md) describes the bytes, which start with `PHO4`. Recordings in the
 [older formats](FORMAT-PHO2.md) still open, but older versions of the package refuse new recordings.
+
+A block or an ending is refused as out of order unless it follows the very blocks that it was packed
+after, so the pieces of different recordings don't open as one. That rests on 64-bit checksums, which
+stop accidents but not forgery. **Recordings in the older formats lack this protection.** Their blocks
+are only numbered, so they can be mixed with each other unnoticed, though not with new ones.
 
     stet build demo/main.stet -o tmp/demo && tmp/demo
 
@@ -109,7 +114,7 @@ coder and its bits. [proved.stet](proved.stet) has the claim.
 **Rounding doesn't build up.** A pulse's time is less than one of the tagger's ticks from its unrounded
 time by the fixed-point period, after any number of pulses, as long as that fits in an `Int`.
 
-**No bytes make unpacking panic or hang,** in any of the three formats, short of running out of memory.
+**No bytes make unpacking panic or hang,** in any of the four formats, short of running out of memory.
 - For an Unpacker, that's until it has read 2^56 bytes, when its offset overflows.
 - For `unpack`, it's proved of reading the frames and of decoding each block. The prover can't see into
   std's `parallel.parts`, which shares the blocks among the cores, so the call of that is only tested.
@@ -133,11 +138,12 @@ time by the fixed-point period, after any number of pulses, as long as that fits
 - Finding the rhythm, following its drift, learning each channel, and falling back on plain gaps. A
   drifting laser with one detector packs to within 0.1 bit a click of its entropy.
 - Finding the laser behind a tagger's steps, strays or overloaded detectors, on drawn ones of each.
-- That older recordings still open. One is stored for PHO1, and eleven each for PHO2 and PHO3, with
+- That older recordings still open. One is stored for PHO1, and eleven for each later format, with
   every coding. The versions whose formats those were wrote them.
 - That the lab's recordings get the same period as from the plain packer of the second format, in at
   most 1% more bytes.
-- That cut-off recordings, flipped bits and missing blocks are refused.
+- That cut-off recordings, flipped bits and missing blocks are refused, and so are drawn mixtures of
+  recordings, and of formats.
 - That streaming's memory doesn't grow. Over 50 million clicks, a script allows it 1 MB on one core and
   16 MB on four.
 
@@ -149,7 +155,7 @@ Speed, and the memory of `pack` and `unpack`, are only measured.
 | rhythm/ | Finding the period, tracking its drift, and the fixed-point grid of pulses |
 | model/ | Choosing a block's coding from a sample, and turning its strips into columns of numbers |
 | entropy/ | Learning a column's shapes, and coding it with tANS tables |
-| stream/ | Frames and their checksums |
+| stream/ | Frames, their checksums and the links between them |
 | legacy/ | Reading blocks in the older formats |
 | tests/ | Tests of whole recordings, the plain decoder, in pho2/ the plain packer, and in stored/ old recordings |
 

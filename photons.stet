@@ -11,7 +11,7 @@ import ./legacy/block as legacy
 import ./model/batch
 import ./model/block
 import ./model/intake { Intake }
-import ./stream/frame { Frame }
+import ./stream/frame { Chain, Frame, Link, Loose }
 
 // One firing of a detector: `Click { channel: i32, time: Int }`, with its time in picoseconds.
 pub type Click = batch.Click
@@ -73,8 +73,8 @@ fn Contents.read(edit self, bytes: [u8], max_clicks: Int) fails Error {
   while place.next_frame(bytes[place.offset..]) is some(found) {
     decreases bytes.size - place.offset
 
-    // Neither count can overflow, since the recording is in memory.
-    invariant place.blocks_read <= place.offset <= bytes.size
+    // The offset can't overflow, since the recording is in memory.
+    invariant place.offset <= bytes.size
 
     count = place.click_count(found)
     if count > max_clicks - @total {
@@ -106,11 +106,11 @@ fn Contents.decode(self) -> List<Click> fails Error {
 const no_click = Click { channel: 0, time: 0 }
 
 // Packs a recording as it's made. Write out what each method returns, in order.
-pub unique type Packer { waiting: Intake, blocks_written: u64 }
+pub unique type Packer { waiting: Intake, written: Chain }
   // It holds back less than a block, however many clicks it has been given.
   claim @waiting.count < block_size
 
-pub fn Packer.new() -> Packer { Packer { waiting: Intake(), blocks_written: 0 } }
+pub fn Packer.new() -> Packer { Packer { waiting: Intake(), written: Chain() } }
 
 // Adds clicks, and returns the bytes of the blocks that they complete. Those are packed on all
 // cores. The bytes don't depend on how the clicks are divided among calls.
@@ -119,15 +119,14 @@ pub fn Packer.push(edit self, clicks: [Click]) -> List<u8> {
   spec unwritten = old @waiting.count + clicks.size
 
   claim @waiting.count == unwritten % block_size
-  claim @blocks_written == old @blocks_written + unwritten / block_size
+  claim @written.length == old @written.length + unwritten / block_size
 
   head = min(block_size - @waiting.count, clicks.size)
   @waiting.add(clicks[..head])
   if @waiting.count < block_size { return [] }
 
   tail = head + (clicks.size - head).round_down(block_size)
-  var bytes = framed(edit @waiting, @blocks_written)
-  @blocks_written += 1
+  var bytes = @written.add(framed(edit @waiting))
   if head < tail { bytes = @write_blocks(bytes, clicks[head..tail]) }
   @waiting.add(clicks[tail..])
   bytes
@@ -139,14 +138,13 @@ pub fn Packer.flush(edit self) -> List<u8> {
   claim @waiting.count == 0
 
   if @waiting.count == 0 { return [] }
-  @blocks_written += 1
-  framed(edit @waiting, @blocks_written - 1)
+  @written.add(framed(edit @waiting))
 }
 
 // Returns the last of the recording. Without these bytes, it counts as cut off.
 pub fn Packer.finish(take self) -> List<u8> {
   var bytes = @flush()
-  frame.write(edit bytes, @blocks_written, [])
+  bytes.append(@written.end())
   bytes
 }
 
@@ -157,20 +155,27 @@ const blocks_at_once = 48
 fn Packer.write_blocks(edit self, first: [u8], clicks: [Click]) -> List<u8> {
   require clicks.size % block_size == 0
   claim @waiting.count == old @waiting.count
-  claim @blocks_written == old @blocks_written + clicks.size / block_size
+  claim @written.length == old @written.length + clicks.size / block_size
 
   var bytes = List<u8>(), size = first.size, rest = clicks
   while not rest.is_empty() {
-    invariant (@blocks_written - old @blocks_written) * block_size + rest.size == clicks.size
+    invariant (@written.length - old @written.length) * block_size + rest.size == clicks.size
 
     some_clicks = rest.first_items(blocks_at_once * block_size)
     rest = rest[some_clicks.size..]
-    number = @blocks_written
-    frames = parallel.filled_by(some_clicks.size / block_size, at => {
+    loose = parallel.filled_by(some_clicks.size / block_size, at => {
       var gathered = Intake()
       gathered.add(some_clicks.chunk(at, block_size))
-      framed(edit gathered, number + u64(at))
+      framed(edit gathered)
     })
+
+    spec before = @written.length
+    var frames = List<List<u8>>()
+    for each in take loose {
+      invariant @written.length == before + frames.size
+
+      frames.push(@written.add(each))
+    }
 
     var ends: List<Int> = [size]
     for each in frames { ends.push(ends[ends.size - 1] + each.size) }
@@ -185,19 +190,16 @@ fn Packer.write_blocks(edit self, first: [u8], clicks: [Click]) -> List<u8> {
 
     bytes.grow_to(size, 0)
     parallel.parts(edit bytes, ends, (at, edit part) => part.copy_from(frames[at]))
-    @blocks_written += u64(frames.size)
   }
 
   bytes.truncate(size)
   bytes
 }
 
-fn framed(edit clicks: Intake, number: u64) -> List<u8> {
+fn framed(edit clicks: Intake) -> Loose {
   claim clicks.count == 0
 
-  var bytes = List<u8>()
-  frame.write_with(edit bytes, number, (edit out) => block.encode(edit clicks, edit out))
-  bytes
+  Loose.new((edit out) => block.encode(edit clicks, edit out))
 }
 
 // Unpacks a recording as its bytes arrive. After each `push`, call `next` until it returns none.
@@ -244,25 +246,25 @@ pub fn Unpacker.finish(take self) fails Error {
 }
 
 // How far a recording has been read. It stays at the start of the frame that ends the recording.
-type Place { offset: Size = 0, blocks_read: u64 = 0, is_at_end: Bool = false }
+type Place { offset: Size = 0, link: Link = 0, is_at_end: Bool = false }
 
 // Returns the next block's frame from `rest`, which is the recording from this place on.
 fn Place.next_frame(edit self, rest: [u8]) -> Frame? fails Error {
   from rest
-  claim @offset == old @offset and @blocks_read == old @blocks_read
+  claim @offset == old @offset and @link == old @link
   claim if succeeds and result is some(found) { found.size() <= rest.size }
 
-  found = try (frame.read(rest, @blocks_read) catch problem { fail @error(problem) })
+  found = try (frame.read(rest, @link) catch problem { fail @error(problem) })
   if not found.body.is_empty() { return found }
   if not found.is_intact() { fail @error(:damaged) }
-  if rest.size > frame.header_size { fail @error(:trailing_bytes) }
+  if rest.size > found.size() { fail @error(:trailing_bytes) }
   @is_at_end = true
   none
 }
 
 fn Place.pass(edit self, found: Frame) {
   @offset += found.size()
-  @blocks_read += 1
+  @link = found.next_link
 }
 
 fn Place.click_count(self, found: Frame) -> Size fails Error {
@@ -279,10 +281,11 @@ fn Place.block_of(self, found: Frame) -> Block fails Error {
 fn Place.decode(self, found: Frame, edit clicks: [Click]) -> Rhythm? fails Error {
   claim never panics
   claim terminates
-  claim if succeeds { found.checksum == crc.crc32c(0, found.body) }
+  claim if succeeds and found.format.is_chained { found.checksum == crc.crc64(0, found.body) }
+  claim if succeeds and not found.format.is_chained { found.checksum == crc.crc32c(0, found.body) }
 
   if not found.is_intact() or @click_count(found) != clicks.size { fail @error(:damaged) }
-  if not found.is_legacy {
+  if not found.format.has_legacy_blocks {
     return block.decode(found.body, edit clicks) catch _ { fail @error(:damaged) }
   }
 

@@ -12,7 +12,7 @@ fn three_frames() -> List<List<u8>> {
 
 test "unpacking undoes packing" (clicks: List<Click>) { expect unpack(pack(clicks)) == clicks }
 
-test "an empty recording is just its end" { expect pack([]).size == 24 and unpack(pack([])) == [] }
+test "an empty recording is just its end" { expect pack([]).size == 28 and unpack(pack([])) == [] }
 
 type Step = push(List<Click>) | flush
 
@@ -79,9 +79,8 @@ test "a refusal says what's wrong, and where" {
 }
 
 test "nonsense with a good checksum is refused, and stays refused" {
-  var bytes = List<u8>(), unpacker = Unpacker.new()
-  frame.write(edit bytes, 0, "nonsense")
-  unpacker.push(bytes)
+  var chain = Chain(), unpacker = Unpacker.new()
+  unpacker.push(chain.add(Loose.new((edit out) => out.extend("nonsense"))))
   for _ in 0..2 {
     expect unpacker.next() fails Error { problem: :damaged, offset: 0 }
   }

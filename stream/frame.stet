@@ -1,15 +1,24 @@
-// Wraps each block in a frame, so that damage and missing blocks are noticed. A frame with no body
-// ends a recording.
+// Wraps each block in a frame, so that damage is noticed, and so is a block that doesn't follow the
+// ones that it was packed after. A frame with no body ends a recording.
 
 import crc
-
-const magic: [u8] = "PHO3".bytes
+import xxh
 
 // The first format only had fewer codings than the second, so their blocks are read in the same
-// way.
-const legacy_magics = ["PHO1", "PHO2"]
+// way. The fourth only changed the frames.
+pub table Format | magic: Str | has_legacy_blocks: Bool | is_chained: Bool {
+  pho1           | "PHO1"     | true                    | false
+  pho2           | "PHO2"     | true                    | false
+  pho3           | "PHO3"     | false                   | false
+  pho4           | "PHO4"     | false                   | true
+}
 
-pub const header_size = 24
+pub const header_size = 28
+const older_header_size = 24
+
+fn Format.header_size(self) -> Size {
+  if @is_chained { header_size } else { older_header_size }
+}
 
 pub table Problem | description: Str {
   not_a_recording | "this isn't packed photon data"
@@ -27,43 +36,77 @@ Error is Shown {
   fn text(self) -> Text { "{@problem.description}, at byte {@offset}" }
 }
 
-pub fn write(edit out: List<u8>, number: u64, body: [u8]) {
-  write_with(edit out, number, (edit bytes) => bytes.extend(body))
+// Says which frames came before one. It's 0 for the first. After that it's a hash of the last
+// header, which has a link of its own and its body's checksum. The older formats only count frames.
+pub type Link = u64
+
+// A CRC wouldn't do, since changes to two blocks could cancel each other in it.
+fn link_after(header: [u8]) -> Link { xxh.xxh64(header) }
+
+// A frame that has no link yet, so that several can be made side by side.
+pub type Loose { bytes: List<u8> } where bytes.size >= header_size
+
+// `add_body` adds the body to the end of a list.
+pub fn Loose.new(add_body: fn(edit List<u8>)) -> Loose {
+  var bytes = List.filled(header_size, u8(0))
+  add_body(edit bytes)
+  body = bytes[header_size..]
+  (size, checksum) = (u32(body.size), crc.crc64(0, body))
+  bytes[..4].copy_from(Format.pho4.magic.bytes)
+  bytes.store_le32(12, size)
+  bytes.store_le64(16, checksum)
+  Loose { bytes }
 }
 
-// The same, for a body that's added to `out` in place.
-pub fn write_with(edit out: List<u8>, number: u64, add_body: fn(edit List<u8>)) {
-  start = out.size
-  out.grow_by(header_size, 0)
-  add_body(edit out)
-  body = out[start + header_size..]
-  (size, checksum) = (u32(body.size), crc.crc32c(0, body))
-  edit header = out[start..start + header_size]
-  header[..4].copy_from(magic)
-  header.store_le64(4, number)
-  header.store_le32(12, size)
-  header.store_le32(16, checksum)
+// The frames of a recording that have been written so far. Their `length` is for the Packer's
+// claims.
+pub type Chain { link: Link, pub readonly length: u64 }
+
+pub fn Chain.new() -> Chain { Chain { link: 0, length: 0 } }
+
+// Returns the bytes of the recording's next frame.
+pub fn Chain.add(edit self, take next: Loose) -> List<u8> {
+  claim @length == old @length + 1
+
+  Loose { bytes: loose } = take next
+  var bytes = loose
+  bytes.store_le64(4, @link)
 
   // The header has its own checksum, or a damaged size would leave a reader waiting for gigabytes.
-  header.store_le32(20, crc.crc32c(0, header[..20]))
+  bytes.store_le32(24, crc.crc32c(0, bytes[..24]))
+  @link = link_after(bytes[..header_size])
+  @length += 1
+  bytes
+}
+
+// Returns the frame that ends the recording.
+pub fn Chain.end(edit self) -> List<u8> {
+  @add(Loose.new((edit _) => {}))
 }
 
 // A frame whose header has been checked. Its body hasn't, until `is_intact` says so.
-pub data Frame { body: [u8], checksum: u32, is_legacy: Bool }
+pub data Frame { format: Format, body: [u8], checksum: u64, next_link: Link }
 
 // Returns the frame that `bytes` starts with, or none if it isn't all there yet.
-pub fn read(bytes: [u8], number: u64) -> Frame? fails Problem {
-  start = bytes.first_items(magic.size)
-  is_legacy = legacy_magics.any(each => each.bytes.starts_with(start))
-  if not magic.starts_with(start) and not is_legacy { fail :not_a_recording }
-  if bytes.size < header_size { return none }
-  if bytes.load_le32(20) != crc.crc32c(0, bytes[..20]) { fail :damaged }
-  if bytes.load_le64(4) != number { fail :out_of_order }
+pub fn read(bytes: [u8], link: Link) -> Frame? fails Problem {
+  start = bytes.first_items(4)
+  format =
+    Format.all.first_where(each => each.magic.bytes.starts_with(start)) else fail :not_a_recording
+  header = try bytes.slice(0, format.header_size())
+  checked = header[..header.size - 4]
+  if header.load_le32(checked.size) != crc.crc32c(0, checked) { fail :damaged }
+  if header.load_le64(4) != link { fail :out_of_order }
 
-  body = try bytes.slice(header_size, header_size + bytes.load_le32(12))
-  Frame { body, checksum: bytes.load_le32(16), is_legacy }
+  body = try bytes.slice(header.size, header.size + header.load_le32(12))
+  if format.is_chained {
+    Frame { format, body, checksum: header.load_le64(16), next_link: link_after(header) }
+  } else {
+    Frame { format, body, checksum: header.load_le32(16), next_link: link +% 1 }
+  }
 }
 
-pub fn Frame.is_intact(self) -> Bool { @checksum == crc.crc32c(0, @body) }
+pub fn Frame.is_intact(self) -> Bool {
+  @checksum == if @format.is_chained { crc.crc64(0, @body) } else { u64(crc.crc32c(0, @body)) }
+}
 
-pub fn Frame.size(self) -> Size { header_size + @body.size }
+pub fn Frame.size(self) -> Size { @format.header_size() + @body.size }

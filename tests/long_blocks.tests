@@ -5,6 +5,7 @@ import random { Rng }
 import ../demo/lab { Detector, Setup, Tagger }
 import ../stream/frame
 import ./plain
+import ./reading { recording_of }
 
 const strip_size = 32_768
 const run_size = 512
@@ -133,9 +134,7 @@ test "a forged long block is refused, or is read as the plain decoder reads it" 
   var rng = random.new(seed), is_compared = false
   bytes = photons.pack(any_long_clicks(edit rng))
   for _ in 0..12 {
-    var recording = List<u8>()
-    frame.write(edit recording, 0, forged(edit rng, first_body(bytes)))
-    frame.write(edit recording, 1, [])
+    recording = recording_of(forged(edit rng, first_body(bytes)))
     clicks = photons.unpack(recording) catch error {
       expect error == photons.Error { problem: :damaged, offset: 0 }
       continue

@@ -3,18 +3,27 @@
 import crc
 import cursor { Cursor }
 import photons { Click }
+import xxh
 
 pub fn unpack(bytes: [u8]) -> List<Click> {
-  var input = cursor.new(bytes), clicks = List<Click>(), frames = 0
+  var input = cursor.new(bytes), clicks = List<Click>(), link: u64 = 0
+  is_older = bytes.starts_with("PHO3")
   loop {
-    header = input.bytes(24)
+    header = input.bytes(if is_older { 24 } else { 28 })
     body = input.bytes(header.load_le32(12))
-    expect header[..4] == "PHO3".bytes and header.load_le64(4) == frames
-    expect header.load_le32(16) == crc.crc32c(0, body)
-    expect header.load_le32(20) == crc.crc32c(0, header[..20])
+    expect header.load_le64(4) == link
+    if is_older {
+      expect header[..4] == "PHO3".bytes and header.load_le32(16) == crc.crc32c(0, body)
+      expect header.load_le32(20) == crc.crc32c(0, header[..20])
+      link += 1
+    } else {
+      expect header[..4] == "PHO4".bytes and header.load_le64(16) == crc.crc64(0, body)
+      expect header.load_le32(24) == crc.crc32c(0, header[..24])
+      link = xxh.xxh64(header, 0)
+    }
+
     if body.is_empty() { return clicks }
     clicks += read_block(body)
-    frames += 1
   }
 }
 

@@ -1,6 +1,7 @@
-// Reads a recording in both ways that a user can.
+// Takes recordings apart, puts them together, and reads them in both ways that a user can.
 
 import photons { Click, Error, Packer, Unpacker }
+import ../stream/frame { Chain, Loose }
 
 // Returns the frames of a recording that's flushed after each of these parts. The last is its end.
 pub fn frames_of(parts: [List<Click>]) -> List<List<u8>> {
@@ -8,6 +9,13 @@ pub fn frames_of(parts: [List<Click>]) -> List<List<u8>> {
   for clicks in parts { frames.push(packer.push(clicks) + packer.flush()) }
   frames.push(packer.finish())
   frames
+}
+
+// Returns a recording of one block, with good checksums whatever its body is.
+pub fn recording_of(body: [u8]) -> List<u8> {
+  var chain = Chain()
+  first = chain.add(Loose.new((edit out) => out.extend(body)))
+  first + chain.end()
 }
 
 // Both `unpack` and an Unpacker have to fail in this way. The Unpacker has to give these clicks

@@ -4,6 +4,7 @@ import photons { Click }
 import random { Rng }
 import ../stream/frame
 import ./plain
+import ./reading { recording_of }
 
 // Channel 1 has a blind interval, and 2 is its partner. Channel 3 fires twice in a pulse.
 fn rhythmic_clicks(edit rng: Rng) -> List<Click> {
@@ -76,11 +77,10 @@ test "a forged block is decoded or refused, and never panics" (seed: Int, has_rh
   if not has_rhythm { rng.shuffle(edit clicks) }
   bytes = photons.pack(clicks)
   for _ in 0..20 {
-    var body = copy bytes[frame.header_size..bytes.size - frame.header_size], forged = List<u8>()
+    var body = copy bytes[frame.header_size..bytes.size - frame.header_size]
     at = rng.below(rng.between(1, body.size))
     body[at] ^= u8(1) << rng.below(8)
-    frame.write(edit forged, 0, body)
-    block = first_block(forged) catch error {
+    block = first_block(recording_of(body)) catch error {
       expect error == photons.Error { problem: :damaged, offset: 0 }
       continue
     }

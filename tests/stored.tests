@@ -2,7 +2,6 @@
 // was, along with a summary of the clicks that went in. Never edit or remove one.
 
 import photons
-import ../stream/frame
 import ./pho2/plain as plain_pho2
 import ./plain
 import ./store/summary
@@ -21,7 +20,7 @@ const names = [
 
 test "a stored recording opens with the clicks and rhythms that it had" {
   set_time_limit(120s)
-  (format, name) = (each("PHO2", "PHO3"), names[each(0..names.size)])
+  (format, name) = (each("PHO2", "PHO3", "PHO4"), names[each(0..names.size)])
   bytes = file("{format.lower_ascii()}-{name}.bin")
   expect bytes.starts_with(format)
 
@@ -35,8 +34,12 @@ test "today's format has stored recordings" {
   for name in names { expect stored.any(each => each.0 == "{magic}-{name}.bin") }
 }
 
-test "the stored PHO3 recordings have every coding, and each flag both set and clear" {
-  headers = names[1..].map(name => plain.header_of(file("pho3-{name}.bin")[frame.header_size..]))
+// The formats that have today's blocks, and the sizes of their frames' headers.
+const recent = [("pho3", 24), ("pho4", 28)]
+
+test "each recent format's recordings have every coding, and each flag both set and clear" {
+  (format, skipped) = recent[each(0..recent.size)]
+  headers = names[1..].map(name => plain.header_of(file("{format}-{name}.bin")[skipped..]))
   for coding in 0..=4 { expect headers.any(header => header.coding == coding) }
   for flag in [1, 2, 4, 8, 16, 32] {
     expect headers.any(header => header.has(flag)) and not headers.all(header => header.has(flag))
@@ -48,8 +51,9 @@ test "the stored PHO3 recordings have every coding, and each flag both set and c
   }
 }
 
-test "a stored PHO3 block is full, and its ruler's spans run from one strip into the next" {
-  header = plain.header_of(file("pho3-long.bin")[frame.header_size..])
+test "a stored block is full, and its ruler's spans run from one strip into the next" {
+  (format, skipped) = recent[each(0..recent.size)]
+  header = plain.header_of(file("{format}-long.bin")[skipped..])
   expect header.pulses.size > 1 and header.pulses.last()?.end == photons.block_size
   expect header.pulses.any(span => span.end % 32_768 != 0)
 }
