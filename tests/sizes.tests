@@ -1,0 +1,42 @@
+// Forges the size that a header claims for its body.
+
+import crc
+import photons { Click, Error, Unpacker }
+import ./reading { clicks_in, expect_refused, frames_of, older, older_frames_of }
+
+// The frames of a recording in each format, of which today's is the last.
+fn recordings() -> List<List<List<u8>>> {
+  parts = List.filled_by(3, part => {
+    List.filled_by(1000, i => Click { channel: 1, time: 12_500 * (1000 * part + i) })
+  })
+
+  older.map(bytes => older_frames_of(bytes)) + [frames_of(parts)]
+}
+
+// Returns a frame's header, which is right in every way but claims this size.
+fn claiming(frame: [u8], size: u32) -> List<u8> {
+  var header = copy frame[..frame.size - frame.load_le32(12) - 4]
+  header.store_le32(12, size)
+  header.put_le32(crc.crc32c(0, header))
+  header
+}
+
+test "a header that claims more than 16,777,216 bytes is refused at once" {
+  frames = recordings()[each(0..4)]
+  expect_refused(
+    frames[0] + claiming(frames[1], each(16_777_217, 4_000_000_000)),
+    clicks_in(frames[0]),
+    Error { problem: :damaged, offset: frames[0].size },
+  )
+}
+
+test "a header that claims just 16,777,216 bytes is waited for" {
+  frames = recordings()[each(0..4)]
+  bytes = frames[0] + claiming(frames[1], 16_777_216)
+  var unpacker = Unpacker.new()
+  unpacker.push(bytes)
+  expect unpacker.next() is not none
+  expect unpacker.next() is none
+  expect unpacker.finish() fails Error { problem: :truncated, .. }
+  expect photons.unpack(bytes) fails Error { problem: :truncated, .. }
+}
