@@ -230,6 +230,9 @@ pub fn Unpacker.next(edit self) -> Block? fails Error {
   claim never panics except [Place.pass]
   claim terminates
 
+  // Whatever it has been pushed, it never waits for more than a header and the largest body.
+  claim if succeeds and result is none { @buffer.size - @used < frame.header_size + 16_777_216 }
+
   found = try @place.next_frame(@buffer[@used..])
   next = @place.block_of(found)
   @place.pass(found)
@@ -253,6 +256,7 @@ fn Place.next_frame(edit self, rest: [u8]) -> Frame? fails Error {
   from rest
   claim @offset == old @offset and @link == old @link
   claim if succeeds and result is some(found) { found.size() <= rest.size }
+  claim if succeeds and result is none { rest.size < frame.header_size + 16_777_216 }
 
   found = try (frame.read(rest, @link) catch problem { fail @error(problem) })
   if not found.body.is_empty() { return found }
