@@ -12,7 +12,7 @@ little-endian.
 |-|-|
 | 4 | `PHO2`, or `PHO1`, which only uses codings 0 and 1, or `PHO3`, whose bodies are as in FORMAT.md |
 | 8 | How many frames came before this one |
-| 4 | The size of the body |
+| 4 | The size of the body, at most 16,777,216 |
 | 4 | CRC-32C of the body |
 | 4 | CRC-32C of the 20 bytes above |
 | the rest | The body |

@@ -13,7 +13,7 @@ little-endian.
 |-|-|
 | 4 | `PHO4` |
 | 8 | The *link*: 0 in the first frame, and then XXH64, with seed 0, of the last frame's first 28 bytes |
-| 4 | The size of the body |
+| 4 | The size of the body, at most 16,777,216 |
 | 8 | CRC-64 of the body, as xz has it |
 | 4 | CRC-32C of the 24 bytes above |
 | the rest | The body |

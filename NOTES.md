@@ -21,10 +21,6 @@ Should `partner` mean that two channels are correlated?
 - Today it only means that one often fires next. Two independent detectors that each fire at one pulse
   in 20 or more can be reported as partners. The alternative is to allow for such chance pairs.
 
-The format doesn't limit a frame's size below 4 GB. Should it?
-- An Unpacker keeps all that it's pushed until a frame is whole, so a forged header can make it hold
-  that much. Damage can't, since a header has its own checksum.
-
 ## Rules that must always hold
 1. I get back every click with its exact time and channel, in my order, ties and strays included, on
    my tagger's steps or off them.
@@ -37,6 +33,7 @@ The format doesn't limit a frame's size below 4 GB. Should it?
 6. A recording that an earlier version packed still opens, with the same clicks.
 7. A recording that's pieced together from different ones is refused, unless it's byte for byte one of
    them, or all of its pieces are in older formats.
+8. Whatever bytes I push, an Unpacker never waits for a body of more than 16,777,216 bytes.
 
 ## Other rules
 - A block holds up to 131,072 clicks, and learns its rhythm and tables afresh. A Packer holds clicks
@@ -56,4 +53,5 @@ The format doesn't limit a frame's size below 4 GB. Should it?
 - The same clicks with the same flushes give the same bytes.
 - An Unpacker gives every whole block before a cut, damage or a block that's out of order, and nothing
   after it.
+- A header that claims too large a body is refused as damaged, even if it's also out of order.
 - Two packed recordings can't be joined end to end. The second is refused as trailing bytes.

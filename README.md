@@ -126,7 +126,10 @@ time by the fixed-point period, after any number of pulses, as long as that fits
 - A Packer holds back fewer than a block's clicks, and none after `flush`. Its count of the clicks in
   full blocks and held back is right. That each block gets the right clicks is only tested.
 - After a `push`, an Unpacker has every byte that it hasn't read, and no more than as many again that
-  it has. It waits for a whole frame, and a forged one can claim to be 4 GB.
+  it has.
+- Whatever the bytes, `next` only asks for more while fewer than 16,777,244 are unread, which is a
+  header and the largest body. A header that claims a larger one is refused as damaged. That it's refused
+  as soon as it arrives, and that a block that was packed never is, are only tested.
 
 ## What's only tested
 - That a whole recording comes back exactly, headers and frames included, and that the bytes are as

@@ -16,6 +16,10 @@ pub table Format | magic: Str | has_legacy_blocks: Bool | is_chained: Bool {
 pub const header_size = 28
 const older_header_size = 24
 
+// No version has written a body this large, which is 128 bytes for each click of a full block. A
+// click has at most five numbers, and each takes under 24 bytes even with a bin to itself.
+type BodySize = u32 where it <= 1 << 24
+
 fn Format.header_size(self) -> Size {
   if @is_chained { header_size } else { older_header_size }
 }
@@ -51,7 +55,7 @@ pub fn Loose.new(add_body: fn(edit List<u8>)) -> Loose {
   var bytes = List.filled(header_size, u8(0))
   add_body(edit bytes)
   body = bytes[header_size..]
-  (size, checksum) = (u32(body.size), crc.crc64(0, body))
+  (size, checksum) = (BodySize(u32(body.size)), crc.crc64(0, body))
   bytes[..4].copy_from(Format.pho4.magic.bytes)
   bytes.store_le32(12, size)
   bytes.store_le64(16, checksum)
@@ -72,7 +76,7 @@ pub fn Chain.add(edit self, take next: Loose) -> List<u8> {
   var bytes = loose
   bytes.store_le64(4, @link)
 
-  // The header has its own checksum, or a damaged size would leave a reader waiting for gigabytes.
+  // The header has its own checksum, or a damaged size would leave a reader waiting for megabytes.
   bytes.store_le32(24, crc.crc32c(0, bytes[..24]))
   @link = link_after(bytes[..header_size])
   @length += 1
@@ -95,9 +99,10 @@ pub fn read(bytes: [u8], link: Link) -> Frame? fails Problem {
   header = try bytes.slice(0, format.header_size())
   checked = header[..header.size - 4]
   if header.load_le32(checked.size) != crc.crc32c(0, checked) { fail :damaged }
+  size = BodySize.of(header.load_le32(12)) else fail :damaged
   if header.load_le64(4) != link { fail :out_of_order }
 
-  body = try bytes.slice(header.size, header.size + header.load_le32(12))
+  body = try bytes.slice(header.size, header.size + size)
   if format.is_chained {
     Frame { format, body, checksum: header.load_le64(16), next_link: link_after(header) }
   } else {

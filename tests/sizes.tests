@@ -1,7 +1,9 @@
-// Forges the size that a header claims for its body.
+// Tries the limit on the size that a header may claim for its body.
 
 import crc
 import photons { Click, Error, Unpacker }
+import random
+import ./pho2/packer
 import ./reading { clicks_in, expect_refused, frames_of, older, older_frames_of }
 
 // The frames of a recording in each format, of which today's is the last.
@@ -39,4 +41,22 @@ test "a header that claims just 16,777,216 bytes is waited for" {
   expect unpacker.next() is none
   expect unpacker.finish() fails Error { problem: :truncated, .. }
   expect photons.unpack(bytes) fails Error { problem: :truncated, .. }
+}
+
+test "an oversized header is damaged even if it's also the first, or out of order" {
+  frames = recordings()[each(0..4)]
+  header = claiming(frames[each(0, 2)], u32.max_value())
+  expect_refused(header, [], Error { problem: :damaged, offset: 0 })
+}
+
+test "a full block of wholly random clicks is far below the limit, today and in PHO2" {
+  set_time_limit(120s)
+  var rng = random.new(1)
+  noise = List.filled_by(photons.block_size, _ => {
+    Click { channel: i32.wrap(rng.next()), time: Int.wrap(rng.next()) }
+  })
+
+  for bytes in [photons.pack(noise), packer.pack(noise)] {
+    expect bytes.size < 1_600_000 and photons.unpack(bytes) == noise
+  }
 }
