@@ -1,6 +1,6 @@
 // Takes recordings apart, puts them together, and reads them in both ways that a user can.
 
-import photons { Click, Error, Packer, Unpacker }
+import photons { Click, Error, Packer, Rhythm, Unpacker }
 import ../stream/frame { Chain, Loose }
 
 // Returns the frames of a recording that's flushed after each of these parts. The last is its end.
@@ -58,4 +58,31 @@ pub fn clicks_in(bytes: [u8]) -> List<Click> {
   unpacker.push(bytes)
   receive(edit unpacker, edit received)
   received
+}
+
+// How a block was packed. `bits` are for each click, and include its frame's header.
+pub data Packed { rhythm: Rhythm?, bits: F64 }
+
+// Packs the clicks, checks that they come back, and describes each block.
+pub fn blocks_of(clicks: [Click]) -> List<Packed> {
+  bytes = photons.pack(clicks)
+  var unpacker = Unpacker.new(), received = List<Click>(), blocks = List<Packed>(), offset = 0
+  unpacker.push(bytes)
+  while unpacker.next() is some(block) {
+    size = frame.header_size + Int(bytes.load_le32(offset + 12))
+    blocks.push(Packed { rhythm: block.rhythm, bits: F64(8 * size) / F64(block.clicks.size) })
+    received += block.clicks
+    offset += size
+  }
+
+  unpacker.finish()
+  is_exact = received == clicks
+  expect is_exact
+  blocks
+}
+
+// The generator that the owner's cases are drawn with. Each starts with 1.
+pub fn draw(edit x: Int) -> Int {
+  x = 48_271 * x % 2_147_483_647
+  x
 }
