@@ -1,6 +1,8 @@
 // Tells detectors that fire together from those that only do so by chance.
 
 import photons { Click, block_size }
+import random { Rng }
+import ../demo/lab { Detector, Setup, Tagger }
 import ./reading { blocks_of, draw }
 
 // Returns each block's channels that have partners, with those partners, in order.
@@ -41,4 +43,125 @@ test "a real pair is reported among independent detectors, and they aren't" {
   set_time_limit(120s)
   (alone, paired) = each((20, 100), (200, 1000))
   for found in partners_in(three_blocks(4, alone, paired)) { expect found == [(1, 2), (2, 1)] }
+}
+
+fn any_of<T: Copy>(edit rng: Rng, choices: [T]) -> T { choices[rng.below(choices.size)] }
+
+// Detectors that each click at up to one pulse in five, with any cables, decays and blind times.
+fn independent(edit rng: Rng, count: Size) -> Setup {
+  most = any_of(edit rng, [0.002, 0.02, 0.05, 0.2, 0.2])
+  (cable, lifetime) = (any_of(edit rng, [0.0, 2000.0, 40_000.0]), any_of(edit rng, [0.0, 1500.0]))
+  (strays, blind) = (any_of(edit rng, [0.0, 0.1]), any_of(edit rng, [0, 5000, 30_000, 80_000]))
+  detectors = List.filled_by(count, at => {
+    clicks = most * any_of(edit rng, [1.0, 1.0, 0.5, 0.1])
+    Detector {
+      channel: i32(at),
+      photons: clicks * (1.0 - strays),
+      strays: clicks * strays,
+      delay: cable * rng.float(),
+      lifetime,
+      blind,
+    }
+  })
+
+  Setup { detectors }
+}
+
+fn any_tagger(edit rng: Rng) -> Tagger {
+  Tagger {
+    step: any_of(edit rng, [1.0, 1.0, 16.0, 78.125, 156.25]),
+    counts_from_pulse: rng.chance(0.3),
+  }
+}
+
+// Adds what changes the detectors' rates, but doesn't make them fire together.
+fn disturbed(edit rng: Rng, take clicks: List<Click>) -> List<Click> {
+  at = rng.below(clicks.size)
+  match rng.below(6) {
+    // The recording is paused.
+    0 => for edit click in clicks[at..] { click.time += 1_250_037 * 1_000_000 }
+
+    // Two detectors are switched on late.
+    1 => clicks = clicks[..at].filter(click => click.channel >= 2) + clicks[at..]
+
+    // Each detector rings.
+    2 => {
+      rings = rng.between(2, 4)
+      clicks = clicks
+        .flat_map(it => List.filled_by(rings, k => Click { ..it, time: it.time + 625 * k }))
+        .sorted_by(click => click.time)
+    }
+    else => {}
+  }
+
+  clicks
+}
+
+// Plain gaps have no partners.
+fn has_partners(clicks: [Click]) -> Bool {
+  blocks_of(clicks).any(block => {
+    block.rhythm is some(found) and found.channels.any(it => it.partner is not none)
+  })
+}
+
+fn independent_clicks(edit rng: Rng) -> List<Click> {
+  setup = independent(edit rng, any_of(edit rng, [2, 2, 3, 4, 8, 16, 64]))
+  clicks = setup.record(any_of(edit rng, [3000, 30_000, block_size]), rng.below(1 << 30))
+  disturbed(edit rng, setup.retime(clicks, any_tagger(edit rng)))
+}
+
+test "no independent detectors have partners" (seed: Int) {
+  set_time_limit(120s)
+  var rng = random.new(seed)
+  expect not has_partners(independent_clicks(edit rng))
+}
+
+// Two of these can stay in step for hundreds of clicks.
+fn overloaded_clicks(edit rng: Rng) -> List<Click> {
+  detector = Detector {
+    channel: 0,
+    photons: 1.0 + 3.0 * rng.float(),
+    delay: 200.0,
+    lifetime: any_of(edit rng, [200.0, 1000.0]),
+    blind: rng.between(55_000, 100_000),
+  }
+
+  detectors = List.filled_by(rng.between(2, 4), at => Detector { ..detector, channel: i32(at) })
+  Setup { detectors }.record(any_of(edit rng, [2000, 8000]), rng.below(1 << 30))
+}
+
+test "nor do detectors that fire almost as soon as they can" (seed: Int) {
+  set_time_limit(120s)
+  var rng = random.new(seed)
+  expect not has_partners(overloaded_clicks(edit rng))
+}
+
+// Channel 1 follows channel 0 in the same pulse, or after a cable. The pairs are a few times as
+// many as README.md says that they need to be, or far more.
+fn paired_clicks(edit rng: Rng) -> List<Click> {
+  var setup = independent(edit rng, any_of(edit rng, [2, 3, 4, 8, 16]))
+  for edit detector in setup.detectors { (detector.blind, detector.lifetime) = (5000, 0.0) }
+  rates = setup.detectors.map(detector => detector.photons + detector.strays)
+
+  // After a longer cable, the partner has to be the next click.
+  lag = rng.below(max((0.3 / rates.sum()).to_int_clamped(0, 31), 2))
+  setup.detectors[1].delay = setup.detectors[0].delay + 200.0 + F64(lag) * setup.period
+
+  pulses = F64(block_size) / rates.sum()
+  needed = 16.0 + 6.0 * (pulses * rates[0] * rates[1]).sqrt()
+  setup.pairs = any_of(edit rng, [4.0, 10.0, 100.0]) * needed / pulses
+  setup.pairs = min(setup.pairs, 0.2)
+  setup.retime(setup.record(block_size, rng.below(1 << 30)), any_tagger(edit rng))
+}
+
+test "a real pair is reported, bright or dim, and nothing else is" (seed: Int) {
+  set_time_limit(120s)
+  var rng = random.new(seed)
+  clicks = paired_clicks(edit rng)
+
+  // With more clicks than pulses, plain gaps can be the smallest coding.
+  is_crowded = clicks[block_size - 1].time < 12_500 * block_size
+  if is_crowded and blocks_of(clicks)[0].rhythm is none { return }
+  found = partners_in(clicks)[0]
+  expect found == [(0, 1)] or found == [(0, 1), (1, 0)]
 }
