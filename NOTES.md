@@ -17,10 +17,6 @@ Rule 3 has limits, which README.md lists. Is any of them worth a slower search, 
 - It can get a wrong period, with no warning, from a sync channel that marks every Nth pulse, from a
   badly overloaded detector, or from a barely visible laser in a short block.
 
-Should `partner` mean that two channels are correlated?
-- Today it only means that one often fires next. Two independent detectors that each fire at one pulse
-  in 20 or more can be reported as partners. The alternative is to allow for such chance pairs.
-
 ## Rules that must always hold
 1. I get back every click with its exact time and channel, in my order, ties and strays included, on
    my tagger's steps or off them.
@@ -34,6 +30,7 @@ Should `partner` mean that two channels are correlated?
 7. A recording that's pieced together from different ones is refused, unless it's byte for byte one of
    them, or all of its pieces are in older formats.
 8. Whatever bytes I push, an Unpacker never waits for a body of more than 16,777,216 bytes.
+9. Detectors that fire independently aren't called partners, within README.md's limits.
 
 ## Other rules
 - A block holds up to 131,072 clicks, and learns its rhythm and tables afresh. A Packer holds clicks
@@ -48,8 +45,8 @@ Should `partner` mean that two channels are correlated?
 - A blind interval is counted in whole pulses. A click inside it is kept, and just costs more bits.
 - Blind intervals come from a sample if that has ample waits for every channel, and otherwise from the
   whole block. Partners come from the whole block. Both are reported even where using them saves nothing.
-- A channel has at most one partner, whose click comes next and within 31 pulses. In a block that's
-  coded by steps alone, it has to come within 31 steps.
+- In a block that's coded by the tagger's steps, a partner's lag is in the pulses of any slower rhythm
+  that was found, and otherwise in steps.
 - The same clicks with the same flushes give the same bytes.
 - An Unpacker gives every whole block before a cut, damage or a block that's out of order, and nothing
   after it.

@@ -58,6 +58,24 @@ over, if there's a slower one.** These are its limits:
 - If a bright pulse is only a few steps wide, plain gaps can now and then be smaller than pulses. The
   block is then plain gaps, with no period.
 
+## Which partner is reported
+**A channel's `partner` is one that fires after it, at one lag of 0 to 31 pulses, clearly more often than
+their two rates would give by chance.** Chance is how often the two fire at a lag of one pulse more or
+less, whichever is oftener. If a block has C of those, it needs over 16 + 6√C more at the lag itself. Of
+several such channels, it's the one that beats chance by most. Within a pulse, both orders count, and two
+channels are each other's partners if each comes second in a fair part of their pairs.
+
+So independent detectors under a steady laser have none, at up to one click in five pulses each. The
+limits are:
+- It's a statistical test. Of 145,000 drawn blocks, two had a partner by luck, so trust one that recurs.
+- A short block has fewer pairs to show. It takes at least 17 in one order.
+- From a lag of two pulses on, a pair only counts if no other click comes between. So in a bright light,
+  a partner at the end of a long cable can be missed. So can one whose pairs are spread over several lags.
+- Two channels that both keep a regular pace, as overloaded detectors do, need more pairs, since they stay
+  in step by chance. Two that are perfectly regular are never partners.
+- Light that varies from one pulse to the next makes detectors fire together, and they may be partners.
+- The lags are in the period that was found. If that's wrong, partners can be too.
+
 ## Size and speed
 These are for 100 million clicks each, on four cores of a Xeon with AVX-512, and vary by about a
 quarter between runs. Speeds are in millions of clicks a second. A raw click is 96 bits. Each recording
@@ -140,6 +158,7 @@ time by the fixed-point period, after any number of pulses, as long as that fits
   indexes and sums in rhythm/search.stet are proved safe, and many elsewhere are checked at run time.
 - Finding the rhythm, following its drift, learning each channel, and falling back on plain gaps. A
   drifting laser with one detector packs to within 0.1 bit a click of its entropy.
+- Partners, on drawn detectors that are independent or paired, with cables, pauses, ringing and overload.
 - Finding the laser behind a tagger's steps, strays or overloaded detectors, on drawn ones of each.
 - That older recordings still open. One is stored for PHO1, and eleven for each later format, with
   every coding. The versions whose formats those were wrote them.

@@ -12,6 +12,7 @@ import ./choice { Choice }
 import ./habits { Followers, Habit }
 import ./intake { Intake }
 import ./layout { Layout, strip_size }
+import ./partners
 import ./plan
 import ./run
 import ./strip { Strip }
@@ -48,14 +49,18 @@ fn write(batched: Batch, legend: Legend, take chosen: Choice, edit out: List<u8>
   wire.put(edit out, Int(coding_of(chosen)))
   if chosen.noted_period is some(period) { wire.put(edit out, period) }
 
-  plan.Plan { layout: given, pairings, shapes, blinds: told, bits } = take chosen.plan
+  plan.Plan { layout: given, pairings, shapes, watched, bits } = take chosen.plan
   coders = parallel.map(shapes, each => Encoder(each))
   strip_count = click_count.ceil_div(strip_size)
   expected_bytes = (1.1 * bits / F64(8 * strip_count)).to_int_clamped(0, 1 << 20) + 2048
 
   // The blind intervals take longer than a strip, if they need every click, so they go first.
-  (blinds, coded) = parallel.both_complete(
-    () => told else plan.all_blinds(batched, given.timing),
+  // A laser brings any two lanes within a few steps of each other, so partners are by its pulses.
+  ((watcher, by_laser), coded) = parallel.both_complete(
+    () => parallel.both_complete(
+      () => watched else plan.watch_all(batched, given.timing),
+      () => chosen.laser.map(timing => plan.all_partners(batched, timing)),
+    ),
     () => parallel.filled_by(strip_count, at => {
       strip.encode(batched, given, pairings, coders, at * strip_size, expected_bytes)
     }),
@@ -71,7 +76,11 @@ fn write(batched: Batch, legend: Legend, take chosen: Choice, edit out: List<u8>
     }
   }
 
-  for habit in followers?.habits(blinds) else [] { habit.write(edit out) }
+  if followers is some(counted) {
+    told = by_laser else partners.of(counted, watcher)
+    for lane, blind in watcher.blinds() { Habit { blind, partner: told[lane] }.write(edit out) }
+  }
+
   given.write(edit out)
   for coder in coders { coder.code.write(edit out) }
   out.reserve(strips.sum(bytes => bytes.size + 32))
@@ -95,7 +104,7 @@ pub data Block { clicks: List<Click>, rhythm: Rhythm? }
 pub data Rhythm { period: F64, channels: List<ChannelHabit> }
 
 // A channel's next click is nearly always `blind_pulses` or more after its last. Its `partner` is
-// the channel that tends to fire just after it.
+// the channel that fires just after it clearly more often than by chance. README.md has the rule.
 pub data ChannelHabit { channel: i32, blind_pulses: Int, partner: i32? }
 
 // `learned` has a habit for each of the named lanes' `channels`.

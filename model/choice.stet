@@ -11,9 +11,10 @@ import ./batch { Batch }
 import ./layout { Timing }
 import ./plan { Plan }
 
-// If there's a `noted_period`, the plan's pulses are the tagger's steps, and the laser's period is
-// that many of them.
-pub data Choice { plan: Plan, noted_period: Period? }
+// If there's a `laser`, the plan's pulses are the tagger's steps, and that's how a slower rhythm
+// would split the times. If there's a `noted_period` too, that rhythm is reported, and its period
+// is that many steps.
+pub data Choice { plan: Plan, laser: Timing? = none, noted_period: Period? = none }
 
 // Every timing is tried on a small sample, and those within this many bits a click of the best are
 // tried again on a large one.
@@ -22,20 +23,17 @@ const close_bits = 0.25
 fn small_sample(batch: Batch) -> Size { max(2048, 128 * batch.lane_count) }
 fn large_sample(batch: Batch) -> Size { max(16_384, 512 * batch.lane_count) }
 
-// A timing that has been tried. If `is_step`, its pulses may be the tagger's steps.
-type Try { plan: Plan, is_step: Bool = false }
-
 // `tick` is the batch's unit, in picoseconds.
 pub fn smallest(batch: Batch, tick: F64) -> Choice {
   found = search.beats(batch, tick)
   if found.lasers.is_empty() and found.steps.is_empty() {
-    return Choice { plan: plan.learn(batch, Timing {}, large_sample(batch)), noted_period: none }
+    return Choice { plan: plan.learn(batch, Timing {}, large_sample(batch)) }
   }
 
   // Plain gaps come first, so that they win a tie.
-  (gaps, (others, noted_period)) =
+  (gaps, others) =
     parallel.both_complete(() => rough_plan(batch, Timing {}), () => try_beats(batch, tick, found))
-  var tries: List<Try> = [Try { plan: gaps }] + others
+  var tries: List<Choice> = [Choice { plan: gaps }] + others
   least = tries.map(it => it.plan.bits).min() else panic("plain gaps are always tried")
   tries.retain(it => it.plan.bits <= least + close_bits * F64(batch.times.size))
   if batch.times.size > large_sample(batch) {
@@ -44,13 +42,10 @@ pub fn smallest(batch: Batch, tick: F64) -> Choice {
     })
   }
 
-  best =
-    tries.remove(tries.find_min_by(it => it.plan.bits) else panic("the best is close to itself"))
-  Choice { noted_period: if best.is_step { noted_period } else { none }, plan: take best.plan }
+  tries.remove(tries.find_min_by(it => it.plan.bits) else panic("the best is close to itself"))
 }
 
-// Also returns the laser's period in steps, if it's worth noting where the steps alone are smaller.
-fn try_beats(batch: Batch, tick: F64, found: Beats) -> (List<Try>, Period?) {
+fn try_beats(batch: Batch, tick: F64, found: Beats) -> List<Choice> {
   // Exact steps cost nothing to code, so the laser is better found in counts of them than in ticks.
   if found.steps.filter_map(beat => exact_steps.exact(batch.times, beat.frequency)).first()
       is some(steps) {
@@ -60,23 +55,22 @@ fn try_beats(batch: Batch, tick: F64, found: Beats) -> (List<Try>, Period?) {
     )
 
     has_laser = laser is not none
-    (tries, noted_period) = with_laser(batch, alone, laser)
-    if has_laser { return (tries, noted_period) }
-    return (tries + plans_for(batch, found.lasers).map(it => Try { plan: it }), noted_period)
+    tries = with_laser(batch, alone, laser)
+    if has_laser { return tries }
+    return tries + plans_for(batch, found.lasers).map(it => Choice { plan: it })
   }
 
   tries = parallel
     .map(found.lasers, beat => laser_plans(batch, tick, beat))
     .flatten()
-    .map(it => Try { plan: it })
-  if tries.any(it => has_clean_steps(batch, it.plan)) { return (tries, none) }
+    .map(it => Choice { plan: it })
+  if tries.any(it => has_clean_steps(batch, it.plan)) { return tries }
 
   var by_steps = plans_for(batch, found.steps)
-  alone = by_steps.remove(by_steps.find_min_by(it => it.bits) else return (tries, none))
+  alone = by_steps.remove(by_steps.find_min_by(it => it.bits) else return tries)
   steps = alone.layout.timing.pulses else panic("a beat's plan has pulses")
   laser = in_steps(batch, tick, steps, found.lasers)
-  (stepped, noted_period) = with_laser(batch, alone, laser)
-  (tries + stepped, noted_period)
+  tries + with_laser(batch, alone, laser)
 }
 
 // Tries the laser's pulses, with any steps that are counted from them.
@@ -109,16 +103,19 @@ fn plans_for(batch: Batch, beats: [Beat], steps: Ruler? = none) -> List<Plan> {
     .flatten()
 }
 
-// Returns the tries by steps alone and by the laser's pulses in them, and the laser's period.
-fn with_laser(batch: Batch, take alone: Plan, take laser: Plan?) -> (List<Try>, Period?) {
+// Returns the tries by the laser's pulses in steps, and by those steps alone.
+fn with_laser(batch: Batch, take alone: Plan, take laser: Plan?) -> List<Choice> {
+  found = take laser else return [Choice { plan: alone }]
+  timing = found.layout.timing
+
   // A rhythm that costs a whole bit a click isn't a laser's. A blind interval can make one. But
   // steps follow a blind interval more closely than pulses, which can outweigh a faint laser.
-  if take laser is some(found) and found.bits < alone.bits + F64(batch.times.size) {
-    period = found.layout.timing.pulses?.steady_period()
-    return ([Try { plan: found }, Try { plan: alone, is_step: true }], period)
+  if found.bits >= alone.bits + F64(batch.times.size) {
+    return [Choice { plan: alone, laser: timing }]
   }
 
-  ([Try { plan: alone, is_step: true }], none)
+  noted_period = timing.pulses?.steady_period()
+  [Choice { plan: found }, Choice { plan: alone, laser: timing, noted_period }]
 }
 
 // A short batch is learned whole at once.

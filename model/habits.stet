@@ -18,7 +18,7 @@ pub spec fn Habit.fits(self, lane_count: Int) -> Bool {
 // than 0.
 pub data Partner { lane: u8, lag: Int where 0 <= it < lag_count }
 
-const lag_count = 32
+pub const lag_count = 32
 
 const waits_kept = 32
 
@@ -29,10 +29,14 @@ const surprise_bits = 24.0
 type Tally = u16
 
 // How often each lane's next click was in each other lane at each lag, or in its own at none.
-pub data Followers { lane_count: LaneCount, counts: List<Tally> }
+//
+// In a *crowd* of three or more clicks, each within a pulse of the last, that misses pairs at the
+// lags 0 and 1. If it `counts_crowds`, those have every pair of lanes that fired, once each.
+pub data Followers { lane_count: LaneCount, counts_crowds: Bool, counts: List<Tally> }
 
-pub fn Followers.new(lane_count: LaneCount) -> Followers {
-  Followers { lane_count, counts: List.filled(lane_count * lane_count * lag_count, Tally(0)) }
+pub fn Followers.new(lane_count: LaneCount, counts_crowds: Bool = false) -> Followers {
+  counts = List.filled(lane_count * lane_count * lag_count, Tally(0))
+  Followers { lane_count, counts_crowds, counts }
 }
 
 // Counts each of these clicks but the first.
@@ -41,11 +45,26 @@ pub simd fn Followers.count(edit self, lanes: [u8], pulses: [Int]) {
   require largest(lanes) < @lane_count
 
   (lane_count, pairs) = (u32(@lane_count), lanes.size - 1)
-  var slots = [u32(0); run_size], is_counted = [u8(0); run_size]
+  var slots = [u32(0); run_size], is_counted = [u8(0); run_size], is_near = [u8(0); run_size + 2]
   for i in 0..pairs {
     lag = u32(min(u64.wrap(pulses[i + 1] -% pulses[i]), lag_count))
     slots[i] = (u32(lanes[i]) *% lane_count +% lanes[i + 1]) *% lag_count +% lag
     is_counted[i] = u8((lag < lag_count) & ((lanes[i] != lanes[i + 1]) | (lag == 0)))
+    is_near[i + 1] = u8(lag <= 1)
+  }
+
+  if @counts_crowds and lane_count > 1 {
+    var is_crowded = [u8(0); run_size], fired = [u8(0); run_size + 1], from: Size = 0
+    for i in 0..run_size {
+      is_crowded[i] = is_near[i + 1] & (is_near[i] | is_near[i + 2])
+      is_counted[i] &= ~is_crowded[i]
+    }
+
+    while is_crowded[from..].find(1) is some(skipped) {
+      first = from + skipped
+      from = first + is_crowded[first..].find_or_end(0)
+      @count_crowd(lanes[first..=from], pulses[first..=from], edit fired)
+    }
   }
 
   // Most clicks of a dim light aren't counted, so only the marked ones are visited.
@@ -57,6 +76,23 @@ pub simd fn Followers.count(edit self, lanes: [u8], pulses: [Int]) {
       count = count.saturating_add(1)
       marks &= marks - 1
     }
+  }
+}
+
+// `fired` is room to list each pulse's lanes.
+inline fn Followers.count_crowd(edit self, lanes: [u8], pulses: [Int], edit fired: [u8]) {
+  // The last pulse's lanes start at `before`, and this one's at `now`.
+  var before: Size = 0, now: Size = 0, end: Size = 0
+  for i, lane in lanes {
+    if i > 0 and pulses[i] != pulses[i - 1] { (before, now) = (now, end) }
+    if fired[now..end].has(lane) { continue }
+    for at in before..end {
+      edit count = @counts[(Int(fired[at]) * @lane_count + lane) * lag_count + Int(at < now)]
+      count = count.saturating_add(1)
+    }
+
+    fired[end] = lane
+    end += 1
   }
 }
 
@@ -84,12 +120,13 @@ pub simd fn Followers.add(edit self, other: Followers) {
   for slot, edit count in @counts { count = count.saturating_add(other.counts[slot]) }
 }
 
-fn Followers.of(self, lane: Int) -> [Tally] { @counts.chunk(lane, @lane_count * lag_count) }
+pub fn Followers.of(self, lane: Int) -> [Tally] { @counts.chunk(lane, @lane_count * lag_count) }
 
-// Returns each lane's habit, given their blind intervals.
+// Returns the habits to code each lane by, given their blind intervals. Tying a click to the one
+// that often follows it can pay even if that's by chance, so these partners aren't for reporting.
 pub fn Followers.habits(self, blinds: [Int]) -> List<Habit> {
   List.filled_by(@lane_count, lane => {
-    Habit { blind: blinds[lane], partner: partner_of(lane, @of(lane)) }
+    Habit { blind: blinds[lane], partner: usual_follower(lane, @of(lane)) }
   })
 }
 
@@ -112,6 +149,8 @@ pub type Watcher { pub readonly clicks: Int = 0, lanes: List<Watch> }
 type Watch {
   last_pulse: Int = 0,
   waits: Int = 0,
+  last_wait: Int = 0,
+  repeats: Int = 0,  // How many waits were the same as the one before, and not 0.
   wait_widths: Int = 0,  // The sum of the bit widths of the waits between its clicks.
   shortest: [Int; waits_kept] = [Int.max_value(); waits_kept],  // The shortest waits, in order.
 }
@@ -138,6 +177,8 @@ inline fn Watch.note_click(edit self, pulse: Int) {
   if wait < 0 { return }
 
   @waits = @waits +% 1
+  @repeats = @repeats +% Int((wait == @last_wait) & (wait > 0))
+  @last_wait = wait
   @wait_widths = @wait_widths +% wait.bit_width()
   if wait < @shortest[waits_kept - 1] {
     // Each place takes the middle one of the wait, itself and the place before.
@@ -148,6 +189,11 @@ inline fn Watch.note_click(edit self, pulse: Int) {
 }
 
 pub fn Watcher.blinds(self) -> List<Int> { @lanes.map(each => each.blind()) }
+
+// Returns the odds that one of a lane's waits is the same as the one before.
+pub fn Watcher.regularity(self, lane: Int) -> F64 {
+  F64(@lanes[lane].repeats) / F64(1 + @lanes[lane].waits - @lanes[lane].repeats)
+}
 
 // Whether each lane has had so many waits that its shortest possible one has surely been among
 // them.
@@ -196,7 +242,7 @@ fn Watch.blind(self) -> Int {
 const min_excess = 16
 
 // Returns the lane and lag that stand out most from that lane's other lags, if any clearly does.
-simd fn partner_of(own_lane: Int, followers: [Tally]) -> Partner? {
+simd fn usual_follower(own_lane: Int, followers: [Tally]) -> Partner? {
   var partner: Partner? = none, best_excess = F64(min_excess), at = 0
   while followers[at..].find_where(count => count > min_excess) is some(skipped) {
     (lane, lag) = ((at + skipped) / lag_count, (at + skipped) % lag_count)

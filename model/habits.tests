@@ -1,4 +1,5 @@
 import random
+import ./partners
 
 // Lane 0 waits at least 20 pulses between clicks. Lane 1 follows a third of them 3 pulses later,
 // and lane 2 fires at random.
@@ -16,14 +17,15 @@ fn clicks() -> List<(Int, u8)> {
 
 fn learned(made: [(Int, u8)]) -> List<Habit> {
   (pulses, lanes) = (made.map(click => click.0), made.map(click => click.1))
-  var watcher = Watcher(3), followers = Followers(3)
+  var watcher = Watcher(3), followers = Followers(3, counts_crowds: true)
   watcher.watch(lanes, pulses, false)
   for start in 0..made.size by run_size {
     end = min(start + run_size + 1, made.size)
     followers.count(lanes[start..end], pulses[start..end])
   }
 
-  followers.habits(watcher.blinds())
+  told = partners.of(followers, watcher)
+  List.filled_by(3, lane => Habit { blind: watcher.blinds()[lane], partner: told[lane] })
 }
 
 test "a blind interval and a partner are learned, and not made up" {
@@ -42,4 +44,34 @@ test "a habit is read back" (habit: Habit) {
   habit.write(edit bytes)
   var input = cursor.new(bytes)
   expect Habit.read(edit input, 256) == habit
+}
+
+test "lanes within a pulse of each other are counted once each, whatever comes between" (
+  steps: List<(Bool, Bool, Bool, Bool)>,
+) {
+  var lanes: List<u8> = [0], pulses: List<Int> = [0], followers = Followers(4, counts_crowds: true)
+  for (low, high, one, another) in steps.first_items(run_size) {
+    lanes.push(u8(low) + 2 * u8(high))
+    pulses.push(pulses[pulses.size - 1] + Int(one) + Int(one and another))
+  }
+
+  followers.count(lanes, pulses)
+  fired = Set.of(List.filled_by(lanes.size, i => (Int(lanes[i]), pulses[i]))).keys()
+  (first, second) = each((0, 1), (1, 0), (2, 3), (0, 3))
+  together = fired.count(it => it.0 == first and fired.has((second, it.1)))
+  in_turn = fired.count(it => it.0 == first and fired.has((second, it.1 + 1)))
+  expect followers.of(first)[second * lag_count] + followers.of(second)[first * lag_count]
+    == together
+  expect followers.of(first)[second * lag_count + 1] == in_turn
+}
+
+// A single emitter never fires both of its detectors at once.
+test "lanes that shun each other aren't partners at the next pulse" {
+  var rng = random.new(1), pulse = 0
+  made = List.filled_by(20_000, _ => {
+    pulse += 1 + rng.below(8)
+    (pulse, u8(rng.below(2)))
+  })
+
+  expect learned(made).all(habit => habit.partner is none)
 }

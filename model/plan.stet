@@ -5,17 +5,18 @@ import parallel
 import ../entropy/code { run_size }
 import ../entropy/shape { Shapes }
 import ./batch { Batch }
-import ./habits { Followers, Watcher }
+import ./habits { Followers, Partner, Watcher }
 import ./layout { Column, Layout, Timing }
+import ./partners
 import ./run { Pairing, Run }
 
-// `shapes` are for the layout's columns. `blinds` are none if the sample was too small to tell
-// them.
+// `shapes` are for the layout's columns. `watched` is none if the sample was too small to tell
+// the lanes' blind intervals.
 pub data Plan {
   layout: Layout,
   pairings: List<Pairing>,
   shapes: List<Shapes>,
-  blinds: List<Int>?,
+  watched: Watcher?,
   bits: F64,
 }
 
@@ -26,7 +27,7 @@ const min_blind_bits = 0.01
 pub fn learn(batch: Batch, take timing: Timing, sample_size: Size) -> Plan {
   starts = sampled_runs(batch.times.size, sample_size)
   var found = Layout { lane_count: batch.lane_count, timing }, pairings = List<Pairing>()
-  var told: List<Int>? = none, header = List<u8>()
+  var watched: Watcher? = none, header = List<u8>()
   if found.timing.pulses is not none {
     var followers = Followers(batch.lane_count)
     watcher = watch(batch, found.timing, starts, clicks => clicks.count_followers(edit followers))
@@ -39,7 +40,7 @@ pub fn learn(batch: Batch, take timing: Timing, sample_size: Size) -> Plan {
 
     blinds_price = min_blind_bits + F64(8 * batch.lane_count) / F64(batch.times.size)
     if watcher.blind_bits(learned) >= blinds_price { found.blinds = learned.map(it => it.blind) }
-    if watcher.clicks == batch.times.size or watcher.has_seen_enough() { told = watcher.blinds() }
+    if watcher.clicks == batch.times.size or watcher.has_seen_enough() { watched = watcher }
   }
 
   var sample = Sample.of(batch, found, pairings, starts)
@@ -51,7 +52,7 @@ pub fn learn(batch: Batch, take timing: Timing, sample_size: Size) -> Plan {
   shapes = sample.learn(edit found, scale)
   found.write(edit header)
   bits = shapes.sum(each => each.bits) + F64(8 * header.size)
-  Plan { layout: found, pairings, shapes, blinds: told, bits }
+  Plan { layout: found, pairings, shapes, watched, bits }
 }
 
 // Returns the starts of runs from all over the batch. They're unevenly spaced, in case the light
@@ -65,10 +66,18 @@ fn sampled_runs(click_count: Size, sample_size: Size) -> List<Size> {
   })
 }
 
-// Learns the blind intervals from every click.
-pub fn all_blinds(batch: Batch, timing: Timing) -> List<Int> {
-  if timing.pulses is none { return [] }
-  watch(batch, timing, sampled_runs(batch.times.size, batch.times.size), _ => {}).blinds()
+// Watches every click, if there are pulses to count their waits in.
+pub fn watch_all(batch: Batch, timing: Timing) -> Watcher {
+  if timing.pulses is none { return Watcher(batch.lane_count) }
+  watch(batch, timing, sampled_runs(batch.times.size, batch.times.size), _ => {})
+}
+
+// Returns each lane's partner, from every click.
+pub fn all_partners(batch: Batch, timing: Timing) -> List<Partner?> {
+  var followers = Followers(batch.lane_count, counts_crowds: true)
+  starts = sampled_runs(batch.times.size, batch.times.size)
+  watcher = watch(batch, timing, starts, clicks => clicks.count_followers(edit followers))
+  partners.of(followers, watcher)
 }
 
 fn watch(batch: Batch, timing: Timing, starts: [Size], visit: fn(Run)) -> Watcher {

@@ -33,7 +33,7 @@ pub fn encode(
   var states = coders.map(coder => coder.start())
   var clicks = Run()
   var scratch = Scratch()
-  var followers = given.timing.pulses.map(_ => Followers(given.lane_count))
+  var followers = given.timing.pulses.map(_ => Followers(given.lane_count, counts_crowds: true))
   out.out.reserve_exact(expected_bytes)
   for at in reverse 0..min(strip_size, batch.times.size - start).ceil_div(run_size) {
     invariant if wanted.is_valid() {

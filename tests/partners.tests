@@ -3,6 +3,8 @@
 import photons { Click, block_size }
 import random { Rng }
 import ../demo/lab { Detector, Setup, Tagger }
+import ../model/choice
+import ./batches { of_clicks }
 import ./reading { blocks_of, draw }
 
 // Returns each block's channels that have partners, with those partners, in order.
@@ -35,13 +37,13 @@ fn three_blocks(channels: i32, alone: Int, paired: Int? = none) -> List<Click> {
 
 test "bright, independent detectors have no partners" {
   set_time_limit(120s)
-  (channels, alone) = each((i32(4), 20), (i32(2), 10))
+  (channels, alone) = each((i32(4), 20), (i32(2), 10), (i32(4), 5))
   expect partners_in(three_blocks(channels, alone)) == [[], [], []]
 }
 
 test "a real pair is reported among independent detectors, and they aren't" {
   set_time_limit(120s)
-  (alone, paired) = each((20, 100), (200, 1000))
+  (alone, paired) = each((20, 100), (200, 1000), (5, 100))
   for found in partners_in(three_blocks(4, alone, paired)) { expect found == [(1, 2), (2, 1)] }
 }
 
@@ -114,6 +116,14 @@ test "no independent detectors have partners" (seed: Int) {
   set_time_limit(120s)
   var rng = random.new(seed)
   expect not has_partners(independent_clicks(edit rng))
+}
+
+// The first has the laser's period noted, and the second doesn't.
+test "nor do they in a block that's coded by the tagger's steps" {
+  var rng = random.new(each(2018, 1558))
+  clicks = independent_clicks(edit rng)
+  expect choice.smallest(of_clicks(clicks).0, 1.0).laser is not none
+  expect not has_partners(clicks)
 }
 
 // Two of these can stay in step for hundreds of clicks.

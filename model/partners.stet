@@ -1,0 +1,51 @@
+// Says which lanes fire together clearly more often than their rates would give by chance.
+//
+// Independent lanes are as likely to fire at one lag as at another, so the lags on each side show
+// what chance gives. Unlike a block's mean rates, that isn't thrown by a pause or by blinking.
+
+import ./habits { Followers, Partner, Watcher, lag_count }
+
+const min_excess = 16
+
+// Returns each lane's partner. The watcher has seen the same clicks, or a sample of them.
+pub fn of(followers: Followers, watcher: Watcher) -> List<Partner?> {
+  require followers.counts_crowds
+
+  List.filled_by(followers.lane_count, lane => partner_of(lane, followers, watcher))
+}
+
+simd fn partner_of(own_lane: Int, followers: Followers, watcher: Watcher) -> Partner? {
+  counts = followers.of(own_lane)
+  var partner: Partner? = none, best_excess = 0.0, at = 0
+  while counts[at..].find_where(count => count > min_excess) is some(skipped) {
+    (lane, lag) = ((at + skipped) / lag_count, (at + skipped) % lag_count)
+    at += skipped + 1
+    if lane == own_lane { continue }
+
+    by_chance =
+      max(pairs(followers, own_lane, lane, lag - 1), pairs(followers, own_lane, lane, lag + 1))
+    streak = min(streak_of(watcher, own_lane), streak_of(watcher, lane))
+    margin = F64(min_excess) * streak + 6.0 * (by_chance * streak).sqrt()
+    if pairs(followers, own_lane, lane, lag) - by_chance <= margin { continue }
+
+    // A partner comes second, as it does in about half of the chance pairs within one pulse.
+    share = if lag == 0 { 0.5 } else { 1.0 }
+    excess = F64(counts[lane * lag_count + lag]) - share * by_chance
+    if excess > max(best_excess, margin / 3.0) {
+      (partner, best_excess) = (Partner { lane: u8(lane), lag }, excess)
+    }
+  }
+
+  partner
+}
+
+// How often `other` fired this many pulses after `lane`, or before it if that's negative.
+fn pairs(followers: Followers, lane: Int, other: Int, lag: Int) -> F64 {
+  after = followers.of(lane).chunk(other, lag_count).get(lag) else 0
+  before = followers.of(other).chunk(lane, lag_count).get(-lag) else 0
+  F64(after) + F64(before)
+}
+
+// Two lanes that keep a regular pace stay in step for a while, so their chance pairs come in
+// streaks. A count of them varies as if each were this many.
+fn streak_of(watcher: Watcher, lane: Int) -> F64 { 1.0 + 4.0 * watcher.regularity(lane) }
