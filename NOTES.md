@@ -1,28 +1,15 @@
 # Notes
 
 ## Open questions
-With a coarse tagger, being told the period and paying no bytes for it can clash. Are these right?
-- If a block packs smaller by the tagger's steps alone than by the laser's pulses, it's coded by the
-  steps, and spends about five bytes on the laser's period.
-- If it packs smallest as plain gaps, it stays plain gaps and has no period, even if the same light
-  timed to 1 ps would have had one. README.md says when.
-
-For speed, a block's coding is chosen from a sample of its clicks. Is this trade right?
-- Most blocks are as small as if every coding had been tried on every click, but a few in a hundred
-  unusual ones are over 4% larger. With a laser that's barely there, the choice can go either way.
-
-Rule 3 has limits, which README.md lists. Is any of them worth a slower search, or a warning?
-- A block gets no period if about four clicks in five are strays, or each channel is very dim, though
-  pulses would save up to a few bits a click. So does an odd block from a laser of 10 kHz or less.
-- It can get a wrong period, with no warning, from a sync channel that marks every Nth pulse, from a
-  badly overloaded detector, or from a barely visible laser in a short block.
+None.
 
 ## Rules that must always hold
 1. I get back every click with its exact time and channel, in my order, ties and strays included, on
    my tagger's steps or off them.
 2. However long I record, and however wrong the period estimate is, no timestamp is off.
 3. If my laser has a useful rhythm, the packer finds it, follows its drift and tells me its period,
-   whatever step my tagger counts in. If nothing has a useful rhythm, I get plain gaps.
+   whatever step my tagger counts in. A steady laser of 10 Hz or more isn't missed for being slow. This
+   holds within the limits that README.md lists. If nothing has a useful rhythm, I get plain gaps.
 4. A damaged or cut-off recording is refused. It never gives me wrong clicks or crashes my program.
 5. Packing and unpacking keep up with millions of clicks a second, in memory that doesn't grow with
    the recording.
@@ -37,6 +24,8 @@ Rule 3 has limits, which README.md lists. Is any of them worth a slower search, 
   back until a block is full, or `flush` or `finish` is called.
 - A rhythm is useful if it makes the block smaller than plain gaps would, by an estimate from a
   sample of its clicks. The same estimate says which rhythm packs it smallest.
+- A block that's smallest by the tagger's steps alone spends about five bytes on the laser's period. One
+  that's smallest as plain gaps has no period.
 - A slower rhythm behind a step isn't taken for the laser if coding by it would cost a bit a click more
   than the steps alone.
 - A rhythm with more than about 128 clicks in each period usually isn't used.

@@ -112,8 +112,13 @@ rhythm in these cases, which costs the block its period and a few bits a click:
 - More than about three clicks in four are strays, or more than half if the decay fills much of the period.
 - The phase slips by about half a period within 128 clicks.
 - Each channel clicks less than about once in a million pulses, or once in 50,000 if half are strays.
-- Now and then, with sharp pulses at 10 kHz or less. At 10 Hz, that's up to about one block in seven,
-  and others may take several bits a click more than they need.
+
+A steady laser of 10 Hz or more isn't missed for being slow, and its blocks pack as evenly as a fast
+one's. But its clicks are too sparse to follow a tagger's step that isn't whole picoseconds, so such a
+step can cost them up to about six bits a click:
+- A free-running step is only used if it's in sixteenths of a picosecond, as 78.125 ps is, and strays are on
+  it too. With any other, a pulse that's a few steps wide is often smaller as plain gaps.
+- Steps that are counted from each pulse may be used for the pulse's clicks, but not for strays.
 
 ## What's proved
 Unless a line says that something never panics, it's about the calls that return.
@@ -158,6 +163,7 @@ time by the fixed-point period, after any number of pulses, as long as that fits
   indexes and sums in rhythm/search.stet are proved safe, and many elsewhere are checked at run time.
 - Finding the rhythm, following its drift, learning each channel, and falling back on plain gaps. A
   drifting laser with one detector packs to within 0.1 bit a click of its entropy.
+- That lasers of 10 Hz to 100 kHz are reported and pack about as a 1 MHz one does, on drawn ones.
 - Partners, on drawn detectors that are independent or paired, with cables, pauses, ringing and overload.
 - Finding the laser behind a tagger's steps, strays or overloaded detectors, on drawn ones of each.
 - That older recordings still open. One is stored for PHO1, and eleven for each later format, with

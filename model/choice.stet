@@ -47,8 +47,7 @@ pub fn smallest(batch: Batch, tick: F64) -> Choice {
 
 fn try_beats(batch: Batch, tick: F64, found: Beats) -> List<Choice> {
   // Exact steps cost nothing to code, so the laser is better found in counts of them than in ticks.
-  if found.steps.filter_map(beat => exact_steps.exact(batch.times, beat.frequency)).first()
-      is some(steps) {
+  if exact_steps_of(batch, tick, found) is some(steps) {
     (alone, laser) = parallel.both_complete(
       () => rough_plan(batch, Timing { pulses: steps }),
       () => in_steps(batch, tick, steps, found.lasers),
@@ -57,7 +56,7 @@ fn try_beats(batch: Batch, tick: F64, found: Beats) -> List<Choice> {
     has_laser = laser is not none
     tries = with_laser(batch, alone, laser)
     if has_laser { return tries }
-    return tries + plans_for(batch, found.lasers).map(it => Choice { plan: it })
+    return tries + plans_for(batch, tick, found.lasers).map(it => Choice { plan: it })
   }
 
   tries = parallel
@@ -66,16 +65,29 @@ fn try_beats(batch: Batch, tick: F64, found: Beats) -> List<Choice> {
     .map(it => Choice { plan: it })
   if tries.any(it => has_clean_steps(batch, it.plan)) { return tries }
 
-  var by_steps = plans_for(batch, found.steps)
+  var by_steps = plans_for(batch, tick, found.steps)
   alone = by_steps.remove(by_steps.find_min_by(it => it.bits) else return tries)
   steps = alone.layout.timing.pulses else panic("a beat's plan has pulses")
   laser = in_steps(batch, tick, steps, found.lasers)
   tries + with_laser(batch, alone, laser)
 }
 
+// Under a laser whose period is over this many picoseconds, there may be too few short lags to show
+// the steps.
+const sparse_period = 50_000.0
+
+fn exact_steps_of(batch: Batch, tick: F64, found: Beats) -> Ruler? {
+  for beat in found.steps {
+    if exact_steps.exact(batch.times, beat.frequency) is some(steps) { return steps }
+  }
+
+  if found.lasers.all(beat => tick <= sparse_period * beat.frequency) { return none }
+  exact_steps.guess(batch.times, search.max_step / tick)
+}
+
 // Tries the laser's pulses, with any steps that are counted from them.
 fn laser_plans(batch: Batch, tick: F64, beat: Beat) -> List<Plan> {
-  track = drift.track(batch, beat) else return []
+  track = drift.track(batch, beat, unit: tick) else return []
   var plans = List<Plan>()
   if comb.follow(track, tick) is some((pulses, steps)) {
     plans.push(rough_plan(batch, Timing { pulses, steps, are_steps_from_pulse: true }))
@@ -93,11 +105,11 @@ fn has_clean_steps(batch: Batch, given: Plan) -> Bool {
   left_over < min(grid.in_ticks(steps.steady_period()).log2() - 1.5, 2.2)
 }
 
-// With `steps`, the beats are in counts of those.
-fn plans_for(batch: Batch, beats: [Beat], steps: Ruler? = none) -> List<Plan> {
+// With `steps`, the beats are in counts of those. `unit` is a tick or a step, in picoseconds.
+fn plans_for(batch: Batch, unit: F64, beats: [Beat], steps: Ruler? = none) -> List<Plan> {
   parallel
     .map(beats, beat => {
-      pulses = drift.track(batch, beat, steps)?.ruler() else return List<Plan>()
+      pulses = drift.track(batch, beat, steps, unit)?.ruler() else return List<Plan>()
       [rough_plan(batch, Timing { pulses, steps })]
     })
     .flatten()
@@ -137,6 +149,6 @@ fn in_steps(batch: Batch, tick: F64, steps: Ruler, lasers: [Beat]) -> Plan? {
     slower = if found.lasers.is_empty() { found.steps } else { found.lasers }
   }
 
-  var plans = plans_for(batch, slower, steps)
+  var plans = plans_for(batch, tick * step, slower, steps)
   plans.remove(try plans.find_min_by(it => it.bits))
 }

@@ -42,8 +42,9 @@ simd fn delays_of(track: Track, given: Glimpses, stride: Size) -> Glimpses {
   for at in 0..given.count() {
     (line, middle, times) =
       (line_of(track.fitted, at * stride), given.time_of(at), given.times_of(at))
-    start = lines.fraction(line.turns_at(middle) - track.pulse_phase)
-    (frequency, scale) = (line.frequency, parts / line.frequency)
+    start = line.since(track.pulse_phase, middle)
+    frequency = track.frequency + line.gain
+    scale = parts / frequency
     edit glimpse = delays.chunk_up_to(at, given.size)
     var done: Size = 0
     while done + 8 <= times.size {

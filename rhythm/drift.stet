@@ -2,7 +2,8 @@
 //
 // The phase is measured in each chunk of clicks, and straight lines are fitted to those marks. The
 // first marks come from the pulses' fundamental, which is hard to lose. Sharp pulses are then
-// measured again on higher harmonics, which stray clicks disturb far less.
+// measured again on higher harmonics, which stray clicks disturb far less. A slow laser's take many
+// such passes.
 //
 // Like the search, this is only advice.
 
@@ -16,6 +17,9 @@ import ./spectrum { Phasor, cosine, phase_of, sine }
 import ./grid { Period }
 
 const max_refinements = 5
+
+// A laser is slow if its period is over this many picoseconds.
+const slow_period = 2e6
 
 // The lines that follow a beat, and the clicks that they were measured on.
 pub data Track {
@@ -33,16 +37,16 @@ pub fn Track.ruler(self) -> Ruler {
 }
 
 // Returns none if a grid can't have a period near this beat's. With `steps`, the beat and the track
-// are in counts of those.
-pub fn track(batch: Batch, beat: Beat, steps: Ruler? = none) -> Track? {
+// are in counts of those. `unit` is a tick, or one of those steps, in picoseconds.
+pub fn track(batch: Batch, beat: Beat, steps: Ruler? = none, unit: F64 = 1.0) -> Track? {
   nominal = try grid.period_of(beat.frequency)
-  click_count = batch.times.size
-  survey = Survey.of(batch, steps, beat.strength)
+  (click_count, is_slow) = (batch.times.size, unit > slow_period * beat.frequency)
+  survey = Survey.of(batch, steps, beat.strength, is_slow)
   var glimpsed = Glimpses.of(batch, steps, glimpse_size(click_count, beat.strength), 1)
-  var fitted = follow(glimpsed, survey, beat.frequency, nominal)
+  var fitted = follow(glimpsed, survey, beat.frequency, nominal, is_slow)
   if glimpsed.size < chunk_size and fitted.size * min_chunks_per_line > glimpsed.count() {
     glimpsed = Glimpses.of(batch, steps, chunk_size, 1)
-    fitted = follow(glimpsed, survey, beat.frequency, nominal)
+    fitted = follow(glimpsed, survey, beat.frequency, nominal, is_slow)
   }
 
   pulse_phase = survey.quietest_phase(fitted)
@@ -52,18 +56,57 @@ pub fn track(batch: Batch, beat: Beat, steps: Ruler? = none) -> Track? {
 // A phase that wanders faster than this is followed again on every click.
 const min_chunks_per_line = 12
 
-fn follow(glimpsed: Glimpses, survey: Survey, frequency: F64, nominal: Period) -> List<Line> {
+fn follow(
+  glimpsed: Glimpses,
+  survey: Survey,
+  frequency: F64,
+  nominal: Period,
+  is_slow: Bool,
+) -> List<Line> {
   var fitted = lines.fit(coarse_marks(glimpsed, survey.clicks, frequency), glimpsed.size, frequency)
+  octaves = (nominal >> grid.period_bits).bit_width() - 1
+  if is_slow { return climb(glimpsed, survey, frequency, octaves, fitted) }
+
   var finest = 0
   for _ in 0..max_refinements {
-    probes = survey.choose_probes(fitted, (nominal >> grid.period_bits).bit_width() - 1)
-    harmonic = probes.map(probe => probe.multiple).max() else 0
+    probes = survey.choose_probes(fitted, octaves)
+    harmonic = highest(probes)
 
     // A small gain is worth another pass only if the phase wanders, so that it may lead to more.
     growth = if fitted.size * 2 * min_chunks_per_line > glimpsed.count() { 2 } else { 4 }
     if harmonic < max(growth * finest, 1) { break }
     finest = harmonic
     fitted = lines.fit(fine_marks(glimpsed, fitted, probes), glimpsed.size, frequency)
+  }
+
+  fitted
+}
+
+// A slow laser's pulse can be 30 octaves shorter than its period. A line that's half a turn out at
+// one harmonic is lost at all the higher ones, and a leap to suit the long lines would lose the
+// short ones. So this goes up two octaves at a time, which is safe even for a line through one
+// mark.
+fn climb(
+  glimpsed: Glimpses,
+  survey: Survey,
+  frequency: F64,
+  octaves: Size,
+  take fitted: List<Line>,
+) -> List<Line> {
+  var finest = 0
+  for reach in 3..octaves + 2 by 2 {
+    probes = survey.choose_probes(fitted, min(reach, octaves), sees_past_glow: true)
+    if highest(probes) <= finest { continue }
+    finest = highest(probes)
+
+    // A pulse that's narrower than an entry of `pulls` has all of its clicks rounded the same way.
+    rounding = 1.0 / (F64(2 << pull_bits) * F64(finest))
+    var marks = fine_marks(glimpsed, fitted, probes)
+    for edit mark in marks {
+      mark.weight = 1.0 / (1.0 / mark.weight + rounding * rounding)
+    }
+
+    fitted = lines.fit(marks, glimpsed.size, frequency)
   }
 
   fitted
@@ -78,8 +121,11 @@ fn glimpse_size(click_count: Size, strength: F64) -> Size {
 // Whole chunks from all over the batch, one in every `stride`.
 pub data Survey { clicks: Glimpses, stride: Size }
 
-fn Survey.of(batch: Batch, steps: Ruler?, strength: F64) -> Survey {
-  wanted = (F64(48 * batch.lane_count) / strength).to_int_clamped(2048, 8192)
+fn Survey.of(batch: Batch, steps: Ruler?, strength: F64, is_slow: Bool) -> Survey {
+  var wanted = (F64(48 * batch.lane_count) / strength).to_int_clamped(2048, 8192)
+
+  // A beat's strength may be mostly a glow's, and each lane has to show its pulse within that.
+  if is_slow { wanted = max(wanted, 512 * batch.lane_count) }
   stride = max(batch.times.size / wanted, 1)
   Survey { clicks: Glimpses.of(batch, steps, chunk_size, stride), stride }
 }
@@ -87,10 +133,8 @@ fn Survey.of(batch: Batch, steps: Ruler?, strength: F64) -> Survey {
 // Visits the lane and the phase of each click.
 inline fn Survey.each(self, fitted: [Line], visit: fn(u8, Int)) {
   for at in 0..@clicks.count() {
-    (line, middle) = (line_of(fitted, at * @stride), @clicks.time_of(at))
-    (phase, rate) = (phase_of(line.turns_at(middle)), phase_of(line.frequency))
-    lanes = @clicks.lanes_of(at)
-    for i, time in @clicks.times_of(at) { visit(lanes[i], phase +% (time -% middle) *% rate) }
+    (line, lanes) = (line_of(fitted, at * @stride), @clicks.lanes_of(at))
+    for i, time in @clicks.times_of(at) { visit(lanes[i], line.phase_at(time)) }
   }
 }
 
@@ -130,7 +174,7 @@ fn coarse_marks(glimpsed: Glimpses, survey: Glimpses, frequency: F64) -> List<Ma
   for edit mark in marks {
     change = mark.turns - lateness
     lateness += change - change.round_half_even()
-    mark.turns = F64(mark.time) * frequency - lateness
+    mark.turns = -lateness
   }
 
   marks
@@ -208,8 +252,13 @@ inline fn Probe.add(edit self, above: Int, usual: Phasor) {
 type Octaves { re: [F32; 16] = [0.0; 16], im: [F32; 16] = [0.0; 16] }
 
 // Gives each lane the highest octave at which its clicks are still nearly as well in step as at
-// any.
-simd fn Survey.choose_probes(self, fitted: [Line], octaves: Size) -> List<Probe> {
+// any. If it `sees_past_glow`, that can be any of the last few.
+simd fn Survey.choose_probes(
+  self,
+  fitted: [Line],
+  octaves: Size,
+  sees_past_glow: Bool = false,
+) -> List<Probe> {
   lane_count = @clicks.lane_count
   var counts = [0.0; 256], sums = List.filled(lane_count, List<Phasor>())
   for lane in @clicks.lanes { counts[lane] += 1.0 }
@@ -234,7 +283,8 @@ simd fn Survey.choose_probes(self, fitted: [Line], octaves: Size) -> List<Probe>
   List.filled_by(lane_count, lane => {
     strongest = sums[lane].max_by(sum => sum.power())?.power() else 0.0
     needed = max(0.6 * strongest, 12.0 * counts[lane])
-    octave = sums[lane].find_last_where(sum => sum.power() > needed) else return Probe {}
+    var octave = sums[lane].find_last_where(sum => sum.power() > needed) else return Probe {}
+    if sees_past_glow { octave = last_level_octave(sums[lane], counts[lane], octave) }
     var probe = Probe { multiple: 1 << octave }
     for above, sum in sums[lane][octave..].first_items(if octave <= 1 { octaves_used } else { 1 }) {
       if sum.power() > 12.0 * counts[lane] { probe.add(above, sum.scaled(1.0 / counts[lane])) }
@@ -243,6 +293,19 @@ simd fn Survey.choose_probes(self, fitted: [Line], octaves: Size) -> List<Probe>
     probe
   })
 }
+
+// A broad glow fades out at a low octave, and a sharp pulse within it then keeps the power level
+// again. Returns the last octave where it does, or else `lowest`.
+fn last_level_octave(sums: [Phasor], count: F64, lowest: Size) -> Size {
+  for octave in reverse max(lowest + 1, 2)..sums.size {
+    below = max(sums[octave - 1].power(), sums[octave - 2].power())
+    if sums[octave].power() > max(0.6 * below, 24.0 * count) { return octave }
+  }
+
+  lowest
+}
+
+fn highest(probes: [Probe]) -> Int { probes.map(probe => probe.multiple).max() else 0 }
 
 fn fine_marks(glimpsed: Glimpses, fitted: [Line], probes: [Probe]) -> List<Mark> {
   marks_by(glimpsed, (first, edit part) => measure_pull(glimpsed, fitted, probes, first, edit part))
@@ -260,13 +323,11 @@ simd fn measure_pull(
     if fitted[line_at].end == first + at { line_at += 1 }
     (lanes, times) = (glimpsed.lanes_of(first + at), glimpsed.times_of(first + at))
     middle = glimpsed.time_of(first + at)
-    (turns, rate) = (fitted[line_at].turns_at(middle), phase_of(fitted[line_at].frequency))
-    start = phase_of(turns) -% middle *% rate
+    line = fitted[line_at]
     var pulls = F32(0), squares = F32(1), gains = F32(1)
     for i, time in times {
       probe = probes[lanes[i]]
-      pull =
-        probe.pulls[Int(u64.wrap((start +% time *% rate) *% probe.multiple) >> (64 - pull_bits))]
+      pull = probe.pulls[Int(u64.wrap(line.phase_at(time) *% probe.multiple) >> (64 - pull_bits))]
       pulls += pull
       squares += pull * pull
       gains += probe.gain
@@ -275,7 +336,7 @@ simd fn measure_pull(
     (total_pull, scatter, gain) = (F64(pulls), F64(squares), F64(gains))
     mark = Mark {
       time: middle,
-      turns: turns - total_pull / (tau * gain),
+      turns: line.turns_at(middle) - total_pull / (tau * gain),
       weight: (tau * gain).powi(2) / scatter,
     }
   }

@@ -1,17 +1,33 @@
 // Fits straight lines to measurements of a rhythm's phase. Phases are in turns, with one turn for
-// each pulse.
+// each pulse. They're counted as gained on the nominal frequency, which keeps them small enough for
+// a float.
 
 import ./grid { Grid, Period }
 import ./glimpses { chunk_size }
 import ./ruler { Ruler, Span }
+import ./spectrum { Rate, advance, phase_of, rate_bits, rate_of }
 
 // The phase at a time, as measured in one chunk of clicks. Its weight is one over its variance.
 pub data Mark { time: Int, turns: F64, weight: F64 }
 
-// The phase of the chunks from the last line's end up to `end`.
-pub data Line { end: Size, time: Int, turns: F64, frequency: F64 }
+// The phase of the chunks from the last line's end up to `end`. It has gained `turns` by `time`,
+// and goes on gaining `gain` a tick. `phase` and `rate` say the same, with the nominal frequency
+// added.
+pub data Line { end: Size, time: Int, turns: F64, gain: F64, phase: Int, rate: Rate }
 
-pub inline fn Line.turns_at(self, time: Int) -> F64 { @turns + F64(time -% @time) * @frequency }
+pub inline fn Line.turns_at(self, time: Int) -> F64 { @turns + F64(time -% @time) * @gain }
+pub inline fn Line.phase_at(self, time: Int) -> Int { @phase +% advance(@rate, time -% @time) }
+
+// Returns the part of a turn since the line was last at `pulse_phase`.
+pub inline fn Line.since(self, pulse_phase: F64, time: Int) -> F64 {
+  fraction(F64(@phase_at(time)) / 18_446_744_073_709_551_616.0 - pulse_phase)
+}
+
+// A line through noise can have any slope, and so no period.
+fn Line.period(self) -> Period? {
+  if @rate <= 0 { return none }
+  Period.of(try Int.of(((i128(1) << (rate_bits + grid.period_bits)) + @rate / 2) / @rate))
+}
 
 pub fn line_of(lines: [Line], chunk: Size) -> Line {
   lines[lines.partition_point(line => line.end <= chunk)]
@@ -51,7 +67,7 @@ fn fit_from(marks: [Mark], start: Size, frequency: F64, limit: F64) -> Line {
     x = F64(mark.time -% first.time)
     if x.abs() * frequency > max_span_pulses { break }
 
-    (dx, dy) = (x - mean_x, mark.turns - first.turns - x * frequency - mean_y)
+    (dx, dy) = (x - mean_x, mark.turns - first.turns - mean_y)
     per_xx = 1.0 / sum_xx
     miss = dy - dx * sum_xy * per_xx
     variance_by_weight = 1.0 + mark.weight * (per_weight + dx * dx * per_xx)
@@ -69,11 +85,14 @@ fn fit_from(marks: [Mark], start: Size, frequency: F64, limit: F64) -> Line {
   }
 
   gain = sum_xy / sum_xx
+  (time, turns, nominal) = (first.time, first.turns + mean_y - gain * mean_x, rate_of(frequency))
   Line {
     end,
-    time: first.time,
-    turns: first.turns + mean_y - gain * mean_x,
-    frequency: frequency + gain,
+    time,
+    turns,
+    gain,
+    phase: advance(nominal, time) +% phase_of(turns),
+    rate: nominal + rate_of(gain),
   }
 }
 
@@ -81,9 +100,8 @@ fn fit_from(marks: [Mark], start: Size, frequency: F64, limit: F64) -> Line {
 pub fn ruler_of(lines: [Line], pulse_phase: F64, nominal: Period, click_count: Size) -> Ruler {
   var last: Grid? = none
   spans = lines.map(line => {
-    // A line through noise can have any slope.
-    period = grid.period_of(line.frequency) else nominal
-    lead = fraction(line.turns - pulse_phase) * grid.in_ticks(period)
+    period = line.period() else nominal
+    lead = line.since(pulse_phase, line.time) * grid.in_ticks(period)
     sixteenths = (-16.0 * lead).round().to_int_clamped()
     time = line.time +% (sixteenths >> grid.fraction_bits)
 

@@ -295,10 +295,13 @@ fn Search.scale_from(self, window: Int) -> read Lags? {
   @scales.first_where(scale => scale.lags.window >= window)?.lags
 }
 
+// A window is up to eight chunks long, and has to be a Size.
+const max_chunk_time = 1 << 52
+
 // Returns a peak's frequency, exact enough to stay in step for a few hundred clicks. Returns none
 // if the lags themselves don't bear it out, as with an alias.
 fn Search.sharpen(self, peak: Peak) -> Beat? {
-  chunk_time = min(@sampler.chunk_time, window_bins << (max_bin_bits - 3))
+  chunk_time = min(@sampler.chunk_time, max_chunk_time)
   var sharpest: Beat? = none, window = peak.window
   loop {
     sampled = @lags_below(window)

@@ -17,6 +17,23 @@ pub inline fn phase_of(turns: F64) -> Int {
   ((turns - turns.round_half_even()) * 18_446_744_073_709_551_616.0).to_int_clamped()
 }
 
+// A frequency in units of 2^-102 of a turn for each tick. A slow laser's pulse can be a billionth
+// of its period, and a block can last for weeks, so neither a float nor a phase is fine enough.
+pub type Rate = i128
+
+pub const rate_bits = 102
+
+pub fn rate_of(frequency: F64) -> Rate {
+  phase = phase_of(frequency)
+  rest = (frequency * 18_446_744_073_709_551_616.0 - F64(phase)) * F64(1 << (rate_bits - 64))
+  (i128(phase) << (rate_bits - 64)) + rest.round().to_int_clamped()
+}
+
+// Returns how far the phase moves in this many ticks.
+pub inline fn advance(rate: Rate, ticks: Int) -> Int {
+  Int.wrap((rate *% i128(ticks)) >> (rate_bits - 64))
+}
+
 const circle_bits = 10
 
 // Each step's entry is taken at its middle, so that rounding down adds no bias.

@@ -20,3 +20,9 @@ test "the vector sines are within 0.002" (phase: i32) {
   expect (F64(sine(phase)) - exact.im).abs() < 0.002
     and (F64(cosine(phase)) - exact.re).abs() < 0.002
 }
+
+test "a rate moves the phase exactly, however long the time" (ticks: Int) {
+  // Both of this frequency's bits are finer than a phase.
+  rate = rate_of((0.5).powi(66) + (0.5).powi(100))
+  expect advance(rate, ticks) == Int((i128(ticks) * ((1 << 34) + 1)) >> 36)
+}

@@ -38,6 +38,15 @@ test "every block reports a laser of 10 kHz or 1 kHz among strays, and is as sma
   expect_found(steady(period, 20, true), period, max_bits)
 }
 
+// Plain gaps can learn the steps of so short a pulse, and are smaller unless the pulses use them
+// too.
+test "every block reports a slow laser behind a free-running tagger" {
+  set_time_limit(120s)
+  period = each(100_000_123_457, 1_000_001_237, 1_000_123)
+  clicks = steady(period, 2, false).map(it => Click { ..it, time: it.time * 8 / 625 * 625 / 8 })
+  expect_found(clicks, period, 4.8)
+}
+
 fn any_of<T: Copy>(edit rng: Rng, choices: [T]) -> T { choices[rng.below(choices.size)] }
 
 // A block of light that any laser could give. The lab's floats are too coarse for weeks of it.
