@@ -97,7 +97,8 @@ time, and the Unpacker 64 KiB.
 
 All four use every core. On one, expect to pack 25 to 50 million a second, or half that with 64 pixels,
 and to unpack 40 to 90 million. A laser among many strays takes a longer search, which can slow packing
-on one core to 4 million a second, and take about 10 MB more.
+on one core to 4 million a second, and take about 10 MB more. Several detectors that each fire at one
+pulse in five, or a laser below 500 kHz, can take about half as long again to pack.
 
 Streaming through a Packer and an Unpacker takes a process of 15 MB on one core, however long the
 recording is. On four, its peak starts at about 20 MB and creeps up ever more slowly, to 43 MB after six

@@ -49,16 +49,16 @@ fn write(batched: Batch, legend: Legend, take chosen: Choice, edit out: List<u8>
   wire.put(edit out, Int(coding_of(chosen)))
   if chosen.noted_period is some(period) { wire.put(edit out, period) }
 
-  plan.Plan { layout: given, pairings, shapes, watched, bits } = take chosen.plan
+  plan.Plan { layout: given, pairings, shapes, blinds: told, regularities, bits } = take chosen.plan
   coders = parallel.map(shapes, each => Encoder(each))
   strip_count = click_count.ceil_div(strip_size)
   expected_bytes = (1.1 * bits / F64(8 * strip_count)).to_int_clamped(0, 1 << 20) + 2048
 
   // The blind intervals take longer than a strip, if they need every click, so they go first.
   // A laser brings any two lanes within a few steps of each other, so partners are by its pulses.
-  ((watcher, by_laser), coded) = parallel.both_complete(
+  ((blinds, by_laser), coded) = parallel.both_complete(
     () => parallel.both_complete(
-      () => watched else plan.watch_all(batched, given.timing),
+      () => told else plan.all_blinds(batched, given.timing),
       () => chosen.laser.map(timing => plan.all_partners(batched, timing)),
     ),
     () => parallel.filled_by(strip_count, at => {
@@ -77,8 +77,8 @@ fn write(batched: Batch, legend: Legend, take chosen: Choice, edit out: List<u8>
   }
 
   if followers is some(counted) {
-    told = by_laser else partners.of(counted, watcher)
-    for lane, blind in watcher.blinds() { Habit { blind, partner: told[lane] }.write(edit out) }
+    found = by_laser else partners.of(counted, regularities)
+    for lane, blind in blinds { Habit { blind, partner: found[lane] }.write(edit out) }
   }
 
   given.write(edit out)

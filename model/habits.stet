@@ -54,16 +54,19 @@ pub simd fn Followers.count(edit self, lanes: [u8], pulses: [Int]) {
   }
 
   if @counts_crowds and lane_count > 1 {
-    var is_crowded = [u8(0); run_size], fired = [u8(0); run_size + 1], from: Size = 0
+    var starts = [u8(0); run_size], fired = [u8(0); run_size + 1]
     for i in 0..run_size {
-      is_crowded[i] = is_near[i + 1] & (is_near[i] | is_near[i + 2])
-      is_counted[i] &= ~is_crowded[i]
+      starts[i] = is_near[i + 1] & is_near[i + 2] & ~is_near[i]
+      is_counted[i] &= ~(is_near[i + 1] & (is_near[i] | is_near[i + 2]))
     }
 
-    while is_crowded[from..].find(1) is some(skipped) {
-      first = from + skipped
-      from = first + is_crowded[first..].find_or_end(0)
-      @count_crowd(lanes[first..=from], pulses[first..=from], edit fired)
+    for first in 0..run_size by 64 {
+      var marks = as_bits(starts[first..first + 64])
+      while marks != 0 {
+        at = first + (marks.trailing_zeros() & 63)
+        @count_crowd(lanes[at..], pulses[at..], edit fired)
+        marks &= marks - 1
+      }
     }
   }
 
@@ -79,12 +82,15 @@ pub simd fn Followers.count(edit self, lanes: [u8], pulses: [Int]) {
   }
 }
 
-// `fired` is room to list each pulse's lanes.
+// Counts the crowd that these clicks start with. `fired` is room to list each pulse's lanes.
 inline fn Followers.count_crowd(edit self, lanes: [u8], pulses: [Int], edit fired: [u8]) {
   // The last pulse's lanes start at `before`, and this one's at `now`.
-  var before: Size = 0, now: Size = 0, end: Size = 0
-  for i, lane in lanes {
-    if i > 0 and pulses[i] != pulses[i - 1] { (before, now) = (now, end) }
+  var before: Size = 0, now: Size = 0, end: Size = 1
+  fired[0] = lanes[0]
+  for i in 1..lanes.size {
+    (lane, lag) = (lanes[i], u64.wrap(pulses[i] -% pulses[i - 1]))
+    if lag > 1 { return }
+    if lag == 1 { (before, now) = (now, end) }
     if fired[now..end].has(lane) { continue }
     for at in before..end {
       edit count = @counts[(Int(fired[at]) * @lane_count + lane) * lag_count + Int(at < now)]
@@ -143,7 +149,8 @@ pub fn Followers.tied_clicks(self, learned: [Habit]) -> Int {
 }
 
 // Watches the waits between each lane's clicks, in runs that needn't follow on from each other.
-pub type Watcher { pub readonly clicks: Int = 0, lanes: List<Watch> }
+// Counting the waits that repeat takes longer, and a sample of them is enough.
+pub type Watcher { pub readonly clicks: Int = 0, counts_repeats: Bool, lanes: List<Watch> }
 
 // What has been seen of one lane. Until it has a click, its last is too long ago to count.
 type Watch {
@@ -155,8 +162,8 @@ type Watch {
   shortest: [Int; waits_kept] = [Int.max_value(); waits_kept],  // The shortest waits, in order.
 }
 
-pub fn Watcher.new(lane_count: LaneCount) -> Watcher {
-  Watcher { lanes: List.filled(lane_count, Watch {}) }
+pub fn Watcher.new(lane_count: LaneCount, counts_repeats: Bool = true) -> Watcher {
+  Watcher { counts_repeats, lanes: List.filled(lane_count, Watch {}) }
 }
 
 pub simd fn Watcher.watch(edit self, lanes: [u8], pulses: [Int], follows_on: Bool) {
@@ -168,17 +175,24 @@ pub simd fn Watcher.watch(edit self, lanes: [u8], pulses: [Int], follows_on: Boo
     for edit each in watches { each.last_pulse = pulses[0] +% (1 << 62) }
   }
 
-  for i, pulse in pulses { watches[lanes[i]].note_click(pulse) }
+  if @counts_repeats {
+    for i, pulse in pulses { watches[lanes[i]].note_click(pulse, true) }
+  } else {
+    for i, pulse in pulses { watches[lanes[i]].note_click(pulse, false) }
+  }
+
   @clicks += lanes.size
 }
 
-inline fn Watch.note_click(edit self, pulse: Int) {
+inline fn Watch.note_click(edit self, pulse: Int, counts_repeats: Bool) {
   wait = pulse -% replace(edit @last_pulse, pulse)
   if wait < 0 { return }
 
   @waits = @waits +% 1
-  @repeats = @repeats +% Int((wait == @last_wait) & (wait > 0))
-  @last_wait = wait
+  if counts_repeats {
+    @repeats = @repeats +% Int((wait == replace(edit @last_wait, wait)) & (wait > 0))
+  }
+
   @wait_widths = @wait_widths +% wait.bit_width()
   if wait < @shortest[waits_kept - 1] {
     // Each place takes the middle one of the wait, itself and the place before.
@@ -190,9 +204,11 @@ inline fn Watch.note_click(edit self, pulse: Int) {
 
 pub fn Watcher.blinds(self) -> List<Int> { @lanes.map(each => each.blind()) }
 
-// Returns the odds that one of a lane's waits is the same as the one before.
-pub fn Watcher.regularity(self, lane: Int) -> F64 {
-  F64(@lanes[lane].repeats) / F64(1 + @lanes[lane].waits - @lanes[lane].repeats)
+// Returns the odds, for each lane, that one of its waits is the same as the one before.
+pub fn Watcher.regularities(self) -> List<F64> {
+  require @counts_repeats
+
+  @lanes.map(each => F64(each.repeats) / F64(1 + each.waits - each.repeats))
 }
 
 // Whether each lane has had so many waits that its shortest possible one has surely been among

@@ -3,18 +3,18 @@
 // Independent lanes are as likely to fire at one lag as at another, so the lags on each side show
 // what chance gives. Unlike a block's mean rates, that isn't thrown by a pause or by blinking.
 
-import ./habits { Followers, Partner, Watcher, lag_count }
+import ./habits { Followers, Partner, lag_count }
 
 const min_excess = 16
 
-// Returns each lane's partner. The watcher has seen the same clicks, or a sample of them.
-pub fn of(followers: Followers, watcher: Watcher) -> List<Partner?> {
+// Returns each lane's partner. Their `regularities` may be from a sample of the clicks.
+pub fn of(followers: Followers, regularities: [F64]) -> List<Partner?> {
   require followers.counts_crowds
 
-  List.filled_by(followers.lane_count, lane => partner_of(lane, followers, watcher))
+  List.filled_by(followers.lane_count, lane => partner_of(lane, followers, regularities))
 }
 
-simd fn partner_of(own_lane: Int, followers: Followers, watcher: Watcher) -> Partner? {
+simd fn partner_of(own_lane: Int, followers: Followers, regularities: [F64]) -> Partner? {
   counts = followers.of(own_lane)
   var partner: Partner? = none, best_excess = 0.0, at = 0
   while counts[at..].find_where(count => count > min_excess) is some(skipped) {
@@ -24,7 +24,10 @@ simd fn partner_of(own_lane: Int, followers: Followers, watcher: Watcher) -> Par
 
     by_chance =
       max(pairs(followers, own_lane, lane, lag - 1), pairs(followers, own_lane, lane, lag + 1))
-    streak = min(streak_of(watcher, own_lane), streak_of(watcher, lane))
+
+    // Two lanes that keep a regular pace stay in step for a while, so their chance pairs come in
+    // streaks. A count of them varies as if each were this many.
+    streak = 1.0 + 4.0 * min(regularities[own_lane], regularities[lane])
     margin = F64(min_excess) * streak + 6.0 * (by_chance * streak).sqrt()
     if pairs(followers, own_lane, lane, lag) - by_chance <= margin { continue }
 
@@ -45,7 +48,3 @@ fn pairs(followers: Followers, lane: Int, other: Int, lag: Int) -> F64 {
   before = followers.of(other).chunk(lane, lag_count).get(-lag) else 0
   F64(after) + F64(before)
 }
-
-// Two lanes that keep a regular pace stay in step for a while, so their chance pairs come in
-// streaks. A count of them varies as if each were this many.
-fn streak_of(watcher: Watcher, lane: Int) -> F64 { 1.0 + 4.0 * watcher.regularity(lane) }

@@ -10,13 +10,14 @@ import ./layout { Column, Layout, Timing }
 import ./partners
 import ./run { Pairing, Run }
 
-// `shapes` are for the layout's columns. `watched` is none if the sample was too small to tell
-// the lanes' blind intervals.
+// `shapes` are for the layout's columns. `blinds` are none if the sample was too small to tell
+// them.
 pub data Plan {
   layout: Layout,
   pairings: List<Pairing>,
   shapes: List<Shapes>,
-  watched: Watcher?,
+  blinds: List<Int>?,
+  regularities: List<F64>,
   bits: F64,
 }
 
@@ -27,7 +28,7 @@ const min_blind_bits = 0.01
 pub fn learn(batch: Batch, take timing: Timing, sample_size: Size) -> Plan {
   starts = sampled_runs(batch.times.size, sample_size)
   var found = Layout { lane_count: batch.lane_count, timing }, pairings = List<Pairing>()
-  var watched: Watcher? = none, header = List<u8>()
+  var told: List<Int>? = none, regularities = List<F64>(), header = List<u8>()
   if found.timing.pulses is not none {
     var followers = Followers(batch.lane_count)
     watcher = watch(batch, found.timing, starts, clicks => clicks.count_followers(edit followers))
@@ -40,7 +41,8 @@ pub fn learn(batch: Batch, take timing: Timing, sample_size: Size) -> Plan {
 
     blinds_price = min_blind_bits + F64(8 * batch.lane_count) / F64(batch.times.size)
     if watcher.blind_bits(learned) >= blinds_price { found.blinds = learned.map(it => it.blind) }
-    if watcher.clicks == batch.times.size or watcher.has_seen_enough() { watched = watcher }
+    if watcher.clicks == batch.times.size or watcher.has_seen_enough() { told = watcher.blinds() }
+    regularities = watcher.regularities()
   }
 
   var sample = Sample.of(batch, found, pairings, starts)
@@ -52,7 +54,7 @@ pub fn learn(batch: Batch, take timing: Timing, sample_size: Size) -> Plan {
   shapes = sample.learn(edit found, scale)
   found.write(edit header)
   bits = shapes.sum(each => each.bits) + F64(8 * header.size)
-  Plan { layout: found, pairings, shapes, watched, bits }
+  Plan { layout: found, pairings, shapes, blinds: told, regularities, bits }
 }
 
 // Returns the starts of runs from all over the batch. They're unevenly spaced, in case the light
@@ -66,10 +68,11 @@ fn sampled_runs(click_count: Size, sample_size: Size) -> List<Size> {
   })
 }
 
-// Watches every click, if there are pulses to count their waits in.
-pub fn watch_all(batch: Batch, timing: Timing) -> Watcher {
-  if timing.pulses is none { return Watcher(batch.lane_count) }
-  watch(batch, timing, sampled_runs(batch.times.size, batch.times.size), _ => {})
+// Learns the blind intervals from every click.
+pub fn all_blinds(batch: Batch, timing: Timing) -> List<Int> {
+  if timing.pulses is none { return [] }
+  starts = sampled_runs(batch.times.size, batch.times.size)
+  watch(batch, timing, starts, _ => {}, counts_repeats: false).blinds()
 }
 
 // Returns each lane's partner, from every click.
@@ -77,11 +80,17 @@ pub fn all_partners(batch: Batch, timing: Timing) -> List<Partner?> {
   var followers = Followers(batch.lane_count, counts_crowds: true)
   starts = sampled_runs(batch.times.size, batch.times.size)
   watcher = watch(batch, timing, starts, clicks => clicks.count_followers(edit followers))
-  partners.of(followers, watcher)
+  partners.of(followers, watcher.regularities())
 }
 
-fn watch(batch: Batch, timing: Timing, starts: [Size], visit: fn(Run)) -> Watcher {
-  var watcher = Watcher(batch.lane_count), clicks = Run()
+fn watch(
+  batch: Batch,
+  timing: Timing,
+  starts: [Size],
+  visit: fn(Run),
+  counts_repeats: Bool = true,
+) -> Watcher {
+  var watcher = Watcher(batch.lane_count, counts_repeats), clicks = Run()
   for at, start in starts {
     clicks.split(batch, timing, start)
     watcher.watch(clicks.lanes(), clicks.pulses(), starts.get(at - 1) == start - run_size)
