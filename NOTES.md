@@ -1,7 +1,14 @@
 # Notes
 
 ## Open questions
-None.
+Rule 9 can only hold statistically, and README.md has its limits. Is the balance right?
+- About one block in 70,000 of those drawn had a partner by luck. A wider margin would miss fainter pairs.
+- In a bright light, a real partner that's two or more pulses down a cable can be missed. Counting every
+  pair at every lag would find it, and slow packing.
+
+Is it enough that a slow laser only uses a free-running tagger's step if it's in sixteenths of a picosecond?
+- With a step such as 81.03 or 97.65625 ps, clicks take up to six bits more, and a pulse that's a few steps
+  wide can be smallest as plain gaps, with no period. Holding any step exactly needs a new kind of block.
 
 ## Rules that must always hold
 1. I get back every click with its exact time and channel, in my order, ties and strays included, on

@@ -152,8 +152,8 @@ time by the fixed-point period, after any number of pulses, as long as that fits
 - After a `push`, an Unpacker has every byte that it hasn't read, and no more than as many again that
   it has.
 - Whatever the bytes, `next` only asks for more while fewer than 16,777,244 are unread, which is a
-  header and the largest body. A header that claims a larger one is refused as damaged. That it's refused
-  as soon as it arrives, and that a block that was packed never is, are only tested.
+  header and the largest body. That a header which claims a larger one is refused as damaged as soon as
+  it arrives, and that no packed block is so large, are only tested.
 
 ## What's only tested
 - That a whole recording comes back exactly, headers and frames included, and that the bytes are as
