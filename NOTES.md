@@ -1,14 +1,10 @@
 # Notes
 
 ## Open questions
-Rule 9 can only hold statistically, and README.md has its limits. Is the balance right?
-- About one block in 70,000 of those drawn had a partner by luck. A wider margin would miss fainter pairs.
-- In a bright light, a real partner that's two or more pulses down a cable can be missed. Counting every
-  pair at every lag would find it, and slow packing.
-
-Is it enough that a slow laser only uses a free-running tagger's step if it's in sixteenths of a picosecond?
-- With a step such as 81.03 or 97.65625 ps, clicks take up to six bits more, and a pulse that's a few steps
-  wide can be smallest as plain gaps, with no period. Holding any step exactly needs a new kind of block.
+Is it enough that a block's header is believed until that block is unpacked?
+- Rule 11 keeps a window from reading a block whose header says that it's elsewhere. So if a header is forged,
+  with right checksums, to hide some of its block's times, a window over just those times skips the block and
+  doesn't fail. Unpacking refuses that recording, and so does any window that meets the forged span.
 
 ## Rules that must always hold
 1. I get back every click with its exact time and channel, in my order, ties and strays included, on
@@ -17,14 +13,24 @@ Is it enough that a slow laser only uses a free-running tagger's step if it's in
 3. If my laser has a useful rhythm, the packer finds it, follows its drift and tells me its period,
    whatever step my tagger counts in. A steady laser of 10 Hz or more isn't missed for being slow. This
    holds within the limits that README.md lists. If nothing has a useful rhythm, I get plain gaps.
-4. A damaged or cut-off recording is refused. It never gives me wrong clicks or crashes my program.
+4. A damaged or cut-off recording is refused, unless I ask for what's left of it, or for a window that
+   doesn't need the damaged block. It never gives me wrong clicks or crashes my program.
 5. Packing and unpacking keep up with millions of clicks a second, in memory that doesn't grow with
    the recording.
 6. A recording that an earlier version packed still opens, with the same clicks.
 7. A recording that's pieced together from different ones is refused, unless it's byte for byte one of
-   them, or all of its pieces are in older formats.
+   them, or all of its pieces are in PHO3 or older formats.
 8. Whatever bytes I push, an Unpacker never waits for a body of more than 16,777,216 bytes.
 9. Detectors that fire independently aren't called partners, within README.md's limits.
+10. A window gives exactly the clicks that I'd get by unpacking everything and keeping those with its times
+    and channels, in the same order, or it fails. It never quietly gives fewer. If the bytes change after
+    opening, those are the clicks of the recording as it was opened.
+11. A window reads no block that it doesn't meet.
+12. No bytes make opening or a window crash or hang.
+13. Opening a recording in today's format reads at most 100 bytes for each block, and 100 more. An open
+    recording holds at most 200 bytes for each block.
+14. Whatever a header says about its block's clicks is checked whenever that block is unpacked, in any way.
+    If it's untrue, the block is damaged, even with right checksums.
 
 ## Other rules
 - A block holds up to 131,072 clicks, and learns its rhythm and tables afresh. A Packer holds clicks
@@ -48,3 +54,14 @@ Is it enough that a slow laser only uses a free-running tagger's step if it's in
   after it.
 - A header that claims too large a body is refused as damaged, even if it's also out of order.
 - Two packed recordings can't be joined end to end. The second is refused as trailing bytes.
+- A window that can hold no click, by its times or its empty set of channels, reads nothing. Otherwise its
+  channels don't affect which blocks it reads.
+- A window that has too many clicks fails at the offset of the block that takes it past the limit. If that
+  block or an earlier one that it needs is damaged, it fails as damaged.
+- Taken all at once, a window reads several of its blocks before it unpacks them. So a read that fails can be
+  reported ahead of damage or too many clicks in an earlier block.
+- A block at a time, a window stays at a block that has failed. Asking again reads that block again.
+- A read that gives more bytes than were asked for fails the call, as a short one does.
+- What's left of bytes that aren't a recording at all is no blocks, and that fault.
+- Opening doesn't read the bodies of today's format. So if a body has lost or gained bytes, or a recording has
+  several faults, opening reports the first header that's wrong, where unpacking may report an earlier body.
