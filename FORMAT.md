@@ -1,24 +1,34 @@
 # The format
-This is `PHO4`. The older ones are still read. `PHO3` has the same bodies, in the frames that
-[FORMAT-PHO2.md](FORMAT-PHO2.md) gives for `PHO2` and `PHO1`.
+This is `PHO5`. The older ones are still read. `PHO4` is the same, but its headers have no summaries.
+`PHO3` has the same bodies, in the frames that [FORMAT-PHO2.md](FORMAT-PHO2.md) gives for `PHO2` and `PHO1`.
 
 A *number* is an unsigned LEB128 varint, and a *signed number* is the same after zigzag coding.
 Sums and products of times, pulses and column values wrap as signed 64-bit integers do.
 
 ## Frames
-A recording is a frame for each block, and then a frame with an empty body. Its fields are
-little-endian.
+A recording is a frame for each block, and then a frame with an empty body. A frame is a *header*
+and a body. Its fields are little-endian, and every header starts with this *lead*:
 
 | Bytes | Field |
 |-|-|
-| 4 | `PHO4` |
-| 8 | The *link*: 0 in the first frame, and then XXH64, with seed 0, of the last frame's first 28 bytes |
+| 4 | `PHO5` |
+| 8 | The *link*: 0 in the first frame, and then XXH64, with seed 0, of the last frame's whole header |
 | 4 | The size of the body, at most 16,777,216 |
 | 8 | CRC-64 of the body, as xz has it |
 | 4 | CRC-32C of the 24 bytes above |
-| the rest | The body |
 
 So a link depends on every frame before it, and a frame with any other link is out of order.
+
+Unless the body is empty, the header goes on with a *summary* of the block's clicks:
+
+| Bytes | Field |
+|-|-|
+| 4 | How many there are, from 1 to 131,072 |
+| 8 | The earliest of their times, signed |
+| 8 | The latest, which isn't before that |
+| 4 | CRC-32C of the header's 48 bytes above |
+
+A block is damaged unless its body decodes to just that many clicks, with just those extremes.
 
 ## Stacks
 A *stack* is a number of bytes, and those bytes. Their bits run from the highest of the first byte to

@@ -26,12 +26,12 @@ A channel is any `i32`, and a time any `Int` of picoseconds. Clicks may tie, or 
 | `Unpacker.new()` | Unpacks one. After each `push(bytes)`, call `next()` for blocks until it returns none. Lastly call `finish()`, which fails if the recording was cut off. |
 
 [demo/main.stet](demo/main.stet) streams a simulated recording, and prints what was learned from it.
-[FORMAT.md](FORMAT.md) describes the bytes, which start with `PHO4`. Recordings in the
+[FORMAT.md](FORMAT.md) describes the bytes, which start with `PHO5`. Recordings in the
 [older formats](FORMAT-PHO2.md) still open, but older versions of the package refuse new recordings.
 
 A block or an ending is refused as out of order unless it follows the very blocks that it was packed
 after, so the pieces of different recordings don't open as one. That rests on 64-bit checksums, which
-stop accidents but not forgery. **Recordings in the older formats lack this protection.** Their blocks
+stop accidents but not forgery. **Recordings from before `PHO4` lack this protection.** Their blocks
 are only numbered, so they can be mixed with each other unnoticed, though not with new ones.
 
     stet build demo/main.stet -o tmp/demo && tmp/demo
@@ -138,7 +138,7 @@ coder and its bits. [proved.stet](proved.stet) has the claim.
 **Rounding doesn't build up.** A pulse's time is less than one of the tagger's ticks from its unrounded
 time by the fixed-point period, after any number of pulses, as long as that fits in an `Int`.
 
-**No bytes make unpacking panic or hang,** in any of the four formats, short of running out of memory.
+**No bytes make unpacking panic or hang,** in any of the five formats, short of running out of memory.
 - For an Unpacker, that's until it has read 2^56 bytes, when its offset overflows.
 - For `unpack`, it's proved of reading the frames and of decoding each block. The prover can't see into
   std's `parallel.parts`, which shares the blocks among the cores, so the call of that is only tested.
@@ -151,7 +151,7 @@ time by the fixed-point period, after any number of pulses, as long as that fits
   full blocks and held back is right. That each block gets the right clicks is only tested.
 - After a `push`, an Unpacker has every byte that it hasn't read, and no more than as many again that
   it has.
-- Whatever the bytes, `next` only asks for more while fewer than 16,777,244 are unread, which is a
+- Whatever the bytes, `next` only asks for more while fewer than 16,777,268 are unread, which is a
   header and the largest body. That a header which claims a larger one is refused as damaged as soon as
   it arrives, and that no packed block is so large, are only tested.
 

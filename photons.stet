@@ -199,7 +199,7 @@ fn Packer.write_blocks(edit self, first: [u8], clicks: [Click]) -> List<u8> {
 fn framed(edit clicks: Intake) -> Loose {
   claim clicks.count == 0
 
-  Loose.new((edit out) => block.encode(edit clicks, edit out))
+  Loose.new(clicks.summary(), (edit out) => block.encode(edit clicks, edit out))
 }
 
 // Unpacks a recording as its bytes arrive. After each `push`, call `next` until it returns none.
@@ -281,7 +281,8 @@ fn Place.block_of(self, found: Frame) -> Block fails Error {
   Block { clicks, rhythm }
 }
 
-// Fills `clicks`, and returns the block's rhythm. Fails unless the block has just that many.
+// Fills `clicks`, and returns the block's rhythm. Fails unless the block has just that many, and
+// any summary of them is true.
 fn Place.decode(self, found: Frame, edit clicks: [Click]) -> Rhythm? fails Error {
   claim never panics
   claim terminates
@@ -290,7 +291,7 @@ fn Place.decode(self, found: Frame, edit clicks: [Click]) -> Rhythm? fails Error
 
   if not found.is_intact() or @click_count(found) != clicks.size { fail @error(:damaged) }
   if not found.format.has_legacy_blocks {
-    return block.decode(found.body, edit clicks) catch _ { fail @error(:damaged) }
+    return block.decode(found.body, edit clicks, found.summary) catch _ { fail @error(:damaged) }
   }
 
   decoded = legacy.decode(found.body) catch _ { fail @error(:damaged) }

@@ -1,3 +1,5 @@
+import ./model/summary { Summary }
+
 fn some_clicks(count: Int) -> List<Click> {
   List.filled_by(count, i => Click { channel: i32(i % 2), time: 1000 * i + i * i % 7 })
 }
@@ -80,7 +82,11 @@ test "a refusal says what's wrong, and where" {
 
 test "nonsense with a good checksum is refused, and stays refused" {
   var chain = Chain(), unpacker = Unpacker.new()
-  unpacker.push(chain.add(Loose.new((edit out) => out.extend("nonsense"))))
+  unpacker.push(
+    chain.add(
+      Loose.new(Summary { count: 1, earliest: 0, latest: 0 }, (edit out) => out.extend("nonsense"))
+    )
+  )
   for _ in 0..2 {
     expect unpacker.next() fails Error { problem: :damaged, offset: 0 }
   }

@@ -68,7 +68,7 @@ pub fn round_trip(clicks: [Click], start: Size, guesses: Guesses) -> List<Click>
   prove origin.coded.is_valid()
   prove origin.has_clicks(legend, coded.rare_channels)
   var decoded = List.filled(end - start, Click { channel: 0, time: 0 })
-  coded.decode(given, decoders, legend, start, edit decoded, proof_only(origin))
+  _ = coded.decode(given, decoders, legend, start, edit decoded, proof_only(origin))
   decoded
 }
 

@@ -16,6 +16,7 @@ import ./partners
 import ./plan
 import ./run
 import ./strip { Strip }
+import ./summary { Extremes, Summary }
 
 type Coding =
   | plain_gaps
@@ -129,8 +130,9 @@ pub fn click_count(body: [u8]) -> Size fails Malformed {
   wire.read(edit input, 1, max_clicks)
 }
 
-// Fills `clicks`, which has to be the block's size, and returns its rhythm.
-pub fn decode(body: [u8], edit clicks: [Click]) -> Rhythm? fails Malformed {
+// Fills `clicks`, which has to be the block's size, and returns its rhythm. Fails unless any
+// summary that was `told` is true of them.
+pub fn decode(body: [u8], edit clicks: [Click], told: Summary? = none) -> Rhythm? fails Malformed {
   require 1 <= clicks.size <= max_clicks
   claim never panics
 
@@ -161,9 +163,15 @@ pub fn decode(body: [u8], edit clicks: [Click]) -> Rhythm? fails Malformed {
   if not input.is_at_end() { fail Malformed {} }
 
   coders = parallel.map(codes, each => Decoder(each))
-  clicks.parallel_chunks(strip_size, (start, edit chunk) => {
-    strips[start / strip_size].decode(given, coders, legend, start, edit chunk)
+  var parts = List.filled(strips.size, Extremes {})
+  parallel.each_index(strips.size, at => {
+    edit chunk = clicks.chunk_up_to(at, strip_size)
+    parts[at] = strips[at].decode(given, coders, legend, at * strip_size, edit chunk)
   })
+
+  if told is some(header) and not header.matches(count, Extremes.of_parts(parts)) {
+    fail Malformed {}
+  }
 
   var period = grid.in_ticks(try given.timing.pulses?.steady_period())
   if coding == :by_pulses_in_steps and given.timing.steps is some(steps) {

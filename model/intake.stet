@@ -2,6 +2,7 @@
 
 import parallel
 import ./batch { Batch, Click, Legend, channel_of, max_clicks, max_named_lanes }
+import ./summary { Extremes, Summary }
 import ./ticks { common_tick, divide_exactly }
 
 // The first `count` of `times` are since `start`. `codes` are their channels, unless one of those
@@ -118,6 +119,20 @@ fn gather(clicks: [Click], start: Int, edit times: [Int], edit codes: [u8]) -> B
   }
 
   0 <= channel_bits < 256
+}
+
+pub fn Intake.summary(self) -> Summary {
+  require @count > 0
+
+  times = @times[..@count]
+  parts = parallel.filled_by(@count.ceil_div(part_size), at => {
+    var part = Extremes {}
+    part.add(@start, times.chunk_up_to(at, part_size))
+    part
+  })
+
+  whole = Extremes.of_parts(parts)
+  Summary { count: @count, earliest: whole.earliest, latest: whole.latest }
 }
 
 // Lends the clicks so far to `use`, and then forgets them.

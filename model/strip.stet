@@ -13,6 +13,7 @@ import ./habits { Followers }
 import ./layout { Column, Keys, Layout, strip_size }
 import ./run { Pairing, Run }
 import ./source { Coded, Source, kind_has_lane, time_of }
+import ./summary { Extremes }
 
 // `coders` are for the layout's columns. `expected_bytes` only saves growing the result. If there
 // are pulses, this counts the followers on its way, since a sample would miss a faint partner.
@@ -155,7 +156,7 @@ pub spec fn Origin.has_clicks(self, legend: Legend, rare_channels: [Int]) -> Boo
     }
 }
 
-// Fills `clicks`, which are the block's from `start` on.
+// Fills `clicks`, which are the block's from `start` on, and returns their extremes.
 pub fn Strip.decode(
   self,
   given: Layout,
@@ -164,7 +165,7 @@ pub fn Strip.decode(
   start: Size,
   edit clicks: [Click],
   origin: ProofOnly<Origin> = unknown_origin(),
-) fails Malformed {
+) -> Extremes fails Malformed {
   proved require coders.size == given.columns().size and given.covers(start + clicks.size)
   proved require start + clicks.size <= max_clicks
   claim never panics
@@ -180,7 +181,7 @@ pub fn Strip.decode(
   var states = start_columns(coders, edit input, proof_only(wanted))
   var state = Decoding { pulse: @first_pulse, ready: [@first_pulse; 256] }, channels = [i32(0); 256]
   channels[..legend.channels.size].copy_from(legend.channels)
-  var from: Size = 0
+  var from: Size = 0, extremes = Extremes {}
   while from < clicks.size {
     invariant states.size == coders.size
       and from <= clicks.size
@@ -227,6 +228,7 @@ pub fn Strip.decode(
 
     edit written = clicks[from..from + count]
     state.write_clicks(keys, channels, legend.start, legend.tick, edit written)
+    extremes.add(legend.start, state.times[..count])
     if legend.channels.size < given.lane_count {
       rare = state.name_rare(keys, legend.channels.size, rare, edit written)
     }
@@ -248,6 +250,7 @@ pub fn Strip.decode(
   proof bits.reads_on(input.bytes, input.left, 0)
   for each in states { decoder.expect_finished(each) }
   if input.left != 0 or not rare.is_empty() { fail Malformed {} }
+  extremes
 }
 
 fn start_columns(coders: [Decoder], edit input: Reader, wanted: ProofOnly<Coded>) -> List<States>
@@ -662,6 +665,7 @@ fn Decoding.add_up_differences(
   @delay = delay
 }
 
+// Leaves `times` in picoseconds since `start`.
 simd fn Decoding.write_clicks(
   edit self,
   keys: Keys,

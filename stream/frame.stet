@@ -3,25 +3,31 @@
 
 import crc
 import xxh
+import ../model/batch { ClickCount }
+import ../model/summary { Summary }
 
 // The first format only had fewer codings than the second, so their blocks are read in the same
-// way. The fourth only changed the frames.
-pub table Format | magic: Str | has_legacy_blocks: Bool | is_chained: Bool {
-  pho1           | "PHO1"     | true                    | false
-  pho2           | "PHO2"     | true                    | false
-  pho3           | "PHO3"     | false                   | false
-  pho4           | "PHO4"     | false                   | true
+// way. The fourth and the fifth only changed the frames.
+pub table Format | magic: Str | has_legacy_blocks: Bool | is_chained: Bool | has_summaries: Bool {
+  pho1           | "PHO1"     | true                    | false            | false
+  pho2           | "PHO2"     | true                    | false            | false
+  pho3           | "PHO3"     | false                   | false            | false
+  pho4           | "PHO4"     | false                   | true             | false
+  pho5           | "PHO5"     | false                   | true             | true
 }
 
-pub const header_size = 28
-const older_header_size = 24
+// Every header starts with a lead. Today a block's header goes on with a summary, and no header is
+// larger than that.
+pub const header_size = 52
+const lead_size = 28
+const older_lead_size = 24
 
 // No version has written a body this large, which is 128 bytes for each click of a full block. A
 // click has at most five numbers, and each takes under 24 bytes even with a bin to itself.
 type BodySize = u32 where it <= 1 << 24
 
-fn Format.header_size(self) -> Size {
-  if @is_chained { header_size } else { older_header_size }
+fn Format.lead_size(self) -> Size {
+  if @is_chained { lead_size } else { older_lead_size }
 }
 
 pub table Problem | description: Str {
@@ -48,15 +54,24 @@ pub type Link = u64
 fn link_after(header: [u8]) -> Link { xxh.xxh64(header) }
 
 // A frame that has no link yet, so that several can be made side by side.
-pub type Loose { bytes: List<u8> } where bytes.size >= header_size
+pub type Loose { bytes: List<u8> } where bytes.size == lead_size or bytes.size > header_size
 
-// `add_body` adds the body to the end of a list.
-pub fn Loose.new(add_body: fn(edit List<u8>)) -> Loose {
-  var bytes = List.filled(header_size, u8(0))
+// A block's frame. `add_body` adds the body to the end of a list.
+pub fn Loose.new(summary: Summary, add_body: fn(edit List<u8>)) -> Loose {
+  var bytes = List.filled(lead_size, u8(0))
+  bytes.put_le32(u32(summary.count))
+  bytes.put_le64(u64.wrap(summary.earliest))
+  bytes.put_le64(u64.wrap(summary.latest))
+  bytes.grow_to(header_size, 0)
   add_body(edit bytes)
-  body = bytes[header_size..]
+  Loose.with_lead(bytes, header_size)
+}
+
+// Fills in what the lead says of the body, which is all from `body_at` on.
+fn Loose.with_lead(take bytes: List<u8>, body_at: Size) -> Loose {
+  body = bytes[body_at..]
   (size, checksum) = (BodySize(u32(body.size)), crc.crc64(0, body))
-  bytes[..4].copy_from(Format.pho4.magic.bytes)
+  bytes[..4].copy_from(Format.pho5.magic.bytes)
   bytes.store_le32(12, size)
   bytes.store_le64(16, checksum)
   Loose { bytes }
@@ -76,42 +91,71 @@ pub fn Chain.add(edit self, take next: Loose) -> List<u8> {
   var bytes = loose
   bytes.store_le64(4, @link)
 
-  // The header has its own checksum, or a damaged size would leave a reader waiting for megabytes.
-  bytes.store_le32(24, crc.crc32c(0, bytes[..24]))
-  @link = link_after(bytes[..header_size])
+  // The lead has its own checksum, or a damaged size would leave a reader waiting for megabytes.
+  seal(edit bytes[..lead_size])
+  if bytes.size > lead_size { seal(edit bytes[..header_size]) }
+  @link = link_after(bytes.first_items(header_size))
   @length += 1
   bytes
 }
 
 // Returns the frame that ends the recording.
 pub fn Chain.end(edit self) -> List<u8> {
-  @add(Loose.new((edit _) => {}))
+  @add(Loose.with_lead(List.filled(lead_size, u8(0)), lead_size))
 }
 
-// A frame whose header has been checked. Its body hasn't, until `is_intact` says so.
-pub data Frame { format: Format, body: [u8], checksum: u64, next_link: Link }
+// Makes the last four bytes a checksum of the others.
+fn seal(edit bytes: [u8]) {
+  require bytes.size >= 4
+
+  bytes.store_le32(bytes.size - 4, crc.crc32c(0, bytes[..bytes.size - 4]))
+}
+
+fn is_sealed(bytes: [u8]) -> Bool {
+  require bytes.size >= 4
+
+  bytes.load_le32(bytes.size - 4) == crc.crc32c(0, bytes[..bytes.size - 4])
+}
+
+// A frame whose header has been checked. Its body hasn't, until `is_intact` says so. Nor has
+// the truth of its summary, which an ending and the older formats don't have.
+pub data Frame { format: Format, summary: Summary?, body: [u8], checksum: u64, next_link: Link }
 
 // Returns the frame that `bytes` starts with, or none if it isn't all there yet.
 pub fn read(bytes: [u8], link: Link) -> Frame? fails Problem {
   start = bytes.first_items(4)
   format =
     Format.all.first_where(each => each.magic.bytes.starts_with(start)) else fail :not_a_recording
-  header = try bytes.slice(0, format.header_size())
-  checked = header[..header.size - 4]
-  if header.load_le32(checked.size) != crc.crc32c(0, checked) { fail :damaged }
-  size = BodySize.of(header.load_le32(12)) else fail :damaged
-  if header.load_le64(4) != link { fail :out_of_order }
+  lead = try bytes.slice(0, format.lead_size())
+  if not is_sealed(lead) { fail :damaged }
+  size = BodySize.of(lead.load_le32(12)) else fail :damaged
+  if lead.load_le64(4) != link { fail :out_of_order }
 
+  has_summary = format.has_summaries and size > 0
+  header = if has_summary { try bytes.slice(0, header_size) } else { lead }
+  summary: Summary? = if has_summary { read_summary(header) } else { none }
   body = try bytes.slice(header.size, header.size + size)
   if format.is_chained {
-    Frame { format, body, checksum: header.load_le64(16), next_link: link_after(header) }
+    Frame { format, summary, body, checksum: lead.load_le64(16), next_link: link_after(header) }
   } else {
-    Frame { format, body, checksum: header.load_le32(16), next_link: link +% 1 }
+    Frame { format, summary, body, checksum: lead.load_le32(16), next_link: link +% 1 }
   }
+}
+
+fn read_summary(header: [u8]) -> Summary fails Problem {
+  require header.size == header_size
+
+  if not is_sealed(header) { fail :damaged }
+  count = ClickCount.of(header.load_le32(28)) else fail :damaged
+  (earliest, latest) = (Int.wrap(header.load_le64(32)), Int.wrap(header.load_le64(40)))
+  if earliest > latest { fail :damaged }
+  Summary { count, earliest, latest }
 }
 
 pub fn Frame.is_intact(self) -> Bool {
   @checksum == if @format.is_chained { crc.crc64(0, @body) } else { u64(crc.crc32c(0, @body)) }
 }
 
-pub fn Frame.size(self) -> Size { @format.header_size() + @body.size }
+pub fn Frame.size(self) -> Size {
+  @body.size + if @summary is none { @format.lead_size() } else { header_size }
+}

@@ -7,23 +7,34 @@ import xxh
 
 pub fn unpack(bytes: [u8]) -> List<Click> {
   var input = cursor.new(bytes), clicks = List<Click>(), link: u64 = 0
-  is_older = bytes.starts_with("PHO3")
+  (is_older, is_latest) = (bytes.starts_with("PHO3"), bytes.starts_with("PHO5"))
+  expect is_older or is_latest or bytes.starts_with("PHO4")
   loop {
-    header = input.bytes(if is_older { 24 } else { 28 })
+    var header = copy input.bytes(if is_older { 24 } else { 28 })
+    if is_latest and header.load_le32(12) > 0 { header.extend(input.bytes(24)) }
     body = input.bytes(header.load_le32(12))
-    expect header.load_le64(4) == link
+    expect header[..4] == bytes[..4] and header.load_le64(4) == link
     if is_older {
-      expect header[..4] == "PHO3".bytes and header.load_le32(16) == crc.crc32c(0, body)
+      expect header.load_le32(16) == crc.crc32c(0, body)
       expect header.load_le32(20) == crc.crc32c(0, header[..20])
       link += 1
     } else {
-      expect header[..4] == "PHO4".bytes and header.load_le64(16) == crc.crc64(0, body)
+      expect header.load_le64(16) == crc.crc64(0, body)
       expect header.load_le32(24) == crc.crc32c(0, header[..24])
       link = xxh.xxh64(header, 0)
     }
 
     if body.is_empty() { return clicks }
-    clicks += read_block(body)
+    block = read_block(body)
+    if is_latest {
+      times = block.map(click => click.time)
+      expect header.load_le32(28) == block.size
+      expect Int.wrap(header.load_le64(32)) == times.min()
+      expect Int.wrap(header.load_le64(40)) == times.max()
+      expect header.load_le32(48) == crc.crc32c(0, header[..48])
+    }
+
+    clicks += block
   }
 }
 

@@ -1,7 +1,9 @@
 // Takes recordings apart, puts them together, and reads them in both ways that a user can.
 
+import crc
 import photons { Click, Error, Packer, Rhythm, Unpacker }
-import ../stream/frame { Chain, Loose }
+import xxh
+import ../stream/frame
 
 // Returns the frames of a recording that's flushed after each of these parts. The last is its end.
 pub fn frames_of(parts: [List<Click>]) -> List<List<u8>> {
@@ -11,11 +13,34 @@ pub fn frames_of(parts: [List<Click>]) -> List<List<u8>> {
   frames
 }
 
-// Returns a recording of one block, with good checksums whatever its body is.
-pub fn recording_of(body: [u8]) -> List<u8> {
-  var chain = Chain()
-  first = chain.add(Loose.new((edit out) => out.extend(body)))
-  first + chain.end()
+// Returns a recording of one block, with good checksums whatever its body is. It's in PHO4, which
+// has today's bodies, so that no summary stops a forged one from being accepted.
+pub fn recording_of(body: [u8]) -> List<u8> { chained("PHO4", [([], copy body)]) }
+
+// Returns a recording with good links and checksums, whatever its blocks' summaries and bodies are.
+pub fn chained(magic: Str, blocks: [(List<u8>, List<u8>)]) -> List<u8> {
+  var bytes = List<u8>(), link: u64 = 0
+  for (summary, body) in blocks + [(List<u8>(), List<u8>())] {
+    var header = copy magic.bytes
+    header.put_le64(link)
+    header.put_le32(u32(body.size))
+    header.put_le64(crc.crc64(0, body))
+    header.put_le32(crc.crc32c(0, header))
+    if not summary.is_empty() {
+      header.extend(summary)
+      header.put_le32(crc.crc32c(0, header))
+    }
+
+    link = xxh.xxh64(header)
+    bytes += header + body
+  }
+
+  bytes
+}
+
+// Returns the summary and the body of each block, from a recording's frames in today's format.
+pub fn contents_of(frames: [List<u8>]) -> List<(List<u8>, List<u8>)> {
+  frames[..frames.size - 1].map(bytes => (copy bytes[28..48], copy bytes[52..]))
 }
 
 // Both `unpack` and an Unpacker have to fail in this way. The Unpacker has to give these clicks
@@ -33,11 +58,11 @@ fn receive(edit unpacker: Unpacker, edit received: List<Click>) {
   while unpacker.next() is some(block) { received += block.clicks }
 }
 
-// Divides a recording in one of the older formats, whose headers have 24 bytes.
+// Divides a recording in one of the older formats, whose headers have 24 bytes, or 28 in PHO4.
 pub fn older_frames_of(bytes: [u8]) -> List<List<u8>> {
   var frames = List<List<u8>>(), rest = bytes
   while not rest.is_empty() {
-    size = 24 + Int(rest.load_le32(12))
+    size = Int(rest.load_le32(12)) + if rest.starts_with("PHO4") { 28 } else { 24 }
     frames.push(copy rest[..size])
     rest = rest[size..]
   }
@@ -46,11 +71,12 @@ pub fn older_frames_of(bytes: [u8]) -> List<List<u8>> {
 }
 
 // One recording in each older format. Each has several blocks.
-pub const older: List<List<u8>> = [copy pho1, copy pho2, copy pho3]
+pub const older: List<List<u8>> = [copy pho1, copy pho2, copy pho3, copy pho4]
 
 const pho1: [u8] = embed "pho1.bin"
 const pho2: [u8] = embed "stored/pho2-wild.bin"
 const pho3: [u8] = embed "stored/pho3-wild.bin"
+const pho4: [u8] = embed "stored/pho4-wild.bin"
 
 // Returns the clicks of the whole blocks that these bytes start with.
 pub fn clicks_in(bytes: [u8]) -> List<Click> {

@@ -77,7 +77,7 @@ test "a forged block is decoded or refused, and never panics" (seed: Int, has_rh
   if not has_rhythm { rng.shuffle(edit clicks) }
   bytes = photons.pack(clicks)
   for _ in 0..20 {
-    var body = copy bytes[frame.header_size..bytes.size - frame.header_size]
+    var body = copy bytes[frame.header_size..frame.header_size + bytes.load_le32(12)]
     at = rng.below(rng.between(1, body.size))
     body[at] ^= u8(1) << rng.below(8)
     block = first_block(recording_of(body)) catch error {

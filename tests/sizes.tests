@@ -15,16 +15,16 @@ fn recordings() -> List<List<List<u8>>> {
   older.map(bytes => older_frames_of(bytes)) + [frames_of(parts)]
 }
 
-// Returns a frame's header, which is right in every way but claims this size.
+// Returns a frame's header, up to any summary, which is right in every way but claims this size.
 fn claiming(frame: [u8], size: u32) -> List<u8> {
-  var header = copy frame[..frame.size - frame.load_le32(12) - 4]
+  var header = copy frame[..min(frame.size - frame.load_le32(12), 28) - 4]
   header.store_le32(12, size)
   header.put_le32(crc.crc32c(0, header))
   header
 }
 
 test "a header that claims more than 16,777,216 bytes is refused at once" {
-  frames = recordings()[each(0..4)]
+  frames = recordings()[each(0..5)]
   expect_refused(
     frames[0] + claiming(frames[1], each(16_777_217, 4_000_000_000)),
     clicks_in(frames[0]),
@@ -33,8 +33,14 @@ test "a header that claims more than 16,777,216 bytes is refused at once" {
 }
 
 test "a header that claims just 16,777,216 bytes is waited for" {
-  frames = recordings()[each(0..4)]
-  bytes = frames[0] + claiming(frames[1], 16_777_216)
+  frames = recordings()[each(0..5)]
+  var header = claiming(frames[1], 16_777_216)
+  if header.starts_with("PHO5") {
+    header.extend(frames[1][28..48])
+    header.put_le32(crc.crc32c(0, header))
+  }
+
+  bytes = frames[0] + header
   var unpacker = Unpacker.new()
   unpacker.push(bytes)
   expect unpacker.next() is not none
@@ -44,7 +50,7 @@ test "a header that claims just 16,777,216 bytes is waited for" {
 }
 
 test "an oversized header is damaged even if it's also the first, or out of order" {
-  frames = recordings()[each(0..4)]
+  frames = recordings()[each(0..5)]
   header = claiming(frames[each(0, 2)], u32.max_value())
   expect_refused(header, [], Error { problem: :damaged, offset: 0 })
 }

@@ -20,7 +20,7 @@ const names = [
 
 test "a stored recording opens with the clicks and rhythms that it had" {
   set_time_limit(120s)
-  (format, name) = (each("PHO2", "PHO3", "PHO4"), names[each(0..names.size)])
+  (format, name) = (each("PHO2", "PHO3", "PHO4", "PHO5"), names[each(0..names.size)])
   bytes = file("{format.lower_ascii()}-{name}.bin")
   expect bytes.starts_with(format)
 
@@ -34,8 +34,8 @@ test "today's format has stored recordings" {
   for name in names { expect stored.any(each => each.0 == "{magic}-{name}.bin") }
 }
 
-// The formats that have today's blocks, and the sizes of their frames' headers.
-const recent = [("pho3", 24), ("pho4", 28)]
+// The formats that have today's blocks, and the sizes of their blocks' headers.
+const recent = [("pho3", 24), ("pho4", 28), ("pho5", 52)]
 
 test "each recent format's recordings have every coding, and each flag both set and clear" {
   (format, skipped) = recent[each(0..recent.size)]

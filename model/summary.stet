@@ -1,0 +1,35 @@
+// What a header tells a reader about its block's clicks, so that the block can be passed over.
+
+import cpu/simd512
+import ./batch { ClickCount }
+
+// Clicks may be out of order, so the earliest and the latest needn't be the first and the last.
+pub data Summary { count: ClickCount, earliest: Int, latest: Int } where earliest <= latest
+
+// The lowest and the highest of the times that it has been given so far.
+pub data Extremes { earliest: Int = Int.max_value(), latest: Int = Int.min_value() }
+
+// Adds times that are counted from `start`, and wrap. A list of Clicks couldn't be read in vectors.
+pub simd fn Extremes.add(edit self, start: Int, times: [Int]) {
+  simd512.enable()
+  var low = @earliest, high = @latest
+  for time in times {
+    (low, high) = (min(low, start +% time), max(high, start +% time))
+  }
+
+  (@earliest, @latest) = (low, high)
+}
+
+pub fn Extremes.of_parts(parts: [Extremes]) -> Extremes {
+  var whole = Extremes {}
+  for part in parts {
+    whole.earliest = min(whole.earliest, part.earliest)
+    whole.latest = max(whole.latest, part.latest)
+  }
+
+  whole
+}
+
+pub fn Summary.matches(self, count: Int, found: Extremes) -> Bool {
+  @count == count and @earliest == found.earliest and @latest == found.latest
+}
