@@ -5,13 +5,12 @@
 
 pub module
 
-import crc
 import parallel
-import ./legacy/block as legacy
 import ./model/batch
 import ./model/block
 import ./model/intake { Intake }
-import ./stream/frame { Chain, Frame, Link, Loose }
+import ./stream/frame { Chain, Frame, Loose }
+import ./stream/place { Place, no_click }
 
 // One firing of a detector: `Click { channel: i32, time: Int }`, with its time in picoseconds.
 pub type Click = batch.Click
@@ -85,7 +84,7 @@ fn Contents.read(edit self, bytes: [u8], max_clicks: Int) fails Error {
     @total += count
     @blocks.push((place, found))
     @ends.push(@total)
-    place.pass(found)
+    place.pass(found.header)
   }
 
   place.expect_end()
@@ -102,8 +101,6 @@ fn Contents.decode(self) -> List<Click> fails Error {
 
   clicks
 }
-
-const no_click = Click { channel: 0, time: 0 }
 
 // Packs a recording as it's made. Write out what each method returns, in order.
 pub unique type Packer { waiting: Intake, written: Chain }
@@ -235,8 +232,8 @@ pub fn Unpacker.next(edit self) -> Block? fails Error {
 
   found = try @place.next_frame(@buffer[@used..])
   next = @place.block_of(found)
-  @place.pass(found)
-  @used += found.size()
+  @place.pass(found.header)
+  @used += found.header.frame_size()
   next
 }
 
@@ -247,60 +244,3 @@ pub fn Unpacker.finish(take self) fails Error {
   @place.expect_end()
   _ = @next()
 }
-
-// How far a recording has been read. It stays at the start of the frame that ends the recording.
-type Place { offset: Size = 0, link: Link = 0, is_at_end: Bool = false }
-
-// Returns the next block's frame from `rest`, which is the recording from this place on.
-fn Place.next_frame(edit self, rest: [u8]) -> Frame? fails Error {
-  from rest
-  claim @offset == old @offset and @link == old @link
-  claim if succeeds and result is some(found) { found.size() <= rest.size }
-  claim if succeeds and result is none { rest.size < frame.header_size + 16_777_216 }
-
-  found = try (frame.read(rest, @link) catch problem { fail @error(problem) })
-  if not found.body.is_empty() { return found }
-  if not found.is_intact() { fail @error(:damaged) }
-  if rest.size > found.size() { fail @error(:trailing_bytes) }
-  @is_at_end = true
-  none
-}
-
-fn Place.pass(edit self, found: Frame) {
-  @offset += found.size()
-  @link = found.next_link
-}
-
-fn Place.click_count(self, found: Frame) -> Size fails Error {
-  block.click_count(found.body) catch _ { fail @error(:damaged) }
-}
-
-fn Place.block_of(self, found: Frame) -> Block fails Error {
-  var clicks = List.filled(@click_count(found), no_click)
-  rhythm = @decode(found, edit clicks)
-  Block { clicks, rhythm }
-}
-
-// Fills `clicks`, and returns the block's rhythm. Fails unless the block has just that many, and
-// any summary of them is true.
-fn Place.decode(self, found: Frame, edit clicks: [Click]) -> Rhythm? fails Error {
-  claim never panics
-  claim terminates
-  claim if succeeds and found.format.is_chained { found.checksum == crc.crc64(0, found.body) }
-  claim if succeeds and not found.format.is_chained { found.checksum == crc.crc32c(0, found.body) }
-
-  if not found.is_intact() or @click_count(found) != clicks.size { fail @error(:damaged) }
-  if not found.format.has_legacy_blocks {
-    return block.decode(found.body, edit clicks, found.summary) catch _ { fail @error(:damaged) }
-  }
-
-  decoded = legacy.decode(found.body) catch _ { fail @error(:damaged) }
-  clicks.copy_from(decoded.clicks)
-  decoded.rhythm
-}
-
-fn Place.expect_end(self) fails Error {
-  if not @is_at_end { fail @error(:truncated) }
-}
-
-fn Place.error(self, problem: Problem) -> Error { Error { problem, offset: @offset } }

@@ -117,29 +117,38 @@ fn is_sealed(bytes: [u8]) -> Bool {
   bytes.load_le32(bytes.size - 4) == crc.crc32c(0, bytes[..bytes.size - 4])
 }
 
-// A frame whose header has been checked. Its body hasn't, until `is_intact` says so. Nor has
-// the truth of its summary, which an ending and the older formats don't have.
-pub data Frame { format: Format, summary: Summary?, body: [u8], checksum: u64, next_link: Link }
+// A header whose own checksums are right. An ending and the older formats have no `summary`.
+pub data Header {
+  format: Format,
+  size: Size where older_lead_size <= it <= header_size,
+  body_size: BodySize,
+  checksum: u64,
+  next_link: Link,
+  summary: Summary?,
+}
 
-// Returns the frame that `bytes` starts with, or none if it isn't all there yet.
-pub fn read(bytes: [u8], link: Link) -> Frame? fails Problem {
+pub fn Header.frame_size(self) -> Size { @size + @body_size }
+
+// Returns the header that `bytes` starts with, or none if it isn't all there yet.
+pub fn read_header(bytes: [u8], link: Link) -> Header? fails Problem {
   start = bytes.first_items(4)
   format =
     Format.all.first_where(each => each.magic.bytes.starts_with(start)) else fail :not_a_recording
   lead = try bytes.slice(0, format.lead_size())
   if not is_sealed(lead) { fail :damaged }
-  size = BodySize.of(lead.load_le32(12)) else fail :damaged
+  body_size = BodySize.of(lead.load_le32(12)) else fail :damaged
   if lead.load_le64(4) != link { fail :out_of_order }
 
-  has_summary = format.has_summaries and size > 0
+  has_summary = format.has_summaries and body_size > 0
   header = if has_summary { try bytes.slice(0, header_size) } else { lead }
   summary: Summary? = if has_summary { read_summary(header) } else { none }
-  body = try bytes.slice(header.size, header.size + size)
-  if format.is_chained {
-    Frame { format, summary, body, checksum: lead.load_le64(16), next_link: link_after(header) }
+  (checksum, next_link) = if format.is_chained {
+    (lead.load_le64(16), link_after(header))
   } else {
-    Frame { format, summary, body, checksum: lead.load_le32(16), next_link: link +% 1 }
+    (u64(lead.load_le32(16)), link +% 1)
   }
+
+  Header { format, size: header.size, body_size, checksum, next_link, summary }
 }
 
 fn read_summary(header: [u8]) -> Summary fails Problem {
@@ -152,10 +161,10 @@ fn read_summary(header: [u8]) -> Summary fails Problem {
   Summary { count, earliest, latest }
 }
 
-pub fn Frame.is_intact(self) -> Bool {
-  @checksum == if @format.is_chained { crc.crc64(0, @body) } else { u64(crc.crc32c(0, @body)) }
-}
+// The body hasn't been checked against the header, until `is_intact` says so.
+pub data Frame { header: Header, body: [u8] }
 
-pub fn Frame.size(self) -> Size {
-  @body.size + if @summary is none { @format.lead_size() } else { header_size }
+pub fn Frame.is_intact(self) -> Bool {
+  is_long = @header.format.is_chained
+  @header.checksum == if is_long { crc.crc64(0, @body) } else { u64(crc.crc32c(0, @body)) }
 }
