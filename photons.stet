@@ -11,6 +11,7 @@ import ./model/block
 import ./model/intake { Intake }
 import ./stream/frame { Chain, Frame, Loose }
 import ./stream/place { Place, no_click }
+import ./stream/recording
 
 // One firing of a detector: `Click { channel: i32, time: Int }`, with its time in picoseconds.
 pub type Click = batch.Click
@@ -28,6 +29,10 @@ pub type ChannelHabit = block.ChannelHabit
 // Why a recording was refused, as a `problem` and the `offset` in bytes of the block that has it.
 pub type Error = frame.Error
 pub type Problem = frame.Problem
+
+// A recording that's read where it lies. `Recording.open` and `Recording.salvage` make one, which
+// has its `click_count`, and its `earliest` and `latest` times.
+pub type Recording = recording.Recording
 
 // The most clicks that a block holds.
 pub const block_size = batch.max_clicks

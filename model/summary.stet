@@ -1,10 +1,21 @@
 // What a header tells a reader about its block's clicks, so that the block can be passed over.
 
 import cpu/simd512
-import ./batch { ClickCount }
+import ./batch { Click, ClickCount, max_clicks }
 
 // Clicks may be out of order, so the earliest and the latest needn't be the first and the last.
 pub data Summary { count: ClickCount, earliest: Int, latest: Int } where earliest <= latest
+
+pub fn Summary.of(clicks: [Click]) -> Summary {
+  require 1 <= clicks.size <= max_clicks
+
+  var earliest = clicks[0].time, latest = clicks[0].time
+  for click in clicks {
+    (earliest, latest) = (min(earliest, click.time), max(latest, click.time))
+  }
+
+  Summary { count: clicks.size, earliest, latest }
+}
 
 // The lowest and the highest of the times that it has been given so far.
 pub data Extremes { earliest: Int = Int.max_value(), latest: Int = Int.min_value() }

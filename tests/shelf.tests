@@ -1,0 +1,57 @@
+// Keeps a recording's bytes as a disk would, and notes what's read of them.
+
+import photons { Click, Error, Recording }
+import ./reading { frames_of }
+
+pub data DiskFailure {}
+
+// A read that includes the byte at `bad_spot` fails.
+pub data Shelf { bytes: List<u8>, reads: List<(Int, Int)> = [], bad_spot: Int = -1 }
+
+pub fn Shelf.read_range(edit self, offset: Int, count: Int) -> List<u8>? fails DiskFailure {
+  @reads.push((offset, offset + count))
+  if offset <= @bad_spot < offset + count { fail DiskFailure {} }
+  @bytes.slice(offset, offset + count)
+}
+
+pub fn Shelf.bytes_read(self) -> Int { @reads.sum(((from, to)) => to - from) }
+
+pub fn Shelf.open(edit self) -> Recording {
+  Recording.open(@bytes.size, (offset, count) => @read_range(offset, count))
+}
+
+pub fn Shelf.salvage(edit self) -> (Recording, Error?) {
+  Recording.salvage(@bytes.size, (offset, count) => @read_range(offset, count))
+}
+
+// What opening tells of a recording.
+pub fn facts(recording: Recording) -> (Int, Int?, Int?) {
+  (recording.click_count, recording.earliest, recording.latest)
+}
+
+pub fn facts_of(clicks: [Click]) -> (Int, Int?, Int?) {
+  times = clicks.map(click => click.time)
+  (clicks.size, times.min(), times.max())
+}
+
+// The clicks of the owner's recording W. In V, every channel is raised by 10.
+pub fn w_clicks(raised_by: Int = 0) -> List<Click> {
+  List.filled_by(10_000, i => {
+    Click { channel: i32(1 + i % 3 + raised_by), time: 12_500 * i + i * i % 1999 }
+  })
+}
+
+// W's clicks, with three of them moved far out of order.
+pub fn moved_clicks() -> List<Click> {
+  var clicks = w_clicks()
+  clicks[10].time = Int.max_value()
+  clicks[8500].time = 31_251_126
+  clicks[9000].time = Int.min_value()
+  clicks
+}
+
+pub fn in_thousands(clicks: [Click]) -> List<List<u8>> {
+  frames_of(clicks.chunks(1000).map(part => copy part))
+}
+
+pub fn offset_of(frames: [List<u8>], number: Int) -> Int { frames[..number].sum(it => it.size) }
