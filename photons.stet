@@ -12,6 +12,7 @@ import ./model/intake { Intake }
 import ./stream/frame { Chain, Frame, Loose }
 import ./stream/place { Place, no_click }
 import ./stream/recording
+import ./stream/window
 
 // One firing of a detector: `Click { channel: i32, time: Int }`, with its time in picoseconds.
 pub type Click = batch.Click
@@ -33,6 +34,13 @@ pub type Problem = frame.Problem
 // A recording that's read where it lies. `Recording.open` and `Recording.salvage` make one, which
 // has its `click_count`, and its `earliest` and `latest` times.
 pub type Recording = recording.Recording
+
+// The clicks from a `start`, which is included, to an `end`, which isn't, on a Set of `channels`.
+// Any of the three may be left out.
+pub type Window = window.Window
+
+// What a Recording's `blocks` returns. Call its `next` until that returns none.
+pub type WindowBlocks = recording.WindowBlocks
 
 // The most clicks that a block holds.
 pub const block_size = batch.max_clicks

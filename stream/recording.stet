@@ -1,8 +1,10 @@
 // Reads parts of a recording where it lies, by an index of its blocks.
 
+import ../model/block { Block }
 import ../model/summary { Summary }
 import ./frame { Error, Frame, Header }
 import ./place { Place }
+import ./window { Window }
 
 // Its times are none if it has no clicks.
 pub type Recording {
@@ -69,6 +71,45 @@ fn Recording.add(edit self, entry: Entry) {
   @click_count += count
   @earliest = min(@earliest else earliest, earliest)
   @latest = max(@latest else latest, latest)
+}
+
+// A window's blocks, which are read one at a time. `rest` are those that haven't been looked at.
+pub type WindowBlocks { window: Window, rest: [Entry] }
+
+pub fn Recording.blocks(self, take window: Window) -> WindowBlocks {
+  WindowBlocks { window, rest: @entries }
+}
+
+// Returns the next block that has clicks for the window, with just those clicks, or none if there
+// are no more. If it fails, the next call tries the same block again.
+pub fn WindowBlocks.next<E>(edit self, read_range: fn(Size, Size) -> List<u8>? fails E) -> Block?
+    fails Error | E {
+  while @rest.first() is some(entry) {
+    found: Block? = if @window.meets(entry.summary) {
+      entry.block_for(@window, entry.read_body(read_range))
+    } else {
+      none
+    }
+
+    @rest = @rest[1..]
+    if found is not none { return found }
+  }
+
+  none
+}
+
+// Returns none if the block has no click for the window.
+fn Entry.block_for(self, window: Window, body: [u8]) -> Block? fails Error {
+  var block = @place.block_of(Frame { header: @header, body })
+  block.clicks.truncate(window.sift(@summary, edit block.clicks))
+  block.clicks.shrink_to_fit()
+  if block.clicks.is_empty() { none } else { block }
+}
+
+// The header isn't read again, so a body that has changed since opening won't match its checksum.
+fn Entry.read_body<E>(self, read_range: fn(Size, Size) -> List<u8>? fails E) -> List<u8>
+    fails Error | E {
+  read_exactly(@place, @header.size, @header.body_size, read_range)
 }
 
 // Returns `count` bytes of the frame at `place`, after its first `skipped`.

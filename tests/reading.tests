@@ -1,7 +1,7 @@
 // Takes recordings apart, puts them together, and reads them in both ways that a user can.
 
 import crc
-import photons { Click, Error, Packer, Rhythm, Unpacker }
+import photons { Block, Click, Error, Packer, Rhythm, Unpacker }
 import xxh
 import ../stream/frame
 
@@ -84,6 +84,14 @@ pub fn clicks_in(bytes: [u8]) -> List<Click> {
   unpacker.push(bytes)
   receive(edit unpacker, edit received)
   received
+}
+
+// Returns the whole blocks that these bytes start with.
+pub fn blocks_in(bytes: [u8]) -> List<Block> {
+  var unpacker = Unpacker.new(), blocks = List<Block>()
+  unpacker.push(bytes)
+  while unpacker.next() is some(block) { blocks.push(block) }
+  blocks
 }
 
 // How a block was packed. `bits` are for each click, and include its frame's header.

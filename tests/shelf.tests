@@ -1,6 +1,6 @@
 // Keeps a recording's bytes as a disk would, and notes what's read of them.
 
-import photons { Click, Error, Recording }
+import photons { Block, Click, Error, Recording, Window }
 import ./reading { frames_of }
 
 pub data DiskFailure {}
@@ -22,6 +22,24 @@ pub fn Shelf.open(edit self) -> Recording {
 
 pub fn Shelf.salvage(edit self) -> (Recording, Error?) {
   Recording.salvage(@bytes.size, (offset, count) => @read_range(offset, count))
+}
+
+// Takes a window a block at a time. The blocks before any failure are left in `given`.
+pub fn Shelf.receive(edit self, recording: Recording, window: Window, edit given: List<Block>) {
+  var blocks = recording.blocks(window)
+  while blocks.next((offset, count) => @read_range(offset, count)) is some(block) {
+    given.push(block)
+  }
+}
+
+// Returns the numbers, from 0, of the frames that have been read from, and forgets those reads.
+pub fn Shelf.take_frames_read(edit self, frames: [List<u8>]) -> List<Int> {
+  reads = @reads.take()
+  List.filled_by(frames.size, number => number).filter(number => {
+    reads.any(
+      ((from, to)) => from < offset_of(frames, number + 1) and to > offset_of(frames, number)
+    )
+  })
 }
 
 // What opening tells of a recording.

@@ -1,0 +1,39 @@
+// Says which clicks are wanted, and which blocks could have any.
+
+import ../model/batch { Click }
+import ../model/summary { Summary }
+
+// `start` is included and `end` isn't. Whatever is left out doesn't limit the clicks.
+pub data Window { start: Int? = none, end: Int? = none, channels: Set<i32>? = none }
+
+fn Window.has(self, click: Click) -> Bool {
+  @has_time(click.time) and (@channels.map(wanted => wanted.has(click.channel)) else true)
+}
+
+fn Window.has_time(self, time: Int) -> Bool {
+  (@start.map(start => time >= start) else true) and (@end.map(end => time < end) else true)
+}
+
+// Whether a block with this summary could have a click for the window.
+internal fn Window.meets(self, block: Summary) -> Bool {
+  if @channels is some(wanted) and wanted.is_empty() { return false }
+  first = max(block.earliest, @start else block.earliest)
+  first <= block.latest and @has_time(first)
+}
+
+// Moves the window's clicks to the front of a block's, and returns how many there are. `block` has
+// to be the summary of those clicks.
+internal fn Window.sift(self, block: Summary, edit clicks: [Click]) -> Size {
+  if @channels is none and @has_time(block.earliest) and @has_time(block.latest) {
+    return clicks.size
+  }
+
+  var kept: Size = 0
+  for at in 0..clicks.size {
+    click = clicks[at]
+    clicks[kept] = click
+    kept += Int(@has(click))
+  }
+
+  kept
+}
