@@ -1,8 +1,8 @@
-// Packs and unpacks simulated recordings, both whole and streamed, checks every click, and times
-// each of the four. Its arguments are how many millions of clicks a recording has, and a word from
-// the names of the recordings to use.
+// Packs and unpacks simulated recordings, whole, streamed and as a window over everything, checks
+// every click, and times each way. Its arguments are how many millions of clicks a recording has,
+// and a word from the names of the recordings to use.
 
-import photons { Click, Packer, Unpacker }
+import photons { Click, Packer, Recording, Unpacker, Window }
 import ../demo/lab { Setup, Tagger }
 
 type Mismatch { recording: Text }
@@ -34,7 +34,9 @@ fn main() -> u8 {
 
   recordings.push(("lamp", lab.lamp, none))
   Console.print("{"".pad_end(24)}  bits a      nanoseconds a click")
-  Console.print("{"recording".pad_end(24)}   click    pack  Packer  unpack Unpacker")
+  Console.print(
+    "{"recording".pad_end(24)}   click    pack  Packer  unpack Unpacker  window  blocks"
+  )
   for (name, setup, tagger) in recordings {
     if args.get(1) is some(word) and not name.contains(word) { continue }
     measure(name, replayed(setup, tagger, count))
@@ -84,6 +86,22 @@ fn measure(name: Str, clicks: [Click]) {
   unpacker.finish()
   row.add(time_since(start, clicks.size))
   if streamed_clicks != clicks.size { fail Mismatch { recording: name } }
+
+  start = Clock.monotonic()
+  recording = Recording.open(bytes.size, (offset, count) => bytes.slice(offset, offset + count))
+  windowed = recording.clicks(Window {}, (offset, count) => bytes.slice(offset, offset + count))
+  row.add(time_since(start, clicks.size))
+  if windowed != clicks { fail Mismatch { recording: name } }
+
+  start = Clock.monotonic()
+  var blocks = recording.blocks(Window {}), given = 0
+  while blocks.next((offset, count) => bytes.slice(offset, offset + count)) is some(block) {
+    given += block.clicks.size
+    if block.clicks.last() != clicks[given - 1] { fail Mismatch { recording: name } }
+  }
+
+  row.add(time_since(start, clicks.size))
+  if given != clicks.size { fail Mismatch { recording: name } }
 
   bits = (F64(8 * bytes.size) / F64(clicks.size)).to_fixed(3)
   Console.print("{name.pad_end(24)}{bits.pad_start(8)}{row}")

@@ -1,9 +1,11 @@
 // Reads parts of a recording where it lies, by an index of its blocks.
 
+import parallel
+import ../model/batch { Click }
 import ../model/block { Block }
 import ../model/summary { Summary }
 import ./frame { Error, Frame, Header }
-import ./place { Place }
+import ./place { Place, no_click }
 import ./window { Window }
 
 // Its times are none if it has no clicks.
@@ -73,6 +75,71 @@ fn Recording.add(edit self, entry: Entry) {
   @latest = max(@latest else latest, latest)
 }
 
+// A window's blocks are read this many at a time, and then unpacked side by side.
+const blocks_at_once = 16
+
+// Returns a window's clicks, using all cores. It fails if there are more than `max_clicks` of them.
+pub fn Recording.clicks<E>(
+  self,
+  window: Window,
+  read_range: fn(Size, Size) -> List<u8>? fails E,
+  max_clicks: Int = Int.max_value(),
+) -> List<Click> fails Error | E {
+  require max_clicks >= 0
+
+  needed = @entries.filter(entry => window.meets(entry.summary))
+  var gathered = Gathered {
+    clicks: List.filled(min(room_for(window, needed), max_clicks), no_click),
+  }
+
+  for entries in needed.chunks(blocks_at_once) {
+    bodies = entries.map(entry => entry.read_body(read_range))
+    gathered.add(window, entries, bodies, max_clicks)
+  }
+
+  trim(edit gathered.clicks, gathered.count)
+  gathered.clicks
+}
+
+// A long list of zeros takes no memory until it's written to, and making it at once is much
+// faster than growing it. But it can still be too long to make, so only blocks that are wholly
+// wanted count, and headers that may be forged are only believed for a click a byte, and 512 MB
+// besides.
+fn room_for(window: Window, entries: [Entry]) -> Int {
+  whole = entries.filter(entry => window.covers(entry.summary))
+  bytes = whole.sum(entry => entry.header.frame_size())
+  min(whole.sum(entry => Int(entry.summary.count)), bytes + (1 << 25))
+}
+
+// The first `count` clicks are the window's so far. The rest are room to unpack blocks in.
+type Gathered { clicks: List<Click>, count: Size = 0 }
+
+fn Gathered.add(edit self, window: Window, entries: [Entry], bodies: [List<u8>], max_clicks: Int)
+    fails Error {
+  var ends: List<Int> = [@count]
+  for at, entry in entries { ends.push(ends[at] + entry.summary.count) }
+  @clicks.grow_to(ends[entries.size], no_click)
+
+  // Damage waits its turn, since an earlier block may turn out to have too many clicks.
+  counts = parallel.map_parts(edit @clicks, ends, (at, edit part) => {
+    entries[at].sift_into(window, bodies[at], edit part)
+  })
+
+  for at, entry in entries {
+    count = counts[at] else fail entry.place.error(:damaged)
+    if count > max_clicks - @count { fail entry.place.error(:too_many_clicks) }
+    if ends[at] > @count { @clicks.copy_items(ends[at], @count, count) }
+    @count += count
+  }
+}
+
+// Unpacks the block into `room`, and moves the window's clicks to the front. Returns how many those
+// are, or none if the block is damaged.
+fn Entry.sift_into(self, window: Window, body: [u8], edit room: [Click]) -> Size? {
+  _ = @place.decode(Frame { header: @header, body }, edit room) catch _ { return none }
+  window.sift(@summary, edit room)
+}
+
 // A window's blocks, which are read one at a time. `rest` are those that haven't been looked at.
 pub type WindowBlocks { window: Window, rest: [Entry] }
 
@@ -101,9 +168,17 @@ pub fn WindowBlocks.next<E>(edit self, read_range: fn(Size, Size) -> List<u8>? f
 // Returns none if the block has no click for the window.
 fn Entry.block_for(self, window: Window, body: [u8]) -> Block? fails Error {
   var block = @place.block_of(Frame { header: @header, body })
-  block.clicks.truncate(window.sift(@summary, edit block.clicks))
-  block.clicks.shrink_to_fit()
+  count = window.sift(@summary, edit block.clicks)
+  trim(edit block.clicks, count)
   if block.clicks.is_empty() { none } else { block }
+}
+
+// Keeps the first `count` clicks. A few of them shouldn't hold on to the room of whole blocks, but
+// giving it back takes a copy.
+fn trim(edit clicks: List<Click>, count: Size) {
+  is_mostly_spare = count < clicks.size / 2
+  clicks.truncate(count)
+  if is_mostly_spare { clicks.shrink_to_fit() }
 }
 
 // The header isn't read again, so a body that has changed since opening won't match its checksum.

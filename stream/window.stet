@@ -21,13 +21,15 @@ internal fn Window.meets(self, block: Summary) -> Bool {
   first <= block.latest and @has_time(first)
 }
 
+// Whether every click of a block with this summary is sure to be wanted.
+internal fn Window.covers(self, block: Summary) -> Bool {
+  @channels is none and @has_time(block.earliest) and @has_time(block.latest)
+}
+
 // Moves the window's clicks to the front of a block's, and returns how many there are. `block` has
 // to be the summary of those clicks.
 internal fn Window.sift(self, block: Summary, edit clicks: [Click]) -> Size {
-  if @channels is none and @has_time(block.earliest) and @has_time(block.latest) {
-    return clicks.size
-  }
-
+  if @covers(block) { return clicks.size }
   var kept: Size = 0
   for at in 0..clicks.size {
     click = clicks[at]

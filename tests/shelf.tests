@@ -24,6 +24,15 @@ pub fn Shelf.salvage(edit self) -> (Recording, Error?) {
   Recording.salvage(@bytes.size, (offset, count) => @read_range(offset, count))
 }
 
+pub fn Shelf.clicks(
+  edit self,
+  recording: Recording,
+  window: Window,
+  limit: Int = Int.max_value(),
+) -> List<Click> {
+  recording.clicks(window, (offset, count) => @read_range(offset, count), limit)
+}
+
 // Takes a window a block at a time. The blocks before any failure are left in `given`.
 pub fn Shelf.receive(edit self, recording: Recording, window: Window, edit given: List<Block>) {
   var blocks = recording.blocks(window)

@@ -1,7 +1,7 @@
 // Reads windows from the owner's recordings.
 
 import photons { Block, Click, Error, Recording, Window }
-import ./reading { blocks_in }
+import ./reading { blocks_in, chained, contents_of }
 import ./shelf { DiskFailure, Shelf, in_thousands, moved_clicks, offset_of, w_clicks }
 
 const usual = Window { start: 31_250_000, end: 43_750_000 }
@@ -16,8 +16,12 @@ fn opened(take frames: List<List<u8>>) -> Opened {
   Opened { frames, shelf, recording }
 }
 
-// The window has to give these clicks, and read just the blocks with these numbers, from 0.
+// Taken in either way, the window has to give these clicks, and read just the blocks with these
+// numbers, from 0.
 fn Opened.expect_window(edit self, window: Window, clicks: [Click], numbers: [Int]) {
+  expect @shelf.clicks(@recording, window) == clicks
+  expect @shelf.take_frames_read(@frames) == numbers
+
   var given = List<Block>()
   @shelf.receive(@recording, window, edit given)
   expect given.flat_map(block => block.clicks) == clicks
@@ -34,8 +38,10 @@ fn Opened.expect_refused(
   number: Int,
 ) {
   var given = List<Block>(), errors = List<Error>()
+  _ = @shelf.clicks(@recording, window) catch Error(error) { errors.push(error) }
   _ = @shelf.receive(@recording, window, edit given) catch Error(error) { errors.push(error) }
-  expect errors == [Error { problem, offset: offset_of(@frames, number) }]
+  refusal = Error { problem, offset: offset_of(@frames, number) }
+  expect errors == [refusal, refusal]
   expect given.flat_map(block => block.clicks) == clicks
   @shelf.reads.clear()
 }
@@ -122,6 +128,8 @@ test "a window fails if its bytes have gone since opening" {
 test "a window fails if a read does, and never goes on without that block" {
   var w = opened(in_thousands(w_clicks()))
   w.shelf.bad_spot = offset_of(w.frames, 4) - 1
+  expect w.shelf.clicks(w.recording, usual) fails DiskFailure {}
+
   var blocks = w.recording.blocks(usual)
   expect blocks.next((at, count) => w.shelf.read_range(at, count))?.clicks == w_clicks()[2500..3000]
   for _ in 0..2 {
@@ -131,4 +139,57 @@ test "a window fails if a read does, and never goes on without that block" {
   w.shelf.bad_spot = -1
   expect blocks.next((at, count) => w.shelf.read_range(at, count))?.clicks == w_clicks()[3000..3500]
   expect blocks.next((at, count) => w.shelf.read_range(at, count)) is none
+}
+
+// Returns why the window is refused all at once, if it is.
+fn Opened.refusal(edit self, window: Window, limit: Int) -> Error? {
+  _ = @shelf.clicks(@recording, window, limit) catch Error(error) { return error }
+  none
+}
+
+test "a limit is on the clicks that are returned, and not on those that are unpacked" {
+  var w = opened(in_thousands(w_clicks()))
+  seconds = Window { ..usual, channels: Set.of([i32(2)]) }
+  expect w.shelf.clicks(w.recording, usual, 1000) == w_clicks()[2500..3500]
+  expect w.shelf.clicks(w.recording, seconds, 334).size == 334
+  expect w.shelf.clicks(w.recording, Window { ..usual, channels: Set.of([i32(7)]) }, 0) == []
+
+  for (window, limit, number) in [
+    (usual, 999, 3),
+    (usual, 499, 2),
+    (seconds, 333, 3),
+    (Window {}, 0, 0),
+  ] {
+    offset = offset_of(w.frames, number)
+    expect w.refusal(window, limit) == Error { problem: :too_many_clicks, offset }
+  }
+}
+
+test "of damage and too many clicks, a window reports the one that unpacking does" {
+  var frames = in_thousands(w_clicks()), errors = List<Error>()
+  frames[3][60] ^= 1
+  var w = opened(frames)
+  limit = each(2999, 3000, 3999, 4000)
+  _ = photons.unpack(w.shelf.bytes, limit) catch error { errors.push(error) }
+  expect w.refusal(Window {}, limit) == errors[0]
+}
+
+test "a window fails at a block whose summary is untrue, even if the clicks that it wants are there" {
+  frames = in_thousands(w_clicks())
+  var blocks = contents_of(frames)
+  at = each(0, 4, 12)
+  blocks[3].0.store_le32(at, u32(Int(blocks[3].0.load_le32(at)) + each(-1, 1)))
+  var w = opened([chained("PHO5", blocks)])
+  w.frames = frames
+  w.expect_refused(usual, w_clicks()[2500..3000], :damaged, 3)
+}
+
+// If they were believed, these 5 MB would call for 200 GB.
+test "headers that claim far more clicks than there are don't exhaust memory" {
+  set_time_limit(120s)
+  var block = copy contents_of(in_thousands(w_clicks()[..1]))[0]
+  block.0.store_le32(0, u32(photons.block_size))
+  var w = opened([chained("PHO5", List.filled(100_000, (block.0, copy block.1[..1])))])
+  expect w.recording.click_count == 100_000 * photons.block_size
+  w.expect_refused(Window {}, [], :damaged, 0)
 }
