@@ -51,6 +51,14 @@ pub fn Shelf.take_frames_read(edit self, frames: [List<u8>]) -> List<Int> {
   })
 }
 
+// The owner's rule for a window, which shares no code with the package.
+pub fn is_wanted(window: Window, click: Click) -> Bool {
+  if window.start is some(start) and click.time < start { return false }
+  if window.end is some(end) and click.time >= end { return false }
+  if window.channels is some(channels) and not channels.has(click.channel) { return false }
+  true
+}
+
 // What opening tells of a recording.
 pub fn facts(recording: Recording) -> (Int, Int?, Int?) {
   (recording.click_count, recording.earliest, recording.latest)

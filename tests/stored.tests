@@ -1,12 +1,14 @@
 // Opens the recordings in stored/. Each was written by a version of the package whose format it
 // was, along with a summary of the clicks that went in. Never edit or remove one.
 
-import photons
+import photons { Window }
 import ./pho2/plain as plain_pho2
 import ./plain
+import ./shelf { Shelf, facts, facts_of, is_wanted }
 import ./store/summary
 
 const stored = embed "stored/"
+const first_format: [u8] = embed "pho1.bin"
 
 fn file(name: Str) -> [u8] {
   found = stored.first_where(each => each.0 == name) else panic("{name} has gone")
@@ -27,6 +29,22 @@ test "a stored recording opens with the clicks and rhythms that it had" {
   clicks = photons.unpack(bytes)
   expect summary.of(clicks, bytes) == file("{format.lower_ascii()}-{name}.txt").utf8_lossy()
   expect clicks == if format == "PHO2" { plain_pho2.unpack(bytes) } else { plain.unpack(bytes) }
+}
+
+test "a stored recording opens where it lies, and its windows are what filtering gives" {
+  set_time_limit(120s)
+  recordings = stored.filter(each => each.0.ends_with(".bin")).map(each => copy each.1)
+  var shelf = Shelf { bytes: (recordings + [copy first_format])[each(0..=recordings.size)] }
+  (clicks, recording) = (photons.unpack(shelf.bytes), shelf.open())
+  expect facts(recording) == facts_of(clicks)
+
+  middle = clicks.get(clicks.size / 2)?.time else 0
+  for window in [Window { start: middle }, Window { end: middle }] {
+    wanted = clicks.filter(click => is_wanted(window, click))
+    var given = List<photons.Block>()
+    shelf.receive(recording, window, edit given)
+    expect shelf.clicks(recording, window) == wanted and given.flat_map(it => it.clicks) == wanted
+  }
 }
 
 test "today's format has stored recordings" {
