@@ -25,7 +25,8 @@ fn main() {
   })
 
   check_size("noise", noise, 96.1)
-  check_size("one click, repeated", List.filled(block_size, noise[0]), 0.01)
+  summary_bits = 8.0 * 24.0 / F64(block_size)
+  check_size("one click, repeated", List.filled(block_size, noise[0]), 0.01 + summary_bits)
 }
 
 fn check_block_edges() {
