@@ -24,6 +24,7 @@ A channel is any `i32`, and a time any `Int` of picoseconds. Clicks may tie, or 
 | `unpack(bytes)` | Returns its clicks, using all cores, or fails with what's wrong and where. Add `max_clicks` for bytes that you don't trust. |
 | `Packer.new()` | Packs a recording of any length. Write out the bytes that `push(clicks)`, `flush()` and lastly `finish()` return. |
 | `Unpacker.new()` | Unpacks one. After each `push(bytes)`, call `next()` for blocks until it returns none. Lastly call `finish()`, which fails if the recording was cut off. |
+| `Recording.open(size, read_range)` | Opens one where it lies, to [read windows of time](#reading-a-window) from it. |
 
 [demo/main.stet](demo/main.stet) streams a simulated recording, and prints what was learned from it.
 [FORMAT.md](FORMAT.md) describes the bytes, which start with `PHO5`. Recordings in the
@@ -35,6 +36,61 @@ stop accidents but not forgery. **Recordings from before `PHO4` lack this protec
 are only numbered, so they can be mixed with each other unnoticed, though not with new ones.
 
     stet build demo/main.stet -o tmp/demo && tmp/demo
+
+## Reading a window
+You give a recording's size, and a closure that returns `count` bytes from an `offset`. A closure can't
+be stored, so each call that reads takes it again.
+
+```stet
+import io
+import lab/photons { Click, Recording, Window }
+
+fn main() {
+  run = List.filled_by(1_000_000, i => Click { channel: i32(i % 4), time: 12_500 * i })
+  io.save("run.pho", photons.pack(run))
+
+  file = io.open("run.pho")
+  recording = Recording.open(file.size(), (offset, count) => file.read_exact(offset, count))
+  Console.print("{recording.click_count} clicks, up to {recording.latest else 0} ps")
+
+  // The fifth millisecond, on two channels.
+  window = Window { start: 4_000_000_000, end: 5_000_000_000, channels: Set.of([i32(1), 2]) }
+  clicks = recording.clicks(window, (offset, count) => file.read_exact(offset, count))
+  Console.print("{clicks.size} in the window")
+
+  var blocks = recording.blocks(window)
+  while blocks.next((offset, count) => file.read_exact(offset, count)) is some(block) {
+    Console.print("{block.clicks.size} from one block")
+  }
+}
+```
+```text
+1000000 clicks, up to 12499987500 ps
+40000 in the window
+36608 from one block
+3392 from one block
+```
+
+A window includes its `start` and not its `end`. Leave either out for no limit, and `channels` for all of
+them. It has its clicks in recorded order, and reads only the blocks whose span, from earliest to latest
+click, it meets. So one wild time makes its block part of many windows.
+
+| Call | What it does |
+|-|-|
+| `Recording.open(size, read_range)` | Reads 52 bytes a block, and gives the `click_count`, and the `earliest` and `latest` times, if any. It refuses a cut, a damaged header, a block out of order or trailing bytes, as `unpack` would. |
+| `Recording.salvage(size, read_range)` | Opens what's left of a run that crashed or is still being written. Returns a Recording of the whole blocks before any fault, and that fault or none. |
+| `recording.clicks(window, read_range)` | Returns the window's clicks, using all cores. Add `max_clicks` to limit them, as you should for bytes that you don't trust. |
+| `recording.blocks(window)` | Gives them a block at a time, with its `rhythm`, in steady memory. Call `next(read_range)` until it returns none. Blocks with no click for you are left out. |
+
+- Damage in a block's body only fails the windows that need that block, at its offset.
+- If your closure fails, the call fails in the same way. If it returns none or the wrong number of bytes,
+  the call fails with the problem `bad_read`.
+- If the bytes change after opening, a window gives the clicks as they were, or fails. That rests on the
+  blocks' checksums, which have 64 bits, or 32 before `PHO4`, and don't stop forgery.
+- A header's count and times are checked whenever its block is unpacked, and believed until then. So a
+  forged header can hide its block from a window, though `unpack` would refuse that recording.
+- A recording from before `PHO5` gives the same windows. But opening it unpacks all of it, a block at a
+  time, so any damage is a fault in opening. To save doing that each time, pack it again.
 
 ## Which period is reported
 Each block from an Unpacker has a `rhythm` with the laser's `period`, or none if it's plain gaps. Your
