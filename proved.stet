@@ -1,4 +1,5 @@
-// Puts the claims about each stage together, by calling them as model/block.stet does.
+// Puts the claims about each stage together, by calling them as model/block.stet does, and those
+// about reading a window, by calling it as a user does.
 
 import ./entropy/decoder { Decoder }
 import ./entropy/encoder { Encoder }
@@ -9,6 +10,9 @@ import ./model/intake { Intake }
 import ./model/layout { Layout, strip_size }
 import ./model/run { Pairing }
 import ./model/strip { Origin, Strip }
+import ./stream/frame { Error }
+import ./stream/recording { Recording }
+import ./stream/window { Window }
 
 // All that's learned about a block, rightly or wrongly. Its lanes take the layout's blind intervals
 // in turn, and `shapes` are for each column that it might have.
@@ -113,4 +117,30 @@ proof fn has_rare_channels(
   prove every i in 0..lanes.size {
     lanes[..i + 1].count(lane => lane == shared) <= lanes.count(lane => lane == shared)
   }
+}
+
+// Opens what's left of a recording, and takes a window from it a block at a time. The reads get
+// these `answers` in turn, so they stand for any bytes, even ones that change or fall short.
+// Returns the last block's clicks.
+pub fn read_window(size: Size, window: Window, answers: [List<u8>?]) -> List<Click> fails Error {
+  // The count of clicks overflows after 2^46 blocks, whose index wouldn't fit in any memory.
+  claim never panics except [Recording.add]
+  claim terminates
+
+  var asked: Size = 0, last = List<Click>()
+  (opened, _) = Recording.salvage(size, (_, _) => next_answer(answers, edit asked))
+  var blocks = opened.blocks(window)
+  while blocks.next((_, _) => next_answer(answers, edit asked)) is some(block) {
+    decreases blocks.left()
+
+    last = block.clicks
+  }
+
+  last
+}
+
+fn next_answer(answers: [List<u8>?], edit asked: Size) -> List<u8>? {
+  answer = try answers.get(asked)
+  asked += 1
+  answer
 }

@@ -135,6 +135,7 @@ pub fn click_count(body: [u8]) -> Size fails Malformed {
 pub fn decode(body: [u8], edit clicks: [Click], told: Summary? = none) -> Rhythm? fails Malformed {
   require 1 <= clicks.size <= max_clicks
   claim never panics
+  claim if succeeds and told is some(header) { header.is_of(clicks) }
 
   var input = cursor.new(body)
   count = wire.read(edit input, clicks.size, clicks.size)
@@ -163,15 +164,8 @@ pub fn decode(body: [u8], edit clicks: [Click], told: Summary? = none) -> Rhythm
   if not input.is_at_end() { fail Malformed {} }
 
   coders = parallel.map(codes, each => Decoder(each))
-  var parts = List.filled(strips.size, Extremes {})
-  parallel.each_index(strips.size, at => {
-    edit chunk = clicks.chunk_up_to(at, strip_size)
-    parts[at] = strips[at].decode(given, coders, legend, at * strip_size, edit chunk)
-  })
-
-  if told is some(header) and not header.matches(count, Extremes.of_parts(parts)) {
-    fail Malformed {}
-  }
+  found = decode_strips(strips, given, coders, legend, edit clicks)
+  if told is some(header) and not header.matches(count, found) { fail Malformed {} }
 
   var period = grid.in_ticks(try given.timing.pulses?.steady_period())
   if coding == :by_pulses_in_steps and given.timing.steps is some(steps) {
@@ -181,6 +175,38 @@ pub fn decode(body: [u8], edit clicks: [Click], told: Summary? = none) -> Rhythm
   laser = noted_period else return rhythm_of(period * F64(legend.tick), learned, legend.channels)
   in_pulses = learned.map(habit => habit.in_pulses_of(laser))
   rhythm_of(grid.in_ticks(laser) * period * F64(legend.tick), in_pulses, legend.channels)
+}
+
+fn decode_strips(
+  strips: [Strip],
+  given: Layout,
+  coders: [Decoder],
+  legend: Legend,
+  edit clicks: [Click],
+) -> Extremes fails Malformed {
+  require clicks.size <= max_clicks, strips.size == clicks.size.ceil_div(strip_size)
+  proved require coders.size == given.columns().size and given.covers(clicks.size)
+  claim never panics
+  claim if succeeds {
+    every click in clicks { result.spans(click.time) }
+  }
+
+  // A damaged strip leaves none, since the prover can't follow a parallel pass that fails.
+  var parts = List<Extremes?>.filled(strips.size, none)
+  parallel.each_index(strips.size, at => {
+    invariant every i in 0..min(at * strip_size, clicks.size) {
+      if parts[i / strip_size] is some(part) { part.spans(clicks[i].time) }
+    }
+
+    edit chunk = clicks.chunk_up_to(at, strip_size)
+    parts[at] = some(
+      strips[at].decode(given, coders, legend, at * strip_size, edit chunk)
+    ) catch _ {
+      none
+    }
+  })
+
+  Extremes.of_parts(parts.map(part => part else fail Malformed {}))
 }
 
 fn read_strips(edit input: Cursor, count: Size, rare_channels: [Int]) -> List<Strip>

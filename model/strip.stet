@@ -174,6 +174,9 @@ pub fn Strip.decode(
     @is_from(origin, given, coders, legend, start) and clicks.size == origin.clicks.size
 
   claim if is_there { succeeds and clicks == origin.clicks }
+  claim if succeeds {
+    every click in clicks { result.spans(click.time) }
+  }
 
   spec (wanted, source) = (origin.coded, origin.coded.source)
   (columns, keys) = (given.columns(), given.keys())
@@ -203,6 +206,8 @@ pub fn Strip.decode(
       clicks[..from] == origin.clicks[..from]
         and rare == origin.rare_from(legend, @rare_channels, from)
     }
+
+    invariant every i in 0..from { extremes.spans(clicks[i].time) }
 
     count = min(run_size, clicks.size - from)
     state.kinds[margin - 1] = state.kinds[margin + run_size - 1]
@@ -682,6 +687,8 @@ simd fn Decoding.write_clicks(
       time: start +% (old @times)[i] *% tick,
     }
   }
+
+  claim every i, click in clicks { click.time == start +% @times[i] }
 
   if tick != 1 {
     for edit time in @times[..clicks.size] { time = time *% tick }

@@ -126,7 +126,7 @@ pub data Header {
   checksum: u64,
   next_link: Link,
   summary: Summary?,
-}
+} where summary is none or not format.has_legacy_blocks
 
 pub fn Header.frame_size(self) -> Size { @size + @body_size }
 

@@ -25,6 +25,9 @@ pub fn Place.next_frame(edit self, rest: [u8]) -> Frame? fails Error {
 // Returns the next block's header, if its body is all within the `left` bytes from this place on.
 // `start` has to have the first of those, up to the largest header.
 pub fn Place.next_header(edit self, start: [u8], left: Size) -> Header? fails Error {
+  claim @offset == old @offset and @link == old @link
+  claim if succeeds and result is some(header) { header.frame_size() <= left }
+
   header = try (frame.read_header(start, @link) catch problem { fail @error(problem) })
   if header.frame_size() > left { return none }
   if header.body_size > 0 { return header }
@@ -62,6 +65,7 @@ pub fn Place.decode(self, found: Frame, edit clicks: [Click]) -> Rhythm? fails E
 
   claim if succeeds and format.is_chained { checksum == crc.crc64(0, found.body) }
   claim if succeeds and not format.is_chained { checksum == crc.crc32c(0, found.body) }
+  claim if succeeds and found.header.summary is some(told) { told.is_of(clicks) }
 
   if not found.is_intact() or @click_count(found) != clicks.size { fail @error(:damaged) }
   if not found.header.format.has_legacy_blocks {

@@ -1,5 +1,7 @@
 // Reads parts of a recording where it lies, by an index of its blocks.
 
+must only panic explicitly
+
 import parallel
 import ../model/batch { Click }
 import ../model/block { Block }
@@ -18,6 +20,8 @@ pub type Recording {
 
 // A block as it was when the recording was opened. Its summary is its header's, if that has one.
 type Entry { place: Place, header: Header, summary: Summary }
+  claim @place.offset + @header.frame_size() <= 1 << 56
+  claim if @header.summary is some(told) { told == @summary }
 
 // Opens a recording of `size` bytes, by reading its headers. One in an older format is unpacked.
 // `read_range(offset, count)` has to return just those bytes, or none if they aren't all there.
@@ -48,6 +52,8 @@ fn Recording.add_blocks<E>(
 ) -> Error? fails Error | E {
   var place = Place {}
   while place.offset < size {
+    decreases size - place.offset
+
     left = size - place.offset
     start = read_exactly(place, 0, min(left, frame.header_size), read_range)
     header = (place.next_header(start, left) catch fault { return fault }) else break
@@ -70,7 +76,7 @@ fn Recording.add_blocks<E>(
 fn Recording.add(edit self, entry: Entry) {
   Summary { count, earliest, latest } = entry.summary
   @entries.push(entry)
-  @click_count += count
+  @click_count = @click_count.checked_add(count) else panic("2^46 blocks don't fit in memory")
   @earliest = min(@earliest else earliest, earliest)
   @latest = max(@latest else latest, latest)
 }
@@ -86,11 +92,11 @@ pub fn Recording.clicks<E>(
   max_clicks: Int = Int.max_value(),
 ) -> List<Click> fails Error | E {
   require max_clicks >= 0
+  claim if succeeds { result.size <= max_clicks }
+  claim before Entry.read_body(entry, _) { window.meets(entry.summary) }
 
   needed = @entries.filter(entry => window.meets(entry.summary))
-  var gathered = Gathered {
-    clicks: List.filled(min(room_for(window, needed), max_clicks), no_click),
-  }
+  var gathered = Gathered { clicks: List.filled(room_for(window, needed, max_clicks), no_click) }
 
   for entries in needed.chunks(blocks_at_once) {
     bodies = entries.map(entry => entry.read_body(read_range))
@@ -105,19 +111,34 @@ pub fn Recording.clicks<E>(
 // faster than growing it. But it can still be too long to make, so only blocks that are wholly
 // wanted count, and headers that may be forged are only believed for a click a byte, and 512 MB
 // besides.
-fn room_for(window: Window, entries: [Entry]) -> Int {
+fn room_for(window: Window, entries: [Entry], max_clicks: Int) -> Int {
+  require max_clicks >= 0
+
   whole = entries.filter(entry => window.covers(entry.summary))
-  bytes = whole.sum(entry => entry.header.frame_size())
-  min(whole.sum(entry => Int(entry.summary.count)), bytes + (1 << 25))
+  claimed = whole.sum(entry => i128(entry.summary.count))
+  believed = whole.sum(entry => i128(entry.header.frame_size())) + (1 << 25)
+  Int(min(min(claimed, believed), max_clicks))
 }
 
 // The first `count` clicks are the window's so far. The rest are room to unpack blocks in.
 type Gathered { clicks: List<Click>, count: Size = 0 }
+  claim @count <= @clicks.size
 
 fn Gathered.add(edit self, window: Window, entries: [Entry], bodies: [List<u8>], max_clicks: Int)
     fails Error {
+  require bodies.size == entries.size <= blocks_at_once, max_clicks >= 0
+
   var ends: List<Int> = [@count]
-  for at, entry in entries { ends.push(ends[at] + entry.summary.count) }
+  for at, entry in entries {
+    invariant ends.size == at + 1
+      and ends[0] == @count
+      and ends[at] <= @count + at * batch.max_clicks
+    invariant every i in 0..at { ends[i + 1] == ends[i] + entries[i].summary.count }
+    invariant every end in ends { @count <= end <= ends[at] }
+
+    ends.push(ends[at] + entry.summary.count)
+  }
+
   @clicks.grow_to(ends[entries.size], no_click)
 
   // Damage waits its turn, since an earlier block may turn out to have too many clicks.
@@ -126,6 +147,8 @@ fn Gathered.add(edit self, window: Window, entries: [Entry], bodies: [List<u8>],
   })
 
   for at, entry in entries {
+    invariant @count <= ends[at]
+
     count = counts[at] else fail entry.place.error(:damaged)
     if count > max_clicks - @count { fail entry.place.error(:too_many_clicks) }
     if ends[at] > @count { @clicks.copy_items(ends[at], @count, count) }
@@ -136,6 +159,10 @@ fn Gathered.add(edit self, window: Window, entries: [Entry], bodies: [List<u8>],
 // Unpacks the block into `room`, and moves the window's clicks to the front. Returns how many those
 // are, or none if the block is damaged.
 fn Entry.sift_into(self, window: Window, body: [u8], edit room: [Click]) -> Size? {
+  claim never panics
+  claim terminates
+  claim if result is some(count) { count <= room.size }
+
   _ = @place.decode(Frame { header: @header, body }, edit room) catch _ { return none }
   window.sift(@summary, edit room)
 }
@@ -147,11 +174,18 @@ pub fn Recording.blocks(self, take window: Window) -> WindowBlocks {
   WindowBlocks { window, rest: @entries }
 }
 
+pub spec fn WindowBlocks.left(self) -> Int { @rest.size }
+
 // Returns the next block that has clicks for the window, with just those clicks, or none if there
 // are no more. If it fails, the next call tries the same block again.
 pub fn WindowBlocks.next<E>(edit self, read_range: fn(Size, Size) -> List<u8>? fails E) -> Block?
     fails Error | E {
+  claim before Entry.read_body(entry, _) { (old @window).meets(entry.summary) }
+  claim if succeeds and result is not none { @left() < (old self).left() }
+
   while @rest.first() is some(entry) {
+    decreases @rest.size
+
     found: Block? = if @window.meets(entry.summary) {
       entry.block_for(@window, entry.read_body(read_range))
     } else {
@@ -167,6 +201,12 @@ pub fn WindowBlocks.next<E>(edit self, read_range: fn(Size, Size) -> List<u8>? f
 
 // Returns none if the block has no click for the window.
 fn Entry.block_for(self, window: Window, body: [u8]) -> Block? fails Error {
+  // In today's format, those are just the clicks that unpacking the block and filtering would give.
+  claim if succeeds and @header.summary is not none {
+    wanted = @place.block_of(Frame { header: @header, body }).clicks.filter(it => window.wants(it))
+    if result is some(block) { block.clicks == wanted } else { wanted.is_empty() }
+  }
+
   var block = @place.block_of(Frame { header: @header, body })
   count = window.sift(@summary, edit block.clicks)
   trim(edit block.clicks, count)
@@ -194,6 +234,8 @@ fn read_exactly<E>(
   count: Size,
   read_range: fn(Size, Size) -> List<u8>? fails E,
 ) -> List<u8> fails Error | E {
+  require place.offset + skipped <= 1 << 56
+
   bytes = read_range(place.offset + skipped, count) else fail place.error(:bad_read)
   if bytes.size != count { fail place.error(:bad_read) }
   bytes
