@@ -99,6 +99,8 @@ pub fn Recording.clicks<E>(
   var gathered = Gathered { clicks: List.filled(room_for(window, needed, max_clicks), no_click) }
 
   for entries in needed.chunks(blocks_at_once) {
+    invariant gathered.count <= max_clicks
+
     bodies = entries.map(entry => entry.read_body(read_range))
     gathered.add(window, entries, bodies, max_clicks)
   }
@@ -126,7 +128,8 @@ type Gathered { clicks: List<Click>, count: Size = 0 }
 
 fn Gathered.add(edit self, window: Window, entries: [Entry], bodies: [List<u8>], max_clicks: Int)
     fails Error {
-  require bodies.size == entries.size <= blocks_at_once, max_clicks >= 0
+  require bodies.size == entries.size <= blocks_at_once, @count <= max_clicks
+  claim @count <= max_clicks
 
   var ends: List<Int> = [@count]
   for at, entry in entries {
@@ -147,7 +150,7 @@ fn Gathered.add(edit self, window: Window, entries: [Entry], bodies: [List<u8>],
   })
 
   for at, entry in entries {
-    invariant @count <= ends[at]
+    invariant @count <= ends[at] and @count <= max_clicks
 
     count = counts[at] else fail entry.place.error(:damaged)
     if count > max_clicks - @count { fail entry.place.error(:too_many_clicks) }
