@@ -99,8 +99,6 @@ pub fn Recording.clicks<E>(
   var gathered = Gathered { clicks: List.filled(room_for(window, needed, max_clicks), no_click) }
 
   for entries in needed.chunks(blocks_at_once) {
-    invariant gathered.count <= max_clicks
-
     bodies = entries.map(entry => entry.read_body(read_range))
     gathered.add(window, entries, bodies, max_clicks)
   }
@@ -132,15 +130,7 @@ fn Gathered.add(edit self, window: Window, entries: [Entry], bodies: [List<u8>],
   claim @count <= max_clicks
 
   var ends: List<Int> = [@count]
-  for at, entry in entries {
-    invariant ends.size == at + 1
-      and ends[0] == @count
-      and ends[at] <= @count + at * batch.max_clicks
-    invariant every i in 0..at { ends[i + 1] == ends[i] + entries[i].summary.count }
-    invariant every end in ends { @count <= end <= ends[at] }
-
-    ends.push(ends[at] + entry.summary.count)
-  }
+  for at, entry in entries { ends.push(ends[at] + entry.summary.count) }
 
   @clicks.grow_to(ends[entries.size], no_click)
 

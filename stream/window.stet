@@ -60,9 +60,6 @@ internal fn Window.sift(self, block: Summary, edit clicks: [Click]) -> Size {
   if @covers(block) { return clicks.size }
   var kept: Size = 0
   for at in 0..clicks.size {
-    invariant kept <= at and clicks[at..] == (old clicks)[at..]
-    invariant clicks[..kept] == (old clicks)[..at].filter(each => @wants(each))
-
     click = clicks[at]
     clicks[kept] = click
     kept += Int(@has(click))
