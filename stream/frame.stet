@@ -121,14 +121,14 @@ fn is_sealed(bytes: [u8]) -> Bool {
 // A header whose own checksums are right. An ending and the older formats have no `summary`.
 pub data Header {
   format: Format,
-  size: Size where older_lead_size <= it <= header_size,
+  size: u8 where older_lead_size <= it <= header_size,
   body_size: BodySize,
   checksum: u64,
   next_link: Link,
   summary: Summary?,
 } where summary is none or not format.has_legacy_blocks
 
-pub fn Header.frame_size(self) -> Size { @size + @body_size }
+pub fn Header.frame_size(self) -> Size { Int(@size) + @body_size }
 
 // Returns the header that `bytes` starts with, or none if it isn't all there yet.
 pub fn read_header(bytes: [u8], link: Link) -> Header? fails Problem {
@@ -149,7 +149,7 @@ pub fn read_header(bytes: [u8], link: Link) -> Header? fails Problem {
     (u64(lead.load_le32(16)), link +% 1)
   }
 
-  Header { format, size: header.size, body_size, checksum, next_link, summary }
+  Header { format, size: u8(header.size), body_size, checksum, next_link, summary }
 }
 
 fn read_summary(header: [u8]) -> Summary fails Problem {

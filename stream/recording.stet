@@ -19,9 +19,12 @@ pub type Recording {
 }
 
 // A block as it was when the recording was opened. Its summary is its header's, if that has one.
-type Entry { place: Place, header: Header, summary: Summary }
-  claim @place.offset + @header.frame_size() <= 1 << 56
+// Keep it under 100 bytes, since a list of them can take twice their size.
+type Entry { offset: Size, header: Header, summary: Summary }
+  claim @offset + @header.frame_size() <= 1 << 56
   claim if @header.summary is some(told) { told == @summary }
+
+fn Entry.place(self) -> Place { Place { offset: @offset } }
 
 // Opens a recording of `size` bytes, by reading its headers. One in an older format is unpacked.
 // `read_range(offset, count)` has to return just those bytes, or none if they aren't all there.
@@ -40,7 +43,6 @@ pub fn Recording.salvage<E>(
 ) -> (Recording, Error?) fails Error | E {
   var recording = Recording {}
   fault = recording.add_blocks(size, read_range)
-  recording.entries.shrink_to_fit()
   (recording, fault)
 }
 
@@ -65,7 +67,7 @@ fn Recording.add_blocks<E>(
       Summary.of(block.clicks)
     }
 
-    @add(Entry { place, header, summary })
+    @add(Entry { offset: place.offset, header, summary })
     place.pass(header)
   }
 
@@ -142,8 +144,8 @@ fn Gathered.add(edit self, window: Window, entries: [Entry], bodies: [List<u8>],
   for at, entry in entries {
     invariant @count <= ends[at] and @count <= max_clicks
 
-    count = counts[at] else fail entry.place.error(:damaged)
-    if count > max_clicks - @count { fail entry.place.error(:too_many_clicks) }
+    count = counts[at] else fail entry.place().error(:damaged)
+    if count > max_clicks - @count { fail entry.place().error(:too_many_clicks) }
     if ends[at] > @count { @clicks.copy_items(ends[at], @count, count) }
     @count += count
   }
@@ -156,7 +158,7 @@ fn Entry.sift_into(self, window: Window, body: [u8], edit room: [Click]) -> Size
   claim terminates
   claim if result is some(count) { count <= room.size }
 
-  _ = @place.decode(Frame { header: @header, body }, edit room) catch _ { return none }
+  _ = @place().decode(Frame { header: @header, body }, edit room) catch _ { return none }
   window.sift(@summary, edit room)
 }
 
@@ -196,11 +198,12 @@ pub fn WindowBlocks.next<E>(edit self, read_range: fn(Size, Size) -> List<u8>? f
 fn Entry.block_for(self, window: Window, body: [u8]) -> Block? fails Error {
   // In today's format, those are just the clicks that unpacking the block and filtering would give.
   claim if succeeds and @header.summary is not none {
-    wanted = @place.block_of(Frame { header: @header, body }).clicks.filter(it => window.wants(it))
+    wanted =
+      @place().block_of(Frame { header: @header, body }).clicks.filter(it => window.wants(it))
     if result is some(block) { block.clicks == wanted } else { wanted.is_empty() }
   }
 
-  var block = @place.block_of(Frame { header: @header, body })
+  var block = @place().block_of(Frame { header: @header, body })
   count = window.sift(@summary, edit block.clicks)
   trim(edit block.clicks, count)
   if block.clicks.is_empty() { none } else { block }
@@ -217,7 +220,7 @@ fn trim(edit clicks: List<Click>, count: Size) {
 // The header isn't read again, so a body that has changed since opening won't match its checksum.
 fn Entry.read_body<E>(self, read_range: fn(Size, Size) -> List<u8>? fails E) -> List<u8>
     fails Error | E {
-  read_exactly(@place, @header.size, @header.body_size, read_range)
+  read_exactly(@place(), @header.size, @header.body_size, read_range)
 }
 
 // Returns `count` bytes of the frame at `place`, after its first `skipped`.

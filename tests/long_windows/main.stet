@@ -10,6 +10,8 @@ fn click(i: Int) -> Click {
 }
 
 fn main() {
+  check_small_index()
+
   var packer = Packer.new(), bytes = List<u8>(), starts: List<Int> = [0]
   for from in 0..click_count by block_size {
     bytes.append(
@@ -30,6 +32,22 @@ fn main() {
   check_one_block(recording, bytes, starts[122], starts[123])
   check_steady_memory(recording, bytes)
   check_many_blocks(recording, bytes)
+}
+
+// This goes first, while the process's peak is still low. An hour's recording has about this many
+// blocks, and a list that doubles has only just done so.
+fn check_small_index() {
+  block_count = (1 << 17) + 1
+  var packer = Packer.new(), bytes = List<u8>()
+  bytes.reserve(100 * block_count)
+  for i in 0..block_count { bytes.append(packer.push([click(i)]) + packer.flush()) }
+  bytes.append(packer.finish())
+
+  before = peak_memory()
+  recording = Recording.open(bytes.size, (offset, count) => bytes.slice(offset, offset + count))
+  each_block = (peak_memory() - before) / block_count
+  if each_block > 200 { panic("opening took {each_block} bytes a block") }
+  if recording.click_count != block_count { panic("blocks are missing") }
 }
 
 // The window has to be read from the block that's between `from` and `to`.
