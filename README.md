@@ -39,7 +39,8 @@ are only numbered, so they can be mixed with each other unnoticed, though not wi
 
 ## Reading a window
 You give a recording's size, and a closure that returns `count` bytes from an `offset`. A closure can't
-be stored, so each call that reads takes it again.
+be stored, so each call that reads takes it again. If your package.stet has `limits`, this example needs
+`may edit run.pho` there.
 
 ```stet
 import io
@@ -160,6 +161,11 @@ Streaming through a Packer and an Unpacker takes a process of 15 MB on one core,
 recording is. On four, its peak starts at about 20 MB and creeps up ever more slowly, to 43 MB after six
 billion clicks. `pack` needs up to about 50 MB besides its clicks and bytes, and `unpack` almost nothing.
 
+A window over everything takes up to about a quarter longer than `unpack`, mostly for its reading, and a
+block at a time it's as fast as an Unpacker. Choosing channels can double that time. An open recording holds
+about 100 bytes a block. From a cached file of 6.8 GB, with 20,000 blocks, opening took 15 ms, and a window
+of five million clicks 22 ms. Taken all at once, a window needs up to about 70 MB besides its clicks.
+
 To measure your machine, on 20 million of each, or of those with a word in their names:
 
     stet build bench/main.stet -o tmp/bench && tmp/bench 20 && tmp/bench 20 pixels
@@ -202,6 +208,23 @@ time by the fixed-point period, after any number of pulses, as long as that fits
 - No block is accepted unless its checksum matches. That doesn't stop a deliberate forgery from
   decoding to other clicks.
 
+**A window picks the right blocks, and the right clicks from each.**
+- A block in today's format is only accepted if it has as many clicks as its header says, all within its
+  header's span. That the span is no wider than the clicks is checked too, but that check is only tested.
+- A window meets every span that could hold one of its clicks. It meets none that's wholly before or after
+  it, and none at all if its times or its set of channels are empty. It asks for a block's body only if it
+  meets that block's span.
+- A block at a time, in today's format, each block has just the clicks that unpacking it and filtering give,
+  in order. Going through all the blocks that it meets, joining their clicks, and the spans of older
+  formats are only tested.
+- A window never returns more than `max_clicks` clicks.
+
+**No bytes make opening or a window panic or hang,** short of running out of memory, and if your own reading
+doesn't. That's so even if the bytes change or fall short between reads. [proved.stet](proved.stet) has the claim.
+- Opening would panic after 2^46 blocks, when its count of clicks overflows.
+- For a window that's taken all at once, it's proved of its own indexes and sums, and of decoding and filtering
+  each block. The call of std's `parallel.map_parts` is only tested.
+
 **Streaming holds little.**
 - A Packer holds back fewer than a block's clicks, and none after `flush`. Its count of the clicks in
   full blocks and held back is right. That each block gets the right clicks is only tested.
@@ -229,6 +252,11 @@ time by the fixed-point period, after any number of pulses, as long as that fits
   most 1% more bytes.
 - That cut-off recordings, flipped bits and missing blocks are refused, and so are drawn mixtures of
   recordings, and of formats.
+- That a whole window is what unpacking and filtering give, in both ways of taking it, and that it reads just
+  the blocks that it meets. It's tried on drawn recordings and windows, and on 20 million clicks. Its clicks
+  are also tried on every stored recording.
+- That a window is exact or fails if drawn bytes are spoiled, before or after opening.
+- That opening finds the same faults as unpacking, in every format, and reads and holds as little as it should.
 - That streaming's memory doesn't grow. Over 50 million clicks, a script allows it 1 MB on one core and
   16 MB on four.
 
@@ -240,7 +268,7 @@ Speed, and the memory of `pack` and `unpack`, are only measured.
 | rhythm/ | Finding the period, tracking its drift, and the fixed-point grid of pulses |
 | model/ | Choosing a block's coding from a sample, and turning its strips into columns of numbers |
 | entropy/ | Learning a column's shapes, and coding it with tANS tables |
-| stream/ | Frames, their checksums and the links between them |
+| stream/ | Frames, their checksums and the links between them, and reading windows by their headers |
 | legacy/ | Reading blocks in the older formats |
 | tests/ | Tests of whole recordings, the plain decoder, in pho2/ the plain packer, and in stored/ old recordings |
 

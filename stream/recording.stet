@@ -133,7 +133,6 @@ fn Gathered.add(edit self, window: Window, entries: [Entry], bodies: [List<u8>],
 
   var ends: List<Int> = [@count]
   for at, entry in entries { ends.push(ends[at] + entry.summary.count) }
-
   @clicks.grow_to(ends[entries.size], no_click)
 
   // Damage waits its turn, since an earlier block may turn out to have too many clicks.
