@@ -1,0 +1,10 @@
+// Opens W from memory, with a way of reading that can't fail.
+
+import photons { Recording }
+import ./w
+
+fn main() {
+  bytes = w.packed()
+  recording = Recording.open(bytes.size, (offset, count) => bytes.slice(offset, offset + count))
+  Console.print("{recording.click_count} clicks")
+}
