@@ -67,4 +67,7 @@ expect_lines '334 clicks' 'too_many_clicks'
 program streams
 expect_lines '[1000, 1000, 1000, 1000, 1000, 1000, 1000, 1000, 1000, 1000]' 'exact: true'
 
+program every_call
+expect_lines 'unpacked: true' 'memory: true' 'edits: true' 'own failure: true' 'panics: true' 'file: true'
+
 echo 'Every program was released, and printed what it should.'
