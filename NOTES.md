@@ -31,6 +31,9 @@ Is it enough that a block's header is believed until that block is unpacked?
     recording holds at most 200 bytes for each block.
 14. Whatever a header says about its block's clicks is checked whenever that block is unpacked, in any way.
     If it's untrue, the block is damaged, even with right checksums.
+15. I can add the package to a new program, use any of its calls, and release that program, with no complaint
+    about the package.
+16. README.md's examples run as shown in such a program, built or released.
 
 ## Other rules
 - A block holds up to 131,072 clicks, and learns its rhythm and tables afresh. A Packer holds clicks

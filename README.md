@@ -259,6 +259,8 @@ doesn't. That's so even if the bytes change or fall short between reads. [proved
 - That opening finds the same faults as unpacking, in every format, and reads and holds as little as it should.
 - That streaming's memory doesn't grow. Over 50 million clicks, a script allows it 1 MB on one core and
   16 MB on four.
+- That a new program can add the package, prove its claims, use any of its calls and be released, and that the
+  examples above run there. slow/released.sh tries that. It takes some minutes, so run it by hand.
 
 Speed, and the memory of `pack` and `unpack`, are only measured.
 
@@ -271,6 +273,7 @@ Speed, and the memory of `pack` and `unpack`, are only measured.
 | stream/ | Frames, their checksums and the links between them, and reading windows by their headers |
 | legacy/ | Reading blocks in the older formats |
 | tests/ | Tests of whole recordings, the plain decoder, in pho2/ the plain packer, and in stored/ old recordings |
+| slow/ | A script that adds the package to new programs and releases them, and those programs |
 
 The proofs rest on three files that say what things mean: entropy/stack.stet for bits,
 entropy/meaning.stet for a column's code, and model/source.stet for a click's numbers. A folder's lemmas

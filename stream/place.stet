@@ -2,7 +2,7 @@
 
 import crc
 import ../legacy/block as legacy
-import ../model/batch { Click }
+import ../model/batch { Click, max_clicks }
 import ../model/block { Block, Rhythm }
 import ./frame { Error, Frame, Header, Link, Problem }
 
@@ -49,6 +49,8 @@ pub fn Place.click_count(self, found: Frame) -> Size fails Error {
 }
 
 pub fn Place.block_of(self, found: Frame) -> Block fails Error {
+  claim if succeeds { 1 <= result.clicks.size <= max_clicks }
+
   var clicks = List.filled(@click_count(found), no_click)
   rhythm = @decode(found, edit clicks)
   Block { clicks, rhythm }

@@ -1,4 +1,7 @@
 // Reads parts of a recording where it lies, by an index of its blocks.
+//
+// A user's release proves the generic functions' guards afresh, and only by types, `where` clauses
+// and functions' short claims. test/generic_guards.sh fails if one needs more.
 
 must only panic explicitly
 
@@ -21,7 +24,7 @@ pub type Recording {
 // A block as it was when the recording was opened. Its summary is its header's, if that has one.
 // Keep it under 100 bytes, since a list of them can take twice their size.
 type Entry { offset: Size, header: Header, summary: Summary }
-  claim @offset + @header.frame_size() <= 1 << 56
+  where offset + header.frame_size() <= 1 << 56
   claim if @header.summary is some(told) { told == @summary }
 
 fn Entry.place(self) -> Place { Place { offset: @offset } }
@@ -115,6 +118,7 @@ pub fn Recording.clicks<E>(
 // besides.
 fn room_for(window: Window, entries: [Entry], max_clicks: Int) -> Int {
   require max_clicks >= 0
+  claim result >= 0
 
   whole = entries.filter(entry => window.covers(entry.summary))
   claimed = whole.sum(entry => i128(entry.summary.count))
