@@ -1,11 +1,5 @@
 # Notes
 
-## Open questions
-Is it enough that a block's header is believed until that block is unpacked?
-- Rule 11 keeps a window from reading a block whose header says that it's elsewhere. So if a header is forged,
-  with right checksums, to hide some of its block's times, a window over just those times skips the block and
-  doesn't fail. Unpacking refuses that recording, and so does any window that meets the forged span.
-
 ## Rules that must always hold
 1. I get back every click with its exact time and channel, in my order, ties and strays included, on
    my tagger's steps or off them.
@@ -24,7 +18,8 @@ Is it enough that a block's header is believed until that block is unpacked?
 9. Detectors that fire independently aren't called partners, within README.md's limits.
 10. A window gives exactly the clicks that I'd get by unpacking everything and keeping those with its times
     and channels, in the same order, or it fails. It never quietly gives fewer. If the bytes change after
-    opening, those are the clicks of the recording as it was opened.
+    opening, those are the clicks of the recording as it was opened. The one limit is forgery: a header is
+    believed until its block is unpacked, so one that's forged with right checksums can hide that block's clicks.
 11. A window reads no block that it doesn't meet.
 12. No bytes make opening or a window crash or hang.
 13. Opening a recording in today's format reads at most 100 bytes for each block, and 100 more. An open
