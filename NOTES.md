@@ -1,5 +1,11 @@
 # Notes
 
+## Open questions
+- **May a corrected time that doesn't fit in an `Int` have a problem of its own?** A wild time or a huge delay
+  can make one, in a window that lacks a start or an end. Rules 10, 12 and 17 leave nothing but to fail. For now
+  it fails as `too_many_clicks`, whose message is then misleading. A new problem would be clearer, but any
+  program with a `match` on all of the problems would need an edit, even if it gives no delays.
+
 ## Rules that must always hold
 1. I get back every click with its exact time and channel, in my order, ties and strays included, on
    my tagger's steps or off them.
@@ -16,11 +22,13 @@
    them, or all of its pieces are in PHO3 or older formats.
 8. Whatever bytes I push, an Unpacker never waits for a body of more than 16,777,216 bytes.
 9. Detectors that fire independently aren't called partners, within README.md's limits.
-10. A window gives exactly the clicks that I'd get by unpacking everything and keeping those with its times
-    and channels, in the same order, or it fails. It never quietly gives fewer. If the bytes change after
-    opening, those are the clicks of the recording as it was opened. The one limit is forgery: a header is
-    believed until its block is unpacked, so one that's forged with right checksums can hide that block's clicks.
-11. A window reads no block that it doesn't meet.
+10. A window gives exactly the clicks that I'd get by unpacking everything, subtracting its delays and keeping
+    those with its times and channels, in recorded order, or it fails. It never quietly gives fewer. If the bytes
+    change after opening, those are the clicks of the recording as it was opened. The one limit is forgery: a
+    header is believed until its block is unpacked, so one that's forged with right checksums can hide that
+    block's clicks.
+11. A window reads no block that it doesn't meet. It meets a block if the block's span, less the delay of some
+    channel that the window takes, has one of the window's times.
 12. No bytes make opening or a window crash or hang.
 13. Opening a recording in today's format reads at most 100 bytes for each block, and 100 more. An open
     recording holds at most 200 bytes for each block.
@@ -29,6 +37,10 @@
 15. I can add the package to a new program, use any of its calls, and release that program, with no complaint
     about the package.
 16. README.md's examples run as shown in such a program, built or released.
+17. Each click that a window gives me has its own channel, and exactly its corrected time, which is its recorded
+    time minus its channel's delay.
+18. A window with no delays, or only delays of 0, goes by recorded times alone, in the clicks that it gives, the
+    blocks that it reads and how it fails.
 
 ## Other rules
 - A block holds up to 131,072 clicks, and learns its rhythm and tables afresh. A Packer holds clicks
@@ -53,7 +65,9 @@
 - A header that claims too large a body is refused as damaged, even if it's also out of order.
 - Two packed recordings can't be joined end to end. The second is refused as trailing bytes.
 - A window that can hold no click, by its times or its empty set of channels, reads nothing. Otherwise its
-  channels don't affect which blocks it reads.
+  channels only affect which blocks it reads by their delays. A header doesn't say which channels fired, so a
+  window that takes all channels allows for each of its delays, and for 0.
+- In one block, damage is reported ahead of a corrected time that doesn't fit. None of that block's clicks are given.
 - A window that has too many clicks fails at the offset of the block that takes it past the limit. If that
   block or an earlier one that it needs is damaged, it fails as damaged.
 - Taken all at once, a window reads several of its blocks before it unpacks them. So a read that fails can be
