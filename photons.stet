@@ -36,7 +36,8 @@ pub type Problem = frame.Problem
 pub type Recording = recording.Recording
 
 // The clicks from a `start`, which is included, to an `end`, which isn't, on a Set of `channels`.
-// Any of the three may be left out.
+// A Map of `delays` gives the picoseconds to subtract from a channel's times, and `start` and `end`
+// are in those corrected times. Any of the four may be left out.
 pub type Window = window.Window
 
 // What a Recording's `blocks` returns. Call its `next` until that returns none.

@@ -9,7 +9,7 @@ import parallel
 import ../model/batch { Click }
 import ../model/block { Block }
 import ../model/summary { Summary }
-import ./frame { Error, Frame, Header }
+import ./frame { Error, Frame, Header, Problem }
 import ./place { Place, no_click }
 import ./window { Window }
 
@@ -28,6 +28,10 @@ type Entry { offset: Size, header: Header, summary: Summary }
   claim if @header.summary is some(told) { told == @summary }
 
 fn Entry.place(self) -> Place { Place { offset: @offset } }
+
+// How a window fails if it wants a click whose corrected time doesn't fit in an Int. A case of its
+// own would break each user's `match` on a Problem. NOTES.md asks about that.
+const time_overflow = Problem.too_many_clicks
 
 // Opens a recording of `size` bytes, by reading its headers. One in an older format is unpacked.
 // `read_range(offset, count)` has to return just those bytes, or none if they aren't all there.
@@ -140,29 +144,38 @@ fn Gathered.add(edit self, window: Window, entries: [Entry], bodies: [List<u8>],
   @clicks.grow_to(ends[entries.size], no_click)
 
   // Damage waits its turn, since an earlier block may turn out to have too many clicks.
-  counts = parallel.map_parts(edit @clicks, ends, (at, edit part) => {
+  outcomes = parallel.map_parts(edit @clicks, ends, (at, edit part) => {
     entries[at].sift_into(window, bodies[at], edit part)
   })
 
   for at, entry in entries {
     invariant @count <= ends[at] and @count <= max_clicks
 
-    count = counts[at] else fail entry.place().error(:damaged)
+    count = match outcomes[at] {
+      :kept(kept) => kept
+      :refused(problem) => fail entry.place().error(problem)
+    }
+
     if count > max_clicks - @count { fail entry.place().error(:too_many_clicks) }
     if ends[at] > @count { @clicks.copy_items(ends[at], @count, count) }
     @count += count
   }
 }
 
-// Unpacks the block into `room`, and moves the window's clicks to the front. Returns how many those
-// are, or none if the block is damaged.
-fn Entry.sift_into(self, window: Window, body: [u8], edit room: [Click]) -> Size? {
+type Sifted = kept(Size) | refused(Problem)
+
+// Unpacks the block into `room`, moves the window's clicks to the front, and counts them.
+fn Entry.sift_into(self, window: Window, body: [u8], edit room: [Click]) -> Sifted {
   claim never panics
   claim terminates
-  claim if result is some(count) { count <= room.size }
+  claim if result is :kept(count) { count <= room.size }
 
-  _ = @place().decode(Frame { header: @header, body }, edit room) catch _ { return none }
-  window.sift(@summary, edit room)
+  _ = @place().decode(Frame { header: @header, body }, edit room) catch _ {
+    return :refused(:damaged)
+  }
+
+  count = window.sift(@summary, edit room) else return :refused(time_overflow)
+  :kept(count)
 }
 
 // A window's blocks, which are read one at a time. `rest` are those that haven't been looked at.
@@ -199,15 +212,19 @@ pub fn WindowBlocks.next<E>(edit self, read_range: fn(Size, Size) -> List<u8>? f
 
 // Returns none if the block has no click for the window.
 fn Entry.block_for(self, window: Window, body: [u8]) -> Block? fails Error {
-  // In today's format, those are just the clicks that unpacking the block and filtering would give.
+  // In today's format, those are just what unpacking the block, correcting and filtering would
+  // give.
   claim if succeeds and @header.summary is not none {
-    wanted =
-      @place().block_of(Frame { header: @header, body }).clicks.filter(it => window.wants(it))
-    if result is some(block) { block.clicks == wanted } else { wanted.is_empty() }
+    recorded = @place().block_of(Frame { header: @header, body }).clicks
+    if result is some(block) {
+      window.gives(recorded, block.clicks)
+    } else {
+      window.gives(recorded, [])
+    }
   }
 
   var block = @place().block_of(Frame { header: @header, body })
-  count = window.sift(@summary, edit block.clicks)
+  count = window.sift(@summary, edit block.clicks) else fail @place().error(time_overflow)
   trim(edit block.clicks, count)
   if block.clicks.is_empty() { none } else { block }
 }

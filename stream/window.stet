@@ -1,25 +1,52 @@
-// Says which clicks are wanted, and which blocks could have any.
+// Says which clicks are wanted and at what times, and which blocks could have any.
 
 import ../model/batch { Click }
 import ../model/summary { Summary }
 
-// `start` is included and `end` isn't. Whatever is left out doesn't limit the clicks.
-pub data Window { start: Int? = none, end: Int? = none, channels: Set<i32>? = none }
-
-// The rule, for claims.
-internal spec fn Window.wants(self, click: Click) -> Bool {
-  (if @start is some(start) { start <= click.time })
-    and (if @end is some(end) { click.time < end })
-    and (if @channels is some(channels) { channels.has(click.channel) })
+// `start` is included and `end` isn't. Whatever is left out doesn't limit the clicks. Both are
+// corrected times, which are recorded times less their channels' `delays`.
+pub data Window {
+  start: Int? = none,
+  end: Int? = none,
+  channels: Set<i32>? = none,
+  delays: Map<i32, Int> = Map(),
 }
 
-fn Window.has(self, click: Click) -> Bool {
-  claim result == @wants(click)
+// The rules, for claims. Their arithmetic is exact, so a corrected time may not fit in an Int.
+spec fn Window.delay_of(self, channel: i32) -> Int { @delays.get(channel) else 0 }
 
-  @has_time(click.time) and (@channels.map(wanted => wanted.has(click.channel)) else true)
+spec fn Window.corrected_time(self, click: Click) -> Int { click.time - @delay_of(click.channel) }
+
+spec fn Window.wants_channel(self, channel: i32) -> Bool {
+  if @channels is some(channels) { channels.has(channel) }
 }
 
-fn Window.has_time(self, time: Int) -> Bool {
+spec fn Window.wants(self, click: Click) -> Bool {
+  (if @start is some(start) { start <= @corrected_time(click) })
+    and (if @end is some(end) { @corrected_time(click) < end })
+    and @wants_channel(click.channel)
+}
+
+// `given` are the wanted ones of the `recorded` clicks, in order and at their corrected times.
+internal spec fn Window.gives(self, recorded: [Click], given: [Click]) -> Bool {
+  wanted = recorded.filter(click => @wants(click))
+  given.size == wanted.size and every at, click in wanted {
+    given[at].channel == click.channel and given[at].time == @corrected_time(click)
+  }
+}
+
+// With this delay, the block's span has one of the window's times.
+spec fn Window.reaches(self, block: Summary, delay: Int) -> Bool {
+  (if @start is some(start) { start <= block.latest - delay })
+    and (if @end is some(end) { block.earliest - delay < end })
+    and (if @start is some(start) and @end is some(end) { start < end })
+}
+
+fn Window.has_channel(self, channel: i32) -> Bool {
+  @channels.map(wanted => wanted.has(channel)) else true
+}
+
+fn Window.has_time(self, time: i128) -> Bool {
   (@start.map(start => time >= start) else true) and (@end.map(end => time < end) else true)
 }
 
@@ -30,39 +57,69 @@ internal fn Window.meets(self, block: Summary) -> Bool {
     if block.spans(click.time) and @wants(click) { result }
   }
 
-  // No other block is read.
+  // No other block is read. Of all channels, some are taken to have no delay.
   claim if result {
-    (if @start is some(start) { start <= block.latest })
-      and (if @end is some(end) { block.earliest < end })
-      and (if @start is some(start) and @end is some(end) { start < end })
-      and (if @channels is some(channels) { channels.size > 0 })
+    (@channels is none and @reaches(block, 0)) or any channel: i32 {
+      @wants_channel(channel) and @reaches(block, @delay_of(channel))
+    }
   }
 
-  if @channels is some(wanted) and wanted.is_empty() { return false }
-  first = max(block.earliest, @start else block.earliest)
-  first <= block.latest and @has_time(first)
+  // Each delay is tried by itself, since blocks may lie between two that are far apart.
+  (@overlaps(block, 0) and @has_undelayed_channel())
+    or @delays.any((channel, delay) => @overlaps(block, delay) and @has_channel(channel))
+}
+
+fn Window.has_undelayed_channel(self) -> Bool {
+  @channels.map(wanted => wanted.any(channel => not @delays.has(channel))) else true
+}
+
+fn Window.overlaps(self, block: Summary, delay: Int) -> Bool {
+  claim result == @reaches(block, delay)
+
+  (earliest, latest) = (i128(block.earliest) - delay, i128(block.latest) - delay)
+  first = if @start is some(start) { max(earliest, start) } else { earliest }
+  first <= latest and @has_time(first)
 }
 
 // Whether every click of a block with this summary is sure to be wanted.
 internal fn Window.covers(self, block: Summary) -> Bool {
-  @channels is none and @has_time(block.earliest) and @has_time(block.latest)
+  @channels is none and @encloses(block, 0) and @delays.all((_, delay) => @encloses(block, delay))
 }
 
-// Moves the window's clicks to the front of a block's, and returns how many there are. `block` has
-// to be the summary of those clicks.
-internal fn Window.sift(self, block: Summary, edit clicks: [Click]) -> Size {
-  claim never panics
-  claim result <= clicks.size
-  claim if block.is_of(old clicks) {
-    clicks[..result] == (old clicks).filter(click => @wants(click))
-  }
+fn Window.encloses(self, block: Summary, delay: Int) -> Bool {
+  @has_time(i128(block.earliest) - delay) and @has_time(i128(block.latest) - delay)
+}
 
+// Moves the window's clicks to the front of a block's, with their corrected times, and returns how
+// many there are, or none if one of those times doesn't fit in an Int. `block` has to be the
+// summary of those clicks.
+internal fn Window.sift(self, block: Summary, edit clicks: [Click]) -> Size? {
+  claim never panics
+  claim if result is some(count) { count <= clicks.size }
+  claim if result is some(count) and block.is_of(old clicks) { @gives(old clicks, clicks[..count]) }
+
+  if @delays.any((_, delay) => delay != 0) { return @sift_delayed(edit clicks) }
   if @covers(block) { return clicks.size }
   var kept: Size = 0
   for at in 0..clicks.size {
     click = clicks[at]
     clicks[kept] = click
-    kept += Int(@has(click))
+    kept += Int(@has_time(click.time) and @has_channel(click.channel))
+  }
+
+  kept
+}
+
+// This is kept apart so that a window without delays doesn't pay for looking them up.
+fn Window.sift_delayed(self, edit clicks: [Click]) -> Size? {
+  var kept: Size = 0
+  for at in 0..clicks.size {
+    click = clicks[at]
+    time = i128(click.time) - (@delays.get(click.channel) else 0)
+    if @has_time(time) and @has_channel(click.channel) {
+      clicks[kept] = Click { ..click, time: try Int.of(time) }
+      kept += 1
+    }
   }
 
   kept

@@ -104,12 +104,16 @@ test "damage in a body fails only the windows that need that block" {
   w.expect_window(Window { start: 0, end: 12_500_000 }, clicks[..1000], [0])
 }
 
-test "what's left of a cut recording serves windows" {
+fn cut_in_eighth_block() -> Opened {
   frames = in_thousands(w_clicks())
   var shelf = Shelf { bytes: frames[..7].join([]) + frames[7][..frames[7].size / 2] }
   (recording, _) = shelf.salvage()
   shelf.reads.clear()
-  var left = Opened { frames, shelf, recording }
+  Opened { frames, shelf, recording }
+}
+
+test "what's left of a cut recording serves windows" {
+  var left = cut_in_eighth_block()
   left.expect_window(Window { start: 75_000_000 }, w_clicks()[6000..7000], [6])
 }
 
@@ -192,4 +196,118 @@ test "headers that claim far more clicks than there are don't exhaust memory" {
   var w = opened([chained("PHO5", List.filled(100_000, (block.0, copy block.1[..1])))])
   expect w.recording.click_count == 100_000 * photons.block_size
   w.expect_refused(Window {}, [], :damaged, 0)
+}
+
+const cables: Map<i32, Int> = Map.of_pairs([(2, 50_000), (3, -40_000)])
+const delayed = Window { ..usual, delays: cables }
+
+// W's clicks with these numbers, corrected by the usual delays.
+fn corrected(numbers: [Int]) -> List<Click> {
+  clicks = w_clicks()
+  numbers.map(i => Click { ..clicks[i], time: clicks[i].time - [0, 50_000, -40_000][i % 3] })
+}
+
+fn numbers(from: Int, to: Int, without: [Int] = []) -> List<Int> {
+  List.filled_by(to - from + 1, i => from + i).filter(i => not without.has(i))
+}
+
+fn delayed_clicks() -> List<Click> {
+  corrected([2498] + numbers(2500, 3499, [2500, 2503, 3497]) + [3502])
+}
+
+test "a window with delays goes by corrected times, and keeps the recorded order" {
+  var w = opened(in_thousands(w_clicks()))
+  clicks = delayed_clicks()
+  w.expect_window(delayed, clicks, [2, 3])
+  expect clicks.size == 999 and clicks[998].time == 43_725_139
+  expect clicks[..3].map(click => click.time) == [31_266_125, 31_302_630, 31_276_135]
+}
+
+test "delays leave the rhythms alone, and a limit counts the clicks that they give" {
+  var w = opened(in_thousands(w_clicks())), given = List<Block>()
+  w.shelf.receive(w.recording, delayed, edit given)
+  expect given.map(block => block.clicks.size) == [499, 500]
+  expect given.map(block => block.rhythm) == blocks_in(w.shelf.bytes)[2..4].map(it => it.rhythm)
+  expect w.shelf.clicks(w.recording, delayed, 999) == delayed_clicks()
+  expect w.refusal(delayed, 998)
+    == Error { problem: :too_many_clicks, offset: offset_of(w.frames, 3) }
+}
+
+test "a delay doesn't choose its channel" {
+  clicks = w_clicks()
+  var w = opened(in_thousands(clicks)), window = delayed
+  if each(false, true) { window.delays[7] = 900 }
+  seconds = corrected(List.filled_by(333, i => 2506 + 3 * i))
+  expect seconds[0].time == 31_276_177
+  w.expect_window(Window { ..window, channels: Set.of([i32(2)]) }, seconds, [2, 3])
+
+  firsts = List.filled_by(333, i => clicks[2502 + 3 * i])
+  w.expect_window(Window { ..each(window, usual), channels: Set.of([i32(1)]) }, firsts, [2, 3])
+}
+
+test "a corrected time may be at the start but not at the end, and may tie" {
+  var w = opened(in_thousands(w_clicks())), delays = Map<i32, Int>()
+  delays[2] = 1126
+  alone = Click { channel: 2, time: 31_250_000 }
+  w.expect_window(Window { start: 31_250_000, end: 31_250_001, delays }, [alone], [2])
+  w.expect_window(Window { start: 31_249_999, end: 31_250_000, delays }, [], [2])
+
+  delays[2] = 13_501
+  tied = [Click { channel: 1, time: 31_237_625 }, Click { channel: 2, time: 31_237_625 }]
+  w.expect_window(Window { start: 31_237_625, end: 31_237_626, delays }, tied, [2])
+}
+
+test "delays correct blocks that are wholly wanted, and belong to that one window" {
+  var w = opened(in_thousands(w_clicks()))
+  clicks = corrected(numbers(0, 9999))
+  expect clicks[..5].map(click => click.time) == [0, -37_499, 65_004, 37_509, 16]
+  w.expect_window(Window { delays: cables }, clicks, numbers(0, 9))
+  expect w.recording.earliest == 0 and w.recording.latest == 124_987_516
+
+  zeros = Window { ..usual, delays: Map.of_pairs([(1, 0), (2, 0), (3, 0)]) }
+  w.expect_window(each(usual, zeros), w_clicks()[2500..3500], [2, 3])
+}
+
+test "what's left of a cut recording serves windows with delays" {
+  var left = cut_in_eighth_block()
+  clicks = corrected(numbers(6398, 6999, [6399, 6400, 6403]))
+  expect clicks.size == 599 and clicks[0].time == 80_015_881 and clicks[598].time == 87_488_006
+  left.expect_window(Window { start: 80_000_000, delays: cables }, clicks, [6])
+}
+
+test "a delay can bring in a click from a block that the window wouldn't meet without it" {
+  var w = opened(in_thousands(w_clicks()))
+  window = Window { start: 25_000_000, end: 25_020_000, delays: cables }
+  w.expect_window(window, corrected([1997, 2001, 2005]), [1, 2])
+}
+
+test "a window reads no block between its delays, or for a channel that it doesn't take" {
+  var w = opened(in_thousands(w_clicks()))
+  far = Window { start: 31_250_000, end: 31_280_000, delays: Map.of_pairs([(2, 75_000_000)]) }
+  (first, second) =
+    (w_clicks()[2502], Click { channel: 2, time: w_clicks()[8500].time - 75_000_000 })
+  w.expect_window(far, [w_clicks()[2501], first, second], [2, 8])
+  w.expect_window(Window { ..far, channels: Set.of([i32(1)]) }, [first], [2])
+  w.expect_window(Window { ..far, channels: Set.of([i32(2)]) }, [second], [8])
+  w.expect_window(Window { ..far, channels: Set<i32>() }, [], [])
+}
+
+// Click 10 is at the last time, on channel 2, and click 9,000 at the first, on channel 1.
+test "a corrected time that doesn't fit in an Int fails just the windows that want it" {
+  var w = opened(in_thousands(moved_clicks()))
+  outward = Window { delays: Map.of_pairs([(1, 1), (2, -1)]) }
+  w.expect_refused(Window { ..outward, start: Int.max_value() }, [], :too_many_clicks, 0)
+  before = Click { channel: 1, time: -1 }
+  w.expect_refused(Window { ..outward, end: 0 }, [before], :too_many_clicks, 9)
+
+  w.expect_window(Window { ..outward, start: Int.min_value(), end: 0 }, [before], [0, 9])
+  w.expect_window(Window { ..outward, start: 1 << 62, end: Int.max_value() }, [], [0])
+  w.expect_window(Window { ..outward, end: 0, channels: Set.of([i32(3)]) }, [], [9])
+}
+
+test "the largest delays are exact" {
+  var w = opened(in_thousands(moved_clicks()))
+  delays: Map<i32, Int> = Map.of_pairs([(1, Int.min_value()), (2, Int.max_value())])
+  at_zero = [Click { channel: 2, time: 0 }, Click { channel: 1, time: 0 }]
+  w.expect_window(Window { start: 0, end: 1, delays }, at_zero, [0, 9])
 }
