@@ -3,7 +3,7 @@
 import photons { Block, Click, Error, Recording, Window }
 import random { Rng }
 import ./reading { blocks_in, chained, contents_of, frames_of, older_frames_of }
-import ./shelf { Shelf, facts, facts_of, is_wanted }
+import ./shelf { Shelf, corrected_time, facts, facts_of, given_by, is_wanted, offset_of }
 
 // There are few times and channels, so that ties and edges are common.
 fn any_time(edit rng: Rng, near: Int) -> Int {
@@ -38,16 +38,37 @@ fn any_window(edit rng: Rng) -> Window {
   window
 }
 
-// Whether some time is in both the window and the span of these clicks.
+// Some of the delays are 0, some reach across many blocks, and some to the ends of time.
+fn any_delayed_window(edit rng: Rng) -> Window {
+  var window = any_window(edit rng)
+  for _ in 0..rng.between(1, 6) {
+    near = [0, 0, -30, 30][rng.below(4)]
+    window.delays[any_channel(edit rng)] = any_time(edit rng, near)
+  }
+
+  window
+}
+
+// Whether some time is in both the window and the span that these clicks would have, if they were
+// all on one of its channels. Channel 7 stands for those that are never drawn.
 fn meets(window: Window, clicks: [Click]) -> Bool {
-  if window.channels == Set<i32>() { return false }
-  times = clicks.map(click => click.time)
-  [times.min(), window.start].any(candidate => {
-    time = candidate else return false
-    times.any(each => each <= time)
-      and times.any(each => each >= time)
-      and is_wanted(Window { ..window, channels: none }, Click { channel: 0, time })
+  channels = window.channels.map(chosen => chosen.keys()) else window.delays.keys() + [7]
+  channels.any(channel => {
+    times = clicks.map(click => corrected_time(window, Click { ..click, channel }))
+    [times.min(), window.start.map(start => i128(start))].any(candidate => {
+      time = candidate else return false
+      times.any(each => each <= time)
+        and times.any(each => each >= time)
+        and not (window.start is some(start) and time < start)
+        and not (window.end is some(end) and time >= end)
+    })
   })
+}
+
+fn frames_in_format(parts: [List<Click>], is_older: Bool) -> List<List<u8>> {
+  frames = frames_of(parts)
+  if not is_older { return frames }
+  older_frames_of(chained("PHO4", contents_of(frames).map(((_, body)) => (List<u8>(), body))))
 }
 
 test "a window is what filtering gives, and reads just the blocks that it meets" (
@@ -57,12 +78,7 @@ test "a window is what filtering gives, and reads just the blocks that it meets"
   set_time_limit(120s)
   var rng = random.new(seed)
   parts = any_parts(edit rng)
-  var frames = frames_of(parts)
-  if is_older {
-    bodies = contents_of(frames).map(((_, body)) => (List<u8>(), body))
-    frames = older_frames_of(chained("PHO4", bodies))
-  }
-
+  frames = frames_in_format(parts, is_older)
   var shelf = Shelf { bytes: frames.join([]) }
   recording = shelf.open()
   expect facts(recording) == facts_of(parts.join([]))
@@ -93,6 +109,67 @@ test "a window is what filtering gives, and reads just the blocks that it meets"
   }
 }
 
+test "a window with delays is what correcting and filtering give, up to a time that doesn't fit" (
+  seed: Int,
+  is_older: Bool,
+) {
+  set_time_limit(120s)
+  var rng = random.new(seed)
+  parts = any_parts(edit rng)
+  frames = frames_in_format(parts, is_older)
+  var shelf = Shelf { bytes: frames.join([]) }
+  (recording, unpacked) = (shelf.open(), blocks_in(shelf.bytes))
+  for _ in 0..8 {
+    window = any_delayed_window(edit rng)
+    var expected = List<Block>(), met = List<Int>(), refusal: Error? = none
+    for at, block in unpacked {
+      if meets(window, block.clicks) { met.push(at) }
+      clicks = given_by(window, block.clicks) else {
+        refusal = Error { problem: :too_many_clicks, offset: offset_of(frames, at) }
+        break
+      }
+
+      if not clicks.is_empty() { expected.push(Block { ..block, clicks }) }
+    }
+
+    var given = List<Block>(), errors = List<Error>()
+    shelf.reads.clear()
+    _ = shelf.receive(recording, window, edit given) catch Error(error) { errors.push(error) }
+    expect given == expected and errors.first() == refusal
+    expect shelf.take_frames_read(frames) == met
+
+    if refusal is some(wanted) {
+      _ = shelf.clicks(recording, window) catch Error(error) { errors.push(error) }
+      expect errors == [wanted, wanted]
+      continue
+    }
+
+    clicks = expected.flat_map(block => block.clicks)
+    expect shelf.clicks(recording, window, clicks.size) == clicks
+    expect shelf.take_frames_read(frames) == met
+    if not clicks.is_empty() {
+      expect shelf.clicks(recording, window, clicks.size - 1) fails Error {
+        problem: :too_many_clicks,
+        ..,
+      }
+    }
+  }
+}
+
+test "delays of 0 change neither a window's clicks nor what it reads" (seed: Int) {
+  set_time_limit(120s)
+  var rng = random.new(seed)
+  var shelf = Shelf { bytes: frames_of(any_parts(edit rng)).join([]) }
+  recording = shelf.open()
+  for _ in 0..4 {
+    plain = any_window(edit rng)
+    delays = Map.of(any_delayed_window(edit rng).delays.keys(), channel => (channel, 0))
+    shelf.reads.clear()
+    (clicks, reads) = (shelf.clicks(recording, plain), shelf.reads.take())
+    expect shelf.clicks(recording, Window { ..plain, delays }) == clicks and shelf.reads == reads
+  }
+}
+
 fn spoil(edit rng: Rng, edit bytes: List<u8>) {
   at = rng.below(bytes.size)
   match rng.below(5) {
@@ -106,9 +183,10 @@ fn spoil(edit rng: Rng, edit bytes: List<u8>) {
 
 // Each window has to give just its part of these clicks, or fail having given a start of that.
 fn expect_exact_or_refused(edit rng: Rng, edit shelf: Shelf, recording: Recording, all: [Click]) {
-  for _ in 0..6 {
-    window = any_window(edit rng)
-    clicks = all.filter(click => is_wanted(window, click))
+  for round in 0..9 {
+    window = if round < 6 { any_window(edit rng) } else { any_delayed_window(edit rng) }
+    fitting = all.find_where(click => given_by(window, [click]) is none) else all.size
+    clicks = given_by(window, all[..fitting]) else panic("these times fit")
     var given = List<Block>(), refusals = 0
     _ = shelf.receive(recording, window, edit given) catch Error(_) { refusals += 1 }
     received = given.flat_map(block => block.clicks)
@@ -119,7 +197,7 @@ fn expect_exact_or_refused(edit rng: Rng, edit shelf: Shelf, recording: Recordin
       continue
     }
 
-    expect whole == clicks and refusals == 0
+    expect whole == clicks and refusals == 0 and fitting == all.size
   }
 }
 

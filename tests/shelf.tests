@@ -51,12 +51,29 @@ pub fn Shelf.take_frames_read(edit self, frames: [List<u8>]) -> List<Int> {
   })
 }
 
-// The owner's rule for a window, which shares no code with the package.
+// The owner's rules for a window, which share no code with the package.
+pub fn corrected_time(window: Window, click: Click) -> i128 {
+  if not window.delays.has(click.channel) { return click.time }
+  i128(click.time) - window.delays[click.channel]
+}
+
 pub fn is_wanted(window: Window, click: Click) -> Bool {
-  if window.start is some(start) and click.time < start { return false }
-  if window.end is some(end) and click.time >= end { return false }
+  time = corrected_time(window, click)
+  if window.start is some(start) and time < start { return false }
+  if window.end is some(end) and time >= end { return false }
   if window.channels is some(channels) and not channels.has(click.channel) { return false }
   true
+}
+
+// Returns what the window gives of these clicks, or none if a time among those doesn't fit in an
+// Int.
+pub fn given_by(window: Window, clicks: [Click]) -> List<Click>? {
+  var given = List<Click>()
+  for click in clicks.filter(each => is_wanted(window, each)) {
+    given.push(Click { channel: click.channel, time: try Int.of(corrected_time(window, click)) })
+  }
+
+  given
 }
 
 // What opening tells of a recording.

@@ -4,7 +4,7 @@
 import photons { Window }
 import ./pho2/plain as plain_pho2
 import ./plain
-import ./shelf { Shelf, facts, facts_of, is_wanted }
+import ./shelf { Shelf, facts, facts_of, given_by }
 import ./store/summary
 
 const stored = embed "stored/"
@@ -39,8 +39,13 @@ test "a stored recording opens where it lies, and its windows are what filtering
   expect facts(recording) == facts_of(clicks)
 
   middle = clicks.get(clicks.size / 2)?.time else 0
-  for window in [Window { start: middle }, Window { end: middle }] {
-    wanted = clicks.filter(click => is_wanted(window, click))
+  delays = Map.of(
+    clicks.first_items(4),
+    click => (click.channel, 90_000 * (Int(click.channel) % 3) - 40_000),
+  )
+  delayed = Window { start: Int.min_value(), end: middle, delays }
+  for window in [Window { start: middle }, Window { end: middle }, delayed] {
+    wanted = given_by(window, clicks) else panic("a time between a start and an end always fits")
     var given = List<photons.Block>()
     shelf.receive(recording, window, edit given)
     expect shelf.clicks(recording, window) == wanted and given.flat_map(it => it.clicks) == wanted
