@@ -11,7 +11,7 @@ import ../model/block { Block }
 import ../model/summary { Summary }
 import ./frame { Error, Frame, Header, Problem }
 import ./place { Place, no_click }
-import ./window { Window }
+import ./window { Bounds, Window }
 
 // Its times are none if it has no clicks.
 pub type Recording {
@@ -104,7 +104,8 @@ pub fn Recording.clicks<E>(
   claim if succeeds { result.size <= max_clicks }
   claim before Entry.read_body(entry, _) { window.meets(entry.summary) }
 
-  needed = @entries.filter(entry => window.meets(entry.summary))
+  bounds = window.bounds()
+  needed = @entries.filter(entry => bounds.touch(entry.summary) and window.meets(entry.summary))
   var gathered = Gathered { clicks: List.filled(room_for(window, needed, max_clicks), no_click) }
 
   for entries in needed.chunks(blocks_at_once) {
@@ -179,10 +180,10 @@ fn Entry.sift_into(self, window: Window, body: [u8], edit room: [Click]) -> Sift
 }
 
 // A window's blocks, which are read one at a time. `rest` are those that haven't been looked at.
-pub type WindowBlocks { window: Window, rest: [Entry] }
+pub type WindowBlocks { bounds: Bounds, window: Window, rest: [Entry] }
 
 pub fn Recording.blocks(self, take window: Window) -> WindowBlocks {
-  WindowBlocks { window, rest: @entries }
+  WindowBlocks { bounds: window.bounds(), window, rest: @entries }
 }
 
 pub spec fn WindowBlocks.left(self) -> Int { @rest.size }
@@ -197,7 +198,7 @@ pub fn WindowBlocks.next<E>(edit self, read_range: fn(Size, Size) -> List<u8>? f
   while @rest.first() is some(entry) {
     decreases @rest.size
 
-    found: Block? = if @window.meets(entry.summary) {
+    found: Block? = if @bounds.touch(entry.summary) and @window.meets(entry.summary) {
       entry.block_for(@window, entry.read_body(read_range))
     } else {
       none

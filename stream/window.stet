@@ -50,6 +50,27 @@ fn Window.has_time(self, time: i128) -> Bool {
   (@start.map(start => time >= start) else true) and (@end.map(end => time < end) else true)
 }
 
+// No click is wanted unless its recorded time is within these. They rule out most of a long
+// recording's blocks at once, where `meets` would try every delay on each.
+internal type Bounds { earliest: i128, latest: i128 }
+
+internal fn Window.bounds(self) -> Bounds {
+  claim every click: Click, block: Summary {
+    if block.spans(click.time) and @wants(click) { result.touch(block) }
+  }
+
+  var least = 0, most = 0
+  for _, delay in @delays { (least, most) = (min(least, delay), max(most, delay)) }
+  Bounds {
+    earliest: i128(@start else Int.min_value()) + least,
+    latest: i128(@end else Int.max_value()) + most,
+  }
+}
+
+internal fn Bounds.touch(self, block: Summary) -> Bool {
+  @earliest <= block.latest and block.earliest <= @latest
+}
+
 // Whether a block with this summary could have a click for the window.
 internal fn Window.meets(self, block: Summary) -> Bool {
   // No block that could have a wanted click is passed over.
