@@ -27,6 +27,10 @@ spec fn Window.wants(self, click: Click) -> Bool {
     and @wants_channel(click.channel)
 }
 
+spec fn Window.overflows(self, click: Click) -> Bool {
+  @wants(click) and not (Int.min_value() <= @corrected_time(click) <= Int.max_value())
+}
+
 // `given` are the wanted ones of the `recorded` clicks, in order and at their corrected times.
 internal spec fn Window.gives(self, recorded: [Click], given: [Click]) -> Bool {
   wanted = recorded.filter(click => @wants(click))
@@ -60,7 +64,13 @@ internal fn Window.bounds(self) -> Bounds {
   }
 
   var least = 0, most = 0
-  for _, delay in @delays { (least, most) = (min(least, delay), max(most, delay)) }
+  for _, delay in @delays {
+    invariant least <= 0 <= most
+    invariant every channel, each in @delays { _rest.has(channel) or least <= each <= most }
+
+    (least, most) = (min(least, delay), max(most, delay))
+  }
+
   Bounds {
     earliest: i128(@start else Int.min_value()) + least,
     latest: i128(@end else Int.max_value()) + most,
@@ -119,6 +129,16 @@ internal fn Window.sift(self, block: Summary, edit clicks: [Click]) -> Size? {
   claim if result is some(count) { count <= clicks.size }
   claim if result is some(count) and block.is_of(old clicks) { @gives(old clicks, clicks[..count]) }
 
+  // It's only refused for a wanted click whose time can't be given.
+  claim if result is none {
+    any click in old clicks { @overflows(click) }
+  }
+
+  // With no delays but 0, it's never refused, and no click is changed.
+  claim if block.is_of(old clicks) and every _, delay in @delays { delay == 0 } {
+    result is some(count) and clicks[..count] == (old clicks).filter(click => @wants(click))
+  }
+
   if @delays.any((_, delay) => delay != 0) { return @sift_delayed(edit clicks) }
   if @covers(block) { return clicks.size }
   var kept: Size = 0
@@ -133,8 +153,16 @@ internal fn Window.sift(self, block: Summary, edit clicks: [Click]) -> Size? {
 
 // This is kept apart so that a window without delays doesn't pay for looking them up.
 fn Window.sift_delayed(self, edit clicks: [Click]) -> Size? {
+  claim if result is some(count) { count <= clicks.size and @gives(old clicks, clicks[..count]) }
+  claim if result is none {
+    any click in old clicks { @overflows(click) }
+  }
+
   var kept: Size = 0
   for at in 0..clicks.size {
+    invariant kept <= at and clicks[at..] == (old clicks)[at..]
+    invariant @gives((old clicks)[..at], clicks[..kept])
+
     click = clicks[at]
     time = i128(click.time) - (@delays.get(click.channel) else 0)
     if @has_time(time) and @has_channel(click.channel) {
