@@ -32,6 +32,7 @@ fn main() {
   check_one_block(recording, bytes, starts[122], starts[123])
   check_steady_memory(recording, bytes)
   check_many_blocks(recording, bytes)
+  check_delays(recording, bytes)
 }
 
 // This goes first, while the process's peak is still low. An hour's recording has about this many
@@ -93,6 +94,33 @@ fn check_many_blocks(recording: Recording, bytes: [u8]) {
       if each != click(3000 + step * i) { panic("click {i} of a long window is wrong") }
     }
   }
+}
+
+// Channel 2's delay reaches across several blocks, and most of the others' channels never fired.
+fn check_delays(recording: Recording, bytes: [u8]) {
+  fired = [0, 0, 5_000_000_000, -40_000]
+  delays = Map.of_pairs(List.filled_by(100_000, i => (i32(i), fired.get(i) else i)))
+  (start, end) = (click(3000).time, click(19_000_000).time)
+  window = Window { start, end, delays }
+  clicks = recording.clicks(window, (offset, count) => bytes.slice(offset, offset + count))
+
+  var given = 0
+  for i in 0..click_count {
+    corrected = Click { ..click(i), time: click(i).time - fired[click(i).channel] }
+    if not (start <= corrected.time < end) { continue }
+    if clicks.get(given) != corrected { panic("click {i} is missing, or isn't corrected") }
+    given += 1
+  }
+
+  if given != clicks.size { panic("a window with delays gave {clicks.size} clicks") }
+
+  var blocks = recording.blocks(window), rest = clicks[..]
+  while blocks.next((offset, count) => bytes.slice(offset, offset + count)) is some(block) {
+    if rest.first_items(block.clicks.size) != block.clicks { panic("a block isn't corrected") }
+    rest = rest[block.clicks.size..]
+  }
+
+  if not rest.is_empty() { panic("a block at a time left out {rest.size} clicks") }
 }
 
 fn peak_memory() -> Int {
