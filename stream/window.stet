@@ -46,7 +46,8 @@ spec fn Window.reaches(self, block: Summary, delay: Int) -> Bool {
     and (if @start is some(start) and @end is some(end) { start < end })
 }
 
-fn Window.has_channel(self, channel: i32) -> Bool {
+// Without `inline`, the lookup costs each click a call.
+inline fn Window.has_channel(self, channel: i32) -> Bool {
   @channels.map(wanted => wanted.has(channel)) else true
 }
 
