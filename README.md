@@ -93,6 +93,44 @@ click, it meets. So one wild time makes its block part of many windows.
 - A recording from before `PHO5` gives the same windows. But opening it unpacks all of it, a block at a
   time, so any damage is a fault in opening. To save doing that each time, pack it again.
 
+## Taking out cable delays
+A window may have `delays`, in picoseconds, for any of its channels. A click's **corrected time** is its
+recorded time minus its channel's delay, which is 0 unless you give one. The window's clicks come with their
+corrected times, and its `start` and `end` are corrected times too.
+
+```stet
+import lab/photons { Click, Recording, Window }
+
+fn main() {
+  // Photons arrive in pairs, every microsecond, but channel 2 records them 50 ns late.
+  run = List.filled_by(1000, i => {
+    Click { channel: i32(1 + i % 2), time: 1_000_000 * (i / 2) + 50_000 * (i % 2) }
+  })
+
+  bytes = photons.pack(run)
+  recording = Recording.open(bytes.size, (offset, count) => bytes.slice(offset, offset + count))
+
+  window = Window { start: 7_000_000, end: 8_000_001, delays: Map.of_pairs([(2, 50_000)]) }
+  for click in recording.clicks(window, (offset, count) => bytes.slice(offset, offset + count)) {
+    Console.print("channel {click.channel} at {click.time} ps")
+  }
+}
+```
+```text
+channel 1 at 7000000 ps
+channel 2 at 7000000 ps
+channel 1 at 8000000 ps
+channel 2 at 8000000 ps
+```
+
+- A delay may be negative. The clicks stay in recorded order, even where their corrected times tie or cross.
+- A delay doesn't choose its channel, and may be for one that you haven't chosen or that never fired.
+- Delays belong to that one window. A recording's `earliest` and `latest` are recorded times, and a block's
+  `rhythm` is the one that unpacking gives.
+- A block is read if its span meets the window under the delay of some channel that the window takes.
+- If a click that you want has a corrected time that doesn't fit in an `Int`, the window fails at its block,
+  with the problem `too_many_clicks`, however you take it. That can't happen if it has both a `start` and an `end`.
+
 ## Which period is reported
 Each block from an Unpacker has a `rhythm` with the laser's `period`, or none if it's plain gaps. Your
 tagger may count in steps of up to about 160 ps, freely or from each pulse. The steps needn't be whole
@@ -162,8 +200,9 @@ recording is. On four, its peak starts at about 20 MB and creeps up ever more sl
 billion clicks. `pack` needs up to about 50 MB besides its clicks and bytes, and `unpack` almost nothing.
 
 A window over everything takes up to about a quarter longer than `unpack`, mostly for its reading, and a
-block at a time it's as fast as an Unpacker. Choosing channels can double that time. An open recording holds
-about 100 bytes a block. From a cached file of 6.8 GB, with 20,000 blocks, opening took 15 ms, and a window
+block at a time it's as fast as an Unpacker. Choosing channels can double that time. Delays can too, or
+triple it a block at a time. An open recording holds about 100 bytes a block.
+From a cached file of 6.8 GB, with 20,000 blocks, opening took 15 ms, and a window
 of five million clicks 22 ms. Taken all at once, a window needs up to about 70 MB besides its clicks.
 
 To measure your machine, on 20 million of each, or of those with a word in their names:
@@ -212,11 +251,13 @@ time by the fixed-point period, after any number of pulses, as long as that fits
 - A block in today's format is only accepted if it has as many clicks as its header says, all within its
   header's span. That the span is no wider than the clicks is checked too, but that check is only tested.
 - A window meets every span that could hold one of its clicks. It meets none that's wholly before or after
-  it, and none at all if its times or its set of channels are empty. It asks for a block's body only if it
-  meets that block's span.
-- A block at a time, in today's format, each block has just the clicks that unpacking it and filtering give,
-  in order. Going through all the blocks that it meets, joining their clicks, and the spans of older
-  formats are only tested.
+  it under the delay of each channel that it takes, and none at all if its times or its set of channels are
+  empty. It asks for a block's body only if it meets that block's span.
+- A block at a time, in today's format, each block has just the clicks that unpacking it and filtering by
+  corrected times give, in order, each with its own channel and exactly its corrected time. Going through all the
+  blocks that it meets, joining their clicks, and the spans of older formats are only tested.
+- Picking a block's clicks is only refused for a wanted one whose corrected time doesn't fit in an `Int`. With no
+  delays, or only delays of 0, it's never refused and changes no click.
 - A window never returns more than `max_clicks` clicks.
 
 **No bytes make opening or a window panic or hang,** short of running out of memory, and if your own reading
@@ -252,9 +293,9 @@ doesn't. That's so even if the bytes change or fall short between reads. [proved
   most 1% more bytes.
 - That cut-off recordings, flipped bits and missing blocks are refused, and so are drawn mixtures of
   recordings, and of formats.
-- That a whole window is what unpacking and filtering give, in both ways of taking it, and that it reads just
-  the blocks that it meets. It's tried on drawn recordings and windows, and on 20 million clicks. Its clicks
-  are also tried on every stored recording.
+- That a whole window is what unpacking, correcting and filtering give, in both ways of taking it, and that it
+  reads just the blocks that it meets. It's tried on drawn recordings, windows and delays, out to the ends of
+  time, and on 20 million clicks. Its clicks are also tried on every stored recording.
 - That a window is exact or fails if drawn bytes are spoiled, before or after opening.
 - That opening finds the same faults as unpacking, in every format, and reads and holds as little as it should.
 - That streaming's memory doesn't grow. Over 50 million clicks, a script allows it 1 MB on one core and

@@ -55,6 +55,9 @@ expect_lines '11649 bytes, exact: true'
 example 2
 expect_lines "$(block 1 text)"
 
+example 3
+expect_lines "$(block 2 text)"
+
 program only_opens
 expect_lines '10000 clicks'
 
