@@ -5,6 +5,8 @@
   can make one, in a window that lacks a start or an end. Rules 10, 12 and 17 leave nothing but to fail. For now
   it fails as `too_many_clicks`, whose message is then misleading. A new problem would be clearer, but any
   program with a `match` on all of the problems would need an edit, even if it gives no delays.
+- **Is it all right that `delays` is a fourth field of Window?** Code that makes or reads a Window needs no edit.
+  But a pattern that takes one apart by naming all three old fields, with no `..`, has to add `delays: _`.
 
 ## Rules that must always hold
 1. I get back every click with its exact time and channel, in my order, ties and strays included, on

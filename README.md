@@ -200,10 +200,11 @@ recording is. On four, its peak starts at about 20 MB and creeps up ever more sl
 billion clicks. `pack` needs up to about 50 MB besides its clicks and bytes, and `unpack` almost nothing.
 
 A window over everything takes up to about a quarter longer than `unpack`, mostly for its reading, and a
-block at a time it's as fast as an Unpacker. Choosing channels can double that time. Delays can too, or
-triple it a block at a time. An open recording holds about 100 bytes a block.
-From a cached file of 6.8 GB, with 20,000 blocks, opening took 15 ms, and a window
-of five million clicks 22 ms. Taken all at once, a window needs up to about 70 MB besides its clicks.
+block at a time it's as fast as an Unpacker. Choosing channels can double that time. With delays it takes two
+to four times as long, which on 64 pixels was 65 million clicks a second, or 35 million a block at a time. An
+open recording holds about 100 bytes a block. From a cached file of 6.8 GB, with 20,000 blocks, opening took
+15 ms, and a window of five million clicks 22 ms. Taken all at once, a window needs up to about 70 MB besides
+its clicks.
 
 To measure your machine, on 20 million of each, or of those with a word in their names:
 

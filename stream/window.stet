@@ -162,6 +162,8 @@ fn Window.sift_delayed(self, edit clicks: [Click]) -> Size? {
   var kept: Size = 0
   for at in 0..clicks.size {
     invariant kept <= at and clicks[at..] == (old clicks)[at..]
+
+    // The front has all that the window gives of the clicks so far.
     invariant @gives((old clicks)[..at], clicks[..kept])
 
     click = clicks[at]
