@@ -224,57 +224,62 @@ step can cost them up to about six bits a click:
 - Steps that are counted from each pulse may be used for the pulse's clicks, but not for strays.
 
 ## What's proved
-Unless a line says that something never panics, it's about the calls that return.
+The proofs cover the parts below, and not a whole recording from end to end. These gaps apply throughout:
+- Unless a rule says that something never panics, it's only about the calls that return. Running out of memory is
+  never ruled out.
+- That a good recording is accepted, and that a block's refusal reaches you, are only tested.
+- Nothing is proved about whether a reported period, blind interval or partner is right.
 
-**Clicks come back.** A block's clicks are coded in strips of 32,768. Decoding a strip succeeds, and
+**Clicks come back.** A block's clicks are coded in strips of up to 32,768. Decoding a strip succeeds, and
 gives every click with its exact time and channel, in its place. That holds for any clicks, however
-wrong the period, the steps, the blind intervals, the partners and the learned shapes are. It covers
-the real code for the lanes and ticks, the vector loops, the skips with their blind pulses, the entropy
-coder and its bits. [proved.stet](proved.stet) has the claim.
-- The proof hands the decoder what the block's header would tell it. Writing and reading that header,
-  the list of rare channels in it, and putting strips into blocks and blocks into frames are only tested.
-- It takes the layout to fit the block: to have its number of lanes, rulers that cover it, and no steps
-  without pulses. That the packer's choice does is only tested.
-- That a table's weights fit in it, and that a ruler's spans are in order, are checked on every call.
+wrong the period and all else that the packer learned. [proved.stet](proved.stet) has the claim, which calls
+the real coder and decoder of a strip.
+- The proof hands the decoder the block's tables, pulse times and channel numbers directly. Writing those as
+  bytes and reading them back is only tested, and so is putting strips into blocks and blocks into a recording.
+- It assumes that the packer's plan fits the block, as in having pulse times for all of its clicks. That's only tested.
+- That the coder's tables aren't overfull, and that its stretches of steady period are in order, are checked on
+  every call.
 
-**Rounding doesn't build up.** A pulse's time is less than one of the tagger's ticks from its unrounded
-time by the fixed-point period, after any number of pulses, as long as that fits in an `Int`.
+**Rounding doesn't build up.** However many pulses have passed, a pulse's time is within one of the tagger's
+steps of what the stored period gives without rounding, as long as that fits in an `Int`.
 
-**No bytes make unpacking panic or hang,** in any of the five formats, short of running out of memory.
-- For an Unpacker, that's until it has read 2^56 bytes, when its offset overflows.
-- For `unpack`, it's proved of reading the frames and of decoding each block. The prover can't see into
-  std's `parallel.parts`, which shares the blocks among the cores, so the call of that is only tested.
-- `unpack` never returns more than `max_clicks` clicks.
-- No block is accepted unless its checksum matches. That doesn't stop a deliberate forgery from
-  decoding to other clicks.
+**No bytes make unpacking panic or hang,** in any of the five formats.
+- For an Unpacker, that's until it has read 2^56 bytes.
+- For `unpack`, it's proved of finding the blocks and of decoding each. Sharing them among the cores is only tested.
 
-**A window picks the right blocks, and the right clicks from each.**
-- A block in today's format is only accepted if it has as many clicks as its header says, all within its
-  header's span. That the span is no wider than the clicks is checked too, but that check is only tested.
-- A window meets every span that could hold one of its clicks. It meets none that's wholly before or after
-  it under the delay of each channel that it takes, and none at all if its times or its set of channels are
-  empty. It asks for a block's body only if it meets that block's span.
-- A block at a time, in today's format, each block has just the clicks that unpacking it and filtering by
-  corrected times give, in order, each with its own channel and exactly its corrected time. Going through all the
-  blocks that it meets, joining their clicks, and the spans of older formats are only tested.
-- Picking a block's clicks is only refused for a wanted one whose corrected time doesn't fit in an `Int`. With no
-  delays, or only delays of 0, it's never refused and changes no click.
-- A window never returns more than `max_clicks` clicks.
+**No bytes make opening or a window panic or hang,** if your own reading doesn't. That's so even if the bytes
+change or fall short between reads. [proved.stet](proved.stet) has the claim.
+- Opening would panic after 2^46 blocks.
+- For a window that's taken all at once, it's proved of choosing, decoding and filtering each block, and that
+  joining them stays in bounds. Sharing them among the cores is only tested.
 
-**No bytes make opening or a window panic or hang,** short of running out of memory, and if your own reading
-doesn't. That's so even if the bytes change or fall short between reads. [proved.stet](proved.stet) has the claim.
-- Opening would panic after 2^46 blocks, when its count of clicks overflows.
-- For a window that's taken all at once, it's proved of its own indexes and sums, and of decoding and filtering
-  each block. The call of std's `parallel.map_parts` is only tested.
+**A block is only decoded if it passes its checks.**
+- Its body has to match its checksum, which doesn't stop a deliberate forgery. The checks of a header's own
+  checksums, and of the blocks' order, are only tested.
+- In today's format, it has to have as many clicks as its header says, all within its header's span of time. That
+  the span is no wider than the clicks is checked too, but that check is only tested.
+
+**`unpack` and a window never return more than `max_clicks` clicks.**
+
+**A window's rules for choosing blocks and clicks are right.** That a whole window gives you the right clicks is
+only tested.
+- The rule for blocks never passes over a span that could hold a wanted click. A window only reads a block if
+  its span has one of the window's times, under the delay of some channel that the window takes.
+- The rule for clicks keeps just the wanted ones of a block, in order, each with its own channel and exactly its
+  corrected time. It only refuses a wanted click whose corrected time doesn't fit in an `Int`. With no delays, or
+  only delays of 0, it never refuses, and changes no click.
+- For `recording.blocks` in today's format, decoding a block and then applying that rule is proved too. For
+  `recording.clicks`, and for older formats, it's only tested.
+- Listing the blocks on opening, going through all that a window needs, and joining their clicks are only tested.
+  So are a recording's `click_count`, `earliest` and `latest`.
 
 **Streaming holds little.**
-- A Packer holds back fewer than a block's clicks, and none after `flush`. Its count of the clicks in
-  full blocks and held back is right. That each block gets the right clicks is only tested.
-- After a `push`, an Unpacker has every byte that it hasn't read, and no more than as many again that
-  it has.
-- Whatever the bytes, `next` only asks for more while fewer than 16,777,268 are unread, which is a
-  header and the largest body. That a header which claims a larger one is refused as damaged as soon as
-  it arrives, and that no packed block is so large, are only tested.
+- A Packer holds back fewer than a block's clicks, and none after `flush`. It makes the right number of full
+  blocks. That each gets the right clicks is only tested.
+- After a `push`, an Unpacker holds every byte that it hasn't read, and at most twice that many in all.
+- Whatever the bytes, `next` never waits for more once 16,777,268 are unread, which is a header and the largest
+  body. That a header which claims a larger body is refused at once, and that no packed block is so large, are
+  only tested.
 
 ## What's only tested
 - That a whole recording comes back exactly, headers and frames included, and that the bytes are as
