@@ -1,13 +1,5 @@
 # Notes
 
-## Open questions
-- **May a corrected time that doesn't fit in an `Int` have a problem of its own?** A wild time or a huge delay
-  can make one, in a window that lacks a start or an end. Rules 10, 12 and 17 leave nothing but to fail. For now
-  it fails as `too_many_clicks`, whose message is then misleading. A new problem would be clearer, but any
-  program with a `match` on all of the problems would need an edit, even if it gives no delays.
-- **Is it all right that `delays` is a fourth field of Window?** Code that makes or reads a Window needs no edit.
-  But a pattern that takes one apart by naming all three old fields, with no `..`, has to add `delays: _`.
-
 ## Rules that must always hold
 1. I get back every click with its exact time and channel, in my order, ties and strays included, on
    my tagger's steps or off them.
@@ -69,9 +61,10 @@
 - A window that can hold no click, by its times or its empty set of channels, reads nothing. Otherwise its
   channels only affect which blocks it reads by their delays. A header doesn't say which channels fired, so a
   window that takes all channels allows for each of its delays, and for 0.
-- In one block, damage is reported ahead of a corrected time that doesn't fit. None of that block's clicks are given.
+- In one block, damage is reported first, then a corrected time that doesn't fit, and then too many clicks. None of
+  that block's clicks are given.
 - A window that has too many clicks fails at the offset of the block that takes it past the limit. If that
-  block or an earlier one that it needs is damaged, it fails as damaged.
+  block or an earlier one that it needs is damaged, or has a corrected time that doesn't fit, it fails for that.
 - Taken all at once, a window reads several of its blocks before it unpacks them. So a read that fails can be
   reported ahead of damage or too many clicks in an earlier block.
 - A block at a time, a window stays at a block that has failed. Asking again reads that block again.

@@ -129,7 +129,7 @@ channel 2 at 8000000 ps
   `rhythm` is the one that unpacking gives.
 - A block is read if its span meets the window under the delay of some channel that the window takes.
 - If a click that you want has a corrected time that doesn't fit in an `Int`, the window fails at its block,
-  with the problem `too_many_clicks`, however you take it. That can't happen if it has both a `start` and an `end`.
+  with the problem `time_overflow`, however you take it. That can't happen if it has both a `start` and an `end`.
 
 ## Which period is reported
 Each block from an Unpacker has a `rhythm` with the laser's `period`, or none if it's plain gaps. Your

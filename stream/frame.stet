@@ -38,6 +38,7 @@ pub table Problem | description: Str {
   trailing_bytes  | "there's more data after the recording's end"
   too_many_clicks | "the recording has more than max_clicks clicks"
   bad_read        | "a read didn't give the bytes that were asked for"
+  time_overflow   | "a corrected time doesn't fit in an Int"
 }
 
 // `offset` is where the frame with the problem starts, in bytes from the start of the recording.

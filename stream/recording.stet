@@ -29,10 +29,6 @@ type Entry { offset: Size, header: Header, summary: Summary }
 
 fn Entry.place(self) -> Place { Place { offset: @offset } }
 
-// How a window fails if it wants a click whose corrected time doesn't fit in an Int. A case of its
-// own would break each user's `match` on a Problem. NOTES.md asks about that.
-const time_overflow = Problem.too_many_clicks
-
 // Opens a recording of `size` bytes, by reading its headers. One in an older format is unpacked.
 // `read_range(offset, count)` has to return just those bytes, or none if they aren't all there.
 pub fn Recording.open<E>(size: Size, read_range: fn(Size, Size) -> List<u8>? fails E) -> Recording
@@ -175,7 +171,7 @@ fn Entry.sift_into(self, window: Window, body: [u8], edit room: [Click]) -> Sift
     return :refused(:damaged)
   }
 
-  count = window.sift(@summary, edit room) else return :refused(time_overflow)
+  count = window.sift(@summary, edit room) else return :refused(:time_overflow)
   :kept(count)
 }
 
@@ -225,7 +221,7 @@ fn Entry.block_for(self, window: Window, body: [u8]) -> Block? fails Error {
   }
 
   var block = @place().block_of(Frame { header: @header, body })
-  count = window.sift(@summary, edit block.clicks) else fail @place().error(time_overflow)
+  count = window.sift(@summary, edit block.clicks) else fail @place().error(:time_overflow)
   trim(edit block.clicks, count)
   if block.clicks.is_empty() { none } else { block }
 }

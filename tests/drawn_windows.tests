@@ -125,7 +125,7 @@ test "a window with delays is what correcting and filtering give, up to a time t
     for at, block in unpacked {
       if meets(window, block.clicks) { met.push(at) }
       clicks = given_by(window, block.clicks) else {
-        refusal = Error { problem: :too_many_clicks, offset: offset_of(frames, at) }
+        refusal = Error { problem: :time_overflow, offset: offset_of(frames, at) }
         break
       }
 

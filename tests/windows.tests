@@ -296,13 +296,45 @@ test "a window reads no block between its delays, or for a channel that it doesn
 test "a corrected time that doesn't fit in an Int fails just the windows that want it" {
   var w = opened(in_thousands(moved_clicks()))
   outward = Window { delays: Map.of_pairs([(1, 1), (2, -1)]) }
-  w.expect_refused(Window { ..outward, start: Int.max_value() }, [], :too_many_clicks, 0)
+  w.expect_refused(Window { ..outward, start: Int.max_value() }, [], :time_overflow, 0)
   before = Click { channel: 1, time: -1 }
-  w.expect_refused(Window { ..outward, end: 0 }, [before], :too_many_clicks, 9)
+  w.expect_refused(Window { ..outward, end: 0 }, [before], :time_overflow, 9)
 
   w.expect_window(Window { ..outward, start: Int.min_value(), end: 0 }, [before], [0, 9])
   w.expect_window(Window { ..outward, start: 1 << 62, end: Int.max_value() }, [], [0])
   w.expect_window(Window { ..outward, end: 0, channels: Set.of([i32(3)]) }, [], [9])
+}
+
+test "a corrected time that doesn't fit has a problem of its own, which says so" {
+  var w = opened(in_thousands(w_clicks()))
+  window = Window { delays: Map.of_pairs([(2, Int.min_value())]) }
+  w.expect_refused(window, [], :time_overflow, 0)
+  expect "{Error { problem: :time_overflow, offset: 0 }}"
+    == "a corrected time doesn't fit in an Int, at byte 0"
+
+  others = w_clicks().filter(click => click.channel != 2)
+  expect others.size == 6667
+  w.expect_window(Window { ..window, channels: Set.of([i32(1), 3]) }, others, numbers(0, 9))
+}
+
+// Click 2,500 is the first that doesn't fit.
+const far_ahead = -9_223_372_036_823_524_682
+
+test "in one block, damage is reported first, then a time that doesn't fit, then too many clicks" {
+  var w = opened(in_thousands(w_clicks()))
+  window = Window { delays: Map.of_pairs([(2, far_ahead)]) }
+  given = w_clicks()[..2000].map(click => {
+    if click.channel == 2 { Click { ..click, time: click.time - far_ahead } } else { click }
+  })
+
+  (second, third) = (offset_of(w.frames, 1), offset_of(w.frames, 2))
+  w.expect_refused(window, given, :time_overflow, 2)
+  expect w.refusal(window, 2100) == Error { problem: :time_overflow, offset: third }
+  expect w.refusal(window, 1500) == Error { problem: :too_many_clicks, offset: second }
+
+  w.shelf.bytes[third + 60] ^= 1
+  w.expect_refused(window, given, :damaged, 2)
+  expect w.refusal(window, 2100) == Error { problem: :damaged, offset: third }
 }
 
 test "the largest delays are exact" {
