@@ -5,7 +5,7 @@ import random { Rng }
 import ../demo/lab { Detector, Setup, Tagger }
 import ../model/choice
 import ./batches { of_clicks }
-import ./reading { blocks_of, draw }
+import ./reading { blocks_of, draw, pulse_time }
 
 // Returns each block's channels that have partners, with those partners, in order.
 fn partners_in(clicks: [Click]) -> List<List<(i32, i32)>> {
@@ -174,4 +174,33 @@ test "a real pair is reported, bright or dim, and nothing else is" (seed: Int) {
   if is_crowded and blocks_of(clicks)[0].rhythm is none { return }
   found = partners_in(clicks)[0]
   expect found == [(0, 1)] or found == [(0, 1), (1, 0)]
+}
+
+// Channel 1 follows a fifth of channel 0's clicks, and the pixels share another three tenths.
+fn herald_with(pixels: Int) -> List<Click> {
+  var clicks = List<Click>(), x = 1, pulse = 0
+  while clicks.size < 4 * block_size {
+    pulse += 5 + draw(edit x) % 200
+    clicks.push(Click { channel: 0, time: pulse_time(pulse) + draw(edit x) % 100 })
+    tenth = draw(edit x) % 10
+    if tenth >= 5 { continue }
+    channel = if tenth < 2 { 1 } else { 2 + draw(edit x) % pixels }
+    clicks.push(Click {
+      channel: i32(channel),
+      time: pulse_time(pulse) + 1000 + draw(edit x) % 100,
+    })
+  }
+
+  clicks.truncate(4 * block_size)
+  clicks
+}
+
+test "a herald keeps its partner if it also fires with many dim pixels" {
+  set_time_limit(120s)
+  pixels = each(32, 64, 128)
+  clicks = herald_with(pixels)
+  expect pixels != 64
+    or clicks[..3].map(it => (it.channel, it.time))
+      == [(0, 950_122), (0, 1_475_084), (19, 1_476_048)]
+  expect partners_in(clicks) == [[(0, 1)], [(0, 1)], [(0, 1)], [(0, 1)]]
 }

@@ -120,3 +120,6 @@ pub fn draw(edit x: Int) -> Int {
   x = 48_271 * x % 2_147_483_647
   x
 }
+
+// When the owner's laser fires this pulse. Its period is 12,500.37 ps.
+pub fn pulse_time(pulse: Int) -> Int { 1_250_037 * pulse / 100 }
