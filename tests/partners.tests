@@ -204,3 +204,33 @@ test "a herald keeps its partner if it also fires with many dim pixels" {
       == [(0, 950_122), (0, 1_475_084), (19, 1_476_048)]
   expect partners_in(clicks) == [[(0, 1)], [(0, 1)], [(0, 1)], [(0, 1)]]
 }
+
+// A herald's other photon goes to one of a few detectors, or to any pixel of a camera. Each of
+// those has its own cable. Returns the clicks, and how many of the herald's pairs each channel has.
+fn heralded_clicks(edit rng: Rng) -> (List<Click>, Map<i32, Int>) {
+  (detectors, pixels) = (rng.between(1, 3), any_of(edit rng, [1, 14, 15, 40, 250, 300, 5000]))
+  (pixel_share, paired) = (any_of(edit rng, [0.1, 0.6, 0.9]), 0.3 + 0.7 * rng.float())
+  lags = List.filled_by(detectors + 1, _ => any_of(edit rng, [0, 0, 1, 7]))
+  step = any_of(edit rng, [8, 8, 625])  // The tagger's, in eighths of a picosecond.
+  count = any_of(edit rng, [10_000, 40_000, block_size])
+  var clicks = List<Click>(), pairs = Map<i32, Int>(), pulse = 0
+  while clicks.size < count - 1 {
+    pulse += 10 + rng.below(200)
+    clicks.push(Click { channel: 0, time: pulse_time(pulse) + rng.below(300) })
+    if not rng.chance(paired) { continue }
+    path = if rng.chance(pixel_share) { detectors } else { rng.below(detectors) }
+    channel = i32(1 + path + if path == detectors { rng.below(pixels) } else { 0 })
+    clicks.push(Click { channel, time: pulse_time(pulse + lags[path]) + 1000 + rng.below(300) })
+    pairs.increment(channel)
+  }
+
+  (clicks.map(it => Click { ..it, time: it.time * 8 / step * step / 8 }), pairs)
+}
+
+test "a herald's partner is the channel that follows it most, however many others do" (seed: Int) {
+  set_time_limit(120s)
+  var rng = random.new(seed)
+  (clicks, pairs) = heralded_clicks(edit rng)
+  [(0, partner)] = partners_in(clicks)[0] else panic("just the herald should have a partner")
+  expect pairs.get(partner) == pairs.values().max()
+}
