@@ -1,5 +1,10 @@
 # Notes
 
+## Open questions
+- **Should a partner that's too dim to be listed be named?** A block only has room to name the channels that it
+  learns separately. So one with under 512 clicks, behind 16 busier ones, is passed over, even if it would beat
+  chance by most. README.md gives that as a limit. Naming it would take a new format, or tables of its own.
+
 ## Rules that must always hold
 1. I get back every click with its exact time and channel, in my order, ties and strays included, on
    my tagger's steps or off them.
@@ -15,7 +20,8 @@
 7. A recording that's pieced together from different ones is refused, unless it's byte for byte one of
    them, or all of its pieces are in PHO3 or older formats.
 8. Whatever bytes I push, an Unpacker never waits for a body of more than 16,777,216 bytes.
-9. Detectors that fire independently aren't called partners, within README.md's limits.
+9. A channel's partner is the one that README.md's rule gives, however many dim channels there are. Detectors
+   that fire independently aren't called partners. Both hold within README.md's limits.
 10. A window gives exactly the clicks that I'd get by unpacking everything, subtracting its delays and keeping
     those with its times and channels, in recorded order, or it fails. It never quietly gives fewer. If the bytes
     change after opening, those are the clicks of the recording as it was opened. The one limit is forgery: a

@@ -164,6 +164,8 @@ So independent detectors under a steady laser have none, at up to one click in f
 limits are:
 - It's a statistical test. Of 145,000 drawn blocks, two had a partner by luck, so trust one that recurs.
 - A short block has fewer pairs to show. It takes at least 17 in one order.
+- Only the channels that a block's `rhythm` lists have partners, or are partners. Those are its 16 busiest, and up to
+  255 if they have 512 clicks in it. Any number of dimmer ones may fire too.
 - From a lag of two pulses on, a pair only counts if no other click comes between. So in a bright light,
   a partner at the end of a long cable can be missed. So can one whose pairs are spread over several lags.
 - Two channels that both keep a regular pace, as overloaded detectors do, need more pairs, since they stay
@@ -291,7 +293,8 @@ only tested.
 - Finding the rhythm, following its drift, learning each channel, and falling back on plain gaps. A
   drifting laser with one detector packs to within 0.1 bit a click of its entropy.
 - That lasers of 10 Hz to 100 kHz are reported and pack about as a 1 MHz one does, on drawn ones.
-- Partners, on drawn detectors that are independent or paired, with cables, pauses, ringing and overload.
+- Partners, on drawn detectors that are independent or paired, with cables, pauses, ringing and overload, and on
+  heralds with up to 5,000 dim pixels.
 - Finding the laser behind a tagger's steps, strays or overloaded detectors, on drawn ones of each.
 - That older recordings still open. One is stored for PHO1, and eleven for each later format, with
   every coding. The versions whose formats those were wrote them.

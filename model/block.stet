@@ -60,7 +60,7 @@ fn write(batched: Batch, legend: Legend, take chosen: Choice, edit out: List<u8>
   ((blinds, by_laser), coded) = parallel.both_complete(
     () => parallel.both_complete(
       () => told else plan.all_blinds(batched, given.timing),
-      () => chosen.laser.map(timing => plan.all_partners(batched, timing)),
+      () => chosen.laser.map(timing => plan.all_partners(batched, timing, legend.channels.size)),
     ),
     () => parallel.filled_by(strip_count, at => {
       strip.encode(batched, given, pairings, coders, at * strip_size, expected_bytes)
@@ -78,7 +78,7 @@ fn write(batched: Batch, legend: Legend, take chosen: Choice, edit out: List<u8>
   }
 
   if followers is some(counted) {
-    found = by_laser else partners.of(counted, regularities)
+    found = by_laser else partners.of(counted, regularities, legend.channels.size)
     for lane, blind in blinds { Habit { blind, partner: found[lane] }.write(edit out) }
   }
 

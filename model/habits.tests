@@ -24,7 +24,7 @@ fn learned(made: [(Int, u8)]) -> List<Habit> {
     followers.count(lanes[start..end], pulses[start..end])
   }
 
-  told = partners.of(followers, watcher.regularities())
+  told = partners.of(followers, watcher.regularities(), 3)
   List.filled_by(3, lane => Habit { blind: watcher.blinds()[lane], partner: told[lane] })
 }
 

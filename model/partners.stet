@@ -7,15 +7,22 @@ import ./habits { Followers, Partner, lag_count }
 
 const min_excess = 16
 
-// Returns each lane's partner. Their `regularities` may be from a sample of the clicks.
-pub fn of(followers: Followers, regularities: [F64]) -> List<Partner?> {
-  require followers.counts_crowds
+// Returns each lane's partner, from among the first `named` lanes. The shared lane isn't one
+// channel, and its many together could outdo any. `regularities` may be from a sample of the
+// clicks.
+pub fn of(followers: Followers, regularities: [F64], named: Size) -> List<Partner?> {
+  require followers.counts_crowds, named <= followers.lane_count
 
-  List.filled_by(followers.lane_count, lane => partner_of(lane, followers, regularities))
+  List.filled_by(followers.lane_count, lane => partner_of(lane, followers, regularities, named))
 }
 
-simd fn partner_of(own_lane: Int, followers: Followers, regularities: [F64]) -> Partner? {
-  counts = followers.of(own_lane)
+simd fn partner_of(
+  own_lane: Int,
+  followers: Followers,
+  regularities: [F64],
+  named: Size,
+) -> Partner? {
+  counts = followers.of(own_lane)[..named * lag_count]
   var partner: Partner? = none, best_excess = 0.0, at = 0
   while counts[at..].find_where(count => count > min_excess) is some(skipped) {
     (lane, lag) = ((at + skipped) / lag_count, (at + skipped) % lag_count)

@@ -75,12 +75,12 @@ pub fn all_blinds(batch: Batch, timing: Timing) -> List<Int> {
   watch(batch, timing, starts, _ => {}, counts_repeats: false).blinds()
 }
 
-// Returns each lane's partner, from every click.
-pub fn all_partners(batch: Batch, timing: Timing) -> List<Partner?> {
+// Returns each lane's partner among the `named` lanes, from every click.
+pub fn all_partners(batch: Batch, timing: Timing, named: Size) -> List<Partner?> {
   var followers = Followers(batch.lane_count, counts_crowds: true)
   starts = sampled_runs(batch.times.size, batch.times.size)
   watcher = watch(batch, timing, starts, clicks => clicks.count_followers(edit followers))
-  partners.of(followers, watcher.regularities())
+  partners.of(followers, watcher.regularities(), named)
 }
 
 fn watch(
