@@ -5,7 +5,7 @@ import random { Rng }
 import ../demo/lab { Detector, Setup, Tagger }
 import ../model/choice
 import ./batches { of_clicks }
-import ./reading { blocks_of, draw, pulse_time }
+import ./reading { any_of, blocks_of, draw, pulse_time }
 
 // Returns each block's channels that have partners, with those partners, in order.
 fn partners_in(clicks: [Click]) -> List<List<(i32, i32)>> {
@@ -46,8 +46,6 @@ test "a real pair is reported among independent detectors, and they aren't" {
   (alone, paired) = each((20, 100), (200, 1000), (5, 100))
   for found in partners_in(three_blocks(4, alone, paired)) { expect found == [(1, 2), (2, 1)] }
 }
-
-fn any_of<T: Copy>(edit rng: Rng, choices: [T]) -> T { choices[rng.below(choices.size)] }
 
 // Detectors that each click at up to one pulse in five, with any cables, decays and blind times.
 fn independent(edit rng: Rng, count: Size) -> Setup {

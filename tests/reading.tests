@@ -2,6 +2,7 @@
 
 import crc
 import photons { Block, Click, Error, Packer, Rhythm, Unpacker }
+import random { Rng }
 import xxh
 import ../stream/frame
 
@@ -123,3 +124,15 @@ pub fn draw(edit x: Int) -> Int {
 
 // When the owner's laser fires this pulse. Its period is 12,500.37 ps.
 pub fn pulse_time(pulse: Int) -> Int { 1_250_037 * pulse / 100 }
+
+// Every block has to report this period, to within 0.01 ps, and together they have to be this small.
+pub fn expect_laser(clicks: [Click], period: F64, max_bits: F64) {
+  blocks = blocks_of(clicks)
+  wrong = blocks
+    .map(block => block.rhythm?.period)
+    .filter(told => not (told is some(found) and (found - period).abs() <= 0.01))
+  expect wrong == []
+  expect blocks.sum(block => block.bits) / F64(blocks.size) <= max_bits
+}
+
+pub fn any_of<T: Copy>(edit rng: Rng, choices: [T]) -> T { choices[rng.below(choices.size)] }

@@ -2,7 +2,7 @@
 
 import photons { Click, block_size }
 import random { Rng }
-import ./reading { blocks_of, draw }
+import ./reading { any_of, blocks_of, draw }
 
 // With `has_strays`, every tenth click is one.
 fn steady(period: Int, blocks: Size, has_strays: Bool) -> List<Click> {
@@ -46,8 +46,6 @@ test "every block reports a slow laser behind a free-running tagger" {
   clicks = steady(period, 2, false).map(it => Click { ..it, time: it.time * 8 / 625 * 625 / 8 })
   expect_found(clicks, period, 4.8)
 }
-
-fn any_of<T: Copy>(edit rng: Rng, choices: [T]) -> T { choices[rng.below(choices.size)] }
 
 // A block of light that any laser could give. The lab's floats are too coarse for weeks of it.
 data Light {
