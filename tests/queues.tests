@@ -1,7 +1,9 @@
 // Gives each buffer's clicks a channel at a time, as a tagger with a queue for each channel does.
 
 import photons { Click, block_size }
-import ./reading { draw, expect_laser, pulse_time }
+import random { Rng }
+import ../demo/lab { Detector, Setup, Tagger }
+import ./reading { any_of, blocks_of, draw, expect_laser, pulse_time }
 
 fn in_buffers(clicks: [Click], size: Size) -> List<Click> {
   clicks.chunks(size).map(buffer => buffer.sorted_by(click => click.channel)).flatten()
@@ -20,4 +22,47 @@ test "a laser is found if each buffer's clicks come a channel at a time" {
   expect size != 2048
     or clicks[..2].map(it => (it.channel, it.time)) == [(0, 3_162_680), (0, 4_837_682)]
   expect_laser(clicks, 12_500.37, max_bits)
+}
+
+// With `has_pair`, channel 0 follows channel 1, and each buffer then has them the other way round.
+fn any_setup(edit rng: Rng, has_pair: Bool) -> Setup {
+  (count, lifetime) = (any_of(edit rng, [2, 3, 16, 64]), any_of(edit rng, [0.0, 1000.0]))
+  photons = any_of(edit rng, [0.01, 0.15]) / F64(count)
+  var detectors = List.filled_by(count, at => {
+    Detector { channel: i32(at), photons, strays: photons / 50.0, delay: 150.0 * F64(at), lifetime }
+  })
+
+  if has_pair { (detectors[0].delay, detectors[1].lifetime) = (2000.0, 0.0) }
+  Setup {
+    detectors,
+    wander: any_of(edit rng, [0.0, 1e-7]),
+    pairs: if has_pair { photons } else { 0.0 },
+  }
+}
+
+test "buffers of any size change neither the period nor the partners, and cost little" (
+  seed: Int,
+  has_pair: Bool,
+) {
+  set_time_limit(120s)
+  var rng = random.new(seed)
+  setup = any_setup(edit rng, has_pair)
+  tagger = Tagger { step: any_of(edit rng, [1.0, 1.0, 78.125]), counts_from_pulse: rng.chance(0.5) }
+  var light = setup.retime(setup.record(any_of(edit rng, [40_000, block_size]), seed), tagger)
+
+  // After a pause, the laser has another phase.
+  if rng.chance(0.3) {
+    for edit click in light[rng.below(light.size)..] { click.time += 625 * 100_000_007 }
+  }
+
+  size = (4.0 + 13.0 * rng.float()).exp2().to_int_clamped()
+  block = blocks_of(in_buffers(light, size))[0]
+  rhythm = block.rhythm else panic("the laser wasn't found")
+  expect (rhythm.period - setup.period).abs() < 0.01
+
+  partners = rhythm.channels.filter_map(it => it.partner.map(other => (it.channel, other)))
+  expect partners == if has_pair { [(1, 0)] } else { [] }
+
+  // Buffers part a pair's clicks, which then can't be coded together.
+  expect has_pair or block.bits < blocks_of(light)[0].bits + 2.0
 }
