@@ -59,6 +59,8 @@
   whole block. Partners come from the whole block. Both are reported even where using them saves nothing.
 - In a block that's coded by the tagger's steps, a partner's lag is in the pulses of any slower rhythm
   that was found, and otherwise in steps.
+- Where clicks come out of order but each channel's own don't, partners go by their times, and not by their order.
+  That's unless no click is more than three places out.
 - The same clicks with the same flushes give the same bytes.
 - An Unpacker gives every whole block before a cut, damage or a block that's out of order, and nothing
   after it.

@@ -16,7 +16,8 @@ fn main() {
 }
 ```
 
-A channel is any `i32`, and a time any `Int` of picoseconds. Clicks may tie, or be out of order.
+A channel is any `i32`, and a time any `Int` of picoseconds. Clicks may tie, or be out of order, as when
+each of a tagger's buffers comes a channel at a time.
 
 | Call | What it does |
 |-|-|
@@ -217,6 +218,11 @@ rhythm in these cases, which costs the block its period and a few bits a click:
 - More than about three clicks in four are strays, or more than half if the decay fills much of the period.
 - The phase slips by about half a period within 128 clicks.
 - Each channel clicks less than about once in a million pulses, or once in 50,000 if half are strays.
+- Buffers come a channel at a time, and each channel's own clicks are out of order too, as when the clock wraps.
+
+Such buffers otherwise give the period and partners that the same clicks would in order of time. They take up to
+three times as long to pack. They're larger by up to about two bits a click, or by more if they part pairs, or if
+the laser drifts within a buffer of many channels.
 
 A steady laser of 10 Hz or more isn't missed for being slow, and its blocks pack as evenly as a fast
 one's. But its clicks are too sparse to follow a tagger's step that isn't whole picoseconds, so such a
@@ -296,6 +302,7 @@ only tested.
 - Partners, on drawn detectors that are independent or paired, with cables, pauses, ringing and overload, and on
   heralds with up to 5,000 dim pixels.
 - Finding the laser behind a tagger's steps, strays or overloaded detectors, on drawn ones of each.
+- That buffers of any size, a channel at a time, change neither the period nor the partners.
 - That older recordings still open. One is stored for PHO1, and eleven for each later format, with
   every coding. The versions whose formats those were wrote them.
 - That the lab's recordings get the same period as from the plain packer of the second format, in at

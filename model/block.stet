@@ -39,7 +39,7 @@ pub fn encode(edit clicks: Intake, edit out: List<u8>) {
   claim clicks.count == 0
 
   clicks.drain((batched, legend) => {
-    write(batched, legend, choice.smallest(batched, F64(legend.tick)), edit out)
+    write(batched, legend, choice.smallest(batched, legend), edit out)
   })
 }
 
@@ -78,7 +78,8 @@ fn write(batched: Batch, legend: Legend, take chosen: Choice, edit out: List<u8>
   }
 
   if followers is some(counted) {
-    found = by_laser else partners.of(counted, regularities, legend.channels.size)
+    found =
+      chosen.partners else by_laser else partners.of(counted, regularities, legend.channels.size)
     for lane, blind in blinds { Habit { blind, partner: found[lane] }.write(edit out) }
   }
 

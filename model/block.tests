@@ -154,7 +154,7 @@ const free_running = Tagger { step: 78.125, counts_from_pulse: false }
 
 fn coding_for(clicks: [Click]) -> Coding {
   (batched, legend) = of_clicks(clicks)
-  coding_of(choice.smallest(batched, F64(legend.tick)))
+  coding_of(choice.smallest(batched, legend))
 }
 
 test "a step that isn't whole picoseconds costs a bit at most, and habits are still in pulses" {
@@ -201,7 +201,7 @@ const saturated = Setup {
 test "a laser that saves nothing over the steps alone is still reported, for a few bytes" {
   clicks = saturated.retime(saturated.record(10_000), free_running)
   (batched, legend) = of_clicks(clicks)
-  chosen = choice.smallest(batched, 1.0)
+  chosen = choice.smallest(batched, legend)
   expect coding_of(chosen) == :by_steps
   var by_steps_alone = List<u8>()
   write(batched, legend, Choice { ..chosen, noted_period: none }, edit by_steps_alone)

@@ -7,14 +7,21 @@ import ../rhythm/grid { Period }
 import ../rhythm/search { Beat, Beats }
 import ../rhythm/ruler { Ruler }
 import ../rhythm/steps as exact_steps
-import ./batch { Batch }
+import ./batch { Batch, Legend }
+import ./habits { Partner }
 import ./layout { Timing }
 import ./plan { Plan }
+import ./queues
 
 // If there's a `laser`, the plan's pulses are the tagger's steps, and that's how a slower rhythm
 // would split the times. If there's a `noted_period` too, that rhythm is reported, and its period
-// is that many steps.
-pub data Choice { plan: Plan, laser: Timing? = none, noted_period: Period? = none }
+// is that many steps. There are `partners` if they can't be counted in the order that clicks came.
+pub data Choice {
+  plan: Plan,
+  laser: Timing? = none,
+  noted_period: Period? = none,
+  partners: List<Partner?>? = none,
+}
 
 // Every timing is tried on a small sample, and those within this many bits a click of the best are
 // tried again on a large one.
@@ -23,28 +30,52 @@ const close_bits = 0.25
 fn small_sample(batch: Batch) -> Size { max(2048, 128 * batch.lane_count) }
 fn large_sample(batch: Batch) -> Size { max(16_384, 512 * batch.lane_count) }
 
-// `tick` is the batch's unit, in picoseconds.
-pub fn smallest(batch: Batch, tick: F64) -> Choice {
-  found = search.beats(batch, tick)
+pub fn smallest(batch: Batch, legend: Legend) -> Choice {
+  (tick, named) = (F64(legend.tick), legend.channels.size)
+  merged = queues.merge(batch, named)
+  in_order = merged?.batch else batch
+  found = search.beats(in_order, tick)
   if found.lasers.is_empty() and found.steps.is_empty() {
     return Choice { plan: plan.learn(batch, Timing {}, large_sample(batch)) }
   }
 
   // Plain gaps come first, so that they win a tie.
-  (gaps, others) =
-    parallel.both_complete(() => rough_plan(batch, Timing {}), () => try_beats(batch, tick, found))
-  var tries: List<Choice> = [Choice { plan: gaps }] + others
+  (gaps, others) = parallel.both_complete(
+    () => Choice { plan: rough_plan(batch, Timing {}) },
+    () => try_beats(in_order, tick, found),
+  )
+
+  queued = merged else return best_of(batch, [gaps] + others, large_sample(batch))
+  as_they_came = others.flat_map(it => {
+    timing = it.plan.layout.timing
+    queued.timings_for(timing).map(each => {
+      Choice {
+        plan: rough_plan(batch, each),
+        laser: it.laser else timing,
+        noted_period: it.noted_period,
+      }
+    })
+  })
+
+  // A sample could miss all of a channel's clicks, since they come together.
+  var best = best_of(batch, [gaps] + as_they_came, batch.times.size)
+  best.partners = best.laser.take().map(timing => plan.all_partners(in_order, timing, named))
+  best
+}
+
+fn best_of(batch: Batch, take tries: List<Choice>, sample_size: Size) -> Choice {
   least = tries.map(it => it.plan.bits).min() else panic("plain gaps are always tried")
   tries.retain(it => it.plan.bits <= least + close_bits * F64(batch.times.size))
   if batch.times.size > large_sample(batch) {
     tries.parallel_each((_, edit it) => {
-      it.plan = plan.learn(batch, it.plan.layout.timing, large_sample(batch))
+      it.plan = plan.learn(batch, it.plan.layout.timing, sample_size)
     })
   }
 
   tries.remove(tries.find_min_by(it => it.plan.bits) else panic("the best is close to itself"))
 }
 
+// `tick` is the batch's unit, in picoseconds.
 fn try_beats(batch: Batch, tick: F64, found: Beats) -> List<Choice> {
   // Exact steps cost nothing to code, so the laser is better found in counts of them than in ticks.
   if exact_steps_of(batch, tick, found) is some(steps) {

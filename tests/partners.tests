@@ -120,7 +120,8 @@ test "no independent detectors have partners" (seed: Int) {
 test "nor do they in a block that's coded by the tagger's steps" {
   var rng = random.new(each(2018, 1558))
   clicks = independent_clicks(edit rng)
-  expect choice.smallest(of_clicks(clicks).0, 1.0).laser is not none
+  (batch, legend) = of_clicks(clicks)
+  expect choice.smallest(batch, legend).laser is not none
   expect not has_partners(clicks)
 }
 

@@ -63,6 +63,32 @@ test "buffers of any size change neither the period nor the partners, and cost l
   partners = rhythm.channels.filter_map(it => it.partner.map(other => (it.channel, other)))
   expect partners == if has_pair { [(1, 0)] } else { [] }
 
-  // Buffers part a pair's clicks, which then can't be coded together.
-  expect has_pair or block.bits < blocks_of(light)[0].bits + 2.0
+  // Buffers part a pair's clicks, which then can't be coded together. Steps that are counted from a
+  // narrow pulse vary by two bits in any order, and take many more spans if it drifts.
+  has_counted_steps = tagger.step > 1.0 and tagger.counts_from_pulse
+  expect has_pair or has_counted_steps or block.bits < blocks_of(light)[0].bits + 2.0
+}
+
+test "a dim channel's few pairs are found in buffers, whichever of the two comes first" {
+  set_time_limit(120s)
+  (herald, dim) = each((i32(0), i32(1)), (i32(1), i32(0)))
+  detectors = [
+    Detector { channel: herald, photons: 0.01 },
+    Detector { channel: dim, delay: 1000.0 },
+  ]
+  light = Setup { detectors: copy detectors, pairs: 1e-5 }.record(block_size)
+  rhythm = blocks_of(in_buffers(light, each(64, block_size)))[0].rhythm
+  expect rhythm is some(found) and found.channels.map(it => it.partner) == [dim, none]
+}
+
+test "wild times don't hide the queues, and a clock that starts again isn't mistaken for them" {
+  set_time_limit(120s)
+  light = lab.pixel_array.record(block_size)
+  var clicks = in_buffers(light, 4096)
+  wild = each(Int.min_value(), 1 << 60)
+  for at in 1000..block_size by 20_000 { clicks[at].time = wild }
+  expect_laser(clicks, lab.pixel_array.period, 22.0)
+
+  restarted = light.map(click => Click { ..click, time: click.time % 4_000_000_000 })
+  expect_laser(in_buffers(restarted, 16), lab.pixel_array.period, 23.0)
 }

@@ -125,7 +125,8 @@ pub fn draw(edit x: Int) -> Int {
 // When the owner's laser fires this pulse. Its period is 12,500.37 ps.
 pub fn pulse_time(pulse: Int) -> Int { 1_250_037 * pulse / 100 }
 
-// Every block has to report this period, to within 0.01 ps, and together they have to be this small.
+// Every block has to report this period, to within 0.01 ps, and together they have to be this
+// small.
 pub fn expect_laser(clicks: [Click], period: F64, max_bits: F64) {
   blocks = blocks_of(clicks)
   wrong = blocks
