@@ -153,6 +153,9 @@ over, if there's a slower one.** These are its limits:
   between the two, or plain gaps.
 - If a bright pulse is only a few steps wide, plain gaps can now and then be smaller than pulses. The
   block is then plain gaps, with no period.
+- **A large camera may have no period.** Pixels with under 512 clicks in a block share one set of tables, but for
+  the 16 busiest. If their cables differ by much of the period, pulses save little. So from about 600 such pixels on,
+  plain gaps or the tagger's steps can be smallest, and from a few thousand on they usually are.
 
 ## Which partner is reported
 **A channel's `partner` is one that fires after it, at one lag of 0 to 31 pulses, clearly more often than
@@ -217,7 +220,8 @@ It locks onto lasers from 10 Hz to 10 GHz, and at 80 MHz with one click in 10,00
 rhythm in these cases, which costs the block its period and a few bits a click:
 - More than about three clicks in four are strays, or more than half if the decay fills much of the period.
 - The phase slips by about half a period within 128 clicks.
-- Each channel clicks less than about once in a million pulses, or once in 50,000 if half are strays.
+- Each channel clicks less than about once in a million pulses, or once in 50,000 if half are strays. Among
+  hundreds of pixels whose cables differ, it's about once in 200,000.
 - Buffers come a channel at a time, and each channel's own clicks are out of order too, as when the clock wraps.
 
 Such buffers otherwise give the period and partners that the same clicks would in order of time. They take up to
@@ -302,6 +306,7 @@ only tested.
 - Partners, on drawn detectors that are independent or paired, with cables, pauses, ringing and overload, and on
   heralds with up to 5,000 dim pixels.
 - Finding the laser behind a tagger's steps, strays or overloaded detectors, on drawn ones of each.
+- That cameras of 200 to 600 pixels report their laser, with drawn cables, and have none under a lamp.
 - That buffers of any size, a channel at a time, change neither the period nor the partners.
 - That older recordings still open. One is stored for PHO1, and eleven for each later format, with
   every coding. The versions whose formats those were wrote them.

@@ -10,6 +10,7 @@ import ../rhythm/steps as exact_steps
 import ./batch { Batch, Legend }
 import ./habits { Partner }
 import ./layout { Timing }
+import ./pixels
 import ./plan { Plan }
 import ./queues
 
@@ -30,11 +31,19 @@ const close_bits = 0.25
 fn small_sample(batch: Batch) -> Size { max(2048, 128 * batch.lane_count) }
 fn large_sample(batch: Batch) -> Size { max(16_384, 512 * batch.lane_count) }
 
+// A laser that's weaker than this may have been smeared by the shared lane.
+const smeared_strength = 0.25
+
 pub fn smallest(batch: Batch, legend: Legend) -> Choice {
   (tick, named) = (F64(legend.tick), legend.channels.size)
   merged = queues.merge(batch, named)
   in_order = merged?.batch else batch
-  found = search.beats(in_order, tick)
+  var found = search.beats(in_order, tick), by_pixel: Batch? = none
+  if found.laser_strength() < smeared_strength and pixels.spread(batch, legend) is some(spread) {
+    seen = merged?.sort(spread) else spread
+    if pixels.beats(seen, tick, found) is some(sharper) { (found, by_pixel) = (sharper, seen) }
+  }
+
   if found.lasers.is_empty() and found.steps.is_empty() {
     return Choice { plan: plan.learn(batch, Timing {}, large_sample(batch)) }
   }
@@ -42,7 +51,7 @@ pub fn smallest(batch: Batch, legend: Legend) -> Choice {
   // Plain gaps come first, so that they win a tie.
   (gaps, others) = parallel.both_complete(
     () => Choice { plan: rough_plan(batch, Timing {}) },
-    () => try_beats(in_order, tick, found),
+    () => try_beats(Trial { batch: in_order, seen: by_pixel else in_order, tick }, found),
   )
 
   queued = merged else return best_of(batch, [gaps] + others, large_sample(batch))
@@ -75,31 +84,36 @@ fn best_of(batch: Batch, take tries: List<Choice>, sample_size: Size) -> Choice 
   tries.remove(tries.find_min_by(it => it.plan.bits) else panic("the best is close to itself"))
 }
 
-// `tick` is the batch's unit, in picoseconds.
-fn try_beats(batch: Batch, tick: F64, found: Beats) -> List<Choice> {
+// Plans are for the `batch`, and beats are found and followed in `seen`. That has the same times,
+// but may tell more of their channels apart. `tick` is their unit, in picoseconds.
+type Trial { batch: read Batch, seen: read Batch, tick: F64 }
+
+fn try_beats(trial: Trial, found: Beats) -> List<Choice> {
+  Trial { batch, tick, .. } = trial
+
   // Exact steps cost nothing to code, so the laser is better found in counts of them than in ticks.
   if exact_steps_of(batch, tick, found) is some(steps) {
     (alone, laser) = parallel.both_complete(
       () => rough_plan(batch, Timing { pulses: steps }),
-      () => in_steps(batch, tick, steps, found.lasers),
+      () => in_steps(trial, steps, found.lasers),
     )
 
     has_laser = laser is not none
     tries = with_laser(batch, alone, laser)
     if has_laser { return tries }
-    return tries + plans_for(batch, tick, found.lasers).map(it => Choice { plan: it })
+    return tries + plans_for(trial, tick, found.lasers).map(it => Choice { plan: it })
   }
 
   tries = parallel
-    .map(found.lasers, beat => laser_plans(batch, tick, beat))
+    .map(found.lasers, beat => laser_plans(trial, beat))
     .flatten()
     .map(it => Choice { plan: it })
   if tries.any(it => has_clean_steps(batch, it.plan)) { return tries }
 
-  var by_steps = plans_for(batch, tick, found.steps)
+  var by_steps = plans_for(trial, tick, found.steps)
   alone = by_steps.remove(by_steps.find_min_by(it => it.bits) else return tries)
   steps = alone.layout.timing.pulses else panic("a beat's plan has pulses")
-  laser = in_steps(batch, tick, steps, found.lasers)
+  laser = in_steps(trial, steps, found.lasers)
   tries + with_laser(batch, alone, laser)
 }
 
@@ -117,8 +131,9 @@ fn exact_steps_of(batch: Batch, tick: F64, found: Beats) -> Ruler? {
 }
 
 // Tries the laser's pulses, with any steps that are counted from them.
-fn laser_plans(batch: Batch, tick: F64, beat: Beat) -> List<Plan> {
-  track = drift.track(batch, beat, unit: tick) else return []
+fn laser_plans(trial: Trial, beat: Beat) -> List<Plan> {
+  Trial { batch, seen, tick } = trial
+  track = drift.track(seen, beat, unit: tick) else return []
   var plans = List<Plan>()
   if comb.follow(track, tick) is some((pulses, steps)) {
     plans.push(rough_plan(batch, Timing { pulses, steps, are_steps_from_pulse: true }))
@@ -137,11 +152,11 @@ fn has_clean_steps(batch: Batch, given: Plan) -> Bool {
 }
 
 // With `steps`, the beats are in counts of those. `unit` is a tick or a step, in picoseconds.
-fn plans_for(batch: Batch, unit: F64, beats: [Beat], steps: Ruler? = none) -> List<Plan> {
+fn plans_for(trial: Trial, unit: F64, beats: [Beat], steps: Ruler? = none) -> List<Plan> {
   parallel
     .map(beats, beat => {
-      pulses = drift.track(batch, beat, steps, unit)?.ruler() else return List<Plan>()
-      [rough_plan(batch, Timing { pulses, steps })]
+      pulses = drift.track(trial.seen, beat, steps, unit)?.ruler() else return List<Plan>()
+      [rough_plan(trial.batch, Timing { pulses, steps })]
     })
     .flatten()
 }
@@ -169,17 +184,18 @@ fn rough_plan(batch: Batch, take timing: Timing) -> Plan {
 
 // Returns the best plan that finds the laser's pulses in counts of these steps, if there's a slower
 // rhythm than theirs.
-fn in_steps(batch: Batch, tick: F64, steps: Ruler, lasers: [Beat]) -> Plan? {
+fn in_steps(trial: Trial, steps: Ruler, lasers: [Beat]) -> Plan? {
+  Trial { seen, tick, .. } = trial
   step = grid.in_ticks(steps.steady_period())
   var slower = lasers.map(beat => Beat { ..beat, frequency: beat.frequency * step })
   if slower.is_empty() {
     // A fast or a faint laser may only show once the steps are out of the way.
-    var counts = batch, remainders = List.filled(batch.times.size, 0)
-    steps.split(0, batch.times, edit counts.times, edit remainders)
+    var counts = copy seen, remainders = List.filled(seen.times.size, 0)
+    steps.split(0, seen.times, edit counts.times, edit remainders)
     found = search.beats(counts, tick * step)
     slower = if found.lasers.is_empty() { found.steps } else { found.lasers }
   }
 
-  var plans = plans_for(batch, tick * step, slower, steps)
+  var plans = plans_for(trial, tick * step, slower, steps)
   plans.remove(try plans.find_min_by(it => it.bits))
 }

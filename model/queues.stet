@@ -51,6 +51,11 @@ inline fn Queue.add(edit self, time: Int) {
   @reached = max(@reached, min(time, replace(edit @last, time)))
 }
 
+// Puts the same clicks in order of time, with the lanes that they have in another batch.
+pub fn Merged.sort(self, other: Batch) -> Batch {
+  Batch { ..@batch, lane_count: other.lane_count, lanes: @order.map(at => other.lanes[at]) }
+}
+
 // Returns the ways to use a timing of the merged clicks on the clicks as they came. Small buffers
 // can keep its spans. Large ones go back over several of them for each channel.
 pub fn Merged.timings_for(self, timing: Timing) -> List<Timing> {

@@ -52,6 +52,8 @@ pub data Beat { frequency: F64, strength: F64 }
 // that's too fast to tell from it.
 pub data Beats { lasers: List<Beat> = [], steps: List<Beat> = [] }
 
+pub fn Beats.laser_strength(self) -> F64 { @lasers.map(beat => beat.strength).max() else 0.0 }
+
 // Returns a few frequencies that are worth trying. `tick` is the batch's unit, in picoseconds.
 pub fn beats(batch: Batch, tick: F64) -> Beats {
   sampler = Sampler(batch)
