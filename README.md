@@ -222,6 +222,8 @@ rhythm in these cases, which costs the block its period and a few bits a click:
 - The phase slips by about half a period within 128 clicks.
 - Each channel clicks less than about once in a million pulses, or once in 50,000 if half are strays. Among
   hundreds of pixels whose cables differ, it's about once in 200,000.
+- Its light comes in bursts, and they're under about 50 pulses long, or have fewer than about five clicks each, or
+  are never closer than a thousand times their length.
 - Buffers come a channel at a time, and each channel's own clicks are out of order too, as when the clock wraps.
 
 Such buffers otherwise give the period and partners that the same clicks would in order of time. They take up to
@@ -307,6 +309,7 @@ only tested.
   heralds with up to 5,000 dim pixels.
 - Finding the laser behind a tagger's steps, strays or overloaded detectors, on drawn ones of each.
 - That cameras of 200 to 600 pixels report their laser, with drawn cables, and have none under a lamp.
+- That bursts of 10 to 1,000 clicks report their laser among strays, and that a lamp's have none.
 - That buffers of any size, a channel at a time, change neither the period nor the partners.
 - That older recordings still open. One is stored for PHO1, and eleven for each later format, with
   every coding. The versions whose formats those were wrote them.

@@ -13,11 +13,19 @@ pub type Sampler {
   lanes_apart: F64,  // About how many clicks there are from one to the next in its lane.
   min_lag: Int,
   pub readonly chunk_time: Int where it >= 0,
+  bursts: Bursts?,
   stamp_shift: Int where 0 <= it < 64,
   stamps: List<u16>,
 }
 
+// If the light comes in bursts, clicks are about `spacing` apart within one, and `far_clicks` of
+// them usually take `far_time`.
+type Bursts { spacing: F64, far_time: Size }
+
 const probes = 128
+
+// This many clicks reach across several bursts, unless those are long enough to track one by one.
+const far_clicks = 1024
 
 pub fn Sampler.new(batch: Batch) -> Sampler {
   (lanes, times) = (batch.lanes[..], batch.times[..])
@@ -45,9 +53,22 @@ pub fn Sampler.new(batch: Batch) -> Sampler {
     lanes_apart: F64(max(quantile(distances, 2), 1)),
     min_lag: max(quantile(gaps, 16), 0),
     chunk_time,
+    bursts: bursts_in(times),
     stamp_shift,
     stamps,
   }
+}
+
+// Returns none if the clicks come about evenly. Three in a row are timed, since pairs aren't
+// bursts.
+fn bursts_in(times: [Int]) -> Bursts? {
+  var threes = List<Int>()
+  for i in 2..times.size by (times.size / probes) | 1 { threes.push(times[i] -% times[i - 2]) }
+  spacing = F64(max(quantile(threes, 4), 1)) / 2.0
+  lengths = times.chunks(far_clicks).map(part => part[part.size - 1] -% part[0])
+  far_time = try Size.of(quantile(lengths, 2))
+  is_uneven = F64(far_time) > 8.0 * spacing * F64(min(far_clicks, times.size))
+  if is_uneven { Bursts { spacing, far_time } } else { none }
 }
 
 // Returns the number that one in `parts` are below.
@@ -80,7 +101,11 @@ const max_lags_per_click = 16
 pub fn Sampler.lags(self, window: Size, wanted: Size) -> Lags {
   // These are in clicks, which are taken to come about evenly.
   spacing = F64(max(@chunk_time, 1)) / F64(min(chunk_size, @times.size))
-  (near, width) = (F64(@min_lag) / spacing, F64(window) / spacing)
+  near = F64(@min_lag) / spacing
+  var width = F64(window) / spacing
+
+  // A window that starts in a burst has many more.
+  if @bursts is some(found) { width = max(width, min(F64(window) / found.spacing, 32.0)) }
   first = (near - 3.0 * near.sqrt()).to_int_clamped(1, @times.size)
   last = (1.0 + near + width + 1.3 * (near + width).sqrt()).to_int_clamped(first, @times.size)
 
@@ -98,6 +123,15 @@ pub fn Sampler.lags(self, window: Size, wanted: Size) -> Lags {
     width.to_int_clamped(1, @times.size),
   )
   Lags { window, values, is_exhaustive: false }
+}
+
+// Returns whole lags, or none if the light is even. The first are mostly within bursts, and the
+// last across them.
+pub fn Sampler.across_bursts(self) -> List<Int>? {
+  window = try @bursts?.far_time
+  drawn =
+    [1, 4, 16, 64, 256].flat_map(from => @draw(window, min(@times.size / 4, 4096), from, 3 * from))
+  drawn.map(lag => lag +% @min_lag)
 }
 
 // Compares stretches of clicks with those that are `first` to `last` clicks later, 64 at a time.

@@ -12,6 +12,7 @@ must only panic explicitly
 import math { tau }
 import parallel
 import ../model/batch { Batch }
+import ./bursts
 import ./lags { Lags, Sampler }
 import ./spectrum { Phasor, cosine, sine }
 
@@ -120,8 +121,7 @@ fn Search.beats(self, tick: F64) -> Beats {
     if not distinct.any(other => peak.is_same_as(other)) { distinct.push(peak) }
   }
 
-  for sharpened in parallel.map(distinct, peak => @sharpen(peak)) {
-    beat = sharpened else continue
+  for beat in @sharpen_all(distinct) {
     if beat.frequency >= min_step_frequency {
       found.steps.push(beat)
     } else {
@@ -295,6 +295,29 @@ fn Search.lags_of(self, peak: Peak) -> [Int] {
 // Returns the lags of the first scale whose window is at least this long.
 fn Search.scale_from(self, window: Int) -> read Lags? {
   @scales.first_where(scale => scale.lags.window >= window)?.lags
+}
+
+// Returns the beats of those peaks that the lags bear out.
+fn Search.sharpen_all(self, peaks: [Peak]) -> List<Beat> {
+  if peaks.is_empty() { return [] }
+
+  across = @sampler.across_bursts()
+  parallel
+    .map(peaks, peak => {
+      beat = try @sharpen(peak)
+      some(if across is some(far) { bridged(beat, peak, far) } else { beat })
+    })
+    .filter_map(beat => beat)
+}
+
+// The laser may not keep its phase between bursts, and then the sharpened beat is as good as any.
+fn bridged(beat: Beat, peak: Peak, across: [Int]) -> Beat {
+  frequency = bursts.bridge(across, peak.frequency, peak.window)
+  if fit(across.last_items(across.size / 4), frequency).significance < min_significance {
+    return beat
+  }
+
+  Beat { frequency, strength: bursts.agreement(across, frequency) / F64(across.size) }
 }
 
 // A window is up to eight chunks long, and has to be a Size.
