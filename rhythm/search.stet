@@ -310,8 +310,11 @@ fn Search.sharpen_all(self, peaks: [Peak]) -> List<Beat> {
     .filter_map(beat => beat)
 }
 
-// The laser may not keep its phase between bursts, and then the sharpened beat is as good as any.
+// The sharpened beat is as good as any if the bursts are just single pulses in quick succession, or
+// if the laser doesn't keep its phase between them.
 fn bridged(beat: Beat, peak: Peak, across: [Int]) -> Beat {
+  if across.all(lag => lag < 4 * peak.window) { return beat }
+
   frequency = bursts.bridge(across, peak.frequency, peak.window)
   if fit(across.last_items(across.size / 4), frequency).significance < min_significance {
     return beat
