@@ -9,9 +9,10 @@
 1. I get back every click with its exact time and channel, in my order, ties and strays included, on
    my tagger's steps or off them.
 2. However long I record, and however wrong the period estimate is, no timestamp is off.
-3. If my laser has a useful rhythm, the packer finds it, follows its drift and tells me its period,
-   whatever step my tagger counts in. A steady laser of 10 Hz or more isn't missed for being slow. This
-   holds within the limits that README.md lists. If nothing has a useful rhythm, I get plain gaps.
+3. If my laser has a useful rhythm, the packer finds it, follows its drift and tells me its whole period,
+   whatever step my tagger counts in. A steady laser of 10 Hz or more isn't missed for being slow, or for its
+   peaks, bursts, buffers or pixels, and a lamp has no laser. This holds within the limits that README.md lists.
+   If nothing has a useful rhythm, I get plain gaps.
 4. A damaged or cut-off recording is refused, unless I ask for what's left of it, or for a window that
    doesn't need the damaged block. It never gives me wrong clicks or crashes my program.
 5. Packing and unpacking keep up with millions of clicks a second, in memory that doesn't grow with
@@ -47,6 +48,8 @@
   back until a block is full, or `flush` or `finish` is called.
 - A rhythm is useful if it makes the block smaller than plain gaps would, by an estimate from a
   sample of its clicks. The same estimate says which rhythm packs it smallest.
+- Light with several peaks is coded by its whole period, even where a fraction of that would be smaller, as it can
+  be in a short block with many channels.
 - A block that's smallest by the tagger's steps alone spends about five bytes on the laser's period. One
   that's smallest as plain gaps has no period.
 - A slower rhythm behind a step isn't taken for the laser if coding by it would cost a bit a click more

@@ -139,8 +139,13 @@ picoseconds, and strays may be off them.
 
 The clicks can't always say which rhythm is the laser's, so there's one rule. **A block reports the
 rhythm that packs it smallest, but one of 180 ps or less is taken for the tagger's step, and passed
-over, if there's a slower one.** These are its limits:
+over, if there's a slower one. Its period is the whole time after which the light repeats,** however many
+peaks that holds. These are the limits:
 
+- **Like peaks that are almost evenly spaced may be reported as a faster laser.** That's if a shift by a half, a third
+  or another fraction of the period brings over about two thirds of the light onto itself, to within 250 ps or 1% of
+  the period. Two narrow peaks are told apart if they're further than that from even, or one is over twice as bright.
+- Light that's switched in step with the laser repeats only when both do, and may be reported with that period.
 - With no laser, or one that's too faint to find, a block may report the step or a fraction of it.
   Don't fold by a period of 180 ps or less unless your laser is that fast.
 - In a block of a few thousand clicks, a laser that's barely found may be reported with a half, a third
@@ -199,7 +204,8 @@ time, and the Unpacker 64 KiB.
 All four use every core. On one, expect to pack 25 to 50 million a second, or half that with 64 pixels,
 and to unpack 40 to 90 million. A laser among many strays takes a longer search, which can slow packing
 on one core to 4 million a second, and take about 10 MB more. Several detectors that each fire at one
-pulse in five, or a laser below 500 kHz, can take about half as long again to pack.
+pulse in five, or a laser below 500 kHz, can take about half as long again to pack. Several peaks in a period, or
+hundreds of pixels, can take about twice as long.
 
 Streaming through a Packer and an Unpacker takes a process of 15 MB on one core, however long the
 recording is. On four, its peak starts at about 20 MB and creeps up ever more slowly, to 43 MB after six
@@ -219,6 +225,7 @@ To measure your machine, on 20 million of each, or of those with a word in their
 It locks onto lasers from 10 Hz to 10 GHz, and at 80 MHz with one click in 10,000 pulses. It misses a
 rhythm in these cases, which costs the block its period and a few bits a click:
 - More than about three clicks in four are strays, or more than half if the decay fills much of the period.
+- Several peaks have decays so long that together they fill the period almost evenly.
 - The phase slips by about half a period within 128 clicks.
 - Each channel clicks less than about once in a million pulses, or once in 50,000 if half are strays. Among
   hundreds of pixels whose cables differ, it's about once in 200,000.
@@ -308,6 +315,7 @@ only tested.
 - Partners, on drawn detectors that are independent or paired, with cables, pauses, ringing and overload, and on
   heralds with up to 5,000 dim pixels.
 - Finding the laser behind a tagger's steps, strays or overloaded detectors, on drawn ones of each.
+- That up to four drawn peaks in a period report the whole period, within the limit above.
 - That cameras of 200 to 600 pixels report their laser, with drawn cables, and have none under a lamp.
 - That bursts of 10 to 1,000 clicks report their laser among strays, and that a lamp's have none.
 - That buffers of any size, a channel at a time, change neither the period nor the partners.

@@ -2,8 +2,9 @@
 
 import parallel
 import ../rhythm/comb
-import ../rhythm/drift
+import ../rhythm/drift { Track }
 import ../rhythm/grid { Period }
+import ../rhythm/repeats
 import ../rhythm/search { Beat, Beats }
 import ../rhythm/ruler { Ruler }
 import ../rhythm/steps as exact_steps
@@ -88,6 +89,12 @@ fn best_of(batch: Batch, take tries: List<Choice>, sample_size: Size) -> Choice 
 // but may tell more of their channels apart. `tick` is their unit, in picoseconds.
 type Trial { batch: read Batch, seen: read Batch, tick: F64 }
 
+// Follows a beat, or the light's whole period if the beat is a fraction of that.
+fn Trial.track(self, beat: Beat, unit: F64, steps: Ruler? = none) -> Track? {
+  found = try drift.track(@seen, beat, steps, unit)
+  repeats.whole(found, unit) else found
+}
+
 fn try_beats(trial: Trial, found: Beats) -> List<Choice> {
   Trial { batch, tick, .. } = trial
 
@@ -132,8 +139,8 @@ fn exact_steps_of(batch: Batch, tick: F64, found: Beats) -> Ruler? {
 
 // Tries the laser's pulses, with any steps that are counted from them.
 fn laser_plans(trial: Trial, beat: Beat) -> List<Plan> {
-  Trial { batch, seen, tick } = trial
-  track = drift.track(seen, beat, unit: tick) else return []
+  Trial { batch, tick, .. } = trial
+  track = trial.track(beat, tick) else return []
   var plans = List<Plan>()
   if comb.follow(track, tick) is some((pulses, steps)) {
     plans.push(rough_plan(batch, Timing { pulses, steps, are_steps_from_pulse: true }))
@@ -155,7 +162,7 @@ fn has_clean_steps(batch: Batch, given: Plan) -> Bool {
 fn plans_for(trial: Trial, unit: F64, beats: [Beat], steps: Ruler? = none) -> List<Plan> {
   parallel
     .map(beats, beat => {
-      pulses = drift.track(trial.seen, beat, steps, unit)?.ruler() else return List<Plan>()
+      pulses = trial.track(beat, unit, steps)?.ruler() else return List<Plan>()
       [rough_plan(trial.batch, Timing { pulses, steps })]
     })
     .flatten()

@@ -130,6 +130,18 @@ fn Survey.of(batch: Batch, steps: Ruler?, strength: F64, is_slow: Bool) -> Surve
   Survey { clicks: Glimpses.of(batch, steps, chunk_size, stride), stride }
 }
 
+// Returns the pulse and the delay of each click.
+pub fn Survey.split(self, given: Ruler) -> (List<Int>, List<Int>) {
+  var pulses = List.filled(@clicks.times.size, 0), delays = List.filled(@clicks.times.size, 0)
+  for at in 0..@clicks.count() {
+    edit its_pulses = pulses.chunk_up_to(at, chunk_size)
+    edit its_delays = delays.chunk_up_to(at, chunk_size)
+    given.split(at * @stride * chunk_size, @clicks.times_of(at), edit its_pulses, edit its_delays)
+  }
+
+  (pulses, delays)
+}
+
 // Visits the lane and the phase of each click.
 inline fn Survey.each(self, fitted: [Line], visit: fn(u8, Int)) {
   for at in 0..@clicks.count() {
@@ -344,7 +356,7 @@ simd fn measure_pull(
 
 // Clicks don't show when the laser really fires. The pulse is put where they're rarest, so that
 // those from one flash fall after the same pulse.
-simd fn Survey.quietest_phase(self, fitted: [Line]) -> F64 {
+pub simd fn Survey.quietest_phase(self, fitted: [Line]) -> F64 {
   var counts = [0; 32]
   @each(fitted, (_, phase) => { counts[Int(u64.wrap(phase) >> 59)] += 1 })
 

@@ -15,6 +15,19 @@ pub data Mark { time: Int, turns: F64, weight: F64 }
 // added.
 pub data Line { end: Size, time: Int, turns: F64, gain: F64, phase: Int, rate: Rate }
 
+fn Line.new(end: Size, time: Int, turns: F64, gain: F64, frequency: F64) -> Line {
+  nominal = rate_of(frequency)
+  phase = advance(nominal, time) +% phase_of(turns)
+  Line { end, time, turns, gain, phase, rate: nominal + rate_of(gain) }
+}
+
+// Returns the line that turns once for each `multiple` of this one's turns, and is `skipped` of
+// them ahead.
+pub fn Line.slowed(self, frequency: F64, multiple: Int, skipped: Int) -> Line {
+  parts = F64(multiple)
+  Line.new(@end, @time, (@turns + F64(skipped)) / parts, @gain / parts, frequency / parts)
+}
+
 pub inline fn Line.turns_at(self, time: Int) -> F64 { @turns + F64(time -% @time) * @gain }
 pub inline fn Line.phase_at(self, time: Int) -> Int { @phase +% advance(@rate, time -% @time) }
 
@@ -85,15 +98,7 @@ fn fit_from(marks: [Mark], start: Size, frequency: F64, limit: F64) -> Line {
   }
 
   gain = sum_xy / sum_xx
-  (time, turns, nominal) = (first.time, first.turns + mean_y - gain * mean_x, rate_of(frequency))
-  Line {
-    end,
-    time,
-    turns,
-    gain,
-    phase: advance(nominal, time) +% phase_of(turns),
-    rate: nominal + rate_of(gain),
-  }
+  Line.new(end, first.time, first.turns + mean_y - gain * mean_x, gain, frequency)
 }
 
 // Returns the ruler whose pulses come when the lines are at `pulse_phase`.
