@@ -4,6 +4,8 @@
 - **Should a partner that's too dim to be listed be named?** A block only has room to name the channels that it
   learns separately. So one with under 512 clicks, behind 16 busier ones, is passed over, even if it would beat
   chance by most. README.md gives that as a limit. Naming it would take a new format, or tables of its own.
+- **Should a lamp on hundreds of channels in strict rotation be mended?** It gets a made-up period, and packs half
+  a million clicks a second on one core, against rules 3 and 5. For now README.md gives it as a limit.
 
 ## Rules that must always hold
 1. I get back every click with its exact time and channel, in my order, ties and strays included, on
@@ -54,7 +56,6 @@
   that's smallest as plain gaps has no period.
 - A slower rhythm behind a step isn't taken for the laser if coding by it would cost a bit a click more
   than the steps alone.
-- A rhythm with more than about 128 clicks in each period usually isn't used.
 - In a block, the 16 busiest channels are learned separately if they have 16 clicks, and up to 255 if
   they have 512. The rest share one set of tables, and aren't listed in the block's `rhythm`.
 - A blind interval is counted in whole pulses. A click inside it is kept, and just costs more bits.

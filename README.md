@@ -91,6 +91,8 @@ click, it meets. So one wild time makes its block part of many windows.
   blocks' checksums, which have 64 bits, or 32 before `PHO4`, and don't stop forgery.
 - A header's count and times are checked whenever its block is unpacked, and believed until then. So a
   forged header can hide its block from a window, though `unpack` would refuse that recording.
+- `salvage` counts a block whose body a crash left as zeros, and a window that needs that block fails as damaged.
+- If `salvage` returns a fault, its last block's count and times could be another recording's, which hides its clicks.
 - A recording from before `PHO5` gives the same windows. But opening it unpacks all of it, a block at a
   time, so any damage is a fault in opening. To save doing that each time, pack it again.
 
@@ -145,22 +147,29 @@ peaks that holds. These are the limits:
 - **Like peaks that are almost evenly spaced may be reported as a faster laser.** That's if a shift by a half, a third
   or another fraction of the period brings over about two thirds of the light onto itself, to within 250 ps or 1% of
   the period. Two narrow peaks are told apart if they're further than that from even, or one is over twice as bright.
-- Light that's switched in step with the laser repeats only when both do, and may be reported with that period.
+- Light that's switched on and off at about 500 kHz or more may report the switch's period, or the time after which
+  the switch and the laser both repeat.
 - With no laser, or one that's too faint to find, a block may report the step or a fraction of it.
   Don't fold by a period of 180 ps or less unless your laser is that fast.
 - In a block of a few thousand clicks, a laser that's barely found may be reported with a half, a third
   or a smaller fraction of its period.
 - A sync channel that marks every Nth pulse can be reported as a laser that's N times as slow, and blind
   intervals are then in those periods. So can any slower rhythm on top of a laser of over 5.5 GHz.
+- With such a sync channel, blocks can disagree, and some may give the tagger's step, or a period that nothing has.
+- A clock that isn't the laser's, such as a marker on a channel of its own, can be reported as the laser.
+- A lamp whose clicks go to hundreds of channels in strict rotation can get a made-up period, and packs very slowly.
 - An overloaded detector fires at a pace of its own. If it gets more than about four photons a pulse, or
   a dozen in each blind interval, you may get a period that isn't the laser's, or plain gaps.
 - The laser's period has to be more than four steps long. Otherwise you may get the step, a beat
   between the two, or plain gaps.
-- If a bright pulse is only a few steps wide, plain gaps can now and then be smaller than pulses. The
-  block is then plain gaps, with no period.
+- Plain gaps can be smaller than pulses if a bright pulse is only a few steps wide, or if nearly every pulse gives a
+  click, as with a sync on each. The block is then plain gaps, with no period, blind intervals or partners.
+- A single wild time can cost a block of narrow, stepped pulses its period.
 - **A large camera may have no period.** Pixels with under 512 clicks in a block share one set of tables, but for
   the 16 busiest. If their cables differ by much of the period, pulses save little. So from about 600 such pixels on,
-  plain gaps or the tagger's steps can be smallest, and from a few thousand on they usually are.
+  plain gaps or the tagger's steps can be smallest, and from about a thousand on they often are.
+
+A dim channel's `blind_pulses` is mostly chance, and can be hundreds or thousands for one that's never blind.
 
 ## Which partner is reported
 **A channel's `partner` is one that fires after it, at one lag of 0 to 31 pulses, clearly more often than
@@ -210,13 +219,14 @@ hundreds of pixels, can take about twice as long.
 Streaming through a Packer and an Unpacker takes a process of 15 MB on one core, however long the
 recording is. On four, its peak starts at about 20 MB and creeps up ever more slowly, to 43 MB after six
 billion clicks. `pack` needs up to about 50 MB besides its clicks and bytes, and `unpack` almost nothing.
+With hundreds of channels, packing can take about twice the memory.
 
 A window over everything takes up to about a quarter longer than `unpack`, mostly for its reading, and a
 block at a time it's as fast as an Unpacker. Choosing channels can double that time. With delays it takes two
 to four times as long, which on 64 pixels was 65 million clicks a second, or 35 million a block at a time. An
 open recording holds about 100 bytes a block. From a cached file of 6.8 GB, with 20,000 blocks, opening took
 15 ms, and a window of five million clicks 22 ms. Taken all at once, a window needs up to about 70 MB besides
-its clicks.
+its clicks. Hundreds of thousands of delays can make one over short blocks dozens of times as slow.
 
 To measure your machine, on 20 million of each, or of those with a word in their names:
 
@@ -231,6 +241,9 @@ rhythm in these cases, which costs the block its period and a few bits a click:
   hundreds of pixels whose cables differ, it's about once in 200,000.
 - Its light comes in bursts, and they're under about 50 pulses long, or have fewer than about five clicks each, or
   are never closer than a thousand times their length.
+- The channels take turns, as behind a switch or a scanner. The period can then also be a little off.
+- Frequent flushes leave a block about 100 clicks, or up to a few thousand if it has dozens of channels.
+- Each pulse gives about 80 clicks or more.
 - Buffers come a channel at a time, and each channel's own clicks are out of order too, as when the clock wraps.
 
 Such buffers otherwise give the period and partners that the same clicks would in order of time. They take up to
