@@ -243,7 +243,7 @@ rhythm in these cases, which costs the block its period and a few bits a click:
   are never closer than a thousand times their length.
 - The channels take turns, as behind a switch or a scanner. The period can then also be a little off.
 - Frequent flushes leave a block about 100 clicks, or up to a few thousand if it has dozens of channels.
-- Each pulse gives about 80 clicks or more.
+- Each pulse gives over about 128 clicks. With 80, it already misses it in some blocks.
 - Buffers come a channel at a time, and each channel's own clicks are out of order too, as when the clock wraps.
 
 Such buffers otherwise give the period and partners that the same clicks would in order of time. They take up to
