@@ -157,7 +157,8 @@ peaks that holds. These are the limits:
   intervals are then in those periods. So can any slower rhythm on top of a laser of over 5.5 GHz.
 - With such a sync channel, blocks can disagree, and some may give the tagger's step, or a period that nothing has.
 - A clock that isn't the laser's, such as a marker on a channel of its own, can be reported as the laser.
-- A lamp whose clicks go to hundreds of channels in strict rotation can get a made-up period, and packs very slowly.
+- A lamp whose clicks go to hundreds of channels in strict rotation can get a made-up period. It then packs only
+  about half a million clicks a second on one core.
 - An overloaded detector fires at a pace of its own. If it gets more than about four photons a pulse, or
   a dozen in each blind interval, you may get a period that isn't the laser's, or plain gaps.
 - The laser's period has to be more than four steps long. Otherwise you may get the step, a beat
@@ -183,7 +184,8 @@ limits are:
 - It's a statistical test. Of 145,000 drawn blocks, two had a partner by luck, so trust one that recurs.
 - A short block has fewer pairs to show. It takes at least 17 in one order.
 - Only the channels that a block's `rhythm` lists have partners, or are partners. Those are its 16 busiest, and up to
-  255 if they have 512 clicks in it. Any number of dimmer ones may fire too.
+  255 if they have 512 clicks in it. Any number of dimmer ones may fire too, but none of them is named, even if it
+  would beat chance by most.
 - From a lag of two pulses on, a pair only counts if no other click comes between. So in a bright light,
   a partner at the end of a long cable can be missed. So can one whose pairs are spread over several lags.
 - Two channels that both keep a regular pace, as overloaded detectors do, need more pairs, since they stay
