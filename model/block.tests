@@ -1,7 +1,7 @@
 import photons
 import random
 import ../rhythm/search
-import ../tests/batches { of_clicks }
+import ../tests/helpers/batches { of_clicks }
 import ../demo/lab { Detector, Setup, Tagger }
 import ../tests/plain
 import ../rhythm/grid { Grid }

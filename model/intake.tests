@@ -1,6 +1,6 @@
 import cursor
 import random
-import ../tests/batches { of_clicks }
+import ../tests/helpers/batches { of_clicks }
 import ../tests/pho2/batch as old_batch
 
 fn expect_round_trip(clicks: [Click]) {

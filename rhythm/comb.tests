@@ -1,5 +1,5 @@
 import ../demo/lab { Setup, Tagger }
-import ../tests/batches { of_clicks }
+import ../tests/helpers/batches { of_clicks }
 import ./search { Beat }
 
 // Returns the step, and the share of clicks whose remainder is within one of the first lane's

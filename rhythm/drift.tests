@@ -1,4 +1,4 @@
-import ../tests/batches { of_clicks }
+import ../tests/helpers/batches { of_clicks }
 import ../demo/lab { Detector, Setup }
 import ../model/batch { Click }
 

@@ -1,5 +1,5 @@
 import ../demo/lab
-import ../tests/batches { of_clicks }
+import ../tests/helpers/batches { of_clicks }
 
 fn all_lags(batch: Batch, min_lag: Int, window: Int) -> List<Int> {
   var lags = List<Int>()

@@ -1,4 +1,4 @@
-import ../tests/batches { of_clicks }
+import ../tests/helpers/batches { of_clicks }
 import ../model/batch { Click }
 import ../demo/lab { Detector, Setup, Tagger }
 

@@ -3,7 +3,8 @@
 import photons { Click, block_size }
 import random { Rng }
 import ../demo/lab { Setup, Tagger }
-import ./reading { any_of, blocks_of, draw, expect_laser, pulse_time }
+import ./helpers/draws { any_of, draw, pulse_time }
+import ./helpers/packing { expect_laser, pack_and_describe }
 
 test "a steady laser is found if its light comes in bursts, among strays" {
   set_time_limit(120s)
@@ -54,13 +55,13 @@ fn any_bursts(edit rng: Rng, has_laser: Bool) -> List<Click> {
 test "bursts of any size and pace report their laser" (seed: Int) {
   set_time_limit(120s)
   var rng = random.new(seed)
-  told = blocks_of(any_bursts(edit rng, true))[0].rhythm?.period else 0.0
+  told = pack_and_describe(any_bursts(edit rng, true))[0].rhythm?.period else 0.0
   expect (told - 12_500.37).abs() < 0.01
 }
 
 test "a lamp's bursts have no laser" (seed: Int) {
   set_time_limit(120s)
   var rng = random.new(seed)
-  told = blocks_of(any_bursts(edit rng, false))[0].rhythm?.period else 0.0
+  told = pack_and_describe(any_bursts(edit rng, false))[0].rhythm?.period else 0.0
   expect told < 180.0
 }

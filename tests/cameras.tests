@@ -3,7 +3,8 @@
 import photons { Click, block_size }
 import random { Rng }
 import ../demo/lab { Setup, Tagger }
-import ./reading { any_of, blocks_of, draw, expect_laser, pulse_time }
+import ./helpers/draws { any_of, draw, pulse_time }
+import ./helpers/packing { expect_laser, pack_and_describe }
 
 // Each pixel has its own cable. The tagger counts a delay in whole `step`s.
 fn camera(pixels: Int, step: Int) -> List<Click> {
@@ -53,6 +54,6 @@ test "a camera reports its laser whatever its cables, and has none under a lamp"
   set_time_limit(120s)
   var rng = random.new(seed)
   has_laser = rng.chance(0.8)
-  told = blocks_of(any_camera(edit rng, has_laser))[0].rhythm?.period else 0.0
+  told = pack_and_describe(any_camera(edit rng, has_laser))[0].rhythm?.period else 0.0
   expect if has_laser { (told - 12_500.37).abs() < 0.01 } else { told < 180.0 }
 }

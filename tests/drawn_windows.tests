@@ -2,8 +2,10 @@
 
 import photons { Block, Click, Error, Recording, Window }
 import random { Rng }
-import ./reading { blocks_in, chained, contents_of, frames_of, older_frames_of }
-import ./shelf { Shelf, corrected_time, facts, facts_of, given_by, is_wanted, offset_of }
+import ./helpers/frames { chained, contents_of, frames_of, offset_of, older_frames_of }
+import ./helpers/reading { blocks_in }
+import ./helpers/shelf { Shelf, facts, facts_of }
+import ./helpers/window_rules { corrected_time, given_by, is_wanted }
 
 // There are few times and channels, so that ties and edges are common.
 fn any_time(edit rng: Rng, near: Int) -> Int {

@@ -4,8 +4,8 @@ import photons { Click, block_size }
 import random { Rng }
 import ../demo/lab { Detector, Setup, Tagger }
 import ../stream/frame
+import ./helpers/frames { recording_of }
 import ./plain
-import ./reading { recording_of }
 
 const strip_size = 32_768
 const run_size = 512

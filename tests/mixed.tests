@@ -2,7 +2,9 @@
 
 import photons { Click, Error }
 import random
-import ./reading { clicks_in, expect_refused, frames_of, older, older_frames_of }
+import ./helpers/frames { frames_of, older_frames_of }
+import ./helpers/reading { clicks_in, expect_refused }
+import ./helpers/samples { older }
 
 fn thousands(channel: i32, count: Size) -> List<List<Click>> {
   List.filled_by(count, part => {

@@ -1,10 +1,10 @@
 // Opens recordings where they lie, whole or as far as they go.
 
 import photons { Click, Error, Recording }
-import ./reading { clicks_in, frames_of, older, older_frames_of }
-import ./shelf {
-  DiskFailure, Shelf, facts, facts_of, in_thousands, moved_clicks, offset_of, w_clicks,
-}
+import ./helpers/frames { frames_of, offset_of, older_frames_of }
+import ./helpers/reading { clicks_in }
+import ./helpers/samples { in_thousands, moved_clicks, older, w_clicks }
+import ./helpers/shelf { DiskFailure, Shelf, facts, facts_of }
 
 test "opening tells the count and the times, and reads little" {
   var shelf = Shelf { bytes: in_thousands(w_clicks()).join([]) }

@@ -4,7 +4,7 @@ import photons { Click }
 import random
 import ../demo/lab { Detector, Setup }
 import ../rhythm/search
-import ./batches { of_clicks }
+import ./helpers/batches { of_clicks }
 
 fn period_of(clicks: [Click]) -> F64? {
   var unpacker = photons.Unpacker.new()

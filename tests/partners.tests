@@ -4,12 +4,13 @@ import photons { Click, block_size }
 import random { Rng }
 import ../demo/lab { Detector, Setup, Tagger }
 import ../model/choice
-import ./batches { of_clicks }
-import ./reading { any_of, blocks_of, draw, pulse_time }
+import ./helpers/batches { of_clicks }
+import ./helpers/draws { any_of, draw, pulse_time }
+import ./helpers/packing { pack_and_describe }
 
 // Returns each block's channels that have partners, with those partners, in order.
 fn partners_in(clicks: [Click]) -> List<List<(i32, i32)>> {
-  blocks_of(clicks).map(block => {
+  pack_and_describe(clicks).map(block => {
     rhythm = block.rhythm else panic("the laser wasn't found")
     rhythm.channels.filter_map(it => it.partner.map(other => (it.channel, other))).sorted()
   })
@@ -99,7 +100,7 @@ fn disturbed(edit rng: Rng, take clicks: List<Click>) -> List<Click> {
 
 // Plain gaps have no partners.
 fn has_partners(clicks: [Click]) -> Bool {
-  blocks_of(clicks).any(block => {
+  pack_and_describe(clicks).any(block => {
     block.rhythm is some(found) and found.channels.any(it => it.partner is not none)
   })
 }
@@ -170,7 +171,7 @@ test "a real pair is reported, bright or dim, and nothing else is" (seed: Int) {
 
   // With more clicks than pulses, plain gaps can be the smallest coding.
   is_crowded = clicks[block_size - 1].time < 12_500 * block_size
-  if is_crowded and blocks_of(clicks)[0].rhythm is none { return }
+  if is_crowded and pack_and_describe(clicks)[0].rhythm is none { return }
   found = partners_in(clicks)[0]
   expect found == [(0, 1)] or found == [(0, 1), (1, 0)]
 }

@@ -3,7 +3,8 @@
 import photons { Click, block_size }
 import random { Rng }
 import ../demo/lab { Detector, Setup, Tagger }
-import ./reading { any_of, blocks_of, draw, expect_laser, pulse_time }
+import ./helpers/draws { any_of, draw, pulse_time }
+import ./helpers/packing { expect_laser, pack_and_describe }
 
 test "light with two peaks in each period is reported with the whole period" {
   set_time_limit(120s)
@@ -102,7 +103,8 @@ test "any peaks report the whole period, unless they're nearly a faster laser's"
   set_time_limit(120s)
   var rng = random.new(seed)
   light = any_light(edit rng)
-  told = blocks_of(light.any_block(edit rng))[0].rhythm?.period else panic("the laser wasn't found")
+  told = pack_and_describe(light.any_block(edit rng))[0].rhythm?.period
+    else panic("the laser wasn't found")
   parts = (light.period / told).round()
   expect (parts * told / light.period - 1.0).abs() < 1e-6
   expect parts == 1.0 or (parts <= 6.0 and light.matched_share(parts) > 2.0 / 3.0)

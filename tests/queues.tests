@@ -3,7 +3,8 @@
 import photons { Click, block_size }
 import random { Rng }
 import ../demo/lab { Detector, Setup, Tagger }
-import ./reading { any_of, blocks_of, draw, expect_laser, pulse_time }
+import ./helpers/draws { any_of, draw, pulse_time }
+import ./helpers/packing { expect_laser, pack_and_describe }
 
 fn in_buffers(clicks: [Click], size: Size) -> List<Click> {
   clicks.chunks(size).map(buffer => buffer.sorted_by(click => click.channel)).flatten()
@@ -56,7 +57,7 @@ test "buffers of any size change neither the period nor the partners, and cost l
   }
 
   size = (4.0 + 13.0 * rng.float()).exp2().to_int_clamped()
-  block = blocks_of(in_buffers(light, size))[0]
+  block = pack_and_describe(in_buffers(light, size))[0]
   rhythm = block.rhythm else panic("the laser wasn't found")
   expect (rhythm.period - setup.period).abs() < 0.01
 
@@ -66,7 +67,7 @@ test "buffers of any size change neither the period nor the partners, and cost l
   // Buffers part a pair's clicks, which then can't be coded together. Steps that are counted from a
   // narrow pulse vary by two bits in any order, and take many more spans if it drifts.
   has_counted_steps = tagger.step > 1.0 and tagger.counts_from_pulse
-  expect has_pair or has_counted_steps or block.bits < blocks_of(light)[0].bits + 2.0
+  expect has_pair or has_counted_steps or block.bits < pack_and_describe(light)[0].bits + 2.0
 }
 
 test "a dim channel's few pairs are found in buffers, whichever of the two comes first" {
@@ -77,7 +78,7 @@ test "a dim channel's few pairs are found in buffers, whichever of the two comes
     Detector { channel: dim, delay: 1000.0 },
   ]
   light = Setup { detectors: copy detectors, pairs: 1e-5 }.record(block_size)
-  rhythm = blocks_of(in_buffers(light, each(64, block_size)))[0].rhythm
+  rhythm = pack_and_describe(in_buffers(light, each(64, block_size)))[0].rhythm
   expect rhythm is some(found) and found.channels.map(it => it.partner) == [dim, none]
 }
 

@@ -3,8 +3,8 @@
 import photons { Click }
 import random { Rng }
 import ../stream/frame
+import ./helpers/frames { recording_of }
 import ./plain
-import ./reading { recording_of }
 
 // Channel 1 has a blind interval, and 2 is its partner. Channel 3 fires twice in a pulse.
 fn rhythmic_clicks(edit rng: Rng) -> List<Click> {

@@ -3,8 +3,10 @@
 import crc
 import photons { Click, Error, Unpacker }
 import random
+import ./helpers/frames { frames_of, older_frames_of }
+import ./helpers/reading { clicks_in, expect_refused }
+import ./helpers/samples { older }
 import ./pho2/packer
-import ./reading { clicks_in, expect_refused, frames_of, older, older_frames_of }
 
 // The frames of a recording in each format, of which today's is the last.
 fn recordings() -> List<List<List<u8>>> {

@@ -2,7 +2,8 @@
 
 import photons { Click, block_size }
 import random { Rng }
-import ./reading { any_of, blocks_of, draw }
+import ./helpers/draws { any_of, draw }
+import ./helpers/packing { pack_and_describe }
 
 // With `has_strays`, every tenth click is one.
 fn steady(period: Int, blocks: Size, has_strays: Bool) -> List<Click> {
@@ -20,7 +21,7 @@ fn steady(period: Int, blocks: Size, has_strays: Bool) -> List<Click> {
 }
 
 fn expect_found(clicks: [Click], period: Int, max_bits: F64) {
-  for block in blocks_of(clicks) {
+  for block in pack_and_describe(clicks) {
     expect block.rhythm is some(found) and (found.period / F64(period) - 1.0).abs() <= 1e-6
     expect block.bits <= max_bits
   }
@@ -106,7 +107,7 @@ fn Light.under(self, period: Int) -> List<Click> {
 // than at 1 MHz, besides those that a stray needs to say where it is in a longer period.
 fn extra_bits(light: Light, period: Int) -> F64 {
   bits = [period, 1_000_003_370].map(tried => {
-    block = blocks_of(light.under(tried))[0]
+    block = pack_and_describe(light.under(tried))[0]
     if tried == period {
       expect block.rhythm is some(found) and (1000.0 * found.period / F64(tried) - 1.0).abs() < 1e-6
     }

@@ -2,9 +2,10 @@
 // was, along with a summary of the clicks that went in. Never edit or remove one.
 
 import photons { Window }
+import ./helpers/shelf { Shelf, facts, facts_of }
+import ./helpers/window_rules { given_by }
 import ./pho2/plain as plain_pho2
 import ./plain
-import ./shelf { Shelf, facts, facts_of, given_by }
 import ./store/summary
 
 const stored = embed "stored/"

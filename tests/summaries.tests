@@ -1,7 +1,8 @@
 // Tries what a header says about its block's clicks.
 
 import photons { Click, Error }
-import ./reading { chained, contents_of, expect_refused, frames_of }
+import ./helpers/frames { chained, contents_of, frames_of }
+import ./helpers/reading { expect_refused }
 
 fn parts() -> List<List<Click>> {
   [[5, 7], [30, 10, 40, 20], [50]].map(times => times.map(time => Click { channel: 1, time }))

@@ -1,8 +1,10 @@
 // Reads windows from the owner's recordings.
 
 import photons { Block, Click, Error, Recording, Window }
-import ./reading { blocks_in, chained, contents_of }
-import ./shelf { DiskFailure, Shelf, in_thousands, moved_clicks, offset_of, w_clicks }
+import ./helpers/frames { chained, contents_of, offset_of }
+import ./helpers/reading { blocks_in }
+import ./helpers/samples { in_thousands, moved_clicks, w_clicks }
+import ./helpers/shelf { DiskFailure, Shelf }
 
 const usual = Window { start: 31_250_000, end: 43_750_000 }
 

@@ -1,5 +1,5 @@
-import ../model/batch { Batch, Click, Legend }
-import ../model/intake { Intake }
+import ../../model/batch { Batch, Click, Legend }
+import ../../model/intake { Intake }
 
 // Returns the batch of clicks that are added `piece` at a time.
 pub fn of_clicks(clicks: [Click], piece: Int = Int.max_value()) -> (Batch, Legend) {

@@ -1,0 +1,15 @@
+// Draws the numbers that the tests make their light from.
+
+import random { Rng }
+
+// A generator that's simple enough to repeat in any language, for recordings whose clicks and sizes
+// are written out in a test. Each recording starts with an `x` of 1.
+pub fn draw(edit x: Int) -> Int {
+  x = 48_271 * x % 2_147_483_647
+  x
+}
+
+// When a steady laser with a period of 12,500.37 ps fires this pulse.
+pub fn pulse_time(pulse: Int) -> Int { 1_250_037 * pulse / 100 }
+
+pub fn any_of<T: Copy>(edit rng: Rng, choices: [T]) -> T { choices[rng.below(choices.size)] }

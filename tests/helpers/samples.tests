@@ -1,0 +1,32 @@
+// Fixed recordings that several files of tests read.
+
+import photons { Click }
+import ./frames { frames_of }
+
+// The clicks of the owner's recording W. In V, every channel is raised by 10.
+pub fn w_clicks(raised_by: Int = 0) -> List<Click> {
+  List.filled_by(10_000, i => {
+    Click { channel: i32(1 + i % 3 + raised_by), time: 12_500 * i + i * i % 1999 }
+  })
+}
+
+// W's clicks, with three of them moved far out of order.
+pub fn moved_clicks() -> List<Click> {
+  var clicks = w_clicks()
+  clicks[10].time = Int.max_value()
+  clicks[8500].time = 31_251_126
+  clicks[9000].time = Int.min_value()
+  clicks
+}
+
+pub fn in_thousands(clicks: [Click]) -> List<List<u8>> {
+  frames_of(clicks.chunks(1000).map(part => copy part))
+}
+
+// One recording in each older format. Each has several blocks.
+pub const older: List<List<u8>> = [copy pho1, copy pho2, copy pho3, copy pho4]
+
+const pho1: [u8] = embed "../pho1.bin"
+const pho2: [u8] = embed "../stored/pho2-wild.bin"
+const pho3: [u8] = embed "../stored/pho3-wild.bin"
+const pho4: [u8] = embed "../stored/pho4-wild.bin"
