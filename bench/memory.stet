@@ -3,8 +3,8 @@
 // again.
 
 import photons { Click, Packer, Unpacker, block_size }
-import unix { Process }
 import ../demo/lab { Tagger }
+import ../tests/helpers/memory { peak_memory }
 
 const megabyte = 1 << 20
 
@@ -34,12 +34,6 @@ fn main() {
   Console.print("{settled / megabyte} MB, and then {peak_memory() / megabyte} MB")
   if peak_memory() > settled + max_growth * megabyte { panic("memory grew with the recording") }
   if peak_memory() > max_peak { panic("streaming takes too much memory") }
-}
-
-fn peak_memory() -> Int {
-  :ok(_, _, peak) =
-    Process.resource_usage() else panic("the system doesn't say what memory is used")
-  peak
 }
 
 // Each light fills a block, and the few clicks that are left over are flushed.

@@ -136,6 +136,12 @@ pub const pixel_array = Setup {
   }),
 }
 
+// A long decay, on a detector that fires almost as soon as it can. Behind a free-running tagger,
+// it's smallest by the steps alone.
+pub const saturated = Setup {
+  detectors: [Detector { channel: 1, photons: 0.5, strays: 0.3, lifetime: 2500.0, blind: 55_000 }],
+}
+
 // A lamp, which has no rhythm.
 pub const lamp = Setup {
   detectors: [

@@ -25,13 +25,8 @@ test "a lane that doesn't exist, or a value that's never drawn, is refused" {
   expect decode(concat([head, timing, one, rest])) fails Malformed {}
 }
 
-// A long decay, on a detector that fires almost as soon as it can.
-const saturated = Setup {
-  detectors: [Detector { channel: 1, photons: 0.5, strays: 0.3, lifetime: 2500.0, blind: 55_000 }],
-}
-
 test "a forged block is decoded or refused, and never panics" {
-  setup = each(lab.fluorescence, saturated, lab.lamp)
+  setup = each(lab.fluorescence, lab.saturated, lab.lamp)
   step = each(1.0, 78.125)
   clicks = setup.retime(setup.record(2000), Tagger { step, counts_from_pulse: false })
   var body = encode(clicks)

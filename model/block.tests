@@ -193,13 +193,8 @@ test "a bright pulse that fits in one step is found, and so is the step among it
   expect packed(clicks).0 < 5.0
 }
 
-// A long decay, on a detector that fires almost as soon as it can.
-const saturated = Setup {
-  detectors: [Detector { channel: 1, photons: 0.5, strays: 0.3, lifetime: 2500.0, blind: 55_000 }],
-}
-
 test "a laser that saves nothing over the steps alone is still reported, for a few bytes" {
-  clicks = saturated.retime(saturated.record(10_000), free_running)
+  clicks = lab.saturated.retime(lab.saturated.record(10_000), free_running)
   (batched, legend) = of_clicks(clicks)
   chosen = choice.smallest(batched, legend)
   expect coding_of(chosen) == :by_steps
@@ -208,7 +203,7 @@ test "a laser that saves nothing over the steps alone is still reported, for a f
   expect encoded(clicks).size == by_steps_alone.size + 5
 
   rhythm = packed(clicks).1
-  expect rhythm is some(found) and (found.period - saturated.period).abs() < 0.05
+  expect rhythm is some(found) and (found.period - lab.saturated.period).abs() < 0.05
   expect rhythm is some(found) and found.channels[0].blind_pulses == 4
   expect plain.unpack(photons.pack(clicks)) == clicks
 }
@@ -223,7 +218,7 @@ test "a blind interval's ripple isn't taken for a laser behind a very fast one" 
 
 test "a forged block in steps is decoded or refused, and never panics" {
   (setup, coding) =
-    each((lab.fluorescence, Coding.by_pulses_in_steps), (saturated, Coding.by_steps))
+    each((lab.fluorescence, Coding.by_pulses_in_steps), (lab.saturated, Coding.by_steps))
   clicks = setup.retime(setup.record(2000), free_running)
   expect coding_for(clicks) == coding
 

@@ -1,6 +1,7 @@
 // Packs four full blocks of one decay, as several kinds of tagger would record it.
 
 import photons { Click, Unpacker, block_size }
+import ../tests/helpers/draws
 
 const laser_period = 12_500.37
 
@@ -34,15 +35,12 @@ fn main() -> u8 {
 fn photons_with(delay_of: fn(F64) -> F64) -> List<Photon> {
   var seed = 1, pulse = 0.0
   List.filled_by(4 * block_size, _ => {
-    pulse += 5.0 + (-100.0 * draw(edit seed).ln()).floor()
-    Photon { pulse, delay: delay_of(draw(edit seed)) }
+    pulse += 5.0 + (-100.0 * fraction(edit seed).ln()).floor()
+    Photon { pulse, delay: delay_of(fraction(edit seed)) }
   })
 }
 
-fn draw(edit seed: Int) -> F64 {
-  seed = 48_271 * seed % 2_147_483_647
-  F64(seed) / 2_147_483_647.0
-}
+fn fraction(edit seed: Int) -> F64 { F64(draws.draw(edit seed)) / 2_147_483_647.0 }
 
 fn from_pulse(light: [Photon], step: F64) -> List<Click> {
   light.map(it => click_at((it.pulse * laser_period).round() + step * (it.delay / step).floor()))

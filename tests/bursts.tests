@@ -2,9 +2,9 @@
 
 import photons { Click, block_size }
 import random { Rng }
-import ../demo/lab { Setup, Tagger }
-import ./helpers/draws { any_of, draw, pulse_time }
-import ./helpers/packing { expect_laser, pack_and_describe }
+import ../demo/lab { Tagger }
+import ./helpers/draws { any_of, draw, pulse_time, timed_by }
+import ./helpers/packing { expect_laser, period_of }
 
 test "a steady laser is found if its light comes in bursts, among strays" {
   set_time_limit(120s)
@@ -46,22 +46,19 @@ fn any_bursts(edit rng: Rng, has_laser: Bool) -> List<Click> {
   for _ in 0..stray_count { times.push(rng.below(pulse_time(pulse))) }
   clicks = times.sorted().map(time => Click { channel: i32(rng.below(channels)), time })
   step = any_of(edit rng, [1.0, 1.0, 16.0, 78.125])
-  Setup { detectors: [] }.retime(clicks, Tagger {
-    step,
-    counts_from_pulse: has_laser and rng.chance(0.5),
-  })
+  timed_by(Tagger { step, counts_from_pulse: has_laser and rng.chance(0.5) }, clicks)
 }
 
 test "bursts of any size and pace report their laser" (seed: Int) {
   set_time_limit(120s)
   var rng = random.new(seed)
-  told = pack_and_describe(any_bursts(edit rng, true))[0].rhythm?.period else 0.0
+  told = period_of(any_bursts(edit rng, true)) else 0.0
   expect (told - 12_500.37).abs() < 0.01
 }
 
 test "a lamp's bursts have no laser" (seed: Int) {
   set_time_limit(120s)
   var rng = random.new(seed)
-  told = pack_and_describe(any_bursts(edit rng, false))[0].rhythm?.period else 0.0
+  told = period_of(any_bursts(edit rng, false)) else 0.0
   expect told < 180.0
 }

@@ -2,9 +2,9 @@
 
 import photons { Click, block_size }
 import random { Rng }
-import ../demo/lab { Setup, Tagger }
-import ./helpers/draws { any_of, draw, pulse_time }
-import ./helpers/packing { expect_laser, pack_and_describe }
+import ../demo/lab { Tagger }
+import ./helpers/draws { any_of, draw, pulse_time, timed_by }
+import ./helpers/packing { expect_laser, period_of }
 
 // Each pixel has its own cable. The tagger counts a delay in whole `step`s.
 fn camera(pixels: Int, step: Int) -> List<Click> {
@@ -47,13 +47,13 @@ fn any_camera(edit rng: Rng, has_laser: Bool) -> List<Click> {
     counts_from_pulse: has_laser and rng.chance(0.5),
   }
 
-  Setup { detectors: [] }.retime(light.sorted_by(click => click.time), tagger)
+  timed_by(tagger, light.sorted_by(click => click.time))
 }
 
 test "a camera reports its laser whatever its cables, and has none under a lamp" (seed: Int) {
   set_time_limit(120s)
   var rng = random.new(seed)
   has_laser = rng.chance(0.8)
-  told = pack_and_describe(any_camera(edit rng, has_laser))[0].rhythm?.period else 0.0
+  told = period_of(any_camera(edit rng, has_laser)) else 0.0
   expect if has_laser { (told - 12_500.37).abs() < 0.01 } else { told < 180.0 }
 }

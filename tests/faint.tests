@@ -3,6 +3,7 @@
 import photons { Click, block_size }
 import random
 import ../demo/lab { Detector, Setup }
+import ./helpers/packing { period_of }
 
 // `stray_share` of the clicks are strays.
 fn buried(period: F64, clicks_per_pulse: F64, stray_share: F64) -> Setup {
@@ -11,13 +12,6 @@ fn buried(period: F64, clicks_per_pulse: F64, stray_share: F64) -> Setup {
     period,
     detectors: [Detector { channel: 1, photons: clicks_per_pulse - strays, strays, blind: 50_000 }],
   }
-}
-
-fn period_of(clicks: [Click]) -> F64? {
-  var unpacker = photons.Unpacker.new()
-  unpacker.push(photons.pack(clicks))
-  block = unpacker.next() else panic("there's a whole block")
-  block.rhythm?.period
 }
 
 test "an 80 MHz laser among 65% strays isn't reported as its 11th harmonic" {

@@ -4,13 +4,12 @@ import photons { Click, block_size }
 import random { Rng }
 import ../demo/lab { Detector, Setup, Tagger }
 import ../stream/frame
+import ./helpers/draws { any_of }
 import ./helpers/frames { recording_of }
 import ./plain
 
 const strip_size = 32_768
 const run_size = 512
-
-fn any_of<T: Copy>(edit rng: Rng, choices: [T]) -> T { choices[rng.below(choices.size)] }
 
 fn any_number(edit rng: Rng) -> Int { Int.wrap(rng.next()) >> rng.below(64) }
 
@@ -18,11 +17,6 @@ fn any_number(edit rng: Rng) -> Int { Int.wrap(rng.next()) >> rng.below(64) }
 fn any_place(edit rng: Rng, count: Size) -> Int {
   step = any_of(edit rng, [1, run_size, strip_size])
   (rng.below(count + step).round_down(step) + rng.between(-2, 1)).clamp(0, count - 1)
-}
-
-// A long decay, on a detector that fires almost as soon as it can. It's coded by steps alone.
-const saturated = Setup {
-  detectors: [Detector { channel: 1, photons: 0.5, strays: 0.3, lifetime: 2500.0, blind: 55_000 }],
 }
 
 fn any_light(edit rng: Rng, count: Size) -> List<Click> {
@@ -46,7 +40,7 @@ fn any_light(edit rng: Rng, count: Size) -> List<Click> {
   }
 
   if rng.chance(0.15) {
-    (setup, tagger) = (saturated, Tagger { step: 78.125, counts_from_pulse: false })
+    (setup, tagger) = (lab.saturated, Tagger { step: 78.125, counts_from_pulse: false })
   }
 
   // Simulating is slow, so a short run is played again after a whole number of pulses.

@@ -1,9 +1,9 @@
 // Opens recordings where they lie, whole or as far as they go.
 
 import photons { Click, Error, Recording }
-import ./helpers/frames { frames_of, offset_of, older_frames_of }
+import ./helpers/frames { offset_of }
 import ./helpers/reading { clicks_in }
-import ./helpers/samples { in_thousands, moved_clicks, older, w_clicks }
+import ./helpers/samples { frames_by_format, in_thousands, moved_clicks, w_clicks }
 import ./helpers/shelf { DiskFailure, Shelf, facts, facts_of }
 
 test "opening tells the count and the times, and reads little" {
@@ -52,16 +52,9 @@ test "another recording's blocks are refused, and what's left stops before them"
   expect fault == Error { problem: :out_of_order, offset: offset_of(w, 5) }
 }
 
-// The frames of a short recording in each format, of which today's is the last.
-fn recordings() -> List<List<List<u8>>> {
-  clicks = moved_clicks()
-  older.map(bytes => older_frames_of(bytes))
-    + [frames_of([clicks[..30], clicks[30..31], clicks[9000..9005]])]
-}
-
 test "any cut, missing block, damaged header or extra byte is the fault that unpacking finds" {
   set_time_limit(120s)
-  frames = recordings()[each(0..5)]
+  frames = frames_by_format()[each(0..5)]
   for at, frame in frames {
     (before, after) = (frames[..at].join([]), frames[at + 1..].join([]))
     (clicks, header_size) = (clicks_in(before), frame.size - frame.load_le32(12))
@@ -87,7 +80,7 @@ test "any cut, missing block, damaged header or extra byte is the fault that unp
 }
 
 test "a damaged body is only a fault in opening if the format is an older one" {
-  var frames = copy recordings()[each(0..5)]
+  var frames = copy frames_by_format()[each(0..5)]
   frames[1][frames[1].size - 1] ^= 1
   var shelf = Shelf { bytes: frames.join([]) }
   if shelf.bytes.starts_with("PHO5") {
@@ -99,7 +92,7 @@ test "a damaged body is only a fault in opening if the format is an older one" {
 }
 
 test "opening fails if a read does, even when it's for what's left" {
-  frames = recordings()[each(0..5)]
+  frames = frames_by_format()[each(0..5)]
   var shelf = Shelf { bytes: frames.join([]), bad_spot: frames[0].size }
   expect shelf.open() fails DiskFailure {}
   expect shelf.salvage() fails DiskFailure {}
@@ -115,7 +108,7 @@ fn salvage_badly(bytes: [u8], bad: Int, extra: Int?) -> Recording {
 }
 
 test "opening fails if a read is short or long, and doesn't take that for a cut" {
-  bytes = recordings()[each(0..5)].join([])
+  bytes = frames_by_format()[each(0..5)].join([])
   extra = each(none, some(-1), some(1))
   expect salvage_badly(bytes, each(1..4), extra) fails Error { problem: :bad_read, .. }
 }

@@ -5,13 +5,7 @@ import random
 import ../demo/lab { Detector, Setup }
 import ../rhythm/search
 import ./helpers/batches { of_clicks }
-
-fn period_of(clicks: [Click]) -> F64? {
-  var unpacker = photons.Unpacker.new()
-  unpacker.push(photons.pack(clicks))
-  block = unpacker.next() else panic("there's a whole block")
-  block.rhythm?.period
-}
+import ./helpers/packing { period_of }
 
 test "an 80 MHz laser is reported by two detectors that fire at nearly every seventh pulse" {
   detector = Detector { channel: 1, photons: 4.0, delay: 200.0, lifetime: 1000.0, blind: 80_000 }

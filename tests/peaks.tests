@@ -4,7 +4,7 @@ import photons { Click, block_size }
 import random { Rng }
 import ../demo/lab { Detector, Setup, Tagger }
 import ./helpers/draws { any_of, draw, pulse_time }
-import ./helpers/packing { expect_laser, pack_and_describe }
+import ./helpers/packing { expect_laser, period_of }
 
 test "light with two peaks in each period is reported with the whole period" {
   set_time_limit(120s)
@@ -103,8 +103,7 @@ test "any peaks report the whole period, unless they're nearly a faster laser's"
   set_time_limit(120s)
   var rng = random.new(seed)
   light = any_light(edit rng)
-  told = pack_and_describe(light.any_block(edit rng))[0].rhythm?.period
-    else panic("the laser wasn't found")
+  told = period_of(light.any_block(edit rng)) else panic("the laser wasn't found")
   parts = (light.period / told).round()
   expect (parts * told / light.period - 1.0).abs() < 1e-6
   expect parts == 1.0 or (parts <= 6.0 and light.matched_share(parts) > 2.0 / 3.0)

@@ -4,6 +4,8 @@ import photons { Click }
 import random { Rng }
 import ../stream/frame
 import ./helpers/frames { recording_of }
+import ./helpers/reading { first_block }
+import ./helpers/samples { pho1 }
 import ./plain
 
 // Channel 1 has a blind interval, and 2 is its partner. Channel 3 fires twice in a pulse.
@@ -59,12 +61,6 @@ test "the plain decoder reads any clicks" (clicks: List<Click>) {
   expect plain.unpack(photons.pack(clicks)) == clicks
 }
 
-fn first_block(bytes: [u8]) -> photons.Block {
-  var unpacker = photons.Unpacker.new()
-  unpacker.push(bytes)
-  unpacker.next() else panic("there's a whole block")
-}
-
 test "most of those recordings are coded by pulses, so that coding is what they try" {
   var rng = random.new(1)
   blocks = List.filled_by(20, _ => first_block(photons.pack(unruly_clicks(edit rng))))
@@ -89,16 +85,13 @@ test "a forged block is decoded or refused, and never panics" (seed: Int, has_rh
   }
 }
 
-// The first format's packer wrote this: a block by pulses, and one of plain gaps.
-const first_format: [u8] = embed "pho1.bin"
-
 test "a recording in the first format still opens" {
   clicks = List.filled_by(400, i => {
     time = (i * 9 + i * i % 7) * 1_250_037 / 100 + 64 * (i * i * i % 11)
     Click { channel: i32(i % 2), time }
   })
 
-  expect first_format.starts_with("PHO1")
-  expect photons.unpack(first_format) == clicks + clicks[..5]
-  expect first_block(first_format).rhythm?.period == 12_500.370062351227
+  expect pho1.starts_with("PHO1")
+  expect photons.unpack(pho1) == clicks + clicks[..5]
+  expect first_block(pho1).rhythm?.period == 12_500.370062351227
 }

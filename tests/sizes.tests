@@ -3,19 +3,9 @@
 import crc
 import photons { Click, Error, Unpacker }
 import random
-import ./helpers/frames { frames_of, older_frames_of }
 import ./helpers/reading { clicks_in, expect_refused }
-import ./helpers/samples { older }
+import ./helpers/samples { frames_by_format }
 import ./pho2/packer
-
-// The frames of a recording in each format, of which today's is the last.
-fn recordings() -> List<List<List<u8>>> {
-  parts = List.filled_by(3, part => {
-    List.filled_by(1000, i => Click { channel: 1, time: 12_500 * (1000 * part + i) })
-  })
-
-  older.map(bytes => older_frames_of(bytes)) + [frames_of(parts)]
-}
 
 // Returns a frame's header, up to any summary, which is right in every way but claims this size.
 fn claiming(frame: [u8], size: u32) -> List<u8> {
@@ -26,7 +16,7 @@ fn claiming(frame: [u8], size: u32) -> List<u8> {
 }
 
 test "a header that claims more than 16,777,216 bytes is refused at once" {
-  frames = recordings()[each(0..5)]
+  frames = frames_by_format()[each(0..5)]
   expect_refused(
     frames[0] + claiming(frames[1], each(16_777_217, 4_000_000_000)),
     clicks_in(frames[0]),
@@ -35,7 +25,7 @@ test "a header that claims more than 16,777,216 bytes is refused at once" {
 }
 
 test "a header that claims just 16,777,216 bytes is waited for" {
-  frames = recordings()[each(0..5)]
+  frames = frames_by_format()[each(0..5)]
   var header = claiming(frames[1], 16_777_216)
   if header.starts_with("PHO5") {
     header.extend(frames[1][28..48])
@@ -52,7 +42,7 @@ test "a header that claims just 16,777,216 bytes is waited for" {
 }
 
 test "an oversized header is damaged even if it's also the first, or out of order" {
-  frames = recordings()[each(0..5)]
+  frames = frames_by_format()[each(0..5)]
   header = claiming(frames[each(0, 2)], u32.max_value())
   expect_refused(header, [], Error { problem: :damaged, offset: 0 })
 }

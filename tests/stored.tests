@@ -2,6 +2,7 @@
 // was, along with a summary of the clicks that went in. Never edit or remove one.
 
 import photons { Window }
+import ./helpers/samples { pho1 }
 import ./helpers/shelf { Shelf, facts, facts_of }
 import ./helpers/window_rules { given_by }
 import ./pho2/plain as plain_pho2
@@ -9,7 +10,6 @@ import ./plain
 import ./store/summary
 
 const stored = embed "stored/"
-const first_format: [u8] = embed "pho1.bin"
 
 fn file(name: Str) -> [u8] {
   found = stored.first_where(each => each.0 == name) else panic("{name} has gone")
@@ -35,7 +35,7 @@ test "a stored recording opens with the clicks and rhythms that it had" {
 test "a stored recording opens where it lies, and its windows are what filtering gives" {
   set_time_limit(120s)
   recordings = stored.filter(each => each.0.ends_with(".bin")).map(each => copy each.1)
-  var shelf = Shelf { bytes: (recordings + [copy first_format])[each(0..=recordings.size)] }
+  var shelf = Shelf { bytes: (recordings + [copy pho1])[each(0..=recordings.size)] }
   (clicks, recording) = (photons.unpack(shelf.bytes), shelf.open())
   expect facts(recording) == facts_of(clicks)
 

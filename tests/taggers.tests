@@ -3,9 +3,9 @@
 import photons { Click }
 import random { Rng }
 import ../demo/lab { Detector, Setup, Tagger }
+import ./helpers/draws { any_of }
+import ./helpers/reading { first_block }
 import ./plain
-
-fn any_of(edit rng: Rng, choices: [F64]) -> F64 { choices[rng.below(choices.size)] }
 
 fn any_setup(edit rng: Rng) -> Setup {
   period = any_of(edit rng, [2000.3, 12_500.0, 12_500.37, 13_157.894, 25_000.01])
@@ -31,18 +31,12 @@ fn any_tagger(edit rng: Rng) -> Tagger {
   }
 }
 
-// Returns the period that one block reports.
-fn period_of(clicks: [Click]) -> F64? {
+// The clicks have to come back from both decoders, in one block that reports this period.
+fn expect_period(clicks: [Click], period: F64) {
   bytes = photons.pack(clicks)
-  var unpacker = photons.Unpacker.new()
-  unpacker.push(bytes)
-  block = unpacker.next() else panic("there's a whole block")
+  block = first_block(bytes)
   expect block.clicks == clicks and plain.unpack(bytes) == clicks
-  block.rhythm?.period
-}
-
-fn is_near(found: F64?, period: F64) -> Bool {
-  found is some(it) and (it / period - 1.0).abs() < 2e-6
+  expect block.rhythm is some(found) and (found.period / period - 1.0).abs() < 2e-6
 }
 
 test "the laser's period is reported whatever the tagger's step" (seed: Int) {
@@ -53,8 +47,8 @@ test "the laser's period is reported whatever the tagger's step" (seed: Int) {
   var clicks = setup.retime(light, any_tagger(edit rng))
   for _ in 0..rng.below(2) * rng.below(80) { clicks[rng.below(clicks.size)].time += rng.below(500) }
 
-  expect is_near(period_of(light), setup.period)
-  expect is_near(period_of(clicks), setup.period)
+  expect_period(light, setup.period)
+  expect_period(clicks, setup.period)
 }
 
 test "ties, wild times and pauses come back from among a tagger's steps" (seed: Int) {

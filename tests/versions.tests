@@ -2,23 +2,17 @@
 
 import photons { Click }
 import ../demo/lab { Tagger }
+import ./helpers/reading { first_block }
 import ./pho2/packer
 import ./pho2/plain
 import ./plain as plain_now
-
-fn rhythm_of(bytes: [u8]) -> photons.Rhythm? {
-  var unpacker = photons.Unpacker.new()
-  unpacker.push(bytes)
-  block = unpacker.next() else panic("there's a whole block")
-  block.rhythm
-}
 
 fn expect_as_good(clicks: [Click]) {
   (before, now) = (packer.pack(clicks), photons.pack(clicks))
   expect photons.unpack(before) == clicks and photons.unpack(now) == clicks
   expect F64(now.size) <= 1.01 * F64(before.size)
 
-  (told_before, told_now) = (rhythm_of(before), rhythm_of(now))
+  (told_before, told_now) = (first_block(before).rhythm, first_block(now).rhythm)
   expect (told_before is none) == (told_now is none)
   if told_before is some(first) and told_now is some(second) {
     expect (second.period / first.period - 1.0).abs() < 1e-6

@@ -24,6 +24,9 @@ pub fn pack_and_describe(clicks: [Click]) -> List<Packed> {
   blocks
 }
 
+// Returns the period that the first block of these clicks reports.
+pub fn period_of(clicks: [Click]) -> F64? { pack_and_describe(clicks)[0].rhythm?.period }
+
 // Every block has to report this period, to within 0.01 ps, and together they have to be this
 // small.
 pub fn expect_laser(clicks: [Click], period: F64, max_bits: F64) {

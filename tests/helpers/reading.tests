@@ -25,6 +25,13 @@ pub fn clicks_in(bytes: [u8]) -> List<Click> {
   received
 }
 
+// Unpacks just the block that these bytes start with.
+pub fn first_block(bytes: [u8]) -> Block {
+  var unpacker = Unpacker.new()
+  unpacker.push(bytes)
+  unpacker.next() else panic("there's a whole block")
+}
+
 // Returns the whole blocks that these bytes start with.
 pub fn blocks_in(bytes: [u8]) -> List<Block> {
   var unpacker = Unpacker.new(), blocks = List<Block>()

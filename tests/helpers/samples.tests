@@ -1,7 +1,7 @@
 // Fixed recordings that several files of tests read.
 
 import photons { Click }
-import ./frames { frames_of }
+import ./frames { frames_of, older_frames_of }
 
 // The clicks of the owner's recording W. In V, every channel is raised by 10.
 pub fn w_clicks(raised_by: Int = 0) -> List<Click> {
@@ -23,10 +23,20 @@ pub fn in_thousands(clicks: [Click]) -> List<List<u8>> {
   frames_of(clicks.chunks(1000).map(part => copy part))
 }
 
+// The frames of a short recording in each format, of which today's is the last. That one has 36
+// clicks in three blocks.
+pub fn frames_by_format() -> List<List<List<u8>>> {
+  clicks = moved_clicks()
+  older.map(bytes => older_frames_of(bytes))
+    + [frames_of([clicks[..30], clicks[30..31], clicks[9000..9005]])]
+}
+
 // One recording in each older format. Each has several blocks.
 pub const older: List<List<u8>> = [copy pho1, copy pho2, copy pho3, copy pho4]
 
-const pho1: [u8] = embed "../pho1.bin"
+// The first format's packer wrote this: a block by pulses, and one of plain gaps.
+pub const pho1: [u8] = embed "../pho1.bin"
+
 const pho2: [u8] = embed "../stored/pho2-wild.bin"
 const pho3: [u8] = embed "../stored/pho3-wild.bin"
 const pho4: [u8] = embed "../stored/pho4-wild.bin"

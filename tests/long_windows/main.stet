@@ -1,7 +1,7 @@
 // Reads windows from long recordings, which take too long for the ordinary tests.
 
 import photons { Click, Error, Packer, Recording, Window, block_size }
-import unix { Process }
+import ../helpers/memory { peak_memory }
 
 const click_count = 20_000_000
 
@@ -121,10 +121,4 @@ fn check_delays(recording: Recording, bytes: [u8]) {
   }
 
   if not rest.is_empty() { panic("a block at a time left out {rest.size} clicks") }
-}
-
-fn peak_memory() -> Int {
-  :ok(_, _, peak) =
-    Process.resource_usage() else panic("the system doesn't say what memory is used")
-  peak
 }

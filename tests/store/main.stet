@@ -16,7 +16,7 @@ fn main() {
   store("pulses", [lab.fluorescence.record(1500)])
   store("pulses-in-steps", [retimed(lab.photon_pairs, 2000, free_running)])
   store("pulses-then-steps", [retimed(lab.fluorescence, 3000, from_pulse)])
-  store("steps", [retimed(saturated, 2000, free_running)])
+  store("steps", [retimed(lab.saturated, 2000, free_running)])
   store("pixels", [lab.pixel_array.record(2000)])
   store("blind", [sleepy.record(2000)])
   store("echoes", [echoes()])
@@ -37,11 +37,6 @@ fn store(name: Str, parts: [List<Click>]) {
 
 fn retimed(setup: Setup, count: Size, tagger: Tagger) -> List<Click> {
   setup.retime(setup.record(count), tagger)
-}
-
-// A long decay, on a detector that fires almost as soon as it can.
-const saturated = Setup {
-  detectors: [Detector { channel: 1, photons: 0.5, strays: 0.3, lifetime: 2500.0, blind: 55_000 }],
 }
 
 // Two detectors that are each blind for 100 pulses.
