@@ -5,7 +5,7 @@ import random { Rng }
 import ./helpers/frames { chained, contents_of, frames_of, offset_of, older_frames_of }
 import ./helpers/reading { blocks_in }
 import ./helpers/shelf { Shelf, facts, facts_of }
-import ./helpers/window_rules { corrected_time, given_by, is_wanted }
+import ./helpers/window_rules { corrected_time, given_by }
 
 // There are few times and channels, so that ties and edges are common.
 fn any_time(edit rng: Rng, near: Int) -> Int {
@@ -73,42 +73,68 @@ fn frames_in_format(parts: [List<Click>], is_older: Bool) -> List<List<u8>> {
   older_frames_of(chained("PHO4", contents_of(frames).map(((_, body)) => (List<u8>(), body))))
 }
 
+// Opens a drawn recording, and takes windows from it in both ways. Each has to give what the tests'
+// own rules do, and read just the blocks that it meets.
+fn expect_drawn_windows(seed: Int, is_older: Bool, has_delays: Bool) {
+  var rng = random.new(seed)
+  parts = any_parts(edit rng)
+  frames = frames_in_format(parts, is_older)
+  var shelf = Shelf { bytes: frames.join([]) }
+  (recording, unpacked) = (shelf.open(), blocks_in(shelf.bytes))
+  expect unpacked.map(block => block.clicks) == parts
+  expect facts(recording) == facts_of(parts.join([]))
+  expect is_older or shelf.bytes_read() <= 100 * parts.size + 100
+
+  for _ in 0..8 {
+    window = if has_delays { any_delayed_window(edit rng) } else { any_window(edit rng) }
+    Outcome { blocks, met, refusal } = outcome_of(window, unpacked, frames)
+    var given = List<Block>(), errors = List<Error>()
+    shelf.reads.clear()
+    _ = shelf.receive(recording, window, edit given) catch Error(error) { errors.push(error) }
+    expect given == blocks and errors.first() == refusal
+    expect shelf.take_frames_read(frames) == met
+
+    if refusal is some(wanted) {
+      _ = shelf.clicks(recording, window) catch Error(error) { errors.push(error) }
+      expect has_delays and errors == [wanted, wanted]
+      continue
+    }
+
+    clicks = blocks.flat_map(block => block.clicks)
+    expect shelf.clicks(recording, window, clicks.size) == clicks
+    expect shelf.take_frames_read(frames) == met
+    if clicks.is_empty() { continue }
+    for limit in [rng.below(clicks.size), clicks.size - 1] {
+      expect shelf.clicks(recording, window, limit) fails Error { problem: :too_many_clicks, .. }
+    }
+  }
+}
+
+// The `blocks` that a window should give, and the numbers of those that it has `met`, up to any
+// `refusal`.
+type Outcome { blocks: List<Block> = [], met: List<Int> = [], refusal: Error? = none }
+
+fn outcome_of(window: Window, unpacked: [Block], frames: [List<u8>]) -> Outcome {
+  var outcome = Outcome {}
+  for at, block in unpacked {
+    if meets(window, block.clicks) { outcome.met.push(at) }
+    clicks = given_by(window, block.clicks) else {
+      outcome.refusal = Error { problem: :time_overflow, offset: offset_of(frames, at) }
+      break
+    }
+
+    if not clicks.is_empty() { outcome.blocks.push(Block { ..block, clicks }) }
+  }
+
+  outcome
+}
+
 test "a window is what filtering gives, and reads just the blocks that it meets" (
   seed: Int,
   is_older: Bool,
 ) {
   set_time_limit(120s)
-  var rng = random.new(seed)
-  parts = any_parts(edit rng)
-  frames = frames_in_format(parts, is_older)
-  var shelf = Shelf { bytes: frames.join([]) }
-  recording = shelf.open()
-  expect facts(recording) == facts_of(parts.join([]))
-  expect is_older or shelf.bytes_read() <= 100 * parts.size + 100
-  shelf.reads.clear()
-
-  unpacked = blocks_in(shelf.bytes)
-  for _ in 0..8 {
-    window = any_window(edit rng)
-    clicks = parts.join([]).filter(click => is_wanted(window, click))
-    met = List.filled_by(parts.size, at => at).filter(at => meets(window, parts[at]))
-    expect shelf.clicks(recording, window, clicks.size) == clicks
-    expect shelf.take_frames_read(frames) == met
-
-    var given = List<Block>()
-    shelf.receive(recording, window, edit given)
-    expect shelf.take_frames_read(frames) == met
-    expect given
-      == unpacked
-        .map(block => Block { ..block, clicks: block.clicks.filter(it => is_wanted(window, it)) })
-        .filter(block => not block.clicks.is_empty())
-
-    if not clicks.is_empty() {
-      limit = rng.below(clicks.size)
-      expect shelf.clicks(recording, window, limit) fails Error { problem: :too_many_clicks, .. }
-      shelf.reads.clear()
-    }
-  }
+  expect_drawn_windows(seed, is_older, has_delays: false)
 }
 
 test "a window with delays is what correcting and filtering give, up to a time that doesn't fit" (
@@ -116,46 +142,7 @@ test "a window with delays is what correcting and filtering give, up to a time t
   is_older: Bool,
 ) {
   set_time_limit(120s)
-  var rng = random.new(seed)
-  parts = any_parts(edit rng)
-  frames = frames_in_format(parts, is_older)
-  var shelf = Shelf { bytes: frames.join([]) }
-  (recording, unpacked) = (shelf.open(), blocks_in(shelf.bytes))
-  for _ in 0..8 {
-    window = any_delayed_window(edit rng)
-    var expected = List<Block>(), met = List<Int>(), refusal: Error? = none
-    for at, block in unpacked {
-      if meets(window, block.clicks) { met.push(at) }
-      clicks = given_by(window, block.clicks) else {
-        refusal = Error { problem: :time_overflow, offset: offset_of(frames, at) }
-        break
-      }
-
-      if not clicks.is_empty() { expected.push(Block { ..block, clicks }) }
-    }
-
-    var given = List<Block>(), errors = List<Error>()
-    shelf.reads.clear()
-    _ = shelf.receive(recording, window, edit given) catch Error(error) { errors.push(error) }
-    expect given == expected and errors.first() == refusal
-    expect shelf.take_frames_read(frames) == met
-
-    if refusal is some(wanted) {
-      _ = shelf.clicks(recording, window) catch Error(error) { errors.push(error) }
-      expect errors == [wanted, wanted]
-      continue
-    }
-
-    clicks = expected.flat_map(block => block.clicks)
-    expect shelf.clicks(recording, window, clicks.size) == clicks
-    expect shelf.take_frames_read(frames) == met
-    if not clicks.is_empty() {
-      expect shelf.clicks(recording, window, clicks.size - 1) fails Error {
-        problem: :too_many_clicks,
-        ..,
-      }
-    }
-  }
+  expect_drawn_windows(seed, is_older, has_delays: true)
 }
 
 test "delays of 0 change neither a window's clicks nor what it reads" (seed: Int) {

@@ -7,7 +7,7 @@ pub fn corrected_time(window: Window, click: Click) -> i128 {
   i128(click.time) - window.delays[click.channel]
 }
 
-pub fn is_wanted(window: Window, click: Click) -> Bool {
+fn is_wanted(window: Window, click: Click) -> Bool {
   time = corrected_time(window, click)
   if window.start is some(start) and time < start { return false }
   if window.end is some(end) and time >= end { return false }
