@@ -43,7 +43,7 @@ program() {
   new_program "$1"
   as_user='s|^import photons|import lab/photons|'
   sed "$as_user" "$package/slow/programs/$1.stet" > src/main.stet
-  sed "$as_user" "$package/slow/programs/w.stet" > src/w.stet
+  sed "$as_user" "$package/slow/programs/sample.stet" > src/sample.stet
 }
 
 new_program empty

@@ -17,16 +17,27 @@ fn main() -> u8 {
   }
 
   passes = [
-    check(1, from_pulse(decay, 64.0), [13445002, 14126698, 14230541], 19.0),
-    check(2, from_pulse(decay, 16.0), [13445050, 14126698, 14230573], 20.7),
-    check(3, from_pulse(decay, 25.0), [13445048, 14126693, 14230571], 18.0),
-    check(4, from_pulse(decay, 80.0), [13445018, 14126698, 14230541], 18.2),
-    check(5, with_strays, [13445002, 14126698, 14230541], 19.4),
-    check(6, free_running(decay, 78.125), [13445000, 14126641, 14230547], 16.4),
-    check(7, from_pulse(decay, 1.0), [13445059, 14126704, 14230576], 20.8),
+    check("64 ps from each pulse", from_pulse(decay, 64.0), [13445002, 14126698, 14230541], 19.0),
+    check("16 ps from each pulse", from_pulse(decay, 16.0), [13445050, 14126698, 14230573], 20.7),
+    check("25 ps from each pulse", from_pulse(decay, 25.0), [13445048, 14126693, 14230571], 18.0),
+    check("80 ps from each pulse", from_pulse(decay, 80.0), [13445018, 14126698, 14230541], 18.2),
+    check("64 ps, with strays", with_strays, [13445002, 14126698, 14230541], 19.4),
+    check(
+      "78.125 ps, free-running",
+      free_running(decay, 78.125),
+      [13445000, 14126641, 14230547],
+      16.4,
+    ),
+    check("1 ps", from_pulse(decay, 1.0), [13445059, 14126704, 14230576], 20.8),
 
     // With no slower rhythm, the step can't be told from a very fast laser.
-    check(8, free_running(lamp, 78.125), [13438906, 14136563, 14227734], 16.5, period: 78.125),
+    check(
+      "a lamp in 78.125 ps",
+      free_running(lamp, 78.125),
+      [13438906, 14136563, 14227734],
+      16.5,
+      period: 78.125,
+    ),
   ]
 
   if passes.has(false) { 1 } else { 0 }
@@ -54,15 +65,17 @@ fn click_at(time: F64) -> Click {
   Click { channel: 1, time: time.round().to_int() else panic("a run lasts under a second") }
 }
 
-// Prints how a case was packed, and returns whether that's right.
+// Prints how a recording was packed, and returns whether that's right.
 fn check(
-  number: Int,
+  name: Str,
   clicks: [Click],
   first_times: [Int],
   max_bits: F64,
   period: F64 = laser_period,
 ) -> Bool {
-  if clicks[..3].map(click => click.time) != first_times { panic("case {number} is made wrongly") }
+  if clicks[..3].map(click => click.time) != first_times {
+    panic("{name}: the clicks are made wrongly")
+  }
 
   bytes = photons.pack(clicks)
   var unpacker = Unpacker.new(), restored = List<Click>(), periods = List<F64?>()
@@ -73,14 +86,14 @@ fn check(
   }
 
   unpacker.finish()
-  if restored != clicks { panic("case {number}: the clicks didn't come back") }
+  if restored != clicks { panic("{name}: the clicks didn't come back") }
 
   bits = F64(8 * bytes.size) / F64(clicks.size)
   is_right =
     bits <= max_bits and periods.all(it => it is some(found) and (found - period).abs() <= 0.01)
   shown = periods.map(it => it.map(found => found.to_fixed(4)) else "gaps").join(", ")
   Console.print(
-    "case {number} {if is_right { "is right" } else { "is WRONG" }}: {bits.to_fixed(2)} bits, {shown}"
+    "{name} {if is_right { "is right" } else { "is WRONG" }}: {bits.to_fixed(2)} bits, {shown}"
   )
   is_right
 }

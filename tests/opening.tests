@@ -3,11 +3,11 @@
 import photons { Click, Error, Recording }
 import ./helpers/frames { offset_of }
 import ./helpers/reading { clicks_in }
-import ./helpers/samples { frames_by_format, in_thousands, moved_clicks, w_clicks }
+import ./helpers/samples { frames_by_format, in_thousands, moved_clicks, sample_clicks }
 import ./helpers/shelf { DiskFailure, Shelf, facts, facts_of }
 
 test "opening tells the count and the times, and reads little" {
-  var shelf = Shelf { bytes: in_thousands(w_clicks()).join([]) }
+  var shelf = Shelf { bytes: in_thousands(sample_clicks()).join([]) }
   expect facts(shelf.open()) == (10_000, 0, 124_987_516)
   expect shelf.bytes_read() <= 1100
 
@@ -39,17 +39,17 @@ fn expect_fault(bytes: [u8], clicks: [Click]) -> Error {
 }
 
 test "a recording that's cut off is refused, and what's left has its whole blocks" {
-  frames = in_thousands(w_clicks())
+  frames = in_thousands(sample_clicks())
   cut = frames[..7].join([]) + frames[7][..frames[7].size / 2]
-  expect facts_of(w_clicks()[..7000]) == (7000, 0, 87_488_006)
-  fault = expect_fault(cut, w_clicks()[..7000])
+  expect facts_of(sample_clicks()[..7000]) == (7000, 0, 87_488_006)
+  fault = expect_fault(cut, sample_clicks()[..7000])
   expect fault == Error { problem: :truncated, offset: offset_of(frames, 7) }
 }
 
 test "another recording's blocks are refused, and what's left stops before them" {
-  (w, v) = (in_thousands(w_clicks()), in_thousands(w_clicks(10)))
-  fault = expect_fault(w[..5].join([]) + v[5..].join([]), w_clicks()[..5000])
-  expect fault == Error { problem: :out_of_order, offset: offset_of(w, 5) }
+  (own, other) = (in_thousands(sample_clicks()), in_thousands(sample_clicks(10)))
+  fault = expect_fault(own[..5].join([]) + other[5..].join([]), sample_clicks()[..5000])
+  expect fault == Error { problem: :out_of_order, offset: offset_of(own, 5) }
 }
 
 test "any cut, missing block, damaged header or extra byte is the fault that unpacking finds" {

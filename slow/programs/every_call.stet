@@ -3,13 +3,13 @@
 
 import io
 import photons { Click, Error, Recording }
-import ./w
+import ./sample
 
 data Unplugged {}
 
 fn main() {
-  bytes = w.packed()
-  Console.print("unpacked: {photons.unpack(bytes) == w.clicks()}")
+  bytes = sample.packed()
+  Console.print("unpacked: {photons.unpack(bytes) == sample.clicks()}")
   report("memory", bytes.size, (offset, count) => bytes.slice(offset, offset + count))
 
   var offsets = List<Size>()
@@ -33,15 +33,16 @@ fn main() {
   report("file", bytes.size, (offset, count) => file.read_exact(offset, count))
 }
 
-// Prints whether each call gives the right answer, with this way of reading W.
+// Prints whether each call gives the right answer, with this way of reading the sample.
 fn report<E>(way: Str, size: Size, read_range: fn(Size, Size) -> List<u8>? fails E)
     fails Error | E {
-  at_once = Recording.open(size, read_range).clicks(w.usual, read_range)
+  at_once = Recording.open(size, read_range).clicks(sample.usual, read_range)
 
   (salvaged, fault) = Recording.salvage(size, read_range)
-  var blocks = salvaged.blocks(w.usual), joined = List<Click>()
+  var blocks = salvaged.blocks(sample.usual), joined = List<Click>()
   while blocks.next(read_range) is some(block) { joined.extend(block.clicks) }
 
-  is_right = fault is none and joined == at_once and w.clicks().slice(2500, 3500) == at_once[..]
+  is_right =
+    fault is none and joined == at_once and sample.clicks().slice(2500, 3500) == at_once[..]
   Console.print("{way}: {is_right}")
 }

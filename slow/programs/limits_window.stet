@@ -1,15 +1,16 @@
-// Opens W from a file, and takes a window all at once, with just enough room and with too little.
+// Opens the sample from a file, and takes a window all at once, with just enough room and with too
+// little.
 
 import io
 import photons { Recording, Window }
-import ./w
+import ./sample
 
 fn main() {
-  io.save("run.pho", w.packed())
+  io.save("run.pho", sample.packed())
   file = io.open("run.pho")
   recording = Recording.open(file.size(), (offset, count) => file.read_exact(offset, count))
 
-  window = Window { ..w.usual, channels: Set.of([i32(2)]) }
+  window = Window { ..sample.usual, channels: Set.of([i32(2)]) }
   for limit in [334, 333] {
     clicks = recording.clicks(
       window,

@@ -1,10 +1,10 @@
-// Opens W from memory, with a way of reading that can't fail.
+// Opens the sample from memory, with a way of reading that can't fail.
 
 import photons { Recording }
-import ./w
+import ./sample
 
 fn main() {
-  bytes = w.packed()
+  bytes = sample.packed()
   recording = Recording.open(bytes.size, (offset, count) => bytes.slice(offset, offset + count))
   Console.print("{recording.click_count} clicks")
 }

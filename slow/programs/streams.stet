@@ -1,11 +1,11 @@
-// Packs and unpacks W a piece at a time.
+// Packs and unpacks the sample a piece at a time.
 
 import photons { Click, Unpacker }
-import ./w
+import ./sample
 
 fn main() {
   var unpacker = Unpacker.new(), sizes = List<Int>(), clicks = List<Click>()
-  for piece in w.packed().chunks(500) {
+  for piece in sample.packed().chunks(500) {
     unpacker.push(piece)
     while unpacker.next() is some(block) {
       sizes.push(block.clicks.size)
@@ -15,5 +15,5 @@ fn main() {
 
   unpacker.finish()
   Console.print("{sizes}")
-  Console.print("exact: {clicks == w.clicks()}")
+  Console.print("exact: {clicks == sample.clicks()}")
 }

@@ -3,22 +3,24 @@
 import photons { Click }
 import ./frames { frames_of, older_frames_of }
 
-// The clicks of the owner's recording W. In V, every channel is raised by 10.
-pub fn w_clicks(raised_by: Int = 0) -> List<Click> {
+// The *sample* is 10,000 clicks, one at each pulse, on the channels 1, 2 and 3 in turn. Raising its
+// channels makes another recording with the same times.
+pub fn sample_clicks(raised_by: Int = 0) -> List<Click> {
   List.filled_by(10_000, i => {
     Click { channel: i32(1 + i % 3 + raised_by), time: 12_500 * i + i * i % 1999 }
   })
 }
 
-// W's clicks, with three of them moved far out of order.
+// The sample's clicks, with three of them moved far out of order.
 pub fn moved_clicks() -> List<Click> {
-  var clicks = w_clicks()
+  var clicks = sample_clicks()
   clicks[10].time = Int.max_value()
   clicks[8500].time = 31_251_126
   clicks[9000].time = Int.min_value()
   clicks
 }
 
+// Returns the frames of a recording that's flushed after each 1,000 of these clicks.
 pub fn in_thousands(clicks: [Click]) -> List<List<u8>> {
   frames_of(clicks.chunks(1000).map(part => copy part))
 }

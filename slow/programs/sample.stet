@@ -1,4 +1,5 @@
-// The owner's recording W, for the programs beside this file, which slow/released.sh releases.
+// A sample recording, of 10,000 clicks in ten blocks, for the programs beside this file.
+// slow/released.sh copies them out of the package, so they can't share the tests' own sample.
 
 import photons { Click, Packer, Window }
 
