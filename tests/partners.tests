@@ -6,6 +6,7 @@ import ../demo/lab { Detector, Setup, Tagger }
 import ../model/choice
 import ./helpers/batches { of_clicks }
 import ./helpers/draws { any_of, draw, pulse_time }
+import ./helpers/lights { herald_with }
 import ./helpers/packing { pack_and_describe }
 
 // Returns each block's channels that have partners, with those partners, in order.
@@ -176,29 +177,10 @@ test "a real pair is reported, bright or dim, and nothing else is" (seed: Int) {
   expect found == [(0, 1)] or found == [(0, 1), (1, 0)]
 }
 
-// Channel 1 follows a fifth of channel 0's clicks, and the pixels share another three tenths.
-fn herald_with(pixels: Int) -> List<Click> {
-  var clicks = List<Click>(), x = 1, pulse = 0
-  while clicks.size < 4 * block_size {
-    pulse += 5 + draw(edit x) % 200
-    clicks.push(Click { channel: 0, time: pulse_time(pulse) + draw(edit x) % 100 })
-    tenth = draw(edit x) % 10
-    if tenth >= 5 { continue }
-    channel = if tenth < 2 { 1 } else { 2 + draw(edit x) % pixels }
-    clicks.push(Click {
-      channel: i32(channel),
-      time: pulse_time(pulse) + 1000 + draw(edit x) % 100,
-    })
-  }
-
-  clicks.truncate(4 * block_size)
-  clicks
-}
-
 test "a herald keeps its partner if it also fires with many dim pixels" {
   set_time_limit(120s)
   pixels = each(32, 64, 128)
-  clicks = herald_with(pixels)
+  clicks = herald_with(pixels, 4 * block_size)
   expect pixels != 64
     or clicks[..3].map(it => (it.channel, it.time))
       == [(0, 950_122), (0, 1_475_084), (19, 1_476_048)]

@@ -4,6 +4,7 @@ import photons { Click, block_size }
 import random { Rng }
 import ../demo/lab { Detector, Setup, Tagger }
 import ./helpers/draws { any_of, draw, pulse_time }
+import ./helpers/lights { opposite_peaks }
 import ./helpers/packing { expect_laser, period_of }
 
 test "light with two peaks in each period is reported with the whole period" {
@@ -29,6 +30,14 @@ test "a laser that really is twice as fast is reported so" {
 
   expect clicks[0].time == 475_108
   expect_laser(clicks, 6250.185, 14.4)
+}
+
+test "opposite peaks are taken for a faster laser if they're alike, and not if one is brighter" {
+  set_time_limit(120s)
+  (odds, first_time, period) = each((2, 956_364, 6250.185), (4, 950_114, 12_500.37))
+  clicks = opposite_peaks(odds)
+  expect clicks[0].time == first_time
+  expect period_of(clicks) is some(told) and (told - period).abs() <= 0.01
 }
 
 type Peak { delay: F64, brightness: F64 }

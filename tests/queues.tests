@@ -4,11 +4,8 @@ import photons { Click, block_size }
 import random { Rng }
 import ../demo/lab { Detector, Setup, Tagger }
 import ./helpers/draws { any_of, draw, pulse_time }
-import ./helpers/packing { expect_laser, pack_and_describe }
-
-fn in_buffers(clicks: [Click], size: Size) -> List<Click> {
-  clicks.chunks(size).map(buffer => buffer.sorted_by(click => click.channel)).flatten()
-}
+import ./helpers/lights { herald_with, in_buffers, peaks_on_four_channels }
+import ./helpers/packing { Packed, expect_laser, pack_and_describe }
 
 test "a laser is found if each buffer's clicks come a channel at a time" {
   set_time_limit(120s)
@@ -23,6 +20,35 @@ test "a laser is found if each buffer's clicks come a channel at a time" {
   expect size != 2048
     or clicks[..2].map(it => (it.channel, it.time)) == [(0, 3_162_680), (0, 4_837_682)]
   expect_laser(clicks, 12_500.37, max_bits)
+}
+
+// The block has to report the laser. Returns each channel's blind pulses and partner.
+fn habits_under_laser(block: Packed) -> Map<i32, (Int, i32?)> {
+  rhythm = block.rhythm else panic("the laser wasn't found")
+  expect (rhythm.period - 12_500.37).abs() <= 0.01
+  Map.of(rhythm.channels, it => (it.channel, (it.blind_pulses, it.partner)))
+}
+
+test "two peaks in buffers report the whole period, and the habits that they have in order" {
+  set_time_limit(120s)
+  light = peaks_on_four_channels()
+  clicks = in_buffers(light, 2048)
+  expect clicks[0] == Click { channel: 0, time: 10_787_899 }
+
+  queued = pack_and_describe(clicks)[0]
+  habits = habits_under_laser(queued)
+  expect queued.bits <= 17.9
+  expect habits.keys().sorted() == [0, 1, 2, 3] and habits.values().all(it => it == (5, none))
+  expect habits == habits_under_laser(pack_and_describe(light)[0])
+}
+
+test "a herald among dim pixels keeps its partner and its blind interval in buffers" {
+  set_time_limit(120s)
+  clicks = in_buffers(herald_with(64, block_size), 2048)
+  expect clicks[..3].map(click => click.time) == [950_122, 1_475_084, 2_675_110]
+
+  habits = habits_under_laser(pack_and_describe(clicks)[0])
+  expect habits[0] == (5, 1) and habits[1] == (5, none)
 }
 
 // With `has_pair`, channel 0 follows channel 1, and each buffer then has them the other way round.
