@@ -52,6 +52,19 @@ test "another recording's blocks are refused, and what's left stops before them"
   expect fault == Error { problem: :out_of_order, offset: offset_of(own, 5) }
 }
 
+test "a recording twice over is refused, and what's left is the first" {
+  bytes = in_thousands(sample_clicks()).join([])
+  expect facts_of(sample_clicks()) == (10_000, 0, 124_987_516)
+  fault = expect_fault(bytes + bytes, sample_clicks())
+  expect fault == Error { problem: :trailing_bytes, offset: 15_540 }
+}
+
+test "what's left of other bytes, or of none, has no clicks and no times" {
+  expect facts_of([]) == (0, none, none)
+  expect expect_fault("time,channel", []) == Error { problem: :not_a_recording, offset: 0 }
+  expect expect_fault([], []) == Error { problem: :truncated, offset: 0 }
+}
+
 test "any cut, missing block, damaged header or extra byte is the fault that unpacking finds" {
   set_time_limit(120s)
   frames = frames_by_format()[each(0..5)]

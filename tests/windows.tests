@@ -120,6 +120,30 @@ test "what's left of a cut recording serves windows" {
   left.expect_window(Window { start: 75_000_000 }, sample_clicks()[6000..7000], [6])
 }
 
+test "a block whose body a crash left as zeros is counted, and fails the windows that need it" {
+  (clicks, frames) = (sample_clicks(), in_thousands(sample_clicks()))
+  var shelf = Shelf { bytes: frames.join([]) }
+  shelf.bytes[10_924..].fill(0)  // The eighth block's body starts here.
+  expect shelf.open() fails Error { problem: :not_a_recording, offset: 12_429 }
+
+  (recording, fault) = shelf.salvage()
+  expect fault == Error { problem: :not_a_recording, offset: 12_429 }
+  expect recording.click_count == 8000
+
+  var given = List<Block>()
+  expect shelf.clicks(recording, Window {}) fails Error { problem: :damaged, offset: 10_872 }
+  expect shelf.receive(recording, Window {}, edit given) fails Error {
+    problem: :damaged,
+    offset: 10_872,
+  }
+
+  expect given.size == 7 and given.flat_map(block => block.clicks) == clicks[..7000]
+
+  shelf.reads.clear()
+  var left = Opened { frames, shelf, recording }
+  left.expect_window(Window { end: 87_500_000 }, clicks[..7000], numbers(0, 6))
+}
+
 test "bytes that are replaced after opening give none of their clicks" {
   var sample = opened(in_thousands(sample_clicks()))
   sample.shelf.bytes = in_thousands(sample_clicks(10)).join([])
@@ -148,6 +172,24 @@ test "a window fails if a read does, and never goes on without that block" {
   expect blocks.next((at, count) => sample.shelf.read_range(at, count))?.clicks
     == sample_clicks()[3000..3500]
   expect blocks.next((at, count) => sample.shelf.read_range(at, count)) is none
+}
+
+test "a window fails if a read gives too many bytes, and goes on once it's read rightly" {
+  sample = opened(in_thousands(sample_clicks()))
+  bytes = sample.shelf.bytes
+  expect sample.recording.clicks(
+    usual,
+    (at, count) => bytes.slice(at, at + count + 1),
+  ) fails Error { problem: :bad_read, offset: 3103 }
+
+  var blocks = sample.recording.blocks(usual)
+  expect blocks.next((at, count) => bytes.slice(at, at + count + 1)) fails Error {
+    problem: :bad_read,
+    offset: 3103,
+  }
+
+  expect blocks.next((at, count) => bytes.slice(at, at + count))?.clicks
+    == sample_clicks()[2500..3000]
 }
 
 // Returns why the window is refused all at once, if it is.
