@@ -9,7 +9,8 @@ import ../entropy/wire { Malformed }
 import ../rhythm/grid { Period }
 import ./batch { Batch, Click, Legend, max_clicks }
 import ./choice { Choice }
-import ./habits { Followers, Habit }
+import ./followers { Followers }
+import ./habits { Habit }
 import ./intake { Intake }
 import ./layout { Layout, strip_size }
 import ./partners

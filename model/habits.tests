@@ -1,5 +1,8 @@
 import random
+import ../entropy/code { run_size }
+import ./followers { Followers }
 import ./partners
+import ./waits { Watcher }
 
 // Lane 0 waits at least 20 pulses between clicks. Lane 1 follows a third of them 3 pulses later,
 // and lane 2 fires at random.
@@ -44,25 +47,6 @@ test "a habit is read back" (habit: Habit) {
   habit.write(edit bytes)
   var input = cursor.new(bytes)
   expect Habit.read(edit input, 256) == habit
-}
-
-test "lanes within a pulse of each other are counted once each, whatever comes between" (
-  steps: List<(Bool, Bool, Bool, Bool)>,
-) {
-  var lanes: List<u8> = [0], pulses: List<Int> = [0], followers = Followers(4, counts_crowds: true)
-  for (low, high, one, another) in steps.first_items(run_size) {
-    lanes.push(u8(low) + 2 * u8(high))
-    pulses.push(pulses[pulses.size - 1] + Int(one) + Int(one and another))
-  }
-
-  followers.count(lanes, pulses)
-  fired = Set.of(List.filled_by(lanes.size, i => (Int(lanes[i]), pulses[i]))).keys()
-  (first, second) = each((0, 1), (1, 0), (2, 3), (0, 3))
-  together = fired.count(it => it.0 == first and fired.has((second, it.1)))
-  in_turn = fired.count(it => it.0 == first and fired.has((second, it.1 + 1)))
-  expect followers.of(first)[second * lag_count] + followers.of(second)[first * lag_count]
-    == together
-  expect followers.of(first)[second * lag_count + 1] == in_turn
 }
 
 // A single emitter never fires both of its detectors at once.

@@ -3,7 +3,8 @@
 // Independent lanes are as likely to fire at one lag as at another, so the lags on each side show
 // what chance gives. Unlike a block's mean rates, that isn't thrown by a pause or by blinking.
 
-import ./habits { Followers, Partner, lag_count }
+import ./followers { Followers }
+import ./habits { Partner, lag_count }
 
 const min_excess = 16
 

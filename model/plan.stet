@@ -5,10 +5,12 @@ import parallel
 import ../entropy/code { run_size }
 import ../entropy/shape { Shapes }
 import ./batch { Batch }
-import ./habits { Followers, Partner, Watcher }
+import ./followers { Followers }
+import ./habits { Partner }
 import ./layout { Column, Layout, Timing }
 import ./partners
 import ./run { Pairing, Run }
+import ./waits
 
 // `shapes` are for the layout's columns. `blinds` are none if the sample was too small to tell
 // them.
@@ -31,7 +33,12 @@ pub fn learn(batch: Batch, take timing: Timing, sample_size: Size) -> Plan {
   var told: List<Int>? = none, regularities = List<F64>(), header = List<u8>()
   if found.timing.pulses is not none {
     var followers = Followers(batch.lane_count)
-    watcher = watch(batch, found.timing, starts, clicks => clicks.count_followers(edit followers))
+    watcher = waits.watch_runs(
+      batch,
+      found.timing,
+      starts,
+      clicks => clicks.count_followers(edit followers),
+    )
     learned = followers.habits(watcher.blinds())
     found.has_ties = F64(followers.tied_clicks(learned)) >= min_tied_share * F64(watcher.clicks)
     for lane, habit in learned {
@@ -72,32 +79,16 @@ fn sampled_runs(click_count: Size, sample_size: Size) -> List<Size> {
 pub fn all_blinds(batch: Batch, timing: Timing) -> List<Int> {
   if timing.pulses is none { return [] }
   starts = sampled_runs(batch.times.size, batch.times.size)
-  watch(batch, timing, starts, _ => {}, counts_repeats: false).blinds()
+  waits.watch_runs(batch, timing, starts, _ => {}, counts_repeats: false).blinds()
 }
 
 // Returns each lane's partner among the `named` lanes, from every click.
 pub fn all_partners(batch: Batch, timing: Timing, named: Size) -> List<Partner?> {
   var followers = Followers(batch.lane_count, counts_crowds: true)
   starts = sampled_runs(batch.times.size, batch.times.size)
-  watcher = watch(batch, timing, starts, clicks => clicks.count_followers(edit followers))
+  watcher =
+    waits.watch_runs(batch, timing, starts, clicks => clicks.count_followers(edit followers))
   partners.of(followers, watcher.regularities(), named)
-}
-
-fn watch(
-  batch: Batch,
-  timing: Timing,
-  starts: [Size],
-  visit: fn(Run),
-  counts_repeats: Bool = true,
-) -> Watcher {
-  var watcher = Watcher(batch.lane_count, counts_repeats), clicks = Run()
-  for at, start in starts {
-    clicks.split(batch, timing, start)
-    watcher.watch(clicks.lanes(), clicks.pulses(), starts.get(at - 1) == start - run_size)
-    visit(clicks)
-  }
-
-  watcher
 }
 
 // The numbers and keys of each column.

@@ -5,7 +5,8 @@ part proofs/run
 
 import ../entropy/code { run_size }
 import ./batch { Batch }
-import ./habits { Followers, Partner }
+import ./followers { Followers }
+import ./habits { Partner }
 import ./layout { Column, Keys, Layout, Timing, strip_size }
 import ./source { Source, group_of, is_paired, is_tied, parts_of }
 

@@ -9,7 +9,7 @@ import ../entropy/encoder { Encoder, Scratch }
 import ../entropy/meaning { Progress, after_run }
 import ../entropy/wire { Malformed }
 import ./batch { Batch, Click, Legend, channel_of, max_clicks }
-import ./habits { Followers }
+import ./followers { Followers }
 import ./layout { Column, Keys, Layout, strip_size }
 import ./run { Pairing, Run }
 import ./source { Coded, Source, kind_has_lane, time_of }
