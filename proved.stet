@@ -8,8 +8,9 @@ import ./entropy/wire { Malformed }
 import ./model/batch { Batch, Click, Legend, channel_of, max_clicks }
 import ./model/intake { Intake }
 import ./model/layout { Layout, strip_size }
-import ./model/run { Pairing }
+import ./model/run
 import ./model/strip { Origin, Strip }
+import ./model/ties { Pairing }
 import ./stream/frame { Error }
 import ./stream/recording { Recording }
 import ./stream/window { Window }

@@ -1,6 +1,5 @@
 import random { Rng }
 import ./entropy/code
-import ./model/habits
 import ./model/layout { Timing }
 import ./rhythm/grid { Grid }
 import ./rhythm/ruler { Ruler, Span }
@@ -47,9 +46,7 @@ test "clicks come back, whatever was guessed about them" (seed: Int) {
   values = List.filled_by(300, _ => rng.below(1 << rng.below(12)))
   keys = values.map(_ => u16(rng.below(4)))
   learned = shape.learn(values, keys, 36, code.max_bins(36), 2.0)
-  pairings: List<Pairing> = [
-    Pairing { lane: 0, partner: habits.Partner { lane: 1, lag: rng.below(3) } },
-  ]
+  pairings: List<Pairing> = [Pairing { lane: 0, follower: 1, lag: rng.below(3) }]
   guesses = Guesses { layout: given, pairings, shapes: [learned, learned, learned, learned] }
   expect round_trip(clicks, 0, guesses) == clicks
 }

@@ -2,10 +2,10 @@
 
 import ../entropy/code { run_size }
 import ./batch { LaneCount }
-import ./habits { Habit, Partner, lag_count }
+import ./habits { lag_count }
 
 // A count that stops at 65,535, which is half of a block.
-type Tally = u16
+pub type Tally = u16
 
 // How often each lane's next click was in each other lane at each lag, or in its own at none.
 //
@@ -106,42 +106,3 @@ pub simd fn Followers.add(edit self, other: Followers) {
 }
 
 pub fn Followers.of(self, lane: Int) -> [Tally] { @counts.chunk(lane, @lane_count * lag_count) }
-
-// Returns the habits to code each lane by, given their blind intervals. Tying a click to the one
-// that often follows it can pay even if that's by chance, so these partners aren't for reporting.
-pub fn Followers.habits(self, blinds: [Int]) -> List<Habit> {
-  List.filled_by(@lane_count, lane => {
-    Habit { blind: blinds[lane], partner: usual_follower(lane, @of(lane)) }
-  })
-}
-
-// Returns how many clicks complete a pair, or are their lane's second in one pulse.
-pub fn Followers.tied_clicks(self, learned: [Habit]) -> Int {
-  var tied = 0
-  for lane, habit in learned {
-    counts = @of(lane)
-    tied += counts[lane * lag_count]
-    if habit.partner is some(other) { tied += counts[Int(other.lane) * lag_count + other.lag] }
-  }
-
-  tied
-}
-
-const min_excess = 16
-
-// Returns the lane and lag that stand out most from that lane's other lags, if any clearly does.
-simd fn usual_follower(own_lane: Int, followers: [Tally]) -> Partner? {
-  var partner: Partner? = none, best_excess = F64(min_excess), at = 0
-  while followers[at..].find_where(count => count > min_excess) is some(skipped) {
-    (lane, lag) = ((at + skipped) / lag_count, (at + skipped) % lag_count)
-    at += skipped + 1
-    counts = followers.chunk(lane, lag_count)
-    by_chance = F64(max(counts.get(lag - 1) else 0, counts.get(lag + 1) else 0))
-    excess = F64(counts[lag]) - by_chance
-    if lane != own_lane and excess > best_excess and excess > 6.0 * by_chance.sqrt() {
-      (partner, best_excess) = (Partner { lane: u8(lane), lag }, excess)
-    }
-  }
-
-  partner
-}

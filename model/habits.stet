@@ -13,11 +13,14 @@ pub spec fn Habit.fits(self, lane_count: Int) -> Bool {
   if @partner is some(other) { other.lane < lane_count }
 }
 
-// The next click is often in `lane`, and `lag` pulses later. A long cable can make that more
-// than 0.
-pub data Partner { lane: u8, lag: Int where 0 <= it < lag_count }
+// The partner that's reported fires in `lane`, `lag` pulses later. Only legacy/ also decodes by it.
+// Today's blocks are coded by ties.stet's choice, which isn't stored.
+pub data Partner { lane: u8, lag: Lag }
 
 pub const lag_count = 32
+
+// The pulses between the clicks of a pair. A long cable can make that more than 0.
+pub type Lag = Int where 0 <= it < lag_count
 
 // Turns a habit that was learned in a tagger's steps into one in pulses of this many steps.
 pub fn Habit.in_pulses_of(self, period: Period) -> Habit {

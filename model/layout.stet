@@ -2,7 +2,7 @@
 // the decoder both ask this, so they agree.
 //
 // A click has up to four numbers, each in its own column:
-// - Its *kind*: its lane, and whether it's *tied* to the click before, as a partner or a repeat.
+// - Its *kind*: its lane, and whether it's *tied* to the click before, as a pair or a repeat.
 // - Its *skip*: the pulses since the click before, or with no pulses the plain gap.
 // - Its *delay* after the pulse.
 // - Its *remainder* after the tagger's step, if its delay is in counts of those steps.

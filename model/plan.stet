@@ -6,10 +6,11 @@ import ../entropy/code { run_size }
 import ../entropy/shape { Shapes }
 import ./batch { Batch }
 import ./followers { Followers }
-import ./habits { Partner }
+import ./habits { Habit, Partner }
 import ./layout { Column, Layout, Timing }
 import ./partners
-import ./run { Pairing, Run }
+import ./run { Run }
+import ./ties { Pairing }
 import ./waits
 
 // `shapes` are for the layout's columns. `blinds` are none if the sample was too small to tell
@@ -32,23 +33,18 @@ pub fn learn(batch: Batch, take timing: Timing, sample_size: Size) -> Plan {
   var found = Layout { lane_count: batch.lane_count, timing }, pairings = List<Pairing>()
   var told: List<Int>? = none, regularities = List<F64>(), header = List<u8>()
   if found.timing.pulses is not none {
-    var followers = Followers(batch.lane_count)
-    watcher = waits.watch_runs(
-      batch,
-      found.timing,
-      starts,
-      clicks => clicks.count_followers(edit followers),
-    )
-    learned = followers.habits(watcher.blinds())
-    found.has_ties = F64(followers.tied_clicks(learned)) >= min_tied_share * F64(watcher.clicks)
-    for lane, habit in learned {
-      if habit.partner is some(partner) { pairings.push(Pairing { lane: u8(lane), partner }) }
-      habit.write(edit header)
-    }
+    var counted = Followers(batch.lane_count)
+    watcher =
+      waits.watch_runs(batch, found.timing, starts, clicks => clicks.count_followers(edit counted))
+    pairings = ties.choose(counted)
+    tied = ties.count(counted, pairings)
+    found.has_ties = F64(tied) >= min_tied_share * F64(watcher.clicks)
 
+    blinds = watcher.blinds()
+    for habit in guessed_habits(blinds, pairings) { habit.write(edit header) }
     blinds_price = min_blind_bits + F64(8 * batch.lane_count) / F64(batch.times.size)
-    if watcher.blind_bits(learned) >= blinds_price { found.blinds = learned.map(it => it.blind) }
-    if watcher.clicks == batch.times.size or watcher.has_seen_enough() { told = watcher.blinds() }
+    if watcher.blind_bits(blinds) >= blinds_price { found.blinds = blinds }
+    if watcher.clicks == batch.times.size or watcher.has_seen_enough() { told = blinds }
     regularities = watcher.regularities()
   }
 
@@ -62,6 +58,17 @@ pub fn learn(batch: Batch, take timing: Timing, sample_size: Size) -> Plan {
   found.write(edit header)
   bits = shapes.sum(each => each.bits) + F64(8 * header.size)
   Plan { layout: found, pairings, shapes, blinds: told, regularities, bits }
+}
+
+// The estimate of a block's size includes its habits, whose partners aren't known yet. A lane's
+// usual follower is a fair guess at one.
+fn guessed_habits(blinds: [Int], pairings: [Pairing]) -> List<Habit> {
+  var guesses = blinds.map(blind => Habit { blind, partner: none })
+  for each in pairings {
+    guesses[each.lane].partner = Partner { lane: each.follower, lag: each.lag }
+  }
+
+  guesses
 }
 
 // Returns the starts of runs from all over the batch. They're unevenly spaced, in case the light

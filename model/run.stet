@@ -6,9 +6,9 @@ part proofs/run
 import ../entropy/code { run_size }
 import ./batch { Batch }
 import ./followers { Followers }
-import ./habits { Partner }
 import ./layout { Column, Keys, Layout, Timing, strip_size }
 import ./source { Source, group_of, is_paired, is_tied, parts_of }
+import ./ties { Pairing }
 
 // The lists that a click's numbers are made from start with this many clicks before the run.
 const margin = 8
@@ -92,9 +92,6 @@ pub fn Run.count_followers(self, edit followers: Followers) {
   (from, to) = (if @starts_strip { margin } else { margin - 1 }, margin + @count)
   followers.count(@lanes[from..to], @pulses[from..to])
 }
-
-// A lane whose clicks are tied to the next one if that's its partner's.
-pub data Pairing { lane: u8, partner: Partner }
 
 // Finds all the numbers and keys of the run that begins at `start`.
 pub fn Run.describe(edit self, batch: Batch, given: Layout, pairings: [Pairing], start: Size) {
@@ -185,7 +182,7 @@ simd fn Run.find_kinds(edit self, keys: Keys, has_ties: Bool, pairings: [Pairing
       (@ties[at] != 0) == is_tied(pairings[..done], @lanes[at - 1], @lanes[at], @gap(at))
     }
 
-    (first, second, lag) = (pairing.lane, pairing.partner.lane, u8(pairing.partner.lag))
+    (first, second, lag) = (pairing.lane, pairing.follower, u8(pairing.lag))
     for i in margin - 1..end {
       @ties[i] |= u8((@lanes[i - 1] == first) & (@lanes[i] == second) & (@lags[i] == lag))
     }

@@ -7,7 +7,7 @@ import ../entropy/stack
 import ../rhythm/ruler { fits }
 import ./batch { Batch }
 import ./layout { Column, Layout, Timing, strip_size }
-import ./run { Pairing }
+import ./ties { Pairing }
 
 pub data Parts { pulse: Int, delay: Int = 0, remainder: Int = 0 }
 
@@ -72,7 +72,7 @@ pub spec fn Source.kind_before(self, click: Int) -> u16 {
 }
 
 pub spec fn is_paired(pairings: [Pairing], lane_before: u8, lane: u8, gap: Int) -> Bool {
-  pairings.any(it => it.lane == lane_before and it.partner.lane == lane and it.partner.lag == gap)
+  pairings.any(it => it.lane == lane_before and it.follower == lane and it.lag == gap)
 }
 
 pub spec fn is_tied(pairings: [Pairing], lane_before: u8, lane: u8, gap: Int) -> Bool {

@@ -11,9 +11,10 @@ import ../entropy/wire { Malformed }
 import ./batch { Batch, Click, Legend, channel_of, max_clicks }
 import ./followers { Followers }
 import ./layout { Column, Keys, Layout, strip_size }
-import ./run { Pairing, Run }
+import ./run { Run }
 import ./source { Coded, Source, kind_has_lane, time_of }
 import ./summary { Extremes }
+import ./ties { Pairing }
 
 // `coders` are for the layout's columns. `expected_bytes` only saves growing the result. If there
 // are pulses, this counts the followers on its way, since a sample would miss a faint partner.

@@ -3,7 +3,6 @@
 
 import ../entropy/code { run_size }
 import ./batch { Batch, LaneCount }
-import ./habits { Habit }
 import ./followers { largest }
 import ./layout { Timing }
 import ./run { Run }
@@ -102,17 +101,16 @@ pub fn Watcher.has_seen_enough(self) -> Bool {
 
 // Estimates the bits a click that leaving blind pulses out of skips would save. It only helps where
 // another lane fires in between, since skips after a lane's own clicks have their own shape.
-pub fn Watcher.blind_bits(self, learned: [Habit]) -> F64 {
+pub fn Watcher.blind_bits(self, blinds: [Int]) -> F64 {
   rates = List.filled_by(@lanes.size, lane => 1.0 / @lanes[lane].usual_wait())
   total_rate = rates.sum()
   var bits = 0.0
-  for lane, habit in learned {
-    blind = F64(habit.blind)
+  for lane, blind in blinds {
     share = F64(@lanes[lane].waits) / F64(@clicks)
     others = total_rate - rates[lane]
 
     // Only a lane's soonest click after the blind interval gains, and only if no other comes first.
-    covered = min(blind, 1.0 / max(others, 1e-30))
+    covered = min(F64(blind), 1.0 / max(others, 1e-30))
     bits += share * min(covered * rates[lane], 1.0) * covered * others
   }
 
