@@ -17,7 +17,12 @@ import ./stream/window { Window }
 
 // All that's learned about a block, rightly or wrongly. Its lanes take the layout's blind intervals
 // in turn, and `shapes` are for each column that it might have.
-pub data Guesses { layout: Layout, pairings: List<Pairing>, shapes: [Shapes; 4] }
+pub data Guesses {
+  layout: Layout,
+  pairings: List<Pairing>,
+  shapes: [Shapes; 4],
+  counts_pairs: Bool,
+}
 
 // Codes the strip of a block's clicks that begins at `start`, and returns what it decodes to. The
 // decoder is handed what a block's header would tell it.
@@ -56,7 +61,8 @@ pub fn round_trip(clicks: [Click], start: Size, guesses: Guesses) -> List<Click>
   end = min(start + strip_size, clicks.size)
   prove every at, click in clicks { legend.leads_to(batched, at, click) }
   proof has_rare_channels(batched, legend, clicks, start, end)
-  (bytes, _) = strip.encode(batched, given, guesses.pairings, encoders, start, 0)
+  (bytes, _) =
+    strip.encode(batched, given, guesses.pairings, encoders, start, 0, guesses.counts_pairs)
   coded = Strip {
     bytes,
     first_pulse: run.pulse_of(batched, given.timing, start),

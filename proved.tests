@@ -47,6 +47,12 @@ test "clicks come back, whatever was guessed about them" (seed: Int) {
   keys = values.map(_ => u16(rng.below(4)))
   learned = shape.learn(values, keys, 36, code.max_bins(36), 2.0)
   pairings: List<Pairing> = [Pairing { lane: 0, follower: 1, lag: rng.below(3) }]
-  guesses = Guesses { layout: given, pairings, shapes: [learned, learned, learned, learned] }
+  guesses = Guesses {
+    layout: given,
+    pairings,
+    shapes: [learned, learned, learned, learned],
+    counts_pairs: rng.chance(0.5),
+  }
+
   expect round_trip(clicks, 0, guesses) == clicks
 }

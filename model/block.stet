@@ -13,11 +13,12 @@ import ./followers { Followers }
 import ./habits { Habit }
 import ./intake { Intake }
 import ./layout { Layout, strip_size }
-import ./partners
+import ./partners { Census }
 import ./plan
 import ./run
 import ./strip { Strip }
 import ./summary { Extremes, Summary }
+import ./waits
 
 type Coding =
   | plain_gaps
@@ -56,32 +57,29 @@ fn write(batched: Batch, legend: Legend, take chosen: Choice, edit out: List<u8>
   strip_count = click_count.ceil_div(strip_size)
   expected_bytes = (1.1 * bits / F64(8 * strip_count)).to_int_clamped(0, 1 << 20) + 2048
 
-  // The blind intervals take longer than a strip, if they need every click, so they go first.
-  // A laser brings any two lanes within a few steps of each other, so partners are by its pulses.
-  ((blinds, by_laser), coded) = parallel.both_complete(
+  // A pass over every click, for blind intervals or pairs, takes longer than a strip, so goes
+  // first.
+  counts_pairs = chosen.counting is :in_strips
+  ((blinds, counted_apart), coded) = parallel.both_complete(
     () => parallel.both_complete(
-      () => told else plan.all_blinds(batched, given.timing),
-      () => chosen.laser.map(timing => plan.all_partners(batched, timing, legend.channels.size)),
+      () => told else waits.all_blinds(batched, given.timing),
+      () => chosen.counting.census(batched),
     ),
     () => parallel.filled_by(strip_count, at => {
-      strip.encode(batched, given, pairings, coders, at * strip_size, expected_bytes)
+      strip.encode(batched, given, pairings, coders, at * strip_size, expected_bytes, counts_pairs)
     }),
   )
 
-  var strips = List<List<u8>>(), followers: Followers? = none
+  var strips = List<List<u8>>(), counts = List<Followers>()
   for (bytes, counted) in take coded {
     strips.push(bytes)
-    if edit followers is some(sum) and counted is some(more) {
-      sum.add(more)
-    } else {
-      followers = counted
-    }
+    if take counted is some(followers) { counts.push(followers) }
   }
 
-  if followers is some(counted) {
-    found =
-      chosen.partners else by_laser else partners.of(counted, regularities, legend.channels.size)
-    for lane, blind in blinds { Habit { blind, partner: found[lane] }.write(edit out) }
+  if (counted_apart else Census.of_strips(counts, regularities)) is some(census) {
+    for lane, partner in census.partners(legend.channels.size) {
+      Habit { blind: blinds[lane], partner }.write(edit out)
+    }
   }
 
   given.write(edit out)

@@ -9,21 +9,15 @@ import ../rhythm/search { Beat, Beats }
 import ../rhythm/ruler { Ruler }
 import ../rhythm/steps as exact_steps
 import ./batch { Batch, Legend }
-import ./habits { Partner }
 import ./layout { Timing }
+import ./partners { Counting }
 import ./pixels
 import ./plan { Plan }
 import ./queues
 
-// If there's a `laser`, the plan's pulses are the tagger's steps, and that's how a slower rhythm
-// would split the times. If there's a `noted_period` too, that rhythm is reported, and its period
-// is that many steps. There are `partners` if they can't be counted in the order that clicks came.
-pub data Choice {
-  plan: Plan,
-  laser: Timing? = none,
-  noted_period: Period? = none,
-  partners: List<Partner?>? = none,
-}
+// If there's a `noted_period`, the plan's pulses are the tagger's steps, and the laser's period is
+// that many of them. `counting` says how the block's partners are to be found.
+pub data Choice { plan: Plan, noted_period: Period? = none, counting: Counting = :in_strips }
 
 // Every timing is tried on a small sample, and those within this many bits a click of the best are
 // tried again on a large one.
@@ -38,7 +32,7 @@ const smeared_strength = 0.25
 pub fn smallest(batch: Batch, legend: Legend) -> Choice {
   (tick, named) = (F64(legend.tick), legend.channels.size)
   merged = queues.merge(batch, named)
-  in_order = merged?.batch else batch
+  in_order = merged?.batch.value else batch
   var found = search.beats(in_order, tick), by_pixel: Batch? = none
   if found.laser_strength() < smeared_strength and pixels.spread(batch, legend) is some(spread) {
     seen = merged?.sort(spread) else spread
@@ -58,19 +52,18 @@ pub fn smallest(batch: Batch, legend: Legend) -> Choice {
   queued = merged else return best_of(batch, [gaps] + others, large_sample(batch))
   as_they_came = others.flat_map(it => {
     timing = it.plan.layout.timing
+    by_laser = if it.counting is :by_laser(slower) { slower } else { timing }
     queued.timings_for(timing).map(each => {
       Choice {
         plan: rough_plan(batch, each),
-        laser: it.laser else timing,
         noted_period: it.noted_period,
+        counting: :in_order(queued.batch, by_laser),
       }
     })
   })
 
   // A sample could miss all of a channel's clicks, since they come together.
-  var best = best_of(batch, [gaps] + as_they_came, batch.times.size)
-  best.partners = best.laser.take().map(timing => plan.all_partners(in_order, timing, named))
-  best
+  best_of(batch, [gaps] + as_they_came, batch.times.size)
 }
 
 fn best_of(batch: Batch, take tries: List<Choice>, sample_size: Size) -> Choice {
@@ -176,11 +169,11 @@ fn with_laser(batch: Batch, take alone: Plan, take laser: Plan?) -> List<Choice>
   // A rhythm that costs a whole bit a click isn't a laser's. A blind interval can make one. But
   // steps follow a blind interval more closely than pulses, which can outweigh a faint laser.
   if found.bits >= alone.bits + F64(batch.times.size) {
-    return [Choice { plan: alone, laser: timing }]
+    return [Choice { plan: alone, counting: :by_laser(timing) }]
   }
 
   noted_period = timing.pulses?.steady_period()
-  [Choice { plan: found }, Choice { plan: alone, laser: timing, noted_period }]
+  [Choice { plan: found }, Choice { plan: alone, noted_period, counting: :by_laser(timing) }]
 }
 
 // A short batch is learned whole at once.

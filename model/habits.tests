@@ -1,7 +1,7 @@
 import random
 import ../entropy/code { run_size }
 import ./followers { Followers }
-import ./partners
+import ./partners { Census }
 import ./waits { Watcher }
 
 // Lane 0 waits at least 20 pulses between clicks. Lane 1 follows a third of them 3 pulses later,
@@ -27,7 +27,7 @@ fn learned(made: [(Int, u8)]) -> List<Habit> {
     followers.count(lanes[start..end], pulses[start..end])
   }
 
-  told = partners.of(followers, watcher.regularities(), 3)
+  told = Census { followers, regularities: watcher.regularities() }.partners(3)
   List.filled_by(3, lane => Habit { blind: watcher.blinds()[lane], partner: told[lane] })
 }
 

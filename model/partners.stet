@@ -3,19 +3,59 @@
 // Independent lanes are as likely to fire at one lag as at another, so the lags on each side show
 // what chance gives. Unlike a block's mean rates, that isn't thrown by a pause or by blinking.
 
+import ./batch { Batch }
 import ./followers { Followers }
 import ./habits { Partner, lag_count }
+import ./layout { Timing }
+import ./waits
 
-const min_excess = 16
+// Partners go by all of a block's clicks, in order of time, and by the laser's pulses. A block's
+// pairs are counted once, in whichever of these ways gives that.
+pub type Counting =
+  // The block is coded that way, so its strips count them as they go.
+  | in_strips
+  // It's coded by the tagger's steps. A laser brings any two lanes within a few steps of each
+  // other, so they're counted by this slower timing.
+  | by_laser(Timing)
+  // Its clicks came from queues, so they're counted in this merged copy, by this timing of it.
+  | in_order(Frozen<Batch>, Timing)
+
+// What partners are chosen from. `regularities` may be from a sample of the clicks.
+pub data Census { followers: Followers, regularities: List<F64> }
+
+// Counts the block's pairs, or returns none if its strips will.
+pub fn Counting.census(self, batch: Batch) -> Census? {
+  match self {
+    :in_strips => none
+    :by_laser(timing) => Census.of(batch, timing)
+    :in_order(merged, timing) => Census.of(merged, timing)
+  }
+}
+
+fn Census.of(batch: Batch, timing: Timing) -> Census {
+  var followers = Followers(batch.lane_count, counts_crowds: true)
+  starts = waits.all_runs(batch)
+  watcher = waits.watch_runs(batch, timing, starts, run => run.count_followers(edit followers))
+  Census { followers, regularities: watcher.regularities() }
+}
+
+// Adds up what the strips counted. Returns none if they didn't, as with plain gaps.
+pub fn Census.of_strips(take counts: List<Followers>, take regularities: List<F64>) -> Census? {
+  var followers = try counts.pop()
+  for more in counts { followers.add(more) }
+  Census { followers, regularities }
+}
 
 // Returns each lane's partner, from among the first `named` lanes. The shared lane isn't one
-// channel, and its many together could outdo any. `regularities` may be from a sample of the
-// clicks.
-pub fn of(followers: Followers, regularities: [F64], named: Size) -> List<Partner?> {
-  require followers.counts_crowds, named <= followers.lane_count
+// channel, and its many together could outdo any.
+pub fn Census.partners(self, named: Size) -> List<Partner?> {
+  require @followers.counts_crowds, named <= @followers.lane_count
 
-  List.filled_by(followers.lane_count, lane => partner_of(lane, followers, regularities, named))
+  List.filled_by(@followers.lane_count, lane => partner_of(lane, @followers, @regularities, named))
 }
+
+// A partner has to beat chance by this many pairs, besides a margin for the noise in that chance.
+const min_excess = 16
 
 simd fn partner_of(
   own_lane: Int,

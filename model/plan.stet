@@ -8,7 +8,6 @@ import ./batch { Batch }
 import ./followers { Followers }
 import ./habits { Habit, Partner }
 import ./layout { Column, Layout, Timing }
-import ./partners
 import ./run { Run }
 import ./ties { Pairing }
 import ./waits
@@ -80,22 +79,6 @@ fn sampled_runs(click_count: Size, sample_size: Size) -> List<Size> {
     (from, to) = (at * runs / wanted, (at + 1) * runs / wanted)
     (from + (to - from) * ((at + 1) * 157 % 256) / 256) * run_size
   })
-}
-
-// Learns the blind intervals from every click.
-pub fn all_blinds(batch: Batch, timing: Timing) -> List<Int> {
-  if timing.pulses is none { return [] }
-  starts = sampled_runs(batch.times.size, batch.times.size)
-  waits.watch_runs(batch, timing, starts, _ => {}, counts_repeats: false).blinds()
-}
-
-// Returns each lane's partner among the `named` lanes, from every click.
-pub fn all_partners(batch: Batch, timing: Timing, named: Size) -> List<Partner?> {
-  var followers = Followers(batch.lane_count, counts_crowds: true)
-  starts = sampled_runs(batch.times.size, batch.times.size)
-  watcher =
-    waits.watch_runs(batch, timing, starts, clicks => clicks.count_followers(edit followers))
-  partners.of(followers, watcher.regularities(), named)
 }
 
 // The numbers and keys of each column.

@@ -7,7 +7,7 @@ import ./batch { Batch }
 import ./layout { Timing }
 
 // `batch` is in order of time. Its click i came at the position `order[i]`.
-pub type Merged { pub readonly batch: Batch, order: List<u32> }
+pub type Merged { pub readonly batch: Frozen<Batch>, order: List<u32> }
 
 // Returns none unless the clicks seem to come from queues. The first `named` lanes are channels.
 pub fn merge(batch: Batch, named: Size) -> Merged? {
@@ -17,7 +17,7 @@ pub fn merge(batch: Batch, named: Size) -> Merged? {
   clicks.sort_by_int(click => click.0)
   order = clicks.map(click => click.1)
   (lanes, times) = (order.map(at => batch.lanes[at]), clicks.map(click => click.0))
-  Merged { batch: Batch { lane_count: batch.lane_count, lanes, times }, order }
+  Merged { batch: Frozen.of(Batch { lane_count: batch.lane_count, lanes, times }), order }
 }
 
 // Queues put clicks out of order, but keep each channel's own in order. A wild time or a clock that
@@ -53,7 +53,8 @@ inline fn Queue.add(edit self, time: Int) {
 
 // Puts the same clicks in order of time, with the lanes that they have in another batch.
 pub fn Merged.sort(self, other: Batch) -> Batch {
-  Batch { ..@batch, lane_count: other.lane_count, lanes: @order.map(at => other.lanes[at]) }
+  lanes = @order.map(at => other.lanes[at])
+  Batch { lane_count: other.lane_count, lanes, times: @batch.times }
 }
 
 // Returns the ways to use a timing of the merged clicks on the clicks as they came. Small buffers

@@ -16,8 +16,8 @@ import ./source { Coded, Source, kind_has_lane, time_of }
 import ./summary { Extremes }
 import ./ties { Pairing }
 
-// `coders` are for the layout's columns. `expected_bytes` only saves growing the result. If there
-// are pulses, this counts the followers on its way, since a sample would miss a faint partner.
+// `coders` are for the layout's columns. `expected_bytes` only saves growing the result. If it
+// `counts_pairs`, and there are pulses, it does so on its way. A sample would miss a faint partner.
 pub fn encode(
   batch: Batch,
   given: Layout,
@@ -25,6 +25,7 @@ pub fn encode(
   coders: [Encoder],
   start: Size,
   expected_bytes: Size,
+  counts_pairs: Bool,
 ) -> (List<u8>, Followers?) {
   spec wanted = coded(batch, given, pairings, coders, start)
 
@@ -35,7 +36,11 @@ pub fn encode(
   var states = coders.map(coder => coder.start())
   var clicks = Run()
   var scratch = Scratch()
-  var followers = given.timing.pulses.map(_ => Followers(given.lane_count, counts_crowds: true))
+  var followers: Followers? = none
+  if counts_pairs and given.timing.pulses is not none {
+    followers = Followers(given.lane_count, counts_crowds: true)
+  }
+
   out.out.reserve_exact(expected_bytes)
   for at in reverse 0..min(strip_size, batch.times.size - start).ceil_div(run_size) {
     invariant if wanted.is_valid() {

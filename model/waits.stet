@@ -30,6 +30,16 @@ pub fn Watcher.new(lane_count: LaneCount, counts_repeats: Bool = true) -> Watche
   Watcher { counts_repeats, lanes: List.filled(lane_count, Watch {}) }
 }
 
+// Learns the blind intervals from every click.
+pub fn all_blinds(batch: Batch, timing: Timing) -> List<Int> {
+  if timing.pulses is none { return [] }
+  watch_runs(batch, timing, all_runs(batch), _ => {}, counts_repeats: false).blinds()
+}
+
+pub fn all_runs(batch: Batch) -> List<Size> {
+  List.filled_by(batch.times.size.ceil_div(run_size), at => at * run_size)
+}
+
 // Watches the runs of a batch that begin at `starts`, and shows each to `visit` too.
 pub fn watch_runs(
   batch: Batch,

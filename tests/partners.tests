@@ -123,7 +123,7 @@ test "nor do they in a block that's coded by the tagger's steps" {
   var rng = random.new(each(2018, 1558))
   clicks = independent_clicks(edit rng)
   (batch, legend) = of_clicks(clicks)
-  expect choice.smallest(batch, legend).laser is not none
+  expect choice.smallest(batch, legend).counting is :by_laser(_)
   expect not has_partners(clicks)
 }
 
