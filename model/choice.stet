@@ -2,18 +2,16 @@
 
 import parallel
 import ../rhythm/comb
-import ../rhythm/drift { Track }
 import ../rhythm/grid { Period }
-import ../rhythm/repeats
-import ../rhythm/search { Beat, Beats }
+import ../rhythm/search { Beat }
 import ../rhythm/ruler { Ruler }
 import ../rhythm/steps as exact_steps
 import ./batch { Batch, Legend }
 import ./layout { Timing }
 import ./partners { Counting }
-import ./pixels
 import ./plan { Plan }
-import ./queues
+import ./queues { Merged }
+import ./sighting { Sighting }
 
 // If there's a `noted_period`, the plan's pulses are the tagger's steps, and the laser's period is
 // that many of them. `counting` says how the block's partners are to be found.
@@ -26,44 +24,36 @@ const close_bits = 0.25
 fn small_sample(batch: Batch) -> Size { max(2048, 128 * batch.lane_count) }
 fn large_sample(batch: Batch) -> Size { max(16_384, 512 * batch.lane_count) }
 
-// A laser that's weaker than this may have been smeared by the shared lane.
-const smeared_strength = 0.25
-
 pub fn smallest(batch: Batch, legend: Legend) -> Choice {
-  (tick, named) = (F64(legend.tick), legend.channels.size)
-  merged = queues.merge(batch, named)
-  in_order = merged?.batch.value else batch
-  var found = search.beats(in_order, tick), by_pixel: Batch? = none
-  if found.laser_strength() < smeared_strength and pixels.spread(batch, legend) is some(spread) {
-    seen = merged?.sort(spread) else spread
-    if pixels.beats(seen, tick, found) is some(sharper) { (found, by_pixel) = (sharper, seen) }
-  }
-
-  if found.lasers.is_empty() and found.steps.is_empty() {
+  merged = queues.merge(batch, legend.channels.size)
+  found = Sighting.of(batch, legend, merged)
+  if not found.has_beats() {
     return Choice { plan: plan.learn(batch, Timing {}, large_sample(batch)) }
   }
 
   // Plain gaps come first, so that they win a tie.
-  (gaps, others) = parallel.both_complete(
-    () => Choice { plan: rough_plan(batch, Timing {}) },
-    () => try_beats(Trial { batch: in_order, seen: by_pixel else in_order, tick }, found),
+  (gaps, by_beats) = parallel.both_complete(
+    () => [Choice { plan: rough_plan(batch, Timing {}) }],
+    () => try_beats(found),
   )
 
-  queued = merged else return best_of(batch, [gaps] + others, large_sample(batch))
-  as_they_came = others.flat_map(it => {
-    timing = it.plan.layout.timing
-    by_laser = if it.counting is :by_laser(slower) { slower } else { timing }
-    queued.timings_for(timing).map(each => {
-      Choice {
-        plan: rough_plan(batch, each),
-        noted_period: it.noted_period,
-        counting: :in_order(queued.batch, by_laser),
-      }
-    })
-  })
+  queued = merged else return best_of(batch, gaps + by_beats, large_sample(batch))
 
   // A sample could miss all of a channel's clicks, since they come together.
-  best_of(batch, [gaps] + as_they_came, batch.times.size)
+  best_of(batch, gaps + by_beats.flat_map(it => it.as_queued(batch, queued)), batch.times.size)
+}
+
+// Turns a try on the merged clicks into tries on the `batch` of them as they came.
+fn Choice.as_queued(self, batch: Batch, merged: Merged) -> List<Choice> {
+  timing = @plan.layout.timing
+  by_laser = if @counting is :by_laser(slower) { slower } else { timing }
+  merged.timings_for(timing).map(each => {
+    Choice {
+      plan: rough_plan(batch, each),
+      noted_period: @noted_period,
+      counting: :in_order(merged.batch, by_laser),
+    }
+  })
 }
 
 fn best_of(batch: Batch, take tries: List<Choice>, sample_size: Size) -> Choice {
@@ -78,62 +68,54 @@ fn best_of(batch: Batch, take tries: List<Choice>, sample_size: Size) -> Choice 
   tries.remove(tries.find_min_by(it => it.plan.bits) else panic("the best is close to itself"))
 }
 
-// Plans are for the `batch`, and beats are found and followed in `seen`. That has the same times,
-// but may tell more of their channels apart. `tick` is their unit, in picoseconds.
-type Trial { batch: read Batch, seen: read Batch, tick: F64 }
-
-// Follows a beat, or the light's whole period if the beat is a fraction of that.
-fn Trial.track(self, beat: Beat, unit: F64, steps: Ruler? = none) -> Track? {
-  found = try drift.track(@seen, beat, steps, unit)
-  repeats.whole(found, unit) else found
-}
-
-fn try_beats(trial: Trial, found: Beats) -> List<Choice> {
-  Trial { batch, tick, .. } = trial
+// Returns the tries for a sighting's batch, each with a rough plan.
+fn try_beats(found: Sighting) -> List<Choice> {
+  (batch, beats) = (found.batch, found.beats)
 
   // Exact steps cost nothing to code, so the laser is better found in counts of them than in ticks.
-  if exact_steps_of(batch, tick, found) is some(steps) {
-    (alone, laser) = parallel.both_complete(
+  if exact_steps_of(found) is some(steps) {
+    (alone, by_laser) = parallel.both_complete(
       () => rough_plan(batch, Timing { pulses: steps }),
-      () => in_steps(trial, steps, found.lasers),
+      () => in_steps(found, steps),
     )
 
-    has_laser = laser is not none
-    tries = with_laser(batch, alone, laser)
+    has_laser = by_laser is not none
+    tries = with_laser(batch, alone, by_laser)
     if has_laser { return tries }
-    return tries + plans_for(trial, tick, found.lasers).map(it => Choice { plan: it })
+    return tries + plans_for(found, beats.lasers).map(it => Choice { plan: it })
   }
 
   tries = parallel
-    .map(found.lasers, beat => laser_plans(trial, beat))
+    .map(beats.lasers, beat => laser_plans(found, beat))
     .flatten()
     .map(it => Choice { plan: it })
   if tries.any(it => has_clean_steps(batch, it.plan)) { return tries }
 
-  var by_steps = plans_for(trial, tick, found.steps)
+  var by_steps = plans_for(found, beats.steps)
   alone = by_steps.remove(by_steps.find_min_by(it => it.bits) else return tries)
   steps = alone.layout.timing.pulses else panic("a beat's plan has pulses")
-  laser = in_steps(trial, steps, found.lasers)
-  tries + with_laser(batch, alone, laser)
+  by_laser = in_steps(found, steps)
+  tries + with_laser(batch, alone, by_laser)
 }
 
 // Under a laser whose period is over this many picoseconds, there may be too few short lags to show
 // the steps.
 const sparse_period = 50_000.0
 
-fn exact_steps_of(batch: Batch, tick: F64, found: Beats) -> Ruler? {
-  for beat in found.steps {
-    if exact_steps.exact(batch.times, beat.frequency) is some(steps) { return steps }
+fn exact_steps_of(found: Sighting) -> Ruler? {
+  (times, tick) = (found.batch.times[..], found.tick)
+  for beat in found.beats.steps {
+    if exact_steps.exact(times, beat.frequency) is some(steps) { return steps }
   }
 
-  if found.lasers.all(beat => tick <= sparse_period * beat.frequency) { return none }
-  exact_steps.guess(batch.times, search.max_step / tick)
+  if found.beats.lasers.all(beat => tick <= sparse_period * beat.frequency) { return none }
+  exact_steps.guess(times, search.max_step / tick)
 }
 
 // Tries the laser's pulses, with any steps that are counted from them.
-fn laser_plans(trial: Trial, beat: Beat) -> List<Plan> {
-  Trial { batch, tick, .. } = trial
-  track = trial.track(beat, tick) else return []
+fn laser_plans(found: Sighting, beat: Beat) -> List<Plan> {
+  (batch, tick) = (found.batch, found.tick)
+  track = found.track(beat) else return []
   var plans = List<Plan>()
   if comb.follow(track, tick) is some((pulses, steps)) {
     plans.push(rough_plan(batch, Timing { pulses, steps, are_steps_from_pulse: true }))
@@ -151,19 +133,19 @@ fn has_clean_steps(batch: Batch, given: Plan) -> Bool {
   left_over < min(grid.in_ticks(steps.steady_period()).log2() - 1.5, 2.2)
 }
 
-// With `steps`, the beats are in counts of those. `unit` is a tick or a step, in picoseconds.
-fn plans_for(trial: Trial, unit: F64, beats: [Beat], steps: Ruler? = none) -> List<Plan> {
+// With `steps`, the beats are in counts of those.
+fn plans_for(found: Sighting, beats: [Beat], steps: Ruler? = none) -> List<Plan> {
   parallel
     .map(beats, beat => {
-      pulses = trial.track(beat, unit, steps)?.ruler() else return List<Plan>()
-      [rough_plan(trial.batch, Timing { pulses, steps })]
+      pulses = found.track(beat, steps)?.ruler() else return List<Plan>()
+      [rough_plan(found.batch, Timing { pulses, steps })]
     })
     .flatten()
 }
 
 // Returns the tries by the laser's pulses in steps, and by those steps alone.
-fn with_laser(batch: Batch, take alone: Plan, take laser: Plan?) -> List<Choice> {
-  found = take laser else return [Choice { plan: alone }]
+fn with_laser(batch: Batch, take alone: Plan, take by_laser: Plan?) -> List<Choice> {
+  found = take by_laser else return [Choice { plan: alone }]
   timing = found.layout.timing
 
   // A rhythm that costs a whole bit a click isn't a laser's. A blind interval can make one. But
@@ -184,18 +166,7 @@ fn rough_plan(batch: Batch, take timing: Timing) -> Plan {
 
 // Returns the best plan that finds the laser's pulses in counts of these steps, if there's a slower
 // rhythm than theirs.
-fn in_steps(trial: Trial, steps: Ruler, lasers: [Beat]) -> Plan? {
-  Trial { seen, tick, .. } = trial
-  step = grid.in_ticks(steps.steady_period())
-  var slower = lasers.map(beat => Beat { ..beat, frequency: beat.frequency * step })
-  if slower.is_empty() {
-    // A fast or a faint laser may only show once the steps are out of the way.
-    var counts = copy seen, remainders = List.filled(seen.times.size, 0)
-    steps.split(0, seen.times, edit counts.times, edit remainders)
-    found = search.beats(counts, tick * step)
-    slower = if found.lasers.is_empty() { found.steps } else { found.lasers }
-  }
-
-  var plans = plans_for(trial, tick * step, slower, steps)
+fn in_steps(found: Sighting, steps: Ruler) -> Plan? {
+  var plans = plans_for(found, found.beats_in(steps), steps)
   plans.remove(try plans.find_min_by(it => it.bits))
 }
