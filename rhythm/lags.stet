@@ -2,6 +2,7 @@
 
 import masks
 import ../model/batch { Batch }
+import ./bursts { Bursts }
 import ./glimpses { chunk_size }
 
 // A detector may be blind for longer than a whole window of lags, so lags are counted from
@@ -13,19 +14,13 @@ pub type Sampler {
   lanes_apart: F64,  // About how many clicks there are from one to the next in its lane.
   min_lag: Int,
   pub readonly chunk_time: Int where it >= 0,
-  bursts: Bursts?,
+  pub readonly bursts: Bursts?,
   stamp_shift: Int where 0 <= it < 64,
   stamps: List<u16>,
 }
 
-// If the light comes in bursts, clicks are about `spacing` apart within one, and `far_clicks` of
-// them usually take `far_time`.
-type Bursts { spacing: F64, far_time: Size }
-
-const probes = 128
-
-// This many clicks reach across several bursts, unless those are long enough to track one by one.
-const far_clicks = 1024
+// A batch's usual gaps are judged from about this many of its clicks.
+pub const probes = 128
 
 pub fn Sampler.new(batch: Batch) -> Sampler {
   (lanes, times) = (batch.lanes[..], batch.times[..])
@@ -53,26 +48,14 @@ pub fn Sampler.new(batch: Batch) -> Sampler {
     lanes_apart: F64(max(quantile(distances, 2), 1)),
     min_lag: max(quantile(gaps, 16), 0),
     chunk_time,
-    bursts: bursts_in(times),
+    bursts: Bursts.of(times),
     stamp_shift,
     stamps,
   }
 }
 
-// Returns none if the clicks come about evenly. Three in a row are timed, since pairs aren't
-// bursts.
-fn bursts_in(times: [Int]) -> Bursts? {
-  var threes = List<Int>()
-  for i in 2..times.size by (times.size / probes) | 1 { threes.push(times[i] -% times[i - 2]) }
-  spacing = F64(max(quantile(threes, 4), 1)) / 2.0
-  lengths = times.chunks(far_clicks).map(part => part[part.size - 1] -% part[0])
-  far_time = try Size.of(quantile(lengths, 2))
-  is_uneven = F64(far_time) > 8.0 * spacing * F64(min(far_clicks, times.size))
-  if is_uneven { Bursts { spacing, far_time } } else { none }
-}
-
 // Returns the number that one in `parts` are below.
-fn quantile(take numbers: List<Int>, parts: Int) -> Int {
+pub fn quantile(take numbers: List<Int>, parts: Int) -> Int {
   numbers.sort()
   numbers.get(numbers.size / parts) else 0
 }
@@ -103,9 +86,7 @@ pub fn Sampler.lags(self, window: Size, wanted: Size) -> Lags {
   spacing = F64(max(@chunk_time, 1)) / F64(min(chunk_size, @times.size))
   near = F64(@min_lag) / spacing
   var width = F64(window) / spacing
-
-  // A window that starts in a burst has many more.
-  if @bursts is some(found) { width = max(width, min(F64(window) / found.spacing, 32.0)) }
+  if @bursts is some(found) { width = max(width, found.clicks_within(window)) }
   first = (near - 3.0 * near.sqrt()).to_int_clamped(1, @times.size)
   last = (1.0 + near + width + 1.3 * (near + width).sqrt()).to_int_clamped(first, @times.size)
 
@@ -125,13 +106,10 @@ pub fn Sampler.lags(self, window: Size, wanted: Size) -> Lags {
   Lags { window, values, is_exhaustive: false }
 }
 
-// Returns whole lags, or none if the light is even. The first are mostly within bursts, and the
-// last across them.
-pub fn Sampler.across_bursts(self) -> List<Int>? {
-  window = try @bursts?.far_time
-  drawn =
-    [1, 4, 16, 64, 256].flat_map(from => @draw(window, min(@times.size / 4, 4096), from, 3 * from))
-  drawn.map(lag => lag +% @min_lag)
+// Returns up to `wanted` lags that aren't counted from `min_lag`, between clicks that are `from` to
+// `from + width` apart.
+pub fn Sampler.whole_lags(self, window: Size, wanted: Size, from: Size, width: Size) -> List<Int> {
+  @draw(window, min(@times.size / 4, wanted), from, width).map(lag => lag +% @min_lag)
 }
 
 // Compares stretches of clicks with those that are `first` to `last` clicks later, 64 at a time.

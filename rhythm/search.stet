@@ -9,12 +9,13 @@
 
 must only panic explicitly
 
-import math { tau }
+import math
 import parallel
 import ../model/batch { Batch }
+import ./agreement { fit, min_significance }
 import ./bursts
 import ./lags { Lags, Sampler }
-import ./spectrum { Phasor, cosine, sine }
+import ./spectrum { Phasor }
 
 const window_bins = spectrum.size
 
@@ -29,9 +30,6 @@ const last_entry = spectrum.size / 4 + 2
 // lags.
 const glance_lags = 1536
 const lag_counts = [glance_lags, 8192, 32_768, 131_072]
-
-// How many standard deviations a peak has to rise above the noise.
-const min_significance = 5.5
 
 // Until a beat rises this far, noise decides which of its harmonics are seen, and how sharply.
 const clear_significance = 14.0
@@ -301,26 +299,13 @@ fn Search.scale_from(self, window: Int) -> read Lags? {
 fn Search.sharpen_all(self, peaks: [Peak]) -> List<Beat> {
   if peaks.is_empty() { return [] }
 
-  across = @sampler.across_bursts()
+  across = bursts.lags_across(@sampler)
   parallel
     .map(peaks, peak => {
       beat = try @sharpen(peak)
-      some(if across is some(far) { bridged(beat, peak, far) } else { beat })
+      some(across?.bridge(peak.frequency, peak.window) else beat)
     })
     .filter_map(beat => beat)
-}
-
-// The sharpened beat is as good as any if the bursts are just single pulses in quick succession, or
-// if the laser doesn't keep its phase between them.
-fn bridged(beat: Beat, peak: Peak, across: [Int]) -> Beat {
-  if across.all(lag => lag < 4 * peak.window) { return beat }
-
-  frequency = bursts.bridge(across, peak.frequency, peak.window)
-  if fit(across.last_items(across.size / 4), frequency).significance < min_significance {
-    return beat
-  }
-
-  Beat { frequency, strength: bursts.agreement(across, frequency) / F64(across.size) }
 }
 
 // A window is up to eight chunks long, and has to be a Size.
@@ -357,45 +342,4 @@ fn Search.lags_below(self, window: Size) -> List<Int> {
   }
 
   @sampler.lags(window, @wanted).values
-}
-
-// How significantly some lags agree on a phase, and a frequency at which that wouldn't move as they
-// grow. `spread` is their standard deviation.
-type Fit { significance: F64, frequency: F64, spread: F64 }
-
-simd fn fit(sampled: [Int], frequency: F64) -> Fit {
-  count = max(sampled.size, 1)
-  (mean, rate) = (Int(sampled.sum(lag => i128(lag)) / count), spectrum.phase_of(frequency))
-
-  // The last row is filled out with lags that have no weight.
-  var sums = [[F32(0); 16]; 5]
-  for part in sampled.chunks(16) {
-    var row = [mean; 16], weights = [F32(1); 16]
-    if part.size == 16 {
-      for k in 0..16 { row[k] = part[k] }
-    } else {
-      row[..part.size].copy_from(part)
-      weights[part.size..].fill(0.0)
-    }
-
-    for k in 0..16 {
-      phase = i32((row[k] *% rate) >> 32)
-      (re, im, offset) = (cosine(phase) * weights[k], sine(phase) * weights[k], F32(row[k] -% mean))
-      sums[0][k] += re
-      sums[1][k] += im
-      sums[2][k] += re * offset
-      sums[3][k] += im * offset
-      sums[4][k] += offset * offset
-    }
-  }
-
-  total = Phasor { re: F64(math.sum(sums[0])), im: F64(math.sum(sums[1])) }
-  moment = Phasor { re: F64(math.sum(sums[2])), im: F64(math.sum(sums[3])) }
-  squares = 1.0 + F64(math.sum(sums[4]))
-  power = total.power() / F64(count)
-  Fit {
-    significance: (2.0 * power).sqrt(),
-    frequency: frequency - moment.against(total).im / (tau * squares * max(power, 1e-9)),
-    spread: (squares / F64(count)).sqrt(),
-  }
 }
