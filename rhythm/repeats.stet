@@ -71,13 +71,15 @@ inline fn Pace.repeats(edit self, pulse: Int) -> Bool {
   wait == 0 or wait == replace(edit @wait, wait)
 }
 
-// Narrow peaks are best in step at a high harmonic. The search can find one up to about this.
-const max_multiple = 1024
+// A track is slowed by at most this multiple. Narrow peaks are best in step at a high harmonic, and
+// the search's `max_harmonic` doesn't bound that. It only says which ones it can tell for
+// harmonics.
+const max_slowing = 1024
 
 // Two peaks that are a quarter of a period apart fall on odd and even quarters alike, so powers of
 // primes are tried too.
 const prime_powers: List<u32> =
-  List.filled_by(max_multiple - 1, i => i + 2).filter(is_prime_power).map(it => u32(it))
+  List.filled_by(max_slowing - 1, i => i + 2).filter(is_prime_power).map(it => u32(it))
 
 fn is_prime_power(number: Int) -> Bool {
   divisors = List.filled_by(number - 1, i => i + 2).filter(each => number % each == 0)
@@ -87,9 +89,9 @@ fn is_prime_power(number: Int) -> Bool {
 // Returns the largest number that clearly more of these are multiples of than chance would make.
 fn common_factor(take numbers: List<u32>) -> Int {
   var product = 1
-  while product < max_multiple {
+  while product < max_slowing {
     factor = prime_powers.first_where(
-      each => product * each <= max_multiple and is_common(each, numbers)
+      each => product * each <= max_slowing and is_common(each, numbers)
     ) else break
     product *= factor
     numbers = numbers.filter(number => number % factor == 0).map(number => number / factor)

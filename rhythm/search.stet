@@ -37,8 +37,9 @@ const clear_significance = 14.0
 const as_strong = 0.95
 const nearly_as_strong = 0.6
 
-// Higher harmonics are so close together that any frequency would pass for one.
-const max_multiple = 256.0
+// A peak is only taken for another's harmonic up to this one. Higher harmonics are so close
+// together that any frequency would pass for one.
+const max_harmonic = 256.0
 
 // A tagger's steps make a rhythm too. One of up to this many picoseconds may be theirs.
 pub const max_step = 180.0
@@ -85,63 +86,82 @@ fn Search.new(sampler: Sampler, wanted: Size) -> Search {
 
 fn Search.beats(self, tick: F64) -> Beats {
   min_step_frequency = tick / max_step
-  var peaks = List<Peak>(), buried_steps = List<Peak>()
-  for scale in @scales {
-    peaks.append(scale.peaks.filter(peak => peak.stands_out))
-
-    // A step doesn't stand out among a short pulse's harmonics. But those fade as they rise, so a
-    // fast peak that beats all the slower ones in its scale is worth trying.
-    if F64(first_entry) / F64(scale.lags.window) >= min_step_frequency { continue }
-    if scale.strongest_step(min_step_frequency) is some(peak) { buried_steps.push(peak) }
+  var steps = List<Beat>(), lasers = List<Beat>()
+  for beat in @sharpen_all(@peaks_to_try(min_step_frequency)) {
+    if beat.frequency >= min_step_frequency { steps.push(beat) } else { lasers.push(beat) }
   }
 
-  // Steps are sharper than any pulse, so their peaks can crowd out the laser's. So can their beats
-  // with it, which are up to two steps long. So slower peaks get a pick of their own.
-  max_slow_frequency = min_step_frequency / 2.0
-  slow = fundamentals(peaks.filter(peak => peak.frequency < max_slow_frequency))
-    .flat_map(peak => @with_undertone(peak))
-  var picked = List<Peak>()
-  if peaks.any(peak => peak.frequency >= max_slow_frequency) {
-    for peak in fundamentals(peaks) {
-      // Looking for a step's undertone can end at the laser, or at one of its harmonics.
-      lowest = @undertone(peak)
-      if lowest.frequency >= max_slow_frequency
-          or not slow.any(base => lowest.is_multiple_of(base)) {
-        picked.push(lowest)
-      } else if peak.frequency >= min_step_frequency {
-        picked.push(@undertone(peak, as_strong, min_step_frequency))
-      }
-    }
-  }
+  Beats { lasers: @without_harmonics(lasers), steps: without_weak_ones(steps) }
+}
 
-  var distinct = List<Peak>(), found = Beats {}
-  for peak in picked + slow + buried_steps {
+// Picks from the peaks in three ways, and returns each frequency once.
+fn Search.peaks_to_try(self, min_step_frequency: F64) -> List<Peak> {
+  peaks = @scales.flat_map(scale => scale.peaks.filter(peak => peak.stands_out))
+  slow = @slow_picks(peaks, min_step_frequency)
+  overall = @overall_picks(peaks, slow, min_step_frequency)
+  var distinct = List<Peak>()
+  for peak in overall + slow + @buried_steps(min_step_frequency) {
     if not distinct.any(other => peak.is_same_as(other)) { distinct.push(peak) }
   }
 
-  for beat in @sharpen_all(distinct) {
-    if beat.frequency >= min_step_frequency {
-      found.steps.push(beat)
-    } else {
-      found.lasers.push(beat)
+  distinct
+}
+
+// Whether a peak is too slow for a step, or for a step's beat with the laser, which is up to two
+// steps long.
+fn Peak.is_slow(self, min_step_frequency: F64) -> Bool { @frequency < min_step_frequency / 2.0 }
+
+// Steps are sharper than any pulse, so their peaks and their beats can crowd out the laser's. So
+// the slow peaks get a pick of their own.
+fn Search.slow_picks(self, peaks: [Peak], min_step_frequency: F64) -> List<Peak> {
+  fundamentals(peaks.filter(peak => peak.is_slow(min_step_frequency)))
+    .flat_map(peak => @with_undertone(peak))
+}
+
+// Picks from all of the peaks together, for what the `slow` picks don't already stand for.
+fn Search.overall_picks(self, peaks: [Peak], slow: [Peak], min_step_frequency: F64) -> List<Peak> {
+  if peaks.all(peak => peak.is_slow(min_step_frequency)) { return [] }
+
+  var picks = List<Peak>()
+  for peak in fundamentals(peaks) {
+    // Looking for a step's undertone can end at the laser, or at one of its harmonics.
+    lowest = @undertone(peak)
+    is_picked = lowest.is_slow(min_step_frequency) and slow.any(base => lowest.is_multiple_of(base))
+    if not is_picked {
+      picks.push(lowest)
+    } else if peak.frequency >= min_step_frequency {
+      picks.push(@undertone(peak, as_strong, min_step_frequency))
     }
   }
 
-  // The much weaker ones are a step's beats with the laser.
-  most = found.steps.map(beat => beat.strength).max() else 0.0
-  found.steps.retain(beat => beat.strength > nearly_as_strong * most)
+  picks
+}
 
-  // A laser's harmonic may have been picked beside it, and the tracker can do better on that.
-  found.lasers =
-    found.lasers.filter(beat => not found.lasers.any(base => @is_harmonic_of(beat, base)))
-  found
+// A step doesn't stand out among a short pulse's harmonics. But those fade as they rise, so a fast
+// peak that beats all the slower ones in its scale is worth trying.
+fn Search.buried_steps(self, min_step_frequency: F64) -> List<Peak> {
+  @scales.filter_map(scale => {
+    has_slower_ones = F64(first_entry) / F64(scale.lags.window) < min_step_frequency
+    if has_slower_ones { scale.strongest_step(min_step_frequency) } else { none }
+  })
+}
+
+// The much weaker steps are really a step's beats with the laser.
+fn without_weak_ones(steps: [Beat]) -> List<Beat> {
+  most = steps.map(beat => beat.strength).max() else 0.0
+  steps.filter(beat => beat.strength > nearly_as_strong * most)
+}
+
+// A laser's harmonic may have been picked beside it, and the tracker can do better on that.
+fn Search.without_harmonics(self, lasers: [Beat]) -> List<Beat> {
+  lasers.filter(beat => not lasers.any(base => @is_harmonic_of(beat, base)))
 }
 
 // Whether a beat stays in step with a slower one that's as strong, but for noise.
 fn Search.is_harmonic_of(self, beat: Beat, base: Beat) -> Bool {
   multiple = (beat.frequency / base.frequency).round()
   turns_slipped = (beat.frequency / multiple - base.frequency).abs() * F64(@sampler.chunk_time)
-  2.0 <= multiple <= max_multiple
+  2.0 <= multiple <= max_harmonic
     and turns_slipped < 0.05
     and (beat.strength - base.strength) * F64(2 * @wanted).sqrt() < min_significance
 }
@@ -246,7 +266,7 @@ fn fundamentals(take peaks: List<Peak>) -> List<Peak> {
 fn Peak.is_multiple_of(self, base: Peak) -> Bool {
   multiple = (@frequency / base.frequency).round()
   tolerance = 0.25 / F64(@window) + 0.25 * multiple / F64(base.window)
-  1.0 <= multiple <= max_multiple and (@frequency - multiple * base.frequency).abs() < tolerance
+  1.0 <= multiple <= max_harmonic and (@frequency - multiple * base.frequency).abs() < tolerance
 }
 
 fn Peak.is_same_as(self, other: Peak) -> Bool {
