@@ -5,6 +5,7 @@ import math
 import ./drift { Track }
 import ./glimpses { Glimpses }
 import ./grid { Grid, fraction_bits }
+import ./lateness
 import ./lines { Mark, line_of }
 import ./ruler { Ruler, Span }
 import ./search { max_step }
@@ -22,8 +23,8 @@ pub fn follow(track: Track, tick: F64) -> (Ruler, Ruler)? {
   step = try step_of(differences(survey), max_step / tick)
   period = try grid.period_of(1.0 / step)
   frequency = 1.0 / (parts * step)
-  usual = drift.usual_phasors(survey, frequency)
-  var marks = drift.lateness_marks(delays_of(track, track.glimpsed, 1), usual, frequency)
+  usual = lateness.usual_phasors(survey, frequency)
+  var marks = lateness.marks_of(delays_of(track, track.glimpsed, 1), usual, frequency)
 
   // The first lane's teeth are put at the middle of a tick, where they're least often rounded away.
   tooth = usual[0].turns() * step + 0.5

@@ -10,11 +10,13 @@
 import math { tau }
 import ../model/batch { Batch }
 import ./glimpses { Glimpses, chunk_size }
-import ./lines { Line, Mark, line_of }
+import ./grid { Period }
+import ./lateness
+import ./lines { Line, Mark, marks_by }
 import ./ruler { Ruler }
 import ./search { Beat }
 import ./spectrum { Phasor, cosine, phase_of, sine }
-import ./grid { Period }
+import ./survey { Survey }
 
 const max_refinements = 5
 
@@ -69,7 +71,7 @@ fn follow(
 
   var finest = 0
   for _ in 0..max_refinements {
-    probes = survey.choose_probes(fitted, octaves)
+    probes = choose_probes(survey, fitted, octaves)
     harmonic = highest(probes)
 
     // A small gain is worth another pass only if the phase wanders, so that it may lead to more.
@@ -95,7 +97,7 @@ fn climb(
 ) -> List<Line> {
   var finest = 0
   for reach in 3..octaves + 2 by 2 {
-    probes = survey.choose_probes(fitted, min(reach, octaves), sees_past_glow: true)
+    probes = choose_probes(survey, fitted, min(reach, octaves), sees_past_glow: true)
     if highest(probes) <= finest { continue }
     finest = highest(probes)
 
@@ -118,118 +120,16 @@ fn glimpse_size(click_count: Size, strength: F64) -> Size {
   max(size, min(16_384 * chunk_size / click_count, chunk_size))
 }
 
-// Whole chunks from all over the batch, one in every `stride`.
-pub data Survey { clicks: Glimpses, stride: Size }
-
-fn Survey.of(batch: Batch, steps: Ruler?, strength: F64, is_slow: Bool) -> Survey {
-  var wanted = (F64(48 * batch.lane_count) / strength).to_int_clamped(2048, 8192)
-
-  // A beat's strength may be mostly a glow's, and each lane has to show its pulse within that.
-  if is_slow { wanted = max(wanted, 512 * batch.lane_count) }
-  stride = max(batch.times.size / wanted, 1)
-  Survey { clicks: Glimpses.of(batch, steps, chunk_size, stride), stride }
-}
-
-// Returns the pulse and the delay of each click.
-pub fn Survey.split(self, given: Ruler) -> (List<Int>, List<Int>) {
-  var pulses = List.filled(@clicks.times.size, 0), delays = List.filled(@clicks.times.size, 0)
-  for at in 0..@clicks.count() {
-    edit its_pulses = pulses.chunk_up_to(at, chunk_size)
-    edit its_delays = delays.chunk_up_to(at, chunk_size)
-    given.split(at * @stride * chunk_size, @clicks.times_of(at), edit its_pulses, edit its_delays)
-  }
-
-  (pulses, delays)
-}
-
-// Visits the lane and the phase of each click.
-inline fn Survey.each(self, fitted: [Line], visit: fn(u8, Int)) {
-  for at in 0..@clicks.count() {
-    (line, lanes) = (line_of(fitted, at * @stride), @clicks.lanes_of(at))
-    for i, time in @clicks.times_of(at) { visit(lanes[i], line.phase_at(time)) }
-  }
-}
-
-// Makes a mark for each glimpse, on all cores.
-inline fn marks_by(glimpsed: Glimpses, measure: pure fn(Size, edit [Mark])) -> List<Mark> {
-  var marks = List.filled(glimpsed.count(), Mark { time: 0, turns: 0.0, weight: 0.0 })
-  marks.parallel_chunks(128, (first, edit part) => measure(first, edit part))
-  marks
-}
-
-// Each lane has its own delay, so this returns each one's mean phasor, once every chunk is turned
-// to agree with those before it.
-pub simd fn usual_phasors(survey: Glimpses, frequency: F64) -> [Phasor; 256] {
-  var totals = [Phasor {}; 256], seen = [1.0; 256], usual = [Phasor {}; 256]
-  rate = phase_of(frequency)
-  for at in 0..survey.count() {
-    (lanes, times) = (survey.lanes_of(at), survey.times_of(at))
-    var agreement = Phasor {}
-    for i, time in times {
-      agreement.add(Phasor.at(time *% rate).against(usual[lanes[i]]))
-    }
-
-    late = phase_of(agreement.turns())
-    for i, time in times {
-      totals[lanes[i]].add(Phasor.at(time *% rate -% late))
-      seen[lanes[i]] += 1.0
-    }
-
-    for lane in 0..survey.lane_count { usual[lane] = totals[lane].scaled(1.0 / seen[lane]) }
-  }
-
-  usual
-}
-
 fn coarse_marks(glimpsed: Glimpses, survey: Glimpses, frequency: F64) -> List<Mark> {
-  var marks = lateness_marks(glimpsed, usual_phasors(survey, frequency), frequency), lateness = 0.0
+  usual = lateness.usual_phasors(survey, frequency)
+  var marks = lateness.marks_of(glimpsed, usual, frequency), late = 0.0
   for edit mark in marks {
-    change = mark.turns - lateness
-    lateness += change - change.round_half_even()
-    mark.turns = -lateness
+    change = mark.turns - late
+    late += change - change.round_half_even()
+    mark.turns = -late
   }
 
   marks
-}
-
-// Returns marks whose turns say how late each glimpse is, give or take whole turns.
-pub fn lateness_marks(glimpsed: Glimpses, usual: [Phasor; 256], frequency: F64) -> List<Mark> {
-  marks_by(
-    glimpsed,
-    (first, edit part) => measure_lateness(glimpsed, usual, frequency, first, edit part),
-  )
-}
-
-simd fn measure_lateness(
-  glimpsed: Glimpses,
-  usual: [Phasor; 256],
-  frequency: F64,
-  first: Size,
-  edit marks: [Mark],
-) {
-  rate = phase_of(frequency)
-  for at, edit mark in marks {
-    (lanes, times) = (glimpsed.lanes_of(first + at), glimpsed.times_of(first + at))
-    middle = glimpsed.time_of(first + at)
-    start = phase_of(F64(middle) * frequency) -% middle *% rate
-    var agreement = Phasor {}, power = 1e-9
-    for i, time in times {
-      agreement.add(Phasor.at(start +% time *% rate).against(usual[lanes[i]]))
-      power += usual[lanes[i]].power()
-    }
-
-    mark = Mark {
-      time: middle,
-      turns: agreement.turns(),
-      weight: weight_of(agreement, power, times.size),
-    }
-  }
-}
-
-// Returns one over the variance of a sum's angle, in turns. `power` is that of its `count` terms.
-inline fn weight_of(sum: Phasor, power: F64, count: Size) -> F64 {
-  coherence = sum.power() / (F64(count) * power)
-  2.0 * tau * tau * F64(count) * coherence / (1.0001 - coherence) + 1e-9
 }
 
 const pull_bits = 7
@@ -265,18 +165,18 @@ type Octaves { re: [F32; 16] = [0.0; 16], im: [F32; 16] = [0.0; 16] }
 
 // Gives each lane the highest octave at which its clicks are still nearly as well in step as at
 // any. If it `sees_past_glow`, that can be any of the last few.
-simd fn Survey.choose_probes(
-  self,
+simd fn choose_probes(
+  survey: Survey,
   fitted: [Line],
   octaves: Size,
   sees_past_glow: Bool = false,
 ) -> List<Probe> {
-  lane_count = @clicks.lane_count
+  lane_count = survey.clicks.lane_count
   var counts = [0.0; 256], sums = List.filled(lane_count, List<Phasor>())
-  for lane in @clicks.lanes { counts[lane] += 1.0 }
+  for lane in survey.clicks.lanes { counts[lane] += 1.0 }
   for lowest in 0..min(octaves, 48) by 16 {
     var rows = List.filled(lane_count, Octaves {})
-    @each(fitted, (lane, phase) => {
+    survey.each(fitted, (lane, phase) => {
       top = i32((phase <<% lowest) >> 32)
       edit row = rows[lane]
       for k in 0..16 {
@@ -353,24 +253,3 @@ simd fn measure_pull(
     }
   }
 }
-
-// Clicks don't show when the laser really fires. The pulse is put where they're rarest, so that
-// those from one flash fall after the same pulse.
-pub simd fn Survey.quietest_phase(self, fitted: [Line]) -> F64 {
-  var counts = [0; 32]
-  @each(fitted, (_, phase) => { counts[Int(u64.wrap(phase) >> 59)] += 1 })
-
-  var quietest = 0, least = F64.infinity()
-  for slot in 0..32 {
-    var crowding = 0.0
-    for step in -15..=15 {
-      crowding += F64(counts[(slot + step) & 31]) * nearness[step + 15]
-    }
-
-    if crowding < least { (quietest, least) = (slot, crowding) }
-  }
-
-  (F64(quietest) + 0.5) / 32.0
-}
-
-const nearness: List<F64> = List.filled_by(31, at => 1.0 / F64(1 + (at - 15) * (at - 15)))

@@ -3,12 +3,19 @@
 // a float.
 
 import ./grid { Grid, Period }
-import ./glimpses { chunk_size }
+import ./glimpses { Glimpses, chunk_size }
 import ./ruler { Ruler, Span }
 import ./spectrum { Rate, advance, phase_of, rate_bits, rate_of }
 
 // The phase at a time, as measured in one chunk of clicks. Its weight is one over its variance.
 pub data Mark { time: Int, turns: F64, weight: F64 }
+
+// Makes a mark for each glimpse, on all cores.
+pub inline fn marks_by(glimpsed: Glimpses, measure: pure fn(Size, edit [Mark])) -> List<Mark> {
+  var marks = List.filled(glimpsed.count(), Mark { time: 0, turns: 0.0, weight: 0.0 })
+  marks.parallel_chunks(128, (first, edit part) => measure(first, edit part))
+  marks
+}
 
 // The phase of the chunks from the last line's end up to `end`. It has gained `turns` by `time`,
 // and goes on gaining `gain` a tick. `phase` and `rate` say the same, with the nominal frequency
