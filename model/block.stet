@@ -2,30 +2,23 @@
 
 import cursor { Cursor }
 import parallel
-import ../entropy/code { Code }
 import ../entropy/decoder { Decoder }
 import ../entropy/encoder { Encoder }
 import ../entropy/wire { Malformed }
-import ../rhythm/grid { Period }
+import ../rhythm/grid
 import ./batch { Batch, Click, Legend, max_clicks }
 import ./choice { Choice }
 import ./followers { Followers }
 import ./habits { Habit }
 import ./intake { Intake }
-import ./layout { Layout, strip_size }
+import ./layout { Coding, Layout, strip_size }
 import ./partners { Census }
 import ./plan
+import ./preamble { Preamble }
 import ./run
 import ./strip { Strip }
 import ./summary { Extremes, Summary }
 import ./waits
-
-type Coding =
-  | plain_gaps
-  | by_pulses
-  | by_pulses_in_steps    // The pulses are found in counts of the tagger's steps.
-  | by_steps              // The steps stand in for pulses, and the laser's period is just noted.
-  | by_pulses_then_steps  // The delays are in counts of the tagger's steps.
 
 fn coding_of(chosen: Choice) -> Coding {
   timing = chosen.plan.layout.timing
@@ -138,43 +131,30 @@ pub fn decode(body: [u8], edit clicks: [Click], told: Summary? = none) -> Rhythm
   claim if succeeds and told is some(header) { header.is_of(clicks) }
 
   var input = cursor.new(body)
-  count = wire.read(edit input, clicks.size, clicks.size)
-  legend = Legend.read(edit input, count)
-  lane_count = legend.lane_count()
-  coding = Coding.all[wire.read(edit input, 0, Coding.all.size - 1)]
-  noted_period: Period? = if coding == :by_steps {
-    wire.read(edit input, grid.min_period, grid.max_period)
-  } else {
-    none
-  }
-
-  has_pulses = coding != :plain_gaps
-  has_steps = coding is (:by_pulses_in_steps | :by_pulses_then_steps)
-  learned = if has_pulses { habits.read_all(edit input, lane_count) } else { List<Habit>() }
-  given = Layout.read(
-    edit input,
-    lane_count,
-    count,
-    has_pulses,
-    has_steps,
-    coding == :by_pulses_then_steps,
-  )
-  codes = given.columns().map(column => Code.read(edit input, given.key_count(column)))
-  strips = read_strips(edit input, count.ceil_div(strip_size), legend.rare_channels)
+  head = Preamble.read(edit input, clicks.size)
+  strips = read_strips(edit input, clicks.size.ceil_div(strip_size), head.legend.rare_channels)
   if not input.is_at_end() { fail Malformed {} }
 
-  coders = parallel.map(codes, each => Decoder(each))
-  found = decode_strips(strips, given, coders, legend, edit clicks)
-  if told is some(header) and not header.matches(count, found) { fail Malformed {} }
+  coders = parallel.map(head.codes, each => Decoder(each))
+  found = decode_strips(strips, head.layout, coders, head.legend, edit clicks)
+  if told is some(header) and not header.matches(clicks.size, found) { fail Malformed {} }
+  reported_rhythm(head)
+}
 
-  var period = grid.in_ticks(try given.timing.pulses?.steady_period())
-  if coding == :by_pulses_in_steps and given.timing.steps is some(steps) {
+// Returns none for plain gaps.
+fn reported_rhythm(head: Preamble) -> Rhythm? {
+  proved require head.layout.covers(1)
+  claim never panics
+
+  (timing, tick, channels) = (head.layout.timing, F64(head.legend.tick), head.legend.channels[..])
+  var period = grid.in_ticks(try timing.pulses?.steady_period())
+  if head.coding == :by_pulses_in_steps and timing.steps is some(steps) {
     period *= grid.in_ticks(steps.steady_period())
   }
 
-  laser = noted_period else return rhythm_of(period * F64(legend.tick), learned, legend.channels)
-  in_pulses = learned.map(habit => habit.in_pulses_of(laser))
-  rhythm_of(grid.in_ticks(laser) * period * F64(legend.tick), in_pulses, legend.channels)
+  steps_per_pulse = head.noted_period else return rhythm_of(period * tick, head.habits, channels)
+  in_pulses = head.habits.map(habit => habit.in_pulses_of(steps_per_pulse))
+  rhythm_of(grid.in_ticks(steps_per_pulse) * period * tick, in_pulses, channels)
 }
 
 fn decode_strips(

@@ -20,6 +20,14 @@ pub const strip_size = 1 << 15
 // of those, or else if they're counted from each pulse, just the delays are.
 pub data Timing { pulses: Ruler? = none, steps: Ruler? = none, are_steps_from_pulse: Bool = false }
 
+// A block's bytes name its kind of timing by its place in this list.
+pub type Coding =
+  | plain_gaps
+  | by_pulses
+  | by_pulses_in_steps    // The pulses are found in counts of the tagger's steps.
+  | by_steps              // The steps stand in for pulses, and the laser's period is just noted.
+  | by_pulses_then_steps  // The delays are in counts of the tagger's steps.
+
 pub data Layout {
   lane_count: LaneCount,
   timing: Timing,
@@ -156,9 +164,7 @@ pub fn Layout.read(
   edit input: Cursor,
   lane_count: LaneCount,
   click_count: Size,
-  has_pulses: Bool,
-  has_steps: Bool,
-  are_steps_from_pulse: Bool,
+  coding: Coding,
 ) -> Layout fails Malformed {
   require 1 <= click_count <= max_clicks
   claim never panics
@@ -166,14 +172,17 @@ pub fn Layout.read(
     result.lane_count == lane_count and result.covers(click_count)
   }
 
-  claim if succeeds { (result.timing.pulses is not none) == has_pulses }
+  claim if succeeds {
+    (result.timing.pulses is not none) == (coding != :plain_gaps)
+  }
 
-  pulses = if has_pulses { Ruler.read(edit input, click_count) } else { none }
+  has_steps = coding is (:by_pulses_in_steps | :by_pulses_then_steps)
+  pulses = if coding != :plain_gaps { Ruler.read(edit input, click_count) } else { none }
   steps = if has_steps { Ruler.read(edit input, click_count) } else { none }
   flags = wire.read(edit input, 0, 63)
   Layout {
     lane_count,
-    timing: Timing { pulses, steps, are_steps_from_pulse },
+    timing: Timing { pulses, steps, are_steps_from_pulse: coding == :by_pulses_then_steps },
     blinds: List.filled_by(
       lane_count * (flags & 1),
       _ => wire.read(edit input, 0, Int.max_value()),
