@@ -5,12 +5,12 @@
    steps or off them. That's so however long I record, and however wrong the period estimate is.
 2. If my laser has a useful rhythm, the packer finds it, follows its drift and tells me its whole period,
    whatever step my tagger counts in. A steady laser of 10 Hz or more isn't missed for being slow, or for its
-   peaks, bursts, buffers or pixels, and a lamp has no laser. This holds within the limits that README.md lists.
+   peaks, bursts, buffers or pixels, and a lamp has no laser. This holds within the limits that RHYTHM.md lists.
    If nothing has a useful rhythm, I get plain gaps.
-3. A channel's partner is the one that README.md's rule gives, however many dim channels there are. Detectors
-   that fire independently aren't called partners. Both hold within README.md's limits.
+3. A channel's partner is the one that RHYTHM.md's rule gives, however many dim channels there are. Detectors
+   that fire independently aren't called partners. Both hold within RHYTHM.md's limits.
 4. Packing and unpacking keep up with millions of clicks a second, in memory that doesn't grow with the
-   recording. A lamp in strict rotation packs more slowly, which README.md gives as a limit.
+   recording. A lamp in strict rotation packs more slowly, which is among RHYTHM.md's limits on finding the laser.
 5. A damaged or cut-off recording is refused, unless I ask for what's left of it, or for a window that doesn't
    need the damaged block. It never gives me wrong clicks or crashes my program, and no bytes make opening or a
    window crash or hang.
@@ -31,7 +31,7 @@
 12. Opening a recording in today's format reads at most 100 bytes for each block, and 100 more. An open
     recording holds at most 200 bytes for each block.
 13. I can add the package to a new program, use any of its calls, and release that program, with no complaint
-    about the package. README.md's examples run there as shown, built or released.
+    about the package. The examples in README.md and WINDOWS.md run there as shown, built or released.
 
 ## Other rules
 Packing:

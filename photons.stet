@@ -21,7 +21,7 @@ pub type Click = batch.Click
 pub type Block = block.Block
 
 // What was learned from a block: the laser's `period` in picoseconds, and its busy `channels`.
-// With no laser, the period may be the tagger's step. README.md has the rule.
+// With no laser, the period may be the tagger's step. RHYTHM.md has the rule.
 pub type Rhythm = block.Rhythm
 
 // A `channel`, the `blind_pulses` from one of its clicks to the soonest next, and any `partner`.

@@ -98,7 +98,7 @@ pub data Block { clicks: List<Click>, rhythm: Rhythm? }
 pub data Rhythm { period: F64, channels: List<ChannelHabit> }
 
 // A channel's next click is nearly always `blind_pulses` or more after its last. Its `partner` is
-// the channel that fires just after it clearly more often than by chance. README.md has the rule.
+// the channel that fires just after it clearly more often than by chance. RHYTHM.md has the rule.
 pub data ChannelHabit { channel: i32, blind_pulses: Int, partner: i32? }
 
 // `learned` has a habit for each of the named lanes' `channels`.

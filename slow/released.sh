@@ -27,15 +27,15 @@ expect_lines() {
   done
 }
 
-# Prints README.md's Nth block of code that's marked with this language.
+# Prints a page's Nth block of code that's marked with this language.
 block() {
-  awk -v n="$1" -v mark="\`\`\`$2" '/^```/ { on = $0 == mark && ++seen == n; next } on' "$package/README.md"
+  awk -v n="$2" -v mark="\`\`\`$3" '/^```/ { on = $0 == mark && ++seen == n; next } on' "$package/$1.md"
 }
 
-# Makes a program of README.md's Nth example.
+# Makes a program of a page's Nth example.
 example() {
-  new_program "example_$1"
-  block "$1" stet > src/main.stet
+  new_program "example_$(echo "$1" | tr A-Z a-z)_$2"
+  block "$1" "$2" stet > src/main.stet
 }
 
 # Makes a program of the file with this name in programs/.
@@ -49,14 +49,14 @@ program() {
 new_program empty
 stet prove deps
 
-example 1
+example README 1
 expect_lines '11649 bytes, exact: true'
 
-example 2
-expect_lines "$(block 1 text)"
+example WINDOWS 1
+expect_lines "$(block WINDOWS 1 text)"
 
-example 3
-expect_lines "$(block 2 text)"
+example WINDOWS 2
+expect_lines "$(block WINDOWS 2 text)"
 
 program only_opens
 expect_lines '10000 clicks'

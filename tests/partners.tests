@@ -148,7 +148,7 @@ test "nor do detectors that fire almost as soon as they can" (seed: Int) {
 }
 
 // Channel 1 follows channel 0 in the same pulse, or after a cable. The pairs are a few times as
-// many as README.md says that they need to be, or far more.
+// many as RHYTHM.md says that they need to be, or far more.
 fn paired_clicks(edit rng: Rng) -> List<Click> {
   var setup = independent(edit rng, any_of(edit rng, [2, 3, 4, 8, 16]))
   for edit detector in setup.detectors { (detector.blind, detector.lifetime) = (5000, 0.0) }

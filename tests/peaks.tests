@@ -93,7 +93,7 @@ fn Light.any_block(self, edit rng: Rng) -> List<Click> {
 }
 
 // Returns the share of this light that has a match one of so many `parts` of a period later.
-// README.md gives its limit in these terms.
+// RHYTHM.md gives its limit in these terms.
 fn Light.matched_share(self, parts: F64) -> F64 {
   reach = (max(250.0, @period / 100.0) + @lifetime) / @period
   matched = @peaks.sum(peak => {
