@@ -35,8 +35,6 @@
 
 ## Other rules
 Packing:
-- A block holds up to 131,072 clicks, and learns its rhythm and tables afresh. A Packer holds clicks
-  back until a block is full, or `flush` or `finish` is called.
 - The same clicks with the same flushes give the same bytes.
 - A rhythm is useful if it makes the block smaller than plain gaps would, by an estimate from a
   sample of its clicks. The same estimate says which rhythm packs it smallest.

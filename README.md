@@ -1,10 +1,81 @@
 # photons
-A Stet package that packs photon timestamps without loss. It finds the laser's rhythm in the clicks
-themselves, follows its drift, and codes each click as the pulses skipped and the delay after the
-pulse. It learns each channel's delay shape, blind interval and partner. There's nothing to
-configure, and a block with no useful rhythm is coded as plain gaps.
+This Stet package packs photon timestamps without loss. A lab's time tagger records billions of *clicks*, each a
+detector's channel and a time in picoseconds. Under a pulsed laser, most clicks come just after a pulse. The package
+finds the laser's period from the clicks themselves, follows its drift, and codes each click as the pulses skipped and
+the delay after the pulse. Our simulated recordings take 9 to 22 bits a click in place of 96, and pack at tens of
+millions of clicks a second. There's nothing to configure.
 
-Add it to your project with `stet add PATH/TO/THIS/FOLDER lab/photons`.
+These words are used throughout:
+- A **block** is up to 131,072 clicks in a row that are packed together. A recording is a series of blocks, each with a
+  small header. Each block learns the period afresh, and also each channel's usual delays, how long it's blind after a
+  click, and any *partner* channel that tends to fire with it.
+- A **stray** is a click that no pulse caused, such as a dark count. It's kept like any other, and just takes more bits.
+- **Plain gaps** are the times from each click to the next. A block is coded that way if no rhythm would make it
+  smaller, as under a lamp, and then it has no period.
+- A tagger's **step** is the unit that it counts time in, such as 78.125 ps.
+
+Every click comes back with its exact time and channel, in your order. A channel is any `i32`, and a time is any `Int`.
+Clicks may tie, or be out of order, as when each of a tagger's buffers comes a channel at a time.
+
+## Recording a run, and reading it back
+Add the package to your project with `stet add PATH/TO/THIS/FOLDER lab/photons`. This program streams a run into a
+file, and then reads back its clicks and the laser's period. Its memory doesn't grow with the run. If your package.stet
+has `limits`, it needs `may edit run.pho` there.
+
+```stet
+import io
+import lab/photons { Click, Packer, Unpacker }
+import random
+
+// Stands in for your tagger, which hands over its clicks a buffer at a time. Its laser fires every
+// 12,500.37 ps.
+fn buffer(number: Int) -> List<Click> {
+  var rng = random.new(number), pulse = 2_000_000 * number
+  List.filled_by(10_000, _ => {
+    pulse += rng.between(1, 200)
+    Click { channel: i32(rng.between(1, 2)), time: pulse * 1_250_037 / 100 + rng.below(300) }
+  })
+}
+
+fn record() {
+  file = io.open_to_write("run.pho")
+  file.resize(0)  // This discards any earlier run in the file.
+  var packer = Packer.new()
+  for number in 0..40 { file.add(packer.push(buffer(number))) }
+  file.add(packer.finish())  // Without these last bytes, the recording counts as cut off.
+  file.sync()
+}
+
+fn read_back() {
+  var unpacker = Unpacker.new()
+  io.open("run.pho").read_with(bytes => {
+    unpacker.push(bytes)
+    while unpacker.next() is some(block) {
+      period = block.rhythm.map(rhythm => "{rhythm.period.to_fixed(2)} ps") else "none"
+      Console.print("{block.clicks.size} clicks from {block.clicks[0].time} ps, period {period}")
+    }
+  })
+
+  unpacker.finish()  // This fails if the file was cut off.
+}
+
+fn main() {
+  record()
+  read_back()
+}
+```
+```text
+131072 clicks from 1512574 ps, period 12500.37 ps
+131072 clicks from 326345209669 ps, period 12500.37 ps
+131072 clicks from 652755371051 ps, period 12500.37 ps
+6784 clicks from 979082505205 ps, period 12500.37 ps
+```
+
+A Packer holds clicks back until it has a full block. To save them sooner, write out what `packer.flush()` returns,
+though short blocks pack less well. A block's `rhythm` is none if it's plain gaps. Some light hides its laser, or gives
+another period, so read [the limits](RHYTHM.md#limits-on-finding-the-laser) before you rely on one.
+
+A recording that fits in memory takes just one call each way:
 
 ```stet
 import lab/photons { Click }
@@ -15,33 +86,31 @@ fn main() {
   Console.print("{bytes.size} bytes, exact: {photons.unpack(bytes) == clicks}")
 }
 ```
+```text
+11649 bytes, exact: true
+```
 
-A channel is any `i32`, and a time any `Int` of picoseconds. Clicks may tie, or be out of order, as when
-each of a tagger's buffers comes a channel at a time.
-
-| Call | What it does |
-|-|-|
-| `pack(clicks)` | Packs a recording that fits in memory, on all cores. |
-| `unpack(bytes)` | Returns its clicks, using all cores, or fails with what's wrong and where. Add `max_clicks` for bytes that you don't trust. |
-| `Packer.new()` | Packs a recording of any length. Write out the bytes that `push(clicks)`, `flush()` and lastly `finish()` return. |
-| `Unpacker.new()` | Unpacks one. After each `push(bytes)`, call `next()` for blocks until it returns none. Lastly call `finish()`, which fails if the recording was cut off. |
-| `Recording.open(size, read_range)` | Opens one where it lies, to [read windows of time](WINDOWS.md) from it. |
-
-[demo/main.stet](demo/main.stet) streams a simulated recording, and prints what was learned from it.
-[FORMAT.md](FORMAT.md) describes the bytes, which start with `PHO5`. Recordings in the
-[older formats](FORMAT-PHO2.md) still open, but older versions of the package refuse new recordings.
-
-A block or an ending is refused as out of order unless it follows the very blocks that it was packed
-after, so the pieces of different recordings don't open as one. That rests on 64-bit checksums, which
-stop accidents but not forgery. **Recordings from before `PHO4` lack this protection.** Their blocks
-are only numbered, so they can be mixed with each other unnoticed, though not with new ones.
+The demo streams a simulated source of photon pairs, and prints all that each block learned. Run it from this folder:
 
     stet build demo/main.stet -o tmp/demo && tmp/demo
 
+## If a recording is damaged
+`unpack` and an Unpacker refuse a recording that's damaged or cut off, with an `Error` that says what's wrong and at
+which byte. A few bytes can stand for many clicks, so give `unpack` a `max_clicks` for bytes that you don't trust.
+
+The pieces of different recordings don't open as one, since a block or an ending has to follow the very blocks that it
+was packed after. That rests on 64-bit checksums, which stop accidents but not forgery.
+
+Today's format is `PHO5`. Recordings in the four older formats still open, but older versions of the package refuse new
+recordings. **Recordings from before `PHO4` can be mixed with each other unnoticed,** though not with new ones, because
+their blocks are only numbered.
+
 ## Where to read more
-- [WINDOWS.md](WINDOWS.md) shows how to read part of a recording, take out cable delays, and salvage a run that crashed.
+- [WINDOWS.md](WINDOWS.md) shows how to open a recording where it lies and read a *window*, which is just the clicks of
+  some times and channels. It also shows how to take out cable delays, and how to salvage a run that crashed.
 - [RHYTHM.md](RHYTHM.md) says which period and partners are reported, and has every limit on finding them.
 - [SPEED.md](SPEED.md) gives sizes, speeds and memory, and shows how to measure them.
+- [FORMAT.md](FORMAT.md) describes the bytes, and [FORMAT-PHO2.md](FORMAT-PHO2.md) describes the older formats.
 
 ## What's proved
 The proofs cover the parts below, and not a whole recording from end to end. These gaps apply throughout:
@@ -102,41 +171,33 @@ only tested.
   only tested.
 
 ## What's only tested
-- That a whole recording comes back exactly, headers and frames included, and that the bytes are as
-  FORMAT.md says. It's tried on drawn clicks with ties, strays, wild times and wrong periods, in short
-  blocks and in long ones with oddities at the edges of strips and runs. A plain decoder that shares no
-  code with the package has to agree, and so it must on a sample of the forged blocks that are accepted.
-- That no clicks make packing panic. It's tried on those, and at paces from picoseconds to seconds. The
-  indexes and sums in rhythm/search.stet are proved safe, and many elsewhere are checked at run time.
-- Finding the rhythm, following its drift, learning each channel, and falling back on plain gaps. A
-  drifting laser with one detector packs to within 0.1 bit a click of its entropy.
-- That lasers of 10 Hz to 100 kHz are reported and pack about as a 1 MHz one does, on drawn ones.
-- Partners, on drawn detectors that are independent or paired, with cables, pauses, ringing and overload, and on
-  heralds with up to 5,000 dim pixels.
-- Finding the laser behind a tagger's steps, strays or overloaded detectors, on drawn ones of each.
-- That up to four drawn peaks in a period report the whole period, within the limit in RHYTHM.md.
-- That cameras of 200 to 600 pixels report their laser, with drawn cables, and have none under a lamp.
-- That bursts of 10 to 1,000 clicks report their laser among strays, and that a lamp's have none.
-- That buffers of any size, a channel at a time, change neither the period nor the partners.
-- That older recordings still open. One is stored for PHO1, and eleven for each later format, with
-  every coding. The versions whose formats those were wrote them.
-- That the lab's recordings get the same period as from the plain packer of the second format, in at
-  most 1% more bytes.
-- That cut-off recordings, flipped bits and missing blocks are refused, and so are drawn mixtures of
-  recordings, and of formats.
-- That a whole window is what unpacking, correcting and filtering give, in both ways of taking it, and that it
-  reads just the blocks that it meets. It's tried on drawn recordings, windows and delays, out to the ends of
-  time, and on 20 million clicks. Its clicks are also tried on every stored recording.
-- That a window is exact or fails if drawn bytes are spoiled, before or after opening.
-- That opening finds the same faults as unpacking, in every format, and reads and holds as little as it should.
-- That streaming's memory doesn't grow. Over 50 million clicks, a script allows it 1 MB on one core and
-  16 MB on four.
-- That a new program can add the package, prove its claims, use any of its calls and be released, and that the
-  examples here and in WINDOWS.md run there. slow/released.sh tries that. It takes some minutes, so run it by hand.
+- **A whole recording comes back exactly,** in bytes that are as FORMAT.md says. The tests draw clicks with ties,
+  strays, wild times and wrong periods, in short blocks and long ones. A plain decoder that shares no code with the
+  package has to agree, and so it must on a sample of the forged blocks that are accepted.
+- **No clicks make packing panic.** That's tried on the same clicks, and at paces from picoseconds to seconds. The
+  indexes and sums in rhythm/search.stet, agreement.stet and bursts.stet are proved safe, and many elsewhere are
+  checked at run time.
+- **The bytes are the same** on one core or four, and however the clicks are divided among pushes.
+- **The laser is found and followed,** within RHYTHM.md's limits, and a lamp has none. The tests draw slow lasers,
+  taggers' steps, strays, overloaded detectors, several peaks, cameras, bursts and buffers. A drifting laser with one
+  detector packs to within 0.1 bit a click of its entropy.
+- **Each channel's delays, blind interval and partner are learned.** Partners are tried on independent and paired
+  detectors, and among up to 5,000 dim pixels.
+- **Older recordings still open.** One is stored for PHO1, and eleven for each later format, by the versions that wrote
+  those formats. The lab's recordings also get the same period as from PHO2's packer, in at most 1% more bytes.
+- **Damage is refused.** The tests cut recordings, flip bits, drop blocks, and mix recordings and formats. Opening a
+  recording finds the same faults as unpacking it, and reads and holds as little as it should.
+- **A whole window is what unpacking, correcting and filtering give,** and it reads just the blocks that it meets. If
+  the bytes are spoiled, before or after opening, it's exact or it fails.
+- **Streaming's memory doesn't grow.** Over 50 million clicks, a script allows it 1 MB on one core and 16 MB on four.
+- **A new program can add the package, use any of its calls and be released,** and the examples here and in WINDOWS.md
+  print what's shown. slow/released.sh tries that. It takes some minutes, so it's run by hand.
 
 Speed, and the memory of `pack` and `unpack`, are only measured.
 
 ## Where things are
+[photons.stet](photons.stet) has all that a program can call, and [NOTES.md](NOTES.md) has the rules that must hold.
+
 | Folder | What's in it |
 |-|-|
 | rhythm/ | Finding the period, tracking its drift, and the fixed-point grid of pulses |
@@ -144,7 +205,8 @@ Speed, and the memory of `pack` and `unpack`, are only measured.
 | entropy/ | Learning a column's shapes, and coding it with tANS tables |
 | stream/ | Frames, their checksums and the links between them, and reading windows by their headers |
 | legacy/ | Reading blocks in the older formats |
-| tests/ | Tests of whole recordings, the plain decoder, in pho2/ the plain packer, and in stored/ old recordings |
+| tests/ | Tests of whole recordings, which `stet test` runs. [tests/README.md](tests/README.md) lists their helpers |
+| test/ | Scripts that need a built program, which only `stet test --scripts` runs |
 | slow/ | A script that adds the package to new programs and releases them, and those programs |
 
 The proofs rest on three files that say what things mean: entropy/stack.stet for bits,

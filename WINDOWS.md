@@ -1,6 +1,6 @@
 # Windows
 A *window* takes just the clicks of some times and channels from a recording, without unpacking the rest.
-[README.md](README.md) introduces the package, and says what's proved.
+[README.md](README.md) introduces the package and its words, and says what's proved.
 
 ## Reading a window
 You give a recording's size, and a closure that returns `count` bytes from an `offset`. A closure can't

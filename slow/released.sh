@@ -49,14 +49,13 @@ program() {
 new_program empty
 stet prove deps
 
-example README 1
-expect_lines '11649 bytes, exact: true'
-
-example WINDOWS 1
-expect_lines "$(block WINDOWS 1 text)"
-
-example WINDOWS 2
-expect_lines "$(block WINDOWS 2 text)"
+for page in README WINDOWS; do
+  count=$(grep -c '^```stet$' "$package/$page.md")
+  for number in $(seq "$count"); do
+    example "$page" "$number"
+    expect_lines "$(block "$page" "$number" text)"
+  done
+done
 
 program only_opens
 expect_lines '10000 clicks'
