@@ -24,6 +24,9 @@ pulse in five, or a laser below 500 kHz, can take about half as long again to pa
 hundreds of pixels, can take about twice as long. [RHYTHM.md](RHYTHM.md#limits-on-finding-the-laser) gives the costs
 of buffers that come a channel at a time, and of a lamp in strict rotation.
 
+Frequent flushes are slow, since each short block is searched afresh. With a flush after every 1,000 clicks, expect to
+pack about 2.5 million a second, and after every 100, about half a million.
+
 ## Memory
 Streaming through a Packer and an Unpacker takes a process of 15 MB on one core, however long the
 recording is. On four, its peak starts at about 20 MB and creeps up ever more slowly, to 43 MB after six
